@@ -1,0 +1,42 @@
+// A fragment as it lies on the table's grid, with its warp running from top to bottom. The stripes
+// are in the warp, so each column of cells has one color.
+import json { Json }
+import ./stripes { Dye }
+
+// Which sides are finished. The left and right are selvedges, and the others are loom ends.
+pub data Edges { left: Bool = false, right: Bool = false, top: Bool = false, bottom: Bool = false }
+pub Edges is Json
+
+// An unbroken length of cloth in one column, from `top` up to but not including `bottom`.
+pub data Run { top: Int, bottom: Int } where 0 <= top < bottom
+
+pub data Column { dye: Dye, runs: List<Run> }
+
+pub data Shape { columns: List<Column>, length: Size, edges: Edges }
+  where columns.all(column => column.runs.all(run => run.bottom <= length))
+
+pub fn Shape.width(self) -> Int { @columns.size }
+
+// How many cells of cloth survive.
+pub fn Shape.area(self) -> Int {
+  @columns.sum(column => column.runs.sum(run => run.bottom - run.top))
+}
+
+// The same cloth after a half turn, which is the only other way that its warp can line up.
+pub fn Shape.turned(self) -> Shape {
+  claim result.width() == @width() and result.length == @length
+  claim every i in 0..@width() { result.columns[i].dye == @columns[@width() - 1 - i].dye }
+  claim result.edges.left == @edges.right and result.edges.right == @edges.left
+  claim result.edges.top == @edges.bottom and result.edges.bottom == @edges.top
+
+  Shape {
+    columns: @columns.reversed().map(column => column.upside_down(@length)),
+    length: @length,
+    edges: Edges { left: @edges.right, right: @edges.left, top: @edges.bottom, bottom: @edges.top },
+  }
+}
+
+fn Column.upside_down(self, length: Size) -> Column {
+  runs = @runs.reversed().map(run => Run { top: length - run.bottom, bottom: length - run.top })
+  Column { dye: @dye, runs }
+}
