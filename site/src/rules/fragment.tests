@@ -1,0 +1,43 @@
+import ./sketches { sketch }
+import ./tracing { Point, rectangle }
+
+const red_then_gold: List<Stripe> = [
+  Stripe { dye: :red, width: 2 },
+  Stripe { dye: :gold, width: 1 },
+]
+
+fn traced(corners: [(Int, Int)], warp: Int = 0) -> Fragment {
+  outline = corners.map(((x, y)) => Point { x, y })
+  Fragment { id: 1, tracing: Tracing { outline, warp }, stripes: red_then_gold }
+}
+
+const letter_l: List<(Int, Int)> = [(50, 50), (55, 50), (55, 60), (65, 60), (65, 65), (50, 65)]
+
+test "a tracing is snapped to the grid, wherever it was on the sheet" {
+  expect traced(letter_l).shape() == sketch(["R..", "R..", "RRG"])
+}
+
+test "a tracing is turned until its warp points up" {
+  expect traced(letter_l, warp: 90).shape() == sketch(["..G", "..G", "RRG"])
+  expect traced(letter_l, warp: -90).shape() == sketch(["RRG", "R..", "R.."])
+  expect traced(letter_l, warp: 180).shape() == sketch(["RRG", "..G", "..G"])
+}
+
+test "a notch in the side stays open, so that a neighbor can reach into it" {
+  notched = traced([(0, 0), (15, 0), (15, 5), (5, 5), (5, 10), (15, 10), (15, 15), (0, 15)])
+  expect notched.shape() == sketch(["RRG", "R..", "RRG"])
+}
+
+test "stripes that don't fill the tracing exactly give no shape" {
+  outline = rectangle(each(0, 10, 20), 10)
+  expect Fragment { id: 1, tracing: Tracing { outline }, stripes: red_then_gold }.shape() is none
+  expect Fragment { id: 1 }.shape() is none
+}
+
+test "any scribble gives cells that reach all four sides of their box, or none" (tracing: Tracing) {
+  cells = tracing.cells()
+  if cells.columns.is_empty() { return }
+  runs = cells.columns.flat_map(column => column)
+  expect runs.map(run => run.top).min() == 0 and runs.map(run => run.bottom).max() == cells.length
+  expect not cells.columns[0].is_empty() and not cells.columns[cells.columns.size - 1].is_empty()
+}

@@ -1,0 +1,71 @@
+// An outline as it was traced, and how it's turned and snapped to the table's grid.
+import json { Json }
+import ./shape { Run }
+import ./stripes { cell_mm }
+
+pub const largest_sheet_mm = 2000
+
+pub type Millimeters = Int where 0 <= it <= largest_sheet_mm
+pub data Point { x: Millimeters, y: Millimeters }
+
+// The way that the warp runs, clockwise from straight up the sheet.
+pub type Degrees = Int where -180 <= it <= 180, "Give an angle from -180 to 180."
+
+pub data Tracing { outline: List<Point> = [], warp: Degrees = 0 }
+pub Tracing is Json
+
+// The cells inside an outline once its warp is upright. `left` and `top` say where the first column
+// and row were before the cells were moved to the origin.
+pub data Cells { left: Int = 0, top: Int = 0, length: Size = 0, columns: List<List<Run>> = [] }
+
+// A cell is cloth if its center is inside the outline.
+pub fn Tracing.cells(self) -> Cells {
+  corners = @outline.map(point => upright(point, @warp))
+  first = first_cell_past(corners.map(corner => corner.0).min() else return Cells {})
+  end = first_cell_past(corners.map(corner => corner.0).max() else return Cells {})
+  spans = List.filled_by(end - first, i => spans_inside(corners, F64(first + i) + 0.5))
+
+  start = spans.find_where(column => not column.is_empty()) else return Cells {}
+  last = spans.find_last_where(column => not column.is_empty()) else start
+  rows = spans.flat_map(column => column.flat_map(((from, to)) => [from, to])).sorted()
+  (top, bottom) = (rows[0], rows[rows.size - 1])
+  columns = spans[start..=last].map(column => {
+    column.map(((from, to)) => Run { top: from - top, bottom: to - top })
+  })
+
+  Cells { left: first + start, top, length: bottom - top, columns }
+}
+
+// Where a point lies, in cells, when the sheet is turned until the warp points up.
+fn upright(point: Point, warp: Degrees) -> (F64, F64) {
+  angle = F64(warp).to_radians()
+  (x, y) = (F64(point.x) / F64(cell_mm), F64(point.y) / F64(cell_mm))
+  (x * angle.cos() + y * angle.sin(), y * angle.cos() - x * angle.sin())
+}
+
+// The first cell whose center is past this position. The nudge settles a center that's exactly on
+// a tear the same way for the fragments on both sides, whatever the rounding.
+fn first_cell_past(position: F64) -> Int {
+  (position + 0.500001).floor().to_int() else panic("a traced point is on the sheet")
+}
+
+// The ranges of rows that are inside the outline, along the line at `x`.
+fn spans_inside(corners: [(F64, F64)], x: F64) -> List<(Int, Int)> {
+  var crossings = List<Int>()
+  for i, (x1, y1) in corners {
+    (x2, y2) = corners[(i + 1) % corners.size]
+    if (x1 < x) != (x2 < x) {
+      crossings.push(first_cell_past(y1 + (y2 - y1) * (x - x1) / (x2 - x1)))
+    }
+  }
+
+  crossings.sort()
+  spans = List.filled_by(crossings.size / 2, i => (crossings[2 * i], crossings[2 * i + 1]))
+  spans.filter(((from, to)) => from < to)
+}
+
+// The outline of a rectangle whose top left corner is `margin` from the sheet's.
+pub fn rectangle(width: Int, length: Int, margin: Int = 0) -> List<Point> {
+  corners = [(0, 0), (width, 0), (width, length), (0, length)]
+  corners.map(((x, y)) => Point { x: margin + x, y: margin + y })
+}
