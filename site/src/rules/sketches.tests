@@ -1,4 +1,5 @@
 // Lets a test draw a shape as text.
+import ./piece { Cloth, Piece, Pose }
 import ./shape { Column, Edges, Run, Shape }
 import ./stripes { Dye }
 
@@ -29,4 +30,8 @@ fn column_of(letters: [u8]) -> Column {
   }
 
   column
+}
+
+pub fn laid(rows: [Str], x: Int, y: Int, edges: Edges = Edges {}, id: u32 = 0) -> Piece {
+  Cloth(id, sketch(rows, edges: edges)).at(Pose { x, y })
 }

@@ -1,0 +1,30 @@
+// The pieces that are on the table. Everything that the page draws or measures comes from a Layout.
+import ./piece { Piece, are_compatible, keep_the_rules }
+
+// The first piece is the one that the others are measured from.
+pub type Layout { pub readonly pieces: List<Piece> }
+  claim every later in 0..@pieces.size {
+    every earlier in 0..later { keep_the_rules(@pieces[later], @pieces[earlier]) }
+  }
+
+pub fn Layout.new() -> Layout { Layout { pieces: [] } }
+
+pub fn fits(piece: Piece, others: [Piece]) -> Bool {
+  claim if result {
+    every other in others { keep_the_rules(piece, other) }
+  }
+
+  others.all(other => are_compatible(piece, other))
+}
+
+// Returns false, and changes nothing, if the piece would break a rule.
+pub fn Layout.add(edit self, piece: Piece) -> Bool {
+  claim result == fits(piece, old @pieces)
+  claim if result { @pieces == old @pieces + [piece] } else { identical(self, old self) }
+
+  if not fits(piece, @pieces) { return false }
+  @pieces.push(piece)
+  true
+}
+
+pub fn without(pieces: [Piece], id: u32) -> List<Piece> { pieces.filter(piece => piece.id != id) }

@@ -1,0 +1,39 @@
+import ./extent { Extent, extent_of }
+import ./shape { Edges }
+import ./sketches { laid }
+
+test "stripes have to agree in color, order and width" {
+  placed = [laid(["RRGI"], 0, 0)]
+  expect fits(laid(["RGIC"], 1, 1), placed)
+  expect not fits(laid([each("RIG", "RGG", "IGR")], 1, 1), placed)
+  expect not fits(laid(["RGI"], 0, 50), placed)
+}
+
+test "torn edges may interlock, but no cell is covered twice" {
+  placed = [laid(["RGI", "R..", "RGI"], 0, 0)]
+  expect fits(laid(["GIC"], 1, 1), placed)
+  expect not fits(laid(["GIC"], 1, each(0, 2)), placed)
+  expect not fits(laid(["RGI"], 0, 1), placed)
+}
+
+test "a finished edge stops cloth on its own side only, whichever piece came first" {
+  sides = [
+    (Edges { left: true }, -1, 9),
+    (Edges { right: true }, 1, 9),
+    (Edges { top: true }, 9, -1),
+    (Edges { bottom: true }, 9, 1),
+  ]
+  for (edges, x, y) in sides {
+    edged = laid(["R"], 0, 0, edges: edges)
+    expect not fits(laid(["R"], x, y), [edged]) and not fits(edged, [laid(["R"], x, y)])
+    expect fits(laid(["R"], -x, -y), [edged]) and fits(laid(["R"], x / 2, y / 2), [edged])
+  }
+}
+
+test "a layout turns away a piece that breaks a rule, and measures the rest" {
+  var layout = Layout()
+  expect layout.add(laid(["RGI", "RG."], 0, 0))
+  expect not layout.add(laid(["GG"], 0, 2))
+  expect layout.add(laid(["CCR"], -2, 2))
+  expect extent_of(layout.pieces) == Extent { left: -2, top: 0, right: 3, bottom: 3 }
+}

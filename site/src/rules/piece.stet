@@ -1,0 +1,135 @@
+// A fragment at a position on the table, and the three rules that any two such pieces must keep.
+// Each rule is stated by a spec function, a cell at a time, and the code is proved to agree with
+// it.
+import json { Json }
+import ./shape { Column, Run, Shape }
+
+// No table is this large, but a saved file could hold any number.
+pub type Coordinate = Int where -1_000_000 <= it <= 1_000_000
+
+// `x` and `y` are the top left corner of the fragment's box, in cells.
+pub data Pose { x: Coordinate = 0, y: Coordinate = 0, is_turned: Bool = false }
+pub Pose is Json
+
+// A fragment that's ready to be laid down either way up. The many pieces that a search tries all
+// share its two shapes.
+pub data Cloth { key id: u32, upright: Frozen<Shape>, turned: Frozen<Shape> }
+
+pub fn Cloth.new(id: u32, shape: Shape) -> Cloth {
+  Cloth { id, upright: Frozen.of(shape), turned: Frozen.of(shape.turned()) }
+}
+
+pub data Piece { key id: u32, shape: Frozen<Shape>, pose: Pose }
+
+pub fn Cloth.at(self, pose: Pose) -> Piece {
+  Piece { id: @id, shape: if pose.is_turned { @turned } else { @upright }, pose }
+}
+
+pub fn Piece.left(self) -> Int { @pose.x }
+pub fn Piece.top(self) -> Int { @pose.y }
+pub fn Piece.right(self) -> Int { @pose.x + @shape.columns.size }
+pub fn Piece.bottom(self) -> Int { @pose.y + @shape.length }
+
+// The piece's part of the table's column `x`.
+pub fn Piece.column(self, x: Int) -> read Column { @shape.columns[x - @pose.x] }
+
+pub spec fn covers(piece: Piece, x: Int, y: Int) -> Bool {
+  piece.left() <= x < piece.right() and any run in piece.shape.columns[x - piece.left()].runs {
+    piece.top() + run.top <= y < piece.top() + run.bottom
+  }
+}
+
+// A warp thread has one color all along the cloth.
+pub spec fn have_same_colors(a: Piece, b: Piece) -> Bool {
+  every i in 0..a.shape.columns.size {
+    every j in 0..b.shape.columns.size {
+      if a.left() + i == b.left() + j { a.shape.columns[i].dye == b.shape.columns[j].dye }
+    }
+  }
+}
+
+pub spec fn share_no_cell(a: Piece, b: Piece) -> Bool {
+  every x: Int {
+    every y: Int { not (covers(a, x, y) and covers(b, x, y)) }
+  }
+}
+
+pub spec fn is_beyond_finished_edge(piece: Piece, x: Int, y: Int) -> Bool {
+  edges = piece.shape.edges
+  (edges.left and x < piece.left())
+    or (edges.right and x >= piece.right())
+    or (edges.top and y < piece.top())
+    or (edges.bottom and y >= piece.bottom())
+}
+
+pub spec fn has_no_cell_beyond(piece: Piece, edged: Piece) -> Bool {
+  every x: Int {
+    every y: Int {
+      not (covers(piece, x, y) and is_beyond_finished_edge(edged, x, y))
+    }
+  }
+}
+
+pub spec fn keep_the_rules(a: Piece, b: Piece) -> Bool {
+  have_same_colors(a, b)
+    and share_no_cell(a, b)
+    and has_no_cell_beyond(a, b)
+    and has_no_cell_beyond(b, a)
+}
+
+// Whether both pieces could be parts of one cloth, where they lie.
+pub fn are_compatible(a: Piece, b: Piece) -> Bool {
+  claim if result { keep_the_rules(a, b) }
+
+  is_within_edges(a, b) and is_within_edges(b, a) and not overlap(a, b) and stripes_agree(a, b)
+}
+
+// The columns that run through both pieces, from the first up to but not including the second.
+pub fn shared_columns(a: Piece, b: Piece) -> (Int, Int) {
+  first = max(a.left(), b.left())
+  (first, max(first, min(a.right(), b.right())))
+}
+
+pub fn stripes_agree(a: Piece, b: Piece) -> Bool {
+  claim result == have_same_colors(a, b)
+
+  (first, end) = shared_columns(a, b)
+  for x in first..end {
+    if a.column(x).dye != b.column(x).dye { return false }
+  }
+
+  true
+}
+
+fn overlap(a: Piece, b: Piece) -> Bool {
+  claim result or share_no_cell(a, b)
+
+  if a.bottom() <= b.top() or b.bottom() <= a.top() { return false }
+  (first, end) = shared_columns(a, b)
+  for x in first..end {
+    if come_within(a, b, x, -1) { return true }
+  }
+
+  false
+}
+
+// Whether column `x` has cloth of both pieces with at most `gap` cells between. A negative gap is
+// an overlap.
+pub fn come_within(a: Piece, b: Piece, x: Int, gap: Int) -> Bool {
+  drop = b.top() - a.top()
+  a.column(x).runs.any(ours => {
+    b.column(x).runs.any(theirs => {
+      theirs.top + drop - ours.bottom <= gap and ours.top - (theirs.bottom + drop) <= gap
+    })
+  })
+}
+
+fn is_within_edges(piece: Piece, edged: Piece) -> Bool {
+  claim if result { has_no_cell_beyond(piece, edged) }
+
+  edges = edged.shape.edges
+  if edges.left and piece.left() < edged.left() { return false }
+  if edges.right and piece.right() > edged.right() { return false }
+  if edges.top and piece.top() < edged.top() { return false }
+  not (edges.bottom and piece.bottom() > edged.bottom())
+}
