@@ -1,0 +1,26 @@
+import ./sketches { laid }
+
+fn period_of(row: Str) -> Int? { find_repeat([laid([row], 0, 0)])?.period() }
+
+test "a repeat is found once a whole stripe and its neighbors come round again" {
+  expect period_of("RRGIRRGI") == 4
+  expect period_of("RGRGRGRGRG") == 2
+  expect period_of(each("RRGIRRG", "RRRRRR", "RGICB", "R")) is none
+}
+
+test "one stripe that breaks the pattern rules a repeat out" {
+  expect period_of("RGIRGIRGC") is none
+}
+
+test "a repeat may take several pieces to see, and runs on past them" {
+  pieces = [laid(["RRGIR"], -1, 0), laid(["IRRGI"], 2, 1)]
+  expect find_repeat(pieces[..1]) is none and find_repeat(pieces[1..]) is none
+  repeat = find_repeat(pieces) else panic("the two pieces show a repeat")
+  expect repeat.is_followed_by(laid(["GIR"], each(-7, 1, 13), 0))
+  expect not repeat.is_followed_by(laid(["GIR"], each(-6, 0, 14), 0))
+}
+
+test "columns between two pieces have no known color" {
+  weave = weave_of([laid(["R"], 3, 0), laid(["G"], 1, 0)])
+  expect weave == Weave { left: 1, dyes: [:gold, none, :red] }
+}
