@@ -22,6 +22,10 @@ pub fn Shape.area(self) -> Int {
   @columns.sum(column => column.runs.sum(run => run.bottom - run.top))
 }
 
+pub fn Shape.is_one_color(self, first: Int, end: Int) -> Bool {
+  @columns[first..end].all(column => column.dye == @columns[first].dye)
+}
+
 // The same cloth after a half turn, which is the only other way that its warp can line up.
 pub fn Shape.turned(self) -> Shape {
   claim result.width() == @width() and result.length == @length

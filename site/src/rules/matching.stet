@@ -1,0 +1,147 @@
+// Where a fragment could go. Stripes fix a position across the cloth but say nothing about how far
+// along it, so a position is one where the fragment has been slid along the warp until it rests.
+import ./extent { Extent, extent_of, holds_all }
+import ./layout { fits }
+import ./piece { Cloth, Piece, Pose, come_within, keep_the_rules, shared_columns, stripes_agree }
+import ./weave { Repeat }
+
+pub spec fn is_match(cloth: Cloth, pose: Pose, others: [Piece], repeat: Repeat?) -> Bool {
+  extent_of(others) is some(extent) and is_match_within(cloth, pose, others, extent, repeat)
+}
+
+spec fn is_match_within(
+  cloth: Cloth,
+  pose: Pose,
+  others: [Piece],
+  extent: Extent,
+  repeat: Repeat?,
+) -> Bool {
+  lines_up(cloth.at(Pose { ..pose, y: 0 }), others, extent, repeat)
+    and can_rest(cloth.at(pose), others, extent)
+}
+
+pub fn matching_poses(cloth: Cloth, others: [Piece], repeat: Repeat?) -> List<Pose> {
+  // No offer clashes with a stripe, overlaps a fragment or crosses a finished edge.
+  claim every pose in result {
+    every other in others { keep_the_rules(cloth.at(pose), other) }
+  }
+
+  // Every match is offered, and nothing else is.
+  claim every pose: Pose { result.has(pose) == is_match(cloth, pose, others, repeat) }
+
+  extent = extent_of(others) else return []
+  poses_one_way_up(cloth, false, others, extent, repeat)
+    + poses_one_way_up(cloth, true, others, extent, repeat)
+}
+
+fn poses_one_way_up(
+  cloth: Cloth,
+  is_turned: Bool,
+  others: [Piece],
+  extent: Extent,
+  repeat: Repeat?,
+) -> List<Pose> {
+  proved require holds_all(extent, others) and not others.is_empty()
+  claim every pose: Pose {
+    result.has(pose)
+      == (pose.is_turned == is_turned and is_match_within(cloth, pose, others, extent, repeat))
+  }
+
+  width = cloth.at(Pose { is_turned }).shape.width()
+  reach = repeat?.period() else 0
+  var poses = List<Pose>()
+  for x in extent.left - width - reach..extent.right + reach {
+    invariant every pose: Pose {
+      poses.has(pose)
+        == (pose.x < x
+          and pose.is_turned == is_turned
+          and is_match_within(cloth, pose, others, extent, repeat))
+    }
+
+    start = Pose { x, is_turned }
+    if lines_up(cloth.at(start), others, extent, repeat) {
+      poses.append(slide_along_warp(cloth, start, others, extent))
+    }
+  }
+
+  poses
+}
+
+// Each place where the fragment can rest, in the same columns and the same way up as at `start`.
+fn slide_along_warp(cloth: Cloth, start: Pose, others: [Piece], extent: Extent) -> List<Pose> {
+  proved require holds_all(extent, others) and not others.is_empty()
+  claim every pose: Pose {
+    result.has(pose)
+      == (pose.x == start.x
+        and pose.is_turned == start.is_turned
+        and can_rest(cloth.at(pose), others, extent))
+  }
+
+  var poses = List<Pose>()
+  for y in extent.top - cloth.at(start).shape.length..extent.bottom + 1 {
+    invariant every pose: Pose {
+      poses.has(pose)
+        == (pose.y < y
+          and pose.x == start.x
+          and pose.is_turned == start.is_turned
+          and can_rest(cloth.at(pose), others, extent))
+    }
+
+    slid = Pose { ..start, y }
+    if can_rest(cloth.at(slid), others, extent) { poses.push(slid) }
+  }
+
+  poses
+}
+
+// The stripes clash with nothing, and either a placed piece or the repeat bears them out.
+fn lines_up(piece: Piece, others: [Piece], extent: Extent, repeat: Repeat?) -> Bool {
+  if not others.all(other => stripes_agree(piece, other)) { return false }
+  if others.any(other => share_a_sequence(piece, other)) { return true }
+
+  // Past an open side the repeat could go on for ever, so only its next round is offered.
+  pattern = repeat else return false
+  gap = max(piece.left() - extent.right, extent.left - piece.right())
+  gap < pattern.period() and pattern.is_followed_by(piece)
+}
+
+// One shared color isn't a sequence, unless that's all that one of the pieces has.
+fn share_a_sequence(a: Piece, b: Piece) -> Bool {
+  (first, end) = shared_columns(a, b)
+  if first == end { return false }
+  not is_one_color(a, first, end)
+    or is_one_color(a, a.left(), a.right())
+    or is_one_color(b, b.left(), b.right())
+}
+
+fn is_one_color(piece: Piece, first: Int, end: Int) -> Bool {
+  piece.shape.is_one_color(first - piece.left(), end - piece.left())
+}
+
+fn can_rest(piece: Piece, others: [Piece], extent: Extent) -> Bool {
+  is_stopped = others.any(other => touch(piece, other)) or is_level(piece, others, extent)
+  is_stopped and fits(piece, others)
+}
+
+fn touch(a: Piece, b: Piece) -> Bool {
+  if a.bottom() < b.top() or b.bottom() < a.top() { return false }
+  (first, end) = shared_columns(a, b)
+  for x in first..end {
+    if come_within(a, b, x, 0) { return true }
+  }
+
+  false
+}
+
+// A loom end rests level with that end of the layout. So does a piece that has nothing above or
+// below it to rest on.
+fn is_level(piece: Piece, others: [Piece], extent: Extent) -> Bool {
+  edges = piece.shape.edges
+  if piece.top() == extent.top and (edges.top or stands_alone(piece, others)) { return true }
+  piece.bottom() == extent.bottom
+    and (edges.bottom or (piece.top() < extent.top and stands_alone(piece, others)))
+}
+
+fn stands_alone(piece: Piece, others: [Piece]) -> Bool {
+  others.all(other => other.right() <= piece.left() or piece.right() <= other.left())
+}

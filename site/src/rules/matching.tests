@@ -1,0 +1,53 @@
+import ./shape { Edges }
+import ./sketches { laid, sketch }
+import ./weave { find_repeat }
+
+const three_sides = Edges { left: true, top: true, right: true }
+
+fn poses_of(rows: [Str], others: [Piece], edges: Edges = Edges {}) -> List<Pose> {
+  matching_poses(Cloth(9, sketch(rows, edges: edges)), others, find_repeat(others))
+}
+
+expect poses_of(["RG"], []).is_empty()
+
+test "a fragment is offered above and below the stripes that it shares" {
+  expect poses_of(["GI"], [laid(["RGIC"], 0, 0)]) == [Pose { x: 1, y: -1 }, Pose { x: 1, y: 1 }]
+}
+
+test "each round of a repeat is offered" {
+  others = [laid(["RGIRGIRGI"], 0, 0, edges: three_sides)]
+  expect poses_of(["GI"], others).map(pose => Int(pose.x)) == [1, 4, 7]
+}
+
+test "stripes in the opposite order match only after a half turn" {
+  others = [laid(["RGIC"], 0, 0, edges: three_sides)]
+  expect poses_of(["IGR"], others) == [Pose { x: 0, y: 1, is_turned: true }]
+  expect poses_of([each("RIG", "RGGI")], others).is_empty()
+}
+
+test "a fragment slides into a tear until it touches" {
+  others = [laid(["RGIC", "R..C", "R..C"], 0, 0, edges: three_sides)]
+  expect poses_of(["GI"], others) == [Pose { x: 1, y: 1 }]
+}
+
+test "a selvedge is offered only at the side of the cloth" {
+  others = [laid(["RGIRGIRGI"], 0, 0, edges: three_sides)]
+  expect poses_of(["RG"], others, edges: Edges { left: true }) == [Pose { x: 0, y: 1 }]
+}
+
+test "the repeat carries on past an open side, for one round" {
+  others = [laid(["RGIRGI"], 0, 0, edges: Edges { left: true, top: true })]
+  expect poses_of(["GI"], others) == [Pose { x: 1, y: 1 }, Pose { x: 4, y: 1 }, Pose { x: 7, y: 0 }]
+}
+
+test "one shared color is enough only for a plain fragment, which matches either way up" {
+  others = [laid(["RGGI"], 0, 0, edges: Edges { top: true })]
+  expect poses_of(["IC"], others).is_empty()
+  upright: List<Pose> = [Pose { x: 1, y: 1 }, Pose { x: 2, y: 1 }]
+  expect poses_of(["G"], others) == upright + upright.map(pose => Pose { ..pose, is_turned: true })
+}
+
+test "a loom end that can't touch anything lies level with the end of the layout" {
+  others = [laid(["RGI", "R..", "R..", "R.."], 0, 0, edges: three_sides)]
+  expect poses_of(["GI"], others, edges: Edges { bottom: true }) == [Pose { x: 1, y: 3 }]
+}
