@@ -25,6 +25,10 @@ pub fn Cloth.at(self, pose: Pose) -> Piece {
   Piece { id: @id, shape: if pose.is_turned { @turned } else { @upright }, pose }
 }
 
+pub fn Piece.lifted(self) -> Cloth {
+  Cloth(@id, if @pose.is_turned { @shape.turned() } else { @shape.value })
+}
+
 pub fn Piece.left(self) -> Int { @pose.x }
 pub fn Piece.top(self) -> Int { @pose.y }
 pub fn Piece.right(self) -> Int { @pose.x + @shape.columns.size }

@@ -1,0 +1,70 @@
+import ./shape { Edges }
+import ./sketches { laid }
+
+const head = Edges { left: true, top: true, right: true }
+const left = Edges { left: true }
+const band = "RRGGIIRRGGII"
+
+fn standings(pieces: [Piece]) -> List<Standing> {
+  numbered = List.filled_by(pieces.size, i => Piece { ..pieces[i], id: u32(i) })
+  judge(numbered).map(verdict => verdict.standing)
+}
+
+expect judge([]).is_empty()
+
+test "a repeat makes a join a guess, unless a selvedge rules the other rounds out" {
+  first = laid([band], 0, 0, edges: head)
+  expect standings([first, laid(["RRGGII"], 0, 1)]) == [:reference, :guess(:several_positions)]
+  expect standings([first, laid(["RRGGII"], 0, 1, edges: left)]) == [:reference, :firm]
+}
+
+test "the only position is still a guess if the edges meet for less than 3 cm" {
+  pieces = [laid([band], 0, 0, edges: head), laid(["RRGGI"], 0, 1, edges: left)]
+  expect standings(pieces)[1] == :guess(:edges_apart)
+}
+
+test "the edges have to meet along half of the columns that they share" {
+  first = laid([band + "R"], 0, 0, edges: head)
+  rows = ["RRGGII.......", "RRGGII.......", "RRGGIIRRGGIIR"]
+  expect standings([first, laid(rows, 0, 1, edges: left)])[1] == :guess(:edges_apart)
+  expect standings([first, laid(rows[1..], 0, 1, edges: left)])[1] == :firm
+}
+
+test "two twins that could change places don't make each other firm" {
+  foot = Edges { bottom: true }
+  pieces = [
+    laid([band], 0, 0, edges: head),
+    laid(["RRGGII"], 0, 1, edges: foot),
+    laid(["RRGGII"], 6, 1, edges: foot),
+  ]
+  expect standings(pieces) == [:reference, :guess(:leans_on_guess), :guess(:leans_on_guess)]
+}
+
+test "firm joins carry on from one piece to the next, in whatever order they were placed" {
+  first = laid([band], 0, 0, edges: head)
+  middle = laid(["RRGGII"], 0, 1, edges: left)
+  corner = laid(["RRGGII"], 0, 2, edges: Edges { left: true, bottom: true })
+  expect standings([first, middle, corner]) == [:reference, :firm, :firm]
+  expect standings([first, corner, middle]) == [:reference, :firm, :firm]
+  expect standings([first, corner]) == [:reference, :guess(:adrift)]
+}
+
+test "a firm piece becomes a guess when a new piece gives it a second position" {
+  pieces = [
+    laid([band], 0, 0, edges: head),
+    laid(["RRGGII"], 0, 1, edges: left),
+    laid(["RRGGII"], 0, 2, edges: left),
+  ]
+  expect standings(pieces)[1..] == [:guess(:several_positions), :guess(:leans_on_guess)]
+
+  // A guess that fills the second position doesn't restore it.
+  scrap = laid(["RG"], 1, 3, edges: Edges { bottom: true })
+  expect standings(pieces + [scrap])[1] == :guess(:leans_on_guess)
+}
+
+test "a far corner is a guess if the cloth could be a repeat wider" {
+  first = laid([band, band], 0, 0, edges: Edges { left: true, top: true })
+  rows = ["......RRGGII", "......RRGGII", band]
+  corner = laid(rows, 6, 0, edges: Edges { top: true, right: true })
+  expect standings([first, corner])[1] == :guess(:several_positions)
+}
