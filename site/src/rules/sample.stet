@@ -1,0 +1,122 @@
+// An invented mantle to try the page on. It's made by tearing up one cloth, so the true position of
+// each fragment is known.
+import random
+import ./fragment { Fragment }
+import ./piece { Pose }
+import ./shape { Edges }
+import ./stripes { Dye, Stripe, cell_mm, column_dyes, from_columns }
+import ./study { Study }
+import ./tracing { Degrees, Point, Tracing }
+
+const width_mm = 685
+const length_mm = 480
+
+const pattern = stripes_of([
+  (:red, 9), (:gold, 2), (:indigo, 6), (:cream, 2), (:brown, 3), (:rose, 4), (:cream, 1),
+  (:green, 3), (:gold, 2),
+])
+
+const stray_pattern = stripes_of([(:tan, 6), (:indigo, 2), (:sky, 4), (:cream, 2)])
+
+// A part of the mantle by its corners, and the way that its warp ran when it was traced.
+data Part { corners: List<(Int, Int)>, warp: Degrees = 0, is_stray: Bool = false }
+
+const parts: List<Part> = [
+  Part { corners: [(0, 0), (380, 0), (330, 150), (200, 170), (0, 150)] },
+  Part { corners: [(0, 150), (200, 170), (240, 230), (180, 310), (100, 290), (0, 265)] },
+  Part { corners: [(0, 360), (85, 350), (100, 290), (180, 310), (270, 345), (235, 480), (0, 480)] },
+  Part { corners: [(380, 0), (545, 0), (500, 175), (330, 150)] },
+  Part { corners: [(200, 170), (330, 150), (385, 245), (300, 295), (240, 230)] },
+  Part { corners: [(0, 265), (100, 290), (85, 350), (0, 360)] },
+  Part { corners: [(545, 0), (685, 0), (685, 165), (620, 200), (500, 175)] },
+  Part { corners: [(500, 175), (620, 200), (605, 335), (470, 305)], warp: 180 },
+  Part { corners: [(270, 345), (405, 375), (440, 480), (235, 480)], warp: 90 },
+  Part { corners: [(30, 30), (150, 45), (135, 140), (20, 120)], is_stray: true },
+]
+
+// The first four fragments start on the table.
+pub fn study() -> Study {
+  fragments = List.filled_by(parts.size, i => fragment_of(u32(i + 1), parts[i]))
+  var sample = Study { title: "Striped mantle (sample)", fragments }
+  for fragment in fragments[..4] { sample.place(fragment.id, true_pose(fragment.id)) }
+  sample
+}
+
+// Where a fragment was before the cloth was torn.
+pub fn true_pose(id: u32) -> Pose {
+  cells = Tracing { outline: torn_outline(parts[id - 1].corners) }.cells()
+  Pose { x: cells.left, y: cells.top }
+}
+
+fn stripes_of(pairs: [(Dye, Int)]) -> List<Stripe> {
+  pairs.map(((dye, width)) => Stripe { dye, width })
+}
+
+fn fragment_of(id: u32, part: Part) -> Fragment {
+  outline = torn_outline(part.corners)
+  cells = Tracing { outline }.cells()
+  dyes = column_dyes(if part.is_stray { stray_pattern } else { pattern })
+  Fragment {
+    id,
+    name: "T-{id.zero_pad(2)}",
+    tracing: Tracing { outline: on_own_sheet(outline, part.warp), warp: part.warp },
+    stripes: from_columns(
+      List.filled_by(cells.columns.size, i => dyes[(cells.left + i) % dyes.size])
+    ),
+    edges: Edges {
+      left: outline.any(point => point.x == 0),
+      right: outline.any(point => point.x == width_mm),
+      top: outline.any(point => point.y == 0),
+      bottom: outline.any(point => point.y == length_mm),
+    },
+  }
+}
+
+fn on_own_sheet(outline: [Point], warp: Degrees) -> List<Point> {
+  margin = 40
+  turned: List<(Int, Int)> = outline.map(point => match warp {
+    90 => (-point.y, point.x)
+    180 => (-point.x, -point.y)
+    else => (point.x, point.y)
+  })
+
+  left = turned.map(corner => corner.0).min() else return []
+  top = turned.map(corner => corner.1).min() else return []
+
+  // Moving by whole cells keeps both sides of a tear snapped to the grid in the same way.
+  across = margin - left.floor_div(cell_mm) * cell_mm
+  down = margin - top.floor_div(cell_mm) * cell_mm
+  turned.map(((x, y)) => Point { x: x + across, y: y + down })
+}
+
+fn torn_outline(corners: [(Int, Int)]) -> List<Point> {
+  var outline = List<Point>()
+  for i, from in corners {
+    to = corners[(i + 1) % corners.size]
+    outline.push(Point { x: from.0, y: from.1 })
+    is_finished = from.0 == to.0 or from.1 == to.1
+    if not is_finished {
+      outline.append(if from < to { tear(from, to) } else { tear(to, from).reversed() })
+    }
+  }
+
+  outline
+}
+
+// The ragged line between two corners. It's seeded by them, so both sides of a tear get the same.
+fn tear(from: (Int, Int), to: (Int, Int)) -> List<Point> {
+  var dice = random.new(u64(from.0 * 31 + from.1 * 17 + to.0 * 7 + to.1))
+  (across, down) = (to.0 - from.0, to.1 - from.1)
+  length = max(across.abs(), down.abs())
+  steps = length / 18
+  var points = List<Point>()
+  for step in 1..steps {
+    swerve = dice.below(27) - 13
+    points.push(Point {
+      x: from.0 + across * step / steps - swerve * down / length,
+      y: from.1 + down * step / steps + swerve * across / length,
+    })
+  }
+
+  points
+}

@@ -1,0 +1,70 @@
+// All that's saved: the fragments of one textile, and where some of them have been placed.
+import json { Json }
+import ./fragment { Fragment }
+import ./layout { Layout, fits, without }
+import ./piece { Cloth, Pose }
+
+pub data Placement { id: u32, pose: Pose }
+
+pub data Study { title: Text, fragments: List<Fragment>, placements: List<Placement> = [] }
+  where are_distinct(fragments.map(it => it.id)) and are_distinct(placements.map(it => it.id))
+
+pub Study is Json
+
+fn are_distinct(ids: [u32]) -> Bool { Set.of(ids).size == ids.size }
+
+pub fn Study.fragment(self, id: u32) -> Fragment? {
+  @fragments.first_where(fragment => fragment.id == id)
+}
+
+pub fn Study.cloth(self, id: u32) -> Cloth? { Cloth(id, try @fragment(id)?.shape()) }
+
+pub fn Study.unused_id(self) -> u32 {
+  var id: u32 = 1
+  while @fragments.any(fragment => fragment.id == id) { id += 1 }
+  id
+}
+
+// A placement that breaks a rule can only come from text that was edited by hand. It's left off.
+pub fn Study.layout(self) -> Layout {
+  var layout = Layout()
+  for placement in @placements {
+    cloth = @cloth(placement.id) else continue
+    _ = layout.add(cloth.at(placement.pose))
+  }
+
+  layout
+}
+
+fn Study.allows(self, id: u32, pose: Pose) -> Bool {
+  @cloth(id) is some(cloth) and fits(cloth.at(pose), without(@layout().pieces, id))
+}
+
+// Places or moves a fragment. It does nothing if that would break a rule.
+pub fn Study.place(edit self, id: u32, pose: Pose) {
+  if not @allows(id, pose) { return }
+  match @placements.find_where(placement => placement.id == id) {
+    some(i) => @placements[i].pose = pose
+    none => @placements.push(Placement { id, pose })
+  }
+}
+
+pub fn Study.lift(edit self, id: u32) { @placements.retain(placement => placement.id != id) }
+
+pub fn Study.delete(edit self, id: u32) {
+  @lift(id)
+  @fragments.retain(fragment => fragment.id != id)
+}
+
+// Adds a record or corrects one. A placed fragment is lifted if it no longer fits where it lies.
+pub fn Study.record(edit self, fragment: Fragment) {
+  id = fragment.id
+  match @fragments.find_where(other => other.id == id) {
+    some(i) => @fragments[i] = fragment
+    none => @fragments.push(fragment)
+  }
+
+  if @placements.any(placement => placement.id == id and not @allows(id, placement.pose)) {
+    @lift(id)
+  }
+}
