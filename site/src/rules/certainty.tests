@@ -30,6 +30,15 @@ test "the edges have to meet along half of the columns that they share" {
   expect standings([first, laid(rows[1..], 0, 1, edges: left)])[1] == :firm
 }
 
+test "an unbroken seam of 5 cm is a join, even beside a wide hole" {
+  first = laid([band + band], 0, 0, edges: head)
+  (ten, nine) = (band[..10].pad_end(24, fill: '.'), band[..9].pad_end(24, fill: '.'))
+  long = laid([ten, ten, band + band], 0, 1, edges: left)
+  short = laid([nine, nine, band + band], 0, 1, edges: left)
+  expect standings([first, long])[1] == :firm
+  expect standings([first, short])[1] == :guess(:edges_apart)
+}
+
 test "two twins that could change places don't make each other firm" {
   foot = Edges { bottom: true }
   pieces = [

@@ -5,7 +5,8 @@ import ./stripes { cells_per_cm }
 // Tracings are rough, so edges that are one cell apart still meet.
 pub const seam_gap = 1
 
-const shortest_firm_seam = 3 * cells_per_cm
+const shortest_seam = 3 * cells_per_cm
+const long_stretch = 5 * cells_per_cm
 
 // The columns in which the two pieces meet.
 pub fn seam_columns(a: Piece, b: Piece) -> List<Int> {
@@ -17,10 +18,18 @@ pub fn seam_length(piece: Piece, others: [Piece]) -> Int {
   others.sum(other => seam_columns(piece, other).size)
 }
 
-// Any two ragged edges touch somewhere. These meet for 3 cm or more, and along at least half of the
-// columns that they share.
+// Any two ragged edges touch somewhere. To be a join they have to meet along half of the columns
+// that they share, or else for a long stretch, as they do when cloth is missing beside the seam.
 pub fn fit_closely(a: Piece, b: Piece) -> Bool {
   (first, end) = shared_columns(a, b)
-  length = seam_columns(a, b).size
-  length >= shortest_firm_seam and 2 * length >= end - first
+  seam = seam_columns(a, b)
+  seam.size >= shortest_seam and (2 * seam.size >= end - first or has_long_stretch(seam))
+}
+
+fn has_long_stretch(seam: [Int]) -> Bool {
+  for last in long_stretch - 1..seam.size {
+    if seam[last] - seam[last + 1 - long_stretch] < long_stretch { return true }
+  }
+
+  false
 }

@@ -1,0 +1,20 @@
+import ./sample
+
+test "the sample starts with two firm joins and one guess" {
+  survey = Survey(sample.study())
+  joins = survey.joins().map(join => (Int(join.a.id), Int(join.b.id), join.is_firm))
+  expect joins == [(1, 2, true), (2, 3, true), (1, 4, false)]
+  expect survey.firm_pieces().map(piece => piece.id) == [1, 2, 3]
+  expect survey.repeat?.period() == 32
+}
+
+test "the first offer for a fragment that was torn from a placed one is where it came from" {
+  id = u32(each(4, 5, 6, 7, 9))
+  survey = Survey(sample.study())
+  expect survey.entry(id)?.offers.first()?.piece.pose == sample.true_pose(id)
+}
+
+test "the reference and the stray fragment are offered nowhere" {
+  survey = Survey(sample.study())
+  expect survey.entries.filter(entry => entry.offers.is_empty()).map(entry => entry.id) == [1, 10]
+}
