@@ -7,9 +7,23 @@ import ./piece { Cloth, Pose }
 pub data Placement { id: u32, pose: Pose }
 
 pub data Study { title: Text, fragments: List<Fragment>, placements: List<Placement> = [] }
-  where are_distinct(fragments.map(it => it.id)) and are_distinct(placements.map(it => it.id))
-
 pub Study is Json
+
+// Searching takes longer as a layout grows, so one that's over 50 m across is taken for damage.
+const farthest_position = 5000
+
+// Reads a saved study, and returns none unless all of it can be shown and it keeps every rule.
+pub fn from_json(text: Str) -> Study? {
+  study = try json.try_decode<Study>(text)
+  (fragments, placements) = (study.fragments[..], study.placements[..])
+  is_sound = are_distinct(fragments.map(it => it.id))
+    and are_distinct(placements.map(it => it.id))
+    and fragments.all(it => it.shape() is not none)
+    and placements.all(it => max(it.pose.x.abs(), it.pose.y.abs()) <= farthest_position)
+    and study.layout().pieces.size == placements.size
+
+  if is_sound { study } else { none }
+}
 
 fn are_distinct(ids: [u32]) -> Bool { Set.of(ids).size == ids.size }
 
@@ -25,7 +39,7 @@ pub fn Study.unused_id(self) -> u32 {
   id
 }
 
-// A placement that breaks a rule can only come from text that was edited by hand. It's left off.
+// The layout is built afresh from the records, so a stale placement can't get past its rules.
 pub fn Study.layout(self) -> Layout {
   var layout = Layout()
   for placement in @placements {

@@ -31,3 +31,21 @@ test "a deleted fragment leaves no placement for a new one to inherit" {
   study.record(Fragment { ..fragment, id: study.unused_id() })
   expect placed_ids(study) == [1, 3, 4]
 }
+
+test "a study reads back as it was saved" {
+  expect from_json(json.encode(sample.study())) == sample.study()
+  expect from_json(each("", "[]", `{"title": "Notes"}`)) is none
+}
+
+test "a saved study that breaks a rule isn't read" {
+  var study = sample.study()
+  match each(0..5) {
+    0 => study.placements[1].pose.y = 0
+    1 => study.placements[3].pose.x = 999_999
+    2 => study.placements.push(Placement { id: 4, pose: Pose { x: 131 } })
+    3 => study.fragments[9].id = 9
+    else => study.fragments[9].stripes.clear()
+  }
+
+  expect from_json(json.encode(study)) is none
+}

@@ -1,5 +1,5 @@
 // All that the page says about a study, worked out afresh from its records after each change.
-import ./certainty { Standing, judge }
+import ./certainty { Standing, Verdict, judge }
 import ./extent { Extent, box_of, extent_of }
 import ./layout { without }
 import ./matching { matching_poses }
@@ -30,7 +30,7 @@ pub fn Survey.new(study: Study) -> Survey {
   for fragment in study.fragments {
     id = fragment.id
     cloth = study.cloth(id) else continue
-    verdict = verdicts.first_where(it => it.piece.id == id)
+    verdict: read Verdict? = verdicts.first_where(it => it.piece.id == id)
     poses: List<Pose> = match verdict {
       some(it) if it.standing == :reference => []
       some(it) => it.poses
