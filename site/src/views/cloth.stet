@@ -1,0 +1,92 @@
+// The drawings of cloth that every picture shares. They're styled by attributes alone, so that a
+// picture can be saved as a file of its own.
+import ../drawing/paths
+import ../rules/piece { Piece }
+import ../rules/shape { Shape }
+import ../rules/survey { Join }
+
+// The colors of lines and lettering, on the dark table and on paper.
+pub table Ink | line: Literal | ground: Literal | guess: Literal {
+  chalk       | "#fbf3e0"     | "#211e1b"       | "#ffc65c"
+  pencil      | "#211e1b"     | "#ffffff"       | "#211e1b"
+}
+
+// The table or the diagram draws this, whichever is showing, and the smaller pictures borrow it.
+pub view Texture() {
+  <pattern id="weave" width="1" height="1" patternUnits="userSpaceOnUse">
+    <path
+      d="M0 0h.08v1H0zM.5 0h.08v1H.5zM0 0h.5v.14H0zM.5 .5h.5v.14H.5z"
+      fill="#000"
+      opacity="0.2"
+    />
+  </pattern>
+}
+
+pub view Woven(shape: Shape, ink: Ink, pen: F64, is_guess: Bool = false) {
+  live outline = paths.outline_path(shape)
+
+  for dye, path in paths.dye_paths(shape) key dye {
+    <path class="dye" d={path} fill={dye.color} shape-rendering="crispEdges"/>
+  }
+  <path d={@outline} fill="url(#weave)" stroke={ink.ground} stroke-width={0.35 * pen}/>
+  <path
+    class="outline"
+    d={@outline}
+    fill="none"
+    stroke={if is_guess { ink.guess } else { ink.line }}
+    stroke-width={if is_guess { 0.35 * pen } else { 0.14 * pen }}
+    stroke-dasharray={if is_guess { "{1.3 * pen} {0.9 * pen}" } else { "none" }}
+  />
+  <path
+    class="finished"
+    d={paths.finished_edge_path(shape)}
+    stroke={ink.line}
+    stroke-width={0.8 * pen}
+    stroke-linecap="square"
+  />
+}
+
+pub view Laid(piece: Piece, ink: Ink, pen: F64, is_guess: Bool = false, ...g) {
+  <g transform="translate({piece.left()} {piece.top()})" ...>
+    <Woven shape={piece.shape.value} ink={ink} pen={pen} is_guess={is_guess}/>
+  </g>
+}
+
+// A firm join is stitched. A guessed one isn't, and is left with its piece's dashed outline.
+pub view Stitches(joins: [Join], ink: Ink, pen: F64) {
+  for join in joins if join.is_firm key (join.a.id, join.b.id) {
+    path = paths.stitch_path(join.a, join.b, 2.2 * pen)
+    <g class="stitches" stroke-linecap="round" pointer-events="none">
+      <path d={path} stroke={ink.ground} stroke-width={0.65 * pen}/>
+      <path d={path} stroke={ink.line} stroke-width={0.35 * pen}/>
+    </g>
+  }
+}
+
+// A guess's name has a question mark, so that it's plain without color too.
+pub view NameTag(piece: Piece, name: Str, is_guess: Bool, ink: Ink, pen: F64) {
+  live text = if is_guess { "{name} ?" } else { "{name}" }
+  live width = 1.3 * F64(@text.char_count()) + 1.8
+  live center = paths.center_of(piece)
+
+  <g class="tag" transform="translate({@center.0} {@center.1}) scale({pen})" pointer-events="none">
+    <rect
+      x={-@width / 2.0}
+      y="-1.8"
+      width={@width}
+      height="3.6"
+      rx="0.7"
+      fill={ink.ground}
+      opacity="0.9"
+    />
+    <text
+      y="0.8"
+      font-size="2.3"
+      font-weight="600"
+      text-anchor="middle"
+      fill={if is_guess { ink.guess } else { ink.line }}
+    >
+      {@text}
+    </text>
+  </g>
+}

@@ -1,0 +1,92 @@
+// What lies under the pieces: the rulers, the grid and the ghost of the whole cloth.
+import ../drawing/frame { Frame, ticks }
+import ../rules/piece { Piece }
+import ../rules/weave { Repeat, weave_of }
+import ../words { cm }
+import ./cloth { Ink }
+
+pub view Rulers(frame: Frame, ink: Ink) {
+  live step = frame.ruler_step()
+
+  (mat, pen) = (frame.mat, frame.pen)
+
+  <g stroke={ink.line} stroke-width={0.12 * pen}>
+    <path d={frame.lines(@step / 2, F64(mat.width()), F64(mat.length()))} opacity="0.13"/>
+    <path d={frame.lines(@step / 10, -0.8 * pen, -0.8 * pen)} opacity="0.5"/>
+    <path d={frame.lines(@step / 2, -1.6 * pen, -1.6 * pen)} opacity="0.7"/>
+    <rect
+      x={mat.left}
+      y={mat.top}
+      width={mat.width()}
+      height={mat.length()}
+      fill="none"
+      opacity="0.35"
+    />
+  </g>
+  <g fill={ink.line} opacity="0.75" font-size={2.1 * pen}>
+    for x in frame.columns_every(@step) {
+      <text class="across" x={x} y={F64(mat.top) - 2.4 * pen} text-anchor="middle">
+        if x == frame.cloth.left { "0 cm" } else { {cm(x - frame.cloth.left)} }
+      </text>
+    }
+    for y in frame.rows_every(@step) {
+      <text class="down" x={F64(mat.left) - 2.2 * pen} y={F64(y) + 0.7 * pen} text-anchor="end">
+        {cm(y - frame.cloth.top)}
+      </text>
+    }
+  </g>
+}
+
+// The smallest cloth, with each known stripe running faintly down the whole of it.
+pub view GhostCloth(frame: Frame, pieces: [Piece], ink: Ink) {
+  live weave = weave_of(pieces)
+
+  cloth = frame.cloth
+
+  <g opacity="0.17" shape-rendering="crispEdges">
+    for i, known in @weave.dyes key i {
+      dye = known else continue
+      <rect x={@weave.left + i} y={cloth.top} width="1" height={cloth.length()} fill={dye.color}/>
+    }
+  </g>
+  <rect
+    class="smallest-cloth"
+    x={cloth.left}
+    y={cloth.top}
+    width={cloth.width()}
+    height={cloth.length()}
+    fill="none"
+    stroke={ink.line}
+    stroke-width={0.15 * frame.pen}
+    opacity="0.6"
+  />
+}
+
+// A strip along the foot of the mat that carries the repeat on, with a mark at each round.
+pub view RepeatStrip(frame: Frame, repeat: Repeat, ink: Ink) {
+  live starts = ticks(frame.mat.left, frame.mat.right, repeat.origin, repeat.period())
+
+  (mat, pen) = (frame.mat, frame.pen)
+  top = F64(mat.bottom) + 1.2 * pen
+
+  <g shape-rendering="crispEdges">
+    for x in mat.left..mat.right {
+      <rect x={x} y={top} width="1" height={1.4 * pen} fill={repeat.dye_at(x).color}/>
+    }
+  </g>
+  <path
+    d={@starts.map(x => "M{x} {top}v{2.4 * pen}").join("")}
+    stroke={ink.line}
+    stroke-width={0.2 * pen}
+  />
+  <text
+    class="repeat"
+    x={repeat.origin}
+    y={top + 4.6 * pen}
+    font-size={2.1 * pen}
+    fill={ink.line}
+    opacity="0.75"
+  >
+    "The stripes repeat every {cm(repeat.period())} cm"
+  </text>
+}
