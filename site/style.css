@@ -19,3 +19,11 @@ body { background: var(--paper); }
     "tray inspector" auto / minmax(0, 1fr) 21rem;
   height: 100%;
 }
+
+.eyebrow {
+  margin: 0;
+  font: 600 0.72rem/1.4 var(--font-sans);
+  letter-spacing: 0.07em;
+  text-transform: uppercase;
+  color: var(--muted-foreground);
+}

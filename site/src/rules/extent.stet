@@ -1,5 +1,6 @@
 // The smallest cloth that some pieces could have come from, where they lie.
 import ./piece { Piece }
+import ./shape { Edges }
 
 pub data Extent { left: Int, top: Int, right: Int, bottom: Int }
 
@@ -27,6 +28,16 @@ pub fn extent_of(pieces: [Piece]) -> Extent? {
   for piece in pieces { extent = extent.including(piece) }
 
   extent
+}
+
+// The sides of the cloth that some piece has a finished edge for.
+pub fn finished_sides(pieces: [Piece]) -> Edges {
+  Edges {
+    left: pieces.any(piece => piece.shape.edges.left),
+    right: pieces.any(piece => piece.shape.edges.right),
+    top: pieces.any(piece => piece.shape.edges.top),
+    bottom: pieces.any(piece => piece.shape.edges.bottom),
+  }
 }
 
 pub spec fn holds_all(extent: Extent, pieces: [Piece]) -> Bool {

@@ -1,0 +1,14 @@
+// Steps and questions that the page tests share.
+import test_tabs { BrowserTab, css }
+
+pub fn card(name: Str) -> Text { css("[data-fragment='{name}']") }
+
+pub fn status(tab: BrowserTab, name: Str) -> Text {
+  tab.texts(css("[data-fragment='{name}'] .badge")).join("")
+}
+
+pub fn sizes(tab: BrowserTab) -> List<Text> { tab.texts(css(".sizes dd")) }
+
+pub fn tags(tab: BrowserTab) -> List<Text> { tab.texts(css("#table .tag")) }
+
+pub const sample_tags: List<Text> = ["T-01", "T-02", "T-03", "T-04 ?"]

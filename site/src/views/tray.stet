@@ -1,0 +1,47 @@
+// Every fragment of the study, whether it's placed or not.
+import ../bench
+import ../rules/shape { Shape }
+import ../rules/survey { Entry }
+import ../words
+import ./cloth { Woven }
+
+pub view Tray() {
+  <ul class="tray" aria-label="Fragments">
+    for entry in bench.findings.entries {
+      <li>
+        <button
+          class="plain"
+          class.placed={entry.placed is not none}
+          aria-pressed={bench.selected?.id == entry.id}
+          data-fragment={entry.name}
+          on.click={bench.select(entry.id)}
+        >
+          <Thumbnail shape={entry.cloth.upright.value}/>
+          <strong>{entry.name}</strong>
+          <Status entry={entry}/>
+        </button>
+      </li>
+    }
+  </ul>
+}
+
+view Thumbnail(shape: Shape) {
+  live pen = F64(max(shape.width(), shape.length)) / 28.0
+
+  <svg viewBox="-1 -1 {shape.width() + 2} {shape.length + 2}" aria-hidden="true">
+    <Woven shape={shape} ink={:pencil} pen={@pen}/>
+  </svg>
+}
+
+pub view Status(entry: Entry) {
+  live standing = entry.placed?.standing
+
+  <span
+    class="badge"
+    class.success={@standing == :firm}
+    class.warning={@standing is some(:guess(_))}
+    class.waiting={@standing is none}
+  >
+    if bench.findings.pieces.is_empty() { "Not placed" } else { {words.status(entry)} }
+  </span>
+}
