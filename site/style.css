@@ -5,6 +5,7 @@
 :root {
   --font-heading: "Iowan Old Style", "Palatino Linotype", Palatino, Georgia, serif;
   --paper: light-dark(#faf6ee, #1a1816);
+  --offer: #8fe0d6;
 }
 
 body { background: var(--paper); }

@@ -12,3 +12,15 @@ pub fn sizes(tab: BrowserTab) -> List<Text> { tab.texts(css(".sizes dd")) }
 pub fn tags(tab: BrowserTab) -> List<Text> { tab.texts(css("#table .tag")) }
 
 pub const sample_tags: List<Text> = ["T-01", "T-02", "T-03", "T-04 ?"]
+
+pub fn offer(number: Int) -> Text { css("[data-offer='{number}']") }
+
+pub fn place(tab: BrowserTab, name: Str, number: Int) {
+  tab.click(card(name))
+  tab.click(offer(number))
+}
+
+// Where a piece is drawn, in cells.
+pub fn drawn_at(tab: BrowserTab, name: Str) -> Text? {
+  tab.attribute(css("[data-name='{name}']"), "transform")
+}

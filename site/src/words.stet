@@ -1,9 +1,10 @@
 // How the page words its measurements and findings.
 import ./rules/extent { Extent }
+import ./rules/piece { Piece }
 import ./rules/shape { Edges }
 import ./rules/stripes { cell_mm }
-import ./rules/survey { Entry }
-import ./rules/certainty { Standing }
+import ./rules/survey { Entry, Offer, Survey }
+import ./rules/certainty { Doubt, Standing }
 
 pub fn cm(cells: Int) -> Text {
   mm = cells * cell_mm
@@ -25,6 +26,50 @@ pub fn status(entry: Entry) -> Text {
   } else {
     entry.offers.size.with_noun("position", "positions")
   }
+}
+
+pub fn doubt(reason: Doubt, positions: Int) -> Text {
+  match reason {
+    :several_positions => "Its stripes match equally well in {positions} positions."
+    :adrift => "It no longer rests against stripes that bear it out."
+    :edges_apart => "Its stripes match only here, but its torn edges don’t fit a neighbor’s."
+    :leans_on_guess => "Its stripes match only here, but that depends on another guess."
+  }
+}
+
+// Why a fragment stands as it does, or what to do with it next.
+pub fn advice(entry: Entry) -> Text {
+  count = entry.offers.size
+  match entry.placed?.standing {
+    some(:reference) => "This is the first piece on the table, and the others are measured from it."
+    some(:firm) => "Its stripes match only here, and its torn edge fits a piece that isn’t a guess."
+    some(:guess(reason)) => doubt(reason, count)
+    none if count == 0 => "Its stripes match nowhere that’s free. It may fit once more is placed, or be from another cloth."
+    none if count == 1 =>
+      "Its stripes match in just one position. Choose it to lay the fragment down."
+    none => "Its stripes match equally well in {count} positions. Choose one to try it as a guess."
+  }
+}
+
+pub fn edges(finished: Edges) -> Text {
+  selvedges = [finished.left, finished.right].count(it => it)
+  ends = [finished.top, finished.bottom].count(it => it)
+  var parts = List<Text>()
+  if selvedges > 0 { parts.push(selvedges.with_noun("selvedge", "selvedges")) }
+  if ends > 0 { parts.push(ends.with_noun("loom end", "loom ends")) }
+  if parts.is_empty() { "no finished edge" } else { parts.join(", ") }
+}
+
+// Where a piece's box starts, by the rulers.
+pub fn position(piece: Piece, cloth: Extent) -> Text {
+  place = "{cm(piece.left() - cloth.left)} across, {cm(piece.top() - cloth.top)} down"
+  if piece.pose.is_turned { "{place}, turned" } else { place }
+}
+
+pub fn fit(offer: Offer, survey: Survey) -> Text {
+  if offer.seam_length == 0 { return "Touches nothing" }
+  if offer.close_fits.is_empty() { return "Edges touch, but don’t fit" }
+  "Edge fits " + offer.close_fits.map(id => survey.name_of(id)).join(", ")
 }
 
 // What the finished edges of the firm pieces settle about the cloth's size.

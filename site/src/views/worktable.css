@@ -8,3 +8,7 @@
 }
 
 #table { display: block; width: 100%; height: 100%; }
+
+.piece { cursor: pointer; filter: drop-shadow(0 0.4px 0.6px #000a); transition: opacity 150ms; }
+.piece.selected { filter: brightness(1.15) drop-shadow(0 0 1px #fff3cf); }
+.piece.leaving { opacity: 0.25; }

@@ -4,6 +4,7 @@ import ../bench
 import ../drawing/frame { Frame }
 import ./cloth { Laid, NameTag, Stitches, Texture }
 import ./mat { GhostCloth, RepeatStrip, Rulers }
+import ./offers { OffersOnTable }
 
 // The mat has room for every fragment's offers, so it holds still as the selection changes.
 live framing = Frame(
@@ -30,6 +31,7 @@ pub view Worktable() {
           <GhostCloth frame={@framing} pieces={bench.findings.pieces} ink={:chalk}/>
         }
         <Pieces pen={@framing.pen}/>
+        if bench.selected is some(entry) { <OffersOnTable entry={entry} pen={@framing.pen}/> }
       </svg>
     </Zoomable>
   </div>
@@ -39,6 +41,11 @@ view Pieces(pen: F64) {
   for piece in bench.findings.pieces {
     <Laid
       class="piece"
+      class.selected={bench.selected?.id == piece.id}
+      class.leaving={
+        bench.previewed is some(moved) and moved.id == piece.id and moved.pose != piece.pose
+      }
+      on.click={bench.select(piece.id)}
       data-name={bench.findings.name_of(piece.id)}
       piece={piece}
       ink={:chalk}

@@ -1,0 +1,16 @@
+.inspector {
+  grid-area: inspector;
+  display: grid;
+  grid-template-columns: minmax(0, 1fr);
+  grid-auto-rows: max-content;
+  gap: 0.6rem;
+  padding: 1rem 1.1rem;
+  overflow-y: auto;
+  outline: none;
+}
+
+header, h3 { display: flex; align-items: center; justify-content: space-between; gap: 0.5rem; }
+h2 { margin: 0; font-size: 1.6rem; overflow-wrap: anywhere; font-variant-numeric: lining-nums; }
+.facts { margin: -0.5rem 0 0; color: var(--muted-foreground); }
+.advice { margin: 0.2rem 0; }
+.stripe-bar { display: flex; height: 1.25rem; overflow: hidden; border-radius: 3px; outline: 1px solid var(--border); }

@@ -1,0 +1,69 @@
+// The selected fragment: its record, how it stands, and where it could go.
+import icons { Icon }
+
+import ../bench
+import ../rules/extent { box_of, extent_of }
+import ../rules/piece { Pose }
+import ../rules/stripes { Stripe }
+import ../rules/survey { Entry }
+import ../words
+import ./offers { OfferList }
+import ./tray { Status }
+
+pub view Inspector() {
+  <section class="inspector" aria-label="Selected fragment" tabindex="-1">
+    if bench.selected is some(entry) {
+      <Summary entry={entry}/>
+      <Choices entry={entry}/>
+    } else {
+      <h2>"No fragments yet"</h2>
+      <p class="advice">
+        "Trace the largest fragment first, since its stripes will say the most about the rest."
+      </p>
+    }
+  </section>
+}
+
+view Summary(entry: Entry) {
+  <header><h2>{entry.name}</h2><Status entry={entry}/></header>
+  <p class="facts">
+    "{words.size(box_of(entry.cloth.at(Pose {})))} · {words.edges(entry.cloth.upright.edges)}"
+  </p>
+  if bench.current.fragment(entry.id) is some(fragment) { <StripeBar stripes={fragment.stripes}/> }
+  <div class="row">
+    if entry.placed is not none {
+      <button class="small" on.click={bench.lift(entry.id)}>
+        <Icon name={icons.arrow_up_from_line}/>"Lift off"
+      </button>
+    }
+  </div>
+}
+
+view StripeBar(stripes: [Stripe]) {
+  live names = stripes.map(stripe => "{stripe.dye.label} {words.cm(stripe.width)} cm")
+
+  <div class="stripe-bar" role="img" aria-label={@names.join(", ")}>
+    for i, stripe in stripes key i {
+      <span
+        data-tip={@names.get(i)}
+        style.flex-grow="{stripe.width}"
+        style.background-color={stripe.dye.color}
+      ></span>
+    }
+  </div>
+}
+
+view Choices(entry: Entry) {
+  if extent_of(bench.findings.pieces) is some(cloth) {
+    <p class="advice" role="status">{words.advice(entry)}</p>
+    if not entry.offers.is_empty() {
+      <h3 class="eyebrow"><span>"Position, in cm"</span><span>"Smallest cloth"</span></h3>
+      <OfferList entry={entry} cloth={cloth}/>
+    }
+  } else {
+    <p class="advice">
+      "The table is empty. Start with a large fragment, or one that has a finished edge."
+    </p>
+    <button on.click={bench.place(entry.id, Pose {})}>"Lay it down first"</button>
+  }
+}
