@@ -10,7 +10,8 @@
 
 body { background: var(--paper); }
 
-.app { display: grid; grid-template: auto minmax(0, 1fr) / minmax(0, 1fr); height: 100dvh; }
+.app { display: flex; flex-direction: column; height: 100dvh; outline: none; }
+.app > main { flex: 1; min-height: 0; }
 
 .workspace {
   display: grid;

@@ -1,14 +1,42 @@
+import widgets/dialog
+import widgets/shortcuts
+import widgets/toasts
 import widgets/tooltips
 
+import ./bench
+import ./views/bar { Bar }
 import ./views/inspector { Inspector }
 import ./views/sizes { Sizes }
 import ./views/tray { Tray }
 import ./views/worktable { Worktable }
 
+type Shortcut = undo | redo
+
+const commands: List<shortcuts.Command<Shortcut>> = [
+  shortcuts.Command { id: Shortcut.undo, label: "Undo", keys: "mod+z" },
+  shortcuts.Command { id: Shortcut.redo, label: "Redo", keys: "mod+shift+z" },
+]
+
+var listener = shortcuts.Listener()
+
+fn press(key: KeyEvent) {
+  match @listener.press(key, commands) else return {
+    :undo => bench.step_back()
+    :redo => bench.step_forward()
+  }
+}
+
 view Page() {
-  <div class="app">
-    <header class="bar"><h1>"Textile Fragment Layout Table"</h1></header>
+  <div class="app" on.keydown={press(event)}>
+    <Bar/>
+    if bench.is_unreadable {
+      <p class="alert danger" role="alert">
+        "The study that this browser had saved can’t be read, so this is the sample."
+      </p>
+    }
     <main class="workspace"><Worktable/><Tray/><Sizes/><Inspector/></main>
+    <dialog.ConfirmDialog/>
+    <toasts.ToastList/>
     <tooltips.Tooltips/>
   </div>
 }

@@ -1,14 +1,22 @@
 // The study that's open, and the fragment that's being worked on.
 import storage
+import extra/undo
 import ./rules/piece { Piece, Pose }
 import ./rules/sample
 import ./rules/study { Study, from_json }
 import ./rules/survey { Entry, Survey }
 
-live saved = storage.slot("study", sample.study(), from_text: from_json)
+var history = undo.History<Study>.new(max_steps: 200)
+
+// Undo would erase what another tab has saved, so a change from there ends the history.
+live saved =
+  storage.slot("study", sample.study(), from_text: from_json, on.outside_change: @history.clear())
 
 pub live current = @saved.value
 pub live findings = Survey(@current)
+pub live is_unreadable = @saved.is_unreadable
+pub live can_undo = @history.can_undo()
+pub live can_redo = @history.can_redo()
 
 var chosen_id: u32? = none
 
@@ -32,12 +40,37 @@ pub fn select(id: u32) {
 
 pub fn preview(pose: Pose?) { @previewed_pose = pose }
 
-// Every change to the study goes through here.
+// Every change to the study goes through here, and is one step for Undo.
 fn change(make_change: fn(edit Study)) {
   var next = copy @current
   make_change(edit next)
+  if next == @current { return }
+  @history.record(@current)
+  save(next)
+}
+
+fn save(next: Study) {
   @previewed_pose = none
-  if next != @current { @saved.set(next) }
+  @saved.set(next)
+}
+
+pub fn step_back() {
+  var earlier = copy @current
+  if @history.undo(edit earlier) { save(earlier) }
+}
+
+pub fn step_forward() {
+  var later = copy @current
+  if @history.redo(edit later) { save(later) }
+}
+
+pub fn open(other: Study) {
+  @chosen_id = none
+  change(it => it = copy other)
+}
+
+pub fn rename(title: Str) {
+  if not title.is_blank() { change(it => it.title = title.trim()) }
 }
 
 pub fn place(id: u32, pose: Pose) {

@@ -29,6 +29,7 @@ pub view OffersOnTable(entry: Entry, pen: F64) {
     (x, y) = @spots.get(i) else continue
     <g
       class="marker"
+      role="presentation"
       transform="translate({x} {y}) scale({pen})"
       on.pointerenter={bench.preview(offer.piece.pose)}
       on.pointerleave={bench.preview(none)}

@@ -41,6 +41,7 @@ view Pieces(pen: F64) {
   for piece in bench.findings.pieces {
     <Laid
       class="piece"
+      role="presentation"
       class.selected={bench.selected?.id == piece.id}
       class.leaving={
         bench.previewed is some(moved) and moved.id == piece.id and moved.pose != piece.pose

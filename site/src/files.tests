@@ -1,0 +1,66 @@
+import test_tabs { css, open_blank_tab, open_tab, role }
+
+import ./helpers { offer, place, sample_tags, tags }
+
+with test_tabs
+
+test "Undo and Redo go a step at a time, and a click that changed nothing isn't a step" {
+  tab = open_tab("/")
+  place(tab, "T-06", 1)
+  tab.click(offer(1))
+  tab.press("ctrl+z")
+  expect tags(tab) == sample_tags and tab.is_disabled("Undo")
+  tab.click("Redo")
+  expect tags(tab) == sample_tags + ["T-06"] and tab.is_disabled("Redo")
+}
+
+test "two tabs share the study, and neither can undo the other's work" {
+  (first, second) = (open_tab("/"), open_tab("/"))
+  place(first, "T-06", 1)
+  place(second, "T-09", 1)
+  expect tags(first) == sample_tags + ["T-06", "T-09 ?"] and first.is_disabled("Undo")
+}
+
+test "a study goes to a file and comes back" {
+  tab = open_tab("/")
+  tab.type("Name of the study", "Tomb 4")
+  place(tab, "T-06", 1)
+  tab.click("Study")
+  tab.click("Save to a file")
+  tab.click("Study")
+  tab.click("Start a new study")
+  expect tab.is_visible("No fragments yet") and tags(tab).is_empty()
+
+  file = tab.downloads()[0]
+  expect file.name == "Tomb 4.json"
+  tab.add_file(file.name, "application/json", file.body)
+  tab.type(css("input[type=file]"), file.name)
+  expect tags(tab) == sample_tags + ["T-06"] and tab.value("Name of the study") == "Tomb 4"
+}
+
+test "a file that isn't a study changes nothing" {
+  tab = open_tab("/")
+  tab.add_file("notes.json", "application/json", "[1, 2]")
+  tab.type(css("input[type=file]"), "notes.json")
+  expect tab.is_visible("That file isn’t a study from this page, or it’s damaged.")
+  expect tags(tab) == sample_tags
+}
+
+test "someone's own records aren't closed without asking" {
+  var own = sample.study()
+  own.delete(10)
+  tab = open_tab("/")
+  tab.store(:local, "study", json.encode(own))
+  tab.click("Study")
+  tab.click("Open the sample")
+  (answer, fragments) = each(("Cancel", 9), ("Close it", 10))
+  tab.click(answer)
+  expect tab.count(css("[data-fragment]")) == fragments
+}
+
+test "a saved study that can't be read is reported" {
+  tab = open_blank_tab()
+  tab.store(:local, "study", "moth-eaten")
+  tab.visit("/")
+  expect tab.has_text(role(:alert), "can’t be read") and tags(tab) == sample_tags
+}
