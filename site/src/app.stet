@@ -4,17 +4,19 @@ import widgets/toasts
 import widgets/tooltips
 
 import ./bench
+import ./hand
 import ./views/bar { Bar }
 import ./views/inspector { Inspector }
 import ./views/sizes { Sizes }
 import ./views/tray { Tray }
 import ./views/worktable { Worktable }
 
-type Shortcut = undo | redo
+type Shortcut = undo | redo | let_go
 
 const commands: List<shortcuts.Command<Shortcut>> = [
   shortcuts.Command { id: Shortcut.undo, label: "Undo", keys: "mod+z" },
   shortcuts.Command { id: Shortcut.redo, label: "Redo", keys: "mod+shift+z" },
+  shortcuts.Command { id: Shortcut.let_go, label: "Abandon a drag", keys: "escape" },
 ]
 
 var listener = shortcuts.Listener()
@@ -23,6 +25,7 @@ fn press(key: KeyEvent) {
   match @listener.press(key, commands) else return {
     :undo => bench.step_back()
     :redo => bench.step_forward()
+    :let_go => hand.let_go()
   }
 }
 

@@ -1,6 +1,7 @@
 // The study that's open, and the fragment that's being worked on.
 import storage
 import extra/undo
+import ./drawing/frame { Frame }
 import ./rules/piece { Piece, Pose }
 import ./rules/sample
 import ./rules/study { Study, from_json }
@@ -17,6 +18,12 @@ pub live findings = Survey(@current)
 pub live is_unreadable = @saved.is_unreadable
 pub live can_undo = @history.can_undo()
 pub live can_redo = @history.can_redo()
+
+// The mat has room for every fragment's offers, so it holds still as the selection changes.
+pub live framing = Frame(
+  @findings.pieces,
+  @findings.entries.flat_map(entry => entry.offers.map(offer => offer.piece)),
+)
 
 var chosen_id: u32? = none
 

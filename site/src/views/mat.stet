@@ -15,6 +15,7 @@ pub view Rulers(frame: Frame, ink: Ink) {
     <path d={frame.lines(@step / 10, -0.8 * pen, -0.8 * pen)} opacity="0.5"/>
     <path d={frame.lines(@step / 2, -1.6 * pen, -1.6 * pen)} opacity="0.7"/>
     <rect
+      class="mat"
       x={mat.left}
       y={mat.top}
       width={mat.width()}

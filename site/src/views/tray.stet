@@ -1,12 +1,17 @@
 // Every fragment of the study, whether it's placed or not.
 import ../bench
+import ../hand
 import ../rules/shape { Shape }
 import ../rules/survey { Entry }
 import ../words
 import ./cloth { Woven }
 
 pub view Tray() {
-  <ul class="tray" aria-label="Fragments">
+  <ul
+    class="tray"
+    aria-label="Fragments"
+    on.touchmove={if hand.is_holding { event.prevent_default() }}
+  >
     for entry in bench.findings.entries {
       <li>
         <button
@@ -15,6 +20,7 @@ pub view Tray() {
           aria-pressed={bench.selected?.id == entry.id}
           data-fragment={entry.name}
           on.click={bench.select(entry.id)}
+          on.pointerdown={hand.press_in_tray(entry.id, event)}
         >
           <Thumbnail shape={entry.cloth.upright.value}/>
           <strong>{entry.name}</strong>

@@ -1,16 +1,13 @@
 // The measured table, with the placed pieces on it.
 import extra/zoomable { Zoomable }
 import ../bench
+import ../drawing/paths
+import ../hand
+import ../rules/piece { Pose }
 import ../drawing/frame { Frame }
 import ./cloth { Laid, NameTag, Stitches, Texture }
 import ./mat { GhostCloth, RepeatStrip, Rulers }
 import ./offers { OffersOnTable }
-
-// The mat has room for every fragment's offers, so it holds still as the selection changes.
-live framing = Frame(
-  bench.findings.pieces,
-  bench.findings.entries.flat_map(entry => entry.offers.map(offer => offer.piece)),
-)
 
 fn view_box(shown: Frame) -> Text {
   (mat, margin) = (shown.mat, 8.0 * shown.pen)
@@ -21,19 +18,26 @@ fn view_box(shown: Frame) -> Text {
 pub view Worktable() {
   <div class="worktable dark">
     <Zoomable label="Layout table" fills wheel_zooms>
-      <svg id="table" viewBox={view_box(@framing)} role="img" aria-label="The placed fragments">
+      <svg
+        id="table"
+        viewBox={view_box(bench.framing)}
+        role="img"
+        aria-label="The placed fragments"
+      >
         <defs><Texture/></defs>
-        <Rulers frame={@framing} ink={:chalk}/>
+        <Rulers frame={bench.framing} ink={:chalk}/>
         if bench.findings.repeat is some(repeat) {
-          <RepeatStrip frame={@framing} repeat={repeat} ink={:chalk}/>
+          <RepeatStrip frame={bench.framing} repeat={repeat} ink={:chalk}/>
         }
         if not bench.findings.pieces.is_empty() {
-          <GhostCloth frame={@framing} pieces={bench.findings.pieces} ink={:chalk}/>
+          <GhostCloth frame={bench.framing} pieces={bench.findings.pieces} ink={:chalk}/>
         }
-        <Pieces pen={@framing.pen}/>
-        if bench.selected is some(entry) { <OffersOnTable entry={entry} pen={@framing.pen}/> }
+        <Pieces pen={bench.framing.pen}/>
+        if bench.selected is some(entry) { <OffersOnTable entry={entry} pen={bench.framing.pen}/> }
+        <Carried/>
       </svg>
     </Zoomable>
+    <Legend/>
   </div>
 }
 
@@ -47,6 +51,7 @@ view Pieces(pen: F64) {
         bench.previewed is some(moved) and moved.id == piece.id and moved.pose != piece.pose
       }
       on.click={bench.select(piece.id)}
+      on.pointerdown={hand.press_on_table(piece, event)}
       data-name={bench.findings.name_of(piece.id)}
       piece={piece}
       ink={:chalk}
@@ -64,4 +69,23 @@ view Pieces(pen: F64) {
       pen={pen}
     />
   }
+}
+
+view Carried() {
+  if bench.selected is some(entry) and hand.center is some((x, y)) {
+    piece = bench.previewed else entry.cloth.at(Pose {})
+    (from_x, from_y) = paths.center_of(piece)
+    <g class="carried" transform="translate({x - from_x} {y - from_y})">
+      <Laid piece={piece} ink={:chalk} pen={bench.framing.pen}/>
+    </g>
+  }
+}
+
+view Legend() {
+  <ul class="legend" aria-label="Key">
+    <li class="firm">"Firm join"</li>
+    <li class="guess">"Guess"</li>
+    <li class="edge">"Finished edge"</li>
+    <li class="offered">"Matching position"</li>
+  </ul>
 }
