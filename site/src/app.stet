@@ -6,6 +6,7 @@ import widgets/tooltips
 import ./bench
 import ./hand
 import ./views/bar { Bar }
+import ./views/editor { Editor }
 import ./views/inspector { Inspector }
 import ./views/sizes { Sizes }
 import ./views/tray { Tray }
@@ -38,6 +39,7 @@ view Page() {
       </p>
     }
     <main class="workspace"><Worktable/><Tray/><Sizes/><Inspector/></main>
+    <Editor/>
     <dialog.ConfirmDialog/>
     <toasts.ToastList/>
     <tooltips.Tooltips/>

@@ -2,6 +2,7 @@
 import storage
 import extra/undo
 import ./drawing/frame { Frame }
+import ./rules/fragment { Fragment }
 import ./rules/piece { Piece, Pose }
 import ./rules/sample
 import ./rules/study { Study, from_json }
@@ -89,3 +90,10 @@ pub fn lift(id: u32) {
   select(id)
   change(it => it.lift(id))
 }
+
+pub fn record(fragment: Fragment) {
+  select(fragment.id)
+  change(it => it.record(fragment))
+}
+
+pub fn delete(id: u32) { change(it => it.delete(id)) }

@@ -24,3 +24,10 @@ pub fn place(tab: BrowserTab, name: Str, number: Int) {
 pub fn drawn_at(tab: BrowserTab, name: Str) -> Text? {
   tab.attribute(css("[data-name='{name}']"), "transform")
 }
+
+pub fn draw_rectangle(tab: BrowserTab, width: Str, length: Str) {
+  tab.click("Rectangle")
+  tab.type("Width in cm", width)
+  tab.type("Length in cm", length)
+  tab.click("Draw it")
+}

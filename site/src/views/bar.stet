@@ -7,6 +7,7 @@ import ../bench
 import ../files
 import ../rules/sample
 import ../rules/study { Study }
+import ./editor
 
 pub view Bar() {
   <header class="bar">
@@ -48,6 +49,9 @@ pub view Bar() {
         <Icon name={icons.folder_open}/>
       </uploads.FileButton>
       <StudyMenu/>
+      <button class="primary" on.click={editor.begin_new()}>
+        <Icon name={icons.pen_tool}/>"Trace a fragment"
+      </button>
     </div>
   </header>
 }

@@ -1,5 +1,6 @@
 // The selected fragment: its record, how it stands, and where it could go.
 import icons { Icon }
+import widgets/dialog
 
 import ../bench
 import ../rules/extent { box_of, extent_of }
@@ -7,6 +8,7 @@ import ../rules/piece { Pose }
 import ../rules/stripes { Stripe }
 import ../rules/survey { Entry }
 import ../words
+import ./editor
 import ./offers { OfferList }
 import ./tray { Status }
 
@@ -31,12 +33,25 @@ view Summary(entry: Entry) {
   </p>
   if bench.current.fragment(entry.id) is some(fragment) { <StripeBar stripes={fragment.stripes}/> }
   <div class="row">
+    <button class="small" on.click={editor.begin(entry.id)}>
+      <Icon name={icons.pencil}/>"Edit"
+    </button>
     if entry.placed is not none {
       <button class="small" on.click={bench.lift(entry.id)}>
         <Icon name={icons.arrow_up_from_line}/>"Lift off"
       </button>
     }
+    <button class="small ghost end" on.click={ask_to_delete(entry.id)}>
+      <Icon name={icons.trash_2}/>"Delete"
+    </button>
   </div>
+}
+
+action ask_to_delete(id: u32) {
+  skip if running
+
+  question = "Delete the record of {bench.findings.name_of(id)}?"
+  if await dialog.confirm(question, accept: "Delete it", is_destructive: true) { bench.delete(id) }
 }
 
 view StripeBar(stripes: [Stripe]) {

@@ -13,7 +13,7 @@ pub view Tray() {
     on.touchmove={if hand.is_holding { event.prevent_default() }}
   >
     for entry in bench.findings.entries {
-      <li>
+      <li id="fragment-{entry.id}">
         <button
           class="plain"
           class.placed={entry.placed is not none}
