@@ -15,9 +15,9 @@ pub table Ink | line: Literal | ground: Literal | guess: Literal {
 pub view Texture() {
   <pattern id="weave" width="1" height="1" patternUnits="userSpaceOnUse">
     <path
-      d="M0 0h.08v1H0zM.5 0h.08v1H.5zM0 0h.5v.14H0zM.5 .5h.5v.14H.5z"
+      d="M0 0h1v1H0zM.25 0q-.48 .5 0 1q.48-.5 0-1zM.75-.5q-.48 .5 0 1q.48-.5 0-1zM.75 .5q-.48 .5 0 1q.48-.5 0-1z"
       fill="#000"
-      opacity="0.2"
+      opacity="0.16"
     />
   </pattern>
 }

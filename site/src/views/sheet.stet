@@ -1,39 +1,154 @@
 // The sheet on which a fragment's outline and warp are traced.
-import widgets/menus
+import uploads
+import extra/undo
 
 import ../draft { Draft }
-import ../rules/tracing { Point, rectangle }
+import ../pen { Stroke }
+import ../rules/tracing { Degrees, Point }
+import ./rectangle { RectangleButton }
+import ./sheet_drawing { SheetDrawing }
+
+type Tool = outline | warp
+type SheetCm = Int where 5 <= it <= 200, "Give a width from 5 to 200 cm."
+
+// One pointer at work, with what to put back if it's interrupted. It has no stroke if it's aiming
+// the warp.
+data Gesture { pointer: Int, start: Point, stroke: Stroke?, outline: List<Point>, warp: Degrees? }
+
+fn sheet_for(outline: [Point]) -> SheetCm {
+  farthest = outline.map(point => Int(max(point.x, point.y))).max() else return 30
+  min((farthest + 30).ceil_div(50) * 5, 200)
+}
 
 pub view Sheet(edit draft: Draft) {
+  var tool = Tool.outline
+  var width_cm: SheetCm = sheet_for(@draft.outline)
+  var photo: File? = none
+  var gesture: Gesture? = none
+  var history = undo.History<List<Point>>.new()
+  live reach = F64(@width_cm) * 0.18
+
+  fn point_under(pointer: PointerEvent) -> Point {
+    mm = @width_cm * 10
+    scale = F64(mm) / pointer.width
+    Point {
+      x: (pointer.x * scale).round().to_int_clamped(0, mm),
+      y: (pointer.y * scale).round().to_int_clamped(0, mm),
+    }
+  }
+
+  fn press(pointer: PointerEvent) {
+    if pointer.button != 0 or @gesture is not none { return }
+    start = point_under(pointer)
+    outline = copy @draft.outline
+    stroke: Stroke? = if @tool == :outline {
+      pen.press(edit @draft.outline, start, @reach)
+    } else {
+      none
+    }
+
+    @gesture = Gesture { pointer: pointer.id, start, stroke, outline, warp: @draft.warp }
+  }
+
+  fn move(pointer: PointerEvent) {
+    going = @gesture else return
+    if going.pointer != pointer.id { return }
+    point = point_under(pointer)
+    if going.stroke is some(stroke) {
+      pen.move(edit @draft.outline, stroke, point, @reach)
+    } else if pen.apart(going.start, point) > @reach {
+      @draft.warp = pen.bearing(going.start, point)
+    }
+  }
+
+  fn release(pointer: PointerEvent) {
+    ended = @gesture else return
+    if ended.pointer != pointer.id { return }
+    if ended.outline != @draft.outline { @history.record(ended.outline) }
+    @gesture = none
+  }
+
+  fn abandon() {
+    ended = @gesture.take() else return
+    (@draft.outline, @draft.warp) = (ended.outline, ended.warp)
+  }
+
+  fn replace_outline(outline: List<Point>) {
+    abandon()
+    @history.change(edit @draft.outline, it => it = copy outline)
+    if @photo is none and not outline.is_empty() { @width_cm = max(@width_cm, sheet_for(outline)) }
+  }
+
+  fn take_back() {
+    abandon()
+    @history.undo(edit @draft.outline)
+  }
+
   <section class="sheet">
-    <RectangleButton on.draw={@draft.outline = value}/>
-    <label>"Warp angle" <input type="number" value={edit @draft.warp}/></label>
+    <div class="row">
+      <div class="segmented" role="group" aria-label="Tool">
+        <button type="button" aria-pressed={@tool == :outline} on.click={@tool = :outline}>
+          "1 · Outline"
+        </button>
+        <button type="button" aria-pressed={@tool == :warp} on.click={@tool = :warp}>
+          "2 · Thread direction"
+        </button>
+      </div>
+      <button
+        type="button"
+        class="small ghost end"
+        disabled={not @history.can_undo()}
+        on.click={take_back()}
+      >
+        "Take back"
+      </button>
+      <button
+        type="button"
+        class="small ghost"
+        disabled={@draft.outline.is_empty()}
+        on.click={replace_outline([])}
+      >
+        "Clear"
+      </button>
+      <RectangleButton on.draw={replace_outline(value)}/>
+    </div>
+    <p class="hint">{hint(@tool)}</p>
+    <div class="paper">
+      if @photo is some(file) { <img file={file} alt="The photograph being traced"/> }
+      <svg
+        id="sheet"
+        viewBox="0 0 {@width_cm * 10} {@width_cm * 10}"
+        role="img"
+        aria-label="Tracing sheet"
+        on.pointerdown={press(event)}
+        on.pointermove={move(event)}
+        on.pointerup={release(event)}
+        on.pointercancel={abandon()}
+      >
+        <SheetDrawing draft={@draft} width_cm={@width_cm} is_over_photo={@photo is not none}/>
+      </svg>
+    </div>
+    <div class="row settings">
+      <label>
+        "Sheet width in cm" <input type="number" min="5" max="200" value={edit @width_cm}/>
+      </label>
+      <label>
+        "Warp angle" <input type="number" min="-180" max="180" value={edit @draft.warp}/>
+      </label>
+      <uploads.FileButton
+        class="small end"
+        accept="image/*"
+        multiple={false}
+        data-tip="It fills the sheet’s width, so set that first. It isn’t saved."
+        on.files={@photo = value.first()}
+      >
+        "Trace over a photo"
+      </uploads.FileButton>
+    </div>
   </section>
 }
 
-type Side = F64 where 0.5 <= it <= 190.0, "Give a length from 0.5 to 190 cm."
-
-// For a fragment that has been measured but not traced, and for people who use no pointer.
-view RectangleButton(on.draw: List<Point>) {
-  var width: Side? = none
-  var length: Side? = none
-
-  fn draw() {
-    (some(across), some(down)) = (@width, @length) else return
-    on.draw(rectangle(to_mm(across), to_mm(down), margin: 50))
-    menus.close_popover()
-  }
-
-  <menus.Popover class="small ghost" popup_label="Measured rectangle">
-    view label() { "Rectangle" }
-    <form on.submit={draw()}>
-      <label>"Width in cm" <input inputmode="decimal" required value={edit @width}/></label>
-      <label>"Length in cm" <input inputmode="decimal" required value={edit @length}/></label>
-      <button>"Draw it"</button>
-    </form>
-  </menus.Popover>
-}
-
-fn to_mm(side: Side) -> Int {
-  (side * 10.0).round().to_int() else panic("a side is finite")
+table hint(tool: Tool) -> Str {
+  :outline => "Click corner by corner, or draw round the fragment. Drag a corner to move it."
+  :warp    => "Drag along a warp thread, which runs the same way as the stripes."
 }

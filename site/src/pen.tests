@@ -1,0 +1,56 @@
+import test_tabs { BrowserTab, css, open_tab }
+
+with test_tabs
+
+fn open_sheet() -> BrowserTab {
+  tab = open_tab("/")
+  tab.click("Trace a fragment")
+  tab
+}
+
+fn stroke(tab: BrowserTab, points: [(Int, Int)]) {
+  for i, (x, y) in points {
+    tab.point_at(css("#sheet"), F64(x), F64(y))
+    if i == 0 { tab.pointer_down() }
+  }
+
+  tab.pointer_up()
+}
+
+fn outline(tab: BrowserTab) -> Text? { tab.attribute(css("#sheet polygon"), "points") }
+
+test "corners are added, moved, put into a side and taken back" {
+  tab = open_sheet()
+  for corner in [(50, 50), (150, 50), (150, 90)] { stroke(tab, [corner]) }
+  stroke(tab, [(150, 90), (160, 120)])
+  stroke(tab, [(100, 50), (100, 30)])
+  expect outline(tab) == "50,50 100,30 150,50 160,120"
+  tab.click("Clear")
+  tab.click("Take back")
+  tab.click("Take back")
+  expect outline(tab) == "50,50 150,50 160,120"
+}
+
+test "the stripes are measured across the warp that was drawn" {
+  tab = open_sheet()
+  stroke(tab, [(50, 50), (150, 50), (150, 90), (50, 90)])
+  expect tab.texts(css(".total")) == ["0 of 10 cm"]
+  tab.click("2 · Thread direction")
+  stroke(tab, [(60, 200), (200, 200)])
+  expect tab.value("Warp angle") == "90" and tab.texts(css(".total")) == ["0 of 4 cm"]
+  tab.click("Add Red")
+  tab.click("Stretch the last")
+  tab.click("Save fragment")
+  expect tab.texts(css(".facts")) == ["4 × 10 cm · no finished edge"]
+}
+
+test "a stroke that's interrupted leaves nothing behind, and a second finger doesn't draw" {
+  tab = open_sheet()
+  tab.finger_down(css("#sheet"), 50.0, 50.0)
+  tab.finger_down(css("#sheet"), 200.0, 200.0, finger: 2)
+  tab.finger_move(css("#sheet"), 250.0, 200.0, finger: 2)
+  expect outline(tab) == "50,50"
+  tab.cancel_touch()
+  stroke(tab, [(80, 80)])
+  expect outline(tab) == "80,80"
+}
