@@ -1,4 +1,7 @@
 // The size of the smallest cloth, with the guesses and without them.
+import icons { Icon }
+
+import ../arranging
 import ../bench
 import ../rules/extent { extent_of, finished_sides }
 import ../words
@@ -26,5 +29,8 @@ pub view Sizes() {
     } else {
       <p>"Nothing is on the table yet."</p>
     }
+    <button class="small" disabled={bench.findings.entries.is_empty()} aria-busy={arranging.find_smallest_cloth.running} on.click={arranging.find_smallest_cloth()}>
+      <Icon name={icons.shrink}/>"Search for the smallest cloth"
+    </button>
   </section>
 }

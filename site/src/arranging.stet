@@ -1,0 +1,26 @@
+// Runs the search for the smallest cloth without freezing the page.
+import widgets/toasts
+
+import ./bench
+import ./rules/extent { extent_of }
+import ./rules/search { Search }
+import ./words
+
+pub action find_smallest_cloth() {
+  skip if running
+
+  before = copy bench.current
+  var search = Search(bench.findings)
+  while search.step() {
+    await sleep(1ms)
+    if bench.current != before {
+      return toasts.show("The study changed, so the search stopped.")
+    }
+  }
+
+  if search.best == bench.findings.pieces { return toasts.show("The search found nothing better.") }
+  bench.rearrange(search.best)
+  cloth = extent_of(search.best) else return
+  share = "{search.best.size} of {before.fragments.size.with_noun("fragment", "fragments")}"
+  toasts.show("The smallest cloth found is {words.size(cloth)}, and holds {share}.")
+}
