@@ -6,6 +6,10 @@ import ./rules/extent { extent_of }
 import ./rules/search { Search }
 import ./words
 
+pub fn start_or_stop() {
+  if find_smallest_cloth.running { find_smallest_cloth.stop() } else { find_smallest_cloth() }
+}
+
 pub action find_smallest_cloth() {
   skip if running
 

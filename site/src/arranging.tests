@@ -1,6 +1,6 @@
 import test_tabs { css, open_tab, wait }
 
-import ./helpers { place, sample_tags, sizes, tags }
+import ./helpers { sample_tags, sizes, tags }
 
 with test_tabs
 
@@ -27,4 +27,12 @@ test "a change that's made during the search isn't overwritten" {
   tab.click("Undo")
   wait(1s)
   expect tab.is_visible("The study changed, so the search stopped.") and tags(tab) == sample_tags
+}
+
+test "a search that's stopped changes nothing" {
+  tab = open_tab("/")
+  tab.click("Search for the smallest cloth")
+  tab.click("Stop searching")
+  wait(1s)
+  expect tags(tab) == sample_tags
 }

@@ -29,8 +29,21 @@ pub view Sizes() {
     } else {
       <p>"Nothing is on the table yet."</p>
     }
-    <button class="small" disabled={bench.findings.entries.is_empty()} aria-busy={arranging.find_smallest_cloth.running} on.click={arranging.find_smallest_cloth()}>
-      <Icon name={icons.shrink}/>"Search for the smallest cloth"
-    </button>
+    <SearchButton/>
   </section>
+}
+
+// With dozens of fragments a search can take a minute, so the same button stops it.
+view SearchButton() {
+  live is_searching = arranging.find_smallest_cloth.running
+
+  <button class="small" disabled={bench.findings.entries.is_empty()} on.click={arranging.start_or_stop()}>
+    if @is_searching {
+      <span class="spinner"></span>
+      "Stop searching"
+    } else {
+      <Icon name={icons.shrink}/>
+      "Search for the smallest cloth"
+    }
+  </button>
 }
