@@ -11,7 +11,8 @@
 body { background: var(--paper); }
 
 .app { display: flex; flex-direction: column; height: 100dvh; outline: none; }
-.app > main { flex: 1; min-height: 0; }
+.app > main { flex: 1; min-height: 0; overflow-y: auto; }
+.app [role="tabpanel"] { height: 100%; margin: 0; padding: 0; }
 
 .workspace {
   display: grid;
@@ -28,4 +29,9 @@ body { background: var(--paper); }
   letter-spacing: 0.07em;
   text-transform: uppercase;
   color: var(--muted-foreground);
+}
+
+@media print {
+  body { background: none; }
+  .app, .app > main { display: block; height: auto; overflow: visible; }
 }

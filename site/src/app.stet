@@ -1,11 +1,13 @@
 import widgets/dialog
 import widgets/shortcuts
+import widgets/tabs
 import widgets/toasts
 import widgets/tooltips
 
 import ./bench
 import ./hand
-import ./views/bar { Bar }
+import ./views/bar { Bar, Screen }
+import ./views/diagram { Diagram }
 import ./views/editor { Editor }
 import ./views/inspector { Inspector }
 import ./views/sizes { Sizes }
@@ -20,6 +22,7 @@ const commands: List<shortcuts.Command<Shortcut>> = [
   shortcuts.Command { id: Shortcut.let_go, label: "Abandon a drag", keys: "escape" },
 ]
 
+var screen = Screen.worktable
 var listener = shortcuts.Listener()
 
 fn press(key: KeyEvent) {
@@ -32,13 +35,20 @@ fn press(key: KeyEvent) {
 
 view Page() {
   <div class="app" on.keydown={press(event)}>
-    <Bar/>
+    <Bar screen={edit @screen}/>
     if bench.is_unreadable {
       <p class="alert danger" role="alert">
         "The study that this browser had saved can’t be read, so this is the sample."
       </p>
     }
-    <main class="workspace"><Worktable/><Tray/><Sizes/><Inspector/></main>
+    <main>
+      <tabs.Panel id="screens">
+        match @screen {
+          :worktable => <div class="workspace"><Worktable/><Tray/><Sizes/><Inspector/></div>
+          :diagram => <Diagram/>
+        }
+      </tabs.Panel>
+    </main>
     <Editor/>
     <dialog.ConfirmDialog/>
     <toasts.ToastList/>

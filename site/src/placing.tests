@@ -1,6 +1,12 @@
+import json
 import test_tabs { css, open_tab }
 
 import ./helpers { card, drawn_at, offer, place, sample_tags, sizes, status, tags }
+import ./rules/fragment { Fragment }
+import ./rules/shape { Edges }
+import ./rules/stripes { Dye, Stripe }
+import ./rules/study { Study }
+import ./rules/tracing { Tracing, rectangle }
 
 with test_tabs
 
@@ -9,8 +15,8 @@ test "each round of the repeat is listed, and outlined on the table" {
   tab.click(card("T-09"))
   expect tab.texts(css(".offers li")) == [
     "1 23.5 across, 34.5 down Edge fits T-03 54.5 × 48 cm",
-    "2 39.5 across, 34.5 down Touches nothing 60 × 48 cm",
-    "3 55.5 across, 34.5 down Touches nothing 76 × 48 cm",
+    "2 39.5 across, 34.5 down No torn edges meet 60 × 48 cm",
+    "3 55.5 across, 34.5 down By the repeat alone 76 × 48 cm",
   ]
   expect tab.texts(css(".facts")) == ["20.5 × 13.5 cm · 1 loom end"]
   expect tab.texts(css(".marker")) == ["1", "2", "3"]
@@ -66,4 +72,24 @@ test "any fragment can start an empty table" {
   tab.click(card("T-09"))
   tab.click("Lay it down first")
   expect status(tab, "T-09") == "Reference" and sizes(tab) == ["20.5 × 13.5 cm"]
+}
+
+test "a lone position past an open side isn't called the only one" {
+  stripes = [Dye.red, Dye.gold, Dye.tan].map(dye => Stripe { dye, width: 2 })
+  head = Fragment {
+    id: 1,
+    name: "A",
+    tracing: Tracing { outline: rectangle(60, 40) },
+    stripes: stripes + stripes,
+    edges: Edges { top: true, left: true },
+  }
+
+  twin = Fragment { ..head, id: 2, name: "B", edges: Edges { top: true } }
+  tab = open_tab("/")
+  tab.store(:local, "study", json.encode(Study { title: "Twins", fragments: [head, twin] }))
+  tab.click("Lay it down first")
+  place(tab, "B", 1)
+  expect tab.texts(css(".offers li")) == ["1 6 across, 0 down By the repeat alone 12 × 4 cm"]
+  expect status(tab, "B") == "Guess"
+    and tab.has_text(css(".advice"), "could lie whole rounds further away")
 }

@@ -40,6 +40,10 @@ pub fn doubt(reason: Doubt, positions: Int) -> Text {
 // Why a fragment stands as it does, or what to do with it next.
 pub fn advice(entry: Entry) -> Text {
   count = entry.offers.size
+  if count == 1 and entry.offers[0].stands_alone {
+    return "Only the repeat says where it goes, so it could lie whole rounds further away."
+  }
+
   match entry.placed?.standing {
     some(:reference) => "This is the first piece on the table, and the others are measured from it."
     some(:firm) => "Its stripes match only here, and its torn edge fits a piece that isn’t a guess."
@@ -67,7 +71,8 @@ pub fn position(piece: Piece, cloth: Extent) -> Text {
 }
 
 pub fn fit(offer: Offer, survey: Survey) -> Text {
-  if offer.seam_length == 0 { return "Touches nothing" }
+  if offer.stands_alone { return "By the repeat alone" }
+  if offer.seam_length == 0 { return "No torn edges meet" }
   if offer.close_fits.is_empty() { return "Edges touch, but don’t fit" }
   "Edge fits " + offer.close_fits.map(id => survey.name_of(id)).join(", ")
 }

@@ -142,6 +142,6 @@ fn is_level(piece: Piece, others: [Piece], extent: Extent) -> Bool {
     and (edges.bottom or (piece.top() < extent.top and stands_alone(piece, others)))
 }
 
-fn stands_alone(piece: Piece, others: [Piece]) -> Bool {
+pub fn stands_alone(piece: Piece, others: [Piece]) -> Bool {
   others.all(other => other.right() <= piece.left() or piece.right() <= other.left())
 }

@@ -6,7 +6,7 @@ import ./piece { Pose }
 import ./shape { Edges }
 import ./stripes { Dye, Stripe, cell_mm, column_dyes, from_columns }
 import ./study { Study }
-import ./tracing { Degrees, Point, Tracing }
+import ./tracing { Point, Tracing }
 
 const width_mm = 685
 const length_mm = 480
@@ -18,8 +18,10 @@ const pattern = stripes_of([
 
 const stray_pattern = stripes_of([(:tan, 6), (:indigo, 2), (:sky, 4), (:cream, 2)])
 
-// A part of the mantle by its corners, and the way that its warp ran when it was traced.
-data Part { corners: List<(Int, Int)>, warp: Degrees = 0, is_stray: Bool = false }
+// Nobody knew which way was up when the fragments were traced.
+type Lie = upright | sideways | upside_down
+
+data Part { corners: List<(Int, Int)>, lie: Lie = :upright, is_stray: Bool = false }
 
 const parts: List<Part> = [
   Part { corners: [(0, 0), (380, 0), (330, 150), (200, 170), (0, 150)] },
@@ -29,8 +31,8 @@ const parts: List<Part> = [
   Part { corners: [(200, 170), (330, 150), (385, 245), (300, 295), (240, 230)] },
   Part { corners: [(0, 265), (100, 290), (85, 350), (0, 360)] },
   Part { corners: [(545, 0), (685, 0), (685, 165), (620, 200), (500, 175)] },
-  Part { corners: [(500, 175), (620, 200), (605, 335), (470, 305)], warp: 180 },
-  Part { corners: [(270, 345), (405, 375), (440, 480), (235, 480)], warp: 90 },
+  Part { corners: [(500, 175), (620, 200), (605, 335), (470, 305)], lie: :upside_down },
+  Part { corners: [(270, 345), (405, 375), (440, 480), (235, 480)], lie: :sideways },
   Part { corners: [(30, 30), (150, 45), (135, 140), (20, 120)], is_stray: true },
 ]
 
@@ -45,7 +47,7 @@ pub fn study() -> Study {
 // Where a fragment was before the cloth was torn.
 pub fn true_pose(id: u32) -> Pose {
   cells = Tracing { outline: torn_outline(parts[id - 1].corners) }.cells()
-  Pose { x: cells.left, y: cells.top }
+  Pose { x: cells.left, y: cells.top, is_turned: parts[id - 1].lie == :upside_down }
 }
 
 fn stripes_of(pairs: [(Dye, Int)]) -> List<Stripe> {
@@ -56,13 +58,17 @@ fn fragment_of(id: u32, part: Part) -> Fragment {
   outline = torn_outline(part.corners)
   cells = Tracing { outline }.cells()
   dyes = column_dyes(if part.is_stray { stray_pattern } else { pattern })
+  var columns = List.filled_by(cells.columns.size, i => dyes[(cells.left + i) % dyes.size])
+  if part.lie == :upside_down { columns.reverse() }
+
   Fragment {
     id,
     name: "T-{id.zero_pad(2)}",
-    tracing: Tracing { outline: on_own_sheet(outline, part.warp), warp: part.warp },
-    stripes: from_columns(
-      List.filled_by(cells.columns.size, i => dyes[(cells.left + i) % dyes.size])
-    ),
+    tracing: Tracing {
+      outline: on_own_sheet(outline, part.lie),
+      warp: if part.lie == :sideways { 90 } else { 0 },
+    },
+    stripes: from_columns(columns),
     edges: Edges {
       left: outline.any(point => point.x == 0),
       right: outline.any(point => point.x == width_mm),
@@ -72,12 +78,12 @@ fn fragment_of(id: u32, part: Part) -> Fragment {
   }
 }
 
-fn on_own_sheet(outline: [Point], warp: Degrees) -> List<Point> {
+fn on_own_sheet(outline: [Point], lie: Lie) -> List<Point> {
   margin = 40
-  turned: List<(Int, Int)> = outline.map(point => match warp {
-    90 => (-point.y, point.x)
-    180 => (-point.x, -point.y)
-    else => (point.x, point.y)
+  turned: List<(Int, Int)> = outline.map(point => match lie {
+    :sideways => (-point.y, point.x)
+    :upside_down => (-point.x, -point.y)
+    :upright => (point.x, point.y)
   })
 
   left = turned.map(corner => corner.0).min() else return []

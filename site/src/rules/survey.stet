@@ -2,7 +2,7 @@
 import ./certainty { Standing, Verdict, judge }
 import ./extent { Extent, box_of, extent_of }
 import ./layout { without }
-import ./matching { matching_poses }
+import ./matching { matching_poses, stands_alone }
 import ./piece { Cloth, Piece, Pose }
 import ./seams { fit_closely, seam_length }
 import ./study { Study }
@@ -12,6 +12,7 @@ pub data Offer {
   piece: Piece,
   seam_length: Int,
   close_fits: List<u32>,  // The pieces whose torn edges it follows.
+  stands_alone: Bool,     // It shares no warp thread with a placed piece.
   cloth_size: Extent,     // The smallest cloth, if the fragment went here.
 }
 
@@ -61,6 +62,7 @@ fn offer_of(piece: Piece, others: [Piece]) -> Offer {
     piece,
     seam_length: seam_length(piece, others),
     close_fits: others.filter(other => fit_closely(piece, other)).map(other => other.id),
+    stands_alone: stands_alone(piece, others),
     cloth_size: extent_of(others)?.including(piece) else box_of(piece),
   }
 }

@@ -27,3 +27,7 @@ hgroup input {
 
 hgroup input:not(:hover, :focus) { border-color: transparent; }
 .tools { display: flex; flex-wrap: wrap; align-items: center; gap: 0.35rem; }
+
+@media print {
+  .bar { display: none; }
+}

@@ -2,6 +2,7 @@
 import icons { Icon }
 import uploads
 import widgets/menus
+import widgets/tabs
 
 import ../bench
 import ../files
@@ -9,7 +10,12 @@ import ../rules/sample
 import ../rules/study { Study }
 import ./editor
 
-pub view Bar() {
+pub table Screen | label: Str {
+  worktable      | "Table"
+  diagram        | "Mounting diagram"
+}
+
+pub view Bar(edit screen: Screen) {
   <header class="bar">
     <hgroup>
       <h1 class="eyebrow">"Textile Fragment Layout Table"</h1>
@@ -19,6 +25,15 @@ pub view Bar() {
         on.change={bench.rename(value)}
       />
     </hgroup>
+    <tabs.Tabs
+      id="screens"
+      aria-label="Views"
+      items={Screen.all}
+      selected={@screen}
+      on.select={@screen = value}
+    >
+      view label(item) { {item.label} }
+    </tabs.Tabs>
     <div class="tools">
       <button
         class="ghost icon"

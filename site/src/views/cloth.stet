@@ -29,6 +29,7 @@ pub view Woven(shape: Shape, ink: Ink, pen: F64, is_guess: Bool = false) {
     <path class="dye" d={path} fill={dye.color} shape-rendering="crispEdges"/>
   }
   <path d={@outline} fill="url(#weave)" stroke={ink.ground} stroke-width={0.35 * pen}/>
+  if is_guess and ink == :pencil { <path class="hatched" d={@outline} fill="url(#hatch)"/> }
   <path
     class="outline"
     d={@outline}

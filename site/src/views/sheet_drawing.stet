@@ -90,8 +90,15 @@ view Bearings(width: F64, length: F64, warp: Int, pen: F64) {
 
   <path class="arrow" d={arrow} stroke="#211e1b" stroke-width={1.2 * pen}/>
   <path class="arrow" d={arrow} stroke="white" stroke-width={0.55 * pen}/>
+
   gap = 6.5 * pen
-  sides = [("Top", x, -gap), ("Bottom", x, length + gap), ("Left", -gap, y), ("Right", width + gap, y)]
+  sides = [
+    ("Top", x, -gap),
+    ("Bottom", x, length + gap),
+    ("Left", -gap, y),
+    ("Right", width + gap, y),
+  ]
+
   <g class="sides" font-size={2.6 * pen}>
     for i, (name, across, down) in sides key i {
       <text y={pen} transform="translate({across} {down}) rotate({-warp})">{name}</text>

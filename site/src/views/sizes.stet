@@ -37,7 +37,11 @@ pub view Sizes() {
 view SearchButton() {
   live is_searching = arranging.find_smallest_cloth.running
 
-  <button class="small" disabled={bench.findings.entries.is_empty()} on.click={arranging.start_or_stop()}>
+  <button
+    class="small"
+    disabled={bench.findings.entries.is_empty()}
+    on.click={arranging.start_or_stop()}
+  >
     if @is_searching {
       <span class="spinner"></span>
       "Stop searching"

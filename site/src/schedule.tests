@@ -1,0 +1,48 @@
+import test_tabs { css, open_tab }
+
+import ./helpers { card, place }
+
+with test_tabs
+
+test "the diagram and its schedule keep firm joins apart from guesses" {
+  tab = open_tab("/")
+  place(tab, "T-07", 1)
+  place(tab, "T-08", 1)
+  tab.click("Mounting diagram")
+  expect tab.texts(css("tbody tr:has(.badge)")) == [
+    "T-01 Reference 0 0 37.5 × 17 cm T-02 T-04",
+    "T-02 Firm 0 14 24 × 17 cm T-01, T-03 –",
+    "T-03 Firm 0 28.5 27 × 19.5 cm T-02 –",
+    "T-04 Guess 33.5 0 21 × 18.5 cm – T-01, T-07 Its stripes match only here, but that depends on another guess.",
+    "T-07 Guess 49 0 19.5 × 20 cm – T-04, T-08 Its stripes match equally well in 2 positions.",
+    "T-08 Guess 46 17.5 16 × 16 cm, turned – T-07 Its stripes match equally well in 2 positions.",
+  ]
+  expect tab.texts(css("#plan .dimension")) == ["68.5 cm", "48 cm"]
+  expect tab.texts(css("#plan .firm-size"))
+    == ["From firm joins alone, the cloth was at least 37.5 × 48 cm."]
+  expect tab.count(css("#plan .hatched")) == 3 and tab.count(css("#plan .stitches")) == 2
+  expect tab.is_visible("Not placed, and not counted in the size: T-05, T-06, T-09, T-10.")
+}
+
+test "positions are measured from the corner of what's left on the table" {
+  tab = open_tab("/")
+  for name in ["T-01", "T-04"] {
+    tab.click(card(name))
+    tab.click("Lift off")
+  }
+
+  tab.click("Mounting diagram")
+  expect tab.texts(css("tbody tr:has(.badge) > :nth-child(4)")) == ["0", "14.5"]
+}
+
+test "the saved drawing has 5 mm to each cell" {
+  tab = open_tab("/")
+  tab.click("Mounting diagram")
+  tab.click("Save as SVG")
+  drawing = tab.downloads()[0].body.utf8_lossy()
+  expect drawing.starts_with(`<svg xmlns="http://www.w3.org/2000/svg"`)
+  expect drawing.contains(` 133 135"`)
+    and drawing.contains(`width="665mm"`)
+    and drawing.contains(`height="675mm"`)
+  expect drawing.contains("T-04 ?") and drawing.contains(`id="hatch"`)
+}
