@@ -31,7 +31,15 @@ body { background: var(--paper); }
   color: var(--muted-foreground);
 }
 
+@media screen and (width < 52rem) {
+  .app { height: auto; }
+
+  .workspace {
+    grid-template: "table" min(85vw, 70dvh) "tray" auto "inspector" auto "sizes" auto / minmax(0, 1fr);
+  }
+}
+
 @media print {
-  body { background: none; }
+  html, body { background: white; }
   .app, .app > main { display: block; height: auto; overflow: visible; }
 }

@@ -28,3 +28,20 @@ test "the smallest cloth is given without the guess, and with it" {
     == ["Two loom ends fix its length. It may have been wider. Placed so far: 4 of 10."]
   expect tab.attribute(css(".smallest-cloth"), "width") == "109"
 }
+
+test "the table, the diagram and the editor all fit a phone" {
+  tab = open_tab("/")
+  tab.resize(390, 800)
+  expect not tab.overflows_horizontally(css("html, main"))
+  tab.click("Mounting diagram")
+  expect not tab.overflows_horizontally(css("html, main"))
+  tab.click("Trace a fragment")
+  expect not tab.overflows_horizontally(css("dialog"))
+}
+
+test "the page survives someone pressing things at random" {
+  set_time_limit(120s)
+  tab = open_tab("/")
+  tab.run_random_steps(40)
+  expect tab.count(css("h1")) == 1
+}

@@ -20,10 +20,21 @@ pub live is_unreadable = @saved.is_unreadable
 pub live can_undo = @history.can_undo()
 pub live can_redo = @history.can_redo()
 
+const phone_screen = "(width < 36rem)"
+var is_on_phone = Window.matches_media(phone_screen)
+
+task follow_window_size {
+  loop {
+    await Window.wait_for(["resize"])
+    @is_on_phone = Window.matches_media(phone_screen)
+  }
+}
+
 // The mat has room for every fragment's offers, so it holds still as the selection changes.
 pub live framing = Frame(
   @findings.pieces,
   @findings.entries.flat_map(entry => entry.offers.map(offer => offer.piece)),
+  lettering: if @is_on_phone { 1.9 } else { 1.0 },
 )
 
 var chosen_id: u32? = none

@@ -10,7 +10,7 @@ const least_length = 60
 pub data Frame { mat: Extent, cloth: Extent, pen: F64 }
 
 // The mat has room for the placed pieces, and for `more` that might be shown beside them.
-pub fn Frame.new(placed: [Piece], more: [Piece]) -> Frame {
+pub fn Frame.new(placed: [Piece], more: [Piece], lettering: F64 = 1.0) -> Frame {
   empty = Extent { left: 0, top: 0, right: least_width, bottom: least_length }
   shown = extent_of(placed + more) else empty
   (width, length) = (max(shown.width(), least_width), max(shown.length(), least_length))
@@ -24,7 +24,7 @@ pub fn Frame.new(placed: [Piece], more: [Piece]) -> Frame {
     bottom: shown.bottom + down,
   }
 
-  Frame { mat, cloth: extent_of(placed) else empty, pen: F64(span) / 150.0 }
+  Frame { mat, cloth: extent_of(placed) else empty, pen: lettering * F64(span) / 150.0 }
 }
 
 // The positions from `low` to `high` that are a whole number of steps from `zero`.

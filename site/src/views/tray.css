@@ -9,6 +9,7 @@
   border-right: 1px solid var(--border);
 }
 
+.tray:not(:has(li)) { padding: 0; }
 li { flex: none; margin: 0; }
 
 button {

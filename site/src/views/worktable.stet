@@ -37,7 +37,11 @@ pub view Worktable() {
         <Carried/>
       </svg>
     </Zoomable>
-    <Legend/>
+    if bench.findings.pieces.is_empty() {
+      <p class="bare">"Trace a fragment, and lay it here to begin."</p>
+    } else {
+      <Legend/>
+    }
   </div>
 }
 
