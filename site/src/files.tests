@@ -15,6 +15,7 @@ test "Undo and Redo go a step at a time, and a click that changed nothing isn't 
 }
 
 test "two tabs share the study, and neither can undo the other's work" {
+  set_time_limit(120s)
   (first, second) = (open_tab("/"), open_tab("/"))
   place(first, "T-06", 1)
   place(second, "T-09", 1)

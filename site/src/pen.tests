@@ -54,3 +54,12 @@ test "a stroke that's interrupted leaves nothing behind, and a second finger doe
   stroke(tab, [(80, 80)])
   expect outline(tab) == "80,80"
 }
+
+test "a photo lies under the sheet, at the sheet's width" {
+  tab = open_sheet()
+  picture = `<svg xmlns="http://www.w3.org/2000/svg" width="8" height="6"/>`
+  tab.add_file("scrap.svg", "image/svg+xml", picture)
+  tab.type(css("dialog input[type=file]"), "scrap.svg")
+  (photo, sheet) = (tab.bounding_box(css(".paper img")), tab.bounding_box(css("#sheet")))
+  expect (photo.x, photo.y, photo.width) == (sheet.x, sheet.y, sheet.width)
+}

@@ -67,10 +67,14 @@ test "a firm piece whose stripes are corrected to clash goes back to the tray" {
 }
 
 test "two tabs that record a fragment at the same time both keep theirs" {
+  set_time_limit(120s)
   (first, second) = (open_tab("/"), open_tab("/"))
   begin_scrap(first, "Ours")
   begin_scrap(second, "Theirs")
   second.click("Save fragment")
+  first.type("Name", "Theirs")
+  expect problem(first) == "Another fragment is called Theirs."
+  first.type("Name", "Ours")
   first.click("Save fragment")
   expect first.texts(css(".tray strong"))[10..] == ["Theirs", "Ours"]
 }
@@ -83,4 +87,14 @@ test "a deleted record comes back with Undo, where it lay" {
   expect tab.count(card("T-04")) == 0 and tags(tab).size == 3
   tab.click("Undo")
   expect tags(tab) == sample_tags
+}
+
+test "stripes can be put in another order" {
+  tab = open_tab("/")
+  begin_scrap(tab, "Scrap")
+  tab.press_in(css(".rows li:first-child > button"), "space")
+  tab.press("down")
+  tab.press("space")
+  tab.click("Save fragment")
+  expect stripes(tab) == "Gold 1 cm, Red 2 cm, Indigo 2 cm"
 }

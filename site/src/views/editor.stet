@@ -27,10 +27,7 @@ fn is_placed(id: u32) -> Bool {
   bench.current.placements.any(placement => placement.id == id)
 }
 
-fn save(take fragment: Fragment, is_new: Bool) {
-  // Another tab may have used the id since the dialog opened.
-  if is_new { fragment.id = bench.current.unused_id() }
-
+fn save(fragment: Fragment) {
   was_placed = is_placed(fragment.id)
   bench.record(fragment)
   @opened = none
@@ -46,7 +43,15 @@ fn save(take fragment: Fragment, is_new: Bool) {
 view Form(original: Fragment) {
   var draft = Draft(original)
   live is_new = original.stripes.is_empty()
-  live problem = @draft.problem(bench.current.fragments)
+
+  // While the dialog is open, another tab may give this id to a different fragment.
+  live is_still_ours = not @is_new and bench.findings.name_of(original.id) == original.name
+  live record = Draft {
+    ..@draft,
+    id: if @is_still_ours { original.id } else { bench.current.unused_id() },
+  }
+
+  live problem = @record.problem(bench.current.fragments)
 
   action close() {
     skip if running
@@ -86,7 +91,7 @@ view Form(original: Fragment) {
         type="button"
         class="primary"
         disabled={@problem is not none}
-        on.click={save(@draft.fragment(), @is_new)}
+        on.click={save(@record.fragment())}
       >
         "Save fragment"
       </button>
