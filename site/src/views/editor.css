@@ -1,4 +1,10 @@
-.editor { width: min(max(53rem, 100dvh + 10rem), 72rem, 100vw - 1rem); max-width: none; max-height: calc(100dvh - 1rem); padding: 1rem 1.25rem; }
+.editor {
+  width: min(max(53rem, 100dvh + 10rem), 72rem, 100vw - 1rem);
+  max-width: none;
+  max-height: calc(100dvh - 1rem);
+  padding: 1rem 1.25rem;
+}
+
 header, footer { display: flex; flex-wrap: wrap; align-items: center; gap: 0.5rem; margin: 0; }
 h2 { flex: auto; margin: 0; font: 600 1.5rem var(--font-heading); }
 .name { display: flex; align-items: center; gap: 0.6rem; }

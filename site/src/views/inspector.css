@@ -10,10 +10,23 @@
 }
 
 header, h3 { display: flex; align-items: center; justify-content: space-between; gap: 0.5rem; }
-h2 { margin: 0; font: 600 1.6rem var(--font-heading); overflow-wrap: anywhere; font-variant-numeric: lining-nums; }
+
+h2 {
+  margin: 0;
+  font: 600 1.6rem var(--font-heading);
+  overflow-wrap: anywhere;
+  font-variant-numeric: lining-nums;
+}
+
 .facts { margin: -0.5rem 0 0; color: var(--muted-foreground); }
 
 /* The offers stay under the pointer as this changes. */
 .advice { display: grid; align-items: center; min-height: 3lh; margin: 0; }
 
-.stripe-bar { display: flex; height: 1.25rem; overflow: hidden; border-radius: 3px; outline: 1px solid var(--border); }
+.stripe-bar {
+  display: flex;
+  height: 1.25rem;
+  overflow: hidden;
+  border-radius: 3px;
+  outline: 1px solid var(--border);
+}

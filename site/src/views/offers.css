@@ -22,7 +22,12 @@
 }
 
 .offers button:hover { background: var(--accent); }
-.offers button[aria-pressed="true"] { background: var(--card); box-shadow: inset 0 0 0 2px var(--primary-text); }
+
+.offers button[aria-pressed="true"] {
+  background: var(--card);
+  box-shadow: inset 0 0 0 2px var(--primary-text);
+}
+
 .offers strong { grid-column: 2 / 4; font-weight: 500; }
 .offers small { color: var(--muted-foreground); }
 .offers .fitting { color: var(--foreground); font-weight: 600; }

@@ -24,9 +24,22 @@ button {
 }
 
 button:hover { background: var(--accent); }
-button[aria-pressed="true"] { background: var(--card); box-shadow: inset 0 0 0 2px var(--primary-text); }
+
+button[aria-pressed="true"] {
+  background: var(--card);
+  box-shadow: inset 0 0 0 2px var(--primary-text);
+}
+
 svg { width: 100%; height: 4rem; padding: 0.3rem; border-radius: 4px; background: #e9dfcb; }
 .placed svg { opacity: 0.5; }
-strong { max-width: 100%; overflow: hidden; font-size: 0.85rem; text-overflow: ellipsis; white-space: nowrap; }
+
+strong {
+  max-width: 100%;
+  overflow: hidden;
+  font-size: 0.85rem;
+  text-overflow: ellipsis;
+  white-space: nowrap;
+}
+
 .badge.warning { outline: 1px dashed currentColor; outline-offset: -1px; }
 .badge.waiting { background: none; color: var(--muted-foreground); }

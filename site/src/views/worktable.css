@@ -15,7 +15,13 @@
 .piece.leaving { opacity: 0.25; }
 .carried { opacity: 0.55; pointer-events: none; filter: drop-shadow(0 2px 2px #000); }
 
-.bare { position: absolute; inset: 42% 1rem auto; font: italic 1.4rem var(--font-heading); text-align: center; pointer-events: none; }
+.bare {
+  position: absolute;
+  inset: 42% 1rem auto;
+  font: italic 1.4rem var(--font-heading);
+  text-align: center;
+  pointer-events: none;
+}
 
 .legend {
   position: absolute;
@@ -35,10 +41,21 @@
 
 .legend li { display: flex; align-items: center; gap: 0.45rem; margin: 0; }
 .legend li::before { content: ""; width: 20px; }
-.firm::before { height: 11px; background: repeating-linear-gradient(90deg, #fbf3e0 0 2px, #0000 0 6px); }
+
+.firm::before {
+  height: 11px;
+  background: repeating-linear-gradient(90deg, #fbf3e0 0 2px, #0000 0 6px);
+}
+
 .guess::before { border-top: 2px dashed #ffc65c; }
 .edge::before { border-top: 4px solid; }
-.legend .offered::before { width: 12px; height: 12px; border-radius: 50%; background: var(--offer); }
+
+.legend .offered::before {
+  width: 12px;
+  height: 12px;
+  border-radius: 50%;
+  background: var(--offer);
+}
 
 @media (width < 52rem) {
   #table { padding-bottom: 3.2rem; }
