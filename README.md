@@ -54,7 +54,8 @@ The brief leaves the rest open, and the page decides it like this.
 
 Two questions are open for the conservators. Should stripe widths have a tolerance, for cloth that
 has shrunk unevenly? And should a border that differs from the field be left out when reading the
-repeat? For now both are strict, which offers fewer positions.
+repeat? For now widths are exact, and such a border means that no repeat is found, so only positions
+that share stripes with a placed piece count as matching.
 
 ## What's proved, and what's only tested
 
@@ -74,8 +75,9 @@ The rest is only tested.
   of scraps, and with examples that were worked by hand.
 - Snapping a tracing to the grid, turning its outline, finding the repeat and judging whether edges
   fit. So is the rule that no guess can make a piece firm, and the search for the smallest cloth.
-- All that the page shows and does. Page tests read back its labels, offers, sizes, drawings and
-  schedule, and try dragging, tracing, files, Undo and two tabs at once.
+- All that the page shows and does, including which pieces it passes to the proved functions. Page
+  tests read back its labels, offers, sizes, drawings and schedule. They also try dragging, tracing,
+  files, Undo and two tabs at once.
 
 ## The code
 
