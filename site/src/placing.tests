@@ -93,3 +93,25 @@ test "a lone position past an open side isn't called the only one" {
   expect status(tab, "B") == "Guess"
     and tab.has_text(css(".advice"), "could lie whole rounds further away")
 }
+
+test "the rulers and the offers both count from the corner of what's on the table" {
+  tab = open_tab("/")
+  for name in ["T-01", "T-04"] {
+    tab.click(card(name))
+    tab.click("Lift off")
+  }
+
+  tab.click(card("T-06"))
+  expect tab.texts(css(".offers strong"))[0] == "0 across, 12.5 down"
+  expect tab.attribute(css("#table .down", text: "10"), "y")?.to_float()?.floor() == 48.0
+}
+
+test "a fragment that needs a half turn is outlined the way that it will lie" {
+  tab = open_tab("/")
+  tab.click(card("T-08"))
+  expect tab.texts(css(".offers strong"))[0] == "30 across, 15.5 down, turned"
+  outlined = tab.attribute(css(".ghosts path:first-child"), "d")
+  tab.click(offer(1))
+  expect outlined == tab.attribute(css("[data-name='T-08'] .outline"), "d")
+  expect outlined != tab.attribute(css("[data-fragment='T-08'] .outline"), "d")
+}

@@ -77,3 +77,8 @@ test "a far corner is a guess if the cloth could be a repeat wider" {
   corner = laid(rows, 6, 0, edges: Edges { top: true, right: true })
   expect standings([first, corner])[1] == :guess(:several_positions)
 }
+
+test "a piece isn't firm if its own stripes show that it could lie a repeat further on" {
+  first = laid(["RRGGII"], 0, 0, edges: Edges { left: true, top: true })
+  expect standings([first, laid([band], 0, 1)])[1] == :guess(:several_positions)
+}

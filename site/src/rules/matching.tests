@@ -51,3 +51,9 @@ test "a loom end that can't touch anything lies level with the end of the layout
   others = [laid(["RGI", "R..", "R..", "R.."], 0, 0, edges: three_sides)]
   expect poses_of(["GI"], others, edges: Edges { bottom: true }) == [Pose { x: 1, y: 3 }]
 }
+
+test "a long fragment beside a short layout keeps clear of its loom end" {
+  others = [laid(["RGIRGI"], 0, 0, edges: Edges { left: true, bottom: true })]
+  expect poses_of(["GI", "GI"], others)
+    == [Pose { x: 1, y: -2 }, Pose { x: 4, y: -2 }, Pose { x: 7, y: -1 }]
+}
