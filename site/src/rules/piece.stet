@@ -2,7 +2,7 @@
 // Each rule is stated by a spec function, a cell at a time, and the code is proved to agree with
 // it.
 import json { Json }
-import ./shape { Column, Run, Shape }
+import ./shape { Column, Run, Shape, two_turns_change_nothing }
 
 // No table is this large, but a saved file could hold any number.
 pub type Coordinate = Int where -1_000_000 <= it <= 1_000_000
@@ -27,6 +27,23 @@ pub fn Cloth.at(self, pose: Pose) -> Piece {
 
 pub fn Piece.lifted(self) -> Cloth {
   Cloth(@id, if @pose.is_turned { @shape.turned() } else { @shape.value })
+}
+
+pub proof fn laying_keeps_the_shape(id: u32, shape: Shape, pose: Pose) {
+  claim if Cloth(id, shape).at(pose) returns piece {
+    piece.id == id
+      and piece.pose == pose
+      and piece.shape.value == if pose.is_turned { shape.turned() } else { shape }
+  }
+}
+
+// So a placed piece's alternatives are those of the fragment as it was recorded.
+pub proof fn lifting_gives_the_fragment_back(id: u32, shape: Shape, pose: Pose) {
+  claim if Cloth(id, shape) returns cloth and cloth.at(pose).lifted() returns lifted {
+    lifted == cloth
+  }
+
+  two_turns_change_nothing(shape)
 }
 
 pub fn Piece.left(self) -> Int { @pose.x }

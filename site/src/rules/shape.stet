@@ -17,6 +17,10 @@ pub data Shape { columns: List<Column>, length: Size, edges: Edges }
 
 pub fn Shape.width(self) -> Int { @columns.size }
 
+pub spec fn Shape.has_cell(self, x: Int, y: Int) -> Bool {
+  0 <= x < @columns.size and any run in @columns[x].runs { run.top <= y < run.bottom }
+}
+
 // How many cells of cloth survive.
 pub fn Shape.area(self) -> Int {
   @columns.sum(column => column.runs.sum(run => run.bottom - run.top))
@@ -32,12 +36,21 @@ pub fn Shape.turned(self) -> Shape {
   claim every i in 0..@width() { result.columns[i].dye == @columns[@width() - 1 - i].dye }
   claim result.edges.left == @edges.right and result.edges.right == @edges.left
   claim result.edges.top == @edges.bottom and result.edges.bottom == @edges.top
+  claim every x in 0..@width() {
+    every y in 0..@length {
+      result.has_cell(x, y) == @has_cell(@width() - 1 - x, @length - 1 - y)
+    }
+  }
 
   Shape {
     columns: @columns.reversed().map(column => column.upside_down(@length)),
     length: @length,
     edges: Edges { left: @edges.right, right: @edges.left, top: @edges.bottom, bottom: @edges.top },
   }
+}
+
+pub proof fn two_turns_change_nothing(shape: Shape) {
+  claim if shape.turned() returns once and once.turned() returns twice { twice == shape }
 }
 
 fn Column.upside_down(self, length: Size) -> Column {

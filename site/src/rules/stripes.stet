@@ -25,8 +25,16 @@ pub type StripeWidth = Int where 1 <= it <= 600
 pub data Stripe { dye: Dye, width: StripeWidth }
 pub Stripe is Json
 
+spec fn total_width(stripes: [Stripe]) -> Int { stripes.sum(stripe => stripe.width) }
+
 // The color of each column of cells, from the first stripe to the last.
 pub fn column_dyes(stripes: [Stripe]) -> List<Dye> {
+  // Each stripe starts where those before it end, and has its color all the way across.
+  claim result.size == total_width(stripes)
+  claim every i, stripe in stripes {
+    every across in 0..stripe.width { result.get(total_width(stripes[..i]) + across) == stripe.dye }
+  }
+
   stripes.flat_map(stripe => List.filled(stripe.width, stripe.dye))
 }
 
