@@ -1,3 +1,4 @@
+import ./piece { Cloth }
 import ./shape { Edges }
 import ./sketches { laid }
 
@@ -6,7 +7,8 @@ const left = Edges { left: true }
 const band = "RRGGIIRRGGII"
 
 fn standings(pieces: [Piece]) -> List<Standing> {
-  numbered = List.filled_by(pieces.size, i => Piece { ..pieces[i], id: u32(i) })
+  numbered =
+    List.filled_by(pieces.size, i => Cloth(u32(i), pieces[i].shape.value).at(pieces[i].pose))
   judge(numbered).map(verdict => verdict.standing)
 }
 

@@ -23,6 +23,11 @@ pub fn Fragment.shape(self) -> Shape? {
     shape.columns.map(column => column.dye) == column_dyes(@stripes) and shape.edges == @edges
   }
 
+  // It has the traced cells, and its box is no larger than they need.
+  claim if result is some(shape) {
+    shape.columns.map(column => column.runs) == @tracing.cells().columns and shape.fills_its_box()
+  }
+
   cells = @tracing.cells()
   dyes = column_dyes(@stripes)
   if dyes.is_empty() or dyes.size != cells.columns.size { return none }

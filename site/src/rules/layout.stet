@@ -10,9 +10,7 @@ pub type Layout { pub readonly pieces: List<Piece> }
 pub fn Layout.new() -> Layout { Layout { pieces: [] } }
 
 pub fn fits(piece: Piece, others: [Piece]) -> Bool {
-  claim if result {
-    every other in others { keep_the_rules(piece, other) }
-  }
+  claim result == every other in others { keep_the_rules(piece, other) }
 
   others.all(other => are_compatible(piece, other))
 }

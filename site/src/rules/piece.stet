@@ -13,13 +13,25 @@ pub Pose is Json
 
 // A fragment that's ready to be laid down either way up. The many pieces that a search tries all
 // share its two shapes.
-pub data Cloth { key id: u32, upright: Frozen<Shape>, turned: Frozen<Shape> }
+pub type Cloth {
+  pub readonly key id: u32,
+  pub readonly upright: Frozen<Shape>,
+  pub readonly turned: Frozen<Shape>,
+}
+  claim @upright.fills_its_box() and @turned.fills_its_box()
 
 pub fn Cloth.new(id: u32, shape: Shape) -> Cloth {
+  proved require shape.fills_its_box()
+
   Cloth { id, upright: Frozen.of(shape), turned: Frozen.of(shape.turned()) }
 }
 
-pub data Piece { key id: u32, shape: Frozen<Shape>, pose: Pose }
+pub type Piece {
+  pub readonly key id: u32,
+  pub readonly shape: Frozen<Shape>,
+  pub readonly pose: Pose,
+}
+  claim @shape.fills_its_box()
 
 pub fn Cloth.at(self, pose: Pose) -> Piece {
   Piece { id: @id, shape: if pose.is_turned { @turned } else { @upright }, pose }
@@ -30,6 +42,7 @@ pub fn Piece.lifted(self) -> Cloth {
 }
 
 pub proof fn laying_keeps_the_shape(id: u32, shape: Shape, pose: Pose) {
+  require shape.fills_its_box()
   claim if Cloth(id, shape).at(pose) returns piece {
     piece.id == id
       and piece.pose == pose
@@ -39,6 +52,7 @@ pub proof fn laying_keeps_the_shape(id: u32, shape: Shape, pose: Pose) {
 
 // So a placed piece's alternatives are those of the fragment as it was recorded.
 pub proof fn lifting_gives_the_fragment_back(id: u32, shape: Shape, pose: Pose) {
+  require shape.fills_its_box()
   claim if Cloth(id, shape) returns cloth and cloth.at(pose).lifted() returns lifted {
     lifted == cloth
   }
@@ -75,6 +89,15 @@ pub spec fn share_no_cell(a: Piece, b: Piece) -> Bool {
   }
 }
 
+// Column `x` has a cell of each piece, with at most `gap` cells between them.
+pub spec fn have_cells_within(a: Piece, b: Piece, x: Int, gap: Int) -> Bool {
+  any ours: Int {
+    any theirs: Int {
+      covers(a, x, ours) and covers(b, x, theirs) and -gap - 1 <= ours - theirs <= gap + 1
+    }
+  }
+}
+
 pub spec fn is_beyond_finished_edge(piece: Piece, x: Int, y: Int) -> Bool {
   edges = piece.shape.edges
   (edges.left and x < piece.left())
@@ -100,7 +123,7 @@ pub spec fn keep_the_rules(a: Piece, b: Piece) -> Bool {
 
 // Whether both pieces could be parts of one cloth, where they lie.
 pub fn are_compatible(a: Piece, b: Piece) -> Bool {
-  claim if result { keep_the_rules(a, b) }
+  claim result == keep_the_rules(a, b)
 
   is_within_edges(a, b) and is_within_edges(b, a) and not overlap(a, b) and stripes_agree(a, b)
 }
@@ -123,7 +146,7 @@ pub fn stripes_agree(a: Piece, b: Piece) -> Bool {
 }
 
 fn overlap(a: Piece, b: Piece) -> Bool {
-  claim result or share_no_cell(a, b)
+  claim result == not share_no_cell(a, b)
 
   if a.bottom() <= b.top() or b.bottom() <= a.top() { return false }
   (first, end) = shared_columns(a, b)
@@ -134,10 +157,24 @@ fn overlap(a: Piece, b: Piece) -> Bool {
   false
 }
 
-// Whether column `x` has cloth of both pieces with at most `gap` cells between. A negative gap is
-// an overlap.
+// A gap of -1 is an overlap.
 pub fn come_within(a: Piece, b: Piece, x: Int, gap: Int) -> Bool {
+  proved require gap >= -1
+  claim result == have_cells_within(a, b, x, gap)
+
   drop = b.top() - a.top()
+  prove if a.left() <= x < a.right() and b.left() <= x < b.right() {
+    every ours in a.column(x).runs {
+      every theirs in b.column(x).runs {
+        if theirs.top + drop - ours.bottom <= gap and ours.top - (theirs.bottom + drop) <= gap {
+          covers(a, x, a.top() + nearest_row(ours, theirs.top + drop))
+            and covers(b, x, b.top() + nearest_row(theirs, ours.top - drop))
+            and have_cells_within(a, b, x, gap)
+        }
+      }
+    }
+  }
+
   a.column(x).runs.any(ours => {
     b.column(x).runs.any(theirs => {
       theirs.top + drop - ours.bottom <= gap and ours.top - (theirs.bottom + drop) <= gap
@@ -145,12 +182,30 @@ pub fn come_within(a: Piece, b: Piece, x: Int, gap: Int) -> Bool {
   })
 }
 
-fn is_within_edges(piece: Piece, edged: Piece) -> Bool {
-  claim if result { has_no_cell_beyond(piece, edged) }
+spec fn nearest_row(run: Run, row: Int) -> Int { min(max(row, run.top), run.bottom - 1) }
 
+fn is_within_edges(piece: Piece, edged: Piece) -> Bool {
+  claim result == has_no_cell_beyond(piece, edged)
+
+  proof reaches_each_side(piece)
   edges = edged.shape.edges
   if edges.left and piece.left() < edged.left() { return false }
   if edges.right and piece.right() > edged.right() { return false }
   if edges.top and piece.top() < edged.top() { return false }
   not (edges.bottom and piece.bottom() > edged.bottom())
+}
+
+proof fn reaches_each_side(piece: Piece) {
+  claim any y: Int { covers(piece, piece.left(), y) }
+  claim any y: Int { covers(piece, piece.right() - 1, y) }
+  claim any x: Int { covers(piece, x, piece.top()) }
+  claim any x: Int { covers(piece, x, piece.bottom() - 1) }
+
+  prove covers(piece, piece.left(), piece.top() + piece.column(piece.left()).runs[0].top)
+  prove covers(piece, piece.right() - 1, piece.top() + piece.column(piece.right() - 1).runs[0].top)
+  prove every x in 0..piece.shape.width() {
+    every y in 0..piece.shape.length {
+      if piece.shape.has_cell(x, y) { covers(piece, piece.left() + x, piece.top() + y) }
+    }
+  }
 }

@@ -21,6 +21,15 @@ pub spec fn Shape.has_cell(self, x: Int, y: Int) -> Bool {
   0 <= x < @columns.size and any run in @columns[x].runs { run.top <= y < run.bottom }
 }
 
+// Some cell lies on each side of the box, so whatever is measured by the box is true of the cloth.
+pub spec fn Shape.fills_its_box(self) -> Bool {
+  @columns.size > 0
+    and @columns[0].runs.size > 0
+    and @columns[@columns.size - 1].runs.size > 0
+    and (any x in 0..@columns.size { @has_cell(x, 0) })
+    and (any x in 0..@columns.size { @has_cell(x, @length - 1) })
+}
+
 // How many cells of cloth survive.
 pub fn Shape.area(self) -> Int {
   @columns.sum(column => column.runs.sum(run => run.bottom - run.top))
@@ -41,6 +50,8 @@ pub fn Shape.turned(self) -> Shape {
       result.has_cell(x, y) == @has_cell(@width() - 1 - x, @length - 1 - y)
     }
   }
+
+  claim if @fills_its_box() { result.fills_its_box() }
 
   Shape {
     columns: @columns.reversed().map(column => column.upside_down(@length)),

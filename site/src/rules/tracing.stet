@@ -20,6 +20,14 @@ pub data Cells { left: Int = 0, top: Int = 0, length: Size = 0, columns: List<Li
 
 // A cell is cloth if its center is inside the outline.
 pub fn Tracing.cells(self) -> Cells {
+  // There's no empty margin on any side.
+  claim if result.columns.size > 0 {
+    result.columns[0].size > 0
+      and result.columns[result.columns.size - 1].size > 0
+      and result.columns.any(runs => runs.any(run => run.top == 0))
+      and result.columns.any(runs => runs.any(run => run.bottom == result.length))
+  }
+
   corners = @outline.map(point => upright(point, @warp))
   first = first_cell_past(corners.map(corner => corner.0).min() else return Cells {})
   end = first_cell_past(corners.map(corner => corner.0).max() else return Cells {})
@@ -27,13 +35,29 @@ pub fn Tracing.cells(self) -> Cells {
 
   start = spans.find_where(column => not column.is_empty()) else return Cells {}
   last = spans.find_last_where(column => not column.is_empty()) else start
-  rows = spans.flat_map(column => column.flat_map(((from, to)) => [from, to])).sorted()
-  (top, bottom) = (rows[0], rows[rows.size - 1])
+  (top, bottom) = outermost_rows(spans[start..=last])
   columns = spans[start..=last].map(column => {
     column.map(((from, to)) => Run { top: from - top, bottom: to - top })
   })
 
   Cells { left: first + start, top, length: bottom - top, columns }
+}
+
+fn outermost_rows(spans: [List<(Int, Int)>]) -> (Int, Int) {
+  claim any column in spans {
+    any span in column { span.0 == result.0 }
+  }
+
+  claim any column in spans {
+    any span in column { span.1 == result.1 }
+  }
+
+  var (top, bottom) = spans[0][0]
+  for column in spans {
+    for (from, to) in column { (top, bottom) = (min(top, from), max(bottom, to)) }
+  }
+
+  (top, bottom)
 }
 
 // Where a point lies, in cells, when the sheet is turned until the warp points up.
