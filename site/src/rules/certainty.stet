@@ -1,6 +1,7 @@
 // Which placed pieces are firm, and which are guesses.
 import ./layout { without }
-import ./matching { is_match, matching_poses }
+import ./match_rule { is_match }
+import ./matching { matching_poses }
 import ./piece { Piece, Pose }
 import ./seams { fit_closely }
 import ./weave { Repeat, find_repeat }

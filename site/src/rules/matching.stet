@@ -2,23 +2,12 @@
 // along it, so a position is one where the fragment has been slid along the warp until it rests.
 import ./extent { Extent, extent_of, holds_all }
 import ./layout { fits }
+import ./match_rule {
+  are_touching, have_a_sequence_in_common, is_at_rest, is_borne_out, is_match, is_match_within,
+  lies_level,
+}
 import ./piece { Cloth, Piece, Pose, come_within, keep_the_rules, shared_columns, stripes_agree }
 import ./weave { Repeat }
-
-pub spec fn is_match(cloth: Cloth, pose: Pose, others: [Piece], repeat: Repeat?) -> Bool {
-  extent_of(others) is some(extent) and is_match_within(cloth, pose, others, extent, repeat)
-}
-
-spec fn is_match_within(
-  cloth: Cloth,
-  pose: Pose,
-  others: [Piece],
-  extent: Extent,
-  repeat: Repeat?,
-) -> Bool {
-  lines_up(cloth.at(Pose { ..pose, y: 0 }), others, extent, repeat)
-    and can_rest(cloth.at(pose), others, extent)
-}
 
 pub fn matching_poses(cloth: Cloth, others: [Piece], repeat: Repeat?) -> List<Pose> {
   // No offer clashes with a stripe, overlaps a fragment or crosses a finished edge.
@@ -26,8 +15,9 @@ pub fn matching_poses(cloth: Cloth, others: [Piece], repeat: Repeat?) -> List<Po
     every other in others { keep_the_rules(cloth.at(pose), other) }
   }
 
-  // Every match is offered, and nothing else is.
+  // Every match is offered once, and nothing else is.
   claim every pose: Pose { result.has(pose) == is_match(cloth, pose, others, repeat) }
+  claim result.all_distinct(pose => pose)
 
   extent = extent_of(others) else return []
   poses_one_way_up(cloth, false, others, extent, repeat)
@@ -47,6 +37,8 @@ fn poses_one_way_up(
       == (pose.is_turned == is_turned and is_match_within(cloth, pose, others, extent, repeat))
   }
 
+  claim result.all_distinct(pose => pose)
+
   width = cloth.at(Pose { is_turned }).shape.width()
   reach = repeat?.period() else 0
   var poses = List<Pose>()
@@ -57,6 +49,8 @@ fn poses_one_way_up(
           and pose.is_turned == is_turned
           and is_match_within(cloth, pose, others, extent, repeat))
     }
+
+    invariant poses.all_distinct(pose => pose)
 
     start = Pose { x, is_turned }
     if lines_up(cloth.at(start), others, extent, repeat) {
@@ -74,8 +68,10 @@ fn slide_along_warp(cloth: Cloth, start: Pose, others: [Piece], extent: Extent) 
     result.has(pose)
       == (pose.x == start.x
         and pose.is_turned == start.is_turned
-        and can_rest(cloth.at(pose), others, extent))
+        and is_at_rest(cloth.at(pose), others, extent))
   }
+
+  claim result.all_distinct(pose => pose)
 
   var poses = List<Pose>()
   for y in extent.top - cloth.at(start).shape.length..extent.bottom + 1 {
@@ -84,8 +80,10 @@ fn slide_along_warp(cloth: Cloth, start: Pose, others: [Piece], extent: Extent) 
         == (pose.y < y
           and pose.x == start.x
           and pose.is_turned == start.is_turned
-          and can_rest(cloth.at(pose), others, extent))
+          and is_at_rest(cloth.at(pose), others, extent))
     }
+
+    invariant poses.all_distinct(pose => pose)
 
     slid = Pose { ..start, y }
     if can_rest(cloth.at(slid), others, extent) { poses.push(slid) }
@@ -96,6 +94,8 @@ fn slide_along_warp(cloth: Cloth, start: Pose, others: [Piece], extent: Extent) 
 
 // The stripes clash with nothing, and either a placed piece or the repeat bears them out.
 fn lines_up(piece: Piece, others: [Piece], extent: Extent, repeat: Repeat?) -> Bool {
+  claim result == is_borne_out(piece, others, extent, repeat)
+
   if not others.all(other => stripes_agree(piece, other)) { return false }
   if others.any(other => share_a_sequence(piece, other)) { return true }
 
@@ -107,6 +107,8 @@ fn lines_up(piece: Piece, others: [Piece], extent: Extent, repeat: Repeat?) -> B
 
 // One shared color isn't a sequence, unless that's all that one of the pieces has.
 fn share_a_sequence(a: Piece, b: Piece) -> Bool {
+  claim result == have_a_sequence_in_common(a, b)
+
   (first, end) = shared_columns(a, b)
   if first == end { return false }
   not is_one_color(a, first, end)
@@ -119,11 +121,15 @@ fn is_one_color(piece: Piece, first: Int, end: Int) -> Bool {
 }
 
 fn can_rest(piece: Piece, others: [Piece], extent: Extent) -> Bool {
+  claim result == is_at_rest(piece, others, extent)
+
   is_stopped = others.any(other => touch(piece, other)) or is_level(piece, others, extent)
   is_stopped and fits(piece, others)
 }
 
 fn touch(a: Piece, b: Piece) -> Bool {
+  claim result == are_touching(a, b)
+
   if a.bottom() < b.top() or b.bottom() < a.top() { return false }
   (first, end) = shared_columns(a, b)
   for x in first..end {
@@ -136,6 +142,8 @@ fn touch(a: Piece, b: Piece) -> Bool {
 // A loom end rests level with that end of the layout. So does a piece that has nothing above or
 // below it to rest on.
 fn is_level(piece: Piece, others: [Piece], extent: Extent) -> Bool {
+  claim result == lies_level(piece, others, extent)
+
   edges = piece.shape.edges
   if piece.top() == extent.top and (edges.top or stands_alone(piece, others)) { return true }
   piece.bottom() == extent.bottom

@@ -36,6 +36,9 @@ pub fn Shape.area(self) -> Int {
 }
 
 pub fn Shape.is_one_color(self, first: Int, end: Int) -> Bool {
+  claim result == every i in first..end { @columns[i].dye == @columns[first].dye }
+  claim result == every i in first + 1..end { @columns[i - 1].dye == @columns[i].dye }
+
   @columns[first..end].all(column => column.dye == @columns[first].dye)
 }
 

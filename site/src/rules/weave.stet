@@ -26,10 +26,15 @@ pub fn Repeat.period(self) -> Int { @dyes.size }
 
 pub fn Repeat.dye_at(self, x: Int) -> Dye { @dyes[(x - @origin).floor_mod(@period())] }
 
-pub fn Repeat.is_followed_by(self, piece: Piece) -> Bool {
-  claim result == every i in 0..piece.shape.columns.size {
-    piece.shape.columns[i].dye == @dye_at(piece.left() + i)
+pub spec fn follows(piece: Piece, repeat: Repeat) -> Bool {
+  every i in 0..piece.shape.columns.size {
+    piece.shape.columns[i].dye
+      == repeat.dyes[(piece.left() + i - repeat.origin).floor_mod(repeat.dyes.size)]
   }
+}
+
+pub fn Repeat.is_followed_by(self, piece: Piece) -> Bool {
+  claim result == follows(piece, self)
 
   for i, column in piece.shape.columns {
     if column.dye != @dye_at(piece.left() + i) { return false }

@@ -1,0 +1,73 @@
+// What counts as a matching position, a cell at a time. It calls none of the code in matching.stet,
+// which is proved to agree with it, so a slip there can't change both.
+import ./extent { Extent, extent_of }
+import ./piece { Cloth, Piece, Pose, have_cells_within, have_same_colors, keep_the_rules }
+import ./weave { Repeat, follows }
+
+pub spec fn is_match(cloth: Cloth, pose: Pose, others: [Piece], repeat: Repeat?) -> Bool {
+  extent_of(others) is some(extent) and is_match_within(cloth, pose, others, extent, repeat)
+}
+
+// The stripes are the same all along the warp, so they're compared at row 0.
+pub spec fn is_match_within(
+  cloth: Cloth,
+  pose: Pose,
+  others: [Piece],
+  extent: Extent,
+  repeat: Repeat?,
+) -> Bool {
+  is_borne_out(cloth.at(Pose { ..pose, y: 0 }), others, extent, repeat)
+    and is_at_rest(cloth.at(pose), others, extent)
+}
+
+pub spec fn is_borne_out(piece: Piece, others: [Piece], extent: Extent, repeat: Repeat?) -> Bool {
+  opaque
+
+  is_in_next_round = repeat is some(pattern)
+    and follows(piece, pattern)
+    and piece.left() < extent.right + pattern.period()
+    and piece.right() > extent.left - pattern.period()
+
+  (every other in others { have_same_colors(piece, other) })
+    and (is_in_next_round or any other in others { have_a_sequence_in_common(piece, other) })
+}
+
+pub spec fn have_a_sequence_in_common(a: Piece, b: Piece) -> Bool {
+  share_a_change = any i in 1..a.shape.columns.size {
+    b.left() < a.left() + i < b.right() and a.shape.columns[i - 1].dye != a.shape.columns[i].dye
+  }
+
+  share_a_change or (share_a_column(a, b) and (is_plain(a) or is_plain(b)))
+}
+
+spec fn is_plain(piece: Piece) -> Bool {
+  every column in piece.shape.columns { column.dye == piece.shape.columns[0].dye }
+}
+
+spec fn share_a_column(a: Piece, b: Piece) -> Bool { a.left() < b.right() and b.left() < a.right() }
+
+pub spec fn is_free(piece: Piece, others: [Piece]) -> Bool {
+  every other in others { keep_the_rules(piece, other) }
+}
+
+pub spec fn is_at_rest(piece: Piece, others: [Piece], extent: Extent) -> Bool {
+  opaque
+
+  is_free(piece, others)
+    and (lies_level(piece, others, extent) or any other in others { are_touching(piece, other) })
+}
+
+pub spec fn are_touching(a: Piece, b: Piece) -> Bool {
+  any x: Int { have_cells_within(a, b, x, 0) }
+}
+
+// A piece that's on its own lies level with the top, or with either end if it's the longer.
+pub spec fn lies_level(piece: Piece, others: [Piece], extent: Extent) -> Bool {
+  (is_at_top, is_at_bottom) = (piece.top() == extent.top, piece.bottom() == extent.bottom)
+  is_alone = every other in others { not share_a_column(piece, other) }
+
+  (is_at_top and piece.shape.edges.top)
+    or (is_at_bottom and piece.shape.edges.bottom)
+    or (is_at_top and is_alone)
+    or (is_at_bottom and is_alone and piece.shape.length > extent.bottom - extent.top)
+}
