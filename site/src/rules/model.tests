@@ -1,85 +1,180 @@
-// Compares the offers with a slow model that looks at one cell at a time, on small random cloths.
+// Compares the offers and the repeat with a slow model that looks at one cell at a time, on small
+// random tables.
+import random
+
 import ./matching { matching_poses }
-import ./piece { Cloth, Pose }
+import ./piece { Cloth, Piece, Pose }
 import ./shape { Edges }
-import ./sketches { laid, sketch }
-import ./weave { Repeat }
+import ./sketches { dye_of, sketch }
+import ./weave { Repeat, find_repeat }
 
-const pattern = "RGIG"
+// The first reads the same either way up, and the last is plain.
+const patterns: List<Text> = ["RGIG", "RGI", "RG", "RRRG", "RRGICCG", "R"]
 
-type Small = Int where 0 <= it <= 3
+data Scrap { rows: List<Text>, edges: Edges }
 
-// A scrap of three rows. Its first row and column are whole, and the rest may have holes.
-data Scrap { phase: Small, extra_width: Small, holes: u8, edges: Edges }
+fn Scrap.cloth(self) -> Cloth { Cloth(0, sketch(@rows.map(row => row[..]), edges: @edges)) }
 
-fn Scrap.rows(self) -> List<Text> {
-  List.filled_by(3, y => {
-    letters = List.filled_by(2 + @extra_width, x => {
-      is_hole = x > 0 and y > 0 and (@holes >> ((y - 1) * 4 + x - 1)) & 1 == 1
-      if is_hole { "." } else { "{Char(pattern[(@phase + x) % 4])}" }
-    })
+// One row and one column are whole, and the rest may have holes.
+fn random_scrap(edit dice: random.Rng, pattern: Str, left: Int, is_turned: Bool) -> Scrap {
+  (width, length) = (1 + dice.below(5), 1 + dice.below(4))
+  (whole_column, whole_row) = (dice.below(width), dice.below(length))
+  var rows: List<Text> = List.filled(length, "")
+  for y, edit row in rows {
+    for x in 0..width {
+      across = left + if is_turned { width - 1 - x } else { x }
+      is_hole = x != whole_column and y != whole_row and dice.below(3) > 0
+      row.push(if is_hole { '.' } else { pattern[across.floor_mod(pattern.size)] })
+    }
+  }
 
-    letters.join("")
-  })
+  edges = Edges {
+    left: dice.below(5) == 0,
+    right: dice.below(5) == 0,
+    top: dice.below(4) == 0,
+    bottom: dice.below(4) == 0,
+  }
+
+  Scrap { rows, edges }
 }
 
 data Cell { x: Int, y: Int, letter: u8 }
 
-fn cells_of(scrap: Scrap, pose: Pose) -> List<Cell> {
+// A scrap where it lies, with its edges named as they're seen on the table.
+data Patch { cells: List<Cell>, edges: Edges }
+
+fn patch_of(scrap: Scrap, pose: Pose) -> Patch {
   var cells = List<Cell>()
-  for y, row in scrap.rows() {
+  for y, row in scrap.rows {
     for x, letter in row.bytes {
-      (across, down) = if pose.is_turned { (row.size - 1 - x, 2 - y) } else { (x, y) }
+      (across, down) = if pose.is_turned {
+        (row.size - 1 - x, scrap.rows.size - 1 - y)
+      } else {
+        (x, y)
+      }
+
       if letter != '.' {
         cells.push(Cell { x: pose.x + across, y: pose.y + down, letter })
       }
     }
   }
 
-  cells
+  Edges { left, right, top, bottom } = scrap.edges
+  turned = Edges { left: right, right: left, top: bottom, bottom: top }
+  Patch { cells, edges: if pose.is_turned { turned } else { scrap.edges } }
 }
 
-fn is_beyond(cell: Cell, edged: [Cell], edges: Edges, is_turned: Bool) -> Bool {
-  sign = if is_turned { -1 } else { 1 }
-  (edges.left and edged.all(it => sign * cell.x < sign * it.x))
-    or (edges.right and edged.all(it => sign * cell.x > sign * it.x))
-    or (edges.top and edged.all(it => sign * cell.y < sign * it.y))
-    or (edges.bottom and edged.all(it => sign * cell.y > sign * it.y))
+fn is_beyond(cell: Cell, edged: Patch) -> Bool {
+  (edged.edges.left and edged.cells.all(it => cell.x < it.x))
+    or (edged.edges.right and edged.cells.all(it => cell.x > it.x))
+    or (edged.edges.top and edged.cells.all(it => cell.y < it.y))
+    or (edged.edges.bottom and edged.cells.all(it => cell.y > it.y))
 }
 
-fn should_offer(fixed: Scrap, moving: Scrap, pose: Pose, knows_repeat: Bool) -> Bool {
-  (theirs, ours) = (cells_of(fixed, Pose {}), cells_of(moving, pose))
-  if ours.any(a => theirs.any(b => a.x == b.x and (a.y == b.y or a.letter != b.letter))) {
-    return false
-  }
-
-  if ours.any(cell => is_beyond(cell, theirs, fixed.edges, false)) { return false }
-  if theirs.any(cell => is_beyond(cell, ours, moving.edges, pose.is_turned)) { return false }
-
-  shared_colors =
-    Set.of(ours.filter(a => theirs.any(b => a.x == b.x)).map(cell => cell.letter)).size
-  follows_repeat = knows_repeat
-    and ours.all(cell => cell.letter == pattern[(fixed.phase + cell.x).floor_mod(4)])
-    and ours.any(a => theirs.any(b => (a.x - b.x).abs() <= 4))
-  touches = ours.any(a => theirs.any(b => a.x == b.x and (a.y - b.y).abs() == 1))
-  is_level = pose.y == 0 and (shared_colors == 0 or moving.edges.top or moving.edges.bottom)
-  (shared_colors >= 2 or follows_repeat) and (touches or is_level)
+fn clash(ours: Patch, theirs: Patch) -> Bool {
+  ours.cells.any(a => theirs.cells.any(b => a.x == b.x and (a.y == b.y or a.letter != b.letter)))
+    or ours.cells.any(cell => is_beyond(cell, theirs))
+    or theirs.cells.any(cell => is_beyond(cell, ours))
 }
 
-test "the offers are just those of the model" (fixed: Scrap, moving: Scrap, knows_repeat: Bool) {
-  var expected = List<Pose>()
+fn color_count(cells: [Cell]) -> Int { Set.of(cells.map(cell => cell.letter)).size }
+
+fn bears_out(theirs: Patch, ours: Patch) -> Bool {
+  shared = color_count(ours.cells.filter(a => theirs.cells.any(b => a.x == b.x)))
+  shared >= min(2, min(color_count(ours.cells), color_count(theirs.cells)))
+}
+
+fn is_in_next_round(ours: [Cell], table: [Cell], repeat: Repeat) -> Bool {
+  period = repeat.dyes.size
+  ours.all(cell => dye_of(cell.letter) == repeat.dyes[(cell.x - repeat.origin).floor_mod(period)])
+    and ours.any(a => table.any(b => a.x <= b.x + period))
+    and ours.any(a => table.any(b => a.x >= b.x - period))
+}
+
+fn first_and_last_rows(cells: [Cell]) -> (Int, Int) {
+  rows = cells.map(cell => cell.y).sorted()
+  (rows[0], rows[rows.size - 1])
+}
+
+fn rests(ours: Patch, table: [Cell]) -> Bool {
+  if ours.cells.any(a => table.any(b => a.x == b.x and (a.y - b.y).abs() == 1)) { return true }
+
+  ((top, bottom), (table_top, table_bottom)) =
+    (first_and_last_rows(ours.cells), first_and_last_rows(table))
+  is_alone = ours.cells.all(a => table.all(b => a.x != b.x))
+  (top == table_top and (ours.edges.top or is_alone))
+    or (bottom == table_bottom and (ours.edges.bottom or (is_alone and top < table_top)))
+}
+
+fn model_offers(moving: Scrap, placed: [Patch], repeat: Repeat?) -> List<Pose> {
+  table = placed.flat_map(patch => patch.cells)
+  var offers = List<Pose>()
   for is_turned in [false, true] {
-    for x in -11..=11 {
-      for y in -4..=4 {
-        pose = Pose { x, y, is_turned }
-        if should_offer(fixed, moving, pose, knows_repeat) { expected.push(pose) }
+    for x in -24..=24 {
+      stripes = patch_of(moving, Pose { x, is_turned })
+      by_repeat = repeat is some(pattern) and is_in_next_round(stripes.cells, table, pattern)
+      if not (by_repeat or placed.any(theirs => bears_out(theirs, stripes))) { continue }
+      for y in -10..=10 {
+        ours = patch_of(moving, Pose { x, y, is_turned })
+        if not placed.any(theirs => clash(ours, theirs)) and rests(ours, table) {
+          offers.push(Pose { x, y, is_turned })
+        }
       }
     }
   }
 
-  (fixed_rows, moving_rows) = (fixed.rows(), moving.rows())
-  placed = laid(fixed_rows.map(row => row[..]), 0, 0, edges: fixed.edges)
-  cloth = Cloth(1, sketch(moving_rows.map(row => row[..]), edges: moving.edges))
-  repeat = Repeat { origin: -fixed.phase, dyes: [:red, :gold, :indigo, :gold] }
-  expect matching_poses(cloth, [placed], if knows_repeat { repeat } else { none }) == expected
+  offers
+}
+
+fn model_repeat(table: [Cell]) -> Repeat? {
+  letters = Map.of(table, cell => (cell.x, cell.letter))
+  changes = letters.keys().filter(x => letters.get(x - 1) is some(before) and before != letters[x])
+  origin = try letters.keys().min()
+  for period in 1..20 {
+    rounds = List.filled_by(period, i => table.filter(cell => (cell.x - origin) % period == i))
+    if rounds.all(cells => color_count(cells) == 1)
+        and changes.count(x => changes.has(x + period)) >= 2 {
+      return Repeat { origin, dyes: rounds.map(cells => dye_of(cells[0].letter)) }
+    }
+  }
+
+  none
+}
+
+data Table { patches: List<Patch> = [], pieces: List<Piece> = [] }
+
+// From one to four scraps, wherever the model says that they're free to lie. Now and then one is
+// from another cloth.
+fn random_table(edit dice: random.Rng, pattern: Str) -> Table {
+  var table = Table {}
+  wanted = 1 + dice.below(4)
+  for _ in 0..30 {
+    pose = Pose { x: dice.below(11) - 5, y: dice.below(7) - 3, is_turned: dice.below(2) == 0 }
+    source = if dice.below(8) == 0 { "CIR" } else { pattern }
+    scrap = random_scrap(edit dice, source, pose.x, pose.is_turned)
+    patch = patch_of(scrap, pose)
+    if table.patches.size == wanted or table.patches.any(other => clash(patch, other)) { continue }
+    table.patches.push(patch)
+    table.pieces.push(scrap.cloth().at(pose))
+  }
+
+  table
+}
+
+test "the repeat and the offers are just those of the model" (seed: u64) {
+  var dice = random.new(seed)
+  for pattern in patterns {
+    Table { patches, pieces } = random_table(edit dice, pattern)
+    (phase, is_turned) = (dice.below(7), dice.below(2) == 0)
+    moving = random_scrap(edit dice, pattern, phase, is_turned)
+
+    found = model_repeat(patches.flat_map(patch => patch.cells))
+    expect find_repeat(pieces) == found
+
+    // Small tables often show no repeat, so the true one is tried too.
+    woven = Repeat { origin: 0, dyes: pattern.bytes.map(dye_of) }
+    for repeat in [found, some(woven)] {
+      expect matching_poses(moving.cloth(), pieces, repeat) == model_offers(moving, patches, repeat)
+    }
+  }
 }
