@@ -84,3 +84,10 @@ test "a piece isn't firm if its own stripes show that it could lie a repeat furt
   first = laid(["RRGGII"], 0, 0, edges: Edges { left: true, top: true })
   expect standings([first, laid([band], 0, 1)])[1] == :guess(:several_positions)
 }
+
+test "a piece isn't firm if it could lie elsewhere, even with nothing there to touch" {
+  rows = ["CRRGGIIRRGGII", "CRRGGII......", "CRRGGII......"]
+  first = laid(rows, 0, 0, edges: Edges { left: true, top: true })
+  hooked = laid(["......R", "......R", "RRGGIIR"], 1, 1)
+  expect standings([first, hooked])[1] == :guess(:several_positions)
+}

@@ -1,7 +1,7 @@
 // What counts as a matching position, a cell at a time. It calls none of the code in matching.stet,
 // which is proved to agree with it, so a slip there can't change both.
 import ./extent { Extent, extent_of }
-import ./piece { Cloth, Piece, Pose, have_cells_within, have_same_colors, keep_the_rules }
+import ./piece { Cloth, Piece, Pose, covers, have_cells_within, have_same_colors, keep_the_rules }
 import ./weave { Repeat, follows }
 
 pub spec fn is_match(cloth: Cloth, pose: Pose, others: [Piece], repeat: Repeat?) -> Bool {
@@ -61,13 +61,31 @@ pub spec fn are_touching(a: Piece, b: Piece) -> Bool {
   any x: Int { have_cells_within(a, b, x, 0) }
 }
 
-// A piece that's on its own lies level with the top, or with either end if it's the longer.
+pub spec fn has_a_cell_above(upper: Piece, lower: Piece) -> Bool {
+  any x: Int {
+    any above: Int {
+      any below: Int {
+        covers(upper, x, above) and covers(lower, x, below) and above < below
+      }
+    }
+  }
+}
+
 pub spec fn lies_level(piece: Piece, others: [Piece], extent: Extent) -> Bool {
   (is_at_top, is_at_bottom) = (piece.top() == extent.top, piece.bottom() == extent.bottom)
-  is_alone = every other in others { not share_a_column(piece, other) }
+  has_cloth_above = any other in others { has_a_cell_above(other, piece) }
+  has_cloth_below = any other in others { has_a_cell_above(piece, other) }
 
-  (is_at_top and piece.shape.edges.top)
-    or (is_at_bottom and piece.shape.edges.bottom)
-    or (is_at_top and is_alone)
-    or (is_at_bottom and is_alone and piece.shape.length > extent.bottom - extent.top)
+  is_on_its_own_loom_end =
+    (is_at_top and piece.shape.edges.top) or (is_at_bottom and piece.shape.edges.bottom)
+  is_stopped_by_a_loom_end = (is_at_top
+      and has_cloth_above
+      and any other in others { other.shape.edges.top })
+    or (is_at_bottom and has_cloth_below and any other in others { other.shape.edges.bottom })
+
+  // With nothing to slide to, it lies level with the top, or with either end if it's the longer.
+  is_alongside = not (has_cloth_above or has_cloth_below)
+    and (is_at_top or (is_at_bottom and piece.shape.length > extent.bottom - extent.top))
+
+  is_on_its_own_loom_end or is_stopped_by_a_loom_end or is_alongside
 }

@@ -1,12 +1,14 @@
 // Where a fragment could go. Stripes fix a position across the cloth but say nothing about how far
 // along it, so a position is one where the fragment has been slid along the warp until it rests.
-import ./extent { Extent, extent_of, holds_all }
+import ./extent { Extent, extent_of, finished_sides, holds_all }
 import ./layout { fits }
 import ./match_rule {
-  are_touching, have_a_sequence_in_common, is_at_rest, is_borne_out, is_match, is_match_within,
-  lies_level,
+  are_touching, has_a_cell_above, have_a_sequence_in_common, is_at_rest, is_borne_out, is_match,
+  is_match_within, lies_level,
 }
-import ./piece { Cloth, Piece, Pose, come_within, keep_the_rules, shared_columns, stripes_agree }
+import ./piece {
+  Cloth, Piece, Pose, come_within, covers, keep_the_rules, shared_columns, stripes_agree,
+}
 import ./weave { Repeat }
 
 pub fn matching_poses(cloth: Cloth, others: [Piece], repeat: Repeat?) -> List<Pose> {
@@ -140,14 +142,37 @@ fn touch(a: Piece, b: Piece) -> Bool {
 }
 
 // A loom end rests level with that end of the layout. So does a piece that has nothing above or
-// below it to rest on.
+// below it to rest on, or that reaches the layout's loom end before the cloth that it's sliding to.
 fn is_level(piece: Piece, others: [Piece], extent: Extent) -> Bool {
   claim result == lies_level(piece, others, extent)
 
-  edges = piece.shape.edges
-  if piece.top() == extent.top and (edges.top or stands_alone(piece, others)) { return true }
-  piece.bottom() == extent.bottom
-    and (edges.bottom or (piece.top() < extent.top and stands_alone(piece, others)))
+  (is_at_top, is_at_bottom) = (piece.top() == extent.top, piece.bottom() == extent.bottom)
+  if not (is_at_top or is_at_bottom) { return false }
+
+  has_cloth_above = others.any(other => overhangs(other, piece))
+  has_cloth_below = others.any(other => overhangs(piece, other))
+  is_clear = not (has_cloth_above or has_cloth_below)
+  (ours, theirs) = (piece.shape.edges, finished_sides(others))
+  if is_at_top and (ours.top or is_clear or (theirs.top and has_cloth_above)) { return true }
+  is_at_bottom
+    and (ours.bottom
+      or (is_clear and piece.top() < extent.top)
+      or (theirs.bottom and has_cloth_below))
+}
+
+fn overhangs(upper: Piece, lower: Piece) -> Bool {
+  claim result == has_a_cell_above(upper, lower)
+
+  (first, end) = shared_columns(upper, lower)
+  drop = lower.top() - upper.top()
+  for x in first..end {
+    (uppers, lowers) = (upper.column(x).runs[..], lower.column(x).runs[..])
+    prove every run in uppers { covers(upper, x, upper.top() + run.top) }
+    prove every run in lowers { covers(lower, x, lower.top() + run.bottom - 1) }
+    if uppers.any(above => lowers.any(below => above.top < below.bottom - 1 + drop)) { return true }
+  }
+
+  false
 }
 
 pub fn stands_alone(piece: Piece, others: [Piece]) -> Bool {

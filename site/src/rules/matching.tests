@@ -57,3 +57,16 @@ test "a long fragment beside a short layout keeps clear of its loom end" {
   expect poses_of(["GI", "GI"], others)
     == [Pose { x: 1, y: -2 }, Pose { x: 4, y: -2 }, Pose { x: 7, y: -1 }]
 }
+
+test "a fragment that a loom end stops short of its neighbor is offered where it stops" {
+  under = [laid(["RGIC"], 0, 0, edges: Edges { top: true })]
+  expect poses_of(["..R", "..R", "..R", "ICR"], under) == [Pose { x: 2, y: 0 }]
+  over = [laid(["RGIC"], 0, 0, edges: Edges { bottom: true })]
+  expect poses_of(["ICR", "..R", "..R", "..R"], over) == [Pose { x: 2, y: -3 }]
+}
+
+test "a fragment is offered where its stripes match a neck that's too thin for the grid" {
+  var necked = sketch(["R..C"])
+  (necked.columns[1].dye, necked.columns[2].dye) = (:gold, :indigo)
+  expect poses_of(["GI"], [Cloth(0, necked).at(Pose {})]) == [Pose { x: 1 }]
+}

@@ -96,12 +96,21 @@ fn first_and_last_rows(cells: [Cell]) -> (Int, Int) {
   (rows[0], rows[rows.size - 1])
 }
 
-fn rests(ours: Patch, table: [Cell]) -> Bool {
-  if ours.cells.any(a => table.any(b => a.x == b.x and (a.y - b.y).abs() == 1)) { return true }
+fn is_blocked(ours: Patch, down: Int, placed: [Patch]) -> Bool {
+  moved = Patch { ..ours, cells: ours.cells.map(cell => Cell { ..cell, y: cell.y + down }) }
+  placed.any(theirs => clash(moved, theirs))
+}
+
+fn rests(ours: Patch, placed: [Patch]) -> Bool {
+  table = placed.flat_map(patch => patch.cells)
+  slides_up = ours.cells.any(a => table.any(b => a.x == b.x and b.y < a.y))
+  slides_down = ours.cells.any(a => table.any(b => a.x == b.x and b.y > a.y))
+  if slides_up and is_blocked(ours, -1, placed) { return true }
+  if slides_down and is_blocked(ours, 1, placed) { return true }
 
   ((top, bottom), (table_top, table_bottom)) =
     (first_and_last_rows(ours.cells), first_and_last_rows(table))
-  is_alone = ours.cells.all(a => table.all(b => a.x != b.x))
+  is_alone = not (slides_up or slides_down)
   (top == table_top and (ours.edges.top or is_alone))
     or (bottom == table_bottom and (ours.edges.bottom or (is_alone and top < table_top)))
 }
@@ -116,7 +125,7 @@ fn model_offers(moving: Scrap, placed: [Patch], repeat: Repeat?) -> List<Pose> {
       if not (by_repeat or placed.any(theirs => bears_out(theirs, stripes))) { continue }
       for y in -10..=10 {
         ours = patch_of(moving, Pose { x, y, is_turned })
-        if not placed.any(theirs => clash(ours, theirs)) and rests(ours, table) {
+        if not placed.any(theirs => clash(ours, theirs)) and rests(ours, placed) {
           offers.push(Pose { x, y, is_turned })
         }
       }
