@@ -50,7 +50,7 @@ pub spec fn holds_all(extent: Extent, pieces: [Piece]) -> Bool {
 }
 
 // Some piece reaches each side, so no smaller cloth would hold them all.
-spec fn is_tight(extent: Extent, pieces: [Piece]) -> Bool {
+pub spec fn is_tight(extent: Extent, pieces: [Piece]) -> Bool {
   pieces.any(piece => piece.left() == extent.left)
     and pieces.any(piece => piece.right() == extent.right)
     and pieces.any(piece => piece.top() == extent.top)

@@ -1,11 +1,20 @@
 // The pieces that are on the table. Everything that the page draws or measures comes from a Layout.
-import ./piece { Piece, are_compatible, keep_the_rules }
+import ./piece { Piece, are_compatible, has_no_cell_beyond, have_same_colors, keep_the_rules }
 
 // The first piece is the one that the others are measured from.
 pub type Layout { pub readonly pieces: List<Piece> }
   claim every later in 0..@pieces.size {
     every earlier in 0..later { keep_the_rules(@pieces[later], @pieces[earlier]) }
   }
+
+  claim are_one_cloth(@pieces)
+
+// The part of the rules that's true of a piece and itself too, and so of any choice of the pieces.
+pub spec fn are_one_cloth(pieces: [Piece]) -> Bool {
+  every a in pieces {
+    every b in pieces { have_same_colors(a, b) and has_no_cell_beyond(a, b) }
+  }
+}
 
 pub fn Layout.new() -> Layout { Layout { pieces: [] } }
 

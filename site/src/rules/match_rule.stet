@@ -8,6 +8,22 @@ pub spec fn is_match(cloth: Cloth, pose: Pose, others: [Piece], repeat: Repeat?)
   extent_of(others) is some(extent) and is_match_within(cloth, pose, others, extent, repeat)
 }
 
+// The stripes match and no rule is broken, whether or not the fragment has come to rest.
+pub spec fn is_possible(cloth: Cloth, pose: Pose, others: [Piece], repeat: Repeat?) -> Bool {
+  extent_of(others) is some(extent)
+    and is_borne_out(cloth.at(Pose { ..pose, y: 0 }), others, extent, repeat)
+    and is_free(cloth.at(pose), others)
+}
+
+// Nothing is in the way of sliding the fragment along the warp from one pose to the other.
+pub spec fn slides_freely(cloth: Cloth, from: Pose, to: Pose, others: [Piece]) -> Bool {
+  from.x == to.x
+    and from.is_turned == to.is_turned
+    and every y in min(from.y, to.y)..=max(from.y, to.y) {
+      is_free(cloth.at(Pose { ..from, y }), others)
+    }
+}
+
 // The stripes are the same all along the warp, so they're compared at row 0.
 pub spec fn is_match_within(
   cloth: Cloth,
@@ -47,6 +63,8 @@ spec fn is_plain(piece: Piece) -> Bool {
 spec fn share_a_column(a: Piece, b: Piece) -> Bool { a.left() < b.right() and b.left() < a.right() }
 
 pub spec fn is_free(piece: Piece, others: [Piece]) -> Bool {
+  opaque
+
   every other in others { keep_the_rules(piece, other) }
 }
 

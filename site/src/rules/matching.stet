@@ -1,14 +1,15 @@
 // Where a fragment could go. Stripes fix a position across the cloth but say nothing about how far
 // along it, so a position is one where the fragment has been slid along the warp until it rests.
 import ./extent { Extent, extent_of, finished_sides, holds_all }
-import ./layout { fits }
+import ./layout { are_one_cloth, fits }
 import ./match_rule {
   are_touching, has_a_cell_above, have_a_sequence_in_common, is_at_rest, is_borne_out, is_match,
-  is_match_within, lies_level,
+  is_match_within, is_free, is_possible, slides_freely, lies_level,
 }
 import ./piece {
   Cloth, Piece, Pose, come_within, covers, keep_the_rules, shared_columns, stripes_agree,
 }
+import ./sliding { can_slide_to_rest, comes_to_rest, has_room }
 import ./weave { Repeat }
 
 pub fn matching_poses(cloth: Cloth, others: [Piece], repeat: Repeat?) -> List<Pose> {
@@ -21,9 +22,28 @@ pub fn matching_poses(cloth: Cloth, others: [Piece], repeat: Repeat?) -> List<Po
   claim every pose: Pose { result.has(pose) == is_match(cloth, pose, others, repeat) }
   claim result.all_distinct(pose => pose)
 
+  // No alternative is lost by offering only resting places. Wherever else the fragment could lie,
+  // it's just an offer that has been slid along the warp.
+  claim if are_one_cloth(others) {
+    every pose: Pose {
+      if is_possible(cloth, pose, others, repeat) {
+        any offer in result { slides_freely(cloth, pose, offer, others) }
+      }
+    }
+  }
+
   extent = extent_of(others) else return []
-  poses_one_way_up(cloth, false, others, extent, repeat)
+  poses = poses_one_way_up(cloth, false, others, extent, repeat)
     + poses_one_way_up(cloth, true, others, extent, repeat)
+  prove every pose: Pose {
+    if are_one_cloth(others) and is_free(cloth.at(pose), others) {
+      can_slide_to_rest(cloth, pose, others, extent)
+    }
+  } by {
+    comes_to_rest(cloth, pose, others, extent)
+  }
+
+  poses
 }
 
 fn poses_one_way_up(
@@ -34,6 +54,7 @@ fn poses_one_way_up(
   repeat: Repeat?,
 ) -> List<Pose> {
   proved require holds_all(extent, others) and not others.is_empty()
+  require has_room(extent, cloth.at(Pose { is_turned }).shape.length)
   claim every pose: Pose {
     result.has(pose)
       == (pose.is_turned == is_turned and is_match_within(cloth, pose, others, extent, repeat))

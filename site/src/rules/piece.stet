@@ -195,7 +195,7 @@ fn is_within_edges(piece: Piece, edged: Piece) -> Bool {
   not (edges.bottom and piece.bottom() > edged.bottom())
 }
 
-proof fn reaches_each_side(piece: Piece) {
+pub proof fn reaches_each_side(piece: Piece) {
   claim any y: Int { covers(piece, piece.left(), y) }
   claim any y: Int { covers(piece, piece.right() - 1, y) }
   claim any x: Int { covers(piece, x, piece.top()) }
