@@ -9,7 +9,7 @@ import ./match_rule {
 import ./piece {
   Cloth, Piece, Pose, come_within, covers, keep_the_rules, shared_columns, stripes_agree,
 }
-import ./sliding { can_slide_to_rest, comes_to_rest, has_room }
+import ./proofs/sliding { can_slide_to_rest, comes_to_rest, has_room }
 import ./weave { Repeat }
 
 pub fn matching_poses(cloth: Cloth, others: [Piece], repeat: Repeat?) -> List<Pose> {

@@ -1,10 +1,10 @@
 // The proof that a fragment which is free to lie somewhere can always slide from there to a rest.
-import ./extent { Extent, holds_all, is_tight }
-import ./layout { are_one_cloth }
-import ./match_rule {
+import ../extent { Extent, holds_all, is_tight }
+import ../layout { are_one_cloth }
+import ../match_rule {
   are_touching, has_a_cell_above, is_at_rest, is_free, lies_level, slides_freely,
 }
-import ./piece {
+import ../piece {
   Cloth, Piece, Pose, covers, has_no_cell_beyond, have_cells_within, have_same_colors,
   keep_the_rules, reaches_each_side, share_no_cell,
 }
