@@ -1,9 +1,9 @@
 // Which placed pieces are firm, and which are guesses.
-import ./layout { without }
-import ./match_rule { is_match }
+import ./layout { has_id, without }
+import ./match_rule { are_the_matches }
 import ./matching { matching_poses }
 import ./piece { Piece, Pose }
-import ./seams { fit_closely }
+import ./seams { edges_fit, fit_closely }
 import ./weave { Repeat, find_repeat }
 
 pub type Doubt =
@@ -18,38 +18,90 @@ pub type Standing = reference | firm | guess(Doubt)
 pub data Verdict { piece: Piece, standing: Standing, poses: List<Pose> }
 
 pub fn judge(pieces: [Piece]) -> List<Verdict> {
+  proved require pieces.all_distinct(piece => piece.id)
   claim result.map(verdict => verdict.piece) == pieces
+  claim every i, verdict in result { (verdict.standing == :reference) == (i == 0) }
+  claim every verdict in result { are_alternatives(verdict.poses, verdict.piece, pieces) }
 
-  // A firm piece matches where it lies, and nowhere else.
   claim every verdict in result {
-    if verdict.standing == :firm {
-      every pose: Pose {
-        could_lie_at(verdict.piece, pose, pieces) == (pose == verdict.piece.pose)
-      }
-    }
+    if verdict.standing == :firm { has_one_position(verdict.piece, pieces) }
   }
+
+  // No guess can make a piece firm.
+  claim stand_without_guesses(pieces.filter(piece => is_sure_of(result, piece.id)))
 
   // Nobody is shown a choice of positions beside the word "firm".
   claim every verdict in result { verdict.standing != :firm or verdict.poses.size == 1 }
 
-  reference = pieces.first() else return []
+  if pieces.is_empty() { return [] }
   choices = pieces.map(piece => (piece, alternatives(piece, pieces)))
   pinned = choices[1..].filter(((piece, poses)) => poses == [piece.pose])
-  firm = firm_group(reference, pinned.map(((piece, _)) => piece))
+  firm = firm_group(pieces, pinned.map(((piece, _)) => piece))
 
-  choices.map(((piece, poses)) => {
+  verdicts = choices.map(((piece, poses)) => {
     Verdict { piece, standing: standing_of(piece, poses, pieces, firm), poses }
   })
+
+  prove every i, piece in pieces {
+    if i > 0 and has_id(firm, piece.id) { choices[i].1 == [piece.pose] }
+  }
+
+  prove every i, piece in pieces {
+    (verdicts[i].standing is not :guess(_)) == has_id(firm, piece.id)
+  }
+
+  proof filter_same(
+    pieces,
+    piece => is_sure_of(verdicts, piece.id),
+    piece => has_id(firm, piece.id),
+  )
+  verdicts
 }
 
-spec fn could_lie_at(piece: Piece, pose: Pose, pieces: [Piece]) -> Bool {
+pub spec fn is_sure_of(verdicts: [Verdict], id: u32) -> Bool {
+  any verdict in verdicts { verdict.piece.id == id and verdict.standing is not :guess(_) }
+}
+
+// It matches where it lies and nowhere else, and anywhere that it's free to lie is a slide away.
+pub spec fn has_one_position(piece: Piece, pieces: [Piece]) -> Bool {
+  are_alternatives([piece.pose], piece, pieces)
+}
+
+spec fn is_held_by(piece: Piece, group: [Piece]) -> Bool {
+  opaque
+
+  has_one_position(piece, group)
+    and any other in group { other.id != piece.id and edges_fit(piece, other) }
+}
+
+// With only these on the table, each is held by the rest. They can also be laid one at a time from
+// the first, so no two of them vouch for each other.
+pub spec fn stand_without_guesses(firm: [Piece]) -> Bool {
+  opaque
+
+  if firm.size == 0 { return true }
+  (every piece in firm[1..] { is_held_by(piece, firm) }) and any order: List<Piece> {
+    is_chain(order)
+      and order[0] == firm[0]
+      and order.all(piece => firm.has(piece))
+      and firm.all(piece => order.has(piece))
+  }
+}
+
+spec fn is_chain(order: [Piece]) -> Bool {
+  order.size > 0 and every i in 1..order.size {
+    any earlier: List<Piece> { earlier == order[..i] and is_held_by(order[i], earlier) }
+  }
+}
+
+pub spec fn are_alternatives(poses: [Pose], piece: Piece, pieces: [Piece]) -> Bool {
   others = without(pieces, piece.id)
-  is_match(piece.lifted(), pose, others, repeat_for(piece, others))
+  are_the_matches(poses, piece.lifted(), others, repeat_for(piece, others))
 }
 
 // Where a placed piece would be offered if it were lifted.
 fn alternatives(piece: Piece, pieces: [Piece]) -> List<Pose> {
-  claim every pose: Pose { result.has(pose) == could_lie_at(piece, pose, pieces) }
+  claim are_alternatives(result, piece, pieces)
 
   others = without(pieces, piece.id)
   matching_poses(piece.lifted(), others, repeat_for(piece, others))
@@ -61,10 +113,14 @@ fn repeat_for(piece: Piece, others: [Piece]) -> Repeat? {
 }
 
 fn standing_of(piece: Piece, poses: [Pose], pieces: [Piece], firm: [Piece]) -> Standing {
+  claim (result == :reference) == (piece.id == pieces[0].id)
+  claim (result == :firm)
+    == (piece.id != pieces[0].id and poses == [piece.pose] and has_id(firm, piece.id))
+
   if piece.id == pieces[0].id { return :reference }
   if not poses.has(piece.pose) { return :guess(:adrift) }
   if poses.size > 1 { return :guess(:several_positions) }
-  if firm.any(member => member.id == piece.id) { return :firm }
+  if has_id(firm, piece.id) { return :firm }
 
   has_close_fit = without(pieces, piece.id).any(other => fit_closely(piece, other))
   :guess(if has_close_fit { :leans_on_guess } else { :edges_apart })
@@ -72,25 +128,54 @@ fn standing_of(piece: Piece, poses: [Pose], pieces: [Piece], firm: [Piece]) -> S
 
 // The reference, and the candidates that would still be pinned if every guess were taken away. A
 // later member can give an earlier one a second position, and the group is then grown without it.
-fn firm_group(reference: Piece, take candidates: List<Piece>) -> List<Piece> {
+fn firm_group(pieces: [Piece], take candidates: List<Piece>) -> List<Piece> {
+  proved require pieces.all_distinct(piece => piece.id)
+    and candidates.all(piece => pieces.has(piece))
+  claim result.has(pieces[0])
+    and every piece in result { piece == pieces[0] or (old candidates).has(piece) }
+  claim stand_without_guesses(pieces.filter(piece => has_id(result, piece.id)))
+
   loop {
-    group = grow_from(reference, candidates)
-    loose = group[1..].first_where(piece => not is_pinned_by(piece, group)) else return group
+    invariant every piece in candidates { (old candidates).has(piece) }
+
+    grown = grow_from(pieces[0], candidates)
+    group = pieces.filter(piece => has_id(grown, piece.id))
+    prove group[0] == pieces[0]
+      and grown.all(piece => group.has(piece))
+      and group.all(piece => grown.has(piece))
+    loose = grown[1..].first_where(piece => not is_pinned_by(piece, group)) else return grown
     candidates.retain(piece => piece.id != loose.id)
   }
 }
 
 // Adding one piece at a time stops two guesses from vouching for each other.
 fn grow_from(reference: Piece, take waiting: List<Piece>) -> List<Piece> {
+  claim is_chain(result) and result[0] == reference
+  claim every piece in result { piece == reference or (old waiting).has(piece) }
+
   var group: List<Piece> = [reference]
-  while waiting.find_where(piece => is_pinned_by(piece, group)) is some(next) {
+  while first_pinned(waiting, group) is some(next) {
+    invariant is_chain(group) and group[0] == reference
+    invariant every piece in group { piece == reference or (old waiting).has(piece) }
+    invariant every piece in waiting { (old waiting).has(piece) }
+
+    spec before = group
     group.push(waiting.remove(next))
+    prove group[..before.size] == before and is_held_by(group[before.size], before)
   }
 
   group
 }
 
+fn first_pinned(waiting: [Piece], group: [Piece]) -> Size? {
+  claim if result is some(i) { i < waiting.size and is_held_by(waiting[i], group) }
+
+  waiting.find_where(piece => is_pinned_by(piece, group))
+}
+
 fn is_pinned_by(piece: Piece, group: [Piece]) -> Bool {
+  claim if result { is_held_by(piece, group) }
+
   has_close_fit = without(group, piece.id).any(other => fit_closely(piece, other))
   has_close_fit and alternatives(piece, group) == [piece.pose]
 }

@@ -1,6 +1,7 @@
 import ./piece { Cloth }
 import ./shape { Edges }
 import ./sketches { laid }
+import ./torn { random_study }
 
 const head = Edges { left: true, top: true, right: true }
 const left = Edges { left: true }
@@ -90,4 +91,10 @@ test "a piece isn't firm if it could lie elsewhere, even with nothing there to t
   first = laid(rows, 0, 0, edges: Edges { left: true, top: true })
   hooked = laid(["......R", "......R", "RRGGIIR"], 1, 1)
   expect standings([first, hooked])[1] == :guess(:several_positions)
+}
+
+test "lifting every guess leaves the firm pieces firm" (seed: u64) {
+  verdicts = judge(random_study(seed).layout().pieces).filter(it => it.standing is not :guess(_))
+  expect judge(verdicts.map(it => it.piece)).map(it => it.standing)
+    == verdicts.map(it => it.standing)
 }

@@ -34,4 +34,10 @@ pub fn Layout.add(edit self, piece: Piece) -> Bool {
   true
 }
 
-pub fn without(pieces: [Piece], id: u32) -> List<Piece> { pieces.filter(piece => piece.id != id) }
+pub fn has_id(pieces: [Piece], id: u32) -> Bool { pieces.any(piece => piece.id == id) }
+
+pub fn without(pieces: [Piece], id: u32) -> List<Piece> {
+  claim every piece: Piece { result.has(piece) == (pieces.has(piece) and piece.id != id) }
+
+  pieces.filter(piece => piece.id != id)
+}

@@ -1,8 +1,25 @@
 // What counts as a matching position, a cell at a time. It calls none of the code in matching.stet,
 // which is proved to agree with it, so a slip there can't change both.
 import ./extent { Extent, extent_of }
+import ./layout { are_one_cloth }
 import ./piece { Cloth, Piece, Pose, covers, have_cells_within, have_same_colors, keep_the_rules }
 import ./weave { Repeat, follows }
+
+// Every match is listed once, and nothing else is. No alternative is lost by listing only resting
+// places, since wherever else the fragment could lie is one of these, slid along the warp.
+pub spec fn are_the_matches(poses: [Pose], cloth: Cloth, others: [Piece], repeat: Repeat?) -> Bool {
+  opaque
+
+  loses_nothing = every pose: Pose {
+    if is_possible(cloth, pose, others, repeat) {
+      any rest in poses { slides_freely(cloth, pose, rest, others) }
+    }
+  }
+
+  poses.all_distinct(pose => pose)
+    and (every pose: Pose { poses.has(pose) == is_match(cloth, pose, others, repeat) })
+    and (loses_nothing or not are_one_cloth(others))
+}
 
 pub spec fn is_match(cloth: Cloth, pose: Pose, others: [Piece], repeat: Repeat?) -> Bool {
   extent_of(others) is some(extent) and is_match_within(cloth, pose, others, extent, repeat)

@@ -3,8 +3,8 @@
 import ./extent { Extent, extent_of, finished_sides, holds_all }
 import ./layout { are_one_cloth, fits }
 import ./match_rule {
-  are_touching, has_a_cell_above, have_a_sequence_in_common, is_at_rest, is_borne_out, is_match,
-  is_match_within, is_free, is_possible, slides_freely, lies_level,
+  are_the_matches, are_touching, has_a_cell_above, have_a_sequence_in_common, is_at_rest,
+  is_borne_out, is_match_within, is_free, lies_level,
 }
 import ./piece {
   Cloth, Piece, Pose, come_within, covers, keep_the_rules, shared_columns, stripes_agree,
@@ -18,19 +18,7 @@ pub fn matching_poses(cloth: Cloth, others: [Piece], repeat: Repeat?) -> List<Po
     every other in others { keep_the_rules(cloth.at(pose), other) }
   }
 
-  // Every match is offered once, and nothing else is.
-  claim every pose: Pose { result.has(pose) == is_match(cloth, pose, others, repeat) }
-  claim result.all_distinct(pose => pose)
-
-  // No alternative is lost by offering only resting places. Wherever else the fragment could lie,
-  // it's just an offer that has been slid along the warp.
-  claim if are_one_cloth(others) {
-    every pose: Pose {
-      if is_possible(cloth, pose, others, repeat) {
-        any offer in result { slides_freely(cloth, pose, offer, others) }
-      }
-    }
-  }
+  claim are_the_matches(result, cloth, others, repeat)
 
   extent = extent_of(others) else return []
   poses = poses_one_way_up(cloth, false, others, extent, repeat)

@@ -1,7 +1,7 @@
 // All that's saved: the fragments of one textile, and where some of them have been placed.
 import json { Json }
 import ./fragment { Fragment }
-import ./layout { Layout, fits, without }
+import ./layout { Layout, fits, has_id, without }
 import ./piece { Cloth, Pose }
 
 pub data Placement { id: u32, pose: Pose }
@@ -41,8 +41,13 @@ pub fn Study.unused_id(self) -> u32 {
 
 // The layout is built afresh from the records, so a stale placement can't get past its rules.
 pub fn Study.layout(self) -> Layout {
+  claim result.pieces.all_distinct(piece => piece.id)
+
   var layout = Layout()
   for placement in @placements {
+    invariant layout.pieces.all_distinct(piece => piece.id)
+
+    if has_id(layout.pieces, placement.id) { continue }
     cloth = @cloth(placement.id) else continue
     _ = layout.add(cloth.at(placement.pose))
   }

@@ -49,3 +49,9 @@ test "a saved study that breaks a rule isn't read" {
 
   expect from_json(json.encode(study)) is none
 }
+
+test "a fragment is on the table once, even if it has two placements" {
+  var study = sample.study()
+  study.placements.push(Placement { id: 4, pose: Pose { x: 131 } })
+  expect placed_ids(study) == [1, 2, 3, 4]
+}
