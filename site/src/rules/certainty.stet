@@ -2,7 +2,7 @@
 import ./layout { has_id, without }
 import ./match_rule { are_the_matches }
 import ./matching { matching_poses }
-import ./piece { Piece, Pose }
+import ./piece { Cloth, Piece, Pose }
 import ./seams { edges_fit, fit_closely }
 import ./weave { Repeat, find_repeat }
 
@@ -31,7 +31,9 @@ pub fn judge(pieces: [Piece]) -> List<Verdict> {
   claim stand_without_guesses(pieces.filter(piece => is_sure_of(result, piece.id)))
 
   // Nobody is shown a choice of positions beside the word "firm".
-  claim every verdict in result { verdict.standing != :firm or verdict.poses.size == 1 }
+  claim every verdict in result {
+    verdict.standing != :firm or verdict.poses == [verdict.piece.pose]
+  }
 
   if pieces.is_empty() { return [] }
   choices = pieces.map(piece => (piece, alternatives(piece, pieces)))
@@ -95,16 +97,25 @@ spec fn is_chain(order: [Piece]) -> Bool {
 }
 
 pub spec fn are_alternatives(poses: [Pose], piece: Piece, pieces: [Piece]) -> Bool {
-  others = without(pieces, piece.id)
-  are_the_matches(poses, piece.lifted(), others, repeat_for(piece, others))
+  opaque
+
+  lift(piece, pieces) is some(it) and are_the_matches(poses, it.cloth, it.others, it.repeat)
 }
 
 // Where a placed piece would be offered if it were lifted.
 fn alternatives(piece: Piece, pieces: [Piece]) -> List<Pose> {
   claim are_alternatives(result, piece, pieces)
 
+  it = lift(piece, pieces) else panic("any piece can be lifted")
+  matching_poses(it.cloth, it.others, it.repeat)
+}
+
+pub data Lifted { cloth: Cloth, others: List<Piece>, repeat: Repeat? }
+
+// The result is optional only so that claims can call this (`stet doc PROVE-MORE.grows`).
+pub fn lift(piece: Piece, pieces: [Piece]) -> Lifted? {
   others = without(pieces, piece.id)
-  matching_poses(piece.lifted(), others, repeat_for(piece, others))
+  Lifted { cloth: piece.lifted(), repeat: repeat_for(piece, others), others }
 }
 
 // A piece may itself reveal the repeat that casts doubt on its position.

@@ -3,11 +3,14 @@ import ./piece { Piece, are_compatible, has_no_cell_beyond, have_same_colors, ke
 
 // The first piece is the one that the others are measured from.
 pub type Layout { pub readonly pieces: List<Piece> }
-  claim every later in 0..@pieces.size {
-    every earlier in 0..later { keep_the_rules(@pieces[later], @pieces[earlier]) }
-  }
-
+  claim all_keep_the_rules(@pieces)
   claim are_one_cloth(@pieces)
+
+pub spec fn all_keep_the_rules(pieces: [Piece]) -> Bool {
+  every later in 0..pieces.size {
+    every earlier in 0..later { keep_the_rules(pieces[later], pieces[earlier]) }
+  }
+}
 
 // The part of the rules that's true of a piece and itself too, and so of any choice of the pieces.
 pub spec fn are_one_cloth(pieces: [Piece]) -> Bool {

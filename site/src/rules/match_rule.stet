@@ -21,6 +21,18 @@ pub spec fn are_the_matches(poses: [Pose], cloth: Cloth, others: [Piece], repeat
     and (loses_nothing or not are_one_cloth(others))
 }
 
+pub proof fn matches_can_be_sorted(
+  poses: [Pose],
+  sorted: [Pose],
+  cloth: Cloth,
+  others: [Piece],
+  repeat: Repeat?,
+) {
+  require are_the_matches(poses, cloth, others, repeat) and is_permutation(sorted, poses)
+  claim are_the_matches(sorted, cloth, others, repeat)
+  claim every pose in sorted { is_free(cloth.at(pose), others) }
+}
+
 pub spec fn is_match(cloth: Cloth, pose: Pose, others: [Piece], repeat: Repeat?) -> Bool {
   extent_of(others) is some(extent) and is_match_within(cloth, pose, others, extent, repeat)
 }

@@ -41,6 +41,12 @@ pub fn Piece.lifted(self) -> Cloth {
   Cloth(@id, if @pose.is_turned { @shape.turned() } else { @shape.value })
 }
 
+pub spec fn Cloth.lifts_unchanged(self) -> Bool {
+  every pose: Pose {
+    if @at(pose).lifted() returns lifted { lifted == self }
+  }
+}
+
 pub proof fn laying_keeps_the_shape(id: u32, shape: Shape, pose: Pose) {
   require shape.fills_its_box()
   claim if Cloth(id, shape).at(pose) returns piece {

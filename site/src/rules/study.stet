@@ -2,7 +2,7 @@
 import json { Json }
 import ./fragment { Fragment }
 import ./layout { Layout, fits, has_id, without }
-import ./piece { Cloth, Pose }
+import ./piece { Cloth, Piece, Pose, lifting_gives_the_fragment_back }
 
 pub data Placement { id: u32, pose: Pose }
 
@@ -31,7 +31,22 @@ pub fn Study.fragment(self, id: u32) -> Fragment? {
   @fragments.first_where(fragment => fragment.id == id)
 }
 
-pub fn Study.cloth(self, id: u32) -> Cloth? { Cloth(id, try @fragment(id)?.shape()) }
+pub fn Study.cloth(self, id: u32) -> Cloth? {
+  claim result?.upright.value == @fragment(id)?.shape()
+  claim if result is some(cloth) {
+    cloth.id == id and cloth.lifts_unchanged() and any fragment in @fragments { fragment.id == id }
+  }
+
+  shape = try @fragment(id)?.shape()
+  cloth = Cloth(id, shape)
+  prove every pose: Pose {
+    if cloth.at(pose).lifted() returns lifted { lifted == cloth }
+  } by {
+    lifting_gives_the_fragment_back(id, shape, pose)
+  }
+
+  cloth
+}
 
 pub fn Study.unused_id(self) -> u32 {
   var id: u32 = 1
@@ -39,13 +54,22 @@ pub fn Study.unused_id(self) -> u32 {
   id
 }
 
+// It's a recorded fragment, where that was placed.
+pub spec fn Study.accounts_for(self, piece: Piece) -> Bool {
+  @cloth(piece.id) is some(cloth)
+    and piece == cloth.at(piece.pose)
+    and @placements.has(Placement { id: piece.id, pose: piece.pose })
+}
+
 // The layout is built afresh from the records, so a stale placement can't get past its rules.
 pub fn Study.layout(self) -> Layout {
   claim result.pieces.all_distinct(piece => piece.id)
+  claim every piece in result.pieces { @accounts_for(piece) }
 
   var layout = Layout()
   for placement in @placements {
     invariant layout.pieces.all_distinct(piece => piece.id)
+    invariant every piece in layout.pieces { @accounts_for(piece) }
 
     if has_id(layout.pieces, placement.id) { continue }
     cloth = @cloth(placement.id) else continue

@@ -1,9 +1,12 @@
 // All that the page says about a study, worked out afresh from its records after each change.
-import ./certainty { Standing, Verdict, judge }
+import ./certainty {
+  Standing, Verdict, are_alternatives, is_sure_of, judge, lift, stand_without_guesses,
+}
 import ./extent { Extent, box_of, extent_of }
-import ./layout { without }
+import ./layout { all_keep_the_rules, are_one_cloth, has_id, without }
+import ./match_rule { are_the_matches, matches_can_be_sorted }
 import ./matching { matching_poses, stands_alone }
-import ./piece { Cloth, Piece, Pose }
+import ./piece { Cloth, Piece, Pose, keep_the_rules }
 import ./seams { fit_closely, seam_length }
 import ./study { Study }
 import ./weave { Repeat, find_repeat }
@@ -18,40 +21,168 @@ pub data Offer {
 
 pub data Placed { piece: Piece, standing: Standing }
 
-pub data Entry { key id: u32, name: Text, cloth: Cloth, placed: Placed?, offers: List<Offer> }
+pub type Entry {
+  pub readonly key id: u32,
+  pub readonly name: Text,
+  pub readonly cloth: Cloth,
+  pub readonly placed: Placed?,
+  pub readonly offers: List<Offer>,
+}
+  claim @cloth.id == @id
+  claim every offer in @offers { offer.piece == @cloth.at(offer.piece.pose) }
+  // A firm piece is offered just where it lies.
+  claim if @placed is some(it) and it.standing == :firm { poses_of(@offers) == [it.piece.pose] }
 
-pub data Survey { entries: List<Entry>, pieces: List<Piece>, repeat: Repeat? }
+pub type Survey {
+  pub readonly entries: List<Entry>,
+  pub readonly pieces: List<Piece>,
+  pub readonly repeat: Repeat?,
+}
+  claim all_keep_the_rules(@pieces)
+    and are_one_cloth(@pieces)
+    and @pieces.all_distinct(piece => piece.id)
+
+spec fn poses_of(offers: [Offer]) -> [Pose] { offers.map(offer => offer.piece.pose) }
+
+// It's offered all of its matching positions and no others, unless it's the reference.
+spec fn is_true_to(entry: Entry, pieces: [Piece]) -> Bool {
+  opaque
+
+  match entry.placed {
+    none => not has_id(pieces, entry.id)
+      and are_the_matches(poses_of(entry.offers), entry.cloth, pieces, find_repeat(pieces))
+    some(it) => pieces.has(it.piece)
+      and it.piece == entry.cloth.at(it.piece.pose)
+      and if it.standing == :reference {
+        it.piece == pieces[0] and entry.offers.size == 0
+      } else {
+        are_alternatives(poses_of(entry.offers), it.piece, pieces)
+      }
+  }
+}
+
+spec fn offers_are_free(entry: Entry, pieces: [Piece]) -> Bool {
+  opaque
+
+  every offer in entry.offers {
+    every other in pieces { other.id == entry.id or keep_the_rules(offer.piece, other) }
+  }
+}
 
 pub fn Survey.new(study: Study) -> Survey {
+  claim result.pieces == study.layout().pieces and result.repeat == find_repeat(result.pieces)
+  claim every fragment in study.fragments {
+    study.cloth(fragment.id) is none or any entry in result.entries { entry.id == fragment.id }
+  }
+
+  claim every entry in result.entries { study.cloth(entry.id) == entry.cloth }
+  claim every entry in result.entries { is_true_to(entry, result.pieces) }
+  claim every entry in result.entries { offers_are_free(entry, result.pieces) }
+  claim stand_without_guesses(result.firm_pieces())
+
   pieces = study.layout().pieces
   verdicts = judge(pieces)
   repeat = find_repeat(pieces)
 
   var entries = List<Entry>()
-  for fragment in study.fragments {
-    id = fragment.id
-    cloth = study.cloth(id) else continue
-    verdict: read Verdict? = verdicts.first_where(it => it.piece.id == id)
-    poses: List<Pose> = match verdict {
-      some(it) if it.standing == :reference => []
-      some(it) => it.poses
-      none => matching_poses(cloth, pieces, repeat)
+  for done, fragment in study.fragments {
+    invariant every earlier in study.fragments[..done] {
+      study.cloth(earlier.id) is none or any entry in entries { entry.id == earlier.id }
     }
 
-    placed = verdict.map(it => Placed { piece: it.piece, standing: it.standing })
-    offers = offers_of(cloth, poses, without(pieces, id))
-    entries.push(Entry { id, name: fragment.name, cloth, placed, offers })
+    invariant every entry in entries { study.cloth(entry.id) == entry.cloth }
+    invariant every entry in entries {
+      is_true_to(entry, pieces) and offers_are_free(entry, pieces)
+    }
+
+    invariant every entry in entries {
+      every verdict in verdicts {
+        if verdict.piece.id == entry.id { entry.placed?.standing == verdict.standing }
+      }
+    }
+
+    cloth = study.cloth(fragment.id) else continue
+    entries.push(match verdicts.first_where(it => it.piece.id == cloth.id) {
+      some(verdict) => entry_on_table(fragment.name, cloth, verdict, pieces)
+      none => entry_in_tray(fragment.name, cloth, pieces, repeat)
+    })
   }
 
-  Survey { entries, pieces, repeat }
+  prove every piece in pieces {
+    any entry in entries { entry.id == piece.id }
+  }
+
+  survey = Survey { entries, pieces, repeat }
+  prove every i, piece in survey.pieces {
+    survey.is_guess(piece.id) == (verdicts[i].standing is :guess(_))
+  }
+
+  proof filter_same(
+    survey.pieces,
+    piece => is_sure_of(verdicts, piece.id),
+    piece => not survey.is_guess(piece.id),
+  )
+  prove identical(
+    survey.firm_pieces(),
+    survey.pieces.filter(piece => is_sure_of(verdicts, piece.id)),
+  )
+  survey
+}
+
+fn entry_in_tray(name: Str, cloth: Cloth, pieces: [Piece], repeat: Repeat?) -> Entry {
+  proved require not has_id(pieces, cloth.id) and repeat == find_repeat(pieces)
+  claim result.cloth == cloth and is_true_to(result, pieces) and offers_are_free(result, pieces)
+
+  offers = offers_of(cloth, matching_poses(cloth, pieces, repeat), pieces)
+  Entry { id: cloth.id, name, cloth, placed: none, offers }
+}
+
+fn entry_on_table(name: Str, cloth: Cloth, verdict: Verdict, pieces: [Piece]) -> Entry {
+  proved require pieces.has(verdict.piece)
+    and are_alternatives(verdict.poses, verdict.piece, pieces)
+  proved require cloth.lifts_unchanged() and verdict.piece == cloth.at(verdict.piece.pose)
+  proved require if verdict.standing == :reference { verdict.piece == pieces[0] }
+  proved require if verdict.standing == :firm { verdict.poses == [verdict.piece.pose] }
+  claim result.cloth == cloth and is_true_to(result, pieces) and offers_are_free(result, pieces)
+  claim result.placed?.standing == verdict.standing
+
+  placed = Placed { piece: verdict.piece, standing: verdict.standing }
+  if verdict.standing == :reference {
+    return Entry { id: cloth.id, name, cloth, placed, offers: [] }
+  }
+
+  offers = offers_of(cloth, verdict.poses, without(pieces, cloth.id))
+  proof alternatives_can_be_offered(verdict, poses_of(offers), cloth, pieces)
+  Entry { id: cloth.id, name, cloth, placed, offers }
+}
+
+proof fn alternatives_can_be_offered(
+  verdict: Verdict,
+  sorted: [Pose],
+  cloth: Cloth,
+  pieces: [Piece],
+) {
+  require are_alternatives(verdict.poses, verdict.piece, pieces)
+    and is_permutation(sorted, verdict.poses)
+  require cloth.lifts_unchanged() and verdict.piece == cloth.at(verdict.piece.pose)
+  claim are_alternatives(sorted, verdict.piece, pieces)
+  claim every pose in sorted {
+    every other in pieces {
+      other.id == cloth.id or keep_the_rules(cloth.at(pose), other)
+    }
+  }
+
+  if lift(verdict.piece, pieces) is some(it) {
+    prove it.cloth == cloth
+    prove every other in pieces { other.id == cloth.id or it.others.has(other) }
+    matches_can_be_sorted(verdict.poses, sorted, it.cloth, it.others, it.repeat)
+  }
 }
 
 // Close fits come first, and the rest are in order from left to right.
 pub fn offers_of(cloth: Cloth, poses: [Pose], others: [Piece]) -> List<Offer> {
-  claim result.size == poses.size
-  claim every offer in result {
-    any pose in poses { offer.piece == cloth.at(pose) }
-  }
+  claim is_permutation(poses_of(result), poses)
+  claim every offer in result { offer.piece == cloth.at(offer.piece.pose) }
 
   offers = poses.map(pose => offer_of(cloth.at(pose), others))
   offers.sorted_by(offer => (-offer.close_length(), offer.piece.left(), offer.piece.top()))

@@ -1,4 +1,5 @@
 import ./sample
+import ./torn { random_study }
 
 test "the sample starts with two firm joins and one guess" {
   survey = Survey(sample.study())
@@ -17,4 +18,18 @@ test "the first offer for a fragment that was torn from a placed one is where it
 test "the reference and the stray fragment are offered nowhere" {
   survey = Survey(sample.study())
   expect survey.entries.filter(entry => entry.offers.is_empty()).map(entry => entry.id) == [1, 10]
+}
+
+test "an offer can be taken, and one of several is never firm" (seed: u64) {
+  study = random_study(seed)
+  for entry in Survey(study).entries {
+    for offer in entry.offers[..min(entry.offers.size, 3)] {
+      var moved = copy study
+      moved.place(entry.id, offer.piece.pose)
+      after = Survey(moved)
+      expect after.entry(entry.id)?.placed?.piece == offer.piece
+      expect after.pieces.size == moved.placements.size
+      expect entry.offers.size == 1 or after.is_guess(entry.id)
+    }
+  }
 }
