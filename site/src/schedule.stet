@@ -22,6 +22,15 @@ pub data Line {
 pub Line is fields.Fields
 
 pub fn lines_of(survey: Survey) -> List<Line> {
+  claim every line in result {
+    any entry in survey.entries {
+      entry.id == line.id
+        and entry.name == line.name
+        and (line.standing == "Firm") == (entry.placed?.standing == :firm)
+        and (line.standing == "Guess") == survey.is_guess(entry.id)
+    }
+  }
+
   cloth = extent_of(survey.pieces) else return []
   joins = survey.joins()
   survey.entries.filter_map(entry => {

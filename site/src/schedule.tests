@@ -1,10 +1,10 @@
 import test_tabs { css, open_tab }
 
 import ./helpers { card, place }
+import ./rules/seams { fit_closely }
+import ./rules/torn { random_study }
 
-with test_tabs
-
-test "the diagram and its schedule keep firm joins apart from guesses" {
+test "the diagram and its schedule keep firm joins apart from guesses" with test_tabs {
   tab = open_tab("/")
   place(tab, "T-07", 1)
   place(tab, "T-08", 1)
@@ -24,7 +24,7 @@ test "the diagram and its schedule keep firm joins apart from guesses" {
   expect tab.is_visible("Not placed, and not counted in the size: T-05, T-06, T-09, T-10.")
 }
 
-test "positions are measured from the corner of what's left on the table" {
+test "positions are measured from the corner of what's left on the table" with test_tabs {
   tab = open_tab("/")
   for name in ["T-01", "T-04"] {
     tab.click(card(name))
@@ -35,7 +35,7 @@ test "positions are measured from the corner of what's left on the table" {
   expect tab.texts(css("tbody tr:has(.badge) > :nth-child(4)")) == ["0", "14.5"]
 }
 
-test "the saved drawing has 5 mm to each cell" {
+test "the saved drawing has 5 mm to each cell" with test_tabs {
   tab = open_tab("/")
   tab.click("Mounting diagram")
   tab.click("Save as SVG")
@@ -45,4 +45,25 @@ test "the saved drawing has 5 mm to each cell" {
     and drawing.contains(`width="665mm"`)
     and drawing.contains(`height="675mm"`)
   expect drawing.contains("T-04 ?") and drawing.contains(`id="hatch"`)
+}
+
+test "each placed piece has a line, which lists a join as firm only if neither side is a guess" (
+  seed: u64,
+) {
+  survey = Survey(random_study(seed))
+  lines = lines_of(survey)
+  pieces = survey.pieces.sorted_by(piece => piece.id)
+  expect lines.map(line => line.id) == pieces.map(piece => piece.id)
+  for i, line in lines {
+    expect (2.0 * line.across).to_int()
+      == pieces.map(other => pieces[i].left() - other.left()).max()
+    expect (2.0 * line.down).to_int() == pieces.map(other => pieces[i].top() - other.top()).max()
+    expect line.reason.is_empty() == (line.standing != "Guess")
+    for j, other in lines {
+      are_joined = i != j and fit_closely(pieces[i], pieces[j])
+      is_guessed = line.standing == "Guess" or other.standing == "Guess"
+      expect line.firm_joins.contains(other.name) == (are_joined and not is_guessed)
+      expect line.guessed_joins.contains(other.name) == (are_joined and is_guessed)
+    }
+  }
 }

@@ -20,6 +20,12 @@ pub table standing_name(standing: Standing) -> Str {
 }
 
 pub fn status(entry: Entry) -> Text {
+  claim (result == "Firm") == (entry.placed?.standing == :firm)
+  claim (result == "Guess") == (entry.placed?.standing is some(:guess(_)))
+
+  // A fragment with several matching positions is never labeled certain.
+  claim if entry.offers.size > 1 { result != "Firm" }
+
   if entry.placed is some(placed) { return standing_name(placed.standing) }
   if entry.offers.is_empty() {
     "No match"

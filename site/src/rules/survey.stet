@@ -2,12 +2,12 @@
 import ./certainty {
   Standing, Verdict, are_alternatives, is_sure_of, judge, lift, stand_without_guesses,
 }
-import ./extent { Extent, box_of, extent_of }
+import ./extent { Extent, box_of, extent_of, holds_all, is_tight }
 import ./layout { all_keep_the_rules, are_one_cloth, has_id, without }
 import ./match_rule { are_the_matches, matches_can_be_sorted }
 import ./matching { matching_poses, stands_alone }
 import ./piece { Cloth, Piece, Pose, keep_the_rules }
-import ./seams { fit_closely, seam_length }
+import ./seams { edges_fit, fit_closely, seam_length }
 import ./study { Study }
 import ./weave { Repeat, find_repeat }
 
@@ -41,6 +41,9 @@ pub type Survey {
   claim all_keep_the_rules(@pieces)
     and are_one_cloth(@pieces)
     and @pieces.all_distinct(piece => piece.id)
+  claim every a in @entries {
+    every b in @entries { a.id != b.id or a.placed?.standing == b.placed?.standing }
+  }
 
 spec fn poses_of(offers: [Offer]) -> [Pose] { offers.map(offer => offer.piece.pose) }
 
@@ -101,6 +104,10 @@ pub fn Survey.new(study: Study) -> Survey {
       }
     }
 
+    invariant every entry in entries {
+      entry.placed is none or any verdict in verdicts { verdict.piece.id == entry.id }
+    }
+
     cloth = study.cloth(fragment.id) else continue
     entries.push(match verdicts.first_where(it => it.piece.id == cloth.id) {
       some(verdict) => entry_on_table(fragment.name, cloth, verdict, pieces)
@@ -132,6 +139,7 @@ pub fn Survey.new(study: Study) -> Survey {
 fn entry_in_tray(name: Str, cloth: Cloth, pieces: [Piece], repeat: Repeat?) -> Entry {
   proved require not has_id(pieces, cloth.id) and repeat == find_repeat(pieces)
   claim result.cloth == cloth and is_true_to(result, pieces) and offers_are_free(result, pieces)
+  claim result.placed is none
 
   offers = offers_of(cloth, matching_poses(cloth, pieces, repeat), pieces)
   Entry { id: cloth.id, name, cloth, placed: none, offers }
@@ -207,16 +215,39 @@ pub fn Survey.entry(self, id: u32) -> read Entry? { @entries.first_where(entry =
 
 pub fn Survey.name_of(self, id: u32) -> Text { @entry(id)?.name else "" }
 
-pub fn Survey.is_guess(self, id: u32) -> Bool { @entry(id)?.placed?.standing is some(:guess(_)) }
+pub fn Survey.is_guess(self, id: u32) -> Bool {
+  // So the mark on the table agrees with the label in the tray.
+  claim every entry in @entries {
+    if entry.id == id { result == (entry.placed?.standing is some(:guess(_))) }
+  }
+
+  @entry(id)?.placed?.standing is some(:guess(_))
+}
 
 // The reference, and the pieces that are firmly joined to it.
 pub fn Survey.firm_pieces(self) -> List<Piece> { @pieces.filter(piece => not @is_guess(piece.id)) }
+
+// The smallest cloth from firm joins alone.
+pub fn Survey.firm_extent(self) -> Extent? {
+  spec firm = @pieces.filter(piece => not @is_guess(piece.id))
+  claim if result is some(extent) {
+    holds_all(extent, firm) and is_tight(extent, firm)
+  } else {
+    firm.size == 0
+  }
+
+  extent_of(@firm_pieces())
+}
 
 pub data Join { a: Piece, b: Piece, is_firm: Bool }
 
 pub fn Survey.joins(self) -> List<Join> {
   claim every join in result {
     join.is_firm == not (@is_guess(join.a.id) or @is_guess(join.b.id))
+  }
+
+  claim every join in result {
+    @pieces.has(join.a) and @pieces.has(join.b) and edges_fit(join.a, join.b)
   }
 
   var joins = List<Join>()

@@ -1,7 +1,6 @@
 // The drawing of the mounting diagram. It has its own title and key, and is sized in millimeters,
 // so that it can be saved and plotted at full size.
 import ../drawing/frame { Frame }
-import ../rules/extent { extent_of }
 import ../rules/stripes { cell_mm }
 import ../rules/survey { Survey }
 import ../words
@@ -111,7 +110,7 @@ view Key(survey: Survey) {
     <text x="5.5" y="0.7">"Firm join"</text>
     <text x="24.5" y="0.7">"Finished edge"</text>
     <text x="48" y="0.7">"Guess, hatched and marked “?”. Faint stripes are lost cloth."</text>
-    if extent_of(survey.firm_pieces()) is some(firm) {
+    if survey.firm_extent() is some(firm) {
       <text class="firm-size" y="5">
         "From firm joins alone, the cloth was at least {words.size(firm)}."
       </text>

@@ -13,7 +13,7 @@ pub view Sizes() {
 
   <section class="sizes" aria-label="Smallest cloth">
     <h2 class="eyebrow">"Smallest cloth, width × length"</h2>
-    if extent_of(@placed) is some(whole) and extent_of(@firm) is some(core) {
+    if extent_of(@placed) is some(whole) and bench.findings.firm_extent() is some(core) {
       <dl>
         <div><dt>"From firm joins alone"</dt><dd>{words.size(core)}</dd></div>
         if @guesses > 0 {
