@@ -5,7 +5,7 @@ import ./drawing/frame { Frame }
 import ./rules/fragment { Fragment }
 import ./rules/piece { Piece, Pose }
 import ./rules/sample
-import ./rules/study { Placement, Study, from_json }
+import ./rules/study { Study, from_json }
 import ./rules/survey { Entry, Survey }
 
 var history = undo.History<Study>.new(max_steps: 200)
@@ -109,6 +109,4 @@ pub fn record(fragment: Fragment) {
 
 pub fn delete(id: u32) { change(it => it.delete(id)) }
 
-pub fn rearrange(pieces: [Piece]) {
-  change(it => it.placements = pieces.map(piece => Placement { id: piece.id, pose: piece.pose }))
-}
+pub fn rearrange(pieces: [Piece]) { change(it => it.rearrange(pieces)) }

@@ -1,34 +1,64 @@
 // Looks for the arrangement that takes in the most fragments, on the smallest cloth. There are far
 // too many to try, so it builds a few, a piece at a time, and keeps the best.
 import ./extent { Extent, extent_of }
+import ./layout { all_keep_the_rules, has_id }
+import ./match_rule { is_free }
 import ./matching { matching_poses }
 import ./piece { Cloth, Piece, Pose }
 import ./seams { seam_length }
 import ./survey { Offer, Survey, offers_of }
-import ./weave { find_repeat }
+import ./weave { Repeat, find_repeat }
 
 // What an attempt looks for first, when it chooses its next piece.
 type Aim = close_fit | small_cloth
 
 data Attempt { pieces: List<Piece>, aim: Aim }
 
-pub type Search { cloths: List<Cloth>, attempts: List<Attempt>, pub readonly best: List<Piece> }
+pub type Search {
+  cloths: List<Cloth>,
+  attempts: List<Attempt>,
+  pub readonly best: List<Piece>,
+  firm: ProofOnly<List<Piece>>,
+}
+  claim is_sound(@best, @firm)
+  claim every attempt in @attempts { is_sound(attempt.pieces, @firm) }
+
+// It keeps the rules, uses no fragment twice, and has the firm pieces where they were.
+spec fn is_sound(pieces: [Piece], firm: [Piece]) -> Bool {
+  all_keep_the_rules(pieces)
+    and pieces.all_distinct(piece => piece.id)
+    and every piece in firm { pieces.has(piece) }
+}
+
+spec fn cloth_area(pieces: [Piece]) -> Int {
+  extent = extent_of(pieces) else return 0
+  (extent.right - extent.left) * (extent.bottom - extent.top)
+}
 
 // Some attempts add to the table as it is, and the others start again from its firm pieces.
 pub fn Search.new(survey: Survey) -> Search {
+  claim result.best == survey.pieces and result.firm == survey.firm_pieces()
+
+  firm = survey.firm_pieces()
   cloths = survey.entries.map(entry => entry.cloth)
-  var starts: List<List<Piece>> = [survey.firm_pieces()]
-  if starts[0].size < survey.pieces.size { starts.push(survey.pieces) }
+  var starts: List<List<Piece>> = [firm]
+  if firm.size < survey.pieces.size { starts.push(survey.pieces) }
   if survey.pieces.is_empty() and cloths.max_by(cloth => cloth.upright.area()) is some(largest) {
     starts[0].push(largest.at(Pose {}))
   }
 
   attempts = starts.flat_map(pieces => Aim.all.map(aim => Attempt { pieces, aim }))
-  Search { cloths, attempts, best: survey.pieces }
+  Search { cloths, attempts, best: survey.pieces, firm: proof_only(firm) }
 }
 
 // Lays one piece, so that the page can draw between steps. Returns false when the search is over.
 pub fn Search.step(edit self) -> Bool {
+  claim @firm == old @firm
+
+  // It never holds fewer fragments, and the cloth grows only to take in more.
+  claim @best.size >= old @best.size
+  claim @best.size > old @best.size or cloth_area(@best) <= cloth_area(old @best)
+
   var attempt = @attempts.pop() else return false
   if next_piece(attempt, @cloths) is some(piece) {
     attempt.pieces.push(piece)
@@ -41,12 +71,21 @@ pub fn Search.step(edit self) -> Bool {
 }
 
 fn next_piece(attempt: Attempt, cloths: [Cloth]) -> Piece? {
+  claim if result is some(piece) {
+    is_free(piece, attempt.pieces) and not has_id(attempt.pieces, piece.id)
+  }
+
   placed = attempt.pieces[..]
   repeat = find_repeat(placed)
-  waiting = cloths.filter(cloth => placed.all(piece => piece.id != cloth.id))
-  offers =
-    waiting.flat_map(cloth => offers_of(cloth, matching_poses(cloth, placed, repeat), placed))
+  waiting = cloths.filter(cloth => not has_id(placed, cloth.id))
+  offers = waiting.flat_map(cloth => offers_for(cloth, placed, repeat))
   offers.min_by(offer => rank(offer, attempt.aim))?.piece
+}
+
+fn offers_for(cloth: Cloth, placed: [Piece], repeat: Repeat?) -> List<Offer> {
+  claim every offer in result { offer.piece.id == cloth.id and is_free(offer.piece, placed) }
+
+  offers_of(cloth, matching_poses(cloth, placed, repeat), placed)
 }
 
 fn rank(offer: Offer, aim: Aim) -> (Int, Int) {

@@ -1,5 +1,6 @@
 import ./sample
 import ./study { Study }
+import ./torn { random_study }
 
 fn best_for(study: Study) -> List<Piece> {
   var search = Search(Survey(study))
@@ -21,3 +22,26 @@ test "the search puts the sample back together, even from an empty table or a ba
 }
 
 expect best_for(Study { title: "Empty", fragments: [] }).is_empty()
+
+test "the search's answer can be laid, keeps the firm pieces, and is no worse" (seed: u64) {
+  var study = random_study(seed)
+  if each(false, true) { study.placements.clear() }
+  (before, best) = (Survey(study), best_for(study))
+  study.rearrange(best)
+  after = Survey(study)
+
+  expect after.pieces == best
+  expect before.firm_pieces().all(piece => best.has(piece))
+  expect before.pieces.is_empty() or best[0] == before.pieces[0]
+  expect (-best.size, box_area(best)) <= (-before.pieces.size, box_area(before.pieces))
+
+  // Nothing is left in the tray that has somewhere to go.
+  expect not best.is_empty()
+  expect after.entries.all(entry => entry.placed is not none or entry.offers.is_empty())
+}
+
+fn box_area(pieces: [Piece]) -> Int {
+  width = pieces.flat_map(a => pieces.map(b => a.right() - b.left())).max() else 0
+  length = pieces.flat_map(a => pieces.map(b => a.bottom() - b.top())).max() else 0
+  width * length
+}

@@ -92,6 +92,10 @@ pub fn Study.place(edit self, id: u32, pose: Pose) {
   }
 }
 
+pub fn Study.rearrange(edit self, pieces: [Piece]) {
+  @placements = pieces.map(piece => Placement { id: piece.id, pose: piece.pose })
+}
+
 pub fn Study.lift(edit self, id: u32) { @placements.retain(placement => placement.id != id) }
 
 pub fn Study.delete(edit self, id: u32) {

@@ -190,7 +190,9 @@ proof fn alternatives_can_be_offered(
 // Close fits come first, and the rest are in order from left to right.
 pub fn offers_of(cloth: Cloth, poses: [Pose], others: [Piece]) -> List<Offer> {
   claim is_permutation(poses_of(result), poses)
-  claim every offer in result { offer.piece == cloth.at(offer.piece.pose) }
+  claim every offer in result {
+    poses.has(offer.piece.pose) and offer.piece == cloth.at(offer.piece.pose)
+  }
 
   offers = poses.map(pose => offer_of(cloth.at(pose), others))
   offers.sorted_by(offer => (-offer.close_length(), offer.piece.left(), offer.piece.top()))
