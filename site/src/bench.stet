@@ -1,6 +1,7 @@
 // The study that's open, and the fragment that's being worked on.
 import storage
 import extra/undo
+import widgets/toasts
 import ./drawing/frame { Frame }
 import ./rules/fragment { Fragment }
 import ./rules/piece { Piece, Pose }
@@ -64,6 +65,12 @@ fn change(make_change: fn(edit Study)) {
   var next = copy @current
   make_change(edit next)
   if next == @current { return }
+
+  // It would be taken for damage when it was next opened, and the whole study would be lost.
+  if not next.is_within_reach() {
+    return toasts.show("That’s more than 25 m from where the layout began, so nothing has moved.")
+  }
+
   @history.record(@current)
   save(next)
 }

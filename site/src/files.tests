@@ -1,4 +1,4 @@
-import test_tabs { css, open_blank_tab, open_tab, role }
+import test_tabs { css, open_blank_tab, open_tab, role, wait }
 
 import ./helpers { offer, place, sample_tags, tags }
 
@@ -64,4 +64,23 @@ test "a saved study that can't be read is reported" {
   tab.store(:local, "study", "moth-eaten")
   tab.visit("/")
   expect tab.has_text(role(:alert), "can’t be read") and tags(tab) == sample_tags
+}
+
+test "a move that would leave the saved study unreadable is refused" {
+  // The third piece is as far down as a saved study allows, and T-09 would start below it.
+  var far = sample.study()
+  far.title = "Tomb 4"
+  drop = 5000 - far.placements[2].pose.y
+  for edit placement in far.placements { placement.pose.y += drop }
+
+  tab = open_tab("/")
+  tab.store(:local, "study", json.encode(far))
+  if each(false, true) { tab.click("Search for the smallest cloth") } else { place(tab, "T-09", 1) }
+  wait(1s)
+  is_told =
+    tab.is_visible("That’s more than 25 m from where the layout began, so nothing has moved.")
+  is_found = tab.screen().contains("The smallest cloth found")
+  tab.reload()
+  expect tab.value("Name of the study") == "Tomb 4" and tags(tab) == sample_tags
+  expect is_told and not is_found
 }

@@ -19,10 +19,14 @@ pub fn from_json(text: Str) -> Study? {
   is_sound = are_distinct(fragments.map(it => it.id))
     and are_distinct(placements.map(it => it.id))
     and fragments.all(it => it.shape() is not none)
-    and placements.all(it => max(it.pose.x.abs(), it.pose.y.abs()) <= farthest_position)
+    and study.is_within_reach()
     and study.layout().pieces.size == placements.size
 
   if is_sound { study } else { none }
+}
+
+pub fn Study.is_within_reach(self) -> Bool {
+  @placements.all(it => max(it.pose.x.abs(), it.pose.y.abs()) <= farthest_position)
 }
 
 fn are_distinct(ids: [u32]) -> Bool { Set.of(ids).size == ids.size }
