@@ -83,13 +83,15 @@ pub fn Study.layout(self) -> Layout {
   layout
 }
 
-fn Study.allows(self, id: u32, pose: Pose) -> Bool {
-  @cloth(id) is some(cloth) and fits(cloth.at(pose), without(@layout().pieces, id))
+fn Study.pieces_except(self, id: u32) -> List<Piece> { without(@layout().pieces, id) }
+
+fn Study.allows(self, id: u32, pose: Pose, others: [Piece]) -> Bool {
+  @cloth(id) is some(cloth) and fits(cloth.at(pose), others)
 }
 
 // Places or moves a fragment. It does nothing if that would break a rule.
 pub fn Study.place(edit self, id: u32, pose: Pose) {
-  if not @allows(id, pose) { return }
+  if not @allows(id, pose, @pieces_except(id)) { return }
   match @placements.find_where(placement => placement.id == id) {
     some(i) => @placements[i].pose = pose
     none => @placements.push(Placement { id, pose })
@@ -110,12 +112,15 @@ pub fn Study.delete(edit self, id: u32) {
 // Adds a record or corrects one. A placed fragment is lifted if it no longer fits where it lies.
 pub fn Study.record(edit self, fragment: Fragment) {
   id = fragment.id
+
+  // Once the record has changed, the layout would leave out any later piece that clashes with it.
+  others = @pieces_except(id)
   match @fragments.find_where(other => other.id == id) {
     some(i) => @fragments[i] = fragment
     none => @fragments.push(fragment)
   }
 
-  if @placements.any(placement => placement.id == id and not @allows(id, placement.pose)) {
+  if @placements.any(placement => placement.id == id and not @allows(id, placement.pose, others)) {
     @lift(id)
   }
 }

@@ -1,4 +1,5 @@
 import ./sample
+import ./torn { random_study }
 
 fn placed_ids(study: Study) -> List<u32> { study.layout().pieces.map(piece => piece.id) }
 
@@ -22,6 +23,14 @@ test "a corrected record stays on the table only if it still fits" {
   fragment.stripes[0].dye = :purple
   study.record(fragment)
   expect placed_ids(study) == [1, 3, 4] and study.placements.size == 3
+}
+
+test "a corrected record is lifted even if it clashes only with pieces that were placed after it" {
+  var study = sample.study()
+  var fragment = copy study.fragments[0]
+  fragment.stripes[0].dye = :purple
+  study.record(fragment)
+  expect placed_ids(study) == [2, 3, 4] and from_json(json.encode(study)) == study
 }
 
 test "a deleted fragment leaves no placement for a new one to inherit" {
@@ -54,4 +63,23 @@ test "a fragment is on the table once, even if it has two placements" {
   var study = sample.study()
   study.placements.push(Placement { id: 4, pose: Pose { x: 131 } })
   expect placed_ids(study) == [1, 2, 3, 4]
+}
+
+type Id = u32 where 1 <= it <= 7
+type Near = Int where -2 <= it <= 12
+type Change = place(Id, Near, Near, Bool) | lift(Id) | delete(Id) | copy_record(from: Id, to: Id)
+
+test "a study reads back after any changes" (seed: u64, changes: List<Change>) {
+  var study = random_study(seed)
+  for change in changes {
+    match change {
+      :place(id, x, y, is_turned) => study.place(id, Pose { x, y, is_turned })
+      :lift(id) => study.lift(id)
+      :delete(id) => study.delete(id)
+      :copy_record(from, to) =>
+        study.record(Fragment { ..(study.fragment(from) else continue), id: to })
+    }
+
+    expect from_json(json.encode(study)) == study
+  }
 }
