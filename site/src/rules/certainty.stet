@@ -114,6 +114,16 @@ pub data Lifted { cloth: Cloth, others: List<Piece>, repeat: Repeat? }
 
 // The result is optional only so that claims can call this (`stet doc PROVE-MORE.grows`).
 pub fn lift(piece: Piece, pieces: [Piece]) -> Lifted? {
+  claim result is some(it) and it.cloth == piece.lifted() and it.others == without(pieces, piece.id)
+
+  // It's judged by the repeat that the others show, or else by the one that they show with it.
+  claim result is some(it) and match find_repeat(it.others) {
+    some(shown) => it.repeat == shown
+    none => any table: List<Piece> {
+      table == it.others + [piece] and it.repeat == find_repeat(table)
+    }
+  }
+
   others = without(pieces, piece.id)
   Lifted { cloth: piece.lifted(), repeat: repeat_for(piece, others), others }
 }
