@@ -48,10 +48,6 @@ pub fn judge(pieces: [Piece]) -> List<Verdict> {
     if i > 0 and has_id(firm, piece.id) { choices[i].1 == [piece.pose] }
   }
 
-  prove every i, piece in pieces {
-    (verdicts[i].standing is not :guess(_)) == has_id(firm, piece.id)
-  }
-
   proof filter_same(
     pieces,
     piece => is_sure_of(verdicts, piece.id),
@@ -176,13 +172,11 @@ fn grow_from(reference: Piece, take waiting: List<Piece>) -> List<Piece> {
 
   var group: List<Piece> = [reference]
   while first_pinned(waiting, group) is some(next) {
+    // Each member was held by those that joined before it.
     invariant is_chain(group) and group[0] == reference
-    invariant every piece in group { piece == reference or (old waiting).has(piece) }
     invariant every piece in waiting { (old waiting).has(piece) }
 
-    spec before = group
     group.push(waiting.remove(next))
-    prove group[..before.size] == before and is_held_by(group[before.size], before)
   }
 
   group

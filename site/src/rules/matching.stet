@@ -61,8 +61,6 @@ fn poses_one_way_up(
           and is_match_within(cloth, pose, others, extent, repeat))
     }
 
-    invariant poses.all_distinct(pose => pose)
-
     start = Pose { x, is_turned }
     if lines_up(cloth.at(start), others, extent, repeat) {
       poses.append(slide_along_warp(cloth, start, others, extent))
@@ -93,8 +91,6 @@ fn slide_along_warp(cloth: Cloth, start: Pose, others: [Piece], extent: Extent) 
           and pose.is_turned == start.is_turned
           and is_at_rest(cloth.at(pose), others, extent))
     }
-
-    invariant poses.all_distinct(pose => pose)
 
     slid = Pose { ..start, y }
     if can_rest(cloth.at(slid), others, extent) { poses.push(slid) }

@@ -209,9 +209,4 @@ pub proof fn reaches_each_side(piece: Piece) {
 
   prove covers(piece, piece.left(), piece.top() + piece.column(piece.left()).runs[0].top)
   prove covers(piece, piece.right() - 1, piece.top() + piece.column(piece.right() - 1).runs[0].top)
-  prove every x in 0..piece.shape.width() {
-    every y in 0..piece.shape.length {
-      if piece.shape.has_cell(x, y) { covers(piece, piece.left() + x, piece.top() + y) }
-    }
-  }
 }

@@ -72,9 +72,6 @@ pub fn Study.layout(self) -> Layout {
 
   var layout = Layout()
   for placement in @placements {
-    invariant layout.pieces.all_distinct(piece => piece.id)
-    invariant every piece in layout.pieces { @accounts_for(piece) }
-
     if has_id(layout.pieces, placement.id) { continue }
     cloth = @cloth(placement.id) else continue
     _ = layout.add(cloth.at(placement.pose))

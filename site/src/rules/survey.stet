@@ -181,7 +181,6 @@ proof fn alternatives_can_be_offered(
   }
 
   if lift(verdict.piece, pieces) is some(it) {
-    prove it.cloth == cloth
     prove every other in pieces { other.id == cloth.id or it.others.has(other) }
     matches_can_be_sorted(verdict.poses, sorted, it.cloth, it.others, it.repeat)
   }

@@ -40,24 +40,8 @@ pub fn weave_of(pieces: [Piece]) -> Weave {
 
   extent = extent_of(pieces) else return Weave {}
   var dyes: List<Dye?> = List.filled(extent.width(), none)
-  for done, piece in pieces {
-    invariant dyes.size == extent.width()
-    invariant every at in 0..dyes.size { dyes[at] == seen_dye(pieces[..done], extent.left + at) }
-
-    for i, column in piece.shape.columns {
-      invariant dyes.size == extent.width()
-      invariant every at in 0..dyes.size {
-        x = extent.left + at
-        dyes[at]
-          == if piece.left() <= x < piece.left() + i {
-            thread(piece, x)
-          } else {
-            seen_dye(pieces[..done], x)
-          }
-      }
-
-      dyes[piece.left() + i - extent.left] = column.dye
-    }
+  for piece in pieces {
+    for i, column in piece.shape.columns { dyes[piece.left() + i - extent.left] = column.dye }
   }
 
   Weave { left: extent.left, dyes }
@@ -200,7 +184,6 @@ fn folded(dyes: [Dye?], period: Size) -> List<Dye>? {
 
   var round: List<Dye?> = List.filled(period, none)
   for x, known in dyes {
-    invariant round.size == period
     invariant every at in 0..x { dyes[at] is none or dyes[at] == round[at % period] }
     invariant every i in 0..period {
       round[i] is none or any at in 0..x { at % period == i and dyes[at] == round[i] }

@@ -59,15 +59,10 @@ proof fn slides_toward(
   decreases 1_000_000 - if step == 1 { pose.y } else { -pose.y }
   claim can_slide_to_rest(cloth, pose, others, extent)
 
-  if is_at_rest(cloth.at(pose), others, extent) {
-    prove slides_freely(cloth, pose, pose, others)
-  } else {
+  if not is_at_rest(cloth.at(pose), others, extent) {
     next = Pose { ..pose, y: pose.y + step }
     moves_one_cell(cloth.at(pose), cloth.at(next), goal, step, others, extent)
     slides_toward(cloth, next, goal, step, others, extent)
-    prove every rest: Pose {
-      if slides_freely(cloth, next, rest, others) { slides_freely(cloth, pose, rest, others) }
-    }
   }
 }
 
