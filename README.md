@@ -39,10 +39,11 @@ The brief leaves the rest open, and the page decides it like this.
   face up, so they may be given a half turn but are never flipped.
 - **A matching position** shares a change of color with a placed piece, or follows the repeat. One
   shared color is enough if either piece is plain. Stripes can't say how far along the warp a
-  fragment lay, so it's slid until it touches a piece. One that has a loom end, or nothing to touch,
-  may lie level with the end of the layout instead.
-- **The repeat** is read from the placed pieces, once a whole stripe and its neighbors recur and no
-  stripe breaks the pattern. Past a side that has no selvedge, only its next round is offered.
+  fragment lay, so it's slid toward a piece until it touches, or until a loom end stops it. One that
+  has a loom end, or no cloth above or below it, may lie level with the end of the layout instead.
+- **The repeat** is read from the placed pieces, once they show all of a round, two changes of color
+  recur, and no stripe breaks the pattern. Past a side that has no selvedge, only its next round is
+  offered.
 - **The reference** is the first piece on the table, and the others are measured from it.
 - **A firm piece** has one matching position, and would still have just that one if every guess were
   lifted. Its torn edge also fits the reference or another firm piece. Any other piece is a guess.
@@ -51,6 +52,8 @@ The brief leaves the rest open, and the page decides it like this.
   width that the two pieces share.
 - **The smallest cloth** is the rectangle round the placed pieces, with and without the guesses.
   Fragments in the tray aren't counted.
+- **A corrected fragment** is lifted if it no longer fits where it lies. The other pieces stay.
+- **The table ends** 25 m from where the first piece was laid, and a move past that is refused.
 
 Two questions are open for the conservators. Should stripe widths have a tolerance, for cloth that
 has shrunk unevenly? And should a border that differs from the field be left out when reading the
@@ -59,30 +62,50 @@ that share stripes with a placed piece count as matching.
 
 ## What's proved, and what's only tested
 
-The claims are in site/src/rules. They hold for every input, in any call that doesn't panic.
+The claims hold for every input, in any call that ends without a panic. These are proved.
 
-- No two pieces on the table differ in the color of a shared thread, cover the same cell, or have a
-  cell beyond each other's finished edge. Nor would a fragment at any position that's offered for it.
-- A fragment's threads have its recorded colors, in order. A half turn reverses them, and moves each
-  finished edge to the opposite side.
-- The hunt for positions finds every one that the matching rule accepts, and no other.
-- The matching rule accepts a firm piece where it lies, and nowhere else.
-- The smallest cloth holds the box of each piece that it's given, and some box reaches each side.
+- **Records.** A fragment's threads have its recorded colors, in order and at their widths, and its
+  cloth reaches each side of its box. A half turn moves every cell, color and finished edge to the
+  opposite side. Lifting a piece gives back the fragment as it was recorded.
+- **The table.** Each piece is a recorded fragment, where it was placed, and none is there twice. No
+  two differ in the color of a shared thread, cover the same cell, or have a cell beyond each other's
+  finished edge. The test for this refuses a position only if it breaks one of those rules.
+- **Offers.** Every fragment but the reference is offered each of its matching positions once, and no
+  others, and no offer breaks a rule. Anywhere else that its stripes match and it's free to lie, it
+  can slide along the warp to an offer. That stops at the repeat's next round, as the offers do.
+- **The repeat.** Every placed piece follows it, each of its columns has been seen on a piece, and two
+  changes of color recur. If there's any such repeat, the shortest is found.
+- **Firm pieces.** A firm piece matches only where it lies. With every guess lifted it still does, and
+  its edge fits the reference or another firm piece, by the measures above. The firm pieces can be
+  laid one at a time from the reference, each with one position and a fitting edge when it's laid.
+- **Labels.** The words for the tray and the schedule are "Firm" for just the firm pieces, and "Guess"
+  for just the guesses. A listed join has edges that fit, and is firm only if neither side is a guess.
+- **Sizes.** The smallest cloth holds each piece that it's given, and some piece reaches each side.
+  The size from firm joins is given just the reference and the firm pieces.
+- **The search.** Its answer keeps the rules, uses no fragment twice, and leaves the firm pieces where
+  they were. It never holds fewer fragments than the table did, and its cloth has a larger area only
+  if it holds more. A piece that it adds may still turn a firm one into a guess.
 
-The rest is only tested.
+The claims' meaning of "matching" is in site/src/rules/match_rule.stet, apart from the code that
+hunts for matches. The rest is only tested.
 
-- That the matching rule accepts all that it should. It's compared with a slow model on random pairs
-  of scraps, and with examples that were worked by hand.
-- Snapping a tracing to the grid, turning its outline, finding the repeat and judging whether edges
-  fit. So is the rule that no guess can make a piece firm, and the search for the smallest cloth.
-- All that the page shows and does, including which pieces it passes to the proved functions. Page
+- That this meaning is the one given above. The offers and the repeat are compared with a slow model,
+  on random tables of up to four scraps, and with examples that were worked by hand.
+- That a piece is called firm whenever it should be, and the reason that's given for a guess.
+- Which cells a tracing is snapped to, and the order and wording of the offers.
+- That placing, lifting, correcting and deleting do as they say, that every placement reaches the
+  table, and that the study then reads back as it was saved. Random changes are tried too.
+- That the schedule has every piece and every join, with the right positions and names.
+- That the search ends, finds a good arrangement, and leaves nothing in the tray that has an offer,
+  and that the table then shows its answer. It's tried on the sample and on random torn cloths.
+- All that the page draws and does, including which values it passes to the proved functions. Page
   tests read back its labels, offers, sizes, drawings and schedule. They also try dragging, tracing,
   files, Undo and two tabs at once.
 
 ## The code
 
 In site/src, rules/ has the rules, drawing/ has the geometry of the pictures, and views/ has the
-markup. bench.stet holds the open study.
+markup. bench.stet holds the open study. The longer lemmas are in rules/proofs/.
 
 The page uses Stet's look, icons, dialogs, toasts, tabs, menus, tooltips, shortcuts, file buttons,
 data table, sortable list, zoomable frame and undo. It leaves out extra/panes, since the side panel
