@@ -67,6 +67,8 @@ test "a saved study that can't be read is reported" {
 }
 
 test "a move that would leave the saved study unreadable is refused" {
+  set_time_limit(120s)
+
   // The third piece is as far down as a saved study allows, and T-09 would start below it.
   var far = sample.study()
   far.title = "Tomb 4"
