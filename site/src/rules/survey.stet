@@ -81,6 +81,10 @@ pub fn Survey.new(study: Study) -> Survey {
   claim every entry in result.entries { study.cloth(entry.id) == entry.cloth }
   claim every entry in result.entries { is_true_to(entry, result.pieces) }
   claim every entry in result.entries { offers_are_free(entry, result.pieces) }
+  claim if result.pieces.first() is some(first) {
+    result.entry(first.id)?.placed?.standing == :reference
+  }
+
   claim stand_without_guesses(result.firm_pieces())
 
   pieces = study.layout().pieces
