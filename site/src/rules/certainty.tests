@@ -98,3 +98,13 @@ test "lifting every guess leaves the firm pieces firm" (seed: u64) {
   expect judge(verdicts.map(it => it.piece)).map(it => it.standing)
     == verdicts.map(it => it.standing)
 }
+
+test "a run of pinstripes doesn't hide the longer repeat that the table shows" {
+  first = laid(["RRGGRRGGRRGG"], 0, 0, edges: Edges { left: true, top: true }, id: 1)
+  second = laid(["GGRRGGIICCRRGGRRGGRRGGII"], 6, 1, id: 2)
+  expect find_repeat([first])?.period() == 4 and find_repeat([first, second])?.period() == 16
+
+  verdict = judge([first, second])[1]
+  expect verdict.standing == :guess(:several_positions)
+  expect verdict.poses == [second.pose, Pose { x: 22 }]
+}
