@@ -1,6 +1,6 @@
 // Which placed pieces are firm, and which are guesses.
 import ./layout { has_id, without }
-import ./match_rule { are_the_matches }
+import ./match_rule { are_the_matches, has_every_match }
 import ./matching { matching_poses }
 import ./piece { Cloth, Piece, Pose }
 import ./seams { edges_fit, fit_closely }
@@ -95,7 +95,10 @@ spec fn is_chain(order: [Piece]) -> Bool {
 pub spec fn are_alternatives(poses: [Pose], piece: Piece, pieces: [Piece]) -> Bool {
   opaque
 
-  lift(piece, pieces) is some(it) and are_the_matches(poses, it.cloth, it.others, it.repeat)
+  lift(piece, pieces) is some(it)
+    and are_the_matches(poses, it.cloth, it.others, it.repeat)
+    // Nobody is shown a repeat, and then not shown a position that it gives.
+    and has_every_match(poses, it.cloth, it.others, find_repeat(pieces))
 }
 
 // Where a placed piece would be offered if it were lifted.

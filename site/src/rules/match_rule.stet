@@ -5,9 +5,18 @@ import ./layout { are_one_cloth }
 import ./piece { Cloth, Piece, Pose, covers, have_cells_within, have_same_colors, keep_the_rules }
 import ./weave { Repeat, follows }
 
-// Every match is listed once, and nothing else is. No alternative is lost by listing only resting
-// places, since wherever else the fragment could lie is one of these, slid along the warp.
+// Every match is listed once, and nothing else is.
 pub spec fn are_the_matches(poses: [Pose], cloth: Cloth, others: [Piece], repeat: Repeat?) -> Bool {
+  opaque
+
+  poses.all_distinct(pose => pose)
+    and has_every_match(poses, cloth, others, repeat)
+    and every pose in poses { is_match(cloth, pose, others, repeat) }
+}
+
+// No alternative is lost by listing only resting places, since wherever else the fragment could lie
+// is one of these, slid along the warp.
+pub spec fn has_every_match(poses: [Pose], cloth: Cloth, others: [Piece], repeat: Repeat?) -> Bool {
   opaque
 
   loses_nothing = every pose: Pose {
@@ -16,8 +25,7 @@ pub spec fn are_the_matches(poses: [Pose], cloth: Cloth, others: [Piece], repeat
     }
   }
 
-  poses.all_distinct(pose => pose)
-    and (every pose: Pose { poses.has(pose) == is_match(cloth, pose, others, repeat) })
+  (every pose: Pose { poses.has(pose) or not is_match(cloth, pose, others, repeat) })
     and (loses_nothing or not are_one_cloth(others))
 }
 
