@@ -43,7 +43,8 @@ The brief leaves the rest open, and the page decides it like this.
   has a loom end, or no cloth above or below it, may lie level with the end of the layout instead.
 - **The repeat** is read from the placed pieces, once they show all of a round, two changes of color
   recur, and no stripe breaks the pattern. Past a side that has no selvedge, only its next round is
-  offered.
+  offered. If the table shows one repeat with a piece and another without it, that piece has the
+  positions of both.
 - **The reference** is the first piece on the table, and the others are measured from it.
 - **A firm piece** has one matching position, and would still have just that one if every guess were
   lifted. Its torn edge also fits the reference or another firm piece. Any other piece is a guess.

@@ -1,10 +1,10 @@
 // Which placed pieces are firm, and which are guesses.
 import ./layout { has_id, without }
-import ./match_rule { are_the_matches, has_every_match }
+import ./match_rule { are_the_matches_by_either, matches_can_be_merged }
 import ./matching { matching_poses }
 import ./piece { Cloth, Piece, Pose }
 import ./seams { edges_fit, fit_closely }
-import ./weave { Repeat, find_repeat }
+import ./weave { find_repeat }
 
 pub type Doubt =
   | several_positions
@@ -86,50 +86,58 @@ pub spec fn stand_without_guesses(firm: [Piece]) -> Bool {
   }
 }
 
-spec fn is_chain(order: [Piece]) -> Bool {
-  order.size > 0 and every i in 1..order.size {
-    any earlier: List<Piece> { earlier == order[..i] and is_held_by(order[i], earlier) }
-  }
+spec fn joins(piece: Piece, earlier: [Piece]) -> Bool {
+  any laid: List<Piece> { laid == earlier + [piece] and is_held_by(piece, laid) }
 }
 
+spec fn is_chain(order: [Piece]) -> Bool {
+  order.size > 0 and every i in 1..order.size { joins(order[i], order[..i]) }
+}
+
+// The rest of the table may show one repeat, and the whole of it another. Either could be the true
+// one, so nobody is shown a repeat and then not shown a position that it gives.
 pub spec fn are_alternatives(poses: [Pose], piece: Piece, pieces: [Piece]) -> Bool {
   opaque
 
   lift(piece, pieces) is some(it)
-    and are_the_matches(poses, it.cloth, it.others, it.repeat)
-    // Nobody is shown a repeat, and then not shown a position that it gives.
-    and has_every_match(poses, it.cloth, it.others, find_repeat(pieces))
+    and are_the_matches_by_either(
+      poses,
+      it.cloth,
+      it.others,
+      find_repeat(it.others),
+      find_repeat(pieces),
+    )
 }
 
-// Where a placed piece would be offered if it were lifted.
+// Where one of the pieces would be offered if it were lifted, and where else it could lie by a
+// repeat that it reveals itself.
 fn alternatives(piece: Piece, pieces: [Piece]) -> List<Pose> {
   claim are_alternatives(result, piece, pieces)
 
   it = lift(piece, pieces) else panic("any piece can be lifted")
-  matching_poses(it.cloth, it.others, it.repeat)
+  (without_it, with_it) = (find_repeat(it.others), find_repeat(pieces))
+  poses = matching_poses(it.cloth, it.others, with_it)
+  if without_it == with_it { return poses }
+  more = matching_poses(it.cloth, it.others, without_it)
+  both = union(poses, more)
+  proof matches_can_be_merged(more, poses, both, it.cloth, it.others, without_it, with_it)
+  both
 }
 
-pub data Lifted { cloth: Cloth, others: List<Piece>, repeat: Repeat? }
+fn union(poses: [Pose], more: [Pose]) -> List<Pose> {
+  claim every pose: Pose { result.has(pose) == (poses.has(pose) or more.has(pose)) }
+  claim result.all_distinct(pose => pose)
+
+  Set.of(poses + more).keys()
+}
+
+pub data Lifted { cloth: Cloth, others: List<Piece> }
 
 // The result is optional only so that claims can call this (`stet doc PROVE-MORE.grows`).
 pub fn lift(piece: Piece, pieces: [Piece]) -> Lifted? {
   claim result is some(it) and it.cloth == piece.lifted() and it.others == without(pieces, piece.id)
 
-  // It's judged by the repeat that the others show, or else by the one that they show with it.
-  claim result is some(it) and match find_repeat(it.others) {
-    some(shown) => it.repeat == shown
-    none => any table: List<Piece> {
-      table == it.others + [piece] and it.repeat == find_repeat(table)
-    }
-  }
-
-  others = without(pieces, piece.id)
-  Lifted { cloth: piece.lifted(), repeat: repeat_for(piece, others), others }
-}
-
-// A piece may itself reveal the repeat that casts doubt on its position.
-fn repeat_for(piece: Piece, others: [Piece]) -> Repeat? {
-  find_repeat(others) else find_repeat(others + [piece])
+  Lifted { cloth: piece.lifted(), others: without(pieces, piece.id) }
 }
 
 fn standing_of(piece: Piece, poses: [Pose], pieces: [Piece], firm: [Piece]) -> Standing {
@@ -186,9 +194,9 @@ fn grow_from(reference: Piece, take waiting: List<Piece>) -> List<Piece> {
 }
 
 fn first_pinned(waiting: [Piece], group: [Piece]) -> Size? {
-  claim if result is some(i) { i < waiting.size and is_held_by(waiting[i], group) }
+  claim if result is some(i) { i < waiting.size and joins(waiting[i], group) }
 
-  waiting.find_where(piece => is_pinned_by(piece, group))
+  waiting.find_where(piece => is_pinned_by(piece, group + [piece]))
 }
 
 fn is_pinned_by(piece: Piece, group: [Piece]) -> Bool {

@@ -14,6 +14,23 @@ pub spec fn are_the_matches(poses: [Pose], cloth: Cloth, others: [Piece], repeat
     and every pose in poses { is_match(cloth, pose, others, repeat) }
 }
 
+pub spec fn are_the_matches_by_either(
+  poses: [Pose],
+  cloth: Cloth,
+  others: [Piece],
+  one: Repeat?,
+  another: Repeat?,
+) -> Bool {
+  opaque
+
+  poses.all_distinct(pose => pose)
+    and has_every_match(poses, cloth, others, one)
+    and has_every_match(poses, cloth, others, another)
+    and every pose in poses {
+      is_match(cloth, pose, others, one) or is_match(cloth, pose, others, another)
+    }
+}
+
 // No alternative is lost by listing only resting places, since wherever else the fragment could lie
 // is one of these, slid along the warp.
 pub spec fn has_every_match(poses: [Pose], cloth: Cloth, others: [Piece], repeat: Repeat?) -> Bool {
@@ -29,15 +46,33 @@ pub spec fn has_every_match(poses: [Pose], cloth: Cloth, others: [Piece], repeat
     and (loses_nothing or not are_one_cloth(others))
 }
 
+pub proof fn matches_can_be_merged(
+  poses: [Pose],
+  more: [Pose],
+  both: [Pose],
+  cloth: Cloth,
+  others: [Piece],
+  one: Repeat?,
+  another: Repeat?,
+) {
+  require are_the_matches(poses, cloth, others, one)
+    and are_the_matches(more, cloth, others, another)
+  require both.all_distinct(pose => pose)
+    and every pose: Pose { both.has(pose) == (poses.has(pose) or more.has(pose)) }
+  claim are_the_matches_by_either(both, cloth, others, one, another)
+}
+
 pub proof fn matches_can_be_sorted(
   poses: [Pose],
   sorted: [Pose],
   cloth: Cloth,
   others: [Piece],
-  repeat: Repeat?,
+  one: Repeat?,
+  another: Repeat?,
 ) {
-  require are_the_matches(poses, cloth, others, repeat) and is_permutation(sorted, poses)
-  claim are_the_matches(sorted, cloth, others, repeat)
+  require are_the_matches_by_either(poses, cloth, others, one, another)
+    and is_permutation(sorted, poses)
+  claim are_the_matches_by_either(sorted, cloth, others, one, another)
   claim every pose in sorted { is_free(cloth.at(pose), others) }
 }
 

@@ -186,7 +186,14 @@ proof fn alternatives_can_be_offered(
 
   if lift(verdict.piece, pieces) is some(it) {
     prove every other in pieces { other.id == cloth.id or it.others.has(other) }
-    matches_can_be_sorted(verdict.poses, sorted, it.cloth, it.others, it.repeat)
+    matches_can_be_sorted(
+      verdict.poses,
+      sorted,
+      it.cloth,
+      it.others,
+      find_repeat(it.others),
+      find_repeat(pieces),
+    )
   }
 }
 
