@@ -108,3 +108,12 @@ test "a run of pinstripes doesn't hide the longer repeat that the table shows" {
   expect verdict.standing == :guess(:several_positions)
   expect verdict.poses == [second.pose, Pose { x: 22 }]
 }
+
+test "a join isn't firm if the reference has several positions, whichever piece was laid first" {
+  scrap = laid(["RRGGII"], 0, 0, edges: Edges { top: true })
+  middle = laid(["RRGGIICC"], 0, 1, edges: Edges { right: true })
+  wide = laid(["RRGGIIBBRRGGIICC"], -8, 2, edges: Edges { right: true, bottom: true })
+  expect standings([scrap, middle]) == [:reference, :firm]
+  expect standings([wide, middle, scrap]) == [:reference, :firm, :guess(:several_positions)]
+  expect standings([scrap, middle, wide])[1..].all(standing => standing is :guess(_))
+}
