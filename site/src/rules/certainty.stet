@@ -27,6 +27,11 @@ pub fn judge(pieces: [Piece]) -> List<Verdict> {
     if verdict.standing == :firm { has_one_position(verdict.piece, pieces) }
   }
 
+  // A join has two sides, and being laid first doesn't settle where a fragment belongs.
+  claim every verdict in result {
+    if verdict.standing == :firm { has_one_position(pieces[0], pieces) }
+  }
+
   // No guess can make a piece firm.
   claim stand_without_guesses(pieces.filter(piece => is_sure_of(result, piece.id)))
 
@@ -72,13 +77,13 @@ spec fn is_held_by(piece: Piece, group: [Piece]) -> Bool {
     and any other in group { other.id != piece.id and edges_fit(piece, other) }
 }
 
-// With only these on the table, each is held by the rest. They can also be laid one at a time from
-// the first, so no two of them vouch for each other.
+// With only these on the table, each is held by the rest, even the first. They can also be laid one
+// at a time from that, so no two of them vouch for each other.
 pub spec fn stand_without_guesses(firm: [Piece]) -> Bool {
   opaque
 
-  if firm.size == 0 { return true }
-  (every piece in firm[1..] { is_held_by(piece, firm) }) and any order: List<Piece> {
+  if firm.size <= 1 { return true }
+  (every piece in firm { is_held_by(piece, firm) }) and any order: List<Piece> {
     is_chain(order)
       and order[0] == firm[0]
       and order.all(piece => firm.has(piece))
