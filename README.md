@@ -48,7 +48,8 @@ The brief leaves the rest open, and the page decides it like this.
 - **The reference** is the first piece on the table, and the others are measured from it.
 - **A firm piece** has one matching position, and would still have just that one if every guess were
   lifted. Its torn edge also fits the reference or another firm piece. Any other piece is a guess.
-  This is worked out again after each change, so a firm piece can become a guess.
+  A join has two sides, so nothing is firm unless the reference passes the same test. To see its
+  positions, lift it. This is worked out again after each change, so a firm piece can become a guess.
 - **Edges fit** if they're within 5 mm for 5 cm unbroken, or for 3 cm in all and at least half of the
   width that the two pieces share.
 - **The smallest cloth** is the rectangle round the placed pieces, with and without the guesses.
@@ -77,8 +78,9 @@ The claims hold for every input, in any call that ends without a panic. These ar
 - **The repeat.** Every placed piece follows it, each of its columns has been seen on a piece, and two
   changes of color recur. If there's any such repeat, the shortest is found.
 - **Firm pieces.** A firm piece matches only where it lies. With every guess lifted it still does, and
-  its edge fits the reference or another firm piece, by the measures above. The firm pieces can be
-  laid one at a time from the reference, each with one position and a fitting edge when it's laid.
+  its edge fits the reference or another firm piece, by the measures above. If any piece is firm,
+  all of that is true of the reference too. The firm pieces can be laid one at a time from the
+  reference, each with one position and a fitting edge when it's laid.
 - **Labels.** The words for the tray and the schedule are "Firm" for just the firm pieces, and "Guess"
   for just the guesses. A listed join has edges that fit, and is firm only if neither side is a guess.
 - **Sizes.** The smallest cloth holds each piece that it's given, and some piece reaches each side.

@@ -39,6 +39,8 @@ pub fn doubt(reason: Doubt, positions: Int) -> Text {
     :several_positions => "Its stripes match equally well in {positions} positions."
     :adrift => "It no longer rests against stripes that bear it out."
     :edges_apart => "Its stripes match only here, but its torn edges don’t fit a neighbor’s."
+    :loose_reference =>
+      "Its stripes match only here, but the reference’s match in several positions."
     :leans_on_guess => "Its stripes match only here, but that depends on another guess."
   }
 }

@@ -10,6 +10,7 @@ pub type Doubt =
   | several_positions
   | adrift  // What it was placed against has since moved.
   | edges_apart
+  | loose_reference  // The reference has several positions.
   | leans_on_guess
 
 // The reference is the first piece. It isn't called firm, since it has nothing to be joined to.
@@ -42,11 +43,14 @@ pub fn judge(pieces: [Piece]) -> List<Verdict> {
 
   if pieces.is_empty() { return [] }
   choices = pieces.map(piece => (piece, alternatives(piece, pieces)))
-  pinned = choices[1..].filter(((piece, poses)) => poses == [piece.pose])
+  reference_poses = choices[0].1[..]
+  is_anchored = reference_poses == [pieces[0].pose]
+  pinned = choices[1..].filter(((piece, poses)) => is_anchored and poses == [piece.pose])
   firm = firm_group(pieces, pinned.map(((piece, _)) => piece))
 
   verdicts = choices.map(((piece, poses)) => {
-    Verdict { piece, standing: standing_of(piece, poses, pieces, firm), poses }
+    standing = standing_of(piece, poses, pieces, firm, reference_poses.size > 1)
+    Verdict { piece, standing, poses }
   })
 
   prove every i, piece in pieces {
@@ -145,7 +149,13 @@ pub fn lift(piece: Piece, pieces: [Piece]) -> Lifted? {
   Lifted { cloth: piece.lifted(), others: without(pieces, piece.id) }
 }
 
-fn standing_of(piece: Piece, poses: [Pose], pieces: [Piece], firm: [Piece]) -> Standing {
+fn standing_of(
+  piece: Piece,
+  poses: [Pose],
+  pieces: [Piece],
+  firm: [Piece],
+  is_reference_loose: Bool,
+) -> Standing {
   claim (result == :reference) == (piece.id == pieces[0].id)
   claim (result == :firm)
     == (piece.id != pieces[0].id and poses == [piece.pose] and has_id(firm, piece.id))
@@ -156,11 +166,13 @@ fn standing_of(piece: Piece, poses: [Pose], pieces: [Piece], firm: [Piece]) -> S
   if has_id(firm, piece.id) { return :firm }
 
   has_close_fit = without(pieces, piece.id).any(other => fit_closely(piece, other))
-  :guess(if has_close_fit { :leans_on_guess } else { :edges_apart })
+  if not has_close_fit { return :guess(:edges_apart) }
+  :guess(if is_reference_loose { :loose_reference } else { :leans_on_guess })
 }
 
 // The reference, and the candidates that would still be pinned if every guess were taken away. A
 // later member can give an earlier one a second position, and the group is then grown without it.
+// If that's the reference, there's nothing left to grow from.
 fn firm_group(pieces: [Piece], take candidates: List<Piece>) -> List<Piece> {
   proved require pieces.all_distinct(piece => piece.id)
     and candidates.all(piece => pieces.has(piece))
@@ -176,7 +188,10 @@ fn firm_group(pieces: [Piece], take candidates: List<Piece>) -> List<Piece> {
     prove group[0] == pieces[0]
       and grown.all(piece => group.has(piece))
       and group.all(piece => grown.has(piece))
-    loose = grown[1..].first_where(piece => not is_pinned_by(piece, group)) else return grown
+    loose = grown[1..].first_where(piece => not is_pinned_by(piece, group)) else {
+      return if is_pinned_by(pieces[0], group) { grown } else { [pieces[0]] }
+    }
+
     candidates.retain(piece => piece.id != loose.id)
   }
 }

@@ -115,5 +115,11 @@ test "a join isn't firm if the reference has several positions, whichever piece 
   wide = laid(["RRGGIIBBRRGGIICC"], -8, 2, edges: Edges { right: true, bottom: true })
   expect standings([scrap, middle]) == [:reference, :firm]
   expect standings([wide, middle, scrap]) == [:reference, :firm, :guess(:several_positions)]
-  expect standings([scrap, middle, wide])[1..].all(standing => standing is :guess(_))
+  expect standings([scrap, middle, wide])
+    == [:reference, :guess(:loose_reference), :guess(:loose_reference)]
+
+  // A guess that fills the reference's second position doesn't restore the join.
+  filler = laid(["RRGG", "RRGG"], -8, 0, edges: Edges { top: true })
+  expect standings([scrap, middle, wide, filler])[1..3]
+    == [:guess(:leans_on_guess), :guess(:leans_on_guess)]
 }
