@@ -123,3 +123,16 @@ test "a join isn't firm if the reference has several positions, whichever piece 
   expect standings([scrap, middle, wide, filler])[1..3]
     == [:guess(:leans_on_guess), :guess(:leans_on_guess)]
 }
+
+test "guesses that fill the positions which their own repeat gives don't make a piece firm" {
+  first = laid(["RRGGII"], 0, 0, edges: Edges { top: true })
+  side = laid(["RRGGIICC"], 0, 1, edges: Edges { right: true })
+  rows = ["RRGGIICC..", "RRGGIICC..", "RRGGIICCRR"]
+  next_round = laid(rows, -8, 0, edges: Edges { left: true, top: true, bottom: true })
+  expect standings([first, side, next_round])[1] == :guess(:several_positions)
+
+  // Its selvedge keeps `side` from lying a round further right, but it's only a guess.
+  corner = laid(["IICC"], 4, 2, edges: Edges { right: true })
+  expect standings([first, side, next_round, corner])[1..]
+    == [:guess(:leans_on_guess), :guess(:several_positions), :guess(:edges_apart)]
+}
