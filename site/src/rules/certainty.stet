@@ -1,10 +1,10 @@
 // Which placed pieces are firm, and which are guesses.
 import ./layout { has_id, without }
-import ./match_rule { are_the_matches_by_either, matches_can_be_merged }
+import ./match_rule { are_the_matches_by_either, has_every_match, matches_can_be_merged }
 import ./matching { matching_poses }
 import ./piece { Cloth, Piece, Pose }
 import ./seams { edges_fit, fit_closely }
-import ./weave { find_repeat }
+import ./weave { Repeat, find_repeat }
 
 pub type Doubt =
   | several_positions
@@ -35,6 +35,7 @@ pub fn judge(pieces: [Piece]) -> List<Verdict> {
 
   // No guess can make a piece firm.
   claim stand_without_guesses(pieces.filter(piece => is_sure_of(result, piece.id)))
+  claim stay_put(pieces.filter(piece => is_sure_of(result, piece.id)), find_repeat(pieces))
 
   // Nobody is shown a choice of positions beside the word "firm".
   claim every verdict in result {
@@ -93,6 +94,20 @@ pub spec fn stand_without_guesses(firm: [Piece]) -> Bool {
       and order.all(piece => firm.has(piece))
       and firm.all(piece => order.has(piece))
   }
+}
+
+// With only these on the table, the repeat gives none of them a second position. It may be one that
+// only a guess shows, which is enough to cast doubt.
+pub spec fn stay_put(firm: [Piece], repeat: Repeat?) -> Bool {
+  opaque
+
+  firm.size <= 1 or every piece in firm { has_nowhere_else(piece, firm, repeat) }
+}
+
+spec fn has_nowhere_else(piece: Piece, group: [Piece], repeat: Repeat?) -> Bool {
+  opaque
+
+  lift(piece, group) is some(it) and has_every_match([piece.pose], it.cloth, it.others, repeat)
 }
 
 spec fn joins(piece: Piece, earlier: [Piece]) -> Bool {

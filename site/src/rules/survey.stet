@@ -1,6 +1,6 @@
 // All that the page says about a study, worked out afresh from its records after each change.
 import ./certainty {
-  Standing, Verdict, are_alternatives, is_sure_of, judge, lift, stand_without_guesses,
+  Standing, Verdict, are_alternatives, is_sure_of, judge, lift, stand_without_guesses, stay_put,
 }
 import ./extent { Extent, box_of, extent_of, holds_all, is_tight }
 import ./layout { all_keep_the_rules, are_one_cloth, has_id, without }
@@ -86,6 +86,7 @@ pub fn Survey.new(study: Study) -> Survey {
   }
 
   claim stand_without_guesses(result.firm_pieces())
+  claim stay_put(result.firm_pieces(), result.repeat)
 
   pieces = study.layout().pieces
   verdicts = judge(pieces)
