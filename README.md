@@ -47,9 +47,10 @@ The brief leaves the rest open, and the page decides it like this.
   positions of both.
 - **The reference** is the first piece on the table, and the others are measured from it.
 - **A firm piece** has one matching position, and would still have just that one if every guess were
-  lifted. Its torn edge also fits the reference or another firm piece. Any other piece is a guess.
-  A join has two sides, so nothing is firm unless the reference passes the same test. To see its
-  positions, lift it. This is worked out again after each change, so a firm piece can become a guess.
+  lifted, even by a repeat that only the guesses show. Its torn edge also fits the reference or
+  another firm piece. Any other piece is a guess. A join has two sides, so nothing is firm unless the
+  reference passes the same test. To see its positions, lift it. This is worked out again after each
+  change, so a firm piece can become a guess.
 - **Edges fit** if they're within 5 mm for 5 cm unbroken, or for 3 cm in all and at least half of the
   width that the two pieces share.
 - **The smallest cloth** is the rectangle round the placed pieces, with and without the guesses.

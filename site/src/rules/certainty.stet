@@ -1,6 +1,8 @@
 // Which placed pieces are firm, and which are guesses.
 import ./layout { has_id, without }
-import ./match_rule { are_the_matches_by_either, has_every_match, matches_can_be_merged }
+import ./match_rule {
+  are_the_matches_by_either, has_every_match, matches_can_be_added_to, matches_can_be_merged,
+}
 import ./matching { matching_poses }
 import ./piece { Cloth, Piece, Pose }
 import ./seams { edges_fit, fit_closely }
@@ -194,7 +196,9 @@ fn firm_group(pieces: [Piece], take candidates: List<Piece>) -> List<Piece> {
   claim result.has(pieces[0])
     and every piece in result { piece == pieces[0] or (old candidates).has(piece) }
   claim stand_without_guesses(pieces.filter(piece => has_id(result, piece.id)))
+  claim stay_put(pieces.filter(piece => has_id(result, piece.id)), find_repeat(pieces))
 
+  repeat = find_repeat(pieces)
   loop {
     invariant every piece in candidates { (old candidates).has(piece) }
 
@@ -203,12 +207,33 @@ fn firm_group(pieces: [Piece], take candidates: List<Piece>) -> List<Piece> {
     prove group[0] == pieces[0]
       and grown.all(piece => group.has(piece))
       and group.all(piece => grown.has(piece))
-    loose = grown[1..].first_where(piece => not is_pinned_by(piece, group)) else {
-      return if is_pinned_by(pieces[0], group) { grown } else { [pieces[0]] }
-    }
-
+    if group.size == 1 { return grown }
+    loose = first_loose(grown, group, repeat) else return grown
+    if loose == pieces[0] { candidates.clear() }
     candidates.retain(piece => piece.id != loose.id)
   }
+}
+
+// The guesses are lifted, but the repeat that they showed is remembered.
+fn first_loose(order: [Piece], group: [Piece], repeat: Repeat?) -> Piece? {
+  claim if result is none {
+    every piece in order {
+      is_held_by(piece, group) and has_nowhere_else(piece, group, repeat)
+    }
+  }
+
+  order.first_where(
+    piece => not is_pinned_by(piece, group) or matches_elsewhere(piece, group, repeat)
+  )
+}
+
+fn matches_elsewhere(piece: Piece, group: [Piece], repeat: Repeat?) -> Bool {
+  claim result or has_nowhere_else(piece, group, repeat)
+
+  it = lift(piece, group) else panic("any piece can be lifted")
+  poses = matching_poses(it.cloth, it.others, repeat)
+  proof matches_can_be_added_to(poses, [piece.pose], it.cloth, it.others, repeat)
+  poses.any(pose => pose != piece.pose)
 }
 
 // Adding one piece at a time stops two guesses from vouching for each other.

@@ -46,6 +46,17 @@ pub spec fn has_every_match(poses: [Pose], cloth: Cloth, others: [Piece], repeat
     and (loses_nothing or not are_one_cloth(others))
 }
 
+pub proof fn matches_can_be_added_to(
+  poses: [Pose],
+  more: [Pose],
+  cloth: Cloth,
+  others: [Piece],
+  repeat: Repeat?,
+) {
+  require are_the_matches(poses, cloth, others, repeat)
+  claim if poses.all(pose => more.has(pose)) { has_every_match(more, cloth, others, repeat) }
+}
+
 pub proof fn matches_can_be_merged(
   poses: [Pose],
   more: [Pose],
