@@ -42,3 +42,67 @@ test "a correction doesn't overwrite one that another tab made while the record 
   ours = Fragment { ..scrap, id: 2, name: "Scrap b", edges: Edges { left: true } }
   expect saved_fragments(tab) == [recolored, ours]
 }
+
+type Job = correct | delete | close | rename | lay | undo
+
+fn begin(tab: BrowserTab, job: Job) {
+  match job {
+    :correct => {
+      tab.click("Edit")
+      tab.type("Name", "Scrap b")
+    }
+    :delete => tab.click("Delete")
+    :close => {
+      tab.click("Study")
+      tab.click("Start a new study")
+    }
+    :rename => tab.type("Name of the study", "Tomb 5")
+    :lay => {}
+    :undo => tab.click("Lay it down first")
+  }
+}
+
+fn finish(tab: BrowserTab, job: Job) {
+  match job {
+    :correct => tab.click("Save fragment")
+    :delete => tab.click("Delete it")
+    :close => tab.click("Close it")
+    :rename => tab.press("enter")
+    :lay => tab.click("Lay it down first")
+    :undo => tab.press("ctrl+z")
+  }
+}
+
+// A tab that's frozen in the background doesn't hear what the others save.
+test "no job destroys a record that another tab saved after it began" {
+  job = Job.all[each(0..Job.all.size)]
+  theirs = each(recolored, Fragment { ..scrap, name: "Fringe" }, Fragment { ..scrap, id: 2 })
+  tab = open_scrap()
+  begin(tab, job)
+  tab.store(:local, "study", study_of(theirs), is_heard: each(true, false))
+  finish(tab, job)
+  expect saved_fragments(tab).has(theirs)
+}
+
+test "with no other tab, each job is done, even if an earlier change couldn't be saved" {
+  job = Job.all[each(0..Job.all.size)]
+  tab = open_scrap()
+  tab.set_storage_full(each(false, true))
+  tab.type("Name of the study", "Tomb 4b")
+  tab.press("enter")
+  tab.set_storage_full(false)
+  begin(tab, job)
+  finish(tab, job)
+
+  var expected = Study { title: "Tomb 4b", fragments: [scrap] }
+  match job {
+    :correct => expected.fragments[0].name = "Scrap b"
+    :delete => expected.fragments.clear()
+    :close => expected = Study { title: "Untitled textile", fragments: [] }
+    :rename => expected.title = "Tomb 5"
+    :lay => expected.place(1, Pose {})
+    :undo => {}
+  }
+
+  expect tab.stored(:local, "study") == json.encode(expected)
+}
