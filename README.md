@@ -24,6 +24,8 @@ It opens on an invented sample. For your own textile, choose **Study**, then **S
 4. **Mounting diagram** has a drawing and a schedule to print. The saved SVG is at full size.
 
 The browser keeps one study, and you can save it to a file and open it again. Photos aren't kept.
+Tabs share that study. If another tab changes a record while you're correcting it, yours is saved
+beside it as a separate fragment.
 
 ## The rules
 

@@ -24,7 +24,7 @@ pub action find_smallest_cloth() {
 
   if search.best == bench.findings.pieces { return toasts.show("The search found nothing better.") }
   bench.rearrange(search.best)
-  if bench.current == before { return }  // The bench has said why it refused.
+  if bench.findings.pieces != search.best { return }  // The bench has said why it refused.
   cloth = extent_of(search.best) else return
   share = "{search.best.size} of {before.fragments.size.with_noun("fragment", "fragments")}"
   toasts.show("The smallest cloth found is {words.size(cloth)}, and holds {share}.")

@@ -60,8 +60,20 @@ pub fn select(id: u32) {
 
 pub fn preview(pose: Pose?) { @previewed_pose = pose }
 
+// Whether the saved study is still the one that someone was looking at. If it isn't, they're told.
+pub fn is_unchanged_since(take seen: Study) -> Bool {
+  // A tab that was frozen has missed what the others saved.
+  @saved.read_again()
+  if @current != seen {
+    toasts.show("The study has just changed, perhaps in another tab. Look, and try again.")
+  }
+
+  @current == seen
+}
+
 // Every change to the study goes through here, and is one step for Undo.
 fn change(make_change: fn(edit Study)) {
+  if not is_unchanged_since(@current) { return }
   var next = copy @current
   make_change(edit next)
   if next == @current { return }
@@ -81,11 +93,13 @@ fn save(next: Study) {
 }
 
 pub fn step_back() {
+  if not is_unchanged_since(@current) { return }
   var earlier = copy @current
   if @history.undo(edit earlier) { save(earlier) }
 }
 
 pub fn step_forward() {
+  if not is_unchanged_since(@current) { return }
   var later = copy @current
   if @history.redo(edit later) { save(later) }
 }

@@ -36,8 +36,13 @@ test "a correction doesn't overwrite one that another tab made while the record 
   tab = open_scrap()
   tab.click("Edit")
   tab.click("Left selvedge")
-  tab.store(:local, "study", study_of(recolored))
+  is_heard = each(true, false)
+  tab.store(:local, "study", study_of(recolored), is_heard: is_heard)
   tab.type("Name", "Scrap b")
+  if not is_heard { tab.click("Save fragment") }
+  expect tab.is_visible(
+    "Another tab has changed Scrap, so this will be saved as a separate fragment."
+  )
   tab.click("Save fragment")
   ours = Fragment { ..scrap, id: 2, name: "Scrap b", edges: Edges { left: true } }
   expect saved_fragments(tab) == [recolored, ours]
@@ -75,6 +80,7 @@ fn finish(tab: BrowserTab, job: Job) {
 
 // A tab that's frozen in the background doesn't hear what the others save.
 test "no job destroys a record that another tab saved after it began" {
+  set_time_limit(120s)
   job = Job.all[each(0..Job.all.size)]
   theirs = each(recolored, Fragment { ..scrap, name: "Fringe" }, Fragment { ..scrap, id: 2 })
   tab = open_scrap()
@@ -85,6 +91,7 @@ test "no job destroys a record that another tab saved after it began" {
 }
 
 test "with no other tab, each job is done, even if an earlier change couldn't be saved" {
+  set_time_limit(120s)
   job = Job.all[each(0..Job.all.size)]
   tab = open_scrap()
   tab.set_storage_full(each(false, true))

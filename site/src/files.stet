@@ -26,10 +26,10 @@ pub action open_file(file: File) {
 pub action switch_to(other: Study) {
   skip if running
 
-  has_own_work =
-    not bench.current.fragments.is_empty() and bench.current.fragments != sample.study().fragments
+  seen = copy bench.current
+  has_own_work = not seen.fragments.is_empty() and seen.fragments != sample.study().fragments
   if has_own_work and not await agrees_to_close() { return }
-  bench.open(other)
+  if bench.is_unchanged_since(seen) { bench.open(other) }
 }
 
 fn agrees_to_close() -> Bool {

@@ -28,6 +28,7 @@ fn is_placed(id: u32) -> Bool {
 }
 
 fn save(fragment: Fragment) {
+  if not bench.is_unchanged_since(bench.current) { return }
   was_placed = is_placed(fragment.id)
   bench.record(fragment)
   @opened = none
@@ -44,8 +45,8 @@ view Form(original: Fragment) {
   var draft = Draft(original)
   live is_new = original.stripes.is_empty()
 
-  // While the dialog is open, another tab may give this id to a different fragment.
-  live is_still_ours = not @is_new and bench.findings.name_of(original.id) == original.name
+  // While the dialog is open, another tab may correct this record, or give its id to a new one.
+  live is_still_ours = bench.current.fragment(original.id) == original
   live record = Draft {
     ..@draft,
     id: if @is_still_ours { original.id } else { bench.current.unused_id() },
@@ -77,6 +78,11 @@ view Form(original: Fragment) {
       </h2>
       <label class="name">"Name" <input maxlength="24" value={edit @draft.name}/></label>
     </header>
+    if not (@is_new or @is_still_ours) {
+      <p class="alert warning" role="alert">
+        "Another tab has changed {original.name}, so this will be saved as a separate fragment."
+      </p>
+    }
     <div class="body">
       <Sheet draft={edit @draft}/>
       <div class="details">

@@ -50,8 +50,10 @@ view Summary(entry: Entry) {
 action ask_to_delete(id: u32) {
   skip if running
 
+  seen = copy bench.current
   question = "Delete the record of {bench.findings.name_of(id)}?"
-  if await dialog.confirm(question, accept: "Delete it", is_destructive: true) { bench.delete(id) }
+  if not await dialog.confirm(question, accept: "Delete it", is_destructive: true) { return }
+  if bench.is_unchanged_since(seen) { bench.delete(id) }
 }
 
 view StripeBar(stripes: [Stripe]) {
