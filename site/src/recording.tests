@@ -56,6 +56,20 @@ test "a half-filled record isn't lost to a stray Escape" {
   expect tab.value("Name") == "T-11" and tab.count(css(".stripe")) == 0
 }
 
+test "the browser asks before a reload loses a half-filled record, and only then" {
+  tab = open_tab("/")
+  tab.click("Trace a fragment")
+  tab.reload()
+  begin_scrap(tab, "Saved")
+  tab.click("Save fragment")
+  tab.reload()
+  expect tab.browser_messages().is_empty()
+
+  begin_scrap(tab, "Unsaved")
+  tab.reload()
+  expect tab.browser_messages() == ["Leave site?"]
+}
+
 test "a firm piece whose stripes are corrected to clash goes back to the tray" {
   tab = open_tab("/")
   tab.click(card("T-03"))
