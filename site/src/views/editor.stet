@@ -1,4 +1,5 @@
 // The dialog in which a fragment is recorded or corrected.
+import router
 import widgets/dialog
 import widgets/toasts
 
@@ -54,11 +55,18 @@ view Form(original: Fragment) {
 
   live problem = @record.problem(bench.current.fragments)
 
+  live is_changed = @draft != Draft(original)
+
+  task guard_the_draft {
+    run while @is_changed
+
+    await router.ask_before_leaving("Leave without saving this fragment?")
+  }
+
   action close() {
     skip if running
 
-    is_changed = @draft != Draft(original)
-    if is_changed
+    if @is_changed
         and not await dialog.confirm(
           "Discard these changes?",
           accept: "Discard",
