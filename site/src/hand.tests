@@ -49,3 +49,12 @@ test "a fragment with no match can't be dropped on the table" {
   tab.pointer_up()
   expect tags(tab) == sample_tags and tab.is_visible("T-10 has no position to snap to.")
 }
+
+test "a click on a card doesn't lift its piece, even if the mouse slips" {
+  tab = open_tab("/")
+  tab.point_at(card("T-01"), 30.0, 30.0)
+  tab.pointer_down()
+  tab.point_at(card("T-01"), 38.0, 32.0)
+  tab.pointer_up()
+  expect tags(tab) == sample_tags
+}
