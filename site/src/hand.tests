@@ -58,3 +58,20 @@ test "a click on a card doesn't lift its piece, even if the mouse slips" {
   tab.pointer_up()
   expect tags(tab) == sample_tags
 }
+
+test "a drag that comes back to where it began changes nothing, wherever that was" {
+  set_time_limit(120s)
+  tab = open_tab("/")
+  starts = [
+    (card("T-01"), 30.0, 30.0), (card("T-04"), 30.0, 30.0), (card("T-09"), 30.0, 30.0),
+    (css("#table"), 20.0, 8.0), (css("#table"), 10.0, 45.0), (css("#table"), 85.0, 8.0),
+  ]
+  for (target, x, y) in starts {
+    tab.point_at(target, x, y)
+    tab.pointer_down()
+    tab.point_at(css("#table"), 120.0, 60.0)
+    tab.point_at(target, x, y)
+    tab.pointer_up()
+    expect tags(tab) == sample_tags and tab.is_disabled("Undo")
+  }
+}
