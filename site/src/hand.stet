@@ -18,6 +18,8 @@ live drag = dragging.drag<u32>(
 var held: u32? = none
 pub live is_holding = @held is not none
 
+var is_from_table = false
+
 // From the pointer to the center of the fragment, in cells.
 var grip: Spot = (0.0, 0.0)
 
@@ -25,7 +27,7 @@ var grip: Spot = (0.0, 0.0)
 pub var center: Spot? = none
 
 pub fn press_in_tray(id: u32, press: PointerEvent) {
-  @grip = (0.0, 0.0)
+  (@is_from_table, @grip) = (false, (0.0, 0.0))
   @drag.begin(id, press.handle)
 }
 
@@ -34,7 +36,7 @@ pub fn press_on_table(piece: Piece, press: PointerEvent) {
   if press.touch { return }
   (x, y) = to_cells(press.client_x, press.client_y) else return
   middle = center_of(piece)
-  @grip = (middle.0 - x, middle.1 - y)
+  (@is_from_table, @grip) = (true, (middle.0 - x, middle.1 - y))
   @drag.begin(piece.id, press.handle)
   press.stop_propagation()
 }
@@ -74,7 +76,7 @@ fn nearest_pose() -> Pose? {
 fn put_down() {
   id = @held else return
   if is_over(".tray") {
-    bench.lift(id)
+    if @is_from_table { bench.lift(id) }
   } else if nearest_pose() is some(pose) {
     bench.place(id, pose)
   } else if @center is not none {
