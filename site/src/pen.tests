@@ -1,4 +1,5 @@
-import test_tabs { BrowserTab, css, open_tab }
+import codec
+import test_tabs { BrowserTab, css, open_tab, wait }
 
 with test_tabs
 
@@ -62,4 +63,19 @@ test "a photo lies under the sheet, at the sheet's width" {
   tab.type(css("dialog input[type=file]"), "scrap.svg")
   (photo, sheet) = (tab.bounding_box(css(".paper img")), tab.bounding_box(css("#sheet")))
   expect (photo.x, photo.y, photo.width) == (sheet.x, sheet.y, sheet.width)
+}
+
+// Blank pictures of 15 × 20 and 20 × 15 pixels, with a black corner at the bottom right.
+const tall_png = "iVBORw0KGgoAAAANSUhEUgAAAA8AAAAUCAAAAAB3rDjOAAAAFElEQVR42mP4jwoYRvl4+AwM6HwAqswm6DSWh6UAAAAASUVORK5CYII="
+const wide_png = "iVBORw0KGgoAAAANSUhEUgAAABQAAAAPCAAAAADB87CJAAAAFElEQVR42mP4jwUwjAqiCDFgFQQAtZIm6KOO8rkAAAAASUVORK5CYII="
+
+test "all of a photo is on the sheet, whichever way up it was taken" {
+  tab = open_sheet()
+  picture = codec.from_base64(each(tall_png, wide_png)) else panic("it's base 64")
+  tab.add_file("scrap.png", "image/png", picture)
+  tab.type(css("dialog input[type=file]"), "scrap.png")
+  wait(1s)
+  (photo, sheet) = (tab.bounding_box(css(".paper img")), tab.bounding_box(css("#sheet")))
+  expect (photo.x, photo.y, photo.width) == (sheet.x, sheet.y, sheet.width)
+  expect sheet.height / 2.0 < photo.height <= sheet.height
 }
