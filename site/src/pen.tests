@@ -78,4 +78,5 @@ test "all of a photo is on the sheet, whichever way up it was taken" {
   (photo, sheet) = (tab.bounding_box(css(".paper img")), tab.bounding_box(css("#sheet")))
   expect (photo.x, photo.y, photo.width) == (sheet.x, sheet.y, sheet.width)
   expect sheet.height / 2.0 < photo.height <= sheet.height
+  expect tab.is_visible("The photo’s longer side is taken to be 30 cm.")
 }

@@ -16,7 +16,13 @@
   outline: 1px solid var(--border);
 }
 
-.paper img { position: absolute; top: 0; left: 0; width: 100%; }
+.paper img {
+  position: absolute;
+  width: 100%;
+  height: 100%;
+  object-fit: contain;
+  object-position: left top;
+}
 
 #sheet {
   position: relative;

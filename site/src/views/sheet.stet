@@ -139,12 +139,15 @@ pub view Sheet(edit draft: Draft) {
         class="small end"
         accept="image/*"
         multiple={false}
-        data-tip="It fills the sheet’s width, so set that first. It isn’t saved."
+        data-tip="Its longer side fills the sheet, so set the width to that first. It isn’t saved."
         on.files={@photo = value.first()}
       >
         "Trace over a photo"
       </uploads.FileButton>
     </div>
+    if @photo is not none {
+      <p class="hint">"The photo’s longer side is taken to be {@width_cm} cm."</p>
+    }
   </section>
 }
 
