@@ -86,3 +86,33 @@ test "a move that would leave the saved study unreadable is refused" {
   expect tab.value("Name of the study") == "Tomb 4" and tags(tab) == sample_tags
   expect is_told and not is_found
 }
+
+test "a study that was saved with pieces that clash opens with all its records" {
+  // The page used to save this, after a correction to the first piece.
+  var clashing = Study { ..sample.study(), title: "Tomb 4" }
+  clashing.fragments[0].stripes[0].dye = :purple
+
+  tab = open_blank_tab()
+  is_in_a_file = each(false, true)
+  if not is_in_a_file { tab.store(:local, "study", json.encode(clashing)) }
+  tab.visit("/")
+  if is_in_a_file {
+    tab.add_file("tomb.json", "application/json", json.encode(clashing))
+    tab.type(css("input[type=file]"), "tomb.json")
+  }
+
+  expect tab.value("Name of the study") == "Tomb 4" and tab.count(css("[data-fragment]")) == 10
+  expect tags(tab) == ["T-01", "T-04 ?"]
+  expect tab.is_visible("2 pieces couldn’t lie as saved, and went back to the tray.")
+}
+
+test "a saved study that can't be read can still be taken away, even after other work" {
+  tab = open_blank_tab()
+  tab.store(:local, "study", "moth-eaten")
+  tab.visit("/")
+  if each(false, true) { tab.click(offer(1)) }
+  if each(false, true) { tab.reload() }
+  tab.click("Study")
+  tab.click("Save the unreadable study")
+  expect tab.downloads().map(file => file.text()) == ["moth-eaten"]
+}
