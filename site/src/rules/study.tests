@@ -83,3 +83,13 @@ test "a study reads back after any changes" (seed: u64, changes: List<Change>) {
     expect from_json(json.encode(study)) == study
   }
 }
+
+test "wherever a saved study says that its pieces lie, its records are read" (
+  seed: u64,
+  far: List<Placement>,
+  near: List<(Id, Near, Near)>,
+) {
+  var study = random_study(seed)
+  study.placements += far + near.map(((id, x, y)) => Placement { id, pose: Pose { x, y } })
+  expect from_json(json.encode(study))?.fragments == study.fragments
+}
