@@ -25,7 +25,8 @@ It opens on an invented sample. For your own textile, choose **Study**, then **S
 
 The browser keeps one study, and you can save it to a file and open it again. Photos aren't kept.
 Tabs share that study. If another tab changes a record while you're correcting it, yours is saved
-beside it as a separate fragment.
+beside it as a separate fragment. If a saved piece breaks a rule, the study opens with that piece
+lifted, and says so. If the browser's study can't be read at all, **Study** can save it as it is.
 
 ## The rules
 

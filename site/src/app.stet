@@ -13,6 +13,7 @@ import ./views/inspector { Inspector }
 import ./views/sizes { Sizes }
 import ./views/tray { Tray }
 import ./views/worktable { Worktable }
+import ./words
 
 type Shortcut = undo | redo | let_go
 
@@ -38,8 +39,11 @@ view Page() {
     <Bar screen={edit @screen}/>
     if bench.is_unreadable {
       <p class="alert danger" role="alert">
-        "The study that this browser had saved can’t be read, so this is the sample."
+        "The study that this browser had saved can’t be read, so this is the sample. "
+        "To keep it, choose Study, then Save the unreadable study."
       </p>
+    } else if bench.misplaced_count > 0 {
+      <p class="alert warning" role="alert">{words.misplaced(bench.misplaced_count)}</p>
     }
     <main>
       <tabs.Panel id="screens">

@@ -15,11 +15,17 @@ var history = undo.History<Study>.new(max_steps: 200)
 live saved =
   storage.slot("study", sample.study(), from_text: from_json, on.outside_change: @history.clear())
 
-pub live current = @saved.value
+pub live current = @saved.value.mended()
+pub live misplaced_count = @saved.value.misplaced_count()
 pub live findings = Survey(@current)
 pub live is_unreadable = @saved.is_unreadable
 pub live can_undo = @history.can_undo()
 pub live can_redo = @history.can_redo()
+
+// Text that can't be read is moved to another key when the next study is saved.
+pub fn unreadable_text() -> Text? {
+  Storage.get(:local, if @is_unreadable { "study" } else { "study.unread" })
+}
 
 const phone_screen = "(width < 36rem)"
 var is_on_phone = Window.matches_media(phone_screen)
@@ -78,7 +84,7 @@ fn change(make_change: fn(edit Study)) {
   make_change(edit next)
   if next == @current { return }
 
-  // It would be taken for damage when it was next opened, and the whole study would be lost.
+  // The piece would be saved, and then lifted without a reason.
   if not next.is_within_reach() {
     return toasts.show("That’s more than 25 m from where the layout began, so nothing has moved.")
   }

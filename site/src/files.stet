@@ -7,9 +7,15 @@ import widgets/toasts
 import ./bench
 import ./rules/sample
 import ./rules/study { Study, from_json }
+import ./words
 
 pub fn download_study() {
   Files.download(File([json.encode(bench.current)], "{bench.current.title}.json"))
+}
+
+pub fn download_unreadable_study() {
+  text = bench.unreadable_text() else return
+  Files.download(File([text], "Unreadable study.json"))
 }
 
 pub action open_file(file: File) {
@@ -29,7 +35,10 @@ pub action switch_to(other: Study) {
   seen = copy bench.current
   has_own_work = not seen.fragments.is_empty() and seen.fragments != sample.study().fragments
   if has_own_work and not await agrees_to_close() { return }
-  if bench.is_unchanged_since(seen) { bench.open(other) }
+  if not bench.is_unchanged_since(seen) { return }
+  bench.open(other.mended())
+  lifted = other.misplaced_count()
+  if lifted > 0 { toasts.show(words.misplaced(lifted), kind: :warning) }
 }
 
 fn agrees_to_close() -> Bool {

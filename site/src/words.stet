@@ -63,6 +63,10 @@ pub fn advice(entry: Entry) -> Text {
   }
 }
 
+pub fn misplaced(count: Int) -> Text {
+  "{count.with_noun("piece", "pieces")} couldn’t lie as saved, and went back to the tray."
+}
+
 pub fn edges(finished: Edges) -> Text {
   selvedges = [finished.left, finished.right].count(it => it)
   ends = [finished.top, finished.bottom].count(it => it)

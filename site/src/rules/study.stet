@@ -9,25 +9,37 @@ pub data Placement { id: u32, pose: Pose }
 pub data Study { title: Text, fragments: List<Fragment>, placements: List<Placement> = [] }
 pub Study is Json
 
-// Searching takes longer as a layout grows, so one that's over 50 m across is taken for damage.
+// Searching takes longer as a layout grows, so the table is 50 m across.
 const farthest_position = 5000
 
-// Reads a saved study, and returns none unless all of it can be shown and it keeps every rule.
+// Reads a saved study, and returns none unless all of its records can be shown. Its placements may
+// break the rules, so call `mended` before changing it.
 pub fn from_json(text: Str) -> Study? {
   study = try json.try_decode<Study>(text)
-  (fragments, placements) = (study.fragments[..], study.placements[..])
-  is_sound = are_distinct(fragments.map(it => it.id))
-    and are_distinct(placements.map(it => it.id))
-    and fragments.all(it => it.shape() is not none)
-    and study.is_within_reach()
-    and study.layout().pieces.size == placements.size
-
+  fragments = study.fragments[..]
+  is_sound =
+    are_distinct(fragments.map(it => it.id)) and fragments.all(it => it.shape() is not none)
   if is_sound { study } else { none }
 }
 
-pub fn Study.is_within_reach(self) -> Bool {
-  @placements.all(it => max(it.pose.x.abs(), it.pose.y.abs()) <= farthest_position)
+// The study with each piece lifted that's off the table, or breaks a rule with an earlier one.
+pub fn Study.mended(self) -> Study {
+  claim result.title == @title and result.fragments == @fragments
+  claim every placement in result.placements { @placements.has(placement) }
+  claim result.is_within_reach()
+
+  var study = Study { ..self, placements: @placements.filter(it => it.is_within_reach()) }
+  study.rearrange(study.layout().pieces)
+  study
 }
+
+pub fn Study.misplaced_count(self) -> Int { @placements.size - @mended().placements.size }
+
+fn Placement.is_within_reach(self) -> Bool {
+  max(@pose.x.abs(), @pose.y.abs()) <= farthest_position
+}
+
+pub fn Study.is_within_reach(self) -> Bool { @placements.all(it => it.is_within_reach()) }
 
 fn are_distinct(ids: [u32]) -> Bool { Set.of(ids).size == ids.size }
 

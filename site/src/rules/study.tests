@@ -30,7 +30,7 @@ test "a corrected record is lifted even if it clashes only with pieces that were
   var fragment = copy study.fragments[0]
   fragment.stripes[0].dye = :purple
   study.record(fragment)
-  expect placed_ids(study) == [2, 3, 4] and from_json(json.encode(study)) == study
+  expect placed_ids(study) == [2, 3, 4] and from_json(json.encode(study))?.mended() == study
 }
 
 test "a deleted fragment leaves no placement for a new one to inherit" {
@@ -42,20 +42,30 @@ test "a deleted fragment leaves no placement for a new one to inherit" {
 }
 
 test "a study reads back as it was saved" {
-  expect from_json(json.encode(sample.study())) == sample.study()
+  expect from_json(json.encode(sample.study()))?.mended() == sample.study()
   expect from_json(each("", "[]", `{"title": "Notes"}`)) is none
 }
 
-test "a saved study that breaks a rule isn't read" {
-  var study = sample.study()
-  match each(0..5) {
-    0 => study.placements[1].pose.y = 0
-    1 => study.placements[3].pose.x = 999_999
-    2 => study.placements.push(Placement { id: 4, pose: Pose { x: 131 } })
-    3 => study.fragments[9].id = 9
-    else => study.fragments[9].stripes.clear()
+test "a saved piece that breaks a rule is lifted, and the rest stay" {
+  var study = sample.study(), expected = sample.study()
+  match each(0..3) {
+    0 => {
+      study.placements[1].pose.y = 0
+      expected.lift(2)
+    }
+    1 => {
+      study.placements[3].pose.x = 999_999
+      expected.lift(4)
+    }
+    else => study.placements.push(Placement { id: 4, pose: Pose { x: 131 } })
   }
 
+  expect from_json(json.encode(study))?.mended() == expected
+}
+
+test "a saved study with a damaged record isn't read" {
+  var study = sample.study()
+  if each(false, true) { study.fragments[9].id = 9 } else { study.fragments[9].stripes.clear() }
   expect from_json(json.encode(study)) is none
 }
 
@@ -80,7 +90,7 @@ test "a study reads back after any changes" (seed: u64, changes: List<Change>) {
         study.record(Fragment { ..(study.fragment(from) else continue), id: to })
     }
 
-    expect from_json(json.encode(study)) == study
+    expect from_json(json.encode(study))?.mended() == study
   }
 }
 
@@ -89,7 +99,12 @@ test "wherever a saved study says that its pieces lie, its records are read" (
   far: List<Placement>,
   near: List<(Id, Near, Near)>,
 ) {
-  var study = random_study(seed)
+  sound = random_study(seed)
+  var study = copy sound
   study.placements += far + near.map(((id, x, y)) => Placement { id, pose: Pose { x, y } })
   expect from_json(json.encode(study))?.fragments == study.fragments
+
+  mended = study.mended()
+  expect mended.placements[..sound.placements.size] == sound.placements
+  expect mended.layout().pieces.size == mended.placements.size
 }
