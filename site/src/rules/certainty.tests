@@ -1,4 +1,5 @@
 import ./piece { Cloth }
+import ./sample
 import ./shape { Edges }
 import ./sketches { laid }
 import ./torn { random_study }
@@ -135,4 +136,13 @@ test "guesses that fill the positions which their own repeat gives don't make a 
   corner = laid(["IICC"], 4, 2, edges: Edges { right: true })
   expect standings([first, side, next_round, corner])[1..]
     == [:guess(:leans_on_guess), :guess(:several_positions), :guess(:edges_apart)]
+}
+
+test "a border doesn't make a guess firm, by hiding the repeat of the field" {
+  var study = sample.study()
+  for id in [2, 3] { study.lift(u32(id)) }
+  expect judge(study.layout().pieces)[1].standing is :guess(_)
+
+  study.fragments[0].stripes[0].dye = :purple
+  expect judge(study.layout().pieces)[1].standing is :guess(_)
 }
