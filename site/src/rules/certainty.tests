@@ -146,3 +146,34 @@ test "a border doesn't make a guess firm, by hiding the repeat of the field" {
   study.fragments[0].stripes[0].dye = :purple
   expect judge(study.layout().pieces)[1].standing is :guess(_)
 }
+
+type Border = Int where 0 <= it <= 4
+type Rounds = Int where 3 <= it <= 5
+type Overlap = Int where 6 <= it <= 8
+
+// The second piece lies under the last columns of the first, and runs on to the right.
+fn lapped(stripes: Str, end: Int, overlap: Int) -> List<Standing> {
+  start = end - overlap
+  standings([
+    laid([stripes[..end]], 0, 0, edges: Edges { left: true, top: true }),
+    laid([stripes[start..]], start, 1, edges: Edges { right: true }),
+  ])
+}
+
+test "a join is a guess if the cloth could have had another round there, whatever its borders" (
+  before: Border,
+  after: Border,
+  rounds: Rounds,
+  overlap: Overlap,
+) {
+  round = each("RRGGGIII", "RRRGIIGGGII")
+  stripes = "C".repeat(before) + round.repeat(rounds) + "B".repeat(after)
+  for end in before + overlap..=stripes.size - after {
+    expect lapped(stripes, end, overlap)[1] is :guess(_)
+  }
+}
+
+test "a join that takes in a stripe which doesn't repeat is firm" (overlap: Overlap) {
+  field = "RRGGGIII".repeat(3)
+  expect lapped(field + "CBIIRRCC", field.size + 4, overlap) == [:reference, :firm]
+}
