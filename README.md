@@ -54,6 +54,9 @@ The brief leaves the rest open, and the page decides it like this.
   another firm piece. Any other piece is a guess. A join has two sides, so nothing is firm unless the
   reference passes the same test. To see its positions, lift it. This is worked out again after each
   change, so a firm piece can become a guess.
+- **A band** is a part of the cloth that shows two whole rounds of a pattern, such as a field between
+  borders. It gives no offers. But a piece that's joined only within one is a guess, if it's free to
+  lie a round to either side.
 - **Edges fit** if they're within 5 mm for 5 cm unbroken, or for 3 cm in all and at least half of the
   width that the two pieces share.
 - **The smallest cloth** is the rectangle round the placed pieces, with and without the guesses.

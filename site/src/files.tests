@@ -102,7 +102,7 @@ test "a study that was saved with pieces that clash opens with all its records" 
   }
 
   expect tab.value("Name of the study") == "Tomb 4" and tab.count(css("[data-fragment]")) == 10
-  expect tags(tab).map(tag => tag.replace(" ?", "")) == ["T-01", "T-04"]
+  expect tags(tab) == ["T-01", "T-04 ?"]
   expect tab.is_visible("2 pieces couldn’t lie as saved, and went back to the tray.")
 }
 

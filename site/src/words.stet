@@ -39,8 +39,9 @@ pub fn doubt(reason: Doubt, positions: Int) -> Text {
     :several_positions => "Its stripes match equally well in {positions} positions."
     :adrift => "It no longer rests against stripes that bear it out."
     :edges_apart => "Its stripes match only here, but its torn edges don’t fit a neighbor’s."
+    :within_band => "The stripes repeat where it’s joined, so it could lie whole rounds further away."
     :loose_reference =>
-      "Its stripes match only here, but the reference’s match in several positions."
+      "Its stripes match only here, but the reference could lie elsewhere."
     :leans_on_guess => "Its stripes match only here, but that depends on another guess."
   }
 }

@@ -1,4 +1,5 @@
 // Which placed pieces are firm, and which are guesses.
+import ./bands { Band, could_slip, find_bands }
 import ./layout { has_id, without }
 import ./match_rule {
   are_the_matches_by_either, has_every_match, matches_can_be_added_to, matches_can_be_merged,
@@ -12,7 +13,8 @@ pub type Doubt =
   | several_positions
   | adrift  // What it was placed against has since moved.
   | edges_apart
-  | loose_reference  // The reference has several positions.
+  | within_band      // The stripes repeat where it's joined, though not right across the table.
+  | loose_reference  // The reference could lie elsewhere.
   | leans_on_guess
 
 // The reference is the first piece. It isn't called firm, since it has nothing to be joined to.
@@ -51,8 +53,10 @@ pub fn judge(pieces: [Piece]) -> List<Verdict> {
   pinned = choices[1..].filter(((piece, poses)) => is_anchored and poses == [piece.pose])
   firm = firm_group(pieces, pinned.map(((piece, _)) => piece))
 
+  bands = find_bands(pieces)
+  is_reference_loose = reference_poses.size > 1 or could_slip(pieces[0], pieces, bands)
   verdicts = choices.map(((piece, poses)) => {
-    standing = standing_of(piece, poses, pieces, firm, reference_poses.size > 1)
+    standing = standing_of(piece, poses, pieces, firm, bands, is_reference_loose)
     Verdict { piece, standing, poses }
   })
 
@@ -171,6 +175,7 @@ fn standing_of(
   poses: [Pose],
   pieces: [Piece],
   firm: [Piece],
+  bands: [Band],
   is_reference_loose: Bool,
 ) -> Standing {
   claim (result == :reference) == (piece.id == pieces[0].id)
@@ -184,6 +189,7 @@ fn standing_of(
 
   has_close_fit = without(pieces, piece.id).any(other => fit_closely(piece, other))
   if not has_close_fit { return :guess(:edges_apart) }
+  if could_slip(piece, pieces, bands) { return :guess(:within_band) }
   :guess(if is_reference_loose { :loose_reference } else { :leans_on_guess })
 }
 
@@ -198,7 +204,7 @@ fn firm_group(pieces: [Piece], take candidates: List<Piece>) -> List<Piece> {
   claim stand_without_guesses(pieces.filter(piece => has_id(result, piece.id)))
   claim stay_put(pieces.filter(piece => has_id(result, piece.id)), find_repeat(pieces))
 
-  repeat = find_repeat(pieces)
+  (repeat, bands) = (find_repeat(pieces), find_bands(pieces))
   loop {
     invariant every piece in candidates { (old candidates).has(piece) }
 
@@ -208,14 +214,14 @@ fn firm_group(pieces: [Piece], take candidates: List<Piece>) -> List<Piece> {
       and grown.all(piece => group.has(piece))
       and group.all(piece => grown.has(piece))
     if group.size == 1 { return grown }
-    loose = first_loose(grown, group, repeat) else return grown
+    loose = first_loose(grown, group, repeat, bands) else return grown
     if loose == pieces[0] { candidates.clear() }
     candidates.retain(piece => piece.id != loose.id)
   }
 }
 
-// The guesses are lifted, but the repeat that they showed is remembered.
-fn first_loose(order: [Piece], group: [Piece], repeat: Repeat?) -> Piece? {
+// The guesses are lifted, but the repeat and the bands that they showed are remembered.
+fn first_loose(order: [Piece], group: [Piece], repeat: Repeat?, bands: [Band]) -> Piece? {
   claim if result is none {
     every piece in order {
       is_held_by(piece, group) and has_nowhere_else(piece, group, repeat)
@@ -223,7 +229,9 @@ fn first_loose(order: [Piece], group: [Piece], repeat: Repeat?) -> Piece? {
   }
 
   order.first_where(
-    piece => not is_pinned_by(piece, group) or matches_elsewhere(piece, group, repeat)
+    piece => not is_pinned_by(piece, group)
+      or matches_elsewhere(piece, group, repeat)
+      or could_slip(piece, group, bands)
   )
 }
 

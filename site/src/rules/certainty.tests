@@ -144,7 +144,7 @@ test "a border doesn't make a guess firm, by hiding the repeat of the field" {
   expect judge(study.layout().pieces)[1].standing is :guess(_)
 
   study.fragments[0].stripes[0].dye = :purple
-  expect judge(study.layout().pieces)[1].standing is :guess(_)
+  expect judge(study.layout().pieces)[1].standing == :guess(:within_band)
 }
 
 type Border = Int where 0 <= it <= 4
