@@ -80,3 +80,20 @@ test "all of a photo is on the sheet, whichever way up it was taken" {
   expect sheet.height / 2.0 < photo.height <= sheet.height
   expect tab.is_visible("The photo’s longer side is taken to be 30 cm.")
 }
+
+fn press_keys(tab: BrowserTab, keys: Str) {
+  for key in keys.split(' ') { tab.press(key) }
+}
+
+test "corners are added, moved, put into a side and taken back with the keyboard alone" {
+  tab = open_sheet()
+  tab.focus(css("#sheet"))
+  press_keys(tab, "enter shift+right shift+right enter shift+down down enter")
+  expect outline(tab) == "50,50 150,50 150,105"
+  press_keys(tab, "enter left left enter")
+  expect outline(tab) == "50,50 150,50 140,105"
+  press_keys(tab, "shift+left shift+up up space up up space")
+  expect outline(tab) == "50,50 90,40 150,50 140,105"
+  tab.press_in("Take back", "enter")
+  expect outline(tab) == "50,50 150,50 140,105"
+}
