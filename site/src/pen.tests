@@ -1,5 +1,5 @@
 import codec
-import test_tabs { BrowserTab, css, open_tab, wait }
+import test_tabs { BrowserTab, css, open_blank_tab, open_tab, wait }
 
 with test_tabs
 
@@ -96,4 +96,31 @@ test "corners are added, moved, put into a side and taken back with the keyboard
   expect outline(tab) == "50,50 90,40 150,50 140,105"
   tab.press_in("Take back", "enter")
   expect outline(tab) == "50,50 150,50 140,105"
+}
+
+type Arrow = left | right | up | down
+
+test "the keys reach every part of the sheet, and stop at its edges" (moves: List<(Arrow, Bool)>) {
+  set_time_limit(120s)
+  tab = open_blank_tab()
+  tab.store(:local, "study", `{"title": "Empty", "fragments": []}`)
+  tab.visit("/")
+  tab.click("Trace a fragment")
+  tab.type("Sheet width in cm", "10")
+  tab.focus(css("#sheet"))
+
+  var x = 50, y = 50
+  for (arrow, is_far) in moves[..min(moves.size, 8)] {
+    tab.press(if is_far { "shift+{arrow.name}" } else { arrow.name })
+    step = if is_far { 50 } else { 5 }
+    match arrow {
+      :left => x = max(x - step, 0)
+      :right => x = min(x + step, 100)
+      :up => y = max(y - step, 0)
+      :down => y = min(y + step, 100)
+    }
+  }
+
+  tab.press("enter")
+  expect outline(tab) == "{x},{y}"
 }
