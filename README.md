@@ -16,7 +16,7 @@ been tried in Chromium.
 It opens on an invented sample. For your own textile, choose **Study**, then **Start a new study**.
 
 1. **Trace a fragment,** over a photo if you have one. Drag along a warp thread to give its
-   direction, list its stripes, and tick any finished edges.
+   direction, list its stripes, and tick any finished edges. The arrow keys and Enter trace too.
 2. **Pick a fragment** in the tray to see its numbered positions. Click one, or drag the fragment
    near it. Drag a piece back to the tray to lift it. Ctrl+Z undoes.
 3. **Search for the smallest cloth** places what it can, and may move your guesses. It builds up to

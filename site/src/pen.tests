@@ -1,5 +1,6 @@
 import codec
-import test_tabs { BrowserTab, css, open_blank_tab, open_tab, wait }
+import random
+import test_tabs { BrowserTab, css, open_tab, wait }
 
 with test_tabs
 
@@ -100,17 +101,17 @@ test "corners are added, moved, put into a side and taken back with the keyboard
 
 type Arrow = left | right | up | down
 
-test "the keys reach every part of the sheet, and stop at its edges" (moves: List<(Arrow, Bool)>) {
+test "the keys reach every part of the sheet, and stop at its edges" {
   set_time_limit(120s)
-  tab = open_blank_tab()
-  tab.store(:local, "study", `{"title": "Empty", "fragments": []}`)
-  tab.visit("/")
-  tab.click("Trace a fragment")
+  tab = open_sheet()
   tab.type("Sheet width in cm", "10")
   tab.focus(css("#sheet"))
 
-  var x = 50, y = 50
-  for (arrow, is_far) in moves[..min(moves.size, 8)] {
+  // The first corner is added and picked up, so that it follows the walk.
+  press_keys(tab, "enter enter")
+  var dice = random.new(1), x = 50, y = 50
+  for _ in 0..200 {
+    (arrow, is_far) = (Arrow.all[dice.below(4)], dice.below(2) == 0)
     tab.press(if is_far { "shift+{arrow.name}" } else { arrow.name })
     step = if is_far { 50 } else { 5 }
     match arrow {
@@ -119,8 +120,7 @@ test "the keys reach every part of the sheet, and stop at its edges" (moves: Lis
       :up => y = max(y - step, 0)
       :down => y = min(y + step, 100)
     }
-  }
 
-  tab.press("enter")
-  expect outline(tab) == "{x},{y}"
+    expect outline(tab) == "{x},{y}"
+  }
 }

@@ -4,6 +4,7 @@ import extra/undo
 
 import ../draft { Draft }
 import ../pen { Stroke }
+import ../rules/stripes { cell_mm }
 import ../rules/tracing { Degrees, Point }
 import ./rectangle { RectangleButton }
 import ./sheet_drawing { SheetDrawing }
@@ -14,6 +15,12 @@ type SheetCm = Int where 5 <= it <= 200, "Give a width from 5 to 200 cm."
 // One pointer at work, with what to put back if it's interrupted. It has no stroke if it's aiming
 // the warp.
 data Gesture { pointer: Int, start: Point, stroke: Stroke?, outline: List<Point>, warp: Degrees? }
+
+// The keys count as a pointer, with an id that no real one has.
+const keyboard = -1
+
+// It's less than one step of the keys, and enough to reach any corner from the nearest step.
+const nib_reach = 4.0
 
 fn sheet_for(outline: [Point]) -> SheetCm {
   farthest = outline.map(point => Int(max(point.x, point.y))).max() else return 30
@@ -28,32 +35,34 @@ pub view Sheet(edit draft: Draft) {
   var history = undo.History<List<Point>>.new()
   live reach = F64(@width_cm) * 0.18
 
-  fn point_under(pointer: PointerEvent) -> Point {
+  // Where the keyboard's pen is.
+  var nib = Point { x: 50, y: 50 }
+
+  fn on_sheet(x: F64, y: F64) -> Point {
     mm = @width_cm * 10
-    scale = F64(mm) / pointer.width
-    Point {
-      x: (pointer.x * scale).round().to_int_clamped(0, mm),
-      y: (pointer.y * scale).round().to_int_clamped(0, mm),
-    }
+    Point { x: x.round().to_int_clamped(0, mm), y: y.round().to_int_clamped(0, mm) }
+  }
+
+  fn point_under(pointer: PointerEvent) -> Point {
+    scale = F64(@width_cm * 10) / pointer.width
+    on_sheet(pointer.x * scale, pointer.y * scale)
   }
 
   fn press(pointer: PointerEvent) {
+    release(keyboard)
     if pointer.button != 0 or @gesture is not none { return }
-    start = point_under(pointer)
-    outline = copy @draft.outline
-    stroke: Stroke? = if @tool == :outline {
-      pen.press(edit @draft.outline, start, @reach)
-    } else {
-      none
-    }
-
-    @gesture = Gesture { pointer: pointer.id, start, stroke, outline, warp: @draft.warp }
+    begin(pointer.id, point_under(pointer), @tool, @reach)
   }
 
-  fn move(pointer: PointerEvent) {
+  fn begin(pointer: Int, start: Point, used: Tool, within: F64) {
+    outline = copy @draft.outline
+    stroke: Stroke? = if used == :outline { pen.press(edit @draft.outline, start, within) } else { none }
+    @gesture = Gesture { pointer, start, stroke, outline, warp: @draft.warp }
+  }
+
+  fn move(pointer: Int, point: Point) {
     going = @gesture else return
-    if going.pointer != pointer.id { return }
-    point = point_under(pointer)
+    if going.pointer != pointer { return }
     if going.stroke is some(stroke) {
       pen.move(edit @draft.outline, stroke, point, @reach)
     } else if pen.apart(going.start, point) > @reach {
@@ -61,11 +70,38 @@ pub view Sheet(edit draft: Draft) {
     }
   }
 
-  fn release(pointer: PointerEvent) {
+  fn release(pointer: Int) {
     ended = @gesture else return
-    if ended.pointer != pointer.id { return }
+    if ended.pointer != pointer { return }
     if ended.outline != @draft.outline { @history.record(ended.outline) }
     @gesture = none
+  }
+
+  fn press_key(key: KeyEvent) {
+    if key.ctrl or key.alt or key.meta { return }
+    step = F64(if key.shift { 10 * cell_mm } else { cell_mm })
+    match key.key {
+      "ArrowLeft" => move_nib(-step, 0.0)
+      "ArrowRight" => move_nib(step, 0.0)
+      "ArrowUp" => move_nib(0.0, -step)
+      "ArrowDown" => move_nib(0.0, step)
+      "Enter" | " " => press_nib()
+      else => return
+    }
+
+    key.prevent_default()
+  }
+
+  fn move_nib(across: F64, down: F64) {
+    @nib = on_sheet(F64(@nib.x) + across, F64(@nib.y) + down)
+    move(keyboard, @nib)
+  }
+
+  // A corner that's taken hold of follows the nib until the next press.
+  fn press_nib() {
+    if @gesture is not none { return release(keyboard) }
+    begin(keyboard, @nib, :outline, nib_reach)
+    if @gesture?.stroke == :drawing { release(keyboard) }
   }
 
   fn abandon() {
@@ -118,15 +154,23 @@ pub view Sheet(edit draft: Draft) {
       <svg
         id="sheet"
         viewBox="0 0 {@width_cm * 10} {@width_cm * 10}"
-        role="img"
+        role="application"
+        tabindex="0"
+        aria-describedby="sheet-keys"
         aria-label="Tracing sheet"
         on.pointerdown={press(event)}
-        on.pointermove={move(event)}
-        on.pointerup={release(event)}
+        on.pointermove={move(event.id, point_under(event))}
+        on.pointerup={release(event.id)}
         on.pointercancel={abandon()}
+        on.keydown={press_key(event)}
+        on.blur={release(keyboard)}
       >
         <SheetDrawing draft={@draft} width_cm={@width_cm} is_over_photo={@photo is not none}/>
+        <circle class="nib" cx={@nib.x} cy={@nib.y} r={@reach} stroke-width={@reach / 4.0}/>
       </svg>
+      <p id="sheet-keys">
+        "Arrows move the pen 5 mm, or 5 cm with Shift. Enter adds a corner, or picks one up and puts it down."
+      </p>
     </div>
     <div class="row settings">
       <label>
