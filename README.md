@@ -64,10 +64,26 @@ The brief leaves the rest open, and the page decides it like this.
 - **A corrected fragment** is lifted if it no longer fits where it lies. The other pieces stay.
 - **The table ends** 25 m from where the first piece was laid, and a move past that is refused.
 
-Two questions are open for the conservators. Should stripe widths have a tolerance, for cloth that
-has shrunk unevenly? And should a border that differs from the field be left out when reading the
-repeat? For now widths are exact, and such a border means that no repeat is found, so only positions
-that share stripes with a placed piece count as matching.
+## Open questions for the conservators
+
+The first three can each put the word Firm on a join that isn't certain.
+
+1. **Should stripe widths have a tolerance?** They're exact now. If one stripe has shrunk by 5 mm,
+   that round doesn't match and no repeat is found, so a piece with the same colors in two places
+   is firm in one of them.
+2. **Should a border be left out when reading the repeat?** Now it means that no repeat is found, so
+   only positions that share stripes with a placed piece are offered. A band keeps such a join from
+   being firm, but only once two whole rounds are on the table.
+3. **Should a measured rectangle ever be firm?** Its straight sides count as torn edges now, and fit
+   those of any other rectangle, though nobody traced them.
+4. **Should two fragments that split cleanly along a warp thread be offered side by side?** They share
+   no stripe, so now they're offered only if the repeat says where.
+5. **Should the search try harder?** On an empty table it starts from the largest fragment, and gets
+   no further if that's from another cloth. It may also add a piece that turns a firm one into a guess.
+
+Each change surveys the whole study again. With 40 fragments of a 130 × 250 cm cloth, that takes about
+1.5 s in Chromium, or over 30 s if the cloth is plain. A plain fragment has hundreds of positions, and
+their markers cover the table.
 
 ## What's proved, and what's only tested
 
@@ -84,14 +100,18 @@ The claims hold for every input, in any call that ends without a panic. These ar
   can slide along the warp to an offer. That stops at the repeat's next round, as the offers do.
 - **The repeat.** Every placed piece follows it, each of its columns has been seen on a piece, and two
   changes of color recur. If there's any such repeat, the shortest is found.
-- **Firm pieces.** A firm piece matches only where it lies. With every guess lifted it still does, and
-  its edge fits the reference or another firm piece, by the measures above. If any piece is firm,
-  all of that is true of the reference too. The firm pieces can be laid one at a time from the
-  reference, each with one position and a fitting edge when it's laid.
+- **Firm pieces.** A firm piece matches only where it lies, by the repeat that the table shows and by
+  the one that it would show without that piece. With every guess lifted it still does, even by the
+  whole table's repeat, and its edge fits the reference or another firm piece, by the measures above.
+  If any piece is firm, all of that is true of the reference too. The firm pieces can be laid one at
+  a time from the reference, each with one position and a fitting edge when it's laid. Positions are
+  counted for one piece at a time, and not for several that move together.
 - **Labels.** The words for the tray and the schedule are "Firm" for just the firm pieces, and "Guess"
   for just the guesses. A listed join has edges that fit, and is firm only if neither side is a guess.
 - **Sizes.** The smallest cloth holds each piece that it's given, and some piece reaches each side.
   The size from firm joins is given just the reference and the firm pieces.
+- **Opening a study.** Lifting its misplaced pieces changes no record, and moves no piece elsewhere.
+  That just the misplaced ones are lifted is only tested.
 - **The search.** Its answer keeps the rules, uses no fragment twice, and leaves the firm pieces where
   they were. It never holds fewer fragments than the table did, and its cloth has a larger area only
   if it holds more. A piece that it adds may still turn a firm one into a guess.
@@ -102,6 +122,7 @@ hunts for matches. The rest is only tested.
 - That this meaning is the one given above. The offers and the repeat are compared with a slow model,
   on random tables of up to four scraps, and with examples that were worked by hand.
 - That a piece is called firm whenever it should be, and the reason that's given for a guess.
+- Finding the bands, and that a join within one isn't firm.
 - Which cells a tracing is snapped to, and the order and wording of the offers.
 - That placing, lifting, correcting and deleting do as they say, that every placement reaches the
   table, and that the study then reads back as it was saved. Random changes are tried too.
@@ -110,7 +131,7 @@ hunts for matches. The rest is only tested.
   and that the table then shows its answer. It's tried on the sample and on random torn cloths.
 - All that the page draws and does, including which values it passes to the proved functions. Page
   tests read back its labels, offers, sizes, drawings and schedule. They also try dragging, tracing,
-  files, Undo and two tabs at once.
+  the keyboard, files, Undo and two tabs at once.
 
 ## The code
 
