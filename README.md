@@ -79,7 +79,8 @@ The first three can each put the word Firm on a join that isn't certain.
 4. **Should two fragments that split cleanly along a warp thread be offered side by side?** They share
    no stripe, so now they're offered only if the repeat says where.
 5. **Should the search try harder?** On an empty table it starts from the largest fragment, and gets
-   no further if that's from another cloth. It may also add a piece that turns a firm one into a guess.
+   no further if that's from another cloth. It may also add a piece that turns a firm one into a
+   guess.
 
 Each change surveys the whole study again. With 40 fragments of a 130 × 250 cm cloth, that takes about
 1.5 s in Chromium, or over 30 s if the cloth is plain. A plain fragment has hundreds of positions, and
