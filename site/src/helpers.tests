@@ -1,5 +1,15 @@
 // Steps and questions that the page tests share.
-import test_tabs { BrowserTab, css }
+import json
+import test_tabs { BrowserTab, css, open_blank_tab }
+
+import ./rules/study { Study }
+
+pub fn open_study(study: Study) -> BrowserTab {
+  tab = open_blank_tab()
+  tab.store(:local, "study", json.encode(study))
+  tab.visit("/")
+  tab
+}
 
 pub fn card(name: Str) -> Text { css("[data-fragment='{name}']") }
 

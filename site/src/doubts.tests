@@ -1,0 +1,54 @@
+// Joins that look firm at first sight, and what the page says of them.
+import test_tabs { BrowserTab, css }
+
+import ./helpers { card, open_study, sizes, status }
+import ./rules/shape { Edges }
+import ./rules/study { Study }
+import ./rules/swatches { Widths, joined, swatch_a, swatch_b }
+
+with test_tabs
+
+fn open_at_b(study: Study) -> BrowserTab {
+  tab = open_study(study)
+  tab.click(card("B"))
+  tab
+}
+
+fn positions(tab: BrowserTab) -> List<Text> { tab.texts(css(".offers strong")) }
+fn advice(tab: BrowserTab) -> Text { tab.texts(css(".advice")).join("") }
+fn repeat(tab: BrowserTab) -> Text { tab.texts(css("#table .repeat")).join("") }
+
+const bordered: Widths = [
+  (:brown, 3.0), (:red, 2.0), (:gold, 1.0), (:indigo, 2.0), (:red, 2.0), (:gold, 1.0),
+  (:indigo, 1.0),
+]
+
+test "a border is left out of the repeat, which gives a piece in the field three positions" {
+  tab = open_at_b(joined(swatch_a(bordered), swatch_b([(:indigo, 2.0), (:red, 2.0)]), 6.0))
+  expect status(tab, "B") == "Guess"
+  expect positions(tab) == ["6 across, 5 down", "11 across, 5 down", "16 across, 0 down"]
+  expect repeat(tab) == "The stripes repeat every 5 cm, with a 3 cm border on the left"
+  expect sizes(tab)[0] == "12 × 5 cm"
+}
+
+test "stripes that reach no selvedge aren't a border" {
+  a = swatch_a(bordered, edges: Edges { top: true })
+  tab = open_at_b(joined(a, swatch_b([(:indigo, 2.0), (:red, 2.0)]), 6.0))
+  expect status(tab, "B") == "Firm" and positions(tab) == ["6 across, 5 down"]
+  expect repeat(tab) == ""
+}
+
+fn far_side(border: F64) -> Study {
+  widths: Widths = [(:red, 2.0), (:gold, 1.0), (:indigo, 1.0), (:brown, border)]
+  joined(swatch_a(bordered), swatch_b(widths, edges: Edges { right: true }), 8.0)
+}
+
+test "two borders don't fix the width of a field that shows under two rounds" {
+  tab = open_at_b(far_side(3.0))
+  expect status(tab, "B") == "Guess" and positions(tab) == ["8 across, 5 down"]
+  expect advice(tab)
+    == "The stripes repeat where it’s joined, so it could lie whole rounds further away."
+  expect repeat(tab) == "The stripes repeat every 5 cm, with a 3 cm border on each side"
+  expect sizes(tab) == ["12 × 5 cm", "15 × 10 cm"]
+  expect tab.has_text(css(".sizes p"), "It may have been both wider and longer.")
+}
