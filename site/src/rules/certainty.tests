@@ -173,6 +173,19 @@ test "a join is a guess if the cloth could have had another round there, whateve
   }
 }
 
+test "a join is a guess as soon as a stripe has come round again, whatever the borders" (
+  before: Border,
+  after: Border,
+  overlap: Overlap,
+) {
+  for width in 16..=22 {
+    stripes = "C".repeat(before) + "RRGGIIIIRRR".repeat(2)[..width] + "B".repeat(after)
+    for end in before + overlap..=before + width {
+      expect lapped(stripes, end, overlap)[1] is :guess(_)
+    }
+  }
+}
+
 test "a join that takes in a stripe which doesn't repeat is firm" (overlap: Overlap) {
   field = "RRGGGIII".repeat(3)
   expect lapped(field + "CBIIRRCC", field.size + 4, overlap) == [:reference, :firm]

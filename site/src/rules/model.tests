@@ -6,6 +6,7 @@ import ./matching { matching_poses }
 import ./piece { Cloth, Piece, Pose }
 import ./shape { Edges }
 import ./sketches { dye_of, sketch }
+import ./stripes { Dye }
 import ./weave { Repeat, find_repeat }
 
 // The first reads the same either way up, and the last is plain.
@@ -135,15 +136,31 @@ fn model_offers(moving: Scrap, placed: [Patch], repeat: Repeat?) -> List<Pose> {
   offers
 }
 
-fn model_repeat(table: [Cell]) -> Repeat? {
-  letters = Map.of(table, cell => (cell.x, cell.letter))
+fn model_round(cells: [Cell], origin: Int) -> List<Dye>? {
+  letters = Map.of(cells, cell => (cell.x, cell.letter))
   changes = letters.keys().filter(x => letters.get(x - 1) is some(before) and before != letters[x])
-  origin = try letters.keys().min()
   for period in 1..20 {
-    rounds = List.filled_by(period, i => table.filter(cell => (cell.x - origin) % period == i))
-    if rounds.all(cells => color_count(cells) == 1)
-        and changes.count(x => changes.has(x + period)) >= 2 {
-      return Repeat { origin, dyes: rounds.map(cells => dye_of(cells[0].letter)) }
+    if changes.count(x => changes.has(x + period)) < 2 { continue }
+    rounds = List.filled_by(period, i => cells.filter(cell => (cell.x - origin) % period == i))
+    if rounds.all(same => color_count(same) == 1) {
+      return rounds.map(same => dye_of(same[0].letter))
+    }
+  }
+
+  none
+}
+
+// Tries leaving out more and more, and at each total, less on the left first.
+fn model_repeat(placed: [Patch]) -> Repeat? {
+  table = placed.flat_map(patch => patch.cells)
+  (origin, last) = (try table.map(cell => cell.x).min(), try table.map(cell => cell.x).max())
+  for total in 0..last - origin {
+    for left in 0..=total {
+      right = total - left
+      if left > 0 and not placed.any(patch => patch.edges.left) { continue }
+      if right > 0 and not placed.any(patch => patch.edges.right) { continue }
+      kept = table.filter(cell => origin + left <= cell.x <= last - right)
+      return Repeat { origin, dyes: model_round(kept, origin) else continue }
     }
   }
 
@@ -177,7 +194,7 @@ test "the repeat and the offers are just those of the model" (seed: u64) {
     (phase, is_turned) = (dice.below(7), dice.below(2) == 0)
     moving = random_scrap(edit dice, pattern, phase, is_turned)
 
-    found = model_repeat(patches.flat_map(patch => patch.cells))
+    found = model_repeat(patches)
     expect find_repeat(pieces) == found
 
     // Small tables often show no repeat, so the true one is tried too.
@@ -185,5 +202,44 @@ test "the repeat and the offers are just those of the model" (seed: u64) {
     for repeat in [found, some(woven)] {
       expect matching_poses(moving.cloth(), pieces, repeat) == model_offers(moving, patches, repeat)
     }
+  }
+}
+
+fn random_stripes(edit dice: random.Rng, width: Int) -> Text {
+  var stripes = ""
+  for _ in 0..width { stripes.push("RGIC"[dice.below(4)]) }
+  stripes
+}
+
+// A cloth one cell long, with borders in the field's own colors. It's cut in two, and a few threads
+// may be lost at the cut.
+fn bordered_table(edit dice: random.Rng, pattern: Str) -> Table {
+  field = pattern.repeat(13)[..4 + dice.below(9)]
+  (before, after) = (dice.below(5), dice.below(5))
+  row = random_stripes(edit dice, before) + field + random_stripes(edit dice, after)
+  cut = 1 + dice.below(row.size - 1)
+  resumed = min(cut + dice.below(3), row.size - 1)
+
+  var table = Table {}
+  for (first, end) in [(0, cut), (resumed, row.size)] {
+    is_finished = dice.below(4) > 0
+    edges = Edges { left: is_finished and first == 0, right: is_finished and first > 0 }
+    (scrap, pose) = (Scrap { rows: [row[first..end]], edges }, Pose { x: first - 10 })
+    table.patches.push(patch_of(scrap, pose))
+    table.pieces.push(scrap.cloth().at(pose))
+  }
+
+  table
+}
+
+test "whatever the borders, the repeat and the offers are just those of the model" (seed: u64) {
+  var dice = random.new(seed)
+  for pattern in patterns {
+    Table { patches, pieces } = bordered_table(edit dice, pattern)
+    found = model_repeat(patches)
+    expect find_repeat(pieces) == found
+
+    moving = random_scrap(edit dice, pattern, dice.below(7), false)
+    expect matching_poses(moving.cloth(), pieces, found) == model_offers(moving, patches, found)
   }
 }
