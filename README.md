@@ -48,15 +48,19 @@ The brief leaves the rest open, and the page decides it like this.
   recur, and no stripe breaks the pattern. Past a side that has no selvedge, only its next round is
   offered. If the table shows one repeat with a piece and another without it, that piece has the
   positions of both.
+- **A border** is left out if no repeat runs through all the placed stripes. It's the least total
+  width, next to a selvedge on the table, that lets one be read, and on a tie, less is left out on the
+  left. What remains is **the field.** Its repeat gives offers and doubts as any does, but it alone
+  offers nothing within a border. When the guesses are lifted, the repeat that they showed is
+  remembered without its borders, so a guessed border never makes a piece firm.
 - **The reference** is the first piece on the table, and the others are measured from it.
 - **A firm piece** has one matching position, and would still have just that one if every guess were
   lifted, even by a repeat that only the guesses show. Its torn edge also fits the reference or
   another firm piece. Any other piece is a guess. A join has two sides, so nothing is firm unless the
   reference passes the same test. To see its positions, lift it. This is worked out again after each
   change, so a firm piece can become a guess.
-- **A band** is a part of the cloth that shows two whole rounds of a pattern, such as a field between
-  borders. It gives no offers. But a piece that's joined only within one is a guess, if it's free to
-  lie a round to either side.
+- **A band** is the field, or any other part of the cloth that shows two whole rounds of a pattern.
+  A piece that's joined only within one is a guess, if it's free to lie a round to either side.
 - **Edges fit** if they're within 5 mm for 5 cm unbroken, or for 3 cm in all and at least half of the
   width that the two pieces share.
 - **The smallest cloth** is the rectangle round the placed pieces, with and without the guesses.
@@ -64,21 +68,24 @@ The brief leaves the rest open, and the page decides it like this.
 - **A corrected fragment** is lifted if it no longer fits where it lies. The other pieces stay.
 - **The table ends** 25 m from where the first piece was laid, and a move past that is refused.
 
+## Limits
+
+- **Stripes that reach no selvedge are never a border.** Until a piece with that selvedge is on the
+  table they hide the repeat, and a join beside them can be firm, unless two whole rounds show.
+- **A fragment that has a border of its own** is offered only where it shares stripes.
+
 ## Open questions for the conservators
 
-The first three can each put the word Firm on a join that isn't certain.
+The first two can each put the word Firm on a join that isn't certain.
 
 1. **Should stripe widths have a tolerance?** They're exact now. If one stripe has shrunk by 5 mm,
    that round doesn't match and no repeat is found, so a piece with the same colors in two places
    is firm in one of them.
-2. **Should a border be left out when reading the repeat?** Now it means that no repeat is found, so
-   only positions that share stripes with a placed piece are offered. A band keeps such a join from
-   being firm, but only once two whole rounds are on the table.
-3. **Should a measured rectangle ever be firm?** Its straight sides count as torn edges now, and fit
+2. **Should a measured rectangle ever be firm?** Its straight sides count as torn edges now, and fit
    those of any other rectangle, though nobody traced them.
-4. **Should two fragments that split cleanly along a warp thread be offered side by side?** They share
+3. **Should two fragments that split cleanly along a warp thread be offered side by side?** They share
    no stripe, so now they're offered only if the repeat says where.
-5. **Should the search try harder?** On an empty table it starts from the largest fragment, and gets
+4. **Should the search try harder?** On an empty table it starts from the largest fragment, and gets
    no further if that's from another cloth. It may also add a piece that turns a firm one into a
    guess.
 
@@ -99,8 +106,10 @@ The claims hold for every input, in any call that ends without a panic. These ar
 - **Offers.** Every fragment but the reference is offered each of its matching positions once, and no
   others, and no offer breaks a rule. Anywhere else that its stripes match and it's free to lie, it
   can slide along the warp to an offer. That stops at the repeat's next round, as the offers do.
-- **The repeat.** Every placed piece follows it, each of its columns has been seen on a piece, and two
-  changes of color recur. If there's any such repeat, the shortest is found.
+- **The repeat.** Every placed piece follows it within the field, where each of its columns has been
+  seen and two changes of color recur. A border is only on a side that has a selvedge. If there's any
+  such repeat, the one found leaves out least, then least on the left, and is then the shortest. No
+  offer that rests on the repeat alone has a thread within a border.
 - **Firm pieces.** A firm piece matches only where it lies, by the repeat that the table shows and by
   the one that it would show without that piece. With every guess lifted it still does, even by the
   whole table's repeat, and its edge fits the reference or another firm piece, by the measures above.
@@ -121,7 +130,7 @@ The claims' meaning of "matching" is in site/src/rules/match_rule.stet, apart fr
 hunts for matches. The rest is only tested.
 
 - That this meaning is the one given above. The offers and the repeat are compared with a slow model,
-  on random tables of up to four scraps, and with examples that were worked by hand.
+  on random tables of up to four scraps and on cloths with random borders, and with examples that were worked by hand.
 - That a piece is called firm whenever it should be, and the reason that's given for a guess.
 - Finding the bands, and that a join within one isn't firm.
 - Which cells a tracing is snapped to, and the order and wording of the offers.

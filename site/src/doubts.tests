@@ -52,3 +52,18 @@ test "two borders don't fix the width of a field that shows under two rounds" {
   expect sizes(tab) == ["12 × 5 cm", "15 × 10 cm"]
   expect tab.has_text(css(".sizes p"), "It may have been both wider and longer.")
 }
+
+test "each border's width is given, and the strip of the repeat stops at it" {
+  tab = open_study(far_side(1.5))
+  expect repeat(tab)
+    == "The stripes repeat every 5 cm, with borders of 3 cm on the left and 1.5 cm on the right"
+  expect tab.count(css("#table .strip rect")) == 18
+  expect tab.attribute(css("#table .strip rect:first-child"), "x") == "6"
+}
+
+test "a border on the right is left out too" {
+  a = swatch_a(bordered.reversed(), edges: Edges { right: true, top: true })
+  tab = open_at_b(joined(a, swatch_b([(:red, 2.0), (:indigo, 2.0)]), 2.0))
+  expect status(tab, "B") == "Guess"
+  expect repeat(tab) == "The stripes repeat every 5 cm, with a 3 cm border on the right"
+}

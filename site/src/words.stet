@@ -4,6 +4,7 @@ import ./rules/piece { Piece }
 import ./rules/shape { Edges }
 import ./rules/stripes { cell_mm }
 import ./rules/survey { Entry, Offer, Survey }
+import ./rules/weave { Repeat }
 import ./rules/certainty { Doubt, Standing }
 
 pub fn cm(cells: Int) -> Text {
@@ -12,6 +13,18 @@ pub fn cm(cells: Int) -> Text {
 }
 
 pub fn size(extent: Extent) -> Text { "{cm(extent.width())} × {cm(extent.length())} cm" }
+
+pub fn repeat(found: Repeat, cloth: Extent) -> Text {
+  left = found.field.left.map(x => cm(x - cloth.left))
+  right = found.field.right.map(x => cm(cloth.right - x))
+  "The stripes repeat every {cm(found.period())} cm" + match (left, right) {
+    (none, none) => ""
+    (some(width), none) => ", with a {width} cm border on the left"
+    (none, some(width)) => ", with a {width} cm border on the right"
+    (some(width), some(other)) if width == other => ", with a {width} cm border on each side"
+    (some(width), some(other)) => ", with borders of {width} cm on the left and {other} cm on the right"
+  }
+}
 
 pub table standing_name(standing: Standing) -> Str {
   :reference => "Reference"

@@ -1,11 +1,12 @@
-// Parts of the weave that repeat, even if the whole of it doesn't, such as a field between borders.
-// They give no offers, but a join within one may be short of a round.
+// Parts of the weave that repeat, even if the whole of it doesn't. A join within one may be short
+// of a round.
 import ./extent { extent_of }
 import ./layout { fits, without }
 import ./piece { Piece, Pose }
-import ./weave { weave_of }
+import ./weave { Field, find_repeat, weave_of }
 
 // The columns from `left` up to `right` show two whole rounds or more, and aren't all one color.
+// The field of a cloth with a border is a band too, however little of its second round shows.
 pub data Band { left: Int, right: Int, period: Int }
 
 pub fn find_bands(pieces: [Piece]) -> List<Band> {
@@ -22,6 +23,14 @@ pub fn find_bands(pieces: [Piece]) -> List<Band> {
 
       start = x + 1
     }
+  }
+
+  if find_repeat(pieces) is some(repeat) and repeat.field != Field {} {
+    bands.push(Band {
+      left: repeat.field.left else weave.left,
+      right: repeat.field.right else (weave.left + dyes.size),
+      period: repeat.period(),
+    })
   }
 
   bands

@@ -7,7 +7,7 @@ import ./match_rule {
 import ./matching { matching_poses }
 import ./piece { Cloth, Piece, Pose }
 import ./seams { edges_fit, fit_closely }
-import ./weave { Repeat, find_repeat }
+import ./weave { Field, Repeat, find_repeat }
 
 pub type Doubt =
   | several_positions
@@ -107,7 +107,15 @@ pub spec fn stand_without_guesses(firm: [Piece]) -> Bool {
 pub spec fn stay_put(firm: [Piece], repeat: Repeat?) -> Bool {
   opaque
 
-  firm.size <= 1 or every piece in firm { has_nowhere_else(piece, firm, repeat) }
+  firm.size <= 1 or every piece in firm { has_nowhere_else(piece, firm, without_borders(repeat)) }
+}
+
+// A border may be a guess's too, and then it mustn't rule a position out.
+fn without_borders(repeat: Repeat?) -> Repeat? {
+  claim result?.origin == repeat?.origin and result?.dyes == repeat?.dyes
+  claim if result is some(it) { it.field == Field {} }
+
+  repeat.map(it => Repeat { ..it, field: Field {} })
 }
 
 spec fn has_nowhere_else(piece: Piece, group: [Piece], repeat: Repeat?) -> Bool {
@@ -204,7 +212,7 @@ fn firm_group(pieces: [Piece], take candidates: List<Piece>) -> List<Piece> {
   claim stand_without_guesses(pieces.filter(piece => has_id(result, piece.id)))
   claim stay_put(pieces.filter(piece => has_id(result, piece.id)), find_repeat(pieces))
 
-  (repeat, bands) = (find_repeat(pieces), find_bands(pieces))
+  (repeat, bands) = (without_borders(find_repeat(pieces)), find_bands(pieces))
   loop {
     invariant every piece in candidates { (old candidates).has(piece) }
 

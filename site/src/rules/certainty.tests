@@ -122,6 +122,11 @@ test "a join isn't firm if the reference has several positions, whichever piece 
   // A guess that fills the reference's second position doesn't restore the join.
   filler = laid(["RRGG", "RRGG"], -8, 0, edges: Edges { top: true })
   expect standings([scrap, middle, wide, filler])[1..3]
+    == [:guess(:loose_reference), :guess(:loose_reference)]
+
+  // Nor does it if a stray thread keeps the wide piece from showing a field.
+  fieldless = laid(["CRRGGIIBBRRGGIICC"], -9, 2, edges: Edges { right: true, bottom: true })
+  expect standings([scrap, middle, fieldless, filler])[1..3]
     == [:guess(:leans_on_guess), :guess(:leans_on_guess)]
 }
 
@@ -144,7 +149,21 @@ test "a border doesn't make a guess firm, by hiding the repeat of the field" {
   expect judge(study.layout().pieces)[1].standing is :guess(_)
 
   study.fragments[0].stripes[0].dye = :purple
+  expect judge(study.layout().pieces)[1].standing == :guess(:several_positions)
+
+  // With no selvedge there's no border, but two whole rounds still make a band.
+  study.fragments[0].edges.left = false
   expect judge(study.layout().pieces)[1].standing == :guess(:within_band)
+}
+
+test "a guess that hides the field doesn't make a join within it firm" {
+  first = laid(["RRGGIIIIRRRRRGGI"], 0, 0, edges: Edges { top: true })
+  side = laid(["RRRRGGIBB"], 9, 1, edges: Edges { right: true })
+  expect standings([first, side])[1] is :guess(_)
+
+  stray = laid(["CRRG"], -1, 1)
+  expect find_repeat([first, side, stray]) is none
+  expect standings([first, side, stray])[1] is :guess(_)
 }
 
 type Border = Int where 0 <= it <= 4

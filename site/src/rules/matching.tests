@@ -70,3 +70,16 @@ test "a fragment is offered where its stripes match a neck that's too thin for t
   (necked.columns[1].dye, necked.columns[2].dye) = (:gold, :indigo)
   expect poses_of(["GI"], [Cloth(0, necked).at(Pose {})]) == [Pose { x: 1 }]
 }
+
+test "the repeat alone offers nothing within a border, even where its threads are lost" {
+  others = [
+    laid(["C"], 0, 0, edges: Edges { left: true, top: true }),
+    laid(["CRGIRGI"], 6, 0, edges: Edges { right: true }),
+  ]
+  expect poses_of(["RG"], others).map(pose => Int(pose.x)) == [7, 10]
+}
+
+test "a fragment with a border of its own is offered only where it shares stripes" {
+  others = [laid(["CRGIRGI"], 0, 0, edges: Edges { left: true, top: true })]
+  expect poses_of(["GIB"], others, edges: Edges { right: true }) == [Pose { x: 5, y: 1 }]
+}

@@ -7,7 +7,7 @@ import ./piece { Cloth, Piece, Pose }
 import ./shape { Edges }
 import ./sketches { dye_of, sketch }
 import ./stripes { Dye }
-import ./weave { Repeat, find_repeat }
+import ./weave { Field, Repeat, find_repeat }
 
 // The first reads the same either way up, and the last is plain.
 const patterns: List<Text> = ["RGIG", "RGI", "RG", "RRRG", "RRGICCG", "R"]
@@ -88,6 +88,8 @@ fn bears_out(theirs: Patch, ours: Patch) -> Bool {
 fn is_in_next_round(ours: [Cell], table: [Cell], repeat: Repeat) -> Bool {
   period = repeat.dyes.size
   ours.all(cell => dye_of(cell.letter) == repeat.dyes[(cell.x - repeat.origin).floor_mod(period)])
+    and not ours.any(cell => repeat.field.left is some(first) and cell.x < first)
+    and not ours.any(cell => repeat.field.right is some(end) and cell.x >= end)
     and ours.any(a => table.any(b => a.x <= b.x + period))
     and ours.any(a => table.any(b => a.x >= b.x - period))
 }
@@ -160,7 +162,12 @@ fn model_repeat(placed: [Patch]) -> Repeat? {
       if left > 0 and not placed.any(patch => patch.edges.left) { continue }
       if right > 0 and not placed.any(patch => patch.edges.right) { continue }
       kept = table.filter(cell => origin + left <= cell.x <= last - right)
-      return Repeat { origin, dyes: model_round(kept, origin) else continue }
+      field = Field {
+        left: if left > 0 { origin + left } else { none },
+        right: if right > 0 { last + 1 - right } else { none },
+      }
+
+      return Repeat { origin, dyes: model_round(kept, origin) else continue, field }
     }
   }
 

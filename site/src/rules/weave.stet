@@ -1,13 +1,13 @@
 // The pattern of the whole cloth, as far as the placed pieces show it.
-import ./extent { extent_of }
+import ./extent { extent_of, finished_sides }
 import ./layout { are_one_cloth }
 import ./piece { Piece }
+import ./rounds {
+  Reading, Span, best_reading, has_two_pairs, is_no_worse, is_paired, is_reading, is_round_of,
+}
 import ./stripes { Dye }
 
 part proofs/weave
-
-// A pattern counts as repeating once a whole stripe, with both its neighbors, has come round again.
-const least_recurring_changes = 2
 
 // The color of each column from `left`, or none where no piece has that column.
 pub data Weave { left: Int = 0, dyes: List<Dye?> = [] }
@@ -47,17 +47,35 @@ pub fn weave_of(pieces: [Piece]) -> Weave {
   Weave { left: extent.left, dyes }
 }
 
-// One round of the pattern, which starts at the column `origin`.
-pub data Repeat { origin: Int, dyes: List<Dye> } where dyes.size > 0
+// The cloth between the borders, from the column `left` up to but not including `right`. It has no
+// limit on a side that has no border.
+pub data Field { left: Int? = none, right: Int? = none }
+
+pub fn Field.has(self, x: Int) -> Bool {
+  (@left else x) <= x and not (@right is some(end) and end <= x)
+}
+
+// One round of the pattern, which starts at the column `origin`, and the field that it runs
+// through.
+pub data Repeat { origin: Int, dyes: List<Dye>, field: Field = Field {} } where dyes.size > 0
 
 pub fn Repeat.period(self) -> Int { @dyes.size }
 
 pub fn Repeat.dye_at(self, x: Int) -> Dye { @dyes[(x - @origin).floor_mod(@period())] }
 
+spec fn is_in_field(x: Int, field: Field) -> Bool {
+  (if field.left is some(first) { first <= x }) and (if field.right is some(end) { x < end })
+}
+
+spec fn has_round_color(piece: Piece, i: Int, repeat: Repeat) -> Bool {
+  piece.shape.columns[i].dye
+    == repeat.dyes[(piece.left() + i - repeat.origin).floor_mod(repeat.dyes.size)]
+}
+
+// The repeat says nothing of a border, so no part of the piece is within one.
 pub spec fn follows(piece: Piece, repeat: Repeat) -> Bool {
   every i in 0..piece.shape.columns.size {
-    piece.shape.columns[i].dye
-      == repeat.dyes[(piece.left() + i - repeat.origin).floor_mod(repeat.dyes.size)]
+    is_in_field(piece.left() + i, repeat.field) and has_round_color(piece, i, repeat)
   }
 }
 
@@ -65,24 +83,31 @@ pub fn Repeat.is_followed_by(self, piece: Piece) -> Bool {
   claim result == follows(piece, self)
 
   for i, column in piece.shape.columns {
-    if column.dye != @dye_at(piece.left() + i) { return false }
+    x = piece.left() + i
+    if not @field.has(x) or column.dye != @dye_at(x) { return false }
   }
 
   true
 }
 
-spec fn changes_color(pieces: [Piece], x: Int) -> Bool {
-  seen_dye(pieces, x - 1) is some(before) and seen_dye(pieces, x) is some(after) and before != after
+spec fn field_dye(repeat: Repeat, pieces: [Piece], x: Int) -> Dye? {
+  if is_in_field(x, repeat.field) { seen_dye(pieces, x) } else { none }
 }
 
-spec fn recurs(pieces: [Piece], x: Int, period: Int) -> Bool {
-  changes_color(pieces, x) and changes_color(pieces, x + period)
+spec fn changes_color(repeat: Repeat, pieces: [Piece], x: Int) -> Bool {
+  field_dye(repeat, pieces, x - 1) is some(before)
+    and field_dye(repeat, pieces, x) is some(after)
+    and before != after
 }
 
-spec fn recurs_twice(pieces: [Piece], period: Int) -> Bool {
+spec fn recurs(repeat: Repeat, pieces: [Piece], x: Int) -> Bool {
+  changes_color(repeat, pieces, x) and changes_color(repeat, pieces, x + repeat.dyes.size)
+}
+
+spec fn recurs_twice(repeat: Repeat, pieces: [Piece]) -> Bool {
   any first: Int {
     any second: Int {
-      first < second and recurs(pieces, first, period) and recurs(pieces, second, period)
+      first < second and recurs(repeat, pieces, first) and recurs(repeat, pieces, second)
     }
   }
 }
@@ -90,109 +115,85 @@ spec fn recurs_twice(pieces: [Piece], period: Int) -> Bool {
 spec fn is_all_seen(repeat: Repeat, pieces: [Piece]) -> Bool {
   every i in 0..repeat.dyes.size {
     any x: Int {
-      seen_dye(pieces, x) is not none and (x - repeat.origin).floor_mod(repeat.dyes.size) == i
+      field_dye(repeat, pieces, x) is not none
+        and (x - repeat.origin).floor_mod(repeat.dyes.size) == i
     }
   }
 }
 
-// No piece breaks the pattern, and none of it is made up.
+// No piece breaks the pattern within the field, and none of it is made up.
 spec fn explains(repeat: Repeat, pieces: [Piece]) -> Bool {
   opaque
 
-  is_all_seen(repeat, pieces) and every piece in pieces { follows(piece, repeat) }
+  is_all_seen(repeat, pieces) and every piece in pieces {
+    every i in 0..piece.shape.columns.size {
+      if is_in_field(piece.left() + i, repeat.field) { has_round_color(piece, i, repeat) }
+    }
+  }
+}
+
+// Stripes that reach no selvedge are never a border.
+spec fn has_borders_at_selvedges(field: Field, pieces: [Piece]) -> Bool {
+  extent = extent_of(pieces) else return false
+  (first, end) = (field.left else extent.left, field.right else extent.right)
+  first <= end
+    and (field.left is none or (extent.left < first and any it in pieces { it.shape.edges.left }))
+    and (field.right is none or (end < extent.right and any it in pieces { it.shape.edges.right }))
 }
 
 // A round can start anywhere, so it's enough to consider those that start at the layout's left.
 spec fn is_shown_by(repeat: Repeat, pieces: [Piece]) -> Bool {
   repeat.origin == extent_of(pieces)?.left
+    and has_borders_at_selvedges(repeat.field, pieces)
     and explains(repeat, pieces)
-    and recurs_twice(pieces, repeat.dyes.size)
+    and recurs_twice(repeat, pieces)
 }
 
-// The shortest repeat that explains every stripe of the pieces, if they show one.
+// How much it leaves out in all, how much of that is on the left, and its period.
+spec fn rank(repeat: Repeat, pieces: [Piece]) -> (Int, Int, Int) {
+  extent = extent_of(pieces) else return (0, 0, 0)
+  left = (repeat.field.left else extent.left) - extent.left
+  right = extent.right - (repeat.field.right else extent.right)
+  (left + right, left, repeat.dyes.size)
+}
+
+// The shortest repeat that explains every stripe of the pieces. If they show none, it's that of the
+// widest field between borders.
 pub fn find_repeat(pieces: [Piece]) -> Repeat? {
-  claim if are_one_cloth(pieces) and result is some(found) {
-    explains(found, pieces) and recurs_twice(pieces, found.dyes.size)
-  }
+  claim if are_one_cloth(pieces) and result is some(found) { is_shown_by(found, pieces) }
 
   // Missing a repeat would hide the alternatives that it gives.
   claim every repeat: Repeat {
     if is_shown_by(repeat, pieces) {
-      result is some(found) and found.dyes.size <= repeat.dyes.size
+      result is some(found) and rank(found, pieces) <= rank(repeat, pieces)
     }
   }
 
   weave = weave_of(pieces)
-  changes = color_changes(weave.dyes)
+  sides = finished_sides(pieces)
+  best = best_reading(weave.dyes, sides)
   prove every repeat: Repeat {
     if is_shown_by(repeat, pieces) {
-      is_round_of(repeat.dyes, weave.dyes, repeat.dyes.size)
-        and has_two_pairs(changes, repeat.dyes.size)
-        and 2 <= repeat.dyes.size < weave.dyes.size
+      is_no_worse(best, Reading { span: span_of(repeat.field, weave), round: repeat.dyes })
     }
   } by {
-    rounds_explain(repeat, weave, pieces)
-    pairs_recur(changes, repeat.dyes.size, weave, pieces)
+    rounds_explain(repeat, span_of(repeat.field, weave), weave, pieces)
+    pairs_recur(repeat, span_of(repeat.field, weave), weave, pieces)
+    prove is_reading(
+      Reading { span: span_of(repeat.field, weave), round: repeat.dyes },
+      weave.dyes,
+      sides,
+    )
   }
 
-  for period in 2..weave.dyes.size {
-    invariant every repeat: Repeat {
-      if is_shown_by(repeat, pieces) { period <= repeat.dyes.size }
-    }
-
-    if not come_round_again(changes, period) { continue }
-    found = Repeat { origin: weave.left, dyes: folded(weave.dyes, period) else continue }
-    proof rounds_explain(found, weave, pieces)
-    proof pairs_recur(changes, period, weave, pieces)
-    return found
+  Reading { span, round } = try best
+  field = Field {
+    left: if span.first > 0 { weave.left + span.first } else { none },
+    right: if span.end < weave.dyes.size { weave.left + span.end } else { none },
   }
 
-  none
-}
-
-fn come_round_again(changes: Set<Int>, period: Size) -> Bool {
-  claim result == has_two_pairs(changes, period)
-
-  recurring = changes.keys().filter(x => changes.has(x + period))
-  prove if recurring.size >= 2 {
-    recurring[0] != recurring[1]
-      and is_paired(changes, recurring[0], period)
-      and is_paired(changes, recurring[1], period)
-  }
-
-  recurring.size >= least_recurring_changes
-}
-
-fn color_changes(dyes: [Dye?]) -> Set<Int> {
-  claim every x: Int { result.has(x) == is_change(dyes, x) }
-
-  var changes = Set<Int>()
-  for x in 1..dyes.size {
-    if dyes[x - 1] is some(before) and dyes[x] is some(after) and before != after { changes.add(x) }
-  }
-
-  changes
-}
-
-// Lays each round of `period` columns on the first. Returns none if they clash or leave a gap.
-fn folded(dyes: [Dye?], period: Size) -> List<Dye>? {
-  proved require period > 0
-  claim if result is some(found) { is_round_of(found, dyes, period) }
-  claim every other: List<Dye> {
-    if is_round_of(other, dyes, period) { result is not none }
-  }
-
-  var round: List<Dye?> = List.filled(period, none)
-  for x, known in dyes {
-    invariant every at in 0..x { dyes[at] is none or dyes[at] == round[at % period] }
-    invariant every i in 0..period {
-      round[i] is none or any at in 0..x { at % period == i and dyes[at] == round[i] }
-    }
-
-    dye = known else continue
-    if round[x % period] is some(earlier) and earlier != dye { return none }
-    round[x % period] = dye
-  }
-
-  if round.has(none) { none } else { round.filter_map(dye => dye) }
+  found = Repeat { origin: weave.left, dyes: round, field }
+  proof rounds_explain(found, span, weave, pieces)
+  proof pairs_recur(found, span, weave, pieces)
+  found
 }

@@ -1,3 +1,4 @@
+import ./shape { Edges }
 import ./sketches { laid }
 
 fn period_of(row: Str) -> Int? { find_repeat([laid([row], 0, 0)])?.period() }
@@ -23,4 +24,22 @@ test "a repeat may take several pieces to see, and runs on past them" {
 test "columns between two pieces have no known color" {
   weave = weave_of([laid(["R"], 3, 0), laid(["G"], 1, 0)])
   expect weave == Weave { left: 1, dyes: [:gold, none, :red] }
+}
+
+const selvedges = Edges { left: true, right: true }
+
+fn field_of(row: Str, edges: Edges) -> Field? {
+  find_repeat([laid([row], 10, 0, edges: edges)])?.field
+}
+
+test "a border is as narrow as it can be, and lies next to a selvedge" {
+  expect field_of("RGIRGI", selvedges) == Field {}
+  expect field_of("CIRGIRGIB", selvedges) == Field { left: 11, right: 18 }
+  expect field_of("CRGIRGI", Edges { left: true }) == Field { left: 11 }
+  expect field_of("CRGIRGI", Edges { right: true }) is none
+}
+
+test "of two fields the wider is read, and of two as wide, the one on the left" {
+  expect field_of("RGRGRCIBIBIB", selvedges) == Field { left: 16 }
+  expect field_of("RGRGRCIBIBI", selvedges) == Field { right: 15 }
 }

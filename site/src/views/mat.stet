@@ -63,15 +63,18 @@ pub view GhostCloth(frame: Frame, pieces: [Piece], ink: Ink) {
   />
 }
 
-// A strip along the foot of the mat that carries the repeat on, with a mark at each round.
+// A strip along the foot of the mat that carries the repeat on as far as any border, with a mark at
+// each round.
 pub view RepeatStrip(frame: Frame, repeat: Repeat, ink: Ink) {
-  live starts = ticks(frame.mat.left, frame.mat.right, repeat.origin, repeat.period())
+  live first = repeat.field.left else frame.mat.left
+  live end = repeat.field.right else frame.mat.right
+  live starts = ticks(@first, @end, repeat.field.left else repeat.origin, repeat.period())
 
   (mat, pen) = (frame.mat, frame.pen)
   top = F64(mat.bottom) + 1.2 * pen
 
-  <g shape-rendering="crispEdges">
-    for x in mat.left..mat.right {
+  <g class="strip" shape-rendering="crispEdges">
+    for x in @first..@end {
       <rect x={x} y={top} width="1" height={1.4 * pen} fill={repeat.dye_at(x).color}/>
     }
   </g>
@@ -88,6 +91,6 @@ pub view RepeatStrip(frame: Frame, repeat: Repeat, ink: Ink) {
     fill={ink.line}
     opacity="0.75"
   >
-    "The stripes repeat every {cm(repeat.period())} cm"
+    {words.repeat(repeat, frame.cloth)}
   </text>
 }

@@ -1,27 +1,27 @@
-// Ties the steps of find_repeat, which work on a list of colors, to its claims about the pieces.
+// Ties a reading, which is of a list of colors, to the claims of find_repeat about the pieces.
 part of weave
-
-spec fn is_change(dyes: [Dye?], x: Int) -> Bool {
-  1 <= x < dyes.size and dyes[x - 1] is some(before) and dyes[x] is some(after) and before != after
-}
-
-spec fn is_round_of(round: [Dye], dyes: [Dye?], period: Int) -> Bool {
-  round.size == period
-    and period > 0
-    and (every x in 0..dyes.size { dyes[x] is none or dyes[x] == round[x % period] })
-    and (every i in 0..period {
-      any x in 0..dyes.size { x % period == i and dyes[x] is not none }
-    })
-}
 
 spec fn is_weave_of(weave: Weave, pieces: [Piece]) -> Bool {
   -1_000_000 <= weave.left <= 1_000_000 and every x: Int { weave.dye_at(x) == seen_dye(pieces, x) }
 }
 
-proof fn rounds_explain(repeat: Repeat, weave: Weave, pieces: [Piece]) {
+spec fn span_of(field: Field, weave: Weave) -> Span {
+  end = field.right else (weave.left + weave.dyes.size)
+  Span { first: (field.left else weave.left) - weave.left, end: end - weave.left }
+}
+
+// The span and the field have the same columns of the weave.
+spec fn is_span_of(span: Span, field: Field, weave: Weave) -> Bool {
+  span.first <= span.end <= weave.dyes.size
+    and weave.left + span.first == (field.left else weave.left)
+    and weave.left + span.end == (field.right else (weave.left + weave.dyes.size))
+}
+
+proof fn rounds_explain(repeat: Repeat, span: Span, weave: Weave, pieces: [Piece]) {
   require is_weave_of(weave, pieces) and repeat.origin == weave.left
-  claim if explains(repeat, pieces) { is_round_of(repeat.dyes, weave.dyes, repeat.dyes.size) }
-  claim if are_one_cloth(pieces) and is_round_of(repeat.dyes, weave.dyes, repeat.dyes.size) {
+  require is_span_of(span, repeat.field, weave)
+  claim if explains(repeat, pieces) { is_round_of(repeat.dyes, weave.dyes, span, repeat.dyes.size) }
+  claim if are_one_cloth(pieces) and is_round_of(repeat.dyes, weave.dyes, span, repeat.dyes.size) {
     explains(repeat, pieces)
   }
 
@@ -35,37 +35,17 @@ proof fn rounds_explain(repeat: Repeat, weave: Weave, pieces: [Piece]) {
   }
 }
 
-proof fn pairs_recur(changes: Set<Int>, period: Size, weave: Weave, pieces: [Piece]) {
-  require is_weave_of(weave, pieces) and every x: Int { changes.has(x) == is_change(weave.dyes, x) }
-  claim has_two_pairs(changes, period) == recurs_twice(pieces, period)
+proof fn pairs_recur(repeat: Repeat, span: Span, weave: Weave, pieces: [Piece]) {
+  require is_weave_of(weave, pieces) and is_span_of(span, repeat.field, weave)
+  claim has_two_pairs(weave.dyes, span, repeat.dyes.size) == recurs_twice(repeat, pieces)
 
   prove every x: Int {
-    if changes.has(x) { changes_color(pieces, weave.left + x) }
+    if is_paired(weave.dyes, span, x, repeat.dyes.size) { recurs(repeat, pieces, weave.left + x) }
   }
 
   prove every x: Int {
-    if changes_color(pieces, x) {
-      is_change(weave.dyes, x - weave.left) and changes.has(x - weave.left)
-    }
-  }
-
-  prove every x: Int {
-    if is_paired(changes, x, period) { recurs(pieces, weave.left + x, period) }
-  }
-
-  prove every x: Int {
-    if recurs(pieces, x, period) { is_paired(changes, x - weave.left, period) }
-  }
-}
-
-spec fn is_paired(changes: Set<Int>, x: Int, period: Int) -> Bool {
-  (any here in changes { here == x }) and any there in changes { there == x + period }
-}
-
-spec fn has_two_pairs(changes: Set<Int>, period: Int) -> Bool {
-  any first: Int {
-    any second: Int {
-      first < second and is_paired(changes, first, period) and is_paired(changes, second, period)
+    if recurs(repeat, pieces, x) {
+      is_paired(weave.dyes, span, x - weave.left, repeat.dyes.size)
     }
   }
 }
