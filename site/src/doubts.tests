@@ -67,3 +67,21 @@ test "a border on the right is left out too" {
   expect status(tab, "B") == "Guess"
   expect repeat(tab) == "The stripes repeat every 5 cm, with a 3 cm border on the right"
 }
+
+const short_run: Widths = [(:red, 2.0), (:gold, 1.5), (:indigo, 2.0)]
+
+fn twice_over(second_gold: F64) -> Widths {
+  short_run + [(:cream, 2.0), (:red, 2.0), (:gold, second_gold), (:indigo, 2.0)]
+}
+
+test "a piece whose stripes nearly match elsewhere is a guess, and isn't offered there" {
+  tab = open_at_b(joined(swatch_a(twice_over(1.0)), swatch_b(short_run), 0.0))
+  expect status(tab, "B") == "Guess" and positions(tab) == ["0 across, 5 down"]
+  expect advice(tab) == "Its stripes nearly match elsewhere, with no change of color over 5 mm out."
+  expect sizes(tab)[0] == "12.5 × 5 cm"
+}
+
+test "the same colors at quite other widths cast no doubt" {
+  tab = open_at_b(joined(swatch_a(twice_over(3.0)), swatch_b(short_run), 0.0))
+  expect status(tab, "B") == "Firm" and sizes(tab) == ["14.5 × 10 cm"]
+}
