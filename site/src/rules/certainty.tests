@@ -209,3 +209,11 @@ test "a join that takes in a stripe which doesn't repeat is firm" (overlap: Over
   field = "RRGGGIII".repeat(3)
   expect lapped(field + "CBIIRRCC", field.size + 4, overlap) == [:reference, :firm]
 }
+
+test "a piece is a guess whichever of its twin's stripes has shrunk or stretched by 5 mm" {
+  (changed, by) = (each(0..4), each(-1, 1))
+  letters = ["R", "G", "I", "C"]
+  twin = List.filled_by(4, i => letters[i].repeat(if i == changed { 3 + by } else { 3 })).join("")
+  first = laid(["RRRGGGIIICCCBBBBB{twin}BB"], 0, 0, edges: head)
+  expect standings([first, laid(["RRRGGGIIICCC"], 0, 1)])[1] is :guess(_)
+}
