@@ -32,13 +32,14 @@ lifted, and says so. If the browser's study can't be read at all, **Study** can 
 
 1. An offered position matches the recorded stripe colors in exact order, and overlaps no fragment.
 2. Nothing is placed beyond a finished edge.
-3. A fragment with several matching positions is never labeled firm, however well its edge fits.
+3. A fragment is never labeled firm if it, or the reference, has a second position or a near match,
+   however well its edge fits.
 
 The brief leaves the rest open, and the page decides it like this.
 
 - **The grid.** Tracings are snapped to 5 mm cells. The rules, sizes and drawings are all about those
   cells, and not about the pen line. A finished edge is a straight line through the outermost cells.
-- **Stripes** run with the warp, and have to agree in width as well as color. Fragments are traced
+- **Stripes** run with the warp, and for an offer they agree in width as well as color. Fragments are traced
   face up, so they may be given a half turn but are never flipped.
 - **A matching position** shares a change of color with a placed piece, or follows the repeat. One
   shared color is enough if either piece is plain. Stripes can't say how far along the warp a
@@ -54,8 +55,13 @@ The brief leaves the rest open, and the page decides it like this.
   offers nothing within a border. When the guesses are lifted, the repeat that they showed is
   remembered without its borders, so a guessed border never makes a piece firm.
 - **The reference** is the first piece on the table, and the others are measured from it.
-- **A firm piece** has one matching position, and would still have just that one if every guess were
-  lifted, even by a repeat that only the guesses show. Its torn edge also fits the reference or
+- **A near match** is a place where a piece overlaps nothing, passes no finished edge, shares a change
+  of color with a placed piece, and has the same colors in the same order as each piece whose threads
+  it shares, with each change at most 5 mm out. A change that's 5 mm out may fall just past the side
+  of one of them, and that counts. Places the same way up and within 5 mm across of where it lies
+  don't. Near matches aren't offered.
+- **A firm piece** has one matching position and no near match. That would still be so if every guess
+  were lifted, even by a repeat that only the guesses show. Its torn edge also fits the reference or
   another firm piece. Any other piece is a guess. A join has two sides, so nothing is firm unless the
   reference passes the same test. To see its positions, lift it. This is worked out again after each
   change, so a firm piece can become a guess.
@@ -76,16 +82,13 @@ The brief leaves the rest open, and the page decides it like this.
 
 ## Open questions for the conservators
 
-The first two can each put the word Firm on a join that isn't certain.
+The first can put the word Firm on a join that isn't certain.
 
-1. **Should stripe widths have a tolerance?** They're exact now. If one stripe has shrunk by 5 mm,
-   that round doesn't match and no repeat is found, so a piece with the same colors in two places
-   is firm in one of them.
-2. **Should a measured rectangle ever be firm?** Its straight sides count as torn edges now, and fit
+1. **Should a measured rectangle ever be firm?** Its straight sides count as torn edges now, and fit
    those of any other rectangle, though nobody traced them.
-3. **Should two fragments that split cleanly along a warp thread be offered side by side?** They share
+2. **Should two fragments that split cleanly along a warp thread be offered side by side?** They share
    no stripe, so now they're offered only if the repeat says where.
-4. **Should the search try harder?** On an empty table it starts from the largest fragment, and gets
+3. **Should the search try harder?** On an empty table it starts from the largest fragment, and gets
    no further if that's from another cloth. It may also add a piece that turns a firm one into a
    guess.
 
@@ -111,11 +114,12 @@ The claims hold for every input, in any call that ends without a panic. These ar
   such repeat, the one found leaves out least, then least on the left, and is then the shortest. No
   offer that rests on the repeat alone has a thread within a border.
 - **Firm pieces.** A firm piece matches only where it lies, by the repeat that the table shows and by
-  the one that it would show without that piece. With every guess lifted it still does, even by the
-  whole table's repeat, and its edge fits the reference or another firm piece, by the measures above.
-  If any piece is firm, all of that is true of the reference too. The firm pieces can be laid one at
-  a time from the reference, each with one position and a fitting edge when it's laid. Positions are
-  counted for one piece at a time, and not for several that move together.
+  the one that it would show without that piece, and it has no near match. With every guess lifted
+  that's still so, even by the whole table's repeat, and its edge fits the reference or another firm
+  piece, by the measures above. If any piece is firm, all of that is true of the reference too. The
+  firm pieces can be laid one at a time from the reference, each with one position, no near match and
+  a fitting edge when it's laid. Positions are counted for one piece at a time, and not for several
+  that move together.
 - **Labels.** The words for the tray and the schedule are "Firm" for just the firm pieces, and "Guess"
   for just the guesses. A listed join has edges that fit, and is firm only if neither side is a guess.
 - **Sizes.** The smallest cloth holds each piece that it's given, and some piece reaches each side.
@@ -126,11 +130,12 @@ The claims hold for every input, in any call that ends without a panic. These ar
   they were. It never holds fewer fragments than the table did, and its cloth has a larger area only
   if it holds more. A piece that it adds may still turn a firm one into a guess.
 
-The claims' meaning of "matching" is in site/src/rules/match_rule.stet, apart from the code that
-hunts for matches. The rest is only tested.
+The claims' meanings of "matching" and "near match" are in match_rule.stet and near_rule.stet, in
+site/src/rules, apart from the code that hunts for them. The rest is only tested.
 
-- That this meaning is the one given above. The offers and the repeat are compared with a slow model,
-  on random tables of up to four scraps and on cloths with random borders, and with examples that were worked by hand.
+- That those meanings are the ones given above. The offers, the repeat and the near matches are
+  compared with slow models, on small random tables, on cloths with random borders or uneven stripes,
+  and with examples that were worked by hand.
 - That a piece is called firm whenever it should be, and the reason that's given for a guess.
 - Finding the bands, and that a join within one isn't firm.
 - Which cells a tracing is snapped to, and the order and wording of the offers.

@@ -51,6 +51,7 @@ pub fn doubt(reason: Doubt, positions: Int) -> Text {
   match reason {
     :several_positions => "Its stripes match equally well in {positions} positions."
     :adrift => "It no longer rests against stripes that bear it out."
+    :near_match => "Its stripes nearly match elsewhere, with no change of color over 5 mm out."
     :edges_apart => "Its stripes match only here, but its torn edges don’t fit a neighbor’s."
     :within_band => "The stripes repeat where it’s joined, so it could lie whole rounds further away."
     :loose_reference =>
@@ -62,7 +63,8 @@ pub fn doubt(reason: Doubt, positions: Int) -> Text {
 // Why a fragment stands as it does, or what to do with it next.
 pub fn advice(entry: Entry) -> Text {
   count = entry.offers.size
-  if count == 1 and entry.offers[0].stands_alone {
+  is_near = entry.placed?.standing == :guess(:near_match)
+  if count == 1 and entry.offers[0].stands_alone and not is_near {
     return "Only the repeat says where it goes, so it could lie whole rounds further away."
   }
 

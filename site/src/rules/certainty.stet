@@ -5,6 +5,8 @@ import ./match_rule {
   are_the_matches_by_either, has_every_match, matches_can_be_added_to, matches_can_be_merged,
 }
 import ./matching { matching_poses }
+import ./near_matching { nearly_matches_elsewhere }
+import ./near_rule { is_near_match }
 import ./piece { Cloth, Piece, Pose }
 import ./seams { edges_fit, fit_closely }
 import ./weave { Field, Repeat, find_repeat }
@@ -12,6 +14,7 @@ import ./weave { Field, Repeat, find_repeat }
 pub type Doubt =
   | several_positions
   | adrift  // What it was placed against has since moved.
+  | near_match
   | edges_apart
   | within_band      // The stripes repeat where it's joined, though not right across the table.
   | loose_reference  // The reference could lie elsewhere.
@@ -49,19 +52,22 @@ pub fn judge(pieces: [Piece]) -> List<Verdict> {
   if pieces.is_empty() { return [] }
   choices = pieces.map(piece => (piece, alternatives(piece, pieces)))
   reference_poses = choices[0].1[..]
-  is_anchored = reference_poses == [pieces[0].pose]
-  pinned = choices[1..].filter(((piece, poses)) => is_anchored and poses == [piece.pose])
+  is_reference_near = has_near_match(pieces[0], pieces)
+  is_anchored = reference_poses == [pieces[0].pose] and not is_reference_near
+  pinned = choices[1..].filter(((piece, poses)) => {
+    is_anchored and poses == [piece.pose] and not has_near_match(piece, pieces)
+  })
   firm = firm_group(pieces, pinned.map(((piece, _)) => piece))
 
   bands = find_bands(pieces)
-  is_reference_loose = reference_poses.size > 1 or could_slip(pieces[0], pieces, bands)
+  is_reference_loose = reference_poses.size > 1 or is_reference_near or could_slip(pieces[0], pieces, bands)
   verdicts = choices.map(((piece, poses)) => {
     standing = standing_of(piece, poses, pieces, firm, bands, is_reference_loose)
     Verdict { piece, standing, poses }
   })
 
   prove every i, piece in pieces {
-    if i > 0 and has_id(firm, piece.id) { choices[i].1 == [piece.pose] }
+    if i > 0 and has_id(firm, piece.id) { choices[i].1 == [piece.pose] and has_no_near_match(piece, pieces) }
   }
 
   proof filter_same(
@@ -76,9 +82,24 @@ pub spec fn is_sure_of(verdicts: [Verdict], id: u32) -> Bool {
   any verdict in verdicts { verdict.piece.id == id and verdict.standing is not :guess(_) }
 }
 
-// It matches where it lies and nowhere else, and anywhere that it's free to lie is a slide away.
+// It matches where it lies and nowhere else, not even nearly, and anywhere that it's free to lie is a
+// slide away.
 pub spec fn has_one_position(piece: Piece, pieces: [Piece]) -> Bool {
-  are_alternatives([piece.pose], piece, pieces)
+  are_alternatives([piece.pose], piece, pieces) and has_no_near_match(piece, pieces)
+}
+
+spec fn has_no_near_match(piece: Piece, pieces: [Piece]) -> Bool {
+  opaque
+
+  lift(piece, pieces) is some(it)
+    and every pose: Pose { not is_near_match(it.cloth, piece.pose, pose, it.others) }
+}
+
+fn has_near_match(piece: Piece, pieces: [Piece]) -> Bool {
+  claim result == not has_no_near_match(piece, pieces)
+
+  it = lift(piece, pieces) else panic("any piece can be lifted")
+  nearly_matches_elsewhere(it.cloth, piece.pose, it.others)
 }
 
 spec fn is_held_by(piece: Piece, group: [Piece]) -> Bool {
@@ -194,6 +215,7 @@ fn standing_of(
   if not poses.has(piece.pose) { return :guess(:adrift) }
   if poses.size > 1 { return :guess(:several_positions) }
   if has_id(firm, piece.id) { return :firm }
+  if has_near_match(piece, pieces) { return :guess(:near_match) }
 
   has_close_fit = without(pieces, piece.id).any(other => fit_closely(piece, other))
   if not has_close_fit { return :guess(:edges_apart) }
@@ -279,5 +301,5 @@ fn is_pinned_by(piece: Piece, group: [Piece]) -> Bool {
   claim if result { is_held_by(piece, group) }
 
   has_close_fit = without(group, piece.id).any(other => fit_closely(piece, other))
-  has_close_fit and alternatives(piece, group) == [piece.pose]
+  has_close_fit and alternatives(piece, group) == [piece.pose] and not has_near_match(piece, group)
 }

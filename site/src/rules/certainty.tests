@@ -217,3 +217,29 @@ test "a piece is a guess whichever of its twin's stripes has shrunk or stretched
   first = laid(["RRRGGGIIICCCBBBBB{twin}BB"], 0, 0, edges: head)
   expect standings([first, laid(["RRRGGGIIICCC"], 0, 1)])[1] is :guess(_)
 }
+
+test "a change of color that's 1 cm out is no near match" {
+  first = laid(["RRGGGIIIIBBRRGGGGGGGIIII"], 0, 0, edges: head)
+  expect standings([first, laid(["RRGGGII"], 0, 1)])[1] == :firm
+}
+
+test "a near match counts after a half turn, but not past a finished edge" {
+  first = laid(["RRGGGIIBBIIGGRRCCC"], 0, 0, edges: head)
+  expect standings([first, laid(["RRGGGII"], 0, 1)])[1] == :guess(:near_match)
+  expect standings([first, laid(["RRGGGII"], 0, 1, edges: left)])[1] == :firm
+}
+
+test "a join isn't firm if the reference has a near match" {
+  scrap = laid(["RRGGGII"], 0, 0, edges: Edges { top: true })
+  middle = laid(["RRGGGIICC"], 0, 1, edges: Edges { right: true })
+  wide = laid(["RRGGIIIBBRRGGGIICC"], -9, 2, edges: Edges { right: true, bottom: true })
+  expect standings([scrap, middle, wide])[1] == :guess(:loose_reference)
+}
+
+test "a guess that fills a piece's near match doesn't make it firm" {
+  first = laid(["RRGGGIIBBRRGGII"], 0, 0, edges: head)
+  foot = Edges { bottom: true }
+  pieces = [first, laid(["RRGGGII"], 0, 1, edges: foot), laid(["GGII"], 11, 1, edges: foot)]
+  expect standings(pieces[..2])[1] == :guess(:near_match)
+  expect standings(pieces)[1] == :guess(:leans_on_guess)
+}

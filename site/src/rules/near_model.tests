@@ -3,10 +3,12 @@ import random
 
 import ./certainty { judge }
 import ./layout { without }
+import ./near_matching { nearly_matches_elsewhere }
 import ./piece { Piece, Pose }
 import ./shape { Edges }
 import ./sketches { laid }
 import ./stripes { Dye }
+import ./torn { random_study }
 
 // Each stripe's color and first column, between two columns of the table.
 fn stripes_between(piece: Piece, first: Int, end: Int) -> List<(Dye, Int)> {
@@ -80,14 +82,14 @@ fn runs_into(piece: Piece, other: Piece) -> Bool {
 fn model_has_near_match(piece: Piece, pieces: [Piece]) -> Bool {
   (cloth, others) = (piece.lifted(), without(pieces, piece.id))
   for is_turned in [false, true] {
-    for x in -25..=35 {
+    for x in -45..=45 {
       if is_turned == piece.pose.is_turned and (x - piece.left()).abs() <= 1 { continue }
       moved = cloth.at(Pose { x, is_turned })
       sharers =
         others.filter(other => other.left() < moved.right() and moved.left() < other.right())
       if not sharers.any(other => share_a_change(moved, other)) { continue }
       if not sharers.all(other => have_alike_stripes(moved, other)) { continue }
-      for y in -6..=6 {
+      for y in -12..=18 {
         ours = cloth.at(Pose { x, y, is_turned })
         if not others.any(other => runs_into(ours, other) or runs_into(other, ours)) { return true }
       }
@@ -132,6 +134,14 @@ test "where a piece is firm, neither it nor the reference has a near match" (see
   if sure.size == 1 { return }
   for piece in sure {
     expect not model_has_near_match(piece, pieces) and not model_has_near_match(piece, sure)
+  }
+}
+
+test "a piece has a near match just where the model says so" (seed: u64) {
+  pieces = if each(false, true) { uneven_strips(seed) } else { random_study(seed).layout().pieces }
+  for piece in pieces {
+    expect nearly_matches_elsewhere(piece.lifted(), piece.pose, without(pieces, piece.id))
+      == model_has_near_match(piece, pieces)
   }
 }
 

@@ -131,7 +131,18 @@ pub spec fn keep_the_rules(a: Piece, b: Piece) -> Bool {
 pub fn are_compatible(a: Piece, b: Piece) -> Bool {
   claim result == keep_the_rules(a, b)
 
-  is_within_edges(a, b) and is_within_edges(b, a) and not overlap(a, b) and stripes_agree(a, b)
+  are_clear(a, b) and stripes_agree(a, b)
+}
+
+// The rules that aren't about color.
+pub spec fn keep_clear(a: Piece, b: Piece) -> Bool {
+  share_no_cell(a, b) and has_no_cell_beyond(a, b) and has_no_cell_beyond(b, a)
+}
+
+pub fn are_clear(a: Piece, b: Piece) -> Bool {
+  claim result == keep_clear(a, b)
+
+  is_within_edges(a, b) and is_within_edges(b, a) and not overlap(a, b)
 }
 
 // The columns that run through both pieces, from the first up to but not including the second.

@@ -4,9 +4,10 @@ import ../layout { are_one_cloth }
 import ../match_rule {
   are_touching, has_a_cell_above, is_at_rest, is_free, lies_level, slides_freely,
 }
+import ../near_rule { is_clear }
 import ../piece {
   Cloth, Piece, Pose, covers, has_no_cell_beyond, have_cells_within, have_same_colors,
-  keep_the_rules, reaches_each_side, share_no_cell,
+  keep_clear, keep_the_rules, reaches_each_side, share_no_cell,
 }
 
 spec fn is_table(others: [Piece], extent: Extent) -> Bool {
@@ -36,6 +37,23 @@ pub proof fn comes_to_rest(cloth: Cloth, pose: Pose, others: [Piece], extent: Ex
     slides_toward(cloth, pose, goal, 1, others, extent)
   } else {
     slides_level(cloth, pose, others, extent)
+  }
+}
+
+// A fragment that's clear of the layout far above or below it is still clear just above or below it.
+pub proof fn is_clear_nearby(cloth: Cloth, pose: Pose, others: [Piece], extent: Extent) {
+  require holds_all(extent, others) and not others.is_empty() and has_room(extent, cloth.at(pose).shape.length)
+  spec y = min(max(pose.y, extent.top - cloth.at(pose).shape.length), extent.bottom)
+  claim if is_clear(cloth.at(pose), others) { is_clear(cloth.at(Pose { ..pose, y }), others) }
+
+  (piece, moved) = (cloth.at(pose), cloth.at(Pose { ..pose, y }))
+  prove every other in others {
+    if y != pose.y and keep_clear(piece, other) { keep_clear(moved, other) }
+  } by {
+    edges_go_by_boxes(piece, other)
+    edges_go_by_boxes(moved, other)
+    prove share_no_cell(moved, other)
+    prove boxes_agree(moved, other)
   }
 }
 
