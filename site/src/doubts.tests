@@ -4,7 +4,7 @@ import test_tabs { BrowserTab, css }
 import ./helpers { card, open_study, sizes, status }
 import ./rules/shape { Edges }
 import ./rules/study { Study }
-import ./rules/swatches { Widths, joined, swatch_a, swatch_b }
+import ./rules/swatches { Widths, joined, measured, swatch_a, swatch_b }
 
 with test_tabs
 
@@ -84,4 +84,18 @@ test "a piece whose stripes nearly match elsewhere is a guess, and isn't offered
 test "the same colors at quite other widths cast no doubt" {
   tab = open_at_b(joined(swatch_a(twice_over(3.0)), swatch_b(short_run), 0.0))
   expect status(tab, "B") == "Firm" and sizes(tab) == ["14.5 × 10 cm"]
+}
+
+test "a measured rectangle has no join, on whichever side of it" {
+  (a, b) = (swatch_a(twice_over(3.0)), swatch_b(short_run))
+  tab = open_at_b(each(joined(a, measured(b), 0.0), joined(measured(a), b, 0.0)))
+  expect status(tab, "B") == "Guess"
+  expect tab.texts(css(".offers li")) == ["1 0 across, 5 down An edge wasn’t traced 14.5 × 10 cm"]
+  expect sizes(tab)[0] == "14.5 × 5 cm" and tab.count(css("#table .stitches")) == 0
+
+  tab.click("Mounting diagram")
+  expect tab.texts(css("tbody tr:has(.badge)")) == [
+    "A Reference 0 0 14.5 × 5 cm – –",
+    "B Guess 0 5 5.5 × 5 cm – – Its stripes match only here, but an edge wasn’t traced, so it has no join there.",
+  ]
 }

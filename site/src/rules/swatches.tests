@@ -4,7 +4,7 @@ import ./piece { Pose }
 import ./shape { Edges }
 import ./stripes { Dye, Stripe }
 import ./study { Placement, Study }
-import ./tracing { Point, Tracing }
+import ./tracing { Point, Tracing, rectangle }
 
 pub type Widths = List<(Dye, F64)>
 
@@ -37,6 +37,13 @@ pub fn swatch_b(widths: Widths, edges: Edges = Edges {}, length: Int = 5) -> Fra
   notch = [(right, foot - 10), (right - 10, foot - 10), (right - 10, foot)]
   tracing = through([(0, 0), (right, 0)] + notch + [(0, foot)])
   Fragment { id: 2, name: "B", tracing, stripes: stripes_of(widths), edges }
+}
+
+// The same fragment, if it had only been measured.
+pub fn measured(fragment: Fragment) -> Fragment {
+  box = fragment.tracing.cells()
+  outline = rectangle(5 * box.columns.size, 5 * box.length, margin: 50)
+  Fragment { ..fragment, tracing: Tracing { outline } }
 }
 
 // A is the reference, and B lies 5 cm down.
