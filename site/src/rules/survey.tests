@@ -1,4 +1,6 @@
+import ./fragment { Fragment }
 import ./sample
+import ./swatches { measured }
 import ./torn { random_study }
 
 test "the sample starts with two firm joins and one guess" {
@@ -32,4 +34,37 @@ test "an offer can be taken, and one of several is never firm" (seed: u64) {
       expect entry.offers.size == 1 or after.is_guess(entry.id)
     }
   }
+}
+
+// The same threads and cells as `measured` gives, but with one corner a millimeter off square.
+fn traced_square(fragment: Fragment) -> Fragment {
+  var traced = measured(fragment)
+  traced.tracing.outline[0].x += 1
+  traced
+}
+
+test "a measured rectangle is offered like a traced one, but fits nothing and is never firm" (
+  seed: u64,
+) {
+  torn = random_study(seed)
+  for fragment in torn.fragments {
+    var study = copy torn, twin = copy torn
+    study.record(measured(fragment))
+    twin.record(traced_square(fragment))
+    (id, survey) = (fragment.id, Survey(study))
+    expect places(survey) == places(Survey(twin))
+    expect survey.entry(id)?.placed?.standing != :firm
+    expect survey.joins().all(join => join.a.id != id and join.b.id != id)
+    for entry in survey.entries {
+      expect entry.offers.all(offer => {
+        if entry.id == id { offer.close_fits.is_empty() } else { not offer.close_fits.has(id) }
+      })
+    }
+  }
+}
+
+fn places(survey: Survey) -> List<List<(Int, Int, Bool)>> {
+  survey.entries.map(entry => {
+    entry.offers.map(it => (it.piece.left(), it.piece.top(), it.piece.pose.is_turned)).sorted()
+  })
 }
