@@ -34,6 +34,7 @@ lifted, and says so. If the browser's study can't be read at all, **Study** can 
 2. Nothing is placed beyond a finished edge.
 3. A fragment is never labeled firm if it, or the reference, has a second position or a near match,
    however well its edge fits.
+4. No join is firm unless both of its edges were traced.
 
 The brief leaves the rest open, and the page decides it like this.
 
@@ -69,6 +70,10 @@ The brief leaves the rest open, and the page decides it like this.
   A piece that's joined only within one is a guess, if it's free to lie a round to either side.
 - **Edges fit** if they're within 5 mm for 5 cm unbroken, or for 3 cm in all and at least half of the
   width that the two pieces share.
+- **A measured rectangle** is any outline that's just four corners at right angles, at any slant. A
+  point partway along a straight side is no corner. It has no torn edge, so it's offered like any
+  fragment, but fits none and has no join. The page says that an edge wasn't traced where two pieces
+  touch and share at least 3 cm of width, so that tracing could give them a fit.
 - **The smallest cloth** is the rectangle round the placed pieces, with and without the guesses.
   Fragments in the tray aren't counted.
 - **A corrected fragment** is lifted if it no longer fits where it lies. The other pieces stay.
@@ -82,13 +87,9 @@ The brief leaves the rest open, and the page decides it like this.
 
 ## Open questions for the conservators
 
-The first can put the word Firm on a join that isn't certain.
-
-1. **Should a measured rectangle ever be firm?** Its straight sides count as torn edges now, and fit
-   those of any other rectangle, though nobody traced them.
-2. **Should two fragments that split cleanly along a warp thread be offered side by side?** They share
+1. **Should two fragments that split cleanly along a warp thread be offered side by side?** They share
    no stripe, so now they're offered only if the repeat says where.
-3. **Should the search try harder?** On an empty table it starts from the largest fragment, and gets
+2. **Should the search try harder?** On an empty table it starts from the largest fragment, and gets
    no further if that's from another cloth. It may also add a piece that turns a firm one into a
    guess.
 
@@ -121,7 +122,8 @@ The claims hold for every input, in any call that ends without a panic. These ar
   a fitting edge when it's laid. Positions are counted for one piece at a time, and not for several
   that move together.
 - **Labels.** The words for the tray and the schedule are "Firm" for just the firm pieces, and "Guess"
-  for just the guesses. A listed join has edges that fit, and is firm only if neither side is a guess.
+  for just the guesses. A listed join has two traced edges that fit, and is firm only if neither side
+  is a guess. Telling a rectangle from a tracing is only tested.
 - **Sizes.** The smallest cloth holds each piece that it's given, and some piece reaches each side.
   The size from firm joins is given just the reference and the firm pieces.
 - **Opening a study.** Lifting its misplaced pieces changes no record, and moves no piece elsewhere.

@@ -52,6 +52,7 @@ pub fn doubt(reason: Doubt, positions: Int) -> Text {
     :several_positions => "Its stripes match equally well in {positions} positions."
     :adrift => "It no longer rests against stripes that bear it out."
     :near_match => "Its stripes nearly match elsewhere, with no change of color over 5 mm out."
+    :untraced => "Its stripes match only here, but an edge wasn’t traced, so it has no join there."
     :edges_apart => "Its stripes match only here, but its torn edges don’t fit a neighbor’s."
     :within_band => "The stripes repeat where it’s joined, so it could lie whole rounds further away."
     :loose_reference =>
@@ -101,7 +102,10 @@ pub fn position(piece: Piece, cloth: Extent) -> Text {
 pub fn fit(offer: Offer, survey: Survey) -> Text {
   if offer.stands_alone { return "By the repeat alone" }
   if offer.seam_length == 0 { return "No torn edges meet" }
-  if offer.close_fits.is_empty() { return "Edges touch, but don’t fit" }
+  if offer.close_fits.is_empty() {
+    return if offer.meets_untraced { "An edge wasn’t traced" } else { "Edges touch, but don’t fit" }
+  }
+
   "Edge fits " + offer.close_fits.map(id => survey.name_of(id)).join(", ")
 }
 

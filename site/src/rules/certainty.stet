@@ -8,13 +8,14 @@ import ./matching { matching_poses }
 import ./near_matching { nearly_matches_elsewhere }
 import ./near_rule { is_near_match }
 import ./piece { Cloth, Piece, Pose }
-import ./seams { edges_fit, fit_closely }
+import ./seams { edges_fit, fit_closely, meet_untraced }
 import ./weave { Field, Repeat, find_repeat }
 
 pub type Doubt =
   | several_positions
   | adrift  // What it was placed against has since moved.
   | near_match
+  | untraced  // It, or what it lies against, is a measured rectangle.
   | edges_apart
   | within_band      // The stripes repeat where it's joined, though not right across the table.
   | loose_reference  // The reference could lie elsewhere.
@@ -217,10 +218,17 @@ fn standing_of(
   if has_id(firm, piece.id) { return :firm }
   if has_near_match(piece, pieces) { return :guess(:near_match) }
 
-  has_close_fit = without(pieces, piece.id).any(other => fit_closely(piece, other))
-  if not has_close_fit { return :guess(:edges_apart) }
+  // A fit with another guess doesn't make up for an untraced edge against the firm pieces.
+  others = without(pieces, piece.id)
+  if lacks_a_tracing(piece, firm) or lacks_a_tracing(piece, others) { return :guess(:untraced) }
+  if not others.any(other => fit_closely(piece, other)) { return :guess(:edges_apart) }
   if could_slip(piece, pieces, bands) { return :guess(:within_band) }
   :guess(if is_reference_loose { :loose_reference } else { :leans_on_guess })
+}
+
+fn lacks_a_tracing(piece: Piece, others: [Piece]) -> Bool {
+  others.any(other => meet_untraced(piece, other))
+    and not others.any(other => fit_closely(piece, other))
 }
 
 // The reference, and the candidates that would still be pinned if every guess were taken away. A

@@ -1,6 +1,6 @@
 import ./piece { Cloth }
 import ./sample
-import ./shape { Edges }
+import ./shape { Edges, Shape }
 import ./sketches { laid }
 import ./torn { random_study }
 
@@ -242,4 +242,19 @@ test "a guess that fills a piece's near match doesn't make it firm" {
   pieces = [first, laid(["RRGGGII"], 0, 1, edges: foot), laid(["GGII"], 11, 1, edges: foot)]
   expect standings(pieces[..2])[1] == :guess(:near_match)
   expect standings(pieces)[1] == :guess(:leans_on_guess)
+}
+
+fn untraced(piece: Piece) -> Piece {
+  Cloth(piece.id, Shape { ..piece.shape.value, is_traced: false }).at(piece.pose)
+}
+
+test "an untraced edge is the reason for a guess only where tracing it could help" {
+  first = laid(["RRGGIICC"], 0, 0, edges: head)
+  middle = laid(["RRGGII", "RRGGII"], 0, 1, edges: left)
+  corner = laid(["RRGGII"], 0, 3, edges: Edges { left: true, bottom: true })
+  expect standings([untraced(first), middle, corner])[1..]
+    == [:guess(:untraced), :guess(:leans_on_guess)]
+  expect standings([first, untraced(middle), corner])[1..] == [:guess(:untraced), :guess(:untraced)]
+  expect standings([first, middle, untraced(corner)])[1..] == [:firm, :guess(:untraced)]
+  expect standings([first, untraced(laid(["RRGGI"], 0, 1))])[1] == :guess(:edges_apart)
 }

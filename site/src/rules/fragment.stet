@@ -28,10 +28,12 @@ pub fn Fragment.shape(self) -> Shape? {
     shape.columns.map(column => column.runs) == @tracing.cells().columns and shape.fills_its_box()
   }
 
+  claim if result is some(shape) { shape.is_traced != @tracing.is_rectangle() }
+
   cells = @tracing.cells()
   dyes = column_dyes(@stripes)
   if dyes.is_empty() or dyes.size != cells.columns.size { return none }
 
   columns = List.filled_by(dyes.size, i => Column { dye: dyes[i], runs: cells.columns[i] })
-  Shape { columns, length: cells.length, edges: @edges }
+  Shape { columns, length: cells.length, edges: @edges, is_traced: not @tracing.is_rectangle() }
 }

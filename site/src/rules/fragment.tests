@@ -41,3 +41,30 @@ test "any scribble gives cells that reach all four sides of their box, or none" 
   expect runs.map(run => run.top).min() == 0 and runs.map(run => run.bottom).max() == cells.length
   expect not cells.columns[0].is_empty() and not cells.columns[cells.columns.size - 1].is_empty()
 }
+
+fn is_traced(corners: [(Int, Int)]) -> Bool { not traced(corners).tracing.is_rectangle() }
+
+type Step = Int where 0 <= it <= 20
+type Times = Int where 1 <= it <= 20
+
+test "four corners at right angles aren't traced, at any slant and either way round" (
+  across: Times,
+  down: Step,
+  long: Times,
+  wide: Times,
+) {
+  var corners: List<(Int, Int)> = [(0, 0), (long, 0), (long, wide), (0, wide)].map(
+    ((u, v)) => (500 + u * across - v * down, u * down + v * across)
+  )
+  if each(false, true) { corners.reverse() }
+  expect not is_traced(corners)
+}
+
+test "a point that makes no corner doesn't make a rectangle traced, but any that does will" {
+  expect not is_traced([(0, 0), (15, 0), (15, 10), (0, 10), (0, 0)])
+  expect not is_traced([(5, 0), (15, 0), (15, 10), (0, 10), (0, 0)])
+  expect is_traced([(5, 1), (15, 0), (15, 10), (0, 10), (0, 0)])
+  expect is_traced([(1, 0), (15, 0), (15, 10), (0, 10)])
+  expect is_traced([(0, 0), (15, 0), (20, 10), (5, 10)])
+  expect is_traced(letter_l)
+}

@@ -16,10 +16,12 @@ spec fn meeting_columns(a: Piece, b: Piece) -> [Int] {
   common_columns(a, b).filter(x => have_cells_within(a, b, x, 1))
 }
 
-// They're within 5 mm for 5 cm unbroken, or for 3 cm in all and half of the width that they share.
+// Both were traced, and they're within 5 mm for 5 cm unbroken, or for 3 cm in all and half of the
+// width that they share.
 pub spec fn edges_fit(a: Piece, b: Piece) -> Bool {
   opaque
 
+  if not a.shape.is_traced or not b.shape.is_traced { return false }
   seam = meeting_columns(a, b)
   (any last in 9..seam.size { seam[last] - seam[last - 9] <= 9 })
     or (seam.size >= 6 and 2 * seam.size >= common_columns(a, b).size)
@@ -41,10 +43,19 @@ pub fn seam_length(piece: Piece, others: [Piece]) -> Int {
 pub fn fit_closely(a: Piece, b: Piece) -> Bool {
   claim result == edges_fit(a, b)
 
+  if not are_traced(a, b) { return false }
   (first, end) = shared_columns(a, b)
   seam = seam_columns(a, b)
   seam.size >= shortest_seam and (2 * seam.size >= end - first or has_long_stretch(seam))
 }
+
+// They meet across enough threads for a join, but one has no torn edge to tell by.
+pub fn meet_untraced(a: Piece, b: Piece) -> Bool {
+  (first, end) = shared_columns(a, b)
+  not are_traced(a, b) and end - first >= shortest_seam and not seam_columns(a, b).is_empty()
+}
+
+fn are_traced(a: Piece, b: Piece) -> Bool { a.shape.is_traced and b.shape.is_traced }
 
 fn has_long_stretch(seam: [Int]) -> Bool {
   for last in long_stretch - 1..seam.size {

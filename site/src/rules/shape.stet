@@ -12,7 +12,8 @@ pub data Run { top: Int, bottom: Int } where 0 <= top < bottom
 
 pub data Column { dye: Dye, runs: List<Run> }
 
-pub data Shape { columns: List<Column>, length: Size, edges: Edges }
+// One that isn't traced was only measured, so nothing is known of its torn edges.
+pub data Shape { columns: List<Column>, length: Size, edges: Edges, is_traced: Bool }
   where columns.all(column => column.runs.all(run => run.bottom <= length))
 
 pub fn Shape.width(self) -> Int { @columns.size }
@@ -45,6 +46,7 @@ pub fn Shape.is_one_color(self, first: Int, end: Int) -> Bool {
 // The same cloth after a half turn, which is the only other way that its warp can line up.
 pub fn Shape.turned(self) -> Shape {
   claim result.width() == @width() and result.length == @length
+  claim result.is_traced == @is_traced
   claim every i in 0..@width() { result.columns[i].dye == @columns[@width() - 1 - i].dye }
   claim result.edges.left == @edges.right and result.edges.right == @edges.left
   claim result.edges.top == @edges.bottom and result.edges.bottom == @edges.top
@@ -60,6 +62,7 @@ pub fn Shape.turned(self) -> Shape {
     columns: @columns.reversed().map(column => column.upside_down(@length)),
     length: @length,
     edges: Edges { left: @edges.right, right: @edges.left, top: @edges.bottom, bottom: @edges.top },
+    is_traced: @is_traced,
   }
 }
 

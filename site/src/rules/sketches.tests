@@ -14,7 +14,7 @@ pub table dye_of(letter: u8) -> Dye {
 // Each letter is a cell of that color, and a dot is a cell with no cloth.
 pub fn sketch(rows: [Str], edges: Edges = Edges {}) -> Shape {
   columns = List.filled_by(rows[0].size, x => column_of(rows.map(row => row[x])))
-  Shape { columns, length: rows.size, edges }
+  Shape { columns, length: rows.size, edges, is_traced: true }
 }
 
 fn column_of(letters: [u8]) -> Column {

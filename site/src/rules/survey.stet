@@ -7,7 +7,7 @@ import ./layout { all_keep_the_rules, are_one_cloth, has_id, without }
 import ./match_rule { are_the_matches, matches_can_be_sorted }
 import ./matching { matching_poses, stands_alone }
 import ./piece { Cloth, Piece, Pose, keep_the_rules }
-import ./seams { edges_fit, fit_closely, seam_length }
+import ./seams { edges_fit, fit_closely, meet_untraced, seam_length }
 import ./study { Study }
 import ./weave { Repeat, find_repeat }
 
@@ -15,6 +15,7 @@ pub data Offer {
   piece: Piece,
   seam_length: Int,
   close_fits: List<u32>,  // The pieces whose torn edges it follows.
+  meets_untraced: Bool,   // It might follow one, but one of the two edges wasn't traced.
   stands_alone: Bool,     // It shares no warp thread with a placed piece.
   cloth_size: Extent,     // The smallest cloth, if the fragment went here.
 }
@@ -214,6 +215,7 @@ fn offer_of(piece: Piece, others: [Piece]) -> Offer {
     piece,
     seam_length: seam_length(piece, others),
     close_fits: others.filter(other => fit_closely(piece, other)).map(other => other.id),
+    meets_untraced: others.any(other => meet_untraced(piece, other)),
     stands_alone: stands_alone(piece, others),
     cloth_size: extent_of(others)?.including(piece) else box_of(piece),
   }
@@ -262,6 +264,9 @@ pub fn Survey.joins(self) -> List<Join> {
   claim every join in result {
     @pieces.has(join.a) and @pieces.has(join.b) and edges_fit(join.a, join.b)
   }
+
+  // Nobody is told to stitch along an edge that wasn't traced.
+  claim every join in result { join.a.shape.is_traced and join.b.shape.is_traced }
 
   var joins = List<Join>()
   for i, b in @pieces {

@@ -88,6 +88,19 @@ fn spans_inside(corners: [(F64, F64)], x: F64) -> List<(Int, Int)> {
   spans.filter(((from, to)) => from < to)
 }
 
+// Whether the outline is just four corners at right angles, however it lies on the sheet. A point
+// that's given twice, or that's partway along a straight side, makes no corner.
+pub fn Tracing.is_rectangle(self) -> Bool {
+  steps = with_next(@outline).map(((from, to)) => (Int(to.x) - from.x, Int(to.y) - from.y))
+  turns = with_next(steps.filter(step => step != (0, 0)))
+  corners = turns.filter((((x1, y1), (x2, y2))) => x1 * y2 != y1 * x2)
+  corners.size == 4 and corners.all((((x1, y1), (x2, y2))) => x1 * x2 + y1 * y2 == 0)
+}
+
+fn with_next<T: Copy>(ring: [T]) -> List<(T, T)> {
+  List.filled_by(ring.size, i => (ring[i], ring[(i + 1) % ring.size]))
+}
+
 // The outline of a rectangle whose top left corner is `margin` from the sheet's.
 pub fn rectangle(width: Int, length: Int, margin: Int = 0) -> List<Point> {
   corners = [(0, 0), (width, 0), (width, length), (0, length)]

@@ -64,6 +64,7 @@ view Swatch(draft: Draft, cells: Cells, pen: F64) {
     columns: cells.columns.map(runs => Column { dye: :cream, runs }),
     length: cells.length,
     edges: draft.edges,
+    is_traced: not draft.tracing().is_rectangle(),
   }
 
   live dyes = column_dyes(draft.stripes())
