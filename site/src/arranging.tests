@@ -1,6 +1,9 @@
 import test_tabs { css, open_tab, wait }
 
-import ./helpers { sample_tags, sizes, tags }
+import ./helpers { open_study, sample_tags, sizes, status, tags }
+import ./rules/fragment { Fragment }
+import ./rules/study { Study }
+import ./rules/swatches { Widths, measured, swatch_a, swatch_b }
 
 with test_tabs
 
@@ -35,4 +38,15 @@ test "a search that's stopped changes nothing" {
   tab.click("Stop searching")
   wait(1s)
   expect tags(tab) == sample_tags
+}
+
+test "a large stray fragment doesn't stall a search from an empty table" {
+  run: Widths = [(:red, 2.0), (:gold, 1.5), (:indigo, 2.0)]
+  a = swatch_a(run + [(:cream, 2.0), (:red, 2.0), (:gold, 3.0), (:indigo, 2.0)])
+  stray = Fragment { ..measured(swatch_b([(:black, 20.0)], length: 20)), id: 3, name: "Black" }
+  tab = open_study(Study { title: "Stray", fragments: [a, swatch_b(run), stray] })
+  tab.click("Search for the smallest cloth")
+  wait(1s)
+  expect tags(tab) == ["A", "B"] and sizes(tab) == ["14.5 × 10 cm"]
+  expect status(tab, "Black") == "No match"
 }
