@@ -1,5 +1,8 @@
+import ./fragment { Fragment }
 import ./sample
 import ./study { Study }
+import ./stripes { Dye }
+import ./swatches { swatch_b }
 import ./torn { random_study }
 
 fn best_for(study: Study) -> List<Piece> {
@@ -38,6 +41,25 @@ test "the search's answer can be laid, keeps the firm pieces, and is no worse" (
   // Nothing is left in the tray that has somewhere to go.
   expect not best.is_empty()
   expect after.entries.all(entry => entry.placed is not none or entry.offers.is_empty())
+}
+
+type StraySide = Int where 2 <= it <= 12
+
+test "fragments of other cloths don't change what's found from an empty table" (
+  seed: u64,
+  sides: (StraySide, StraySide),
+) {
+  var study = random_study(seed)
+  study.placements.clear()
+  alone = best_for(study)
+  if alone.size == 1 { return }
+
+  for (dye, side) in [(Dye.black, sides.0), (Dye.purple, sides.1)] {
+    stray = swatch_b([(dye, F64(side)), (:rose, F64(side))], length: side)
+    study.record(Fragment { ..stray, id: study.unused_id() })
+  }
+
+  expect best_for(study) == alone
 }
 
 fn box_area(pieces: [Piece]) -> Int {
