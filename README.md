@@ -19,8 +19,8 @@ It opens on an invented sample. For your own textile, choose **Study**, then **S
    direction, list its stripes, and tick any finished edges. The arrow keys and Enter trace too.
 2. **Pick a fragment** in the tray to see its numbered positions. Click one, or drag the fragment
    near it. Drag a piece back to the tray to lift it. Ctrl+Z undoes.
-3. **Search for the smallest cloth** places what it can, and may move your guesses. It builds up to
-   four arrangements and keeps the best, so a smaller one may exist.
+3. **Search for the smallest cloth** places what it can, and may move your guesses. It builds a few
+   arrangements and keeps the best, so a smaller one may exist.
 4. **Mounting diagram** has a drawing and a schedule to print. The saved SVG is at full size.
 
 The browser keeps one study, and you can save it to a file and open it again. Photos aren't kept.
@@ -76,6 +76,9 @@ The brief leaves the rest open, and the page decides it like this.
   touch and share at least 3 cm of width, so that tracing could give them a fit.
 - **The smallest cloth** is the rectangle round the placed pieces, with and without the guesses.
   Fragments in the tray aren't counted.
+- **The search** prefers more fragments, then a smaller cloth, then longer seams. From an empty table
+  it starts from the largest fragment, then from the largest that no arrangement has held yet, and so
+  on until none is left.
 - **A corrected fragment** is lifted if it no longer fits where it lies. The other pieces stay.
 - **The table ends** 25 m from where the first piece was laid, and a move past that is refused.
 
@@ -84,18 +87,13 @@ The brief leaves the rest open, and the page decides it like this.
 - **Stripes that reach no selvedge are never a border.** Until a piece with that selvedge is on the
   table they hide the repeat, and a join beside them can be firm, unless two whole rounds show.
 - **A fragment that has a border of its own** is offered only where it shares stripes.
-
-## Open questions for the conservators
-
-1. **Should two fragments that split cleanly along a warp thread be offered side by side?** They share
-   no stripe, so now they're offered only if the repeat says where.
-2. **Should the search try harder?** On an empty table it starts from the largest fragment, and gets
-   no further if that's from another cloth. It may also add a piece that turns a firm one into a
-   guess.
-
-Each change surveys the whole study again. With 40 fragments of a 130 × 250 cm cloth, that takes about
-1.5 s in Chromium, or over 30 s if the cloth is plain. A plain fragment has hundreds of positions, and
-their markers cover the table.
+- **Two fragments that split along a warp thread** share no stripe, so only the repeat can offer them
+  side by side.
+- **The search may turn a firm piece into a guess,** by adding one that gives it a second position or
+  a near match.
+- **A band other than the field** needs two whole rounds on the table.
+- **A wholly plain cloth is slow.** Each change surveys the whole study again. With 40 fragments of a
+  130 × 250 cm cloth, that takes about 1.5 s in Chromium, or over 30 s if the cloth is plain.
 
 ## What's proved, and what's only tested
 
@@ -145,7 +143,8 @@ site/src/rules, apart from the code that hunts for them. The rest is only tested
   table, and that the study then reads back as it was saved. Random changes are tried too.
 - That the schedule has every piece and every join, with the right positions and names.
 - That the search ends, finds a good arrangement, and leaves nothing in the tray that has an offer,
-  and that the table then shows its answer. It's tried on the sample and on random torn cloths.
+  and that the table then shows its answer. It's tried on the sample, and on random torn cloths with
+  and without strays.
 - All that the page draws and does, including which values it passes to the proved functions. Page
   tests read back its labels, offers, sizes, drawings and schedule. They also try dragging, tracing,
   the keyboard, files, Undo and two tabs at once.

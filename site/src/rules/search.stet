@@ -17,11 +17,13 @@ data Attempt { pieces: List<Piece>, aim: Aim }
 pub type Search {
   cloths: List<Cloth>,
   attempts: List<Attempt>,
+  unheld: List<Cloth>,  // From an empty table, the fragments that no arrangement has held yet.
   pub readonly best: List<Piece>,
   firm: ProofOnly<List<Piece>>,
 }
   claim is_sound(@best, @firm)
   claim every attempt in @attempts { is_sound(attempt.pieces, @firm) }
+  claim @unheld.size == 0 or @firm.size == 0
 
 // It keeps the rules, uses no fragment twice, and has the firm pieces where they were.
 spec fn is_sound(pieces: [Piece], firm: [Piece]) -> Bool {
@@ -41,15 +43,13 @@ pub fn Search.new(survey: Survey) -> Search {
 
   firm = survey.firm_pieces()
   cloths = survey.entries.map(entry => entry.cloth)
-  var starts: List<List<Piece>> = [firm]
-  if firm.size < survey.pieces.size { starts.push(survey.pieces) }
-  if survey.pieces.is_empty() and cloths.max_by(cloth => cloth.upright.area()) is some(largest) {
-    starts[0].push(largest.at(Pose {}))
-  }
-
-  attempts = starts.flat_map(pieces => Aim.all.map(aim => Attempt { pieces, aim }))
-  Search { cloths, attempts, best: survey.pieces, firm: proof_only(firm) }
+  var attempts = attempts_from(firm)
+  if firm.size < survey.pieces.size { attempts.append(attempts_from(survey.pieces)) }
+  unheld: List<Cloth> = if survey.pieces.is_empty() { cloths } else { [] }
+  Search { cloths, attempts, unheld, best: survey.pieces, firm: proof_only(firm) }
 }
+
+fn attempts_from(pieces: [Piece]) -> List<Attempt> { Aim.all.map(aim => Attempt { pieces, aim }) }
 
 // Lays one piece, so that the page can draw between steps. Returns false when the search is over.
 pub fn Search.step(edit self) -> Bool {
@@ -59,12 +59,18 @@ pub fn Search.step(edit self) -> Bool {
   claim @best.size >= old @best.size
   claim @best.size > old @best.size or cloth_area(@best) <= cloth_area(old @best)
 
+  // The largest fragment may be from another cloth, so each one that's left out gets to go first.
+  if @attempts.is_empty() and @unheld.max_by(cloth => cloth.upright.area()) is some(largest) {
+    @attempts = attempts_from([largest.at(Pose {})])
+  }
+
   var attempt = @attempts.pop() else return false
   if next_piece(attempt, @cloths) is some(piece) {
     attempt.pieces.push(piece)
     @attempts.push(attempt)
-  } else if cost(attempt.pieces) < cost(@best) {
-    @best = attempt.pieces
+  } else {
+    @unheld.retain(cloth => not has_id(attempt.pieces, cloth.id))
+    if cost(attempt.pieces) < cost(@best) { @best = attempt.pieces }
   }
 
   true

@@ -67,3 +67,9 @@ fn box_area(pieces: [Piece]) -> Int {
   length = pieces.flat_map(a => pieces.map(b => a.bottom() - b.top())).max() else 0
   width * length
 }
+
+test "if no two fragments go together, the best arrangement is the smallest of them alone" {
+  large = Fragment { ..swatch_b([(:black, 9.0)]), id: 1 }
+  study = Study { title: "Strays", fragments: [large, swatch_b([(:rose, 4.0)])] }
+  expect best_for(study).map(piece => piece.id) == [2]
+}
