@@ -1,0 +1,38 @@
+// Which of a fragment's positions are marked on the table, and where.
+import test_tabs { BrowserTab, css }
+
+import ./helpers { offer, open_study }
+import ./rules/piece { Pose }
+import ./rules/shape { Edges }
+import ./rules/study { Study }
+import ./rules/swatches { swatch_a, swatch_b }
+
+with test_tabs
+
+// B is plain, and waits in the tray.
+fn plain_study(cream: F64, length: Int = 30, edges: Edges = Edges {}) -> Study {
+  a = swatch_a(
+    [(:brown, 3.0), (:red, 2.0), (:gold, 1.0), (:cream, cream)],
+    edges: edges,
+    length: length,
+  )
+  var study = Study { title: "Plain", fragments: [a, swatch_b([(:cream, 10.0)], length: 10)] }
+  study.place(a.id, Pose {})
+  study
+}
+
+fn marked(tab: BrowserTab) -> List<Text> { tab.texts(css(".marker")) }
+
+const first_twenty: List<Text> = List.filled_by(20, i => "{i + 1}")
+
+test "of 160 positions, all are listed and the first 20 are marked" {
+  tab = open_study(plain_study(20.0))
+  expect tab.count(css(".offers li")) == 160
+  expect marked(tab) == first_twenty and tab.count(css(".ghosts path")) == 20
+  expect tab.is_visible("Only the first 20 are marked on the table. Point at another to mark it.")
+
+  tab.focus(offer(100))
+  expect marked(tab) == first_twenty + ["100"]
+  tab.focus(offer(2))
+  expect marked(tab) == first_twenty
+}
