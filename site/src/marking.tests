@@ -36,3 +36,18 @@ test "of 160 positions, all are listed and the first 20 are marked" {
   tab.focus(offer(2))
   expect marked(tab) == first_twenty
 }
+
+test "however many positions there are, at most 20 markers lie apart and on the mat" {
+  set_time_limit(120s)
+  top = Edges { top: true }
+  (cream, length, edges) = each((20.0, 30, Edges {}), (1.0, 5, top), (40.0, 90, top))
+  tab = open_study(plain_study(cream, length: length, edges: edges))
+  if each(false, true) { tab.resize(390, 800) }
+  (mat, boxes) = (tab.bounding_box(css("#table .mat")), tab.bounding_boxes(css(".marker circle")))
+  expect boxes.size == min(tab.count(css(".offers li")), 20)
+  for i, box in boxes {
+    expect mat.x <= box.x + box.width / 2.0 <= mat.x + mat.width
+    expect mat.y <= box.y + box.height / 2.0 <= mat.y + mat.height
+    expect boxes[..i].all(other => (box.x - other.x).hypot(box.y - other.y) >= box.width)
+  }
+}
