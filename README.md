@@ -18,7 +18,8 @@ It opens on an invented sample. For your own textile, choose **Study**, then **S
 1. **Trace a fragment,** over a photo if you have one. Drag along a warp thread to give its
    direction, list its stripes, and tick any finished edges. The arrow keys and Enter trace too.
 2. **Pick a fragment** in the tray to see its numbered positions. Click one, or drag the fragment
-   near it. Drag a piece back to the tray to lift it. Ctrl+Z undoes.
+   near it. Only the first 20 are marked on the table, and any other while it's pointed at or has the
+   focus in the list. Dragging reaches them all. Drag a piece back to the tray to lift it. Ctrl+Z undoes.
 3. **Search for the smallest cloth** places what it can, and may move your guesses. It builds a few
    arrangements and keeps the best, so a smaller one may exist.
 4. **Mounting diagram** has a drawing and a schedule to print. The saved SVG is at full size.

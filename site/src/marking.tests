@@ -1,7 +1,7 @@
 // Which of a fragment's positions are marked on the table, and where.
 import test_tabs { BrowserTab, css }
 
-import ./helpers { offer, open_study }
+import ./helpers { card, drawn_at, offer, open_study }
 import ./rules/piece { Pose }
 import ./rules/shape { Edges }
 import ./rules/study { Study }
@@ -50,4 +50,44 @@ test "however many positions there are, at most 20 markers lie apart and on the 
     expect mat.y <= box.y + box.height / 2.0 <= mat.y + mat.height
     expect boxes[..i].all(other => (box.x - other.x).hypot(box.y - other.y) >= box.width)
   }
+}
+
+test "one position can be marked by the pointer while another has the focus" {
+  tab = open_study(plain_study(20.0))
+  tab.focus(offer(100))
+  tab.hover(offer(50))
+  expect marked(tab) == first_twenty + ["50", "100"] and tab.count(css(".ghosts path")) == 22
+  tab.hover(css("h1"))
+  expect marked(tab) == first_twenty + ["100"]
+}
+
+test "a mark doesn't outlast its line in the list" {
+  var study = plain_study(20.0)
+  study.placements.clear()
+  tab = open_study(study)
+  tab.click("Lay it down first")
+  tab.click(card("B"))
+  tab.hover(offer(50))
+  tab.focus(offer(100))
+  tab.press("control+z")
+  tab.hover(css("h1"))
+  tab.click("Redo")
+  expect marked(tab) == first_twenty
+}
+
+test "the list says nothing of marks if there are just 20 positions" {
+  var study = plain_study(6.0, edges: Edges { top: true, right: true })
+  study.record(swatch_b([(:cream, 1.5)]))
+  tab = open_study(study)
+  expect tab.count(css(".offers li")) == 20 and tab.count(css(".unmarked")) == 0
+  expect marked(tab) == first_twenty
+}
+
+test "dragging reaches a position that isn't marked" {
+  tab = open_study(plain_study(20.0))
+  tab.hover(card("B"))
+  tab.pointer_down()
+  tab.point_at(css("#table"), 50.0, 70.0)
+  tab.pointer_up()
+  expect drawn_at(tab, "B") == "translate(40 60)"
 }

@@ -7,6 +7,8 @@
 .marker:hover circle { fill: white; }
 .marker text { fill: #10201f; font-size: 2.4px; font-weight: 700; text-anchor: middle; }
 
+.unmarked { margin: 0; font-size: 0.8rem; color: var(--muted-foreground); }
+
 .offers { display: grid; gap: 2px; margin: 0 -0.5rem; padding: 0; list-style: none; }
 .offers li { margin: 0; }
 

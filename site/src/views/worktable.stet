@@ -33,7 +33,7 @@ pub view Worktable() {
           <GhostCloth frame={bench.framing} pieces={bench.findings.pieces} ink={:chalk}/>
         }
         <Pieces pen={bench.framing.pen}/>
-        if bench.selected is some(entry) { <OffersOnTable entry={entry} pen={bench.framing.pen}/> }
+        if bench.selected is some(entry) { <OffersOnTable entry={entry} frame={bench.framing}/> }
         <Carried/>
       </svg>
     </Zoomable>
