@@ -61,6 +61,13 @@ test "each border's width is given, and the strip of the repeat stops at it" {
   expect tab.attribute(css("#table .strip rect:first-child"), "x") == "6"
 }
 
+test "the widths of the borders can be read on a phone" {
+  tab = open_study(far_side(1.5))
+  tab.resize(390, 800)
+  caption = tab.bounding_box(css("#table .repeat"))
+  expect 0.0 <= caption.x and caption.x + caption.width <= 390.0
+}
+
 test "a border on the right is left out too" {
   a = swatch_a(bordered.reversed(), edges: Edges { right: true, top: true })
   tab = open_at_b(joined(a, swatch_b([(:red, 2.0), (:indigo, 2.0)]), 2.0))

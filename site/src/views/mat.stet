@@ -1,7 +1,7 @@
 // What lies under the pieces: the rulers, the grid and the ghost of the whole cloth.
 import ../drawing/frame { Frame, ticks }
 import ../rules/piece { Piece }
-import ../rules/weave { Repeat, weave_of }
+import ../rules/weave { Field, Repeat, weave_of }
 import ../words { cm }
 import ./cloth { Ink }
 
@@ -73,6 +73,9 @@ pub view RepeatStrip(frame: Frame, repeat: Repeat, ink: Ink) {
   (mat, pen) = (frame.mat, frame.pen)
   top = F64(mat.bottom) + 1.2 * pen
 
+  // With borders to name, the caption needs the whole width of a phone.
+  is_long = repeat.field != Field {}
+
   <g class="strip" shape-rendering="crispEdges">
     for x in @first..@end {
       <rect x={x} y={top} width="1" height={1.4 * pen} fill={repeat.dye_at(x).color}/>
@@ -85,7 +88,8 @@ pub view RepeatStrip(frame: Frame, repeat: Repeat, ink: Ink) {
   />
   <text
     class="repeat"
-    x={repeat.origin}
+    x={if is_long { (mat.left + mat.right) / 2 } else { repeat.origin }}
+    text-anchor={if is_long { "middle" } else { "start" }}
     y={top + 4.6 * pen}
     font-size={2.1 * pen}
     fill={ink.line}
