@@ -51,24 +51,21 @@ pub fn judge(pieces: [Piece]) -> List<Verdict> {
   }
 
   if pieces.is_empty() { return [] }
-  choices = pieces.map(piece => (piece, alternatives(piece, pieces)))
-  reference_poses = choices[0].1[..]
-  is_reference_near = has_near_match(pieces[0], pieces)
-  is_anchored = reference_poses == [pieces[0].pose] and not is_reference_near
-  pinned = choices[1..].filter(((piece, poses)) => {
-    is_anchored and poses == [piece.pose] and not has_near_match(piece, pieces)
-  })
-  firm = firm_group(pieces, pinned.map(((piece, _)) => piece))
+  choices = pieces.map(piece => choice_for(piece, pieces))
+  is_anchored = choices[0].is_pinned()
+  pinned = choices[1..].filter(choice => is_anchored and choice.is_pinned())
+  firm = firm_group(pieces, pinned.map(choice => choice.piece))
 
   bands = find_bands(pieces)
-  is_reference_loose = reference_poses.size > 1 or is_reference_near or could_slip(pieces[0], pieces, bands)
-  verdicts = choices.map(((piece, poses)) => {
-    standing = standing_of(piece, poses, pieces, firm, bands, is_reference_loose)
-    Verdict { piece, standing, poses }
+  is_reference_loose =
+    choices[0].poses.size > 1 or choices[0].is_near or could_slip(pieces[0], pieces, bands)
+  verdicts = choices.map(choice => {
+    standing = standing_of(choice, pieces, firm, bands, is_reference_loose)
+    Verdict { piece: choice.piece, standing, poses: choice.poses }
   })
 
   prove every i, piece in pieces {
-    if i > 0 and has_id(firm, piece.id) { choices[i].1 == [piece.pose] and has_no_near_match(piece, pieces) }
+    if i > 0 and has_id(firm, piece.id) { choices[i].is_pinned() }
   }
 
   proof filter_same(
@@ -79,12 +76,24 @@ pub fn judge(pieces: [Piece]) -> List<Verdict> {
   verdicts
 }
 
+// Where a piece could lie, with all the others where they are.
+data Choice { piece: Piece, poses: List<Pose>, is_near: Bool }
+
+fn choice_for(piece: Piece, pieces: [Piece]) -> Choice {
+  poses = alternatives(piece, pieces)
+
+  // Among several positions, a near match would add no doubt.
+  Choice { piece, poses, is_near: poses.size <= 1 and has_near_match(piece, pieces) }
+}
+
+fn Choice.is_pinned(self) -> Bool { @poses == [@piece.pose] and not @is_near }
+
 pub spec fn is_sure_of(verdicts: [Verdict], id: u32) -> Bool {
   any verdict in verdicts { verdict.piece.id == id and verdict.standing is not :guess(_) }
 }
 
-// It matches where it lies and nowhere else, not even nearly, and anywhere that it's free to lie is a
-// slide away.
+// It matches where it lies and nowhere else, not even nearly, and anywhere that it's free to lie is
+// a slide away.
 pub spec fn has_one_position(piece: Piece, pieces: [Piece]) -> Bool {
   are_alternatives([piece.pose], piece, pieces) and has_no_near_match(piece, pieces)
 }
@@ -201,22 +210,22 @@ pub fn lift(piece: Piece, pieces: [Piece]) -> Lifted? {
 }
 
 fn standing_of(
-  piece: Piece,
-  poses: [Pose],
+  choice: Choice,
   pieces: [Piece],
   firm: [Piece],
   bands: [Band],
   is_reference_loose: Bool,
 ) -> Standing {
-  claim (result == :reference) == (piece.id == pieces[0].id)
+  claim (result == :reference) == (choice.piece.id == pieces[0].id)
   claim (result == :firm)
-    == (piece.id != pieces[0].id and poses == [piece.pose] and has_id(firm, piece.id))
+    == (choice.piece.id != pieces[0].id and choice.is_pinned() and has_id(firm, choice.piece.id))
 
+  Choice { piece, poses, is_near } = choice
   if piece.id == pieces[0].id { return :reference }
   if not poses.has(piece.pose) { return :guess(:adrift) }
   if poses.size > 1 { return :guess(:several_positions) }
+  if is_near { return :guess(:near_match) }
   if has_id(firm, piece.id) { return :firm }
-  if has_near_match(piece, pieces) { return :guess(:near_match) }
 
   // A fit with another guess doesn't make up for an untraced edge against the firm pieces.
   others = without(pieces, piece.id)
@@ -309,5 +318,5 @@ fn is_pinned_by(piece: Piece, group: [Piece]) -> Bool {
   claim if result { is_held_by(piece, group) }
 
   has_close_fit = without(group, piece.id).any(other => fit_closely(piece, other))
-  has_close_fit and alternatives(piece, group) == [piece.pose] and not has_near_match(piece, group)
+  has_close_fit and choice_for(piece, group).is_pinned()
 }

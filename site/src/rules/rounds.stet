@@ -48,13 +48,19 @@ fn Span.beats(self, best: Reading?) -> Bool {
 
 fn best_with_period(dyes: [Dye?], changes: Set<Int>, sides: Edges, period: Size) -> Reading? {
   proved require period > 0 and every x: Int { changes.has(x) == is_change(dyes, x) }
-  claim if result is some(found) { is_reading(found, dyes, sides) and found.round.size == period }
+  claim if result is some(found) {
+    is_reading(found, dyes, sides) and found.round.size == period
+  }
+
   claim every other: Reading {
     if is_reading(other, dyes, sides) and other.round.size == period { is_no_worse(result, other) }
   }
 
   recurring = changes.keys().filter(x => changes.has(x + period))
-  prove every x: Int { recurring.has(x) == (is_change(dyes, x) and is_change(dyes, x + period)) }
+  prove every x: Int {
+    recurring.has(x) == (is_change(dyes, x) and is_change(dyes, x + period))
+  }
+
   spans = unbroken_spans(dyes, period)
   var best: Reading? = none
   for done, span in spans {
@@ -66,7 +72,10 @@ fn best_with_period(dyes: [Dye?], changes: Set<Int>, sides: Edges, period: Size)
       if can_be_read(tried, dyes, sides, period) { not tried.beats(best) }
     }
 
-    if (span.first > 0 and not sides.left) or (span.end < dyes.size and not sides.right) { continue }
+    if (span.first > 0 and not sides.left) or (span.end < dyes.size and not sides.right) {
+      continue
+    }
+
     if not span.beats(best) or not come_round_again(dyes, recurring, span, period) { continue }
     best = Reading { span, round: folded(dyes, span, period) else continue }
   }
@@ -83,12 +92,16 @@ fn best_with_period(dyes: [Dye?], changes: Set<Int>, sides: Edges, period: Size)
   best
 }
 
-// The longest spans in which no two columns that are whole rounds apart differ in color.
+// The longest spans in which no two columns that are whole rounds apart differ in color. Most are
+// barely a round long, with no room for two changes of color to recur, and those are left out.
 fn unbroken_spans(dyes: [Dye?], period: Size) -> List<Span> {
   proved require period > 0
-  claim every span in result { span.first <= span.end <= dyes.size and is_unbroken(dyes, span, period) }
+  claim every span in result {
+    span.first <= span.end <= dyes.size and is_unbroken(dyes, span, period)
+  }
+
   claim every other: Span {
-    if other.end <= dyes.size and is_unbroken(dyes, other, period) {
+    if other.first + period + 2 < other.end <= dyes.size and is_unbroken(dyes, other, period) {
       any span in result { holds(span, other) }
     }
   }
@@ -104,17 +117,25 @@ fn unbroken_spans(dyes: [Dye?], period: Size) -> List<Span> {
       if latest[i] is some(at) { at < x and at % period == i and dyes[at] is not none }
     }
 
-    invariant every at in 0..x { dyes[at] is none or (latest[at % period] is some(last) and at <= last) }
-    invariant every span in spans { span.first <= span.end <= dyes.size and is_unbroken(dyes, span, period) }
+    invariant every at in 0..x {
+      dyes[at] is none or (latest[at % period] is some(last) and at <= last)
+    }
+
+    invariant every span in spans {
+      span.first <= span.end <= dyes.size and is_unbroken(dyes, span, period)
+    }
+
     invariant every other: Span {
-      if other.first < first and other.end <= dyes.size and is_unbroken(dyes, other, period) {
+      if other.first < first
+          and other.first + period + 2 < other.end <= dyes.size
+          and is_unbroken(dyes, other, period) {
         any span in spans { holds(span, other) }
       }
     }
 
     if dye is none { continue }
     if latest[x % period] is some(earlier) and earlier >= first and dyes[earlier] != dye {
-      spans.push(Span { first, end: x })
+      if first + period + 2 < x { spans.push(Span { first, end: x }) }
       first = earlier + 1
     }
 
@@ -126,13 +147,20 @@ fn unbroken_spans(dyes: [Dye?], period: Size) -> List<Span> {
 }
 
 fn come_round_again(dyes: [Dye?], recurring: [Int], span: Span, period: Size) -> Bool {
-  proved require recurring.all_distinct(x => x)
-    and every x: Int { recurring.has(x) == (is_change(dyes, x) and is_change(dyes, x + period)) }
+  proved require recurring.all_distinct(x => x) and every x: Int {
+    recurring.has(x) == (is_change(dyes, x) and is_change(dyes, x + period))
+  }
+
   claim result == has_two_pairs(dyes, span, period)
 
   inside = recurring.filter(x => span.first < x and x + period < span.end)
   prove every x: Int { inside.has(x) == is_paired(dyes, span, x, period) }
-  prove if inside.size >= 2 { inside[0] != inside[1] and is_paired(dyes, span, inside[0], period) and is_paired(dyes, span, inside[1], period) }
+  prove if inside.size >= 2 {
+    inside[0] != inside[1]
+      and is_paired(dyes, span, inside[0], period)
+      and is_paired(dyes, span, inside[1], period)
+  }
+
   inside.size >= least_recurring_changes
 }
 
@@ -149,7 +177,9 @@ fn color_changes(dyes: [Dye?]) -> Set<Int> {
 
 // Lays the span's rounds on each other. Returns none if they leave a gap.
 fn folded(dyes: [Dye?], span: Span, period: Size) -> List<Dye>? {
-  proved require period > 0 and span.first <= span.end <= dyes.size and is_unbroken(dyes, span, period)
+  proved require period > 0
+    and span.first <= span.end <= dyes.size
+    and is_unbroken(dyes, span, period)
   claim if result is some(found) { is_round_of(found, dyes, span, period) }
   claim if shows_whole_round(dyes, span, period) { result is not none }
 
