@@ -22,7 +22,8 @@ pub fn repeat(found: Repeat, cloth: Extent) -> Text {
     (some(width), none) => ", with a {width} cm border on the left"
     (none, some(width)) => ", with a {width} cm border on the right"
     (some(width), some(other)) if width == other => ", with a {width} cm border on each side"
-    (some(width), some(other)) => ", with borders of {width} cm on the left and {other} cm on the right"
+    (some(width), some(other)) =>
+      ", with borders of {width} cm on the left and {other} cm on the right"
   }
 }
 
@@ -54,9 +55,9 @@ pub fn doubt(reason: Doubt, positions: Int) -> Text {
     :near_match => "Its stripes nearly match elsewhere, with no change of color over 5 mm out."
     :untraced => "Its stripes match only here, but an edge wasn’t traced, so it has no join there."
     :edges_apart => "Its stripes match only here, but its torn edges don’t fit a neighbor’s."
-    :within_band => "The stripes repeat where it’s joined, so it could lie whole rounds further away."
-    :loose_reference =>
-      "Its stripes match only here, but the reference could lie elsewhere."
+    :within_band =>
+      "The stripes repeat where it’s joined, so it could lie whole rounds further away."
+    :loose_reference => "Its stripes match only here, but the reference could lie elsewhere."
     :leans_on_guess => "Its stripes match only here, but that depends on another guess."
   }
 }

@@ -1,5 +1,5 @@
-// Whether a fragment could lie elsewhere, if a stripe had shrunk or stretched. Such a place is never
-// offered, and only counts against certainty.
+// Whether a fragment could lie elsewhere, if a stripe had shrunk or stretched. Such a place is
+// never offered, and only counts against certainty.
 import ./extent { Extent, extent_of, holds_all }
 import ./near_rule {
   are_alike, can_step_together, have_a_change_in_common, have_nearly_the_same_colors, is_clear,
@@ -27,7 +27,9 @@ fn nearly_matches_one_way_up(
   extent: Extent,
 ) -> Bool {
   proved require holds_all(extent, others) and not others.is_empty()
-  claim result == any pose: Pose { pose.is_turned == is_turned and is_near_match(cloth, here, pose, others) }
+  claim result == any pose: Pose {
+    pose.is_turned == is_turned and is_near_match(cloth, here, pose, others)
+  }
 
   for x in extent.left - cloth.at(Pose { is_turned }).shape.width()..extent.right {
     invariant every pose: Pose {
@@ -55,14 +57,19 @@ fn finds_room(cloth: Cloth, start: Pose, others: [Piece], extent: Extent) -> Boo
   first = extent.top - cloth.at(start).shape.length
   for y in first..extent.bottom + 1 {
     invariant every pose: Pose {
-      not (first <= pose.y < y and pose.x == start.x and pose.is_turned == start.is_turned and is_clear(cloth.at(pose), others))
+      not (first <= pose.y < y
+        and pose.x == start.x
+        and pose.is_turned == start.is_turned
+        and is_clear(cloth.at(pose), others))
     }
 
     if lies_clear(cloth.at(Pose { ..start, y }), others) { return true }
   }
 
   prove every pose: Pose {
-    if pose.x == start.x and pose.is_turned == start.is_turned { not is_clear(cloth.at(pose), others) }
+    if pose.x == start.x and pose.is_turned == start.is_turned {
+      not is_clear(cloth.at(pose), others)
+    }
   } by {
     is_clear_nearby(cloth, pose, others, extent)
   }
@@ -118,7 +125,9 @@ fn run_together(a: Piece, b: Piece, from_a: Int, from_b: Int) -> Bool {
     invariant pair_off(a, b, x, y) == pair_off(a, b, from_a, from_b)
 
     if x + 1 == a.right() or y + 1 == b.right() { return true }
-    prove if pair_off(a, b, x, y) and are_alike(a, b, x + 1, y + 1) { pair_off(a, b, x + 1, y + 1) } by {
+    prove if pair_off(a, b, x, y) and are_alike(a, b, x + 1, y + 1) {
+      pair_off(a, b, x + 1, y + 1)
+    } by {
       can_step_together(a, b, x, y)
     }
 

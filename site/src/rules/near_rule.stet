@@ -2,7 +2,8 @@
 // agree with it.
 import ./piece { Cloth, Piece, Pose, keep_clear }
 
-// A fragment that lies at `here` could lie at `pose`, if its stripes had shrunk or stretched a little.
+// A fragment that lies at `here` could lie at `pose`, if its stripes had shrunk or stretched a
+// little.
 pub spec fn is_near_match(cloth: Cloth, here: Pose, pose: Pose, others: [Piece]) -> Bool {
   (pose.is_turned != here.is_turned or not -1 <= pose.x - here.x <= 1)
     and is_nearly_borne_out(cloth.at(Pose { ..pose, y: 0 }), others)
@@ -38,8 +39,8 @@ pub spec fn have_nearly_the_same_colors(a: Piece, b: Piece) -> Bool {
     or (any x in b.left() - 1..=b.left() + 1 { pair_off(a, b, x, b.left()) })
 }
 
-// From these two columns until one of the pieces ends, each thread has a partner that's like it, and
-// the partners are in order. So the colors are too, and no change is more than one cell out.
+// From these two columns until one of the pieces ends, each thread has a partner that's like it,
+// and the partners are in order. So the colors are too, and no change is more than one cell out.
 pub spec fn pair_off(a: Piece, b: Piece, x: Int, y: Int) -> Bool {
   decreases a.right() - x + b.right() - y
 

@@ -78,7 +78,9 @@ view StudyMenu() {
     view label() { "Study" <Icon name={icons.chevron_down}/> }
     <menus.MenuItem on.click={files.download_study()}>"Save to a file"</menus.MenuItem>
     if @had_unreadable_study or bench.is_unreadable {
-      <menus.MenuItem on.click={files.download_unreadable_study()}>"Save the unreadable study"</menus.MenuItem>
+      <menus.MenuItem on.click={files.download_unreadable_study()}>
+        "Save the unreadable study"
+      </menus.MenuItem>
     }
     <menus.MenuItem on.click={files.switch_to(Study { title: "Untitled textile", fragments: [] })}>
       "Start a new study"

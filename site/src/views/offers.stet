@@ -27,7 +27,8 @@ pub view OffersOnTable(entry: Entry, frame: Frame) {
   live upright = paths.outline_path(entry.cloth.upright.value)
   live turned = paths.outline_path(entry.cloth.turned.value)
   live marks = marks_of(entry, [@pointed_at, @focused])
-  live spots = markers.spread(@marks.map(mark => paths.center_of(mark.piece)), 4.8 * frame.pen, frame.mat)
+  live spots =
+    markers.spread(@marks.map(mark => paths.center_of(mark.piece)), 4.8 * frame.pen, frame.mat)
   live here = entry.placed?.piece.pose
 
   // A line that's taken out of the list doesn't hear the pointer or the focus leave it.

@@ -56,7 +56,12 @@ pub view Sheet(edit draft: Draft) {
 
   fn begin(pointer: Int, start: Point, used: Tool, within: F64) {
     outline = copy @draft.outline
-    stroke: Stroke? = if used == :outline { pen.press(edit @draft.outline, start, within) } else { none }
+    stroke: Stroke? = if used == :outline {
+      pen.press(edit @draft.outline, start, within)
+    } else {
+      none
+    }
+
     @gesture = Gesture { pointer, start, stroke, outline, warp: @draft.warp }
   }
 

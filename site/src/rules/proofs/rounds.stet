@@ -30,7 +30,9 @@ proof fn reads_wider(reading: Reading, span: Span, dyes: [Dye?], sides: Edges) {
   claim can_be_read(span, dyes, sides, reading.round.size)
 
   prove every x: Int {
-    if is_paired(dyes, reading.span, x, reading.round.size) { is_paired(dyes, span, x, reading.round.size) }
+    if is_paired(dyes, reading.span, x, reading.round.size) {
+      is_paired(dyes, span, x, reading.round.size)
+    }
   }
 }
 
@@ -70,7 +72,9 @@ pub spec fn is_paired(dyes: [Dye?], span: Span, x: Int, period: Int) -> Bool {
 pub spec fn has_two_pairs(dyes: [Dye?], span: Span, period: Int) -> Bool {
   any first: Int {
     any second: Int {
-      first < second and is_paired(dyes, span, first, period) and is_paired(dyes, span, second, period)
+      first < second
+        and is_paired(dyes, span, first, period)
+        and is_paired(dyes, span, second, period)
     }
   }
 }

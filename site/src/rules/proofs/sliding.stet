@@ -6,8 +6,8 @@ import ../match_rule {
 }
 import ../near_rule { is_clear }
 import ../piece {
-  Cloth, Piece, Pose, covers, has_no_cell_beyond, have_cells_within, have_same_colors,
-  keep_clear, keep_the_rules, reaches_each_side, share_no_cell,
+  Cloth, Piece, Pose, covers, has_no_cell_beyond, have_cells_within, have_same_colors, keep_clear,
+  keep_the_rules, reaches_each_side, share_no_cell,
 }
 
 spec fn is_table(others: [Piece], extent: Extent) -> Bool {
@@ -40,9 +40,13 @@ pub proof fn comes_to_rest(cloth: Cloth, pose: Pose, others: [Piece], extent: Ex
   }
 }
 
-// A fragment that's clear of the layout far above or below it is still clear just above or below it.
+// A fragment that's clear of the layout far above or below it is still clear just above or below
+// it.
 pub proof fn is_clear_nearby(cloth: Cloth, pose: Pose, others: [Piece], extent: Extent) {
-  require holds_all(extent, others) and not others.is_empty() and has_room(extent, cloth.at(pose).shape.length)
+  require holds_all(extent, others)
+    and not others.is_empty()
+    and has_room(extent, cloth.at(pose).shape.length)
+
   spec y = min(max(pose.y, extent.top - cloth.at(pose).shape.length), extent.bottom)
   claim if is_clear(cloth.at(pose), others) { is_clear(cloth.at(Pose { ..pose, y }), others) }
 
