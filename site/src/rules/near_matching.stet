@@ -2,8 +2,8 @@
 // never offered, and only counts against certainty.
 import ./extent { Extent, extent_of, holds_all }
 import ./near_rule {
-  are_alike, can_step_together, have_a_change_in_common, have_nearly_the_same_colors, is_clear,
-  is_near_match, is_nearly_borne_out, pair_off,
+  are_alike, have_a_change_in_common, have_nearly_the_same_colors, is_clear, is_near_match,
+  is_nearly_borne_out, pair_off,
 }
 import ./piece { Cloth, Piece, Pose, are_clear, shared_columns }
 import ./proofs/sliding { has_room, is_clear_nearby }
@@ -125,12 +125,6 @@ fn run_together(a: Piece, b: Piece, from_a: Int, from_b: Int) -> Bool {
     invariant pair_off(a, b, x, y) == pair_off(a, b, from_a, from_b)
 
     if x + 1 == a.right() or y + 1 == b.right() { return true }
-    prove if pair_off(a, b, x, y) and are_alike(a, b, x + 1, y + 1) {
-      pair_off(a, b, x + 1, y + 1)
-    } by {
-      can_step_together(a, b, x, y)
-    }
-
     (x, y) = match (changes_at(a, x + 1), changes_at(b, y + 1)) {
       (true, false) => (x, y + 1)
       (false, true) => (x + 1, y)

@@ -59,9 +59,3 @@ pub spec fn are_alike(a: Piece, b: Piece, x: Int, y: Int) -> Bool {
     and -1 <= x - y <= 1
     and a.shape.columns[x - a.left()].dye == b.shape.columns[y - b.left()].dye
 }
-
-// Within a stripe, it makes no difference which of the two pieces moves on first.
-pub proof fn can_step_together(a: Piece, b: Piece, x: Int, y: Int) {
-  require pair_off(a, b, x, y) and are_alike(a, b, x + 1, y + 1)
-  claim pair_off(a, b, x + 1, y + 1)
-}

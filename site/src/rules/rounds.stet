@@ -57,10 +57,6 @@ fn best_with_period(dyes: [Dye?], changes: Set<Int>, sides: Edges, period: Size)
   }
 
   recurring = changes.keys().filter(x => changes.has(x + period))
-  prove every x: Int {
-    recurring.has(x) == (is_change(dyes, x) and is_change(dyes, x + period))
-  }
-
   spans = unbroken_spans(dyes, period)
   var best: Reading? = none
   for done, span in spans {
@@ -111,26 +107,12 @@ fn unbroken_spans(dyes: [Dye?], period: Size) -> List<Span> {
   // The last column with a known color, at each place in the round.
   var latest: List<Size?> = List.filled(period, none)
   for x, dye in dyes {
-    invariant first <= x and is_unbroken(dyes, Span { first, end: x }, period)
-    invariant latest.size == period
     invariant every i in 0..period {
       if latest[i] is some(at) { at < x and at % period == i and dyes[at] is not none }
     }
 
     invariant every at in 0..x {
       dyes[at] is none or (latest[at % period] is some(last) and at <= last)
-    }
-
-    invariant every span in spans {
-      span.first <= span.end <= dyes.size and is_unbroken(dyes, span, period)
-    }
-
-    invariant every other: Span {
-      if other.first < first
-          and other.first + period + 2 < other.end <= dyes.size
-          and is_unbroken(dyes, other, period) {
-        any span in spans { holds(span, other) }
-      }
     }
 
     if dye is none { continue }
@@ -154,7 +136,6 @@ fn come_round_again(dyes: [Dye?], recurring: [Int], span: Span, period: Size) ->
   claim result == has_two_pairs(dyes, span, period)
 
   inside = recurring.filter(x => span.first < x and x + period < span.end)
-  prove every x: Int { inside.has(x) == is_paired(dyes, span, x, period) }
   prove if inside.size >= 2 {
     inside[0] != inside[1]
       and is_paired(dyes, span, inside[0], period)

@@ -2,9 +2,7 @@
 import ./extent { extent_of, finished_sides }
 import ./layout { are_one_cloth }
 import ./piece { Piece }
-import ./rounds {
-  Reading, Span, best_reading, has_two_pairs, is_no_worse, is_paired, is_reading, is_round_of,
-}
+import ./rounds { Reading, Span, best_reading, has_two_pairs, is_no_worse, is_paired, is_round_of }
 import ./stripes { Dye }
 
 part proofs/weave
@@ -170,20 +168,13 @@ pub fn find_repeat(pieces: [Piece]) -> Repeat? {
   }
 
   weave = weave_of(pieces)
-  sides = finished_sides(pieces)
-  best = best_reading(weave.dyes, sides)
+  best = best_reading(weave.dyes, finished_sides(pieces))
   prove every repeat: Repeat {
     if is_shown_by(repeat, pieces) {
       is_no_worse(best, Reading { span: span_of(repeat.field, weave), round: repeat.dyes })
     }
   } by {
     rounds_explain(repeat, span_of(repeat.field, weave), weave, pieces)
-    pairs_recur(repeat, span_of(repeat.field, weave), weave, pieces)
-    prove is_reading(
-      Reading { span: span_of(repeat.field, weave), round: repeat.dyes },
-      weave.dyes,
-      sides,
-    )
   }
 
   Reading { span, round } = try best

@@ -28,12 +28,6 @@ spec fn can_be_read(span: Span, dyes: [Dye?], sides: Edges, period: Int) -> Bool
 proof fn reads_wider(reading: Reading, span: Span, dyes: [Dye?], sides: Edges) {
   require is_reading(reading, dyes, sides) and holds(span, reading.span) and span.end <= dyes.size
   claim can_be_read(span, dyes, sides, reading.round.size)
-
-  prove every x: Int {
-    if is_paired(dyes, reading.span, x, reading.round.size) {
-      is_paired(dyes, span, x, reading.round.size)
-    }
-  }
 }
 
 spec fn holds(outer: Span, inner: Span) -> Bool {

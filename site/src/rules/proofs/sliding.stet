@@ -55,9 +55,6 @@ pub proof fn is_clear_nearby(cloth: Cloth, pose: Pose, others: [Piece], extent: 
     if y != pose.y and keep_clear(piece, other) { keep_clear(moved, other) }
   } by {
     edges_go_by_boxes(piece, other)
-    edges_go_by_boxes(moved, other)
-    prove share_no_cell(moved, other)
-    prove boxes_agree(moved, other)
   }
 }
 

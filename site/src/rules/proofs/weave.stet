@@ -25,7 +25,6 @@ proof fn rounds_explain(repeat: Repeat, span: Span, weave: Weave, pieces: [Piece
     explains(repeat, pieces)
   }
 
-  prove every at in 0..weave.dyes.size { weave.dyes[at] == seen_dye(pieces, weave.left + at) }
   prove every piece in pieces {
     every i in 0..piece.shape.columns.size {
       if are_one_cloth(pieces) {
