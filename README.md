@@ -18,8 +18,9 @@ It opens on an invented sample. For your own textile, choose **Study**, then **S
 1. **Trace a fragment,** over a photo if you have one. Drag along a warp thread to give its
    direction, list its stripes, and tick any finished edges. The arrow keys and Enter trace too.
 2. **Pick a fragment** in the tray to see its numbered positions. Click one, or drag the fragment
-   near it. Only the first 20 are marked on the table, and any other while it's pointed at or has the
-   focus in the list. Dragging reaches them all. Drag a piece back to the tray to lift it. Ctrl+Z undoes.
+   near it. Only the first 20 are marked on the table, and any other while it's pointed at or has
+   the focus in the list. Dragging reaches them all. Drag a piece back to the tray to lift it.
+   Ctrl+Z undoes.
 3. **Search for the smallest cloth** places what it can, and may move your guesses. It builds a few
    arrangements and keeps the best, so a smaller one may exist.
 4. **Mounting diagram** has a drawing and a schedule to print. The saved SVG is at full size.
@@ -39,10 +40,11 @@ lifted, and says so. If the browser's study can't be read at all, **Study** can 
 
 The brief leaves the rest open, and the page decides it like this.
 
-- **The grid.** Tracings are snapped to 5 mm cells. The rules, sizes and drawings are all about those
-  cells, and not about the pen line. A finished edge is a straight line through the outermost cells.
-- **Stripes** run with the warp, and for an offer they agree in width as well as color. Fragments are traced
-  face up, so they may be given a half turn but are never flipped.
+- **The grid.** Tracings are snapped to 5 mm cells. The rules, sizes and drawings are all about
+  those cells, and not about the pen line. A finished edge is a straight line through the outermost
+  cells.
+- **Stripes** run with the warp, and for an offer they agree in width as well as color. Fragments
+  are traced face up, so they may be given a half turn but are never flipped.
 - **A matching position** shares a change of color with a placed piece, or follows the repeat. One
   shared color is enough if either piece is plain. Stripes can't say how far along the warp a
   fragment lay, so it's slid toward a piece until it touches, or until a loom end stops it. One that
@@ -52,34 +54,34 @@ The brief leaves the rest open, and the page decides it like this.
   offered. If the table shows one repeat with a piece and another without it, that piece has the
   positions of both.
 - **A border** is left out if no repeat runs through all the placed stripes. It's the least total
-  width, next to a selvedge on the table, that lets one be read, and on a tie, less is left out on the
-  left. What remains is **the field.** Its repeat gives offers and doubts as any does, but it alone
-  offers nothing within a border. When the guesses are lifted, the repeat that they showed is
-  remembered without its borders, so a guessed border never makes a piece firm.
+  width, next to a selvedge on the table, that lets one be read, and on a tie, less is left out on
+  the left. What remains is **the field.** Its repeat gives offers and doubts as any does, but it
+  alone offers nothing within a border. When the guesses are lifted, the repeat that they showed is
+  remembered without its borders, so that a guessed border rules no position out.
 - **The reference** is the first piece on the table, and the others are measured from it.
-- **A near match** is a place where a piece overlaps nothing, passes no finished edge, shares a change
-  of color with a placed piece, and has the same colors in the same order as each piece whose threads
-  it shares, with each change at most 5 mm out. A change that's 5 mm out may fall just past the side
-  of one of them, and that counts. Places the same way up and within 5 mm across of where it lies
-  don't. Near matches aren't offered.
-- **A firm piece** has one matching position and no near match. That would still be so if every guess
-  were lifted, even by a repeat that only the guesses show. Its torn edge also fits the reference or
-  another firm piece. Any other piece is a guess. A join has two sides, so nothing is firm unless the
-  reference passes the same test. To see its positions, lift it. This is worked out again after each
-  change, so a firm piece can become a guess.
+- **A near match** is a place where a piece overlaps nothing, passes no finished edge, shares a
+  change of color with a placed piece, and has the same colors in the same order as each piece whose
+  threads it shares, with each change at most 5 mm out. A change that's 5 mm out may fall just past
+  the side of one of them, and that counts. Places the same way up and within 5 mm across of where
+  it lies don't. Near matches aren't offered.
+- **A firm piece** has one matching position and no near match. That would still be so if every
+  guess were lifted, even by a repeat that only the guesses show. Its torn edge also fits the
+  reference or another firm piece. Any other piece is a guess. A join has two sides, so nothing is
+  firm unless the reference passes the same test. To see its positions, lift it. This is worked out
+  again after each change, so a firm piece can become a guess.
 - **A band** is the field, or any other part of the cloth that shows two whole rounds of a pattern.
   A piece that's joined only within one is a guess, if it's free to lie a round to either side.
-- **Edges fit** if they're within 5 mm for 5 cm unbroken, or for 3 cm in all and at least half of the
-  width that the two pieces share.
+- **Edges fit** if they're within 5 mm for 5 cm unbroken, or for 3 cm in all and at least half of
+  the width that the two pieces share.
 - **A measured rectangle** is any outline that's just four corners at right angles, at any slant. A
   point partway along a straight side is no corner. It has no torn edge, so it's offered like any
-  fragment, but fits none and has no join. The page says that an edge wasn't traced where two pieces
-  touch and share at least 3 cm of width, so that tracing could give them a fit.
+  fragment, but fits none and has no join. Where it touches a piece and shares at least 3 cm of
+  width with it, the page says that an edge wasn't traced.
 - **The smallest cloth** is the rectangle round the placed pieces, with and without the guesses.
   Fragments in the tray aren't counted.
-- **The search** prefers more fragments, then a smaller cloth, then longer seams. From an empty table
-  it starts from the largest fragment, then from the largest that no arrangement has held yet, and so
-  on until none is left.
+- **The search** prefers more fragments, then a smaller cloth, then longer seams. From an empty
+  table it starts from the largest fragment, then from the largest that no arrangement has held yet,
+  and so on until none is left.
 - **A corrected fragment** is lifted if it no longer fits where it lies. The other pieces stay.
 - **The table ends** 25 m from where the first piece was laid, and a move past that is refused.
 
@@ -88,13 +90,13 @@ The brief leaves the rest open, and the page decides it like this.
 - **Stripes that reach no selvedge are never a border.** Until a piece with that selvedge is on the
   table they hide the repeat, and a join beside them can be firm, unless two whole rounds show.
 - **A fragment that has a border of its own** is offered only where it shares stripes.
-- **Two fragments that split along a warp thread** share no stripe, so only the repeat can offer them
-  side by side.
-- **The search may turn a firm piece into a guess,** by adding one that gives it a second position or
-  a near match.
+- **Two fragments that split along a warp thread** share no stripe, so only the repeat can offer
+  them side by side.
+- **The search may turn a firm piece into a guess,** by adding one that gives it a second position
+  or a near match.
 - **A band other than the field** needs two whole rounds on the table.
-- **A wholly plain cloth is slow.** Each change surveys the whole study again. With 40 fragments of a
-  130 × 250 cm cloth, that takes about 1.5 s in Chromium, or over 30 s if the cloth is plain.
+- **A wholly plain cloth is slow.** Each change surveys the whole study again. With 40 fragments of
+  a 130 × 250 cm cloth, that takes about 2 s, or over 30 s if the cloth is plain.
 
 ## What's proved, and what's only tested
 
@@ -104,39 +106,39 @@ The claims hold for every input, in any call that ends without a panic. These ar
   cloth reaches each side of its box. A half turn moves every cell, color and finished edge to the
   opposite side. Lifting a piece gives back the fragment as it was recorded.
 - **The table.** Each piece is a recorded fragment, where it was placed, and none is there twice. No
-  two differ in the color of a shared thread, cover the same cell, or have a cell beyond each other's
-  finished edge. The test for this refuses a position only if it breaks one of those rules.
-- **Offers.** Every fragment but the reference is offered each of its matching positions once, and no
-  others, and no offer breaks a rule. Anywhere else that its stripes match and it's free to lie, it
-  can slide along the warp to an offer. That stops at the repeat's next round, as the offers do.
+  two differ in the color of a shared thread, cover the same cell, or have a cell beyond each
+  other's finished edge. The test for this refuses a position only if it breaks one of those rules.
+- **Offers.** Every fragment but the reference is offered each of its matching positions once, and
+  no others, and no offer breaks a rule. Anywhere else that its stripes match and it's free to lie,
+  it can slide along the warp to an offer. That stops at the repeat's next round, as the offers do.
 - **The repeat.** Every placed piece follows it within the field, where each of its columns has been
-  seen and two changes of color recur. A border is only on a side that has a selvedge. If there's any
-  such repeat, the one found leaves out least, then least on the left, and is then the shortest. No
-  offer that rests on the repeat alone has a thread within a border.
-- **Firm pieces.** A firm piece matches only where it lies, by the repeat that the table shows and by
-  the one that it would show without that piece, and it has no near match. With every guess lifted
-  that's still so, even by the whole table's repeat, and its edge fits the reference or another firm
-  piece, by the measures above. If any piece is firm, all of that is true of the reference too. The
-  firm pieces can be laid one at a time from the reference, each with one position, no near match and
-  a fitting edge when it's laid. Positions are counted for one piece at a time, and not for several
-  that move together.
-- **Labels.** The words for the tray and the schedule are "Firm" for just the firm pieces, and "Guess"
-  for just the guesses. A listed join has two traced edges that fit, and is firm only if neither side
-  is a guess. Telling a rectangle from a tracing is only tested.
+  seen and two changes of color recur. A border is only on a side that has a selvedge. If there's
+  any such repeat, the one found leaves out least, then least on the left, and is then the shortest.
+  No offer that rests on the repeat alone has a thread within a border.
+- **Firm pieces.** A firm piece matches only where it lies, by the repeat that the table shows and
+  by the one that it would show without that piece, and it has no near match. With every guess
+  lifted that's still so, even by the whole table's repeat, and its edge fits the reference or
+  another firm piece, by the measures above. If any piece is firm, all of that is true of the
+  reference too. The firm pieces can be laid one at a time from the reference, each with one
+  position, no near match and a fitting edge when it's laid. Positions are counted for one piece at
+  a time, and not for several that move together.
+- **Labels.** The words for the tray and the schedule are "Firm" for just the firm pieces, and
+  "Guess" for just the guesses. A listed join has two traced edges that fit, and is firm only if
+  neither side is a guess. Telling a rectangle from a tracing is only tested.
 - **Sizes.** The smallest cloth holds each piece that it's given, and some piece reaches each side.
   The size from firm joins is given just the reference and the firm pieces.
 - **Opening a study.** Lifting its misplaced pieces changes no record, and moves no piece elsewhere.
   That just the misplaced ones are lifted is only tested.
-- **The search.** Its answer keeps the rules, uses no fragment twice, and leaves the firm pieces where
-  they were. It never holds fewer fragments than the table did, and its cloth has a larger area only
-  if it holds more. A piece that it adds may still turn a firm one into a guess.
+- **The search.** Its answer keeps the rules, uses no fragment twice, and leaves the firm pieces
+  where they were. It never holds fewer fragments than the table did, and its cloth has a larger
+  area only if it holds more. A piece that it adds may still turn a firm one into a guess.
 
 The claims' meanings of "matching" and "near match" are in match_rule.stet and near_rule.stet, in
 site/src/rules, apart from the code that hunts for them. The rest is only tested.
 
 - That those meanings are the ones given above. The offers, the repeat and the near matches are
-  compared with slow models, on small random tables, on cloths with random borders or uneven stripes,
-  and with examples that were worked by hand.
+  compared with slow models, on small random tables, on cloths with random borders or uneven
+  stripes, and with examples that were worked by hand.
 - That a piece is called firm whenever it should be, and the reason that's given for a guess.
 - Finding the bands, and that a join within one isn't firm.
 - Which cells a tracing is snapped to, and the order and wording of the offers.
