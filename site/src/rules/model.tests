@@ -122,7 +122,7 @@ fn model_offers(moving: Scrap, placed: [Patch], repeat: Repeat?) -> List<Pose> {
   table = placed.flat_map(patch => patch.cells)
   var offers = List<Pose>()
   for is_turned in [false, true] {
-    for x in -24..=24 {
+    for x in -35..=35 {
       stripes = patch_of(moving, Pose { x, is_turned })
       by_repeat = repeat is some(pattern) and is_in_next_round(stripes.cells, table, pattern)
       if not (by_repeat or placed.any(theirs => bears_out(theirs, stripes))) { continue }
