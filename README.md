@@ -1,8 +1,9 @@
 # Textile Fragment Layout Table
 
 A measured table for trying arrangements of ancient cloth fragments without handling them. It offers
-each position where a fragment's stripes agree with the pieces already placed, keeps firm joins apart
-from guesses, and gives the smallest cloth that the arrangement could have come from.
+each position where a fragment's stripes agree with the pieces already placed, exactly or within
+5 mm, and shows where they differ. It keeps firm joins apart from guesses, and gives the smallest
+cloth that the arrangement could have come from.
 
 It's a web page with no server, written in Stet. Stet's pages are experimental, and this one has only
 been tried in Chromium.
@@ -32,23 +33,26 @@ lifted, and says so. If the browser's study can't be read at all, **Study** can 
 
 ## The rules
 
-1. An offered position matches the recorded stripe colors in exact order, and overlaps no fragment.
+1. In every offer and on the table, pieces that share threads have the same colors in the same
+   order, with no change of color over 5 mm out. No two overlap.
 2. Nothing is placed beyond a finished edge.
 3. A fragment is never labeled firm if it, or the reference, has a second position or a near match,
    however well its edge fits.
-4. No join is firm unless both of its edges were traced.
+4. No join is firm unless both of its edges were traced, and its two pieces differ in no thread.
+5. Placing a piece never changes any fragment's record.
 
 The brief leaves the rest open, and the page decides it like this.
 
 - **The grid.** Tracings are snapped to 5 mm cells. The rules, sizes and drawings are all about
   those cells, and not about the pen line. A finished edge is a straight line through the outermost
   cells.
-- **Stripes** run with the warp, and for an offer they agree in width as well as color. Fragments
-  are traced face up, so they may be given a half turn but are never flipped.
-- **A matching position** shares a change of color with a placed piece, or follows the repeat. One
-  shared color is enough if either piece is plain. Stripes can't say how far along the warp a
-  fragment lay, so it's slid toward a piece until it touches, or until a loom end stops it. One that
-  has a loom end, or no cloth above or below it, may lie level with the end of the layout instead.
+- **Stripes** run with the warp. Fragments are traced face up, so they may be given a half turn but
+  are never flipped.
+- **An exact position** differs from no placed piece in any thread, and shares a change of color
+  with one, or follows the repeat. One shared color is enough if either piece is plain. Stripes
+  can't say how far along the warp a fragment lay, so it's slid toward a piece until it touches, or
+  until a loom end stops it. One that has a loom end, or no cloth above or below it, may lie level
+  with the end of the layout instead.
 - **The repeat** is read from the placed pieces, once they show all of a round, two changes of color
   recur, and no stripe breaks the pattern. Past a side that has no selvedge, only its next round is
   offered. If the table shows one repeat with a piece and another without it, that piece has the
@@ -63,12 +67,29 @@ The brief leaves the rest open, and the page decides it like this.
   change of color with a placed piece, and has the same colors in the same order as each piece whose
   threads it shares, with each change at most 5 mm out. A change that's 5 mm out may fall just past
   the side of one of them, and that counts. Places the same way up and within 5 mm across of where
-  it lies don't. Near matches aren't offered.
-- **A firm piece** has one matching position and no near match. That would still be so if every
+  it lies cast no doubt as near matches.
+- **A near position** is a near match where some thread differs in color from a placed piece's. It
+  comes to rest along the warp as an exact one does. Its **difference** is the total width of its
+  threads that differ from any placed piece.
+- **One place is one offer.** Of two positions that are the same way up and 5 mm apart across,
+  wherever they are along the warp, a near one is left out if the other is exact, or has a smaller
+  difference, or has the same and lies to its left. That's so even if the other is left out too. But
+  a placed piece keeps the position where it lies, and near ones 5 mm across from that are left out.
+  It keeps it even if it shares no change of color, so long as it still rests there.
+- **Offers are listed** with close fits first, longest seam first. After that, exact goes before
+  near, and then left to right.
+- **Where pieces differ,** each keeps its own colors, and those threads are marked. The repeat, the
+  borders, the bands and the stripes of lost cloth take the color from the earliest laid. Moving a
+  piece doesn't change its turn, but lifting it does.
+- **A firm piece** has one position, exact or near, and no near match. That would still be so if every
   guess were lifted, even by a repeat that only the guesses show. Its torn edge also fits the
   reference or another firm piece. Any other piece is a guess. A join has two sides, so nothing is
   firm unless the reference passes the same test. To see its positions, lift it. This is worked out
   again after each change, so a firm piece can become a guess.
+- **Firm pieces agree exactly** with the reference and with one another. Of two that could be firm
+  but differ, the earlier laid has first claim. A guess that differs from a firm piece leaves it
+  firm, unless it gives it somewhere else to lie. A second resting place along the same threads is
+  such a place, even if it's left out of the offers.
 - **A band** is the field, or any other part of the cloth that shows two whole rounds of a pattern.
   A piece that's joined only within one is a guess, if it's free to lie a round to either side.
 - **Edges fit** if they're within 5 mm for 5 cm unbroken, or for 3 cm in all and at least half of
@@ -79,14 +100,17 @@ The brief leaves the rest open, and the page decides it like this.
   width with it, the page says that an edge wasn't traced.
 - **The smallest cloth** is the rectangle round the placed pieces, with and without the guesses.
   Fragments in the tray aren't counted.
-- **The search** prefers more fragments, then a smaller cloth, then longer seams. From an empty
-  table it starts from the largest fragment, then from the largest that no arrangement has held yet,
-  and so on until none is left.
-- **A corrected fragment** is lifted if it no longer fits where it lies. The other pieces stay.
+- **The search** uses exact and near positions. It prefers more fragments, then a smaller cloth,
+  then longer seams. From an empty table it starts from the largest fragment, then from the largest
+  that no arrangement has held yet, and so on until none is left.
+- **A corrected fragment** stays where it lies if it's within the 5 mm of every other piece and
+  breaks no other rule. Otherwise it's lifted, and the other pieces stay.
 - **The table ends** 25 m from where the first piece was laid, and a move past that is refused.
 
 ## Limits
 
+- **The repeat, the borders and the bands are read at exact widths,** so a cloth whose rounds are
+  uneven may show none. An offer by the repeat alone is always exact.
 - **Stripes that reach no selvedge are never a border.** Until a piece with that selvedge is on the
   table they hide the repeat, and a join beside them can be firm, unless two whole rounds show.
 - **A fragment that has a border of its own** is offered only where it shares stripes.
