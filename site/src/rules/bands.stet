@@ -1,7 +1,8 @@
 // Parts of the weave that repeat, even if the whole of it doesn't. A join within one may be short
 // of a round.
 import ./extent { extent_of }
-import ./layout { fits, without }
+import ./layout { lies_clear, without }
+import ./likeness { agrees_with_all }
 import ./piece { Piece, Pose }
 import ./weave { Field, find_repeat, weave_of }
 
@@ -45,8 +46,9 @@ pub fn could_slip(piece: Piece, pieces: [Piece], bands: [Band]) -> Bool {
   for band in bands {
     if first < band.left or band.right < end { continue }
     for x in [piece.left() - band.period, piece.left() + band.period] {
+      if not agrees_with_all(cloth.at(Pose { ..piece.pose, x }), others) { continue }
       for y in extent.top - piece.shape.length..=extent.bottom {
-        if fits(cloth.at(Pose { ..piece.pose, x, y }), others) { return true }
+        if lies_clear(cloth.at(Pose { ..piece.pose, x, y }), others) { return true }
       }
     }
   }

@@ -13,4 +13,10 @@ test "a band doesn't run through columns that no piece has" {
   expect find_bands([laid(["RG"], 0, 0), laid(["RG"], 4, 0), laid(["RG"], 8, 0)]).is_empty()
 }
 
+test "where pieces differ, a band has the color of the earliest laid" {
+  (even, uneven) = (laid(["RRGIIRRGII"], 0, 0), laid(["RRGGI"], 0, 1))
+  expect find_bands([even, uneven]) == [Band { left: 0, right: 10, period: 5 }]
+  expect find_bands([uneven, even]).is_empty()
+}
+
 expect find_bands([]).is_empty()

@@ -2,11 +2,18 @@ import ./extent { Extent, extent_of }
 import ./shape { Edges }
 import ./sketches { laid }
 
-test "stripes have to agree in color, order and width" {
+test "stripes have to agree in color and order, with no change of color over 5 mm out" {
   placed = [laid(["RRGI"], 0, 0)]
   expect fits(laid(["RGIC"], 1, 1), placed)
-  expect not fits(laid([each("RIG", "RGG", "IGR")], 1, 1), placed)
-  expect not fits(laid(["RGI"], 0, 50), placed)
+  expect not fits(laid([each("RIG", "IGR", "RGCI")], 1, 1), placed)
+  expect fits(laid(["RGG"], 1, 1), placed) and fits(laid(["RGI"], 0, 50), placed)
+  expect not fits(laid([each("RGI", "RGII")], -1, 50), placed)
+}
+
+test "the 5 mm is allowed against each piece, so errors can't add up" {
+  (first, second) = (laid(["RRGGGIII"], 0, 0), laid(["RRGGIIII"], 0, 1))
+  third = laid(["RRGIIIII"], 0, 2)
+  expect fits(second, [first]) and fits(third, [second]) and not fits(third, [first, second])
 }
 
 test "torn edges may interlock, but no cell is covered twice" {
@@ -33,7 +40,7 @@ test "a finished edge stops cloth on its own side only, whichever piece came fir
 test "a layout turns away a piece that breaks a rule, and measures the rest" {
   var layout = Layout()
   expect layout.add(laid(["RGI", "RG."], 0, 0))
-  expect not layout.add(laid(["GG"], 0, 2))
+  expect not layout.add(laid(["II"], 0, 2))
   expect layout.add(laid(["CCR"], -2, 2))
   expect extent_of(layout.pieces) == Extent { left: -2, top: 0, right: 3, bottom: 3 }
 }

@@ -1,8 +1,9 @@
 // What counts as a matching position, a cell at a time. It calls none of the code in matching.stet,
 // which is proved to agree with it, so a slip there can't change both.
 import ./extent { Extent, extent_of }
-import ./layout { are_one_cloth }
-import ./piece { Cloth, Piece, Pose, covers, have_cells_within, have_same_colors, keep_the_rules }
+import ./layout { are_one_cloth, keep_the_rules }
+import ./near_rule { is_clear }
+import ./piece { Cloth, Piece, Pose, covers, have_cells_within, have_same_colors }
 import ./weave { Repeat, follows }
 
 // Every match is listed once, and nothing else is.
@@ -95,7 +96,7 @@ pub spec fn is_match(cloth: Cloth, pose: Pose, others: [Piece], repeat: Repeat?)
 pub spec fn is_possible(cloth: Cloth, pose: Pose, others: [Piece], repeat: Repeat?) -> Bool {
   extent_of(others) is some(extent)
     and is_borne_out(cloth.at(Pose { ..pose, y: 0 }), others, extent, repeat)
-    and is_free(cloth.at(pose), others)
+    and is_clear(cloth.at(pose), others)
 }
 
 // Nothing is in the way of sliding the fragment along the warp from one pose to the other.
@@ -103,7 +104,7 @@ pub spec fn slides_freely(cloth: Cloth, from: Pose, to: Pose, others: [Piece]) -
   from.x == to.x
     and from.is_turned == to.is_turned
     and every y in min(from.y, to.y)..=max(from.y, to.y) {
-      is_free(cloth.at(Pose { ..from, y }), others)
+      is_clear(cloth.at(Pose { ..from, y }), others)
     }
 }
 
@@ -154,7 +155,7 @@ pub spec fn is_free(piece: Piece, others: [Piece]) -> Bool {
 pub spec fn is_at_rest(piece: Piece, others: [Piece], extent: Extent) -> Bool {
   opaque
 
-  is_free(piece, others)
+  is_clear(piece, others)
     and (lies_level(piece, others, extent) or any other in others { are_touching(piece, other) })
 }
 

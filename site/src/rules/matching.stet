@@ -1,14 +1,14 @@
 // Where a fragment could go. Stripes fix a position across the cloth but say nothing about how far
 // along it, so a position is one where the fragment has been slid along the warp until it rests.
 import ./extent { Extent, extent_of, finished_sides, holds_all }
-import ./layout { are_one_cloth, fits }
+import ./layout { are_one_cloth, keep_the_rules, lies_clear }
+import ./likeness { agrees_with_all }
 import ./match_rule {
   are_the_matches, are_touching, has_a_cell_above, have_a_sequence_in_common, is_at_rest,
-  is_borne_out, is_match_within, is_free, lies_level,
+  is_borne_out, is_match_within, lies_level,
 }
-import ./piece {
-  Cloth, Piece, Pose, come_within, covers, keep_the_rules, shared_columns, stripes_agree,
-}
+import ./near_rule { is_clear }
+import ./piece { Cloth, Piece, Pose, come_within, covers, shared_columns }
 import ./proofs/sliding { can_slide_to_rest, comes_to_rest, has_room }
 import ./weave { Repeat }
 
@@ -24,7 +24,7 @@ pub fn matching_poses(cloth: Cloth, others: [Piece], repeat: Repeat?) -> List<Po
   poses = poses_one_way_up(cloth, false, others, extent, repeat)
     + poses_one_way_up(cloth, true, others, extent, repeat)
   prove every pose: Pose {
-    if are_one_cloth(others) and is_free(cloth.at(pose), others) {
+    if are_one_cloth(others) and is_clear(cloth.at(pose), others) {
       can_slide_to_rest(cloth, pose, others, extent)
     }
   } by {
@@ -103,7 +103,7 @@ fn slide_along_warp(cloth: Cloth, start: Pose, others: [Piece], extent: Extent) 
 fn lines_up(piece: Piece, others: [Piece], extent: Extent, repeat: Repeat?) -> Bool {
   claim result == is_borne_out(piece, others, extent, repeat)
 
-  if not others.all(other => stripes_agree(piece, other)) { return false }
+  if not agrees_with_all(piece, others) { return false }
   if others.any(other => share_a_sequence(piece, other)) { return true }
 
   // Past an open side the repeat could go on for ever, so only its next round is offered.
@@ -131,7 +131,7 @@ fn can_rest(piece: Piece, others: [Piece], extent: Extent) -> Bool {
   claim result == is_at_rest(piece, others, extent)
 
   is_stopped = others.any(other => touch(piece, other)) or is_level(piece, others, extent)
-  is_stopped and fits(piece, others)
+  is_stopped and lies_clear(piece, others)
 }
 
 fn touch(a: Piece, b: Piece) -> Bool {

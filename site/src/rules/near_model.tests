@@ -2,7 +2,7 @@
 import random
 
 import ./certainty { judge }
-import ./layout { without }
+import ./layout { fits, without }
 import ./near_matching { nearly_matches_elsewhere }
 import ./piece { Piece, Pose }
 import ./shape { Edges }
@@ -142,6 +142,21 @@ test "a piece has a near match just where the model says so" (seed: u64) {
   for piece in pieces {
     expect nearly_matches_elsewhere(piece.lifted(), piece.pose, without(pieces, piece.id))
       == model_has_near_match(piece, pieces)
+  }
+}
+
+test "two pieces may lie together just where the model says that their stripes are alike" (
+  seed: u64,
+) {
+  pieces = random_study(seed, is_uneven: true).layout().pieces
+  for a in pieces {
+    for b in pieces {
+      for x in a.left() - b.shape.width() + 1..a.right() {
+        moved = b.lifted().at(Pose { ..b.pose, x })
+        is_clear = not runs_into(a, moved) and not runs_into(moved, a)
+        expect fits(moved, [a]) == (is_clear and have_alike_stripes(a, moved))
+      }
+    }
   }
 }
 

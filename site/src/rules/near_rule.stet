@@ -1,5 +1,5 @@
-// What counts as a near match. It calls none of the code in near_matching.stet, which is proved to
-// agree with it.
+// What counts as a near match. It calls none of the code in near_matching.stet or
+// likeness.stet, which is proved to agree with it.
 import ./piece { Cloth, Piece, Pose, keep_clear }
 
 // A fragment that lies at `here` could lie at `pose`, if its stripes had shrunk or stretched a

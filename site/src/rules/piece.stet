@@ -1,6 +1,5 @@
-// A fragment at a position on the table, and the three rules that any two such pieces must keep.
-// Each rule is stated by a spec function, a cell at a time, and the code is proved to agree with
-// it.
+// A fragment at a position on the table, and how any two such pieces lie to each other. Each rule
+// is stated by a spec function, a cell at a time, and the code is proved to agree with it.
 import json { Json }
 import ./shape { Column, Run, Shape, two_turns_change_nothing }
 
@@ -80,7 +79,7 @@ pub spec fn covers(piece: Piece, x: Int, y: Int) -> Bool {
   }
 }
 
-// A warp thread has one color all along the cloth.
+// They differ in no thread, however far apart they lie along it.
 pub spec fn have_same_colors(a: Piece, b: Piece) -> Bool {
   every i in 0..a.shape.columns.size {
     every j in 0..b.shape.columns.size {
@@ -118,20 +117,6 @@ pub spec fn has_no_cell_beyond(piece: Piece, edged: Piece) -> Bool {
       not (covers(piece, x, y) and is_beyond_finished_edge(edged, x, y))
     }
   }
-}
-
-pub spec fn keep_the_rules(a: Piece, b: Piece) -> Bool {
-  have_same_colors(a, b)
-    and share_no_cell(a, b)
-    and has_no_cell_beyond(a, b)
-    and has_no_cell_beyond(b, a)
-}
-
-// Whether both pieces could be parts of one cloth, where they lie.
-pub fn are_compatible(a: Piece, b: Piece) -> Bool {
-  claim result == keep_the_rules(a, b)
-
-  are_clear(a, b) and stripes_agree(a, b)
 }
 
 // The rules that aren't about color.

@@ -100,6 +100,8 @@ fn Study.allows(self, id: u32, pose: Pose, others: [Piece]) -> Bool {
 
 // Places or moves a fragment. It does nothing if that would break a rule.
 pub fn Study.place(edit self, id: u32, pose: Pose) {
+  claim @fragments == old @fragments
+
   if not @allows(id, pose, @pieces_except(id)) { return }
   match @placements.find_where(placement => placement.id == id) {
     some(i) => @placements[i].pose = pose
@@ -108,6 +110,8 @@ pub fn Study.place(edit self, id: u32, pose: Pose) {
 }
 
 pub fn Study.rearrange(edit self, pieces: [Piece]) {
+  claim @fragments == old @fragments
+
   @placements = pieces.map(piece => Placement { id: piece.id, pose: piece.pose })
 }
 

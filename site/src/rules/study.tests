@@ -1,4 +1,5 @@
 import ./sample
+import ./swatches { joined, swatch_a, swatch_b }
 import ./torn { random_study }
 
 fn placed_ids(study: Study) -> List<u32> { study.layout().pieces.map(piece => piece.id) }
@@ -31,6 +32,15 @@ test "a corrected record is lifted even if it clashes only with pieces that were
   fragment.stripes[0].dye = :purple
   study.record(fragment)
   expect placed_ids(study) == [2, 3, 4] and from_json(json.encode(study))?.mended() == study
+}
+
+test "a corrected or saved piece stays if it's within 5 mm of the others" {
+  a = swatch_a([(:red, 2.0), (:gold, 1.5), (:indigo, 2.0), (:cream, 2.0)])
+  (gold, placed) = each((0.5, 1), (1.0, 2), (2.0, 2), (2.5, 1))
+  b = swatch_b([(:red, 2.0), (:gold, gold), (:indigo, 3.5 - gold)])
+  var study = joined(a, swatch_b([(:red, 2.0), (:gold, 1.5), (:indigo, 2.0)]), 0.0)
+  study.record(b)
+  expect study.placements.size == placed and study == joined(a, b, 0.0).mended()
 }
 
 test "a deleted fragment leaves no placement for a new one to inherit" {
@@ -80,7 +90,7 @@ type Near = Int where -2 <= it <= 12
 type Change = place(Id, Near, Near, Bool) | lift(Id) | delete(Id) | copy_record(from: Id, to: Id)
 
 test "a study reads back after any changes" (seed: u64, changes: List<Change>) {
-  var study = random_study(seed)
+  var study = random_study(seed, is_uneven: each(false, true))
   for change in changes {
     match change {
       :place(id, x, y, is_turned) => study.place(id, Pose { x, y, is_turned })

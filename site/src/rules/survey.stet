@@ -3,10 +3,10 @@ import ./certainty {
   Standing, Verdict, are_alternatives, is_sure_of, judge, lift, stand_without_guesses, stay_put,
 }
 import ./extent { Extent, box_of, extent_of, holds_all, is_tight }
-import ./layout { all_keep_the_rules, are_one_cloth, has_id, without }
+import ./layout { all_keep_the_rules, are_one_cloth, has_id, keep_the_rules, without }
 import ./match_rule { are_the_matches, matches_can_be_sorted }
 import ./matching { matching_poses, stands_alone }
-import ./piece { Cloth, Piece, Pose, keep_the_rules }
+import ./piece { Cloth, Piece, Pose }
 import ./seams { edges_fit, fit_closely, meet_untraced, seam_length }
 import ./study { Study }
 import ./weave { Repeat, find_repeat }

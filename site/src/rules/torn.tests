@@ -5,7 +5,7 @@ import ./fragment { Fragment }
 import ./piece { Pose }
 import ./shape { Edges }
 import ./sketches { dye_of }
-import ./stripes { cell_mm, from_columns }
+import ./stripes { cell_mm, column_dyes, from_columns }
 import ./study { Placement, Study }
 import ./survey { Survey }
 import ./tracing { Point, Tracing }
@@ -14,9 +14,13 @@ import ./tracing { Point, Tracing }
 const patterns: List<Text> = ["RRGGII", "RGIG", "RRGICCGB", "RGGICBRRIGCCBIRGBBCIRC"]
 
 // Most fragments go back where they came from. Others stay in the tray, or go to any offer.
-pub fn random_study(seed: u64) -> Study {
+pub fn random_study(seed: u64, is_uneven: Bool = false) -> Study {
   var dice = random.new(seed)
   var (fragments, origins) = tear_a_cloth(edit dice)
+  if is_uneven {
+    for edit fragment in fragments { mismeasure(edit fragment, edit dice) }
+  }
+
   var study = Study { title: "Torn", fragments }
   dice.shuffle(edit origins)
   for origin in origins {
@@ -31,6 +35,15 @@ pub fn random_study(seed: u64) -> Study {
   }
 
   study
+}
+
+// Half of the fragments have a thread that's recorded in its neighbor's color.
+fn mismeasure(edit fragment: Fragment, edit dice: Rng) {
+  var dyes = column_dyes(fragment.stripes)
+  if dyes.size < 2 or dice.below(2) == 0 { return }
+  x = 1 + dice.below(dyes.size - 1)
+  if dice.below(2) == 0 { dyes[x] = dyes[x - 1] } else { dyes[x - 1] = dyes[x] }
+  fragment.stripes = from_columns(dyes)
 }
 
 // The cloth is torn into ragged bands, and each band may be cut in two.

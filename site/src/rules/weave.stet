@@ -1,6 +1,5 @@
 // The pattern of the whole cloth, as far as the placed pieces show it.
 import ./extent { extent_of, finished_sides }
-import ./layout { are_one_cloth }
 import ./piece { Piece }
 import ./rounds { Reading, Span, best_reading, has_two_pairs, is_no_worse, is_paired, is_round_of }
 import ./stripes { Dye }
@@ -18,7 +17,7 @@ spec fn thread(piece: Piece, x: Int) -> Dye? {
   if piece.left() <= x < piece.right() { piece.shape.columns[x - piece.left()].dye } else { none }
 }
 
-// The color of the table's column `x`. Pieces of one cloth all agree on it, so any of them will do.
+// The color of the table's column `x`. Where pieces differ, it's that of the earliest laid.
 spec fn seen_dye(pieces: [Piece], x: Int) -> Dye? {
   claim if result is none {
     every piece in pieces { thread(piece, x) is none }
@@ -27,8 +26,8 @@ spec fn seen_dye(pieces: [Piece], x: Int) -> Dye? {
   }
 
   if pieces.size == 0 { return none }
-  last = thread(pieces[pieces.size - 1], x)
-  if last is none { seen_dye(pieces[..pieces.size - 1], x) } else { last }
+  earlier = seen_dye(pieces[..pieces.size - 1], x)
+  if earlier is none { thread(pieces[pieces.size - 1], x) } else { earlier }
 }
 
 pub fn weave_of(pieces: [Piece]) -> Weave {
@@ -39,7 +38,10 @@ pub fn weave_of(pieces: [Piece]) -> Weave {
   extent = extent_of(pieces) else return Weave {}
   var dyes: List<Dye?> = List.filled(extent.width(), none)
   for piece in pieces {
-    for i, column in piece.shape.columns { dyes[piece.left() + i - extent.left] = column.dye }
+    for i, column in piece.shape.columns {
+      at = piece.left() + i - extent.left
+      if dyes[at] is none { dyes[at] = column.dye }
+    }
   }
 
   Weave { left: extent.left, dyes }
@@ -119,13 +121,15 @@ spec fn is_all_seen(repeat: Repeat, pieces: [Piece]) -> Bool {
   }
 }
 
-// No piece breaks the pattern within the field, and none of it is made up.
+// No thread breaks the pattern within the field, as it was first laid, and none of it is made up.
 spec fn explains(repeat: Repeat, pieces: [Piece]) -> Bool {
   opaque
 
   is_all_seen(repeat, pieces) and every piece in pieces {
-    every i in 0..piece.shape.columns.size {
-      if is_in_field(piece.left() + i, repeat.field) { has_round_color(piece, i, repeat) }
+    every x in piece.left()..piece.right() {
+      if is_in_field(x, repeat.field) {
+        seen_dye(pieces, x) == repeat.dyes[(x - repeat.origin).floor_mod(repeat.dyes.size)]
+      }
     }
   }
 }
@@ -158,7 +162,7 @@ spec fn rank(repeat: Repeat, pieces: [Piece]) -> (Int, Int, Int) {
 // The shortest repeat that explains every stripe of the pieces. If they show none, it's that of the
 // widest field between borders.
 pub fn find_repeat(pieces: [Piece]) -> Repeat? {
-  claim if are_one_cloth(pieces) and result is some(found) { is_shown_by(found, pieces) }
+  claim if result is some(found) { is_shown_by(found, pieces) }
 
   // Missing a repeat would hide the alternatives that it gives.
   claim every repeat: Repeat {

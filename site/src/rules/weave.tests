@@ -43,3 +43,10 @@ test "of two fields the wider is read, and of two as wide, the one on the left" 
   expect field_of("RGRGRCIBIBIB", selvedges) == Field { left: 16 }
   expect field_of("RGRGRCIBIBI", selvedges) == Field { right: 15 }
 }
+
+test "where pieces differ, the weave and its repeat have the color of the earliest laid" {
+  (even, uneven) = (laid(["RRGIIRRGII"], 0, 0), laid(["RRGGI"], 0, 1))
+  expect weave_of([even, uneven]) == weave_of([even])
+  expect weave_of([uneven, even]) == weave_of([laid(["RRGGIRRGII"], 0, 0)])
+  expect find_repeat([even, uneven])?.period() == 5 and find_repeat([uneven, even]) is none
+}

@@ -1,13 +1,11 @@
 // The proof that a fragment which is free to lie somewhere can always slide from there to a rest.
 import ../extent { Extent, holds_all, is_tight }
 import ../layout { are_one_cloth }
-import ../match_rule {
-  are_touching, has_a_cell_above, is_at_rest, is_free, lies_level, slides_freely,
-}
+import ../match_rule { are_touching, has_a_cell_above, is_at_rest, lies_level, slides_freely }
 import ../near_rule { is_clear }
 import ../piece {
-  Cloth, Piece, Pose, covers, has_no_cell_beyond, have_cells_within, have_same_colors, keep_clear,
-  keep_the_rules, reaches_each_side, share_no_cell,
+  Cloth, Piece, Pose, covers, has_no_cell_beyond, have_cells_within, keep_clear, reaches_each_side,
+  share_no_cell,
 }
 
 spec fn is_table(others: [Piece], extent: Extent) -> Bool {
@@ -27,7 +25,7 @@ pub spec fn can_slide_to_rest(cloth: Cloth, pose: Pose, others: [Piece], extent:
 
 pub proof fn comes_to_rest(cloth: Cloth, pose: Pose, others: [Piece], extent: Extent) {
   require is_table(others, extent) and has_room(extent, cloth.at(pose).shape.length)
-  require is_free(cloth.at(pose), others)
+  require is_clear(cloth.at(pose), others)
   claim can_slide_to_rest(cloth, pose, others, extent)
 
   piece = cloth.at(pose)
@@ -72,7 +70,7 @@ proof fn slides_toward(
   extent: Extent,
 ) {
   require is_table(others, extent) and has_room(extent, cloth.at(pose).shape.length)
-  require is_free(cloth.at(pose), others)
+  require is_clear(cloth.at(pose), others)
     and others.has(goal)
     and lies_ahead(goal, cloth.at(pose), step)
   decreases 1_000_000 - if step == 1 { pose.y } else { -pose.y }
@@ -101,9 +99,9 @@ proof fn moves_one_cell(
 ) {
   require is_table(others, extent) and others.has(goal) and lies_ahead(goal, piece, step)
   require is_moved(piece, moved, step)
-    and is_free(piece, others)
+    and is_clear(piece, others)
     and not is_at_rest(piece, others, extent)
-  claim is_free(moved, others) and lies_ahead(goal, moved, step)
+  claim is_clear(moved, others) and lies_ahead(goal, moved, step)
 
   cells_move_too(piece, moved, step)
   loom_ends_bound_the_table(others, extent)
@@ -111,21 +109,20 @@ proof fn moves_one_cell(
   prove every other in others { boxes_agree(piece, other) } by { edges_go_by_boxes(piece, other) }
   prove if piece.shape.edges.top { piece.top() < extent.top }
   prove if piece.shape.edges.bottom { piece.bottom() > extent.bottom }
-  prove every other in others { keep_the_rules(moved, other) } by {
-    prove keep_the_rules(piece, other) and not are_touching(piece, other)
+  prove every other in others { keep_clear(moved, other) } by {
+    prove keep_clear(piece, other) and not are_touching(piece, other)
     prove every x: Int { not have_cells_within(piece, other, x, 0) }
     prove share_no_cell(moved, other)
     edges_go_by_boxes(piece, other)
     edges_go_by_boxes(moved, other)
     prove boxes_agree(piece, other)
     prove boxes_agree(moved, other)
-    prove have_same_colors(moved, other)
   }
 }
 
 proof fn slides_level(cloth: Cloth, pose: Pose, others: [Piece], extent: Extent) {
   require is_table(others, extent) and has_room(extent, cloth.at(pose).shape.length)
-  require is_free(cloth.at(pose), others)
+  require is_clear(cloth.at(pose), others)
   require every other in others { is_beside(cloth.at(pose), other) }
   claim can_slide_to_rest(cloth, pose, others, extent)
 
@@ -143,7 +140,7 @@ proof fn slides_level(cloth: Cloth, pose: Pose, others: [Piece], extent: Extent)
   prove every other in others { boxes_agree(piece, other) } by { edges_go_by_boxes(piece, other) }
   prove every y in min(pose.y, rest.y)..=max(pose.y, rest.y) {
     every other in others {
-      keep_the_rules(cloth.at(Pose { ..pose, y }), other)
+      keep_clear(cloth.at(Pose { ..pose, y }), other)
         and is_beside(cloth.at(Pose { ..pose, y }), other)
     }
   } by {
@@ -159,8 +156,8 @@ spec fn is_beside(piece: Piece, other: Piece) -> Bool {
 }
 
 proof fn passes_by(piece: Piece, moved: Piece, down: Int, other: Piece) {
-  require is_moved(piece, moved, down) and keep_the_rules(piece, other) and is_beside(piece, other)
-  claim is_beside(moved, other) and keep_the_rules(moved, other) == boxes_agree(moved, other)
+  require is_moved(piece, moved, down) and keep_clear(piece, other) and is_beside(piece, other)
+  claim is_beside(moved, other) and keep_clear(moved, other) == boxes_agree(moved, other)
 
   cells_move_too(piece, moved, down)
   edges_go_by_boxes(moved, other)

@@ -21,17 +21,7 @@ proof fn rounds_explain(repeat: Repeat, span: Span, weave: Weave, pieces: [Piece
   require is_weave_of(weave, pieces) and repeat.origin == weave.left
   require is_span_of(span, repeat.field, weave)
   claim if explains(repeat, pieces) { is_round_of(repeat.dyes, weave.dyes, span, repeat.dyes.size) }
-  claim if are_one_cloth(pieces) and is_round_of(repeat.dyes, weave.dyes, span, repeat.dyes.size) {
-    explains(repeat, pieces)
-  }
-
-  prove every piece in pieces {
-    every i in 0..piece.shape.columns.size {
-      if are_one_cloth(pieces) {
-        seen_dye(pieces, piece.left() + i) == piece.shape.columns[i].dye
-      }
-    }
-  }
+  claim if is_round_of(repeat.dyes, weave.dyes, span, repeat.dyes.size) { explains(repeat, pieces) }
 }
 
 proof fn pairs_recur(repeat: Repeat, span: Span, weave: Weave, pieces: [Piece]) {
