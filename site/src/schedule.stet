@@ -45,7 +45,7 @@ pub fn lines_of(survey: Survey) -> List<Line> {
       size: words.size(box_of(piece)) + if piece.pose.is_turned { ", turned" } else { "" },
       firm_joins: partners(entry.id, joins.filter(join => join.is_firm), survey),
       guessed_joins: partners(entry.id, joins.filter(join => not join.is_firm), survey),
-      reason: if placed.standing is :guess(_) { words.advice(entry) } else { "" },
+      reason: if placed.standing is :guess(_) { words.advice(entry, survey) } else { "" },
     }
   })
 }

@@ -48,8 +48,9 @@ pub fn status(entry: Entry) -> Text {
   }
 }
 
-pub fn doubt(reason: Doubt, positions: Int) -> Text {
+pub fn doubt(reason: Doubt, positions: Int, unlike: [Text]) -> Text {
   match reason {
+    :differs => "Its stripes differ from those of {unlike.join(", ")}."
     :several_positions => "Its stripes match equally well in {positions} positions."
     :adrift => "It no longer rests against stripes that bear it out."
     :near_match => "Its stripes nearly match elsewhere, with no change of color over 5 mm out."
@@ -63,9 +64,10 @@ pub fn doubt(reason: Doubt, positions: Int) -> Text {
 }
 
 // Why a fragment stands as it does, or what to do with it next.
-pub fn advice(entry: Entry) -> Text {
+pub fn advice(entry: Entry, survey: Survey) -> Text {
   count = entry.offers.size
-  is_near = entry.placed?.standing == :guess(:near_match)
+  unlike = entry.placed.map(it => survey.names_unlike(it.piece)) else []
+  is_near = entry.placed?.standing is some(:guess(:near_match | :differs))
   if count == 1 and entry.offers[0].stands_alone and not is_near {
     return "Only the repeat says where it goes, so it could lie whole rounds further away."
   }
@@ -73,7 +75,7 @@ pub fn advice(entry: Entry) -> Text {
   match entry.placed?.standing {
     some(:reference) => "This is the first piece on the table, and the others are measured from it."
     some(:firm) => "Its stripes match only here, and its torn edge fits a piece that isn’t a guess."
-    some(:guess(reason)) => doubt(reason, count)
+    some(:guess(reason)) => doubt(reason, count, unlike)
     none if count == 0 => "Its stripes match nowhere that’s free. It may fit once more is placed, or be from another cloth."
     none if count == 1 =>
       "Its stripes match in just one position. Choose it to lay the fragment down."

@@ -1,17 +1,21 @@
 // Which placed pieces are firm, and which are guesses.
 import ./bands { Band, could_slip, find_bands }
+import ./extent { extent_of }
 import ./layout { has_id, without }
+import ./likeness { agrees_with_all }
 import ./match_rule {
-  are_the_matches_by_either, has_every_match, matches_can_be_added_to, matches_can_be_merged,
+  are_the_matches_by_either, has_every_match, is_at_rest, matches_can_be_added_to,
+  matches_can_be_merged,
 }
-import ./matching { matching_poses }
+import ./matching { matching_poses, slide_along_warp }
 import ./near_matching { nearly_matches_elsewhere }
 import ./near_rule { is_near_match }
-import ./piece { Cloth, Piece, Pose }
+import ./piece { Cloth, Piece, Pose, have_same_colors, stripes_agree }
 import ./seams { edges_fit, fit_closely, meet_untraced }
 import ./weave { Field, Repeat, find_repeat }
 
 pub type Doubt =
+  | differs  // From the reference or a firm piece.
   | several_positions
   | adrift  // What it was placed against has since moved.
   | near_match
@@ -24,6 +28,7 @@ pub type Doubt =
 // The reference is the first piece. It isn't called firm, since it has nothing to be joined to.
 pub type Standing = reference | firm | guess(Doubt)
 
+// `poses` are the piece's exact positions.
 pub data Verdict { piece: Piece, standing: Standing, poses: List<Pose> }
 
 pub fn judge(pieces: [Piece]) -> List<Verdict> {
@@ -33,32 +38,27 @@ pub fn judge(pieces: [Piece]) -> List<Verdict> {
   claim every verdict in result { are_alternatives(verdict.poses, verdict.piece, pieces) }
 
   claim every verdict in result {
-    if verdict.standing == :firm { has_one_position(verdict.piece, pieces) }
+    if verdict.standing == :firm { has_one_place(verdict.piece, pieces) }
   }
 
   // A join has two sides, and being laid first doesn't settle where a fragment belongs.
   claim every verdict in result {
-    if verdict.standing == :firm { has_one_position(pieces[0], pieces) }
+    if verdict.standing == :firm { has_one_place(pieces[0], pieces) }
   }
 
   // No guess can make a piece firm.
   claim stand_without_guesses(pieces.filter(piece => is_sure_of(result, piece.id)))
   claim stay_put(pieces.filter(piece => is_sure_of(result, piece.id)), find_repeat(pieces))
 
-  // Nobody is shown a choice of positions beside the word "firm".
-  claim every verdict in result {
-    verdict.standing != :firm or verdict.poses == [verdict.piece.pose]
-  }
-
   if pieces.is_empty() { return [] }
   choices = pieces.map(piece => choice_for(piece, pieces))
   is_anchored = choices[0].is_pinned()
   pinned = choices[1..].filter(choice => is_anchored and choice.is_pinned())
-  firm = firm_group(pieces, pinned.map(choice => choice.piece))
+  firm = senior_group(pieces, pinned.map(choice => choice.piece))
 
   bands = find_bands(pieces)
   is_reference_loose =
-    choices[0].poses.size > 1 or choices[0].is_near or could_slip(pieces[0], pieces, bands)
+    choices[0].places().size > 1 or choices[0].is_near or could_slip(pieces[0], pieces, bands)
   verdicts = choices.map(choice => {
     standing = standing_of(choice, pieces, firm, bands, is_reference_loose)
     Verdict { piece: choice.piece, standing, poses: choice.poses }
@@ -76,17 +76,30 @@ pub fn judge(pieces: [Piece]) -> List<Verdict> {
   verdicts
 }
 
-// Where a piece could lie, with all the others where they are.
-data Choice { piece: Piece, poses: List<Pose>, is_near: Bool }
+// Where a piece could lie, with all the others where they are. `poses` are its exact positions. If
+// it differs from another piece, none of those is on its own threads, and `rests` stand in for
+// them.
+data Choice { piece: Piece, poses: List<Pose>, rests: List<Pose>, is_near: Bool }
 
 fn choice_for(piece: Piece, pieces: [Piece]) -> Choice {
   poses = alternatives(piece, pieces)
 
   // Among several positions, a near match would add no doubt.
-  Choice { piece, poses, is_near: poses.size <= 1 and has_near_match(piece, pieces) }
+  is_near = poses.size <= 1 and has_near_match(piece, pieces)
+  Choice { piece, poses, rests: differing_rests(piece, pieces), is_near }
 }
 
-fn Choice.is_pinned(self) -> Bool { @poses == [@piece.pose] and not @is_near }
+fn Choice.places(self) -> List<Pose> { @poses + @rests }
+
+fn Choice.is_pinned(self) -> Bool { @places() == [@piece.pose] and not @is_near }
+
+// Where a piece that differs from another can rest along its own threads.
+fn differing_rests(piece: Piece, pieces: [Piece]) -> List<Pose> {
+  it = lift(piece, pieces) else panic("any piece can be lifted")
+  if agrees_with_all(piece, it.others) { return [] }
+  extent = extent_of(it.others) else panic("it differs from some piece")
+  slide_along_warp(it.cloth, piece.pose, it.others, extent)
+}
 
 pub spec fn is_sure_of(verdicts: [Verdict], id: u32) -> Bool {
   any verdict in verdicts { verdict.piece.id == id and verdict.standing is not :guess(_) }
@@ -96,6 +109,24 @@ pub spec fn is_sure_of(verdicts: [Verdict], id: u32) -> Bool {
 // a slide away.
 pub spec fn has_one_position(piece: Piece, pieces: [Piece]) -> Bool {
   are_alternatives([piece.pose], piece, pieces) and has_no_near_match(piece, pieces)
+}
+
+// The same, for a piece that may differ from a guess. Then it has no exact position, and it rests
+// nowhere else along its own threads.
+pub spec fn has_one_place(piece: Piece, pieces: [Piece]) -> Bool {
+  opaque
+
+  it = lift(piece, pieces) else return false
+  if every other in it.others { have_same_colors(piece, other) } {
+    return has_one_position(piece, pieces)
+  }
+
+  extent = extent_of(it.others) else return false
+  are_alternatives([], piece, pieces) and has_no_near_match(piece, pieces) and every pose: Pose {
+    if pose.x == piece.pose.x and pose.is_turned == piece.pose.is_turned {
+      is_at_rest(it.cloth.at(pose), it.others, extent) == (pose == piece.pose)
+    }
+  }
 }
 
 spec fn has_no_near_match(piece: Piece, pieces: [Piece]) -> Bool {
@@ -220,12 +251,13 @@ fn standing_of(
   claim (result == :firm)
     == (choice.piece.id != pieces[0].id and choice.is_pinned() and has_id(firm, choice.piece.id))
 
-  Choice { piece, poses, is_near } = choice
+  piece = choice.piece
   if piece.id == pieces[0].id { return :reference }
-  if not poses.has(piece.pose) { return :guess(:adrift) }
-  if poses.size > 1 { return :guess(:several_positions) }
-  if is_near { return :guess(:near_match) }
-  if has_id(firm, piece.id) { return :firm }
+  if choice.is_pinned() and has_id(firm, piece.id) { return :firm }
+  if not agrees_with_all(piece, firm) { return :guess(:differs) }
+  if not choice.places().has(piece.pose) { return :guess(:adrift) }
+  if choice.poses.any(pose => pose != piece.pose) { return :guess(:several_positions) }
+  if not choice.is_pinned() { return :guess(:near_match) }
 
   // A fit with another guess doesn't make up for an untraced edge against the firm pieces.
   others = without(pieces, piece.id)
@@ -238,6 +270,45 @@ fn standing_of(
 fn lacks_a_tracing(piece: Piece, others: [Piece]) -> Bool {
   others.any(other => meet_untraced(piece, other))
     and not others.any(other => fit_closely(piece, other))
+}
+
+// Of two candidates that could be firm but differ, the earlier laid has first claim, even if the
+// later is joined to the reference through fewer pieces.
+fn senior_group(pieces: [Piece], take candidates: List<Piece>) -> List<Piece> {
+  proved require pieces.all_distinct(piece => piece.id)
+    and candidates.all(piece => pieces.has(piece))
+  claim result.has(pieces[0])
+    and every piece in result { piece == pieces[0] or (old candidates).has(piece) }
+  claim stand_without_guesses(pieces.filter(piece => has_id(result, piece.id)))
+  claim stay_put(pieces.filter(piece => has_id(result, piece.id)), find_repeat(pieces))
+
+  loop {
+    invariant every piece in candidates { (old candidates).has(piece) }
+
+    firm = firm_group(pieces, candidates)
+    senior = candidates.first_where(piece => {
+      is_kept_out_by_later(piece, firm, pieces)
+        and has_id(firm_group(pieces, without_later_rivals(piece, candidates)), piece.id)
+    }) else return firm
+
+    candidates = without_later_rivals(senior, candidates)
+  }
+}
+
+fn is_kept_out_by_later(piece: Piece, firm: [Piece], pieces: [Piece]) -> Bool {
+  not agrees_with_all(piece, firm)
+    and agrees_with_all(piece, laid_before(piece, pieces).filter(other => has_id(firm, other.id)))
+}
+
+fn without_later_rivals(piece: Piece, candidates: [Piece]) -> List<Piece> {
+  claim result.all(other => candidates.has(other))
+
+  earlier = laid_before(piece, candidates)
+  candidates.filter(other => has_id(earlier, other.id) or stripes_agree(piece, other))
+}
+
+fn laid_before(piece: Piece, pieces: [Piece]) -> [Piece] {
+  pieces[..pieces.find_where(other => other.id == piece.id) else panic("it's one of the pieces")]
 }
 
 // The reference, and the candidates that would still be pinned if every guess were taken away. A
@@ -261,7 +332,10 @@ fn firm_group(pieces: [Piece], take candidates: List<Piece>) -> List<Piece> {
       and grown.all(piece => group.has(piece))
       and group.all(piece => grown.has(piece))
     if group.size == 1 { return grown }
-    loose = first_loose(grown, group, repeat, bands) else return grown
+
+    // A guess that was laid earlier mustn't hide a band in the group's own colors.
+    all_bands = find_bands(group + pieces) + bands[..]
+    loose = first_loose(grown, group, repeat, all_bands) else return grown
     if loose == pieces[0] { candidates.clear() }
     candidates.retain(piece => piece.id != loose.id)
   }
@@ -317,6 +391,8 @@ fn first_pinned(waiting: [Piece], group: [Piece]) -> Size? {
 fn is_pinned_by(piece: Piece, group: [Piece]) -> Bool {
   claim if result { is_held_by(piece, group) }
 
-  has_close_fit = without(group, piece.id).any(other => fit_closely(piece, other))
-  has_close_fit and choice_for(piece, group).is_pinned()
+  others = without(group, piece.id)
+  others.any(other => fit_closely(piece, other))
+    and agrees_with_all(piece, others)
+    and choice_for(piece, group).is_pinned()
 }

@@ -95,7 +95,8 @@ test "a piece isn't firm if it could lie elsewhere, even with nothing there to t
 }
 
 test "lifting every guess leaves the firm pieces firm" (seed: u64) {
-  verdicts = judge(random_study(seed).layout().pieces).filter(it => it.standing is not :guess(_))
+  pieces = random_study(seed, is_uneven: each(false, true)).layout().pieces
+  verdicts = judge(pieces).filter(it => it.standing is not :guess(_))
   expect judge(verdicts.map(it => it.piece)).map(it => it.standing)
     == verdicts.map(it => it.standing)
 }
@@ -257,4 +258,69 @@ test "an untraced edge is the reason for a guess only where tracing it could hel
   expect standings([first, untraced(middle), corner])[1..] == [:guess(:untraced), :guess(:untraced)]
   expect standings([first, middle, untraced(corner)])[1..] == [:firm, :guess(:untraced)]
   expect standings([first, untraced(laid(["RRGGI"], 0, 1))])[1] == :guess(:edges_apart)
+}
+
+const left_foot = Edges { left: true, bottom: true }
+
+test "a piece that differs from the reference is a guess, however well its edge fits" {
+  pieces = [laid(["RRGGGIIC"], 0, 0, edges: head), laid(["RRGGIII"], 0, each(1, 5), edges: left)]
+  expect standings(pieces) == [:reference, :guess(:differs)]
+}
+
+test "a guess that differs from a firm piece leaves it firm, unless it could lie past the guess" {
+  (first, second) = (laid(["RRGGGIIC"], 0, 0, edges: head), laid(["RRGGGII"], 0, 1))
+  last = laid(["RRGGIII"], 0, 2, edges: left_foot)
+  expect standings([first, second, last]) == [:reference, :firm, :guess(:differs)]
+  expect standings([first, last, second]) == [:reference, :guess(:differs), :firm]
+  expect standings([first, second, laid(["RRGGIII"], 0, 2)])[1] == :guess(:near_match)
+}
+
+test "a plain firm piece stays firm too, though it shares no change of color" {
+  pieces = [
+    laid(["RRRRRRGG"], 0, 0, edges: head),
+    laid(["RRRRRR"], 0, 1, edges: left),
+    laid(["RRRRRGGG"], 0, 2, edges: left_foot),
+  ]
+  expect standings(pieces) == [:reference, :firm, :guess(:differs)]
+}
+
+test "of two pieces that could be firm but differ, the earlier laid has first claim" {
+  first = laid(["RRGGGII", "RRGGGII"], 0, 0, edges: Edges { left: true })
+  above = laid(["RRGGGIICCB"], 0, -1, edges: Edges { left: true, top: true })
+  below = laid(["RRGGGIICBB"], 0, 2, edges: left_foot)
+  expect standings([first, above, below]) == [:reference, :firm, :guess(:differs)]
+  expect standings([first, below, above]) == [:reference, :firm, :guess(:differs)]
+}
+
+test "the earlier laid has first claim even if it's joined through a piece that was laid last" {
+  first = laid(["RRGGGIICCCCBBB"], 0, 0, edges: Edges { left: true, top: true })
+  link = laid(["RRGGGII"], 0, 1, edges: left)
+  side = laid(["CCCCBBBRRI"], 7, 1)
+  foot = laid(["RRGGGIICCCCBBBRII"], 0, 2, edges: left_foot)
+  expect standings([first, foot, side, link]) == [:reference, :firm, :guess(:differs), :firm]
+  expect standings([first, side, foot, link]) == [:reference, :firm, :guess(:differs), :firm]
+}
+
+test "an earlier piece that couldn't be firm has no claim" {
+  first = laid(["RRGGGII", "RRGGGII"], 0, 0, edges: Edges { left: true })
+  above = laid(["RRGGGIICCB"], 0, -1, edges: Edges { left: true, top: true })
+  below = laid(["GIICBB"], 4, 2, edges: Edges { bottom: true })
+  expect standings([first, below, above]) == [:reference, :guess(:differs), :firm]
+}
+
+test "an earlier guess that differs doesn't make a join firm by hiding its band" {
+  first = laid(["CRRGGIIRRGG"], 0, 0, edges: Edges { top: true })
+  side = laid(["IIRRGGIIBB"], 5, 1, edges: Edges { right: true })
+  stray = laid(["GGIBBB"], 9, 2, edges: Edges { bottom: true })
+  expect standings([first, side])[1] == :guess(:within_band)
+  expect standings([first, stray, side])[2] is :guess(_)
+}
+
+test "a piece is a guess that differs just if it differs from a piece that's sure" (seed: u64) {
+  verdicts = judge(random_study(seed, is_uneven: true).layout().pieces)
+  sure = verdicts.filter(it => it.standing is not :guess(_)).map(it => it.piece)
+  for verdict in verdicts {
+    expect (verdict.standing == :guess(:differs))
+      == sure.any(other => not stripes_agree(verdict.piece, other))
+  }
 }

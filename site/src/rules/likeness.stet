@@ -11,6 +11,10 @@ pub fn agrees_with_all(piece: Piece, others: [Piece]) -> Bool {
   others.all(other => stripes_agree(piece, other))
 }
 
+pub fn pieces_unlike(piece: Piece, others: [Piece]) -> List<Piece> {
+  others.filter(other => not stripes_agree(piece, other))
+}
+
 pub fn share_a_change(a: Piece, b: Piece) -> Bool {
   claim result == have_a_change_in_common(a, b)
 

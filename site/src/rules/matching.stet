@@ -71,7 +71,7 @@ fn poses_one_way_up(
 }
 
 // Each place where the fragment can rest, in the same columns and the same way up as at `start`.
-fn slide_along_warp(cloth: Cloth, start: Pose, others: [Piece], extent: Extent) -> List<Pose> {
+pub fn slide_along_warp(cloth: Cloth, start: Pose, others: [Piece], extent: Extent) -> List<Pose> {
   proved require holds_all(extent, others) and not others.is_empty()
   claim every pose: Pose {
     result.has(pose)

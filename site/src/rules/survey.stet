@@ -4,6 +4,7 @@ import ./certainty {
 }
 import ./extent { Extent, box_of, extent_of, holds_all, is_tight }
 import ./layout { all_keep_the_rules, are_one_cloth, has_id, keep_the_rules, without }
+import ./likeness { pieces_unlike }
 import ./match_rule { are_the_matches, matches_can_be_sorted }
 import ./matching { matching_poses, stands_alone }
 import ./piece { Cloth, Piece, Pose }
@@ -229,6 +230,11 @@ pub fn Offer.close_length(self) -> Int {
 pub fn Survey.entry(self, id: u32) -> read Entry? { @entries.first_where(entry => entry.id == id) }
 
 pub fn Survey.name_of(self, id: u32) -> Text { @entry(id)?.name else "" }
+
+// The names of the placed pieces that differ from this one in some thread.
+pub fn Survey.names_unlike(self, piece: Piece) -> List<Text> {
+  pieces_unlike(piece, @pieces).map(other => @name_of(other.id)).sorted()
+}
 
 pub fn Survey.is_guess(self, id: u32) -> Bool {
   // So the mark on the table agrees with the label in the tray.

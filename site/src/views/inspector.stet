@@ -72,7 +72,7 @@ view StripeBar(stripes: [Stripe]) {
 
 view Choices(entry: Entry) {
   if extent_of(bench.findings.pieces) is some(cloth) {
-    <p class="advice" role="status">{words.advice(entry)}</p>
+    <p class="advice" role="status">{words.advice(entry, bench.findings)}</p>
     if not entry.offers.is_empty() {
       <h3 class="eyebrow"><span>"Position, in cm"</span><span>"Smallest cloth"</span></h3>
       <OfferList entry={entry} cloth={cloth}/>
