@@ -1,5 +1,6 @@
 // How alike the stripes of pieces are, when they don't agree to the cell.
 import ./near_rule { are_alike, have_a_change_in_common, have_nearly_the_same_colors, pair_off }
+import ./offer_rule { unlike_threads }
 import ./piece { Piece, have_same_colors, shared_columns, stripes_agree }
 
 // How many cells out a change of color may be.
@@ -14,6 +15,19 @@ pub fn agrees_with_all(piece: Piece, others: [Piece]) -> Bool {
 pub fn pieces_unlike(piece: Piece, others: [Piece]) -> List<Piece> {
   others.filter(other => not stripes_agree(piece, other))
 }
+
+// The table's columns in which the piece differs from any of the others.
+pub fn differing_threads(piece: Piece, others: [Piece]) -> List<Int> {
+  claim result == unlike_threads(piece, others)
+
+  unlike = pieces_unlike(piece, others)
+  List.filled_by(piece.shape.width(), i => piece.left() + i).filter(x => {
+    unlike.any(it => it.left() <= x < it.right() and it.column(x).dye != piece.column(x).dye)
+  })
+}
+
+// In cells. A thread counts once, however many pieces it differs from.
+pub fn difference(piece: Piece, others: [Piece]) -> Int { differing_threads(piece, others).size }
 
 pub fn share_a_change(a: Piece, b: Piece) -> Bool {
   claim result == have_a_change_in_common(a, b)

@@ -127,7 +127,7 @@ fn is_one_color(piece: Piece, first: Int, end: Int) -> Bool {
   piece.shape.is_one_color(first - piece.left(), end - piece.left())
 }
 
-fn can_rest(piece: Piece, others: [Piece], extent: Extent) -> Bool {
+pub fn can_rest(piece: Piece, others: [Piece], extent: Extent) -> Bool {
   claim result == is_at_rest(piece, others, extent)
 
   is_stopped = others.any(other => touch(piece, other)) or is_level(piece, others, extent)

@@ -1,12 +1,49 @@
-// Whether a fragment could lie elsewhere, if a stripe had shrunk or stretched. Such a place is
-// never offered, and only counts against certainty.
+// Where a fragment could lie, if a stripe had shrunk or stretched.
 import ./extent { Extent, extent_of, holds_all }
 import ./layout { lies_clear }
-import ./likeness { share_a_change, slack, stripes_nearly_agree }
+import ./likeness { agrees_with_all, share_a_change, slack, stripes_nearly_agree }
+import ./matching { slide_along_warp }
 import ./near_rule { is_clear, is_near_match, is_nearly_borne_out }
+import ./offer_rule { is_near_position }
 import ./piece { Cloth, Piece, Pose }
 import ./proofs/sliding { has_room, is_clear_nearby }
 
+pub fn near_poses(cloth: Cloth, others: [Piece]) -> List<Pose> {
+  claim every pose: Pose { result.has(pose) == is_near_position(cloth, pose, others) }
+
+  extent = extent_of(others) else return []
+  near_poses_one_way_up(cloth, false, others, extent)
+    + near_poses_one_way_up(cloth, true, others, extent)
+}
+
+fn near_poses_one_way_up(
+  cloth: Cloth,
+  is_turned: Bool,
+  others: [Piece],
+  extent: Extent,
+) -> List<Pose> {
+  proved require extent_of(others) == extent
+  claim every pose: Pose {
+    result.has(pose) == (pose.is_turned == is_turned and is_near_position(cloth, pose, others))
+  }
+
+  var poses = List<Pose>()
+  for x in extent.left - cloth.at(Pose { is_turned }).shape.width()..extent.right {
+    invariant every pose: Pose {
+      poses.has(pose)
+        == (pose.x < x and pose.is_turned == is_turned and is_near_position(cloth, pose, others))
+    }
+
+    start = Pose { x, is_turned }
+    if not agrees_with_all(cloth.at(start), others) and nearly_lines_up(cloth.at(start), others) {
+      poses.append(slide_along_warp(cloth, start, others, extent))
+    }
+  }
+
+  poses
+}
+
+// A near match counts against certainty, whether or not it's offered.
 pub fn nearly_matches_elsewhere(cloth: Cloth, here: Pose, others: [Piece]) -> Bool {
   claim result == any pose: Pose { is_near_match(cloth, here, pose, others) }
 

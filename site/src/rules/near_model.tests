@@ -1,13 +1,17 @@
-// A slow model of a near match, which lists each piece's stripes and tries every place.
+// A slow model of near matches and their offers, which lists each piece's stripes and tries every
+// place.
 import random
 
 import ./certainty { judge }
+import ./extent { extent_of }
 import ./layout { fits, without }
+import ./matching { can_rest }
 import ./near_matching { nearly_matches_elsewhere }
-import ./piece { Piece, Pose }
+import ./piece { Cloth, Piece, Pose }
 import ./shape { Edges }
 import ./sketches { laid }
 import ./stripes { Dye }
+import ./survey { Entry, Survey }
 import ./torn { random_study }
 
 // Each stripe's color and first column, between two columns of the table.
@@ -99,6 +103,61 @@ fn model_has_near_match(piece: Piece, pieces: [Piece]) -> Bool {
   false
 }
 
+fn model_difference(piece: Piece, others: [Piece]) -> Int {
+  var threads = Set<Int>()
+  for other in others {
+    for x in max(piece.left(), other.left())..min(piece.right(), other.right()) {
+      if piece.column(x).dye != other.column(x).dye { threads.add(x) }
+    }
+  }
+
+  threads.size
+}
+
+// Coming to rest is the same as for an exact position, which model.tests checks.
+fn rests(piece: Piece, others: [Piece]) -> Bool {
+  extent_of(others) is some(extent) and can_rest(piece, others, extent)
+}
+
+fn model_near_positions(cloth: Cloth, others: [Piece]) -> List<Pose> {
+  var found = List<Pose>()
+  for is_turned in [false, true] {
+    for x in -90..=90 {
+      moved = cloth.at(Pose { x, is_turned })
+      sharers =
+        others.filter(other => other.left() < moved.right() and moved.left() < other.right())
+      if not sharers.any(other => share_a_change(moved, other)) { continue }
+      if not sharers.all(other => have_alike_stripes(moved, other)) { continue }
+      if model_difference(moved, others) == 0 { continue }
+      column = List.filled_by(81, i => Pose { x, y: i - 40, is_turned })
+      found += column.filter(pose => rests(cloth.at(pose), others))
+    }
+  }
+
+  found
+}
+
+// Each near position that's offered, with its difference.
+fn model_near_offers(entry: Entry, others: [Piece]) -> List<(Pose, Int)> {
+  (cloth, here) = (entry.cloth, entry.placed?.piece.pose)
+  var poses = entry.offers.filter(it => it.difference == 0).map(it => it.piece.pose)
+  poses += model_near_positions(cloth, others)
+  if here is some(pose) and not poses.has(pose) and rests(cloth.at(pose), others) {
+    if model_difference(cloth.at(pose), others) > 0 { poses.push(pose) }
+  }
+
+  all = poses.map(pose => (pose, model_difference(cloth.at(pose), others)))
+  all.filter(((pose, ours)) => {
+    is_left_out = all.any(((other, theirs)) => {
+      other.is_turned == pose.is_turned
+        and (other.x - pose.x).abs() == 1
+        and (other == here or theirs < ours or (theirs == ours and other.x < pose.x))
+    })
+
+    ours > 0 and (pose == here or not is_left_out)
+  })
+}
+
 // Two or three strips of a cloth, one under another. Its colors come round at uneven widths.
 fn uneven_strips(seed: u64) -> List<Piece> {
   var dice = random.new(seed), row = ""
@@ -158,6 +217,27 @@ test "two pieces may lie together just where the model says that their stripes a
       }
     }
   }
+}
+
+test "the near offers and their differences are just those of the model" (seed: u64) {
+  survey = Survey(random_study(seed, is_uneven: each(false, true)))
+  for entry in survey.entries {
+    if entry.placed?.standing == :reference { continue }
+    others = without(survey.pieces, entry.id)
+    near = entry.offers.filter(it => it.difference > 0).map(it => (it.piece.pose, it.difference))
+    expected = model_near_offers(entry, others)
+    expect near.size == expected.size and expected.all(offer => near.has(offer))
+
+    // Leaving out never leaves a fragment with nowhere to go.
+    expect not entry.offers.is_empty() or model_near_positions(entry.cloth, others).is_empty()
+  }
+}
+
+test "the uneven studies often have near offers, and firm pieces that a guess differs from" {
+  surveys = List.filled_by(200, seed => Survey(random_study(u64(seed), is_uneven: true)))
+  entries = surveys.flat_map(survey => survey.entries)
+  near = entries.filter(entry => entry.offers.any(offer => offer.difference > 0))
+  expect near.size >= 100 and near.count(entry => entry.placed?.standing == :firm) >= 5
 }
 
 test "the uneven strips often have a firm piece" {

@@ -4,6 +4,7 @@ import ./extent { Extent, extent_of }
 import ./layout { all_keep_the_rules, has_id }
 import ./match_rule { is_free }
 import ./matching { matching_poses }
+import ./offering { with_near_poses }
 import ./piece { Cloth, Piece, Pose }
 import ./seams { seam_length }
 import ./survey { Offer, Survey, offers_of }
@@ -91,7 +92,8 @@ fn next_piece(attempt: Attempt, cloths: [Cloth]) -> Piece? {
 fn offers_for(cloth: Cloth, placed: [Piece], repeat: Repeat?) -> List<Offer> {
   claim every offer in result { offer.piece.id == cloth.id and is_free(offer.piece, placed) }
 
-  offers_of(cloth, matching_poses(cloth, placed, repeat), placed)
+  exact = matching_poses(cloth, placed, repeat)
+  offers_of(cloth, with_near_poses(exact, cloth, none, placed), placed)
 }
 
 fn rank(offer: Offer, aim: Aim) -> (Int, Int) {

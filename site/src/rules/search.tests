@@ -27,7 +27,7 @@ test "the search puts the sample back together, even from an empty table or a ba
 expect best_for(Study { title: "Empty", fragments: [] }).is_empty()
 
 test "the search's answer can be laid, keeps the firm pieces, and is no worse" (seed: u64) {
-  var study = random_study(seed)
+  var study = random_study(seed, is_uneven: each(false, true))
   if each(false, true) { study.placements.clear() }
   (before, best) = (Survey(study), best_for(study))
   study.rearrange(best)

@@ -4,9 +4,10 @@ import ./certainty {
 }
 import ./extent { Extent, box_of, extent_of, holds_all, is_tight }
 import ./layout { all_keep_the_rules, are_one_cloth, has_id, keep_the_rules, without }
-import ./likeness { pieces_unlike }
+import ./likeness { difference, pieces_unlike }
 import ./match_rule { are_the_matches, matches_can_be_sorted }
 import ./matching { matching_poses, stands_alone }
+import ./offering { with_near_poses }
 import ./piece { Cloth, Piece, Pose }
 import ./seams { edges_fit, fit_closely, meet_untraced, seam_length }
 import ./study { Study }
@@ -14,6 +15,7 @@ import ./weave { Repeat, find_repeat }
 
 pub data Offer {
   piece: Piece,
+  difference: Int,  // How many of its threads differ from a placed piece's.
   seam_length: Int,
   close_fits: List<u32>,  // The pieces whose torn edges it follows.
   meets_untraced: Bool,   // It might follow one, but one of the two edges wasn't traced.
@@ -148,7 +150,8 @@ fn entry_in_tray(name: Str, cloth: Cloth, pieces: [Piece], repeat: Repeat?) -> E
   claim result.cloth == cloth and is_true_to(result, pieces) and offers_are_free(result, pieces)
   claim result.placed is none
 
-  offers = offers_of(cloth, matching_poses(cloth, pieces, repeat), pieces)
+  exact = matching_poses(cloth, pieces, repeat)
+  offers = offers_of(cloth, with_near_poses(exact, cloth, none, pieces), pieces)
   Entry { id: cloth.id, name, cloth, placed: none, offers }
 }
 
@@ -166,7 +169,9 @@ fn entry_on_table(name: Str, cloth: Cloth, verdict: Verdict, pieces: [Piece]) ->
     return Entry { id: cloth.id, name, cloth, placed, offers: [] }
   }
 
-  offers = offers_of(cloth, verdict.poses, without(pieces, cloth.id))
+  others = without(pieces, cloth.id)
+  poses = with_near_poses(verdict.poses, cloth, verdict.piece.pose, others)
+  offers = offers_of(cloth, poses, others)
   proof alternatives_can_be_offered(verdict, poses_of(offers), cloth, pieces)
   Entry { id: cloth.id, name, cloth, placed, offers }
 }
@@ -200,7 +205,7 @@ proof fn alternatives_can_be_offered(
   }
 }
 
-// Close fits come first, and the rest are in order from left to right.
+// Close fits come first. After that, exact goes before near, and then left to right.
 pub fn offers_of(cloth: Cloth, poses: [Pose], others: [Piece]) -> List<Offer> {
   claim is_permutation(poses_of(result), poses)
   claim every offer in result {
@@ -208,12 +213,15 @@ pub fn offers_of(cloth: Cloth, poses: [Pose], others: [Piece]) -> List<Offer> {
   }
 
   offers = poses.map(pose => offer_of(cloth.at(pose), others))
-  offers.sorted_by(offer => (-offer.close_length(), offer.piece.left(), offer.piece.top()))
+  offers.sorted_by(
+    offer => (-offer.close_length(), offer.is_near(), offer.piece.left(), offer.piece.top())
+  )
 }
 
 fn offer_of(piece: Piece, others: [Piece]) -> Offer {
   Offer {
     piece,
+    difference: difference(piece, others),
     seam_length: seam_length(piece, others),
     close_fits: others.filter(other => fit_closely(piece, other)).map(other => other.id),
     meets_untraced: others.any(other => meet_untraced(piece, other)),
@@ -221,6 +229,8 @@ fn offer_of(piece: Piece, others: [Piece]) -> Offer {
     cloth_size: extent_of(others)?.including(piece) else box_of(piece),
   }
 }
+
+pub fn Offer.is_near(self) -> Bool { @difference > 0 }
 
 // The length of the seam, unless the edges only touch by chance.
 pub fn Offer.close_length(self) -> Int {

@@ -23,17 +23,21 @@ test "the reference and the stray fragment are offered nowhere" {
 }
 
 test "an offer can be taken, and one of several is never firm" (seed: u64) {
-  study = random_study(seed)
+  study = random_study(seed, is_uneven: each(false, true))
   for entry in Survey(study).entries {
     for offer in entry.offers[..min(entry.offers.size, 3)] {
       var moved = copy study
       moved.place(entry.id, offer.piece.pose)
       after = Survey(moved)
       expect after.entry(entry.id)?.placed?.piece == offer.piece
-      expect after.pieces.size == moved.placements.size
+      expect after.pieces.size == moved.placements.size and moved.fragments == study.fragments
       expect entry.offers.size == 1 or after.is_guess(entry.id)
     }
   }
+}
+
+test "the sample has no near position when it opens" {
+  expect Survey(sample.study()).entries.all(entry => entry.offers.all(it => not it.is_near()))
 }
 
 // The same threads and cells as `measured` gives, but with one corner a millimeter off square.
