@@ -1,7 +1,7 @@
 // Joins that look firm at first sight, and what the page says of them.
 import test_tabs { BrowserTab, css }
 
-import ./helpers { card, open_study, sizes, status }
+import ./helpers { advice, card, open_study, positions, sizes, status }
 import ./rules/shape { Edges }
 import ./rules/study { Study }
 import ./rules/swatches { Widths, joined, measured, swatch_a, swatch_b }
@@ -14,8 +14,6 @@ fn open_at_b(study: Study) -> BrowserTab {
   tab
 }
 
-fn positions(tab: BrowserTab) -> List<Text> { tab.texts(css(".offers strong")) }
-fn advice(tab: BrowserTab) -> Text { tab.texts(css(".advice")).join("") }
 fn repeat(tab: BrowserTab) -> Text { tab.texts(css("#table .repeat")).join("") }
 
 const bordered: Widths = [
@@ -81,10 +79,11 @@ fn twice_over(second_gold: F64) -> Widths {
   short_run + [(:cream, 2.0), (:red, 2.0), (:gold, second_gold), (:indigo, 2.0)]
 }
 
-test "a piece whose stripes nearly match elsewhere is a guess, and isn't offered there" {
+test "a piece whose stripes nearly match elsewhere is a guess, and is offered there too" {
   tab = open_at_b(joined(swatch_a(twice_over(1.0)), swatch_b(short_run), 0.0))
-  expect status(tab, "B") == "Guess" and positions(tab) == ["0 across, 5 down"]
-  expect advice(tab) == "Its stripes nearly match elsewhere, with no change of color over 5 mm out."
+  expect status(tab, "B") == "Guess"
+    and positions(tab) == ["0 across, 5 down", "7.5 across, 5 down"]
+  expect advice(tab) == "It has 2 positions, 1 exact and 1 near."
   expect sizes(tab)[0] == "12.5 × 5 cm"
 }
 

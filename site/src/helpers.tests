@@ -19,6 +19,10 @@ pub fn status(tab: BrowserTab, name: Str) -> Text {
 
 pub fn sizes(tab: BrowserTab) -> List<Text> { tab.texts(css(".sizes dd")) }
 
+pub fn positions(tab: BrowserTab) -> List<Text> { tab.texts(css(".offers strong")) }
+
+pub fn advice(tab: BrowserTab) -> Text { tab.texts(css(".advice")).join("") }
+
 pub fn tags(tab: BrowserTab) -> List<Text> { tab.texts(css("#table .tag")) }
 
 pub const sample_tags: List<Text> = ["T-01", "T-02", "T-03", "T-04 ?"]

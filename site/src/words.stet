@@ -43,6 +43,8 @@ pub fn status(entry: Entry) -> Text {
   if entry.placed is some(placed) { return standing_name(placed.standing) }
   if entry.offers.is_empty() {
     "No match"
+  } else if entry.near_count() == entry.offers.size {
+    entry.offers.size.with_noun("near position", "near positions")
   } else {
     entry.offers.size.with_noun("position", "positions")
   }
@@ -67,6 +69,8 @@ pub fn doubt(reason: Doubt, positions: Int, unlike: [Text]) -> Text {
 pub fn advice(entry: Entry, survey: Survey) -> Text {
   count = entry.offers.size
   unlike = entry.placed.map(it => survey.names_unlike(it.piece)) else []
+  if entry.near_count() > 0 { return near_advice(entry, unlike) }
+
   is_near = entry.placed?.standing is some(:guess(:near_match | :differs))
   if count == 1 and entry.offers[0].stands_alone and not is_near {
     return "Only the repeat says where it goes, so it could lie whole rounds further away."
@@ -80,6 +84,25 @@ pub fn advice(entry: Entry, survey: Survey) -> Text {
     none if count == 1 =>
       "Its stripes match in just one position. Choose it to lay the fragment down."
     none => "Its stripes match equally well in {count} positions. Choose one to try it as a guess."
+  }
+}
+
+// Near positions don't match equally well, so they're counted apart.
+fn near_advice(entry: Entry, unlike: [Text]) -> Text {
+  (count, near) = (entry.offers.size, entry.near_count())
+  tally = if near == count {
+    "It has {count.with_noun("near position", "near positions")}"
+  } else {
+    "It has {count} positions, {count - near} exact and {near} near"
+  }
+
+  match entry.placed?.standing {
+    some(:guess(:several_positions | :near_match)) if count > 1 => "{tally}."
+    some(:guess(reason)) =>
+      doubt(reason, count, unlike) + if count == 1 { " Its one position is near." } else { " {tally}." }
+    some(_) => "Its torn edge fits, and its one position is near only because a guess differs from it."
+    none if count == 1 => "{tally}, with stripes 5 mm out. Choose it to lay the fragment down."
+    none => "{tally}. Choose one to try it as a guess."
   }
 }
 
@@ -111,6 +134,8 @@ pub fn fit(offer: Offer, survey: Survey) -> Text {
 
   "Edge fits " + offer.close_fits.map(id => survey.name_of(id)).join(", ")
 }
+
+pub fn nearness(offer: Offer) -> Text { "Near, differs by {cm(offer.difference)} cm" }
 
 // What the finished edges of the firm pieces settle about the cloth's size.
 pub fn limits(sides: Edges) -> Str {

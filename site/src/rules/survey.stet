@@ -237,6 +237,8 @@ pub fn Offer.close_length(self) -> Int {
   if @close_fits.is_empty() { 0 } else { @seam_length }
 }
 
+pub fn Entry.near_count(self) -> Int { @offers.count(offer => offer.is_near()) }
+
 pub fn Survey.entry(self, id: u32) -> read Entry? { @entries.first_where(entry => entry.id == id) }
 
 pub fn Survey.name_of(self, id: u32) -> Text { @entry(id)?.name else "" }

@@ -7,6 +7,11 @@
 .marker:hover circle { fill: white; }
 .marker text { fill: #10201f; font-size: 2.4px; font-weight: 700; text-anchor: middle; }
 
+/* A near position is a hollow square, so it can be told from an exact one without color. */
+.marker rect { fill: #10201f; stroke: var(--offer); stroke-width: 0.3; }
+.marker:hover rect { stroke: white; }
+.marker.near text { fill: white; }
+
 .unmarked { margin: 0; font-size: 0.8rem; color: var(--muted-foreground); }
 
 .offers { display: grid; gap: 2px; margin: 0 -0.5rem; padding: 0; list-style: none; }
@@ -32,6 +37,7 @@
 
 .offers strong { grid-column: 2 / 4; font-weight: 500; }
 .offers small { color: var(--muted-foreground); }
+.offers .difference { grid-column: 2 / 4; color: var(--foreground); }
 .offers .fitting { color: var(--foreground); font-weight: 600; }
 
 .numeral {
@@ -44,4 +50,11 @@
   background: var(--offer);
   color: #10201f;
   font-weight: 700;
+}
+
+.near .numeral {
+  border-radius: 0;
+  background: #10201f;
+  box-shadow: inset 0 0 0 2px var(--offer);
+  color: white;
 }

@@ -16,10 +16,13 @@ const most_marked = 20
 var pointed_at: Piece? = none
 var focused: Piece? = none
 
-data Mark { number: Int, piece: Piece }
+data Mark { number: Int, piece: Piece, is_near: Bool }
 
 fn marks_of(entry: Entry, picked: [Piece?]) -> List<Mark> {
-  all = List.filled_by(entry.offers.size, i => Mark { number: i + 1, piece: entry.offers[i].piece })
+  all = List.filled_by(entry.offers.size, i => {
+    Mark { number: i + 1, piece: entry.offers[i].piece, is_near: entry.offers[i].is_near() }
+  })
+
   all.filter(mark => mark.number <= most_marked or picked.has(mark.piece))
 }
 
@@ -57,6 +60,7 @@ pub view OffersOnTable(entry: Entry, frame: Frame) {
     (x, y) = @spots.get(i) else continue
     <g
       class="marker"
+      class.near={mark.is_near}
       role="presentation"
       transform="translate({x} {y}) scale({pen})"
       on.pointerenter={bench.preview(mark.piece.pose)}
@@ -64,7 +68,11 @@ pub view OffersOnTable(entry: Entry, frame: Frame) {
       on.pointerdown={event.stop_propagation()}
       on.click={bench.place(entry.id, mark.piece.pose)}
     >
-      <circle r="2.2"/>
+      if mark.is_near {
+        <rect x="-1.8" y="-1.8" width="3.6" height="3.6"/>
+      } else {
+        <circle r="2.2"/>
+      }
       <text y="0.85">"{mark.number}"</text>
     </g>
   }
@@ -92,6 +100,7 @@ pub view OfferList(entry: Entry, cloth: Extent) {
       <li>
         <button
           class="plain"
+          class.near={offer.is_near()}
           data-offer={i + 1}
           aria-pressed={pose == entry.placed?.piece.pose}
           on.pointerenter={point_at(offer.piece)}
@@ -106,6 +115,7 @@ pub view OfferList(entry: Entry, cloth: Extent) {
             {words.fit(offer, bench.findings)}
           </small>
           <small class="outcome">{words.size(offer.cloth_size)}</small>
+          if offer.is_near() { <small class="difference">{words.nearness(offer)}</small> }
         </button>
       </li>
     }

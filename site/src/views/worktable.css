@@ -57,6 +57,13 @@
   background: var(--offer);
 }
 
+.legend .near::before {
+  box-sizing: border-box;
+  width: 12px;
+  height: 12px;
+  border: 2px solid var(--offer);
+}
+
 @media (width < 52rem) {
   #table { padding-bottom: 3.2rem; }
   .legend { gap: 0 0.6rem; padding: 0.2rem 0.5rem; font-size: 0.7rem; }

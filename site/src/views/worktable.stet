@@ -91,5 +91,8 @@ view Legend() {
     <li class="guess">"Guess"</li>
     <li class="edge">"Finished edge"</li>
     <li class="offered">"Matching position"</li>
+    if bench.selected is some(entry) and entry.near_count() > 0 {
+      <li class="near">"Near position, 5 mm out"</li>
+    }
   </ul>
 }

@@ -1,0 +1,179 @@
+// Near positions, from the tray to the mounting diagram.
+import test_tabs { BrowserTab, css, wait }
+
+import ./helpers {
+  advice, card, drawn_at, offer, open_study, place, positions, sizes, status, tags,
+}
+import ./rules/fragment { Fragment }
+import ./rules/piece { Pose }
+import ./rules/shape { Edges }
+import ./rules/study { Study }
+import ./rules/swatches { Widths, joined, swatch_a, swatch_b }
+
+with test_tabs
+
+fn run(gold: F64, indigo: F64) -> Widths { [(:red, 2.0), (:gold, gold), (:indigo, indigo)] }
+
+const a = swatch_a(run(1.5, 2.0) + [(:cream, 2.0), (:brown, 3.0)])
+const exact_b = swatch_b(run(1.5, 2.0))
+const near_b = swatch_b(run(1.0, 2.5))
+
+fn swatch_c(widths: Widths, edges: Edges) -> Fragment {
+  Fragment { ..swatch_b(widths, edges: edges), id: 3, name: "C" }
+}
+
+// The first is the reference, and the rest are in the tray.
+fn open_with(fragments: [Fragment]) -> BrowserTab {
+  var study = Study { title: "Swatches", fragments }
+  study.place(fragments[0].id, Pose {})
+  open_study(study)
+}
+
+fn offers(tab: BrowserTab) -> List<Text> { tab.texts(css(".offers li")) }
+
+test "a stripe that's 5 mm out gives one near position, where the piece is a guess" {
+  set_time_limit(120s)
+  tab = open_with([a, near_b])
+  expect status(tab, "B") == "1 near position"
+  expect offers(tab) == ["1 0 across, 5 down Edge fits A 10.5 × 10 cm Near, differs by 0.5 cm"]
+  expect advice(tab)
+    == "It has 1 near position, with stripes 5 mm out. Choose it to lay the fragment down."
+
+  tab.click(if each(false, true) { offer(1) } else { css(".marker") })
+  if each(false, true) { tab.reload() }
+  tab.click(card("B"))
+  expect status(tab, "B") == "Guess" and drawn_at(tab, "B") == "translate(0 10)"
+  expect advice(tab) == "Its stripes differ from those of A. Its one position is near."
+  expect sizes(tab) == ["10.5 × 5 cm", "10.5 × 10 cm"]
+}
+
+test "a near position is dragged to and undone like any other" {
+  tab = open_with([a, near_b])
+  tab.hover(card("B"))
+  tab.pointer_down()
+  tab.point_at(css("#table"), 20.0, 20.0)
+  tab.pointer_up()
+  expect drawn_at(tab, "B") == "translate(0 10)"
+  tab.click("Undo")
+  expect tags(tab) == ["A"] and status(tab, "B") == "1 near position"
+}
+
+test "a stripe that's too wide, or one that the reference lacks, is no match" {
+  thin_brown: Widths = [(:red, 2.0), (:gold, 1.0), (:brown, 0.5), (:indigo, 2.0)]
+  tab = open_with([a, swatch_b(each(run(3.0, 2.0), thin_brown))])
+  expect status(tab, "B") == "No match" and offers(tab).is_empty()
+}
+
+const twice_a = swatch_a(run(1.5, 2.0) + [(:cream, 2.0), (:red, 2.0), (:gold, 1.0)])
+
+test "near and exact positions share the list, and the longer seam comes first" {
+  tab = open_with([twice_a, near_b])
+  expect status(tab, "B") == "2 positions"
+  expect offers(tab) == [
+    "1 0 across, 5 down Edge fits A 10.5 × 10 cm Near, differs by 0.5 cm",
+    "2 7.5 across, 5 down Edge fits A 13 × 10 cm",
+  ]
+  expect advice(tab) == "It has 2 positions, 1 exact and 1 near. Choose one to try it as a guess."
+
+  tab.click(offer(1))
+  expect status(tab, "B") == "Guess"
+  expect advice(tab)
+    == "Its stripes differ from those of A. It has 2 positions, 1 exact and 1 near."
+  tab.click(offer(2))
+  expect status(tab, "B") == "Guess" and advice(tab) == "It has 2 positions, 1 exact and 1 near."
+}
+
+test "with seams as long, an exact position goes before a near one on its left" {
+  tab = open_with([swatch_a(run(1.5, 2.0) + [(:cream, 2.0)] + run(1.0, 2.5)), near_b])
+  expect positions(tab) == ["7.5 across, 5 down", "0 across, 5 down"]
+}
+
+test "a near position's marker is a square, which the key explains" {
+  tab = open_with([twice_a, near_b])
+  expect tab.texts(css(".marker:has(rect)")) == ["1"]
+  expect tab.texts(css(".marker:has(circle)")) == ["2"]
+  expect tab.texts(css(".legend .near")) == ["Near position, 5 mm out"]
+}
+
+fn with_c_waiting() -> Study {
+  var study = joined(a, exact_b, 0.0)
+  study.record(swatch_c(run(1.0, 2.5), Edges { bottom: true }))
+  study
+}
+
+test "a firm piece stays firm when a guess differs from it" {
+  tab = open_study(with_c_waiting())
+  expect status(tab, "B") == "Firm" and status(tab, "C") == "1 near position"
+  expect offers(tab) == ["1 0 across, 10 down Edge fits B 10.5 × 15 cm Near, differs by 0.5 cm"]
+
+  tab.click(offer(1))
+  expect tags(tab) == ["A", "B", "C ?"] and sizes(tab) == ["10.5 × 10 cm", "10.5 × 15 cm"]
+  expect advice(tab) == "Its stripes differ from those of A, B. Its one position is near."
+  tab.click(card("B"))
+  expect status(tab, "B") == "Firm" and positions(tab) == ["0 across, 5 down"]
+  expect advice(tab)
+    == "Its torn edge fits, and its one position is near only because a guess differs from it."
+}
+
+test "errors can't add up" {
+  tab = open_with([a, near_b, swatch_c(run(2.0, 1.5), Edges { left: true })])
+  for name in ["B", "C"] {
+    tab.click(card(name))
+    expect status(tab, name) == "1 near position" and positions(tab) == ["0 across, 5 down"]
+  }
+
+  place(tab, "B", 1)
+  expect status(tab, "C") == "No match"
+}
+
+test "each round of a repeat may be near, and the repeat is still read once one is taken" {
+  tab = open_with([swatch_a(run(1.0, 2.0) + run(1.0, 2.0)), swatch_b(run(1.5, 1.5))])
+  expect status(tab, "B") == "2 near positions"
+  expect positions(tab) == ["0 across, 5 down", "5 across, 5 down"]
+  expect tab.texts(css(".offers .difference")) == List.filled(2, "Near, differs by 0.5 cm")
+  expect advice(tab) == "It has 2 near positions. Choose one to try it as a guess."
+
+  tab.click(offer(1))
+  expect tab.texts(css("#table .repeat")) == ["The stripes repeat every 5 cm"]
+}
+
+fn correct_b(tab: BrowserTab, gold: Str, indigo: Str) {
+  tab.click(card("B"))
+  tab.click("Edit")
+  tab.type("Width of stripe 2", gold)
+  tab.type("Width of stripe 3", indigo)
+  tab.click("Save fragment")
+}
+
+test "a piece that's corrected by 5 mm stays as a guess, and by 1 cm is lifted" {
+  tab = open_study(joined(a, exact_b, 0.0))
+  correct_b(tab, "1", "2.5")
+  expect status(tab, "B") == "Guess" and drawn_at(tab, "B") == "translate(0 10)"
+  tab.click("Undo")
+  expect status(tab, "B") == "Firm"
+
+  correct_b(tab, "0.5", "3")
+  expect tags(tab) == ["A"] and status(tab, "B") == "1 near position"
+  expect offers(tab) == ["1 0.5 across, 5 down Edge fits A 10.5 × 10 cm Near, differs by 1.5 cm"]
+}
+
+test "a placed piece keeps its position, though a near one beside it differs by less" {
+  tab = open_study(joined(a, near_b, 0.5))
+  tab.click(card("B"))
+  expect offers(tab) == ["1 0.5 across, 5 down Edge fits A 10.5 × 10 cm Near, differs by 1 cm"]
+  tab.click("Lift off")
+  expect positions(tab) == ["0 across, 5 down"]
+}
+
+test "a piece that lies 5 mm from an exact position is offered both" {
+  tab = open_study(joined(a, exact_b, 0.5))
+  tab.click(card("B"))
+  expect positions(tab) == ["0 across, 5 down", "0.5 across, 5 down"]
+}
+
+test "the search uses near positions" {
+  tab = open_study(Study { title: "Swatches", fragments: [a, near_b] })
+  tab.click("Search for the smallest cloth")
+  wait(1s)
+  expect tags(tab) == ["A", "B ?"] and sizes(tab) == ["10.5 × 5 cm", "10.5 × 10 cm"]
+}
