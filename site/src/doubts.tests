@@ -101,7 +101,7 @@ test "a measured rectangle has no join, on whichever side of it" {
 
   tab.click("Mounting diagram")
   expect tab.texts(css("tbody tr:has(.badge)")) == [
-    "A Reference 0 0 14.5 × 5 cm – –",
-    "B Guess 0 5 5.5 × 5 cm – – Its stripes match only here, but an edge wasn’t traced, so it has no join there.",
+    "A Reference 0 0 14.5 × 5 cm – – –",
+    "B Guess 0 5 5.5 × 5 cm – – – Its stripes match only here, but an edge wasn’t traced, so it has no join there.",
   ]
 }

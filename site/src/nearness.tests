@@ -177,3 +177,68 @@ test "the search uses near positions" {
   wait(1s)
   expect tags(tab) == ["A", "B ?"] and sizes(tab) == ["10.5 × 5 cm", "10.5 × 10 cm"]
 }
+
+// The left and right sides of each mark, in cells from the cloth's left.
+fn marks(tab: BrowserTab, target: Str) -> List<(F64, F64)> {
+  cloth = tab.bounding_box(css(".smallest-cloth"))
+  cell = cloth.width / (tab.attribute(css(".smallest-cloth"), "width")?.to_float() else 1.0)
+  tab.bounding_boxes(css(target)).map(box => {
+    (((box.x - cloth.x) / cell).round(), ((box.x + box.width - cloth.x) / cell).round())
+  })
+}
+
+test "the threads that differ are marked on the table, the diagram and the saved drawing" {
+  set_time_limit(120s)
+  tab = open_with([a, near_b])
+  expect tab.count(css(".differing, .pointer, .differ")) == 0
+  tab.click(offer(1))
+  if each(false, true) { tab.reload() }
+  expect marks(tab, "#table .differing path:last-child") == [(6.0, 7.0), (6.0, 7.0)]
+  expect tab.attribute(css("#table .pointer"), "d")?.starts_with("M6 0h1") == true
+  expect tab.texts(css(".legend .differ")) == ["Threads differ"]
+
+  // Each piece has its own color there, and the lost cloth has that of the earlier.
+  expect tab.count(css("[data-name=A] .dye[fill='#d9a43b'][d*='M6 0h1']")) == 1
+  expect tab.count(css("[data-name=B] .dye[fill='#2f4a78'][d*='M6 0h1']")) == 1
+  expect tab.count(css("#table rect[x='6'][width='1'][fill='#d9a43b']")) == 1
+
+  tab.click("Mounting diagram")
+  expect marks(tab, "#plan .differing path:last-child") == [(6.0, 7.0), (6.0, 7.0)]
+  expect tab.texts(css("#plan .differ")) == ["Pieces differ in the boxed threads."]
+  expect tab.texts(css("tbody tr:has(.badge)")) == [
+    "A Reference 0 0 10.5 × 5 cm – B 0.5 cm from B",
+    "B Guess 0 5 5.5 × 5 cm – A 0.5 cm from A Its stripes differ from those of A. Its one position is near.",
+  ]
+
+  tab.click("Save as SVG")
+  drawing = tab.downloads()[0].body.utf8_lossy()
+  expect drawing.contains(`class="differing"`) and drawing.contains(`d="M6 0h1l`)
+}
+
+test "a thread counts once in the schedule, which names every piece that it differs from" {
+  var study = with_c_waiting()
+  study.place(3, Pose { y: 20 })
+  tab = open_study(study)
+  tab.click("Mounting diagram")
+  expect tab.texts(css("tbody tr:has(.badge) > :nth-last-child(2)"))
+    == ["0.5 cm from C", "0.5 cm from C", "0.5 cm from A, B"]
+  expect tab.count(css("#plan .differing")) == 3 and tab.count(css("#plan .pointer")) == 1
+  expect tab.count(css("#plan .stitches")) == 1
+}
+
+test "on a phone, the key clears the repeat and the tray's words don't run together" {
+  uneven = run(1.5, 1.5)
+  a_twice = swatch_a(run(1.0, 2.0) + run(1.0, 2.0))
+  var study = joined(a_twice, swatch_b(uneven), 0.0)
+  for id in u32(3)..=4 {
+    study.record(Fragment { ..swatch_b(uneven), id, name: "C{id}" })
+  }
+
+  tab = open_study(study)
+  tab.resize(390, 800)
+  caption = tab.bounding_box(css("#table .repeat"))
+  expect caption.y + caption.height <= tab.bounding_box(css(".legend")).y
+  expect status(tab, "C3") == "2 near positions"
+  [first, second] = tab.bounding_boxes(css(".tray .waiting"))[..] else panic("two are waiting")
+  expect first.x + first.width <= second.x
+}

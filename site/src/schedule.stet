@@ -2,6 +2,8 @@
 import fields
 
 import ./rules/extent { box_of, extent_of }
+import ./rules/likeness { difference }
+import ./rules/piece { Piece }
 import ./rules/stripes { cells_per_cm }
 import ./rules/survey { Join, Survey }
 import ./words
@@ -16,6 +18,7 @@ pub data Line {
   size: Text,
   firm_joins: Text,
   guessed_joins: Text,
+  difference: Text,
   reason: Text,
 }
 
@@ -45,9 +48,16 @@ pub fn lines_of(survey: Survey) -> List<Line> {
       size: words.size(box_of(piece)) + if piece.pose.is_turned { ", turned" } else { "" },
       firm_joins: partners(entry.id, joins.filter(join => join.is_firm), survey),
       guessed_joins: partners(entry.id, joins.filter(join => not join.is_firm), survey),
+      difference: difference_of(piece, survey),
       reason: if placed.standing is :guess(_) { words.advice(entry, survey) } else { "" },
     }
   })
+}
+
+fn difference_of(piece: Piece, survey: Survey) -> Text {
+  names = survey.names_unlike(piece)
+  if names.is_empty() { return "–" }
+  "{words.cm(difference(piece, survey.pieces))} cm from {names.join(", ")}"
 }
 
 fn partners(id: u32, joins: [Join], survey: Survey) -> Text {

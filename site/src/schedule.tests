@@ -1,6 +1,7 @@
 import test_tabs { css, open_tab }
 
 import ./helpers { card, place }
+import ./rules/piece { stripes_agree }
 import ./rules/seams { fit_closely }
 import ./rules/torn { random_study }
 
@@ -10,12 +11,12 @@ test "the diagram and its schedule keep firm joins apart from guesses" with test
   place(tab, "T-08", 1)
   tab.click("Mounting diagram")
   expect tab.texts(css("tbody tr:has(.badge)")) == [
-    "T-01 Reference 0 0 37.5 × 17 cm T-02 T-04",
-    "T-02 Firm 0 14 24 × 17 cm T-01, T-03 –",
-    "T-03 Firm 0 28.5 27 × 19.5 cm T-02 –",
-    "T-04 Guess 33.5 0 21 × 18.5 cm – T-01, T-07 Its stripes match only here, but that depends on another guess.",
-    "T-07 Guess 49 0 19.5 × 20 cm – T-04, T-08 Its stripes match equally well in 2 positions.",
-    "T-08 Guess 46 17.5 16 × 16 cm, turned – T-07 Its stripes match equally well in 2 positions.",
+    "T-01 Reference 0 0 37.5 × 17 cm T-02 T-04 –",
+    "T-02 Firm 0 14 24 × 17 cm T-01, T-03 – –",
+    "T-03 Firm 0 28.5 27 × 19.5 cm T-02 – –",
+    "T-04 Guess 33.5 0 21 × 18.5 cm – T-01, T-07 – Its stripes match only here, but that depends on another guess.",
+    "T-07 Guess 49 0 19.5 × 20 cm – T-04, T-08 – Its stripes match equally well in 2 positions.",
+    "T-08 Guess 46 17.5 16 × 16 cm, turned – T-07 – Its stripes match equally well in 2 positions.",
   ]
   expect tab.texts(css("#plan .dimension")) == ["68.5 cm", "48 cm"]
   expect tab.texts(css("#plan .firm-size"))
@@ -50,7 +51,7 @@ test "the saved drawing has 5 mm to each cell" with test_tabs {
 test "each placed piece has a line, which lists a join as firm only if neither side is a guess" (
   seed: u64,
 ) {
-  survey = Survey(random_study(seed))
+  survey = Survey(random_study(seed, is_uneven: each(false, true)))
   lines = lines_of(survey)
   pieces = survey.pieces.sorted_by(piece => piece.id)
   expect lines.map(line => line.id) == pieces.map(piece => piece.id)
@@ -64,6 +65,8 @@ test "each placed piece has a line, which lists a join as firm only if neither s
       is_guessed = line.standing == "Guess" or other.standing == "Guess"
       expect line.firm_joins.contains(other.name) == (are_joined and not is_guessed)
       expect line.guessed_joins.contains(other.name) == (are_joined and is_guessed)
+      differs = not stripes_agree(pieces[i], pieces[j])
+      expect line.difference.contains(other.name) == differs and (is_guessed or not differs)
     }
   }
 }

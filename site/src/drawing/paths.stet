@@ -1,8 +1,9 @@
 // SVG paths, in cells. They follow the very cells that the rules check, so a picture can't show a
 // fit that the rules didn't see.
+import ../rules/extent { Extent }
 import ../rules/piece { Piece }
 import ../rules/seams { seam_columns, seam_gap }
-import ../rules/shape { Shape }
+import ../rules/shape { Column, Shape }
 import ../rules/stripes { Dye }
 
 type Corner = (Int, Int)
@@ -99,6 +100,24 @@ pub fn stitch_path(a: Piece, b: Piece, length: F64) -> Text {
 fn tears_above(upper: Piece, lower: Piece, x: Int) -> List<Int> {
   ends = upper.column(x).runs.map(run => upper.top() + run.bottom)
   ends.filter(end => lower.column(x).runs.any(run => 0 <= lower.top() + run.top - end <= seam_gap))
+}
+
+// An outline round the piece's own cells in some of the table's columns.
+pub fn thread_path(piece: Piece, threads: [Int]) -> Text {
+  columns = List.filled_by(piece.shape.width(), i => {
+    column = piece.shape.columns[i]
+    if threads.has(piece.left() + i) { column } else { Column { dye: column.dye, runs: [] } }
+  })
+
+  outline_path(Shape { ..piece.shape.value, columns })
+}
+
+// An arrowhead at each end of the cloth, whose tip is as wide as the thread in column `x`.
+pub fn pointer_path(x: Int, cloth: Extent, size: F64) -> Text {
+  flare = size / 2.0
+  [(cloth.top, -size), (cloth.bottom, size)]
+    .map(((y, back)) => "M{x} {y}h1l{flare} {back}h{-1.0 - size}z")
+    .join("")
 }
 
 // The center of the cloth's area, which is where a label goes.

@@ -4,7 +4,7 @@ import ./certainty {
 }
 import ./extent { Extent, box_of, extent_of, holds_all, is_tight }
 import ./layout { all_keep_the_rules, are_one_cloth, has_id, keep_the_rules, without }
-import ./likeness { difference, pieces_unlike }
+import ./likeness { difference, differing_threads, pieces_unlike }
 import ./match_rule { are_the_matches, matches_can_be_sorted }
 import ./matching { matching_poses, stands_alone }
 import ./offering { with_near_poses }
@@ -246,6 +246,11 @@ pub fn Survey.name_of(self, id: u32) -> Text { @entry(id)?.name else "" }
 // The names of the placed pieces that differ from this one in some thread.
 pub fn Survey.names_unlike(self, piece: Piece) -> List<Text> {
   pieces_unlike(piece, @pieces).map(other => @name_of(other.id)).sorted()
+}
+
+// The table's columns in which some pieces differ, from left to right.
+pub fn Survey.differing_threads(self) -> List<Int> {
+  Set.of(@pieces.flat_map(piece => differing_threads(piece, @pieces))).keys().sorted()
 }
 
 pub fn Survey.is_guess(self, id: u32) -> Bool {

@@ -1,9 +1,11 @@
 // The drawings of cloth that every picture shares. They're styled by attributes alone, so that a
 // picture can be saved as a file of its own.
+import ../drawing/frame { Frame }
 import ../drawing/paths
+import ../rules/likeness { differing_threads }
 import ../rules/piece { Piece }
 import ../rules/shape { Shape }
-import ../rules/survey { Join }
+import ../rules/survey { Join, Survey }
 
 // The colors of lines and lettering, on the dark table and on paper.
 pub table Ink | line: Literal | ground: Literal | guess: Literal {
@@ -62,6 +64,27 @@ pub view Stitches(joins: [Join], ink: Ink, pen: F64) {
       <path d={path} stroke={ink.line} stroke-width={0.35 * pen}/>
     </g>
   }
+}
+
+// The threads where pieces differ are boxed, so that their own colors still show. On a large cloth
+// a box is a hairline, and the arrowheads lead to it.
+pub view Differences(survey: Survey, frame: Frame, ink: Ink) {
+  weight = min(frame.pen, 1.0)
+
+  <g pointer-events="none">
+    for piece in survey.pieces {
+      threads = differing_threads(piece, survey.pieces)
+      if threads.is_empty() { continue }
+      path = paths.thread_path(piece, threads)
+      <g class="differing" transform="translate({piece.left()} {piece.top()})" fill="none">
+        <path d={path} stroke={ink.ground} stroke-width={0.5 * weight}/>
+        <path d={path} stroke={ink.line} stroke-width={0.22 * weight}/>
+      </g>
+    }
+    for x in survey.differing_threads() {
+      <path class="pointer" d={paths.pointer_path(x, frame.cloth, 1.8 * frame.pen)} fill={ink.line}/>
+    }
+  </g>
 }
 
 // A guess's name has a question mark, so that it's plain without color too.

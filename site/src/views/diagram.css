@@ -9,7 +9,7 @@
 
 .diagram p { margin: 0; }
 .diagram :global(#plan) { width: 100%; height: auto; background: white; }
-.diagram :global(td:last-child) { white-space: normal; }
+.diagram :global(td:nth-last-child(-n + 4)) { white-space: normal; }
 
 @media screen {
   .diagram :global(#plan) {

@@ -49,6 +49,7 @@ view Schedule() {
     data_table.column("size", "Size", sortable: false),
     data_table.column("firm_joins", "Firm joins", sortable: false),
     data_table.column("guessed_joins", "Guessed joins", sortable: false),
+    data_table.column("difference", "Difference", sortable: false),
     data_table.column("reason", "Why it’s a guess", sortable: false),
   ]
   live lines = schedule.lines_of(bench.findings)

@@ -4,7 +4,7 @@ import ../drawing/frame { Frame }
 import ../rules/stripes { cell_mm }
 import ../rules/survey { Survey }
 import ../words
-import ./cloth { Laid, NameTag, Stitches, Texture }
+import ./cloth { Differences, Laid, NameTag, Stitches, Texture }
 import ./mat { GhostCloth, Rulers }
 
 pub view Plan(title: Str, survey: Survey) {
@@ -33,7 +33,7 @@ pub view Plan(title: Str, survey: Survey) {
     </text>
     <Rulers frame={@frame} ink={:pencil}/>
     <GhostCloth frame={@frame} pieces={survey.pieces} ink={:pencil}/>
-    <Pieces survey={survey} pen={pen}/>
+    <Pieces survey={survey} frame={@frame}/>
     <Dimensions frame={@frame}/>
     <g transform="translate({mat.left} {F64(mat.bottom) + 11.0 * pen}) scale({pen})">
       <Key survey={survey}/>
@@ -55,11 +55,14 @@ view Hatching(pen: F64) {
   </pattern>
 }
 
-view Pieces(survey: Survey, pen: F64) {
+view Pieces(survey: Survey, frame: Frame) {
+  pen = frame.pen
+
   for piece in survey.pieces {
     is_guess = survey.is_guess(piece.id)
     <Laid piece={piece} ink={:pencil} pen={pen} is_guess={is_guess}/>
   }
+  <Differences survey={survey} frame={frame} ink={:pencil}/>
   <Stitches joins={survey.joins()} ink={:pencil} pen={pen}/>
   for piece in survey.pieces {
     <NameTag
@@ -114,6 +117,10 @@ view Key(survey: Survey) {
       <text class="firm-size" y="5">
         "From firm joins alone, the cloth was at least {words.size(firm)}."
       </text>
+    }
+    if not survey.differing_threads().is_empty() {
+      <path d="M72 5.2h1l.9-1.8h-2.8z"/>
+      <text class="differ" x="75" y="5">"Pieces differ in the boxed threads."</text>
     }
   </g>
 }

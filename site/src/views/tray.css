@@ -17,7 +17,7 @@ button {
   grid-template-columns: minmax(0, 1fr);
   justify-items: center;
   gap: 0.2rem;
-  width: 5.6rem;
+  width: 6.6rem;
   padding: 0.3rem 0.25rem 0.45rem;
   border-radius: var(--radius);
   user-select: none;
@@ -42,4 +42,4 @@ strong {
 }
 
 .badge.warning { outline: 1px dashed currentColor; outline-offset: -1px; }
-.badge.waiting { background: none; color: var(--muted-foreground); }
+.badge.waiting { padding-inline: 0; background: none; color: var(--muted-foreground); }

@@ -9,6 +9,7 @@
 
 /* The padding keeps the drawing clear of the key and the zoom buttons. */
 #table { display: block; width: 100%; height: 100%; padding-bottom: 2.4rem; }
+.worktable:has(.legend .near, .differ) #table { padding-bottom: 3.6rem; }
 
 .piece { cursor: grab; filter: drop-shadow(0 0.4px 0.6px #000a); transition: opacity 150ms; }
 .piece.selected { filter: brightness(1.15) drop-shadow(0 0 1px #fff3cf); }
@@ -50,6 +51,13 @@
 .guess::before { border-top: 2px dashed #ffc65c; }
 .edge::before { border-top: 4px solid; }
 
+.legend .differ::before {
+  width: 14px;
+  height: 9px;
+  background: currentColor;
+  clip-path: polygon(0 0, 100% 0, 65% 100%, 35% 100%);
+}
+
 .legend .offered::before {
   width: 12px;
   height: 12px;
@@ -66,5 +74,6 @@
 
 @media (width < 52rem) {
   #table { padding-bottom: 3.2rem; }
+  .worktable:has(.legend .near, .differ) #table { padding-bottom: 5.2rem; }
   .legend { gap: 0 0.6rem; padding: 0.2rem 0.5rem; font-size: 0.7rem; }
 }

@@ -5,7 +5,7 @@ import ../drawing/paths
 import ../hand
 import ../rules/piece { Pose }
 import ../drawing/frame { Frame }
-import ./cloth { Laid, NameTag, Stitches, Texture }
+import ./cloth { Differences, Laid, NameTag, Stitches, Texture }
 import ./mat { GhostCloth, RepeatStrip, Rulers }
 import ./offers { OffersOnTable }
 
@@ -63,6 +63,7 @@ view Pieces(pen: F64) {
       is_guess={bench.findings.is_guess(piece.id)}
     />
   }
+  <Differences survey={bench.findings} frame={bench.framing} ink={:chalk}/>
   <Stitches joins={bench.findings.joins()} ink={:chalk} pen={pen}/>
   for piece in bench.findings.pieces {
     <NameTag
@@ -90,8 +91,9 @@ view Legend() {
     <li class="firm">"Firm join"</li>
     <li class="guess">"Guess"</li>
     <li class="edge">"Finished edge"</li>
+    if not bench.findings.differing_threads().is_empty() { <li class="differ">"Threads differ"</li> }
     <li class="offered">"Matching position"</li>
-    if bench.selected is some(entry) and entry.near_count() > 0 {
+    if bench.findings.entries.any(entry => entry.near_count() > 0) {
       <li class="near">"Near position, 5 mm out"</li>
     }
   </ul>
