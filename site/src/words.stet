@@ -98,9 +98,10 @@ fn near_advice(entry: Entry, unlike: [Text]) -> Text {
 
   match entry.placed?.standing {
     some(:guess(:several_positions | :near_match)) if count > 1 => "{tally}."
-    some(:guess(reason)) =>
-      doubt(reason, count, unlike) + if count == 1 { " Its one position is near." } else { " {tally}." }
-    some(_) => "Its torn edge fits, and its one position is near only because a guess differs from it."
+    some(:guess(reason)) => doubt(reason, count, unlike)
+      + if count == 1 { " Its one position is near." } else { " {tally}." }
+    some(_) =>
+      "Its torn edge fits, and its one position is near only because a guess differs from it."
     none if count == 1 => "{tally}, with stripes 5 mm out. Choose it to lay the fragment down."
     none => "{tally}. Choose one to try it as a guess."
   }

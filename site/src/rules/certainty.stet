@@ -4,13 +4,14 @@ import ./extent { extent_of }
 import ./layout { has_id, without }
 import ./likeness { agrees_with_all }
 import ./match_rule {
-  are_the_matches_by_either, has_every_match, is_at_rest, matches_can_be_added_to,
-  matches_can_be_merged,
+  are_the_matches_by_either, has_every_match, matches_can_be_added_to, matches_can_be_merged,
 }
 import ./matching { matching_poses, slide_along_warp }
 import ./near_matching { nearly_matches_elsewhere }
 import ./near_rule { is_near_match }
+import ./offer_rule { are_the_offers, rests_and_differs }
 import ./piece { Cloth, Piece, Pose, have_same_colors, stripes_agree }
+import ./proofs/offers { only_here_is_offered }
 import ./seams { edges_fit, fit_closely, meet_untraced }
 import ./weave { Field, Repeat, find_repeat }
 
@@ -45,6 +46,8 @@ pub fn judge(pieces: [Piece]) -> List<Verdict> {
   claim every verdict in result {
     if verdict.standing == :firm { has_one_place(pieces[0], pieces) }
   }
+
+  claim agree_exactly(pieces.filter(piece => is_sure_of(result, piece.id)))
 
   // No guess can make a piece firm.
   claim stand_without_guesses(pieces.filter(piece => is_sure_of(result, piece.id)))
@@ -82,6 +85,9 @@ pub fn judge(pieces: [Piece]) -> List<Verdict> {
 data Choice { piece: Piece, poses: List<Pose>, rests: List<Pose>, is_near: Bool }
 
 fn choice_for(piece: Piece, pieces: [Piece]) -> Choice {
+  claim result.piece == piece and are_alternatives(result.poses, piece, pieces)
+  claim if result.is_pinned() { has_one_place(piece, pieces) }
+
   poses = alternatives(piece, pieces)
 
   // Among several positions, a near match would add no doubt.
@@ -95,8 +101,10 @@ fn Choice.is_pinned(self) -> Bool { @places() == [@piece.pose] and not @is_near 
 
 // Where a piece that differs from another can rest along its own threads.
 fn differing_rests(piece: Piece, pieces: [Piece]) -> List<Pose> {
+  claim are_rests(result, piece, pieces)
+
   it = lift(piece, pieces) else panic("any piece can be lifted")
-  if agrees_with_all(piece, it.others) { return [] }
+  if agrees_with_all(it.cloth.at(piece.pose), it.others) { return [] }
   extent = extent_of(it.others) else panic("it differs from some piece")
   slide_along_warp(it.cloth, piece.pose, it.others, extent)
 }
@@ -116,16 +124,61 @@ pub spec fn has_one_position(piece: Piece, pieces: [Piece]) -> Bool {
 pub spec fn has_one_place(piece: Piece, pieces: [Piece]) -> Bool {
   opaque
 
-  it = lift(piece, pieces) else return false
-  if every other in it.others { have_same_colors(piece, other) } {
-    return has_one_position(piece, pieces)
+  is_exact = are_alternatives([piece.pose], piece, pieces) and are_rests([], piece, pieces)
+  is_near = are_alternatives([], piece, pieces) and are_rests([piece.pose], piece, pieces)
+  (is_exact or is_near) and has_no_near_match(piece, pieces)
+}
+
+spec fn are_rests(rests: [Pose], piece: Piece, pieces: [Piece]) -> Bool {
+  opaque
+
+  lift(piece, pieces) is some(it) and every pose: Pose {
+    rests.has(pose)
+      == (pose.x == piece.pose.x
+        and pose.is_turned == piece.pose.is_turned
+        and rests_and_differs(it.cloth.at(pose), it.others))
+  }
+}
+
+// Nobody is shown a choice of positions, exact or near, beside the word "firm".
+pub proof fn one_place_is_one_offer(
+  piece: Piece,
+  pieces: [Piece],
+  it: Lifted,
+  exact: [Pose],
+  poses: [Pose],
+) {
+  require has_one_place(piece, pieces) and are_alternatives(exact, piece, pieces)
+  require lift(piece, pieces) == it
+    and are_the_offers(poses, exact, it.cloth, piece.pose, it.others)
+  claim poses == [piece.pose]
+
+  if are_alternatives([piece.pose], piece, pieces) and are_rests([], piece, pieces) {
+    alternatives_are_unique(exact, [piece.pose], piece, pieces)
+  } else {
+    alternatives_are_unique(exact, [], piece, pieces)
   }
 
-  extent = extent_of(it.others) else return false
-  are_alternatives([], piece, pieces) and has_no_near_match(piece, pieces) and every pose: Pose {
-    if pose.x == piece.pose.x and pose.is_turned == piece.pose.is_turned {
-      is_at_rest(it.cloth.at(pose), it.others, extent) == (pose == piece.pose)
+  prove every pose in exact { pose == piece.pose }
+  prove exact.has(piece.pose) or rests_and_differs(it.cloth.at(piece.pose), it.others)
+  prove every pose: Pose { not is_near_match(it.cloth, piece.pose, pose, it.others) }
+  prove every pose: Pose {
+    if pose.x == piece.pose.x and pose.is_turned == piece.pose.is_turned and pose != piece.pose {
+      not rests_and_differs(it.cloth.at(pose), it.others)
     }
+  }
+
+  only_here_is_offered(poses, exact, it.cloth, piece.pose, it.others)
+}
+
+proof fn alternatives_are_unique(poses: [Pose], more: [Pose], piece: Piece, pieces: [Piece]) {
+  require are_alternatives(poses, piece, pieces) and are_alternatives(more, piece, pieces)
+  claim every pose: Pose { poses.has(pose) == more.has(pose) }
+}
+
+pub spec fn agree_exactly(pieces: [Piece]) -> Bool {
+  every a in pieces {
+    every b in pieces { have_same_colors(a, b) }
   }
 }
 
@@ -277,8 +330,10 @@ fn lacks_a_tracing(piece: Piece, others: [Piece]) -> Bool {
 fn senior_group(pieces: [Piece], take candidates: List<Piece>) -> List<Piece> {
   proved require pieces.all_distinct(piece => piece.id)
     and candidates.all(piece => pieces.has(piece))
-  claim result.has(pieces[0])
+  claim pieces.size > 0
+    and result.has(pieces[0])
     and every piece in result { piece == pieces[0] or (old candidates).has(piece) }
+  claim agree_exactly(result) and result.all(piece => pieces.has(piece))
   claim stand_without_guesses(pieces.filter(piece => has_id(result, piece.id)))
   claim stay_put(pieces.filter(piece => has_id(result, piece.id)), find_repeat(pieces))
 
@@ -317,8 +372,10 @@ fn laid_before(piece: Piece, pieces: [Piece]) -> [Piece] {
 fn firm_group(pieces: [Piece], take candidates: List<Piece>) -> List<Piece> {
   proved require pieces.all_distinct(piece => piece.id)
     and candidates.all(piece => pieces.has(piece))
-  claim result.has(pieces[0])
+  claim pieces.size > 0
+    and result.has(pieces[0])
     and every piece in result { piece == pieces[0] or (old candidates).has(piece) }
+  claim agree_exactly(result) and result.all(piece => pieces.has(piece))
   claim stand_without_guesses(pieces.filter(piece => has_id(result, piece.id)))
   claim stay_put(pieces.filter(piece => has_id(result, piece.id)), find_repeat(pieces))
 
@@ -367,13 +424,13 @@ fn matches_elsewhere(piece: Piece, group: [Piece], repeat: Repeat?) -> Bool {
 
 // Adding one piece at a time stops two guesses from vouching for each other.
 fn grow_from(reference: Piece, take waiting: List<Piece>) -> List<Piece> {
-  claim is_chain(result) and result[0] == reference
+  claim is_chain(result) and result[0] == reference and agree_exactly(result)
   claim every piece in result { piece == reference or (old waiting).has(piece) }
 
   var group: List<Piece> = [reference]
   while first_pinned(waiting, group) is some(next) {
     // Each member was held by those that joined before it.
-    invariant is_chain(group) and group[0] == reference
+    invariant is_chain(group) and group[0] == reference and agree_exactly(group)
     invariant every piece in waiting { (old waiting).has(piece) }
 
     group.push(waiting.remove(next))
@@ -384,15 +441,19 @@ fn grow_from(reference: Piece, take waiting: List<Piece>) -> List<Piece> {
 
 fn first_pinned(waiting: [Piece], group: [Piece]) -> Size? {
   claim if result is some(i) { i < waiting.size and joins(waiting[i], group) }
+  claim if result is some(i) {
+    every other in group { have_same_colors(waiting[i], other) }
+  }
 
-  waiting.find_where(piece => is_pinned_by(piece, group + [piece]))
+  waiting.find_where(
+    piece => agrees_with_all(piece, group) and is_pinned_by(piece, group + [piece])
+  )
 }
 
 fn is_pinned_by(piece: Piece, group: [Piece]) -> Bool {
   claim if result { is_held_by(piece, group) }
 
-  others = without(group, piece.id)
-  others.any(other => fit_closely(piece, other))
-    and agrees_with_all(piece, others)
-    and choice_for(piece, group).is_pinned()
+  without(group, piece.id).any(other => fit_closely(piece, other))
+    and alternatives(piece, group) == [piece.pose]
+    and not has_near_match(piece, group)
 }

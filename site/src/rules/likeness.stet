@@ -1,6 +1,6 @@
 // How alike the stripes of pieces are, when they don't agree to the cell.
 import ./near_rule { are_alike, have_a_change_in_common, have_nearly_the_same_colors, pair_off }
-import ./offer_rule { unlike_threads }
+import ./offer_rule { is_unlike_at, unlike_threads }
 import ./piece { Piece, have_same_colors, shared_columns, stripes_agree }
 
 // How many cells out a change of color may be.
@@ -13,17 +13,28 @@ pub fn agrees_with_all(piece: Piece, others: [Piece]) -> Bool {
 }
 
 pub fn pieces_unlike(piece: Piece, others: [Piece]) -> List<Piece> {
+  claim every it: Piece {
+    result.has(it) == (others.has(it) and not have_same_colors(piece, it))
+  }
+
   others.filter(other => not stripes_agree(piece, other))
 }
 
 // The table's columns in which the piece differs from any of the others.
 pub fn differing_threads(piece: Piece, others: [Piece]) -> List<Int> {
   claim result == unlike_threads(piece, others)
+  claim every x: Int { result.has(x) == is_unlike_at(piece, others, x) }
 
-  unlike = pieces_unlike(piece, others)
-  List.filled_by(piece.shape.width(), i => piece.left() + i).filter(x => {
-    unlike.any(it => it.left() <= x < it.right() and it.column(x).dye != piece.column(x).dye)
-  })
+  threads = List.filled_by(piece.shape.width(), i => piece.left() + i)
+  prove threads == range_list(piece.left(), piece.right())
+  threads.filter(x => differs_at(piece, others, x))
+}
+
+fn differs_at(piece: Piece, others: [Piece], x: Int) -> Bool {
+  claim result == is_unlike_at(piece, others, x)
+
+  dye = piece.column(x).dye
+  others.any(other => other.left() <= x < other.right() and other.column(x).dye != dye)
 }
 
 // In cells. A thread counts once, however many pieces it differs from.

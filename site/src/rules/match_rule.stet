@@ -74,20 +74,6 @@ pub proof fn matches_can_be_merged(
   claim are_the_matches_by_either(both, cloth, others, one, another)
 }
 
-pub proof fn matches_can_be_sorted(
-  poses: [Pose],
-  sorted: [Pose],
-  cloth: Cloth,
-  others: [Piece],
-  one: Repeat?,
-  another: Repeat?,
-) {
-  require are_the_matches_by_either(poses, cloth, others, one, another)
-    and is_permutation(sorted, poses)
-  claim are_the_matches_by_either(sorted, cloth, others, one, another)
-  claim every pose in sorted { is_free(cloth.at(pose), others) }
-}
-
 pub spec fn is_match(cloth: Cloth, pose: Pose, others: [Piece], repeat: Repeat?) -> Bool {
   extent_of(others) is some(extent) and is_match_within(cloth, pose, others, extent, repeat)
 }

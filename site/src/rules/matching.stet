@@ -5,10 +5,11 @@ import ./layout { are_one_cloth, keep_the_rules, lies_clear }
 import ./likeness { agrees_with_all }
 import ./match_rule {
   are_the_matches, are_touching, has_a_cell_above, have_a_sequence_in_common, is_at_rest,
-  is_borne_out, is_match_within, lies_level,
+  is_borne_out, is_match_within, is_free, lies_level,
 }
 import ./near_rule { is_clear }
 import ./piece { Cloth, Piece, Pose, come_within, covers, shared_columns }
+import ./proofs/offers { exact_position_is_free }
 import ./proofs/sliding { can_slide_to_rest, comes_to_rest, has_room }
 import ./weave { Repeat }
 
@@ -29,6 +30,10 @@ pub fn matching_poses(cloth: Cloth, others: [Piece], repeat: Repeat?) -> List<Po
     }
   } by {
     comes_to_rest(cloth, pose, others, extent)
+  }
+
+  prove every pose in poses { is_free(cloth.at(pose), others) } by {
+    exact_position_is_free(cloth, pose, others, repeat)
   }
 
   poses

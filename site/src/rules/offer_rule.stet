@@ -25,6 +25,8 @@ pub spec fn are_the_offers(
 }
 
 pub spec fn is_near_position(cloth: Cloth, pose: Pose, others: [Piece]) -> Bool {
+  opaque
+
   is_nearly_borne_out(cloth.at(Pose { ..pose, y: 0 }), others)
     and rests_and_differs(cloth.at(pose), others)
 }
@@ -35,6 +37,8 @@ pub spec fn is_kept(cloth: Cloth, pose: Pose, here: Pose?, others: [Piece]) -> B
 }
 
 pub spec fn rests_and_differs(piece: Piece, others: [Piece]) -> Bool {
+  opaque
+
   extent_of(others) is some(extent)
     and is_at_rest(piece, others, extent)
     and any other in others { not have_same_colors(piece, other) }
@@ -58,7 +62,9 @@ pub spec fn is_left_out(
   }
 }
 
-spec fn is_closer(rival: Piece, piece: Piece, others: [Piece]) -> Bool {
+pub spec fn is_closer(rival: Piece, piece: Piece, others: [Piece]) -> Bool {
+  opaque
+
   (theirs, ours) = (unlike_threads(rival, others).size, unlike_threads(piece, others).size)
   theirs < ours or (theirs == ours and rival.left() < piece.left())
 }

@@ -2,24 +2,45 @@
 // place where its stripes are within 5 mm.
 import ./extent { extent_of }
 import ./likeness { agrees_with_all, difference }
+import ./match_rule { is_free }
 import ./matching { can_rest }
 import ./near_matching { near_poses }
-import ./offer_rule { are_the_offers, rests_and_differs }
+import ./offer_rule { are_the_offers, is_closer, is_kept, is_left_out, rests_and_differs }
 import ./piece { Cloth, Piece, Pose }
+import ./proofs/offers { near_position_is_free }
 
 // `here` is where the fragment lies, if it's placed.
 pub fn with_near_poses(exact: [Pose], cloth: Cloth, here: Pose?, others: [Piece]) -> List<Pose> {
   claim are_the_offers(result, exact, cloth, here, others)
 
+  // No near offer is over 5 mm out, overlaps a fragment or crosses a finished edge.
+  claim every pose in result {
+    exact.has(pose) or here == pose or is_free(cloth.at(pose), others)
+  }
+
   var always: List<Pose> = exact
   if here is some(pose) and lies_near(cloth.at(pose), others) { always.push(pose) }
   near = near_poses(cloth, others)
-  best = near.filter(pose => {
-    not always.any(rival => are_side_by_side(pose, rival))
-      and not near.any(rival => outdoes(cloth.at(rival), cloth.at(pose), others))
-  })
+  prove every pose in near { is_free(cloth.at(pose), others) } by {
+    near_position_is_free(cloth, pose, others)
+  }
+
+  best = near.filter(pose => not is_outdone(cloth, pose, always, near, others))
+  prove every pose: Pose {
+    always.has(pose) == (exact.has(pose) or is_kept(cloth, pose, here, others))
+  }
+
+  prove every pose in near {
+    is_outdone(cloth, pose, always, near, others) == is_left_out(cloth, pose, exact, here, others)
+  }
 
   Set.of(always + best).keys()
+}
+
+fn is_outdone(cloth: Cloth, pose: Pose, always: [Pose], near: [Pose], others: [Piece]) -> Bool {
+  always.any(rival => are_side_by_side(pose, rival)) or near.any(rival => {
+    are_side_by_side(pose, rival) and differs_less(cloth.at(rival), cloth.at(pose), others)
+  })
 }
 
 fn lies_near(piece: Piece, others: [Piece]) -> Bool {
@@ -33,7 +54,9 @@ fn are_side_by_side(a: Pose, b: Pose) -> Bool {
   a.is_turned == b.is_turned and (a.x - b.x).abs() == 1
 }
 
-fn outdoes(rival: Piece, piece: Piece, others: [Piece]) -> Bool {
-  are_side_by_side(rival.pose, piece.pose)
-    and (difference(rival, others), rival.left()) < (difference(piece, others), piece.left())
+// A tie goes to the one on the left.
+fn differs_less(rival: Piece, piece: Piece, others: [Piece]) -> Bool {
+  claim result == is_closer(rival, piece, others)
+
+  (difference(rival, others), rival.left()) < (difference(piece, others), piece.left())
 }

@@ -1,14 +1,17 @@
 // All that the page says about a study, worked out afresh from its records after each change.
 import ./certainty {
-  Standing, Verdict, are_alternatives, is_sure_of, judge, lift, stand_without_guesses, stay_put,
+  Lifted, Standing, Verdict, are_alternatives, has_one_place, is_sure_of, judge, lift,
+  one_place_is_one_offer, stand_without_guesses, stay_put,
 }
 import ./extent { Extent, box_of, extent_of, holds_all, is_tight }
-import ./layout { all_keep_the_rules, are_one_cloth, has_id, keep_the_rules, without }
+import ./layout { all_keep_the_rules, are_one_cloth, has_id, keep_the_rules }
 import ./likeness { difference, differing_threads, pieces_unlike }
-import ./match_rule { are_the_matches, matches_can_be_sorted }
+import ./match_rule { are_the_matches, is_free }
 import ./matching { matching_poses, stands_alone }
+import ./offer_rule { are_the_offers, is_unlike_at, unlike_threads }
 import ./offering { with_near_poses }
-import ./piece { Cloth, Piece, Pose }
+import ./piece { Cloth, Piece, Pose, have_same_colors }
+import ./proofs/offers { exact_position_is_free, offers_can_be_sorted, placed_piece_is_free }
 import ./seams { edges_fit, fit_closely, meet_untraced, seam_length }
 import ./study { Study }
 import ./weave { Repeat, find_repeat }
@@ -48,22 +51,44 @@ pub type Survey {
   claim every a in @entries {
     every b in @entries { a.id != b.id or a.placed?.standing == b.placed?.standing }
   }
+  // Wherever two pieces differ, one of them is a guess.
+  claim every a in @pieces {
+    every b in @pieces {
+      have_same_colors(a, b) or is_guess_among(@entries, a.id) or is_guess_among(@entries, b.id)
+    }
+  }
+
+spec fn is_guess_among(entries: [Entry], id: u32) -> Bool {
+  any entry in entries { entry.id == id and entry.placed?.standing is some(:guess(_)) }
+}
 
 spec fn poses_of(offers: [Offer]) -> [Pose] { offers.map(offer => offer.piece.pose) }
 
-// It's offered all of its matching positions and no others, unless it's the reference.
+// It's offered all of its exact positions, a near one for each other place, and nothing else,
+// unless it's the reference.
 spec fn is_true_to(entry: Entry, pieces: [Piece]) -> Bool {
   opaque
 
   match entry.placed {
-    none => not has_id(pieces, entry.id)
-      and are_the_matches(poses_of(entry.offers), entry.cloth, pieces, find_repeat(pieces))
+    none => not has_id(pieces, entry.id) and any exact: List<Pose> {
+      are_the_matches(exact, entry.cloth, pieces, find_repeat(pieces))
+        and are_the_offers(poses_of(entry.offers), exact, entry.cloth, none, pieces)
+    }
     some(it) => pieces.has(it.piece)
       and it.piece == entry.cloth.at(it.piece.pose)
       and if it.standing == :reference {
         it.piece == pieces[0] and entry.offers.size == 0
       } else {
-        are_alternatives(poses_of(entry.offers), it.piece, pieces)
+        lift(it.piece, pieces) is some(lifted) and any exact: List<Pose> {
+          are_alternatives(exact, it.piece, pieces)
+            and are_the_offers(
+              poses_of(entry.offers),
+              exact,
+              lifted.cloth,
+              it.piece.pose,
+              lifted.others,
+            )
+        }
       }
   }
 }
@@ -151,16 +176,19 @@ fn entry_in_tray(name: Str, cloth: Cloth, pieces: [Piece], repeat: Repeat?) -> E
   claim result.placed is none
 
   exact = matching_poses(cloth, pieces, repeat)
-  offers = offers_of(cloth, with_near_poses(exact, cloth, none, pieces), pieces)
+  poses = with_near_poses(exact, cloth, none, pieces)
+  offers = offers_of(cloth, poses, pieces)
+  proof offers_can_be_sorted(poses, poses_of(offers), exact, cloth, none, pieces)
   Entry { id: cloth.id, name, cloth, placed: none, offers }
 }
 
 fn entry_on_table(name: Str, cloth: Cloth, verdict: Verdict, pieces: [Piece]) -> Entry {
-  proved require pieces.has(verdict.piece)
+  proved require all_keep_the_rules(pieces)
+    and pieces.has(verdict.piece)
     and are_alternatives(verdict.poses, verdict.piece, pieces)
   proved require cloth.lifts_unchanged() and verdict.piece == cloth.at(verdict.piece.pose)
   proved require if verdict.standing == :reference { verdict.piece == pieces[0] }
-  proved require if verdict.standing == :firm { verdict.poses == [verdict.piece.pose] }
+  proved require if verdict.standing == :firm { has_one_place(verdict.piece, pieces) }
   claim result.cloth == cloth and is_true_to(result, pieces) and offers_are_free(result, pieces)
   claim result.placed?.standing == verdict.standing
 
@@ -169,39 +197,31 @@ fn entry_on_table(name: Str, cloth: Cloth, verdict: Verdict, pieces: [Piece]) ->
     return Entry { id: cloth.id, name, cloth, placed, offers: [] }
   }
 
-  others = without(pieces, cloth.id)
-  poses = with_near_poses(verdict.poses, cloth, verdict.piece.pose, others)
-  offers = offers_of(cloth, poses, others)
-  proof alternatives_can_be_offered(verdict, poses_of(offers), cloth, pieces)
+  Verdict { piece, standing, poses: exact } = verdict
+  it = lift(piece, pieces) else panic("any piece can be lifted")
+  poses = with_near_poses(exact, it.cloth, piece.pose, it.others)
+  offers = offers_of(cloth, poses, it.others)
+  proof offers_can_be_sorted(poses, poses_of(offers), exact, it.cloth, piece.pose, it.others)
+  proof placed_piece_is_free(piece, pieces)
+  proof alternatives_are_free(exact, piece, pieces, it)
+  prove is_free(it.cloth.at(piece.pose), it.others)
+  prove every pose in poses { is_free(cloth.at(pose), it.others) }
+  prove every offer in offers { is_free(offer.piece, it.others) }
+  prove every other in pieces { other.id == cloth.id or it.others.has(other) }
+  prove if standing == :firm { poses_of(offers) == [piece.pose] } by {
+    one_place_is_one_offer(piece, pieces, it, exact, poses_of(offers))
+  }
+
   Entry { id: cloth.id, name, cloth, placed, offers }
 }
 
-proof fn alternatives_can_be_offered(
-  verdict: Verdict,
-  sorted: [Pose],
-  cloth: Cloth,
-  pieces: [Piece],
-) {
-  require are_alternatives(verdict.poses, verdict.piece, pieces)
-    and is_permutation(sorted, verdict.poses)
-  require cloth.lifts_unchanged() and verdict.piece == cloth.at(verdict.piece.pose)
-  claim are_alternatives(sorted, verdict.piece, pieces)
-  claim every pose in sorted {
-    every other in pieces {
-      other.id == cloth.id or keep_the_rules(cloth.at(pose), other)
-    }
-  }
+proof fn alternatives_are_free(exact: [Pose], piece: Piece, pieces: [Piece], it: Lifted) {
+  require are_alternatives(exact, piece, pieces) and lift(piece, pieces) == it
+  claim every pose in exact { is_free(it.cloth.at(pose), it.others) }
 
-  if lift(verdict.piece, pieces) is some(it) {
-    prove every other in pieces { other.id == cloth.id or it.others.has(other) }
-    matches_can_be_sorted(
-      verdict.poses,
-      sorted,
-      it.cloth,
-      it.others,
-      find_repeat(it.others),
-      find_repeat(pieces),
-    )
+  prove every pose in exact { is_free(it.cloth.at(pose), it.others) } by {
+    exact_position_is_free(it.cloth, pose, it.others, find_repeat(it.others))
+    exact_position_is_free(it.cloth, pose, it.others, find_repeat(pieces))
   }
 }
 
@@ -211,6 +231,8 @@ pub fn offers_of(cloth: Cloth, poses: [Pose], others: [Piece]) -> List<Offer> {
   claim every offer in result {
     poses.has(offer.piece.pose) and offer.piece == cloth.at(offer.piece.pose)
   }
+
+  claim every offer in result { offer.difference == unlike_threads(offer.piece, others).size }
 
   offers = poses.map(pose => offer_of(cloth.at(pose), others))
   offers.sorted_by(
@@ -250,6 +272,10 @@ pub fn Survey.names_unlike(self, piece: Piece) -> List<Text> {
 
 // The table's columns in which some pieces differ, from left to right.
 pub fn Survey.differing_threads(self) -> List<Int> {
+  claim every x: Int {
+    result.has(x) == any piece in @pieces { is_unlike_at(piece, @pieces, x) }
+  }
+
   Set.of(@pieces.flat_map(piece => differing_threads(piece, @pieces))).keys().sorted()
 }
 
@@ -287,6 +313,8 @@ pub fn Survey.joins(self) -> List<Join> {
   claim every join in result {
     @pieces.has(join.a) and @pieces.has(join.b) and edges_fit(join.a, join.b)
   }
+
+  claim every join in result { not join.is_firm or have_same_colors(join.a, join.b) }
 
   // Nobody is told to stitch along an edge that wasn't traced.
   claim every join in result { join.a.shape.is_traced and join.b.shape.is_traced }

@@ -82,7 +82,11 @@ pub view Differences(survey: Survey, frame: Frame, ink: Ink) {
       </g>
     }
     for x in survey.differing_threads() {
-      <path class="pointer" d={paths.pointer_path(x, frame.cloth, 1.8 * frame.pen)} fill={ink.line}/>
+      <path
+        class="pointer"
+        d={paths.pointer_path(x, frame.cloth, 1.8 * frame.pen)}
+        fill={ink.line}
+      />
     }
   </g>
 }

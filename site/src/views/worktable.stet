@@ -91,7 +91,9 @@ view Legend() {
     <li class="firm">"Firm join"</li>
     <li class="guess">"Guess"</li>
     <li class="edge">"Finished edge"</li>
-    if not bench.findings.differing_threads().is_empty() { <li class="differ">"Threads differ"</li> }
+    if not bench.findings.differing_threads().is_empty() {
+      <li class="differ">"Threads differ"</li>
+    }
     <li class="offered">"Matching position"</li>
     if bench.findings.entries.any(entry => entry.near_count() > 0) {
       <li class="near">"Near position, 5 mm out"</li>
