@@ -8,7 +8,7 @@ import ./match_rule {
   is_borne_out, is_match_within, is_free, lies_level,
 }
 import ./near_rule { is_clear }
-import ./piece { Cloth, Piece, Pose, come_within, covers, shared_columns }
+import ./piece { Cloth, Piece, Pose, are_clear, come_within, covers, shared_columns }
 import ./proofs/offers { exact_position_is_free }
 import ./proofs/sliding { can_slide_to_rest, comes_to_rest, has_room }
 import ./weave { Repeat }
@@ -87,7 +87,7 @@ pub fn slide_along_warp(cloth: Cloth, start: Pose, others: [Piece], extent: Exte
 
   claim result.all_distinct(pose => pose)
 
-  var poses = List<Pose>()
+  var poses = List<Pose>(), obstacle: Size = 0
   for y in extent.top - cloth.at(start).shape.length..extent.bottom + 1 {
     invariant every pose: Pose {
       poses.has(pose)
@@ -97,8 +97,13 @@ pub fn slide_along_warp(cloth: Cloth, start: Pose, others: [Piece], extent: Exte
           and is_at_rest(cloth.at(pose), others, extent))
     }
 
-    slid = Pose { ..start, y }
-    if can_rest(cloth.at(slid), others, extent) { poses.push(slid) }
+    // What was in the way at the last row usually still is.
+    piece = cloth.at(Pose { ..start, y })
+    if not are_clear(piece, others[obstacle]) { continue }
+    match others.find_where(other => not are_clear(piece, other)) {
+      some(i) => obstacle = i
+      none => if can_rest(piece, others, extent) { poses.push(piece.pose) }
+    }
   }
 
   poses
