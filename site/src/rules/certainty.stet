@@ -161,12 +161,6 @@ pub proof fn one_place_is_one_offer(
 
   prove every pose in exact { pose == piece.pose }
   prove exact.has(piece.pose) or rests_and_differs(it.cloth.at(piece.pose), it.others)
-  prove every pose: Pose { not is_near_match(it.cloth, piece.pose, pose, it.others) }
-  prove every pose: Pose {
-    if pose.x == piece.pose.x and pose.is_turned == piece.pose.is_turned and pose != piece.pose {
-      not rests_and_differs(it.cloth.at(pose), it.others)
-    }
-  }
 
   only_here_is_offered(poses, exact, it.cloth, piece.pose, it.others)
 }
@@ -338,8 +332,6 @@ fn senior_group(pieces: [Piece], take candidates: List<Piece>) -> List<Piece> {
   claim stay_put(pieces.filter(piece => has_id(result, piece.id)), find_repeat(pieces))
 
   loop {
-    invariant every piece in candidates { (old candidates).has(piece) }
-
     firm = firm_group(pieces, candidates)
     senior = candidates.first_where(piece => {
       is_kept_out_by_later(piece, firm, pieces)

@@ -77,22 +77,4 @@ proof fn pairs_either_way(a: Piece, b: Piece, x: Int, y: Int) {
 pub proof fn sliding_keeps_nearness(a: Piece, slid: Piece, b: Piece) {
   require identical(slid.shape, a.shape) and slid.left() == a.left()
   claim have_nearly_the_same_colors(a, b) == have_nearly_the_same_colors(slid, b)
-
-  prove every x: Int {
-    every y: Int { pair_off(a, b, x, y) == pair_off(slid, b, x, y) }
-  } by {
-    pairs_when_slid(a, slid, b, x, y)
-  }
-}
-
-proof fn pairs_when_slid(a: Piece, slid: Piece, b: Piece, x: Int, y: Int) {
-  require identical(slid.shape, a.shape) and slid.left() == a.left()
-  decreases a.right() - x + b.right() - y
-  claim pair_off(a, b, x, y) == pair_off(slid, b, x, y)
-
-  if a.left() <= x < a.right() and b.left() <= y < b.right() {
-    pairs_when_slid(a, slid, b, x + 1, y)
-    pairs_when_slid(a, slid, b, x, y + 1)
-    pairs_when_slid(a, slid, b, x + 1, y + 1)
-  }
 }

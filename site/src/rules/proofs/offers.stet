@@ -2,7 +2,7 @@
 import ../layout { all_keep_the_rules, keep_the_rules }
 import ../match_rule { is_free, is_match }
 import ../near_rule { is_near_match }
-import ../offer_rule { are_the_offers, is_left_out, is_near_position, rests_and_differs }
+import ../offer_rule { are_the_offers, is_near_position, rests_and_differs }
 import ../piece { Cloth, Piece, Pose }
 import ../weave { Repeat }
 import ./nearness { nearness_is_mutual, same_colors_are_near, sliding_keeps_nearness }
@@ -67,15 +67,5 @@ pub proof fn only_here_is_offered(
 
   claim poses == [here]
 
-  prove every pose: Pose {
-    if pose != here and is_near_position(cloth, pose, others) {
-      is_left_out(cloth, pose, exact, here, others)
-    }
-  } by {
-    prove not is_near_match(cloth, here, pose, others)
-    prove pose.is_turned == here.is_turned and (pose.x == here.x - 1 or pose.x == here.x + 1)
-  }
-
   prove poses.has(here) and every pose in poses { pose == here }
-  prove poses.all_distinct(pose => pose)
 }
