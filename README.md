@@ -18,13 +18,15 @@ It opens on an invented sample. For your own textile, choose **Study**, then **S
 
 1. **Trace a fragment,** over a photo if you have one. Drag along a warp thread to give its
    direction, list its stripes, and tick any finished edges. The arrow keys and Enter trace too.
-2. **Pick a fragment** in the tray to see its numbered positions. Click one, or drag the fragment
-   near it. Only the first 20 are marked on the table, and any other while it's pointed at or has
-   the focus in the list. Dragging reaches them all. Drag a piece back to the tray to lift it.
-   Ctrl+Z undoes.
+2. **Pick a fragment** in the tray to see its numbered positions. Exact ones have round markers, and
+   near ones square. Click one, or drag the fragment to it. Only the first 20 are marked on the
+   table, and any other while it's pointed at or has the focus in the list. Dragging reaches them
+   all. Drag a piece back to the tray to lift it. Ctrl+Z undoes.
 3. **Search for the smallest cloth** places what it can, and may move your guesses. It builds a few
    arrangements and keeps the best, so a smaller one may exist.
 4. **Mounting diagram** has a drawing and a schedule to print. The saved SVG is at full size.
+   There and on the table, threads where pieces differ are boxed, with an arrowhead at each end of
+   the cloth. The schedule gives each piece's difference, and what it differs from.
 
 The browser keeps one study, and you can save it to a file and open it again. Photos aren't kept.
 Tabs share that study. If another tab changes a record while you're correcting it, yours is saved
@@ -81,8 +83,8 @@ The brief leaves the rest open, and the page decides it like this.
 - **Where pieces differ,** each keeps its own colors, and those threads are marked. The repeat, the
   borders, the bands and the stripes of lost cloth take the color from the earliest laid. Moving a
   piece doesn't change its turn, but lifting it does.
-- **A firm piece** has one position, exact or near, and no near match. That would still be so if every
-  guess were lifted, even by a repeat that only the guesses show. Its torn edge also fits the
+- **A firm piece** has one position, exact or near, and no near match. That would still be so if
+  every guess were lifted, even by a repeat that only the guesses show. Its torn edge also fits the
   reference or another firm piece. Any other piece is a guess. A join has two sides, so nothing is
   firm unless the reference passes the same test. To see its positions, lift it. This is worked out
   again after each change, so a firm piece can become a guess.
@@ -119,8 +121,11 @@ The brief leaves the rest open, and the page decides it like this.
 - **The search may turn a firm piece into a guess,** by adding one that gives it a second position
   or a near match.
 - **A band other than the field** needs two whole rounds on the table.
-- **A wholly plain cloth is slow.** Each change surveys the whole study again. With 40 fragments of
-  a 130 × 250 cm cloth, that takes about 2 s, or over 30 s if the cloth is plain.
+- **A piece that lies 5 mm from a closer near position** is offered neither that nor the other
+  resting places along its own threads. Lift it to see the closer ones.
+- **If the reference is the piece that's mismeasured,** all that share those threads are guesses.
+- **A large study is slow.** Each change surveys the whole study again. With 40 fragments of a
+  130 × 250 cm cloth, that takes up to 1.5 s in Chromium, or about 2 s if the cloth is plain.
 
 ## What's proved, and what's only tested
 
@@ -128,27 +133,37 @@ The claims hold for every input, in any call that ends without a panic. These ar
 
 - **Records.** A fragment's threads have its recorded colors, in order and at their widths, and its
   cloth reaches each side of its box. A half turn moves every cell, color and finished edge to the
-  opposite side. Lifting a piece gives back the fragment as it was recorded.
-- **The table.** Each piece is a recorded fragment, where it was placed, and none is there twice. No
-  two differ in the color of a shared thread, cover the same cell, or have a cell beyond each
-  other's finished edge. The test for this refuses a position only if it breaks one of those rules.
-- **Offers.** Every fragment but the reference is offered each of its matching positions once, and
-  no others, and no offer breaks a rule. Anywhere else that its stripes match and it's free to lie,
-  it can slide along the warp to an offer. That stops at the repeat's next round, as the offers do.
-- **The repeat.** Every placed piece follows it within the field, where each of its columns has been
-  seen and two changes of color recur. A border is only on a side that has a selvedge. If there's
-  any such repeat, the one found leaves out least, then least on the left, and is then the shortest.
-  No offer that rests on the repeat alone has a thread within a border.
-- **Firm pieces.** A firm piece matches only where it lies, by the repeat that the table shows and
-  by the one that it would show without that piece, and it has no near match. With every guess
-  lifted that's still so, even by the whole table's repeat, and its edge fits the reference or
-  another firm piece, by the measures above. If any piece is firm, all of that is true of the
-  reference too. The firm pieces can be laid one at a time from the reference, each with one
-  position, no near match and a fitting edge when it's laid. Positions are counted for one piece at
-  a time, and not for several that move together.
+  opposite side. Lifting a piece gives back the fragment as it was recorded, and placing one
+  changes no record.
+- **The table.** Each piece is a recorded fragment, where it was placed, and none is there twice.
+  Any two that share threads have the same colors in the same order, with no change over 5 mm out.
+  So each shared thread but the outermost is within 5 mm of its own color in the other piece. No two
+  cover the same cell, or have a cell beyond each other's finished edge. The test for this refuses a
+  position only if it breaks one of those rules.
+- **Offers.** Every fragment but the reference is offered each of its exact positions, each near one
+  that isn't left out, and where it lies if it rests there and differs from a piece. Each is offered
+  once, there are no others, and no offer breaks a rule. Anywhere else that its stripes match
+  exactly and it's free to lie, it can slide along the warp to an offer. That stops at the repeat's
+  next round, as the offers do.
+- **Differences.** A piece's difference counts just its threads that differ from another piece's,
+  each once. The threads to be marked are just those in which some two pieces differ.
+- **The repeat.** Within the field, every thread follows it in the color of the earliest piece to
+  have that thread, each of its columns has been seen, and two changes of color recur. A border is
+  only on a side that has a selvedge. If there's any such repeat, the one found leaves out least,
+  then least on the left, and is then the shortest. An offer that rests on the repeat alone is
+  exact, and has no thread within a border.
+- **Firm pieces.** They differ in no thread from the reference or from each other. A firm piece is
+  offered only where it lies. It has no exact position elsewhere, by the repeat that the table shows
+  or by the one that it would show without that piece, no other resting place along its own
+  threads, and no near match. With every guess lifted that's still so, even by the whole table's
+  repeat, and its edge fits the reference or another firm piece, by the measures above. If any piece
+  is firm, the reference passes the same tests. The firm pieces can be laid one at a time from the
+  reference, each with one position, no near match and a fitting edge when it's laid. Positions are
+  counted for one piece at a time, and not for several that move together.
 - **Labels.** The words for the tray and the schedule are "Firm" for just the firm pieces, and
   "Guess" for just the guesses. A listed join has two traced edges that fit, and is firm only if
-  neither side is a guess. Telling a rectangle from a tracing is only tested.
+  neither side is a guess and they differ in no thread. Telling a rectangle from a tracing is only
+  tested.
 - **Sizes.** The smallest cloth holds each piece that it's given, and some piece reaches each side.
   The size from firm joins is given just the reference and the firm pieces.
 - **Opening a study.** Lifting its misplaced pieces changes no record, and moves no piece elsewhere.
@@ -157,24 +172,29 @@ The claims hold for every input, in any call that ends without a panic. These ar
   where they were. It never holds fewer fragments than the table did, and its cloth has a larger
   area only if it holds more. A piece that it adds may still turn a firm one into a guess.
 
-The claims' meanings of "matching" and "near match" are in match_rule.stet and near_rule.stet, in
-site/src/rules, apart from the code that hunts for them. The rest is only tested.
+The claims' meanings of "exact", "near match" and "left out" are in match_rule.stet, near_rule.stet
+and offer_rule.stet, in site/src/rules, apart from the code that hunts for them. The rest is only
+tested.
 
 - That those meanings are the ones given above. The offers, the repeat and the near matches are
   compared with slow models, on small random tables, on cloths with random borders or uneven
   stripes, and with examples that were worked by hand.
-- That a piece is called firm whenever it should be, and the reason that's given for a guess.
+- That a piece is called firm whenever it should be, and the reason that's given for a guess. That
+  includes the earlier laid having first claim, and a firm piece staying firm beside a guess that
+  differs from it.
+- That leaving out near positions never leaves a fragment with none.
 - Finding the bands, and that a join within one isn't firm.
 - Which cells a tracing is snapped to, and the order and wording of the offers.
 - That placing, lifting, correcting and deleting do as they say, that every placement reaches the
   table, and that the study then reads back as it was saved. Random changes are tried too.
-- That the schedule has every piece and every join, with the right positions and names.
+- That the schedule has every piece and every join, with the right positions, differences and
+  names.
 - That the search ends, finds a good arrangement, and leaves nothing in the tray that has an offer,
   and that the table then shows its answer. It's tried on the sample, and on random torn cloths with
   and without strays.
 - All that the page draws and does, including which values it passes to the proved functions. Page
-  tests read back its labels, offers, sizes, drawings and schedule. They also try dragging, tracing,
-  the keyboard, files, Undo and two tabs at once.
+  tests read back its labels, offers, sizes, drawings, marks and schedule. They also try dragging,
+  tracing, the keyboard, files, Undo and two tabs at once.
 
 ## The code
 
