@@ -112,7 +112,8 @@ The brief leaves the rest open, and the page decides it like this.
 ## Limits
 
 - **The repeat, the borders and the bands are read at exact widths,** so a cloth whose rounds are
-  uneven may show none. An offer by the repeat alone is always exact.
+  uneven may show none, or a longer repeat or a border that it never had. An offer by the repeat
+  alone is always exact.
 - **Stripes that reach no selvedge are never a border.** Until a piece with that selvedge is on the
   table they hide the repeat, and a join beside them can be firm, unless two whole rounds show.
 - **A fragment that has a border of its own** is offered only where it shares stripes.
