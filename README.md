@@ -22,9 +22,11 @@ It opens on an invented sample. For your own textile, choose **Study**, then **S
    near ones square. Click one, or drag the fragment to it. Only the first 20 are marked on the
    table, and any other while it's pointed at or has the focus in the list. Dragging reaches them
    all. Drag a piece back to the tray to lift it. Ctrl+Z undoes.
-3. **Search for the smallest cloth** places what it can, and may move your guesses. It builds a few
+3. **Tick a join that you checked by eye,** in either piece's panel, below its positions. There's a
+   box for each piece that comes within 5 mm of it along a warp thread.
+4. **Search for the smallest cloth** places what it can, and may move your guesses. It builds a few
    arrangements and keeps the best, so a smaller one may exist.
-4. **Mounting diagram** has a drawing and a schedule to print. The saved SVG is at full size.
+5. **Mounting diagram** has a drawing and a schedule to print. The saved SVG is at full size.
    There and on the table, threads where pieces differ are boxed, with an arrowhead at each end of
    the cloth. The schedule gives each piece's difference, and what it differs from.
 
@@ -42,6 +44,8 @@ lifted, and says so. If the browser's study can't be read at all, **Study** can 
    however well its edge fits.
 4. No join is firm unless both of its edges were traced, and its two pieces differ in no thread.
 5. Placing a piece never changes any fragment's record.
+6. Ticking moves no piece, changes no fragment's record, and adds or removes no position.
+7. A tick holds only while both of its pieces lie as they did when it was made.
 
 The brief leaves the rest open, and the page decides it like this.
 
@@ -85,9 +89,9 @@ The brief leaves the rest open, and the page decides it like this.
   piece doesn't change its turn, but lifting it does.
 - **A firm piece** has one position, exact or near, and no near match. That would still be so if
   every guess were lifted, even by a repeat that only the guesses show. Its torn edge also fits the
-  reference or another firm piece. Any other piece is a guess. A join has two sides, so nothing is
-  firm unless the reference passes the same test. To see its positions, lift it. This is worked out
-  again after each change, so a firm piece can become a guess.
+  reference or another firm piece, or is ticked against one. Any other piece is a guess. A join has
+  two sides, so nothing is firm unless the reference passes the same test. To see its positions,
+  lift it. This is worked out again after each change, so a firm piece can become a guess.
 - **Firm pieces agree exactly** with the reference and with one another. Of two that could be firm
   but differ, the earlier laid has first claim. A guess that differs from a firm piece leaves it
   firm, unless it gives it somewhere else to lie. A second resting place along the same threads is
@@ -96,10 +100,20 @@ The brief leaves the rest open, and the page decides it like this.
   A piece that's joined only within one is a guess, if it's free to lie a round to either side.
 - **Edges fit** if they're within 5 mm for 5 cm unbroken, or for 3 cm in all and at least half of
   the width that the two pieces share.
+- **A ticked pair** is a join, however little of their edges meets, and the schedule marks it "(by
+  eye)". The tick stands in for the fit and for nothing else. So a piece that has a second position
+  or a near match, differs from a firm piece or is joined only within a band stays a guess, and
+  keeps its tick.
+- **A piece is firm thanks to a tick** if it would be a guess with no ticks, or if its edge fits only
+  guesses. Its advice then says so, even if the tick is further along the joins to the reference.
+- **A tick goes** when either piece is lifted, deleted or moved, or has its record corrected other
+  than by renaming. It stays if the search, or a click on an offer, leaves both where they lay. Ticks
+  are saved with the study, and one whose pair has no box is dropped when that's opened.
 - **A measured rectangle** is any outline that's just four corners at right angles, at any slant. A
   point partway along a straight side is no corner. It has no torn edge, so it's offered like any
-  fragment, but fits none and has no join. Where it touches a piece and shares at least 3 cm of
-  width with it, the page says that an edge wasn't traced.
+  fragment, but fits none and has no join unless it's ticked. That join is only ever a guessed one,
+  by rule 4. Where it's ticked, or touches a piece and shares at least 3 cm of width with it, the
+  page says that an edge wasn't traced.
 - **The smallest cloth** is the rectangle round the placed pieces, with and without the guesses.
   Fragments in the tray aren't counted.
 - **The search** uses exact and near positions. It prefers more fragments, then a smaller cloth,
@@ -111,6 +125,7 @@ The brief leaves the rest open, and the page decides it like this.
 
 ## Limits
 
+- **Fairly straight edges can fit by chance,** so even a Firm join deserves a look.
 - **The repeat, the borders and the bands are read at exact widths,** so a cloth whose rounds are
   uneven may show none, or a longer repeat or a border that it never had. An offer by the repeat
   alone is always exact.
