@@ -10,6 +10,8 @@ pub type Coordinate = Int where -1_000_000 <= it <= 1_000_000
 pub data Pose { x: Coordinate = 0, y: Coordinate = 0, is_turned: Bool = false }
 pub Pose is Json
 
+pub data Placement { id: u32, pose: Pose }
+
 // A fragment that's ready to be laid down either way up. The many pieces that a search tries all
 // share its two shapes.
 pub type Cloth {
@@ -64,6 +66,8 @@ pub proof fn lifting_gives_the_fragment_back(id: u32, shape: Shape, pose: Pose) 
 
   two_turns_change_nothing(shape)
 }
+
+pub fn Piece.placement(self) -> Placement { Placement { id: @id, pose: @pose } }
 
 pub fn Piece.left(self) -> Int { @pose.x }
 pub fn Piece.top(self) -> Int { @pose.y }

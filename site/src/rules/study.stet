@@ -1,12 +1,18 @@
-// All that's saved: the fragments of one textile, and where some of them have been placed.
+// All that's saved: the fragments of one textile, where some of them have been placed, and which
+// joins have been checked by eye.
 import json { Json }
 import ./fragment { Fragment }
 import ./layout { Layout, fits, has_id, without }
-import ./piece { Cloth, Piece, Pose, lifting_gives_the_fragment_back }
+import ./piece { Cloth, Piece, Placement, Pose, lifting_gives_the_fragment_back }
+import ./ticks { Tick, can_be_ticked }
 
-pub data Placement { id: u32, pose: Pose }
+pub data Study {
+  title: Text,
+  fragments: List<Fragment>,
+  placements: List<Placement> = [],
+  ticks: List<Tick> = [],
+}
 
-pub data Study { title: Text, fragments: List<Fragment>, placements: List<Placement> = [] }
 pub Study is Json
 
 // Searching takes longer as a layout grows, so the table is 50 m across.
@@ -22,24 +28,23 @@ pub fn from_json(text: Str) -> Study? {
   if is_sound { study } else { none }
 }
 
-// The study with each piece lifted that's off the table, or breaks a rule with an earlier one.
+// The study with each piece lifted that's off the table, or breaks a rule with an earlier one,
+// and without the ticks that then have no box.
 pub fn Study.mended(self) -> Study {
   claim result.title == @title and result.fragments == @fragments
   claim every placement in result.placements { @placements.has(placement) }
   claim result.is_within_reach()
 
-  var study = Study { ..self, placements: @placements.filter(it => it.is_within_reach()) }
+  var study = Study { ..self, placements: @placements.filter(it => is_on_the_table(it.pose)) }
   study.rearrange(study.layout().pieces)
   study
 }
 
 pub fn Study.misplaced_count(self) -> Int { @placements.size - @mended().placements.size }
 
-fn Placement.is_within_reach(self) -> Bool {
-  max(@pose.x.abs(), @pose.y.abs()) <= farthest_position
-}
+fn is_on_the_table(pose: Pose) -> Bool { max(pose.x.abs(), pose.y.abs()) <= farthest_position }
 
-pub fn Study.is_within_reach(self) -> Bool { @placements.all(it => it.is_within_reach()) }
+pub fn Study.is_within_reach(self) -> Bool { @placements.all(it => is_on_the_table(it.pose)) }
 
 fn are_distinct(ids: [u32]) -> Bool { Set.of(ids).size == ids.size }
 
@@ -103,6 +108,7 @@ pub fn Study.place(edit self, id: u32, pose: Pose) {
   claim @fragments == old @fragments
 
   if not @allows(id, pose, @pieces_except(id)) { return }
+  @ticks.retain(tick => [tick.a, tick.b].all(side => side.id != id or side.pose == pose))
   match @placements.find_where(placement => placement.id == id) {
     some(i) => @placements[i].pose = pose
     none => @placements.push(Placement { id, pose })
@@ -112,10 +118,26 @@ pub fn Study.place(edit self, id: u32, pose: Pose) {
 pub fn Study.rearrange(edit self, pieces: [Piece]) {
   claim @fragments == old @fragments
 
-  @placements = pieces.map(piece => Placement { id: piece.id, pose: piece.pose })
+  @placements = pieces.map(piece => piece.placement())
+  @ticks.retain(tick => tick.is_on(pieces))
 }
 
-pub fn Study.lift(edit self, id: u32) { @placements.retain(placement => placement.id != id) }
+// Ticks or unticks a pair. It does nothing unless they have a tick box.
+pub fn Study.set_tick(edit self, id: u32, other_id: u32, is_checked: Bool) {
+  pieces = @layout().pieces
+  a = pieces.first_where(piece => piece.id == id) else return
+  b = pieces.first_where(piece => piece.id == other_id) else return
+  if not can_be_ticked(a, b) { return }
+  @ticks.retain(tick => not tick.is_between(a, b))
+  if is_checked { @ticks.push(Tick { a: a.placement(), b: b.placement() }) }
+}
+
+fn Study.untick_all(edit self, id: u32) { @ticks.retain(tick => not tick.involves(id)) }
+
+pub fn Study.lift(edit self, id: u32) {
+  @placements.retain(placement => placement.id != id)
+  @untick_all(id)
+}
 
 pub fn Study.delete(edit self, id: u32) {
   @lift(id)
@@ -125,6 +147,9 @@ pub fn Study.delete(edit self, id: u32) {
 // Adds a record or corrects one. A placed fragment is lifted if it no longer fits where it lies.
 pub fn Study.record(edit self, fragment: Fragment) {
   id = fragment.id
+  is_only_renamed =
+    @fragment(id) is some(was) and Fragment { ..was, name: fragment.name } == fragment
+  if not is_only_renamed { @untick_all(id) }
 
   // Once the record has changed, the layout would leave out any later piece that clashes with it.
   others = @pieces_except(id)

@@ -1,6 +1,6 @@
 import ./sample
-import ./swatches { joined, swatch_a, swatch_b }
-import ./torn { random_study }
+import ./swatches { frayed_trio, joined, swatch_a, swatch_b }
+import ./torn { random_study, with_random_ticks }
 
 fn placed_ids(study: Study) -> List<u32> { study.layout().pieces.map(piece => piece.id) }
 
@@ -87,15 +87,22 @@ test "a fragment is on the table once, even if it has two placements" {
 
 type Id = u32 where 1 <= it <= 7
 type Near = Int where -2 <= it <= 12
-type Change = place(Id, Near, Near, Bool) | lift(Id) | delete(Id) | copy_record(from: Id, to: Id)
+
+type Change =
+  | place(Id, Near, Near, Bool)
+  | lift(Id)
+  | delete(Id)
+  | copy_record(from: Id, to: Id)
+  | tick(Id, Id, Bool)
 
 test "a study reads back after any changes" (seed: u64, changes: List<Change>) {
-  var study = random_study(seed, is_uneven: each(false, true))
+  var study = with_random_ticks(random_study(seed, is_uneven: each(false, true)), seed)
   for change in changes {
     match change {
       :place(id, x, y, is_turned) => study.place(id, Pose { x, y, is_turned })
       :lift(id) => study.lift(id)
       :delete(id) => study.delete(id)
+      :tick(id, other, is_checked) => study.set_tick(id, other, is_checked)
       :copy_record(from, to) =>
         study.record(Fragment { ..(study.fragment(from) else continue), id: to })
     }
@@ -117,4 +124,96 @@ test "wherever a saved study says that its pieces lie, its records are read" (
   mended = study.mended()
   expect mended.placements[..sound.placements.size] == sound.placements
   expect mended.layout().pieces.size == mended.placements.size
+}
+
+fn ticked_pairs(study: Study) -> List<(Int, Int)> {
+  pairs = study.ticks.map(tick => (Int(min(tick.a.id, tick.b.id)), Int(max(tick.a.id, tick.b.id))))
+  pairs.sorted()
+}
+
+fn ticked_trio() -> Study {
+  var study = frayed_trio()
+  study.set_tick(2, 1, true)
+  study.set_tick(2, 3, true)
+  study
+}
+
+test "a tick belongs to the pair, whichever side it's set from" {
+  var study = ticked_trio()
+  (id, other) = each((u32(1), u32(2)), (u32(2), u32(1)))
+  study.set_tick(id, other, true)
+  expect ticked_pairs(study) == [(1, 2), (2, 3)]
+  study.set_tick(other, id, false)
+  expect ticked_pairs(study) == [(2, 3)]
+}
+
+test "only two placed pieces within 5 mm along a warp thread can be ticked" {
+  var study = frayed_trio()
+  study.lift(3)
+  (x, y, count) = each((0, 10, 1), (0, 11, 1), (0, 12, 0), (21, 0, 0))
+  study.place(2, Pose { x, y })
+  expect study.placements[1].pose == Pose { x, y }
+  for other in u32(1)..=4 { study.set_tick(1, other, true) }
+  expect study.ticks.size == count
+}
+
+test "a tick goes with either of its pieces, and doesn't come back with it" {
+  var study = ticked_trio()
+  match each(0..4) {
+    0 => study.lift(3)
+    1 => study.delete(3)
+    2 => study.place(3, Pose { y: 21 })
+    else => {
+      pieces = study.layout().pieces
+      study.rearrange(pieces[..2] + [pieces[2].lifted().at(Pose { y: 21 })])
+    }
+  }
+
+  study.record(frayed_trio().fragments[2])
+  study.place(3, Pose { y: 20 })
+  expect ticked_pairs(study) == [(1, 2)] and study.placements == frayed_trio().placements
+}
+
+test "ticks stay through a renaming, a refused move, and a move to the same place" {
+  var study = ticked_trio()
+  match each(0..4) {
+    0 => study.record(Fragment { ..study.fragments[1], name: "Renamed" })
+    1 => study.place(2, Pose {})
+    2 => study.place(2, Pose { y: 10 })
+    else => study.rearrange(study.layout().pieces.reversed())
+  }
+
+  expect ticked_pairs(study) == [(1, 2), (2, 3)]
+}
+
+test "any other correction takes a piece's ticks, even if it changes no cell" {
+  var study = ticked_trio()
+  var fragment = copy study.fragments[0]
+  match each(0..4) {
+    0 => fragment.edges.left = false
+    1 => fragment.stripes[4].dye = :purple
+    2 => fragment.tracing.outline[0].x += 1
+    else => fragment.tracing.warp = 1
+  }
+
+  study.record(fragment)
+  expect ticked_pairs(study) == [(2, 3)] and placed_ids(study) == [1, 2, 3]
+}
+
+test "a study that was saved before there were ticks opens with none" {
+  older = json.encode(frayed_trio()).replace(`,"ticks":[]`, "")
+  expect not older.contains("ticks") and from_json(older)?.mended() == frayed_trio()
+}
+
+test "a saved tick is dropped if its pair has no box, or lies elsewhere" {
+  var study = ticked_trio()
+  (a, c) = (copy study.placements[0], copy study.placements[2])
+  study.ticks.push(Tick { a, b: each(a, c, Placement { ..c, id: 9 }) })
+  match each(0..3) {
+    0 => study.placements.truncate(2)
+    1 => study.placements[2].pose.y = 19
+    else => study.placements[2].pose.y = 21
+  }
+
+  expect from_json(json.encode(study)).map(it => ticked_pairs(it.mended())) == [(1, 2)]
 }

@@ -1,9 +1,9 @@
-// Small studies of two fragments, A and B, with every measure in centimeters.
+// Small studies of the fragments A, B and C, with every measure in centimeters.
 import ./fragment { Fragment }
-import ./piece { Pose }
+import ./piece { Placement, Pose }
 import ./shape { Edges }
 import ./stripes { Dye, Stripe }
-import ./study { Placement, Study }
+import ./study { Study }
 import ./tracing { Point, Tracing, rectangle }
 
 pub type Widths = List<(Dye, F64)>
@@ -39,6 +39,13 @@ pub fn swatch_b(widths: Widths, edges: Edges = Edges {}, length: Int = 5) -> Fra
   Fragment { id: 2, name: "B", tracing, stripes: stripes_of(widths), edges }
 }
 
+// It's traced as a rectangle less all but 1.5 cm of its top 2 cm, which is left at the left.
+pub fn frayed_b(widths: Widths) -> Fragment {
+  right = width_mm(widths)
+  tracing = through([(0, 0), (15, 0), (15, 20), (right, 20), (right, 50), (0, 50)])
+  Fragment { ..swatch_b(widths), tracing }
+}
+
 // The same fragment, if it had only been measured.
 pub fn measured(fragment: Fragment) -> Fragment {
   box = fragment.tracing.cells()
@@ -53,4 +60,20 @@ pub fn joined(a: Fragment, b: Fragment, across: F64) -> Study {
     Placement { id: b.id, pose: Pose { x: cells(across), y: 10 } },
   ]
   Study { title: "Swatches", fragments: [a, b], placements }
+}
+
+pub const red_gold_indigo: Widths = [(:red, 2.0), (:gold, 1.5), (:indigo, 2.0)]
+
+// B's edge meets A's for only 1.5 cm.
+pub fn frayed_pair() -> Study {
+  joined(swatch_a(red_gold_indigo + [(:cream, 2.0), (:brown, 3.0)]), frayed_b(red_gold_indigo), 0.0)
+}
+
+// C lies below B, and its edge fits B's.
+pub fn frayed_trio() -> Study {
+  var study = frayed_pair()
+  c = swatch_b(red_gold_indigo, edges: Edges { bottom: true })
+  study.record(Fragment { ..c, id: 3, name: "C" })
+  study.place(3, Pose { y: 20 })
+  study
 }

@@ -2,11 +2,11 @@
 import random { Rng }
 
 import ./fragment { Fragment }
-import ./piece { Pose }
+import ./piece { Placement, Pose }
 import ./shape { Edges }
 import ./sketches { dye_of }
 import ./stripes { cell_mm, column_dyes, from_columns }
-import ./study { Placement, Study }
+import ./study { Study }
 import ./survey { Survey }
 import ./tracing { Point, Tracing }
 
@@ -32,6 +32,17 @@ pub fn random_study(seed: u64, is_uneven: Bool = false) -> Study {
       }
       else => study.place(origin.id, origin.pose)
     }
+  }
+
+  study
+}
+
+// About two in three of its tick boxes are ticked.
+pub fn with_random_ticks(take study: Study, seed: u64) -> Study {
+  var dice = random.new(seed)
+  ids = study.placements.map(placement => placement.id)
+  for i, id in ids {
+    for other in ids[..i] { study.set_tick(id, other, dice.below(3) > 0) }
   }
 
   study

@@ -1,0 +1,37 @@
+// The joins that a conservator has checked by eye.
+import ./piece { Piece, Placement, have_cells_within }
+import ./seams { seam_columns }
+
+// It says where both pieces lay when it was made, so it's no tick for them anywhere else. Which of
+// them comes first means nothing.
+pub data Tick { a: Placement, b: Placement }
+
+// Two pieces have a tick box if they come within 5 mm along a warp thread.
+pub spec fn have_a_box(a: Piece, b: Piece) -> Bool {
+  opaque
+
+  a.id != b.id and any x in a.left()..a.right() { have_cells_within(a, b, x, 1) }
+}
+
+pub fn can_be_ticked(a: Piece, b: Piece) -> Bool {
+  claim result == have_a_box(a, b)
+
+  a.id != b.id and not seam_columns(a, b).is_empty()
+}
+
+pub fn Tick.is_between(self, a: Piece, b: Piece) -> Bool {
+  (@a == a.placement() and @b == b.placement()) or (@a == b.placement() and @b == a.placement())
+}
+
+pub fn Tick.involves(self, id: u32) -> Bool { @a.id == id or @b.id == id }
+
+// Both of its pieces lie as they did, and have a tick box.
+pub fn Tick.is_on(self, pieces: [Piece]) -> Bool {
+  pieces.any(a => {
+    a.placement() == @a and pieces.any(b => b.placement() == @b and can_be_ticked(a, b))
+  })
+}
+
+pub fn is_ticked(a: Piece, b: Piece, ticks: [Tick]) -> Bool {
+  ticks.any(tick => tick.is_between(a, b)) and can_be_ticked(a, b)
+}
