@@ -57,6 +57,8 @@ pub fn doubt(reason: Doubt, positions: Int, unlike: [Text]) -> Text {
     :adrift => "It no longer rests against stripes that bear it out."
     :near_match => "Its stripes nearly match elsewhere, with no change of color over 5 mm out."
     :untraced => "Its stripes match only here, but an edge wasn’t traced, so it has no join there."
+    :ticked_untraced =>
+      "Its stripes match only here, but an edge wasn’t traced, so its ticked join can’t be firm."
     :edges_apart => "Its stripes match only here, but its torn edges don’t fit a neighbor’s."
     :within_band =>
       "The stripes repeat where it’s joined, so it could lie whole rounds further away."

@@ -12,7 +12,8 @@ import ./near_rule { is_near_match }
 import ./offer_rule { are_the_offers, rests_and_differs }
 import ./piece { Cloth, Piece, Pose, have_same_colors, stripes_agree }
 import ./proofs/offers { only_here_is_offered }
-import ./seams { edges_fit, fit_closely, meet_untraced }
+import ./seams { meet_untraced }
+import ./ticks { Tick, hold_together, is_sound_join, is_ticked }
 import ./weave { Field, Repeat, find_repeat }
 
 pub type Doubt =
@@ -20,7 +21,8 @@ pub type Doubt =
   | several_positions
   | adrift  // What it was placed against has since moved.
   | near_match
-  | untraced  // It, or what it lies against, is a measured rectangle.
+  | untraced         // It, or what it lies against, is a measured rectangle.
+  | ticked_untraced  // The same, where the two were checked by eye.
   | edges_apart
   | within_band      // The stripes repeat where it's joined, though not right across the table.
   | loose_reference  // The reference could lie elsewhere.
@@ -32,7 +34,7 @@ pub type Standing = reference | firm | guess(Doubt)
 // `poses` are the piece's exact positions.
 pub data Verdict { piece: Piece, standing: Standing, poses: List<Pose> }
 
-pub fn judge(pieces: [Piece]) -> List<Verdict> {
+pub fn judge(pieces: [Piece], ticks: [Tick]) -> List<Verdict> {
   proved require pieces.all_distinct(piece => piece.id)
   claim result.map(verdict => verdict.piece) == pieces
   claim every i, verdict in result { (verdict.standing == :reference) == (i == 0) }
@@ -50,20 +52,20 @@ pub fn judge(pieces: [Piece]) -> List<Verdict> {
   claim agree_exactly(pieces.filter(piece => is_sure_of(result, piece.id)))
 
   // No guess can make a piece firm.
-  claim stand_without_guesses(pieces.filter(piece => is_sure_of(result, piece.id)))
+  claim stand_without_guesses(pieces.filter(piece => is_sure_of(result, piece.id)), ticks)
   claim stay_put(pieces.filter(piece => is_sure_of(result, piece.id)), find_repeat(pieces))
 
   if pieces.is_empty() { return [] }
   choices = pieces.map(piece => choice_for(piece, pieces))
   is_anchored = choices[0].is_pinned()
   pinned = choices[1..].filter(choice => is_anchored and choice.is_pinned())
-  firm = senior_group(pieces, pinned.map(choice => choice.piece))
+  firm = senior_group(pieces, pinned.map(choice => choice.piece), ticks)
 
   bands = find_bands(pieces)
   is_reference_loose =
     choices[0].places().size > 1 or choices[0].is_near or could_slip(pieces[0], pieces, bands)
   verdicts = choices.map(choice => {
-    standing = standing_of(choice, pieces, firm, bands, is_reference_loose)
+    standing = standing_of(choice, pieces, firm, bands, is_reference_loose, ticks)
     Verdict { piece: choice.piece, standing, poses: choice.poses }
   })
 
@@ -190,21 +192,21 @@ fn has_near_match(piece: Piece, pieces: [Piece]) -> Bool {
   nearly_matches_elsewhere(it.cloth, piece.pose, it.others)
 }
 
-spec fn is_held_by(piece: Piece, group: [Piece]) -> Bool {
+spec fn is_held_by(piece: Piece, group: [Piece], ticks: [Tick]) -> Bool {
   opaque
 
   has_one_position(piece, group)
-    and any other in group { other.id != piece.id and edges_fit(piece, other) }
+    and any other in group { other.id != piece.id and is_sound_join(piece, other, ticks) }
 }
 
 // With only these on the table, each is held by the rest, even the first. They can also be laid one
 // at a time from that, so no two of them vouch for each other.
-pub spec fn stand_without_guesses(firm: [Piece]) -> Bool {
+pub spec fn stand_without_guesses(firm: [Piece], ticks: [Tick]) -> Bool {
   opaque
 
   if firm.size <= 1 { return true }
-  (every piece in firm { is_held_by(piece, firm) }) and any order: List<Piece> {
-    is_chain(order)
+  (every piece in firm { is_held_by(piece, firm, ticks) }) and any order: List<Piece> {
+    is_chain(order, ticks)
       and order[0] == firm[0]
       and order.all(piece => firm.has(piece))
       and firm.all(piece => order.has(piece))
@@ -233,12 +235,12 @@ spec fn has_nowhere_else(piece: Piece, group: [Piece], repeat: Repeat?) -> Bool 
   lift(piece, group) is some(it) and has_every_match([piece.pose], it.cloth, it.others, repeat)
 }
 
-spec fn joins(piece: Piece, earlier: [Piece]) -> Bool {
-  any laid: List<Piece> { laid == earlier + [piece] and is_held_by(piece, laid) }
+spec fn joins(piece: Piece, earlier: [Piece], ticks: [Tick]) -> Bool {
+  any laid: List<Piece> { laid == earlier + [piece] and is_held_by(piece, laid, ticks) }
 }
 
-spec fn is_chain(order: [Piece]) -> Bool {
-  order.size > 0 and every i in 1..order.size { joins(order[i], order[..i]) }
+spec fn is_chain(order: [Piece], ticks: [Tick]) -> Bool {
+  order.size > 0 and every i in 1..order.size { joins(order[i], order[..i], ticks) }
 }
 
 // The rest of the table may show one repeat, and the whole of it another. Either could be the true
@@ -293,6 +295,7 @@ fn standing_of(
   firm: [Piece],
   bands: [Band],
   is_reference_loose: Bool,
+  ticks: [Tick],
 ) -> Standing {
   claim (result == :reference) == (choice.piece.id == pieces[0].id)
   claim (result == :firm)
@@ -308,34 +311,39 @@ fn standing_of(
 
   // A fit with another guess doesn't make up for an untraced edge against the firm pieces.
   others = without(pieces, piece.id)
-  if lacks_a_tracing(piece, firm) or lacks_a_tracing(piece, others) { return :guess(:untraced) }
-  if not others.any(other => fit_closely(piece, other)) { return :guess(:edges_apart) }
+  if (untraced_doubt(piece, firm, ticks) else untraced_doubt(piece, others, ticks)) is some(doubt) {
+    return :guess(doubt)
+  }
+
+  if not others.any(other => hold_together(piece, other, ticks)) { return :guess(:edges_apart) }
   if could_slip(piece, pieces, bands) { return :guess(:within_band) }
   :guess(if is_reference_loose { :loose_reference } else { :leans_on_guess })
 }
 
-fn lacks_a_tracing(piece: Piece, others: [Piece]) -> Bool {
-  others.any(other => meet_untraced(piece, other))
-    and not others.any(other => fit_closely(piece, other))
+// It's none unless a tracing is what's missing for a join with one of the others.
+fn untraced_doubt(piece: Piece, others: [Piece], ticks: [Tick]) -> Doubt? {
+  if others.any(other => hold_together(piece, other, ticks)) { return none }
+  if others.any(other => is_ticked(piece, other, ticks)) { return :ticked_untraced }
+  if others.any(other => meet_untraced(piece, other)) { :untraced } else { none }
 }
 
 // Of two candidates that could be firm but differ, the earlier laid has first claim, even if the
 // later is joined to the reference through fewer pieces.
-fn senior_group(pieces: [Piece], take candidates: List<Piece>) -> List<Piece> {
+fn senior_group(pieces: [Piece], take candidates: List<Piece>, ticks: [Tick]) -> List<Piece> {
   proved require pieces.all_distinct(piece => piece.id)
     and candidates.all(piece => pieces.has(piece))
   claim pieces.size > 0
     and result.has(pieces[0])
     and every piece in result { piece == pieces[0] or (old candidates).has(piece) }
   claim agree_exactly(result) and result.all(piece => pieces.has(piece))
-  claim stand_without_guesses(pieces.filter(piece => has_id(result, piece.id)))
+  claim stand_without_guesses(pieces.filter(piece => has_id(result, piece.id)), ticks)
   claim stay_put(pieces.filter(piece => has_id(result, piece.id)), find_repeat(pieces))
 
   loop {
-    firm = firm_group(pieces, candidates)
+    firm = firm_group(pieces, candidates, ticks)
     senior = candidates.first_where(piece => {
       is_kept_out_by_later(piece, firm, pieces)
-        and has_id(firm_group(pieces, without_later_rivals(piece, candidates)), piece.id)
+        and has_id(firm_group(pieces, without_later_rivals(piece, candidates), ticks), piece.id)
     }) else return firm
 
     candidates = without_later_rivals(senior, candidates)
@@ -361,21 +369,21 @@ fn laid_before(piece: Piece, pieces: [Piece]) -> [Piece] {
 // The reference, and the candidates that would still be pinned if every guess were taken away. A
 // later member can give an earlier one a second position, and the group is then grown without it.
 // If that's the reference, there's nothing left to grow from.
-fn firm_group(pieces: [Piece], take candidates: List<Piece>) -> List<Piece> {
+fn firm_group(pieces: [Piece], take candidates: List<Piece>, ticks: [Tick]) -> List<Piece> {
   proved require pieces.all_distinct(piece => piece.id)
     and candidates.all(piece => pieces.has(piece))
   claim pieces.size > 0
     and result.has(pieces[0])
     and every piece in result { piece == pieces[0] or (old candidates).has(piece) }
   claim agree_exactly(result) and result.all(piece => pieces.has(piece))
-  claim stand_without_guesses(pieces.filter(piece => has_id(result, piece.id)))
+  claim stand_without_guesses(pieces.filter(piece => has_id(result, piece.id)), ticks)
   claim stay_put(pieces.filter(piece => has_id(result, piece.id)), find_repeat(pieces))
 
   (repeat, bands) = (without_borders(find_repeat(pieces)), find_bands(pieces))
   loop {
     invariant every piece in candidates { (old candidates).has(piece) }
 
-    grown = grow_from(pieces[0], candidates)
+    grown = grow_from(pieces[0], candidates, ticks)
     group = pieces.filter(piece => has_id(grown, piece.id))
     prove group[0] == pieces[0]
       and grown.all(piece => group.has(piece))
@@ -384,22 +392,28 @@ fn firm_group(pieces: [Piece], take candidates: List<Piece>) -> List<Piece> {
 
     // A guess that was laid earlier mustn't hide a band in the group's own colors.
     all_bands = find_bands(group + pieces) + bands[..]
-    loose = first_loose(grown, group, repeat, all_bands) else return grown
+    loose = first_loose(grown, group, repeat, all_bands, ticks) else return grown
     if loose == pieces[0] { candidates.clear() }
     candidates.retain(piece => piece.id != loose.id)
   }
 }
 
 // The guesses are lifted, but the repeat and the bands that they showed are remembered.
-fn first_loose(order: [Piece], group: [Piece], repeat: Repeat?, bands: [Band]) -> Piece? {
+fn first_loose(
+  order: [Piece],
+  group: [Piece],
+  repeat: Repeat?,
+  bands: [Band],
+  ticks: [Tick],
+) -> Piece? {
   claim if result is none {
     every piece in order {
-      is_held_by(piece, group) and has_nowhere_else(piece, group, repeat)
+      is_held_by(piece, group, ticks) and has_nowhere_else(piece, group, repeat)
     }
   }
 
   order.first_where(
-    piece => not is_pinned_by(piece, group)
+    piece => not is_pinned_by(piece, group, ticks)
       or matches_elsewhere(piece, group, repeat)
       or could_slip(piece, group, bands)
   )
@@ -415,14 +429,14 @@ fn matches_elsewhere(piece: Piece, group: [Piece], repeat: Repeat?) -> Bool {
 }
 
 // Adding one piece at a time stops two guesses from vouching for each other.
-fn grow_from(reference: Piece, take waiting: List<Piece>) -> List<Piece> {
-  claim is_chain(result) and result[0] == reference and agree_exactly(result)
+fn grow_from(reference: Piece, take waiting: List<Piece>, ticks: [Tick]) -> List<Piece> {
+  claim is_chain(result, ticks) and result[0] == reference and agree_exactly(result)
   claim every piece in result { piece == reference or (old waiting).has(piece) }
 
   var group: List<Piece> = [reference]
-  while first_pinned(waiting, group) is some(next) {
+  while first_pinned(waiting, group, ticks) is some(next) {
     // Each member was held by those that joined before it.
-    invariant is_chain(group) and group[0] == reference and agree_exactly(group)
+    invariant is_chain(group, ticks) and group[0] == reference and agree_exactly(group)
     invariant every piece in waiting { (old waiting).has(piece) }
 
     group.push(waiting.remove(next))
@@ -431,21 +445,21 @@ fn grow_from(reference: Piece, take waiting: List<Piece>) -> List<Piece> {
   group
 }
 
-fn first_pinned(waiting: [Piece], group: [Piece]) -> Size? {
-  claim if result is some(i) { i < waiting.size and joins(waiting[i], group) }
+fn first_pinned(waiting: [Piece], group: [Piece], ticks: [Tick]) -> Size? {
+  claim if result is some(i) { i < waiting.size and joins(waiting[i], group, ticks) }
   claim if result is some(i) {
     every other in group { have_same_colors(waiting[i], other) }
   }
 
   waiting.find_where(
-    piece => agrees_with_all(piece, group) and is_pinned_by(piece, group + [piece])
+    piece => agrees_with_all(piece, group) and is_pinned_by(piece, group + [piece], ticks)
   )
 }
 
-fn is_pinned_by(piece: Piece, group: [Piece]) -> Bool {
-  claim if result { is_held_by(piece, group) }
+fn is_pinned_by(piece: Piece, group: [Piece], ticks: [Tick]) -> Bool {
+  claim if result { is_held_by(piece, group, ticks) }
 
-  without(group, piece.id).any(other => fit_closely(piece, other))
+  without(group, piece.id).any(other => hold_together(piece, other, ticks))
     and alternatives(piece, group) == [piece.pose]
     and not has_near_match(piece, group)
 }

@@ -2,19 +2,21 @@ import ./piece { Cloth }
 import ./sample
 import ./shape { Edges, Shape }
 import ./sketches { laid }
-import ./torn { random_study }
+import ./torn { random_study, with_random_ticks }
 
 const head = Edges { left: true, top: true, right: true }
 const left = Edges { left: true }
 const band = "RRGGIIRRGGII"
 
-fn standings(pieces: [Piece]) -> List<Standing> {
+// Each of `ticked` is a pair of places in the list.
+fn standings(pieces: [Piece], ticked: [(Int, Int)] = []) -> List<Standing> {
   numbered =
     List.filled_by(pieces.size, i => Cloth(u32(i), pieces[i].shape.value).at(pieces[i].pose))
-  judge(numbered).map(verdict => verdict.standing)
+  ticks = ticked.map(((i, j)) => Tick { a: numbered[i].placement(), b: numbered[j].placement() })
+  judge(numbered, ticks).map(verdict => verdict.standing)
 }
 
-expect judge([]).is_empty()
+expect judge([], []).is_empty()
 
 test "a repeat makes a join a guess, unless a selvedge rules the other rounds out" {
   first = laid([band], 0, 0, edges: head)
@@ -95,9 +97,10 @@ test "a piece isn't firm if it could lie elsewhere, even with nothing there to t
 }
 
 test "lifting every guess leaves the firm pieces firm" (seed: u64) {
-  pieces = random_study(seed, is_uneven: each(false, true)).layout().pieces
-  verdicts = judge(pieces).filter(it => it.standing is not :guess(_))
-  expect judge(verdicts.map(it => it.piece)).map(it => it.standing)
+  study = with_random_ticks(random_study(seed, is_uneven: each(false, true)), seed)
+  ticks: List<Tick> = if each(false, true) { study.ticks } else { [] }
+  verdicts = judge(study.layout().pieces, ticks).filter(it => it.standing is not :guess(_))
+  expect judge(verdicts.map(it => it.piece), ticks).map(it => it.standing)
     == verdicts.map(it => it.standing)
 }
 
@@ -106,7 +109,7 @@ test "a run of pinstripes doesn't hide the longer repeat that the table shows" {
   second = laid(["GGRRGGIICCRRGGRRGGRRGGII"], 6, 1, id: 2)
   expect find_repeat([first])?.period() == 4 and find_repeat([first, second])?.period() == 16
 
-  verdict = judge([first, second])[1]
+  verdict = judge([first, second], [])[1]
   expect verdict.standing == :guess(:several_positions)
   expect verdict.poses == [second.pose, Pose { x: 22 }]
 }
@@ -147,14 +150,14 @@ test "guesses that fill the positions which their own repeat gives don't make a 
 test "a border doesn't make a guess firm, by hiding the repeat of the field" {
   var study = sample.study()
   for id in [2, 3] { study.lift(u32(id)) }
-  expect judge(study.layout().pieces)[1].standing is :guess(_)
+  expect judge(study.layout().pieces, [])[1].standing is :guess(_)
 
   study.fragments[0].stripes[0].dye = :purple
-  expect judge(study.layout().pieces)[1].standing == :guess(:several_positions)
+  expect judge(study.layout().pieces, [])[1].standing == :guess(:several_positions)
 
   // With no selvedge there's no border, but two whole rounds still make a band.
   study.fragments[0].edges.left = false
-  expect judge(study.layout().pieces)[1].standing == :guess(:within_band)
+  expect judge(study.layout().pieces, [])[1].standing == :guess(:within_band)
 }
 
 test "a guess that hides the field doesn't make a join within it firm" {
@@ -317,10 +320,71 @@ test "an earlier guess that differs doesn't make a join firm by hiding its band"
 }
 
 test "a piece is a guess that differs just if it differs from a piece that's sure" (seed: u64) {
-  verdicts = judge(random_study(seed, is_uneven: true).layout().pieces)
+  study = with_random_ticks(random_study(seed, is_uneven: true), seed)
+  verdicts = judge(study.layout().pieces, if each(false, true) { study.ticks } else { [] })
   sure = verdicts.filter(it => it.standing is not :guess(_)).map(it => it.piece)
   for verdict in verdicts {
     expect (verdict.standing == :guess(:differs))
       == sure.any(other => not stripes_agree(verdict.piece, other))
   }
+}
+
+const frayed: List<Str> = ["R.....", "R.....", "RRGGII"]
+
+test "a tick joins edges that meet in one thread, and the piece then holds others" {
+  pieces = [
+    laid(["RRGGIICC"], 0, 0, edges: head),
+    laid(frayed, 0, 1),
+    laid(["RRGGII"], 0, 4, edges: left_foot),
+  ]
+  expect standings(pieces)[1..] == [:guess(:leans_on_guess), :guess(:leans_on_guess)]
+  expect standings(pieces, ticked: [each((0, 1), (1, 0))]) == [:reference, :firm, :firm]
+
+  // The last piece touches only the middle one, so it has no box with the first.
+  expect standings(pieces, ticked: [(1, 2), (0, 2), (1, 1)]) == standings(pieces)
+}
+
+test "two guesses that are ticked against each other lean on each other" {
+  pieces = [
+    laid(["RRGGIICC"], 0, 0, edges: head),
+    laid(frayed, 0, 1),
+    laid(frayed, 0, 4, edges: left_foot),
+  ]
+  expect standings(pieces)[1..] == [:guess(:edges_apart), :guess(:edges_apart)]
+  expect standings(pieces, ticked: [(1, 2)])[1..]
+    == [:guess(:leans_on_guess), :guess(:leans_on_guess)]
+  expect standings(pieces, ticked: [(0, 1)])[1..] == [:firm, :guess(:edges_apart)]
+  expect standings(pieces, ticked: [(0, 1), (1, 2)])[1..] == [:firm, :firm]
+}
+
+test "a tick doesn't outweigh a second position, a near match or a thread that differs" {
+  (stripes, doubt) = each(
+    (band, Doubt.several_positions),
+    ("RRGGIICCCRRGGGII", Doubt.near_match),
+    ("RRGGGICC", Doubt.differs),
+  )
+  pieces = [laid([stripes], 0, 0, edges: head), laid(frayed, 0, 1)]
+  expect standings(pieces, ticked: [(0, 1)]) == [:reference, :guess(doubt)]
+}
+
+test "a tick doesn't say which round of a band a join is in" {
+  first = laid(["CRRGGIIRRGG"], 0, 0, edges: Edges { top: true })
+  side = laid(["I.........", "I.........", "IIRRGGIIBB"], 5, 1, edges: Edges { right: true })
+  expect standings([first, side])[1] == :guess(:edges_apart)
+  expect standings([first, side], ticked: [(0, 1)])[1] == :guess(:within_band)
+}
+
+test "a tick makes no join firm if an edge wasn't traced, however few threads the two share" {
+  first = laid(["RRGGIICC"], 0, 0, edges: head)
+  second = laid([each("RRGGII", "RRG")], 0, 1, edges: left)
+  expect standings([first, second], ticked: [(0, 1)])[1] == :firm
+  expect standings([first, untraced(second)], ticked: [(0, 1)])[1] == :guess(:ticked_untraced)
+  expect standings([untraced(first), second], ticked: [(0, 1)])[1] == :guess(:ticked_untraced)
+}
+
+test "a tick gives an earlier piece first claim, as a fitting edge would" {
+  first = laid(["RRGGGII", "RRGGGII"], 0, 0, edges: Edges { left: true })
+  above = laid(["RRGGGIICCB"], 0, -1, edges: Edges { left: true, top: true })
+  below = laid(["GIICBB"], 4, 2, edges: Edges { bottom: true })
+  expect standings([first, below, above], ticked: [(0, 1)]) == [:reference, :firm, :guess(:differs)]
 }

@@ -55,7 +55,7 @@ pub fn meet_untraced(a: Piece, b: Piece) -> Bool {
   not are_traced(a, b) and end - first >= shortest_seam and not seam_columns(a, b).is_empty()
 }
 
-fn are_traced(a: Piece, b: Piece) -> Bool { a.shape.is_traced and b.shape.is_traced }
+pub fn are_traced(a: Piece, b: Piece) -> Bool { a.shape.is_traced and b.shape.is_traced }
 
 fn has_long_stretch(seam: [Int]) -> Bool {
   for last in long_stretch - 1..seam.size {

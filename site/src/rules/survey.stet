@@ -14,6 +14,7 @@ import ./piece { Cloth, Piece, Pose, have_same_colors }
 import ./proofs/offers { exact_position_is_free, offers_can_be_sorted, placed_piece_is_free }
 import ./seams { edges_fit, fit_closely, meet_untraced, seam_length }
 import ./study { Study }
+import ./ticks { Tick, is_ticked }
 import ./weave { Repeat, find_repeat }
 
 pub data Offer {
@@ -44,6 +45,7 @@ pub type Survey {
   pub readonly entries: List<Entry>,
   pub readonly pieces: List<Piece>,
   pub readonly repeat: Repeat?,
+  pub readonly ticks: List<Tick>,
 }
   claim all_keep_the_rules(@pieces)
     and are_one_cloth(@pieces)
@@ -114,11 +116,11 @@ pub fn Survey.new(study: Study) -> Survey {
     result.entry(first.id)?.placed?.standing == :reference
   }
 
-  claim stand_without_guesses(result.firm_pieces())
+  claim stand_without_guesses(result.firm_pieces(), study.ticks)
   claim stay_put(result.firm_pieces(), result.repeat)
 
   pieces = study.layout().pieces
-  verdicts = judge(pieces)
+  verdicts = judge(pieces, study.ticks)
   repeat = find_repeat(pieces)
 
   var entries = List<Entry>()
@@ -153,7 +155,7 @@ pub fn Survey.new(study: Study) -> Survey {
     any entry in entries { entry.id == piece.id }
   }
 
-  survey = Survey { entries, pieces, repeat }
+  survey = Survey { entries, pieces, repeat, ticks: study.ticks }
   prove every i, piece in survey.pieces {
     survey.is_guess(piece.id) == (verdicts[i].standing is :guess(_))
   }
@@ -303,7 +305,7 @@ pub fn Survey.firm_extent(self) -> Extent? {
   extent_of(@firm_pieces())
 }
 
-pub data Join { a: Piece, b: Piece, is_firm: Bool }
+pub data Join { a: Piece, b: Piece, is_firm: Bool, is_by_eye: Bool }
 
 pub fn Survey.joins(self) -> List<Join> {
   claim every join in result {
@@ -311,19 +313,24 @@ pub fn Survey.joins(self) -> List<Join> {
   }
 
   claim every join in result {
-    @pieces.has(join.a) and @pieces.has(join.b) and edges_fit(join.a, join.b)
+    @pieces.has(join.a) and @pieces.has(join.b) and (edges_fit(join.a, join.b) or join.is_by_eye)
   }
+
+  claim every join in result { join.is_by_eye == is_ticked(join.a, join.b, @ticks) }
 
   claim every join in result { not join.is_firm or have_same_colors(join.a, join.b) }
 
   // Nobody is told to stitch along an edge that wasn't traced.
-  claim every join in result { join.a.shape.is_traced and join.b.shape.is_traced }
+  claim every join in result {
+    (join.a.shape.is_traced and join.b.shape.is_traced) or (join.is_by_eye and not join.is_firm)
+  }
 
   var joins = List<Join>()
   for i, b in @pieces {
     for a in @pieces[..i] {
-      if not fit_closely(a, b) { continue }
-      joins.push(Join { a, b, is_firm: not @is_guess(a.id) and not @is_guess(b.id) })
+      is_by_eye = is_ticked(a, b, @ticks)
+      if not is_by_eye and not fit_closely(a, b) { continue }
+      joins.push(Join { a, b, is_firm: not @is_guess(a.id) and not @is_guess(b.id), is_by_eye })
     }
   }
 

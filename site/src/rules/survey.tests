@@ -1,7 +1,7 @@
 import ./fragment { Fragment }
 import ./sample
 import ./swatches { measured }
-import ./torn { random_study }
+import ./torn { random_study, with_random_ticks }
 
 test "the sample starts with two firm joins and one guess" {
   survey = Survey(sample.study())
@@ -71,4 +71,44 @@ fn places(survey: Survey) -> List<List<(Int, Int, Bool)>> {
   survey.entries.map(entry => {
     entry.offers.map(it => (it.piece.left(), it.piece.top(), it.piece.pose.is_turned)).sorted()
   })
+}
+
+test "ticking moves no piece, changes no record, and adds or removes no position" (seed: u64) {
+  plain = random_study(seed, is_uneven: each(false, true))
+  ticked = with_random_ticks(plain, seed)
+  expect Study { ..ticked, ticks: [] } == plain
+  (before, after) = (Survey(plain), Survey(ticked))
+  expect after.pieces == before.pieces
+  expect after.entries.map(entry => entry.offers) == before.entries.map(entry => entry.offers)
+}
+
+test "ticking the joins whose edges fit changes no standing" (seed: u64) {
+  var study = random_study(seed, is_uneven: each(false, true))
+  before = Survey(study)
+  for join in before.joins() { study.set_tick(join.a.id, join.b.id, true) }
+  after = Survey(study)
+  expect after.entries == before.entries
+  expect after.joins() == before.joins().map(join => Join { ..join, is_by_eye: true })
+}
+
+test "a ticked rectangle has a join, but never a firm one" (seed: u64) {
+  torn = random_study(seed)
+  for fragment in torn.fragments {
+    var study = copy torn
+    study.record(measured(fragment))
+    study = with_random_ticks(study, seed)
+    joins = Survey(study).joins().filter(join => [join.a.id, join.b.id].has(fragment.id))
+    expect joins.size == study.ticks.count(tick => tick.involves(fragment.id))
+    expect joins.all(join => join.is_by_eye and not join.is_firm)
+  }
+}
+
+test "the random ticks often make a guess firm" {
+  gains = List.filled_by(200, seed => {
+    study = random_study(u64(seed))
+    Survey(with_random_ticks(study, u64(seed))).firm_pieces().size
+      - Survey(study).firm_pieces().size
+  })
+
+  expect gains.count(gain => gain > 0) >= 10
 }

@@ -1,6 +1,6 @@
 // The joins that a conservator has checked by eye.
 import ./piece { Piece, Placement, have_cells_within }
-import ./seams { seam_columns }
+import ./seams { are_traced, edges_fit, fit_closely, seam_columns }
 
 // It says where both pieces lay when it was made, so it's no tick for them anywhere else. Which of
 // them comes first means nothing.
@@ -34,4 +34,18 @@ pub fn Tick.is_on(self, pieces: [Piece]) -> Bool {
 
 pub fn is_ticked(a: Piece, b: Piece, ticks: [Tick]) -> Bool {
   ticks.any(tick => tick.is_between(a, b)) and can_be_ticked(a, b)
+}
+
+// Their edges fit or were checked by eye. Either way, both were traced.
+pub spec fn is_sound_join(a: Piece, b: Piece, ticks: [Tick]) -> Bool {
+  opaque
+
+  a.shape.is_traced and b.shape.is_traced and (edges_fit(a, b) or is_ticked(a, b, ticks))
+}
+
+// Whether their join is one that could be firm.
+pub fn hold_together(a: Piece, b: Piece, ticks: [Tick]) -> Bool {
+  claim result == is_sound_join(a, b, ticks)
+
+  fit_closely(a, b) or (are_traced(a, b) and is_ticked(a, b, ticks))
 }
