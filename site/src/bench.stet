@@ -129,6 +129,10 @@ pub fn lift(id: u32) {
   change(it => it.lift(id))
 }
 
+pub fn set_tick(id: u32, other_id: u32, is_checked: Bool) {
+  change(it => it.set_tick(id, other_id, is_checked))
+}
+
 pub fn record(fragment: Fragment) {
   select(fragment.id)
   change(it => it.record(fragment))

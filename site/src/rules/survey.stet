@@ -14,7 +14,7 @@ import ./piece { Cloth, Piece, Pose, have_same_colors }
 import ./proofs/offers { exact_position_is_free, offers_can_be_sorted, placed_piece_is_free }
 import ./seams { edges_fit, fit_closely, meet_untraced, seam_length }
 import ./study { Study }
-import ./ticks { Tick, is_ticked }
+import ./ticks { Tick, can_be_ticked, is_ticked }
 import ./weave { Repeat, find_repeat }
 
 pub data Offer {
@@ -270,6 +270,17 @@ pub fn Survey.name_of(self, id: u32) -> Text { @entry(id)?.name else "" }
 // The names of the placed pieces that differ from this one in some thread.
 pub fn Survey.names_unlike(self, piece: Piece) -> List<Text> {
   pieces_unlike(piece, @pieces).map(other => @name_of(other.id)).sorted()
+}
+
+pub data TickBox { key id: u32, name: Text, is_checked: Bool }
+
+// A box for each placed piece that this one could be checked against, in order of their names.
+pub fn Survey.tick_boxes(self, piece: Piece) -> List<TickBox> {
+  boxes = @pieces.filter(other => can_be_ticked(piece, other)).map(other => {
+    TickBox { id: other.id, name: @name_of(other.id), is_checked: is_ticked(piece, other, @ticks) }
+  })
+
+  boxes.sorted_by(box => box.name[..])
 }
 
 // The table's columns in which some pieces differ, from left to right.

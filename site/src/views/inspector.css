@@ -30,3 +30,6 @@ h2 {
   border-radius: 3px;
   outline: 1px solid var(--border);
 }
+
+.ticks { display: flex; flex-flow: row wrap; gap: 0.4rem 1.2rem; overflow-wrap: anywhere; }
+.ticks legend { margin-bottom: 0.4rem; }

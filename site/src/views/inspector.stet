@@ -4,7 +4,7 @@ import widgets/dialog
 
 import ../bench
 import ../rules/extent { box_of, extent_of }
-import ../rules/piece { Pose }
+import ../rules/piece { Piece, Pose }
 import ../rules/stripes { Stripe }
 import ../rules/survey { Entry }
 import ../words
@@ -17,6 +17,7 @@ pub view Inspector() {
     if bench.selected is some(entry) {
       <Summary entry={entry}/>
       <Choices entry={entry}/>
+      if entry.placed is some(placed) { <TickBoxes key={entry.id} piece={placed.piece}/> }
     } else {
       <h2>"No fragments yet"</h2>
       <p class="advice">
@@ -82,5 +83,26 @@ view Choices(entry: Entry) {
       "The table is empty. Start with a large fragment, or one that has a finished edge."
     </p>
     <button on.click={bench.place(entry.id, Pose {})}>"Lay it down first"</button>
+  }
+}
+
+// These come after the offers, so that laying a piece doesn't move the list under the pointer.
+view TickBoxes(piece: Piece) {
+  live boxes = bench.findings.tick_boxes(piece)
+
+  if not @boxes.is_empty() {
+    <fieldset class="ticks">
+      <legend class="eyebrow">"Checked by eye"</legend>
+      for box in @boxes {
+        <label>
+          <input
+            type="checkbox"
+            checked={box.is_checked}
+            on.change={bench.set_tick(piece.id, box.id, checked)}
+          />
+          {box.name}
+        </label>
+      }
+    </fieldset>
   }
 }
