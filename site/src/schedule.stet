@@ -62,6 +62,12 @@ fn difference_of(piece: Piece, survey: Survey) -> Text {
 
 fn partners(id: u32, joins: [Join], survey: Survey) -> Text {
   own = joins.filter(join => join.a.id == id or join.b.id == id)
-  names = own.map(join => survey.name_of(if join.a.id == id { join.b.id } else { join.a.id }))
-  if names.is_empty() { "–" } else { names.sorted().join(", ") }
+  if own.is_empty() { return "–" }
+  named = own.map(join => {
+    (survey.name_of(if join.a.id == id { join.b.id } else { join.a.id }), join.is_by_eye)
+  })
+
+  named.sorted()
+    .map(((name, is_by_eye)) => if is_by_eye { "{name} (by eye)" } else { name })
+    .join(", ")
 }

@@ -3,7 +3,7 @@ import test_tabs { css, open_tab }
 import ./helpers { card, place }
 import ./rules/piece { stripes_agree }
 import ./rules/seams { fit_closely }
-import ./rules/torn { random_study }
+import ./rules/torn { random_study, with_random_ticks }
 
 test "the diagram and its schedule keep firm joins apart from guesses" with test_tabs {
   tab = open_tab("/")
@@ -51,7 +51,9 @@ test "the saved drawing has 5 mm to each cell" with test_tabs {
 test "each placed piece has a line, which lists a join as firm only if neither side is a guess" (
   seed: u64,
 ) {
-  survey = Survey(random_study(seed, is_uneven: each(false, true)))
+  var study = random_study(seed, is_uneven: each(false, true))
+  if each(false, true) { study = with_random_ticks(study, seed) }
+  survey = Survey(study)
   lines = lines_of(survey)
   pieces = survey.pieces.sorted_by(piece => piece.id)
   expect lines.map(line => line.id) == pieces.map(piece => piece.id)
@@ -61,7 +63,9 @@ test "each placed piece has a line, which lists a join as firm only if neither s
     expect (2.0 * line.down).to_int() == pieces.map(other => pieces[i].top() - other.top()).max()
     expect line.reason.is_empty() == (line.standing != "Guess")
     for j, other in lines {
-      are_joined = i != j and fit_closely(pieces[i], pieces[j])
+      is_ticked = i != j and study.ticks.any(it => it.involves(line.id) and it.involves(other.id))
+      are_joined = is_ticked or (i != j and fit_closely(pieces[i], pieces[j]))
+      expect (line.firm_joins + line.guessed_joins).contains("{other.name} (by eye)") == is_ticked
       is_guessed = line.standing == "Guess" or other.standing == "Guess"
       expect line.firm_joins.contains(other.name) == (are_joined and not is_guessed)
       expect line.guessed_joins.contains(other.name) == (are_joined and is_guessed)

@@ -2,10 +2,12 @@
 import json
 import test_tabs { BrowserTab, css, open_tab, role, wait }
 
-import ./helpers { card, drawn_at, offer, open_study, sample_tags, sizes, status, tags }
+import ./helpers { advice, card, drawn_at, offer, open_study, sample_tags, sizes, status, tags }
+import ./rules/fragment { Fragment }
 import ./rules/piece { Pose }
+import ./rules/shape { Edges }
 import ./rules/study { Study }
-import ./rules/swatches { frayed_pair, frayed_trio }
+import ./rules/swatches { frayed_pair, frayed_trio, measured, red_gold_indigo, swatch_b }
 
 with test_tabs
 
@@ -150,4 +152,79 @@ test "a tick isn't put on a piece that another tab has moved unseen" {
   tab.click(box("A"))
   expect not tab.is_checked(box("A")) and tab.stored(:local, "study") == json.encode(moved)
   expect tab.is_visible("The study has just changed, perhaps in another tab. Look, and try again.")
+}
+
+fn advice_for(tab: BrowserTab, name: Str) -> Text {
+  tab.click(card(name))
+  advice(tab)
+}
+
+fn schedule(tab: BrowserTab) -> List<Text> {
+  tab.click("Mounting diagram")
+  tab.texts(css("tbody tr:has(.badge)"))
+}
+
+const thanks_to_a_tick =
+  "Its stripes match only here, and it’s firm thanks to a join that was checked by eye."
+
+test "a ticked join is stitched in the diagram, and marked on both sides in the schedule" {
+  tab = open_ticked(frayed_pair())
+  expect advice(tab) == thanks_to_a_tick
+  expect schedule(tab)
+    == ["A Reference 0 0 10.5 × 5 cm B (by eye) – –", "B Firm 0 5 5.5 × 5 cm A (by eye) – –"]
+  expect tab.count(css("#plan .stitches")) == 1 and tab.count(css("#plan .hatched")) == 0
+  expect tab.texts(css("#plan .firm-size"))
+    == ["From firm joins alone, the cloth was at least 10.5 × 10 cm."]
+}
+
+test "only the ticked join is marked, though both pieces are firm thanks to it" {
+  tab = open_ticked(frayed_trio())
+  expect ["B", "C"].all(name => advice_for(tab, name) == thanks_to_a_tick)
+  expect schedule(tab)[1..]
+    == ["B Firm 0 5 5.5 × 5 cm A (by eye), C – –", "C Firm 0 10 5.5 × 5 cm B – –"]
+}
+
+test "a tick between two guesses is a guessed join, and they have the usual reason" {
+  tab = open_study(frayed_trio())
+  toggle(tab, "B", "C")
+  reason = "Its stripes match only here, but that depends on another guess."
+  expect schedule(tab)[1..] == [
+    "B Guess 0 5 5.5 × 5 cm – C (by eye) – {reason}",
+    "C Guess 0 10 5.5 × 5 cm – B (by eye) – {reason}",
+  ]
+  expect tab.count(css("#plan .stitches")) == 0
+}
+
+test "a tick on a join that fits changes only the schedule" {
+  var study = frayed_pair()
+  study.record(swatch_b(red_gold_indigo))
+  tab = open_ticked(study)
+  is_kept = each(true, false)
+  if not is_kept { tab.click(box("A")) }
+  expect status(tab, "B") == "Firm" and sizes(tab) == ["10.5 × 10 cm"]
+  expect advice(tab)
+    == "Its stripes match only here, and its torn edge fits a piece that isn’t a guess."
+  expect schedule(tab)[1] == "B Firm 0 5 5.5 × 5 cm {if is_kept { "A (by eye)" } else { "A" }} – –"
+}
+
+test "a ticked rectangle keeps its tick, and is a guess that says why" {
+  var study = frayed_pair()
+  study.record(measured(study.fragments[each(0, 1)]))
+  tab = open_ticked(study)
+  expect standing_of_b(tab) == ("Guess", ["A ticked"]) and sizes(tab)[0] == "10.5 × 5 cm"
+  reason =
+    "Its stripes match only here, but an edge wasn’t traced, so its ticked join can’t be firm."
+  expect schedule(tab)[1] == "B Guess 0 5 5.5 × 5 cm – A (by eye) – {reason}"
+}
+
+test "beside a guess that differs, a piece that's firm by a tick still isn't said to fit" {
+  var study = frayed_trio()
+  c = swatch_b([(:red, 2.0), (:gold, 1.0), (:indigo, 2.5)], edges: Edges { bottom: true })
+  study.record(Fragment { ..c, id: 3, name: "C" })
+  tab = open_ticked(study)
+  toggle(tab, "B", "C")
+  expect tags(tab) == ["A", "B", "C ?"]
+  expect advice(tab)
+    == "It’s firm thanks to a join that was checked by eye. Its one position is near only because a guess differs from it."
+  expect advice_for(tab, "C") == "Its stripes differ from those of A, B. Its one position is near."
 }

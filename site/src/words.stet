@@ -80,6 +80,8 @@ pub fn advice(entry: Entry, survey: Survey) -> Text {
 
   match entry.placed?.standing {
     some(:reference) => "This is the first piece on the table, and the others are measured from it."
+    some(:firm) if is_firm_by_eye(entry) =>
+      "Its stripes match only here, and it’s firm thanks to a join that was checked by eye."
     some(:firm) => "Its stripes match only here, and its torn edge fits a piece that isn’t a guess."
     some(:guess(reason)) => doubt(reason, count, unlike)
     none if count == 0 => "Its stripes match nowhere that’s free. It may fit once more is placed, or be from another cloth."
@@ -88,6 +90,8 @@ pub fn advice(entry: Entry, survey: Survey) -> Text {
     none => "Its stripes match equally well in {count} positions. Choose one to try it as a guess."
   }
 }
+
+fn is_firm_by_eye(entry: Entry) -> Bool { entry.placed?.is_by_eye == true }
 
 // Near positions don't match equally well, so they're counted apart.
 fn near_advice(entry: Entry, unlike: [Text]) -> Text {
@@ -102,6 +106,7 @@ fn near_advice(entry: Entry, unlike: [Text]) -> Text {
     some(:guess(:several_positions | :near_match)) if count > 1 => "{tally}."
     some(:guess(reason)) => doubt(reason, count, unlike)
       + if count == 1 { " Its one position is near." } else { " {tally}." }
+    some(_) if is_firm_by_eye(entry) => "It’s firm thanks to a join that was checked by eye. Its one position is near only because a guess differs from it."
     some(_) =>
       "Its torn edge fits, and its one position is near only because a guess differs from it."
     none if count == 1 => "{tally}, with stripes 5 mm out. Choose it to lay the fragment down."

@@ -85,9 +85,13 @@ pub fn finished_edge_path(shape: Shape) -> Text {
 
 // A stitch across every other column of a seam. Stitches of no length are drawn as dots.
 pub fn stitch_path(a: Piece, b: Piece, length: F64) -> Text {
+  seam = seam_columns(a, b)
+
+  // A ticked seam may be a single thread, and it's stitched whichever column that is.
+  has_even_column = seam.any(x => x % 2 == 0)
   var path = ""
-  for x in seam_columns(a, b) {
-    if x % 2 != 0 { continue }
+  for x in seam {
+    if has_even_column and x % 2 != 0 { continue }
     for y in tears_above(a, b, x) + tears_above(b, a, x) {
       path.add("M{F64(x) + 0.5} {F64(y) - length / 2.0}v{length}")
     }

@@ -27,4 +27,9 @@ test "stitches cross a seam only where the edges meet" {
   expect stitch_path(lower, upper, 1.5) == "M0.5 0.25v1.5M2.5 0.25v1.5"
 }
 
+test "a seam of one thread has a stitch, wherever it lies" {
+  (x, stitch) = each((0, "M0.5 0.25v1.5"), (1, "M1.5 0.25v1.5"), (-1, "M-0.5 0.25v1.5"))
+  expect stitch_path(laid(["RGI"], x, 0), laid(["R..", "R..", "RGI"], x, 1), 1.5) == stitch
+}
+
 expect center_of(laid(["RG", "RG"], 10, 20)) == (11.0, 21.0)

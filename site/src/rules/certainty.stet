@@ -12,7 +12,7 @@ import ./near_rule { is_near_match }
 import ./offer_rule { are_the_offers, rests_and_differs }
 import ./piece { Cloth, Piece, Pose, have_same_colors, stripes_agree }
 import ./proofs/offers { only_here_is_offered }
-import ./seams { meet_untraced }
+import ./seams { fit_closely, meet_untraced }
 import ./ticks { Tick, hold_together, is_sound_join, is_ticked }
 import ./weave { Field, Repeat, find_repeat }
 
@@ -31,8 +31,8 @@ pub type Doubt =
 // The reference is the first piece. It isn't called firm, since it has nothing to be joined to.
 pub type Standing = reference | firm | guess(Doubt)
 
-// `poses` are the piece's exact positions.
-pub data Verdict { piece: Piece, standing: Standing, poses: List<Pose> }
+// `poses` are the piece's exact positions. `is_by_eye` says that it's firm thanks to a tick.
+pub data Verdict { piece: Piece, standing: Standing, poses: List<Pose>, is_by_eye: Bool }
 
 pub fn judge(pieces: [Piece], ticks: [Tick]) -> List<Verdict> {
   proved require pieces.all_distinct(piece => piece.id)
@@ -59,14 +59,17 @@ pub fn judge(pieces: [Piece], ticks: [Tick]) -> List<Verdict> {
   choices = pieces.map(piece => choice_for(piece, pieces))
   is_anchored = choices[0].is_pinned()
   pinned = choices[1..].filter(choice => is_anchored and choice.is_pinned())
-  firm = senior_group(pieces, pinned.map(choice => choice.piece), ticks)
+  candidates = pinned.map(choice => choice.piece)
+  firm = senior_group(pieces, candidates, ticks)
+  by_eye = owed_to_ticks(pieces, candidates, firm, ticks)
 
   bands = find_bands(pieces)
   is_reference_loose =
     choices[0].places().size > 1 or choices[0].is_near or could_slip(pieces[0], pieces, bands)
   verdicts = choices.map(choice => {
     standing = standing_of(choice, pieces, firm, bands, is_reference_loose, ticks)
-    Verdict { piece: choice.piece, standing, poses: choice.poses }
+    is_by_eye = standing == :firm and has_id(by_eye, choice.piece.id)
+    Verdict { piece: choice.piece, standing, poses: choice.poses, is_by_eye }
   })
 
   prove every i, piece in pieces {
@@ -325,6 +328,24 @@ fn untraced_doubt(piece: Piece, others: [Piece], ticks: [Tick]) -> Doubt? {
   if others.any(other => hold_together(piece, other, ticks)) { return none }
   if others.any(other => is_ticked(piece, other, ticks)) { return :ticked_untraced }
   if others.any(other => meet_untraced(piece, other)) { :untraced } else { none }
+}
+
+// Those of the firm pieces that would be guesses with no ticks, or whose edges fit only guesses.
+fn owed_to_ticks(
+  pieces: [Piece],
+  candidates: [Piece],
+  firm: [Piece],
+  ticks: [Tick],
+) -> List<Piece> {
+  proved require pieces.all_distinct(piece => piece.id)
+    and candidates.all(piece => pieces.has(piece))
+
+  if ticks.is_empty() { return [] }
+  firm_anyway = senior_group(pieces, candidates, [])
+  firm.filter(piece => {
+    not has_id(firm_anyway, piece.id)
+      or not without(firm, piece.id).any(other => fit_closely(piece, other))
+  })
 }
 
 // Of two candidates that could be firm but differ, the earlier laid has first claim, even if the

@@ -27,7 +27,8 @@ pub data Offer {
   cloth_size: Extent,     // The smallest cloth, if the fragment went here.
 }
 
-pub data Placed { piece: Piece, standing: Standing }
+// `is_by_eye` says that it's firm thanks to a tick.
+pub data Placed { piece: Piece, standing: Standing, is_by_eye: Bool }
 
 pub type Entry {
   pub readonly key id: u32,
@@ -194,12 +195,12 @@ fn entry_on_table(name: Str, cloth: Cloth, verdict: Verdict, pieces: [Piece]) ->
   claim result.cloth == cloth and is_true_to(result, pieces) and offers_are_free(result, pieces)
   claim result.placed?.standing == verdict.standing
 
-  placed = Placed { piece: verdict.piece, standing: verdict.standing }
+  placed = Placed { piece: verdict.piece, standing: verdict.standing, is_by_eye: verdict.is_by_eye }
   if verdict.standing == :reference {
     return Entry { id: cloth.id, name, cloth, placed, offers: [] }
   }
 
-  Verdict { piece, standing, poses: exact } = verdict
+  Verdict { piece, standing, poses: exact, .. } = verdict
   it = lift(piece, pieces) else panic("any piece can be lifted")
   poses = with_near_poses(exact, it.cloth, piece.pose, it.others)
   offers = offers_of(cloth, poses, it.others)

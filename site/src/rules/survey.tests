@@ -103,6 +103,19 @@ test "a ticked rectangle has a join, but never a firm one" (seed: u64) {
   }
 }
 
+test "a piece is firm by eye just if it needs the ticks, or its edge fits only guesses" (
+  seed: u64,
+) {
+  plain = random_study(seed, is_uneven: each(false, true))
+  (before, after) = (Survey(plain), Survey(with_random_ticks(plain, seed)))
+  for entry in after.entries {
+    placed = entry.placed else continue
+    fits = entry.offers.any(offer => offer.close_fits.any(id => not after.is_guess(id)))
+    expect placed.is_by_eye
+      == (placed.standing == :firm and (before.is_guess(entry.id) or not fits))
+  }
+}
+
 test "the random ticks often make a guess firm" {
   gains = List.filled_by(200, seed => {
     study = random_study(u64(seed))
