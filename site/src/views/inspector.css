@@ -31,5 +31,12 @@ h2 {
   outline: 1px solid var(--border);
 }
 
-.ticks { display: flex; flex-flow: row wrap; gap: 0.4rem 1.2rem; overflow-wrap: anywhere; }
+.ticks {
+  display: flex;
+  flex-flow: row wrap;
+  gap: 0.4rem 1.2rem;
+  margin-top: 0.5rem;
+  overflow-wrap: anywhere;
+}
+
 .ticks legend { margin-bottom: 0.4rem; }
