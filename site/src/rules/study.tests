@@ -1,4 +1,6 @@
 import ./sample
+import ./search { Search }
+import ./survey { Survey }
 import ./swatches { frayed_trio, joined, swatch_a, swatch_b }
 import ./torn { random_study, with_random_ticks }
 
@@ -108,6 +110,82 @@ test "a study reads back after any changes" (seed: u64, changes: List<Change>) {
     }
 
     expect from_json(json.encode(study))?.mended() == study
+  }
+}
+
+type Step =
+  | take_offer(Id, u8)
+  | search
+  | lift(Id)
+  | delete(Id)
+  | rename(Id)
+  | turn_edge(Id)
+  | tick(Id, Id, Bool)
+
+fn take_step(edit study: Study, step: Step) {
+  match step {
+    :take_offer(id, choice) => {
+      poses = Survey(study).entry(id)?.offers.map(offer => offer.piece.pose) else []
+      if not poses.is_empty() { study.place(id, poses[Int(choice) % poses.size]) }
+    }
+    :search => {
+      var search = Search(Survey(study))
+      while search.step() {}
+      study.rearrange(search.best)
+    }
+    :lift(id) => study.lift(id)
+    :delete(id) => study.delete(id)
+    :rename(id) => study.record(Fragment { ..(study.fragment(id) else return), name: "Renamed" })
+    :turn_edge(id) => {
+      var fragment = copy (study.fragment(id) else return)
+      fragment.edges.left = not fragment.edges.left
+      study.record(fragment)
+    }
+    :tick(id, other, is_checked) => study.set_tick(id, other, is_checked)
+  }
+}
+
+// Where a piece lies, and all of its record but the name. It's none if it isn't placed.
+fn state_of(study: Study, id: Int) -> (Pose, Fragment)? {
+  placement = try study.placements.first_where(it => it.id == id)
+  (placement.pose, Fragment { ..(try study.fragment(placement.id)), name: "" })
+}
+
+fn cells_of(study: Study, id: Int) -> List<(Int, Int)> {
+  piece = study.layout().pieces.first_where(it => it.id == id) else return []
+  var cells = List<(Int, Int)>()
+  for x in piece.left()..piece.right() {
+    for run in piece.column(x).runs {
+      for y in run.top..run.bottom { cells.push((x, piece.top() + y)) }
+    }
+  }
+
+  cells
+}
+
+fn model_has_box(study: Study, pair: (Int, Int)) -> Bool {
+  theirs = cells_of(study, pair.1)
+  pair.0 != pair.1
+    and cells_of(study, pair.0).any(((x, y)) => [-2, -1, 1, 2].any(by => theirs.has((x, y + by))))
+}
+
+test "a tick lasts just until it's unticked, or one of its pieces moves or is corrected" (
+  seed: u64,
+  steps: List<Step>,
+) {
+  var study = with_random_ticks(random_study(seed, is_uneven: each(false, true)), seed)
+  var expected = ticked_pairs(study)
+  for step in steps {
+    before = copy study
+    take_step(edit study, step)
+    expected.retain(((a, b)) => [a, b].all(id => state_of(study, id) == state_of(before, id)))
+    if step is :tick(id, other, is_checked) {
+      pair = (Int(min(id, other)), Int(max(id, other)))
+      expected.retain(it => it != pair)
+      if is_checked and model_has_box(study, pair) { expected.push(pair) }
+    }
+
+    expect ticked_pairs(study) == expected.sorted()
   }
 }
 
