@@ -216,6 +216,11 @@ pub spec fn stand_without_guesses(firm: [Piece], ticks: [Tick]) -> Bool {
   }
 }
 
+pub proof fn firm_pieces_are_traced(firm: [Piece], ticks: [Tick]) {
+  require stand_without_guesses(firm, ticks)
+  claim firm.size <= 1 or every piece in firm { piece.shape.is_traced }
+}
+
 // With only these on the table, the repeat gives none of them a second position. It may be one that
 // only a guess shows, which is enough to cast doubt.
 pub spec fn stay_put(firm: [Piece], repeat: Repeat?) -> Bool {

@@ -4,7 +4,7 @@ import json { Json }
 import ./fragment { Fragment }
 import ./layout { Layout, fits, has_id, without }
 import ./piece { Cloth, Piece, Placement, Pose, lifting_gives_the_fragment_back }
-import ./ticks { Tick, can_be_ticked }
+import ./ticks { Tick, can_be_ticked, have_a_box, is_ticked }
 
 pub data Study {
   title: Text,
@@ -34,6 +34,7 @@ pub fn Study.mended(self) -> Study {
   claim result.title == @title and result.fragments == @fragments
   claim every placement in result.placements { @placements.has(placement) }
   claim result.is_within_reach()
+  claim result.ticks_hold() and every tick in result.ticks { @ticks.has(tick) }
 
   var study = Study { ..self, placements: @placements.filter(it => is_on_the_table(it.pose)) }
   study.rearrange(study.layout().pieces)
@@ -103,9 +104,26 @@ fn Study.allows(self, id: u32, pose: Pose, others: [Piece]) -> Bool {
   @cloth(id) is some(cloth) and fits(cloth.at(pose), others)
 }
 
+// Both pieces of each tick lie where they did when it was made.
+spec fn Study.ticks_hold(self) -> Bool {
+  every tick in @ticks { @placements.has(tick.a) and @placements.has(tick.b) }
+}
+
+// It has no new tick, and has lost none but those of the fragment `id`.
+spec fn Study.keeps_other_ticks(self, before: Study, id: u32) -> Bool {
+  (every tick in @ticks { before.ticks.has(tick) })
+    and (every tick in before.ticks { tick.involves(id) or @ticks.has(tick) })
+    and if before.ticks_hold() { @ticks_hold() }
+}
+
+spec fn Study.has_no_tick_for(self, id: u32) -> Bool {
+  every tick in @ticks { tick.a.id != id and tick.b.id != id }
+}
+
 // Places or moves a fragment. It does nothing if that would break a rule.
 pub fn Study.place(edit self, id: u32, pose: Pose) {
   claim @fragments == old @fragments
+  claim @keeps_other_ticks(old self, id)
 
   if not @allows(id, pose, @pieces_except(id)) { return }
   @ticks.retain(tick => [tick.a, tick.b].all(side => side.id != id or side.pose == pose))
@@ -117,6 +135,10 @@ pub fn Study.place(edit self, id: u32, pose: Pose) {
 
 pub fn Study.rearrange(edit self, pieces: [Piece]) {
   claim @fragments == old @fragments
+  claim @ticks_hold()
+  claim every tick: Tick {
+    @ticks.has(tick) == ((old @ticks).has(tick) and tick.is_on(pieces))
+  }
 
   @placements = pieces.map(piece => piece.placement())
   @ticks.retain(tick => tick.is_on(pieces))
@@ -124,6 +146,21 @@ pub fn Study.rearrange(edit self, pieces: [Piece]) {
 
 // Ticks or unticks a pair. It does nothing unless they have a tick box.
 pub fn Study.set_tick(edit self, id: u32, other_id: u32, is_checked: Bool) {
+  // Ticking moves no piece and changes no record.
+  claim identical(self, Study { ..old self, ticks: @ticks })
+  claim if old @ticks_hold() { @ticks_hold() }
+  claim every tick: Tick {
+    (tick.involves(id) and tick.involves(other_id)) or @ticks.has(tick) == (old @ticks).has(tick)
+  }
+
+  claim every a in old @layout().pieces {
+    every b in old @layout().pieces {
+      if a.id == id and b.id == other_id {
+        is_ticked(a, b, @ticks) == (is_checked and have_a_box(a, b))
+      }
+    }
+  }
+
   pieces = @layout().pieces
   a = pieces.first_where(piece => piece.id == id) else return
   b = pieces.first_where(piece => piece.id == other_id) else return
@@ -135,17 +172,28 @@ pub fn Study.set_tick(edit self, id: u32, other_id: u32, is_checked: Bool) {
 fn Study.untick_all(edit self, id: u32) { @ticks.retain(tick => not tick.involves(id)) }
 
 pub fn Study.lift(edit self, id: u32) {
+  claim @has_no_tick_for(id) and @keeps_other_ticks(old self, id)
+
   @placements.retain(placement => placement.id != id)
   @untick_all(id)
 }
 
 pub fn Study.delete(edit self, id: u32) {
+  claim @has_no_tick_for(id) and @keeps_other_ticks(old self, id)
+
   @lift(id)
   @fragments.retain(fragment => fragment.id != id)
 }
 
 // Adds a record or corrects one. A placed fragment is lifted if it no longer fits where it lies.
 pub fn Study.record(edit self, fragment: Fragment) {
+  claim @keeps_other_ticks(old self, fragment.id)
+  claim @has_no_tick_for(fragment.id)
+    or (old @fragment(fragment.id) is some(was)
+      and was.tracing == fragment.tracing
+      and was.stripes == fragment.stripes
+      and was.edges == fragment.edges)
+
   id = fragment.id
   is_only_renamed =
     @fragment(id) is some(was) and Fragment { ..was, name: fragment.name } == fragment

@@ -1,7 +1,7 @@
 // All that the page says about a study, worked out afresh from its records after each change.
 import ./certainty {
-  Lifted, Standing, Verdict, are_alternatives, has_one_place, is_sure_of, judge, lift,
-  one_place_is_one_offer, stand_without_guesses, stay_put,
+  Lifted, Standing, Verdict, are_alternatives, firm_pieces_are_traced, has_one_place, is_sure_of,
+  judge, lift, one_place_is_one_offer, stand_without_guesses, stay_put,
 }
 import ./extent { Extent, box_of, extent_of, holds_all, is_tight }
 import ./layout { all_keep_the_rules, are_one_cloth, has_id, keep_the_rules }
@@ -14,7 +14,7 @@ import ./piece { Cloth, Piece, Pose, have_same_colors }
 import ./proofs/offers { exact_position_is_free, offers_can_be_sorted, placed_piece_is_free }
 import ./seams { edges_fit, fit_closely, meet_untraced, seam_length }
 import ./study { Study }
-import ./ticks { Tick, can_be_ticked, is_ticked }
+import ./ticks { Tick, can_be_ticked, have_a_box, is_ticked }
 import ./weave { Repeat, find_repeat }
 
 pub data Offer {
@@ -58,6 +58,15 @@ pub type Survey {
   claim every a in @pieces {
     every b in @pieces {
       have_same_colors(a, b) or is_guess_among(@entries, a.id) or is_guess_among(@entries, b.id)
+    }
+  }
+  // No tick makes a join firm if one of its edges wasn't traced.
+  claim every a in @pieces {
+    every b in @pieces {
+      a.id == b.id
+        or a.shape.is_traced
+        or is_guess_among(@entries, a.id)
+        or is_guess_among(@entries, b.id)
     }
   }
 
@@ -106,6 +115,7 @@ spec fn offers_are_free(entry: Entry, pieces: [Piece]) -> Bool {
 
 pub fn Survey.new(study: Study) -> Survey {
   claim result.pieces == study.layout().pieces and result.repeat == find_repeat(result.pieces)
+  claim result.ticks == study.ticks
   claim every fragment in study.fragments {
     study.cloth(fragment.id) is none or any entry in result.entries { entry.id == fragment.id }
   }
@@ -155,6 +165,10 @@ pub fn Survey.new(study: Study) -> Survey {
   prove every piece in pieces {
     any entry in entries { entry.id == piece.id }
   }
+
+  spec sure = pieces.filter(piece => is_sure_of(verdicts, piece.id))
+  proof firm_pieces_are_traced(sure, study.ticks)
+  prove every piece in pieces { sure.has(piece) or is_guess_among(entries, piece.id) }
 
   survey = Survey { entries, pieces, repeat, ticks: study.ticks }
   prove every i, piece in survey.pieces {
@@ -277,6 +291,16 @@ pub data TickBox { key id: u32, name: Text, is_checked: Bool }
 
 // A box for each placed piece that this one could be checked against, in order of their names.
 pub fn Survey.tick_boxes(self, piece: Piece) -> List<TickBox> {
+  claim every other in @pieces {
+    result.any(box => box.id == other.id) == have_a_box(piece, other)
+  }
+
+  claim every box in result {
+    any other in @pieces {
+      other.id == box.id and box.is_checked == is_ticked(piece, other, @ticks)
+    }
+  }
+
   boxes = @pieces.filter(other => can_be_ticked(piece, other)).map(other => {
     TickBox { id: other.id, name: @name_of(other.id), is_checked: is_ticked(piece, other, @ticks) }
   })

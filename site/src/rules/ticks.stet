@@ -1,6 +1,6 @@
 // The joins that a conservator has checked by eye.
-import ./piece { Piece, Placement, have_cells_within }
-import ./seams { are_traced, edges_fit, fit_closely, seam_columns }
+import ./piece { Piece, Placement, come_within, have_cells_within, shared_columns }
+import ./seams { are_traced, edges_fit, fit_closely, seam_gap }
 
 // It says where both pieces lay when it was made, so it's no tick for them anywhere else. Which of
 // them comes first means nothing.
@@ -16,7 +16,13 @@ pub spec fn have_a_box(a: Piece, b: Piece) -> Bool {
 pub fn can_be_ticked(a: Piece, b: Piece) -> Bool {
   claim result == have_a_box(a, b)
 
-  a.id != b.id and not seam_columns(a, b).is_empty()
+  if a.id == b.id { return false }
+  (first, end) = shared_columns(a, b)
+  for x in first..end {
+    if come_within(a, b, x, seam_gap) { return true }
+  }
+
+  false
 }
 
 pub fn Tick.is_between(self, a: Piece, b: Piece) -> Bool {
@@ -27,12 +33,25 @@ pub fn Tick.involves(self, id: u32) -> Bool { @a.id == id or @b.id == id }
 
 // Both of its pieces lie as they did, and have a tick box.
 pub fn Tick.is_on(self, pieces: [Piece]) -> Bool {
+  claim result == any a in pieces {
+    any b in pieces {
+      a.placement() == @a and b.placement() == @b and have_a_box(a, b)
+    }
+  }
+
   pieces.any(a => {
     a.placement() == @a and pieces.any(b => b.placement() == @b and can_be_ticked(a, b))
   })
 }
 
 pub fn is_ticked(a: Piece, b: Piece, ticks: [Tick]) -> Bool {
+  // A tick counts from both sides, and only where both pieces lay when it was made.
+  spec ours = Placement { id: a.id, pose: a.pose }
+  spec theirs = Placement { id: b.id, pose: b.pose }
+  claim result
+    == (have_a_box(a, b)
+      and (ticks.has(Tick { a: ours, b: theirs }) or ticks.has(Tick { a: theirs, b: ours })))
+
   ticks.any(tick => tick.is_between(a, b)) and can_be_ticked(a, b)
 }
 
