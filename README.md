@@ -100,15 +100,16 @@ The brief leaves the rest open, and the page decides it like this.
   A piece that's joined only within one is a guess, if it's free to lie a round to either side.
 - **Edges fit** if they're within 5 mm for 5 cm unbroken, or for 3 cm in all and at least half of
   the width that the two pieces share.
-- **A ticked pair** is a join, however little of their edges meets, and the schedule marks it "(by
-  eye)". The tick stands in for the fit and for nothing else. So a piece that has a second position
-  or a near match, differs from a firm piece or is joined only within a band stays a guess, and
-  keeps its tick.
-- **A piece is firm thanks to a tick** if it would be a guess with no ticks, or if its edge fits only
-  guesses. Its advice then says so, even if the tick is further along the joins to the reference.
+- **A ticked pair** is a join, however little of their edges meets, and the schedule marks it
+  "(by eye)". The tick stands in for the fit and for nothing else. So a piece that has a second
+  position or a near match, differs from a firm piece or is joined only within a band stays a guess,
+  and keeps its tick.
+- **A piece is firm thanks to a tick** if it would be a guess with no ticks, or if its edge fits
+  neither the reference nor a firm piece. Its advice then says so, even if the tick is further along
+  the joins to the reference.
 - **A tick goes** when either piece is lifted, deleted or moved, or has its record corrected other
-  than by renaming. It stays if the search, or a click on an offer, leaves both where they lay. Ticks
-  are saved with the study, and one whose pair has no box is dropped when that's opened.
+  than by renaming. It stays if the search, or a click on an offer, leaves both where they lay.
+  Ticks are saved with the study, and one whose pair has no box is dropped when that's opened.
 - **A measured rectangle** is any outline that's just four corners at right angles, at any slant. A
   point partway along a straight side is no corner. It has no torn edge, so it's offered like any
   fragment, but fits none and has no join unless it's ticked. That join is only ever a guessed one,
@@ -136,12 +137,15 @@ The brief leaves the rest open, and the page decides it like this.
   them side by side.
 - **The search may turn a firm piece into a guess,** by adding one that gives it a second position
   or a near match.
+- **A tick may turn another piece into a guess,** as a fitting edge would. The ticked piece may have
+  first claim over it, or give it a second position once the guesses are lifted.
 - **A band other than the field** needs two whole rounds on the table.
 - **A piece that lies 5 mm from a closer near position** is offered neither that nor the other
   resting places along its own threads. Lift it to see the closer ones.
 - **If the reference is the piece that's mismeasured,** all that share those threads are guesses.
 - **A large study is slow.** Each change surveys the whole study again. With 40 fragments of a
-  130 × 250 cm cloth, that takes up to 1.5 s in Chromium, or about 2 s if the cloth is plain.
+  130 × 250 cm cloth, that takes up to 1.5 s in Chromium, or about 2 s if the cloth is plain. Once
+  anything is ticked, it can take half as long again.
 
 ## What's proved, and what's only tested
 
@@ -172,14 +176,21 @@ The claims hold for every input, in any call that ends without a panic. These ar
   offered only where it lies. It has no exact position elsewhere, by the repeat that the table shows
   or by the one that it would show without that piece, no other resting place along its own
   threads, and no near match. With every guess lifted that's still so, even by the whole table's
-  repeat, and its edge fits the reference or another firm piece, by the measures above. If any piece
-  is firm, the reference passes the same tests. The firm pieces can be laid one at a time from the
-  reference, each with one position, no near match and a fitting edge when it's laid. Positions are
-  counted for one piece at a time, and not for several that move together.
+  repeat, and its edge fits the reference or another firm piece, by the measures above, or is ticked
+  against one. If any piece is firm, the reference passes the same tests. The firm pieces can be
+  laid one at a time from the reference, each with one position, no near match and a fitting or
+  ticked edge when it's laid. Positions are counted for one piece at a time, and not for several
+  that move together.
 - **Labels.** The words for the tray and the schedule are "Firm" for just the firm pieces, and
-  "Guess" for just the guesses. A listed join has two traced edges that fit, and is firm only if
-  neither side is a guess and they differ in no thread. Telling a rectangle from a tracing is only
-  tested.
+  "Guess" for just the guesses. A listed join has two traced edges that fit, or is ticked. It's firm
+  only if neither side is a guess, both were traced and they differ in no thread. Telling a
+  rectangle from a tracing is only tested.
+- **Ticks.** Two placed pieces have a box just if they come within 5 mm along a warp thread. Ticking
+  or unticking sets that pair's tick, and changes nothing else in the study. What's proved of offers
+  holds whatever is ticked. A tick counts from both sides, and only while its pair has a box and
+  lies where it was ticked. Lifting, deleting or moving a piece, or changing its tracing, stripes or
+  edges, takes its ticks away and no others. After a search, just the ticks that still count are
+  left. That a piece keeps its ticks when it's renamed or put where it lay is only tested.
 - **Sizes.** The smallest cloth holds each piece that it's given, and some piece reaches each side.
   The size from firm joins is given just the reference and the firm pieces.
 - **Opening a study.** Lifting its misplaced pieces changes no record, and moves no piece elsewhere.
@@ -196,15 +207,16 @@ tested.
   compared with slow models, on small random tables, on cloths with random borders or uneven
   stripes, and with examples that were worked by hand.
 - That a piece is called firm whenever it should be, and the reason that's given for a guess. That
-  includes the earlier laid having first claim, and a firm piece staying firm beside a guess that
-  differs from it.
+  includes the earlier laid having first claim, a firm piece staying firm beside a guess that
+  differs from it, a tick making a guess firm, and which pieces are firm thanks to one.
 - That leaving out near positions never leaves a fragment with none.
 - Finding the bands, and that a join within one isn't firm.
 - Which cells a tracing is snapped to, and the order and wording of the offers.
 - That placing, lifting, correcting and deleting do as they say, that every placement reaches the
-  table, and that the study then reads back as it was saved. Random changes are tried too.
-- That the schedule has every piece and every join, with the right positions, differences and
-  names.
+  table, and that the study then reads back as it was saved, with just the ticks that still count.
+  Random changes are tried too, and the ticks are compared with a slow model.
+- That the schedule has every piece and every join, with the right positions, differences, names
+  and "(by eye)" marks.
 - That the search ends, finds a good arrangement, and leaves nothing in the tray that has an offer,
   and that the table then shows its answer. It's tried on the sample, and on random torn cloths with
   and without strays.
