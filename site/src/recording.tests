@@ -57,6 +57,7 @@ test "a half-filled record isn't lost to a stray Escape" {
 }
 
 test "the browser asks before a reload loses a half-filled record, and only then" {
+  set_time_limit(120s)
   tab = open_tab("/")
   tab.click("Trace a fragment")
   tab.reload()

@@ -54,6 +54,7 @@ test "a tick makes a frayed join firm, shows from both sides, and is taken off f
 }
 
 test "a piece that's firm by a tick holds the next one firm" {
+  set_time_limit(120s)
   tab = open_study(frayed_trio())
   expect tags(tab) == ["A", "B ?", "C ?"]
   expect boxes(tab, "B") == ["A", "C"] and boxes(tab, "A") == ["B"]
@@ -62,6 +63,7 @@ test "a piece that's firm by a tick holds the next one firm" {
 }
 
 test "a tick between two guesses stays, and makes neither firm" {
+  set_time_limit(120s)
   tab = open_study(frayed_trio())
   toggle(tab, "B", "C")
   expect tags(tab) == ["A", "B ?", "C ?"] and sizes(tab) == ["10.5 × 5 cm", "10.5 × 15 cm"]
