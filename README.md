@@ -149,55 +149,63 @@ The brief leaves the rest open, and the page decides it like this.
 
 ## What's proved, and what's only tested
 
-The claims hold for every input, in any call that ends without a panic. These are proved.
+The proofs are about the records and their 5 mm cells, and hold for every input, in any call that
+ends without a panic. What the page draws from their answers is only tested. These are proved.
 
-- **Records.** A fragment's threads have its recorded colors, in order and at their widths, and its
-  cloth reaches each side of its box. A half turn moves every cell, color and finished edge to the
-  opposite side. Lifting a piece gives back the fragment as it was recorded, and placing one
-  changes no record.
-- **The table.** Each piece is a recorded fragment, where it was placed, and none is there twice.
-  Any two that share threads have the same colors in the same order, with no change over 5 mm out.
-  So each shared thread but the outermost is within 5 mm of its own color in the other piece. No two
-  cover the same cell, or have a cell beyond each other's finished edge. The test for this refuses a
-  position only if it breaks one of those rules.
-- **Offers.** Every fragment but the reference is offered each of its exact positions, each near one
-  that isn't left out, and where it lies if it rests there and differs from a piece. Each is offered
-  once, there are no others, and no offer breaks a rule. Anywhere else that its stripes match
-  exactly and it's free to lie, it can slide along the warp to an offer. That stops at the repeat's
-  next round, as the offers do.
+- **Records.** A fragment's threads have its recorded colors, in order and at their widths. A half
+  turn moves every cell, color and finished edge to the opposite side, and a second one gives the
+  fragment back. Placing a piece changes no record.
+- **The table.** Each piece is a recorded fragment, where it was placed, and none is there twice. No
+  two overlap, and none passes another's finished edge. Any two that share threads have the same
+  colors in the same order, with no change over 5 mm out. The exception is the outermost 5 mm that
+  they share, where one may have a color that the other lacks, even at a selvedge. The check for
+  all this refuses a position only if it breaks one of those rules.
+- **Offers.** No offer breaks a rule. Every fragment but the reference is offered all of its exact
+  positions, and each near one that isn't left out. A placed piece that differs from another is
+  also offered where it lies, if it rests there. Each is offered once, and there are no others.
+- **No exact match is missed.** Wherever a fragment's stripes match exactly and it's free to lie, it
+  can slide along the warp to an offer. A match needs a shared change of color, a plain piece, or
+  the repeat as far as its next round. So two striped pieces that share just one color aren't
+  offered together without a repeat, and that place casts no doubt on a firm piece.
 - **Differences.** A piece's difference counts just its threads that differ from another piece's,
   each once. The threads to be marked are just those in which some two pieces differ.
-- **The repeat.** Within the field, every thread follows it in the color of the earliest piece to
-  have that thread, each of its columns has been seen, and two changes of color recur. A border is
-  only on a side that has a selvedge. If there's any such repeat, the one found leaves out least,
-  then least on the left, and is then the shortest. An offer that rests on the repeat alone is
-  exact, and has no thread within a border.
-- **Firm pieces.** They differ in no thread from the reference or from each other. A firm piece is
-  offered only where it lies. It has no exact position elsewhere, by the repeat that the table shows
-  or by the one that it would show without that piece, no other resting place along its own
-  threads, and no near match. With every guess lifted that's still so, even by the whole table's
-  repeat, and its edge fits the reference or another firm piece, by the measures above, or is ticked
-  against one. If any piece is firm, the reference passes the same tests. The firm pieces can be
-  laid one at a time from the reference, each with one position, no near match and a fitting or
-  ticked edge when it's laid. Positions are counted for one piece at a time, and not for several
-  that move together.
+- **The repeat.** Every thread of the field follows it, taking the color from the earliest laid. All
+  of a round has been seen, and two changes of color recur. A border is only on a side that has a
+  selvedge. If there's any such repeat, one is found: the one that leaves out least, then least on
+  the left, and is then the shortest. An offer by the repeat alone is exact, and outside that
+  repeat's borders.
+- **Firm pieces.** Positions are counted for one piece at a time, and not for several that move
+  together.
+  - A firm piece differs in no thread from the reference or another firm piece.
+  - Its edge fits one of those, or is ticked against one.
+  - It's offered only where it lies. It has no near match, no other resting place along its own
+    threads, and no exact position elsewhere, by the repeat that the table shows with it or without
+    it. With every guess lifted that's still so, even by a repeat that the guesses showed.
+  - If any piece is firm, the reference passes the same tests.
+  - No two vouch for each other. They can be laid one at a time from the reference, each with one
+    position, no near match, and a fitting or ticked edge when it's laid.
 - **Labels.** The words for the tray and the schedule are "Firm" for just the firm pieces, and
-  "Guess" for just the guesses. A listed join has two traced edges that fit, or is ticked. It's firm
-  only if neither side is a guess, both were traced and they differ in no thread. Telling a
-  rectangle from a tracing is only tested.
-- **Ticks.** Two placed pieces have a box just if they come within 5 mm along a warp thread. Ticking
-  or unticking sets that pair's tick, and changes nothing else in the study. What's proved of offers
-  holds whatever is ticked. A tick counts from both sides, and only while its pair has a box and
-  lies where it was ticked. Lifting, deleting or moving a piece, or changing its tracing, stripes or
-  edges, takes its ticks away and no others. After a search, just the ticks that still count are
-  left. That a piece keeps its ticks when it's renamed or put where it lay is only tested.
-- **Sizes.** The smallest cloth holds each piece that it's given, and some piece reaches each side.
-  The size from firm joins is given just the reference and the firm pieces.
+  "Guess" for just the guesses.
+- **Joins.** A join is ticked, or is between two traced fragments whose edges fit. It's firm only if
+  neither is a guess, both were traced and they differ in no thread. "Traced" means only that the
+  outline isn't an exact rectangle. One that's 1 mm out counts as traced on every side, so this
+  doesn't prove that anyone traced the edge that's joined. Spotting a rectangle is only tested.
+- **Ticks.**
+  - Two placed pieces have a box if they come within 5 mm along a warp thread, and not otherwise.
+  - Ticking or unticking changes that pair's tick, and nothing else in the study. What's proved of
+    offers holds whatever is ticked.
+  - A tick counts from both sides, and only while its pair has a box and lies where it was ticked.
+  - Lifting, deleting or moving a piece, or changing its tracing, stripes or edges, takes its ticks
+    away and no others. After a search, just the ticks that still count are left. That a piece keeps
+    its ticks when it's renamed, or put where it lay, is only tested.
+- **Sizes.** A size is that of the smallest rectangle round its pieces as they lie. The size from
+  firm joins is for just the reference and the firm pieces.
 - **Opening a study.** Lifting its misplaced pieces changes no record, and moves no piece elsewhere.
   That just the misplaced ones are lifted is only tested.
 - **The search.** Its answer keeps the rules, uses no fragment twice, and leaves the firm pieces
-  where they were. It never holds fewer fragments than the table did, and its cloth has a larger
-  area only if it holds more. A piece that it adds may still turn a firm one into a guess.
+  where they were. It holds at least as many fragments as the table did, and its cloth has a larger
+  area only if it holds more. It isn't always the smallest cloth. It may send a guess back to the
+  tray to make room for others, or turn a firm piece into a guess.
 
 The claims' meanings of "exact", "near match" and "left out" are in match_rule.stet, near_rule.stet
 and offer_rule.stet, in site/src/rules, apart from the code that hunts for them. The rest is only
@@ -214,7 +222,8 @@ tested.
 - Which cells a tracing is snapped to, and the order and wording of the offers.
 - That placing, lifting, correcting and deleting do as they say, that every placement reaches the
   table, and that the study then reads back as it was saved, with just the ticks that still count.
-  Random changes are tried too, and the ticks are compared with a slow model.
+  Random changes are tried too, and the ticks are compared with a slow model. The tests miss that
+  correcting a placed fragment's top or left edge can shift it (REVIEWS.md).
 - That the schedule has every piece and every join, with the right positions, differences, names
   and "(by eye)" marks.
 - That the search ends, finds a good arrangement, and leaves nothing in the tray that has an offer,
