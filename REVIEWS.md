@@ -82,3 +82,79 @@ Each of these follows README.md, but could mislead a conservator.
    - A border with no selvedge. Make A black 3, red 2, gold 1, indigo 2, red 2, gold 1, indigo 1,
      and B indigo 1.5, red 2, at 6.5 across. B has three positions, but is Firm if A's selvedge is
      lost.
+
+## 2027-01-08, a second review, at e69f5fe
+
+The code hasn't changed, so the bugs above stand. I ran the built page in Chromium, and looked where
+that review didn't: tracings that don't line up with the grid, fragments that aren't convex, wide
+plain fields, and lost cloth between two tears. I also tried the tracing sheet at several widths and
+over a photo, odd numbers in its boxes, Escape and Ctrl+Z in the editor, double clicks, dragging
+while zoomed, printing long names in dark mode, and up to 204 fragments, where a lift took 5 s. In
+200 random studies, a separate program checked the overlaps, finished edges and sizes, and found
+nothing wrong. I saw no panic and no lost record.
+
+Corners are (across, down), and all measures are in cm. A and B are as above, unless they're given.
+
+### Bugs, worst first
+
+**1. A perfect tracing loses its true position, depending on where it's drawn on the sheet.** In
+each case the outline is only moved, so it's the same fragment, and it still fits its neighbors
+exactly. It should be offered where it came from. README.md says that the rules are about 5 mm
+cells, but gives no such limit, and a conservator can't know which millimeter to start on.
+
+- Save the sample to a file, add 1 mm to every `y` in T-06's outline, and open it. T-06 had one
+  position, at 0 across, 26.5 down, where it was Firm. Now it's "No match", and may "be from another
+  cloth". It's the same with 2, 3 or 4 mm.
+- Do that to T-05 instead. Its true position, at 20.5 across, 15 down, is gone with no warning. The
+  five wrong ones are left.
+- Do that to T-04, and lift it. Its true position, at 33.5 across, is gone. It's offered at 34, with
+  a difference of 0.5 cm that isn't in the cloth.
+- I moved each of the sample's nine true outlines by a random 0 to 4 mm each way, and laid them in
+  order. In 25 of 30 tries, some fragment had no offer within 0.5 across and 2 along of its true
+  place. With no move, all nine went together.
+
+**2. The mounting diagram can put one fragment's name on another.** This happens on a small cloth
+with short names, unlike bug 2 above. Each name should be on its own fragment.
+
+- T-01 is a 20 × 20 square, less a notch from (5, 5) to (15, 20). It has a left selvedge and a top
+  loom end, and is red 4, gold 3, indigo 3, cream 3, brown 3, green 4. T-02 is 10 × 8, less a 1 cm
+  square at its bottom right corner, and is gold 2, indigo 3, cream 3, brown 2. Lay T-02, and then
+  T-01 round it. The small piece is labeled "T-01", which covers its own name, and the large piece
+  has no label. Laid in the other order, T-01's name is the one that's covered.
+
+**3. The saved SVG cuts off a long title.** Call a study of a 60 × 80 cloth "Wari Kayan necropolis,
+mummy bundle 310, warp-striped mantle, specimen 48b", and save its diagram. The whole title should
+be there, since it says which textile the drawing is for. It runs off the edge after "specimen 4".
+
+### For the owner to decide
+
+Each of these follows README.md, but could mislead a conservator. The first two give a wrong Firm.
+
+1. **Should a tear through a wide plain stripe count as a match?** A 60 × 20 cloth is red 2, gold 1,
+   indigo 2, brown 50, indigo 2, gold 1, red 2. It's torn along (20, 0), (20, 10), (40, 10),
+   (40, 20). Each half has its selvedge and the top loom end. With the left half laid, the right is
+   never offered its true place, where 20 cm of edge fits, since they share only brown. Its one offer
+   is turned, at 0 across, 20 down. There it's Firm, the cloth is 40 × 40 from firm joins, and "Two
+   loom ends fix its length". If both halves have the bottom loom end too, it's "No match".
+2. **Is 5 cm of contact enough for Firm, however wide the pieces are?** README.md warns only of
+   fairly straight edges. I took the two ends of a 60 × 100 cloth with the sample's stripes, and lost
+   its middle. Each tear had a corner every 5 cm, up to 3 cm either way at random. The unrelated ends
+   were Firm in 17 of 60 tries, and in 53 of 300 over five kinds of tear. In one, they met for about
+   6 cm of the 60 and gaped by 10 cm elsewhere. The page gave 60 × 43.5, and said "Finished edges fix
+   both its width and its length".
+3. **Should finished edges have the 5 mm of slack that stripes have?** Give A both selvedges. Give B
+   both too, and A's stripes, but with brown 3.5. B is "No match", and may "be from another cloth".
+   With brown 3, its edge fits. Two pieces that each have both loom ends are refused in the same way
+   if their lengths are 5 mm apart.
+4. **Should a repeat that's seen in the tray cast doubt?** Make A just red 2, gold 1.5, indigo 2, and
+   put a fragment with three rounds of that in the tray. B is Firm until that fragment is laid.
+5. **Should pieces that could swap places be Firm?** Give three copies of B all of A's stripes, and
+   the third a bottom loom end. Lay them in a column below A. All three are Firm, whichever of the
+   first two is on top, since positions are counted for one piece at a time.
+6. **Should there be a way to lay a piece that split along a warp thread?** Beside A alone, record
+   green 2, rose 3.5, with a right selvedge and a top loom end. It's "No match", so it can't be put
+   in the diagram or the size, even as a guess.
+7. **Is the tracing sheet fine enough for a large fragment?** It can't be zoomed. On a 130 cm sheet,
+   a wavy edge that was drawn exactly was kept up to 11 mm out, though edges must fit within 5 mm.
+   Ten clicks 1.5 cm apart made five corners. On the 30 cm sheet, lifting the pen and going on from
+   the same spot drags the last corner, and draws nothing.
