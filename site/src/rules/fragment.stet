@@ -34,6 +34,10 @@ pub fn Fragment.shape(self) -> Shape? {
   dyes = column_dyes(@stripes)
   if dyes.is_empty() or dyes.size != cells.columns.size { return none }
 
-  columns = List.filled_by(dyes.size, i => Column { dye: dyes[i], runs: cells.columns[i] })
+  fray = @tracing.fray(cells)
+  columns = List.filled_by(dyes.size, i => {
+    Column { dye: dyes[i], runs: cells.columns[i], fray: fray[i] }
+  })
+
   Shape { columns, length: cells.length, edges: @edges, is_traced: not @tracing.is_rectangle() }
 }

@@ -28,6 +28,37 @@ test "a notch in the side stays open, so that a neighbor can reach into it" {
   expect notched.shape() == sketch(["RRG", "R..", "RRG"])
 }
 
+test "a cell is fray if its center is within 2 mm of the outline" {
+  expect traced(rectangle_at(0, 1)).shape()?.columns == sketch(["rrg", "RRG", "RRG"]).columns
+  expect traced(rectangle_at(0, 4)).shape()?.columns == sketch(["RRG", "RRG", "rrg"]).columns
+  expect traced(rectangle_at(2, 3)).shape()?.columns == sketch(["rRG", "rRG", "rrg"]).columns
+  expect traced(rectangle_at(2, 3), warp: 180).shape()?.columns
+    == sketch(["rrg", "RRg", "RRg"]).columns
+}
+
+fn rectangle_at(left: Int, top: Int) -> List<(Int, Int)> {
+  rectangle(15, 15).map(point => (left + point.x, top + point.y))
+}
+
+test "a sliver that would be all fray has none" {
+  expect traced([(0, 1), (15, 1), (15, 4), (0, 4)]).shape()?.columns == sketch(["RRG"]).columns
+}
+
+type Line = Int where 0 <= it <= 12
+
+test "an outline along the grid's lines has no fray" (turns: List<(Line, Line)>) {
+  var outline = List<Point>()
+  for i, (x, y) in turns {
+    outline += [
+      Point { x: 5 * x, y: 5 * y },
+      Point { x: 5 * turns[(i + 1) % turns.size].0, y: 5 * y },
+    ]
+  }
+
+  tracing = Tracing { outline, warp: each(0, 90, 180, -90) }
+  expect tracing.fray(tracing.cells()).all(runs => runs.is_empty())
+}
+
 test "stripes that don't fill the tracing exactly give no shape" {
   outline = rectangle(each(0, 10, 20), 10)
   expect Fragment { id: 1, tracing: Tracing { outline }, stripes: red_then_gold }.shape() is none

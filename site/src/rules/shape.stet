@@ -10,7 +10,33 @@ pub Edges is Json
 // An unbroken length of cloth in one column, from `top` up to but not including `bottom`.
 pub data Run { top: Int, bottom: Int } where 0 <= top < bottom
 
-pub data Column { dye: Dye, runs: List<Run> }
+// The `fray` is the part of the runs that's too near the outline to need room.
+pub data Column { dye: Dye, runs: List<Run>, fray: List<Run> = [] }
+
+pub fn has_row(runs: [Run], row: Int) -> Bool { runs.any(run => run.top <= row < run.bottom) }
+
+// What's left of the runs without the rows of the `cuts`, which begin `drop` rows further down.
+pub fn without_rows(runs: [Run], cuts: [Run], drop: Int = 0) -> List<Run> {
+  claim every row: Int {
+    has_row(result, row) == (has_row(runs, row) and not has_row(cuts, row - drop))
+  }
+
+  var left: List<Run> = runs
+  for cut in cuts {
+    left = left.flat_map(run => run.outside(cut.top + drop, cut.bottom + drop))
+  }
+
+  left
+}
+
+fn Run.outside(self, from: Int, to: Int) -> List<Run> {
+  [@between(@top, from), @between(to, @bottom)].filter_map(part => part)
+}
+
+pub fn Run.between(self, from: Int, to: Int) -> Run? {
+  (top, bottom) = (max(@top, from), min(@bottom, to))
+  if top < bottom { Run { top, bottom } } else { none }
+}
 
 // One that isn't traced was only measured, so nothing is known of its torn edges.
 pub data Shape { columns: List<Column>, length: Size, edges: Edges, is_traced: Bool }
@@ -56,6 +82,13 @@ pub fn Shape.turned(self) -> Shape {
     }
   }
 
+  claim every x in 0..@width() {
+    every y in 0..@length {
+      has_row(result.columns[x].fray, y)
+        == has_row(@columns[@width() - 1 - x].fray, @length - 1 - y)
+    }
+  }
+
   claim if @fills_its_box() { result.fills_its_box() }
 
   Shape {
@@ -71,6 +104,9 @@ pub proof fn two_turns_change_nothing(shape: Shape) {
 }
 
 fn Column.upside_down(self, length: Size) -> Column {
-  runs = @runs.reversed().map(run => Run { top: length - run.bottom, bottom: length - run.top })
-  Column { dye: @dye, runs }
+  Column { dye: @dye, runs: flipped(@runs, length), fray: flipped(@fray, length) }
+}
+
+fn flipped(runs: [Run], length: Size) -> List<Run> {
+  runs.reversed().map(run => Run { top: length - run.bottom, bottom: length - run.top })
 }

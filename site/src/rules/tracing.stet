@@ -1,9 +1,12 @@
 // An outline as it was traced, and how it's turned and snapped to the table's grid.
 import json { Json }
-import ./shape { Run }
+import ./shape { Run, without_rows }
 import ./stripes { cell_mm }
 
 pub const largest_sheet_mm = 2000
+
+// An outline that's moved by whole millimeters is at most this far from one that's moved by cells.
+const fray_mm = 2
 
 pub type Millimeters = Int where 0 <= it <= largest_sheet_mm
 pub data Point { x: Millimeters, y: Millimeters }
@@ -43,6 +46,26 @@ pub fn Tracing.cells(self) -> Cells {
   Cells { left: first + start, top, length: bottom - top, columns }
 }
 
+// For each column of the tracing's `cells`, those that it would lose if it were moved by up to 2 mm
+// each way. A sliver that would be all fray has none, so that it can't lie on top of a piece.
+pub fn Tracing.fray(self, cells: Cells) -> List<List<Run>> {
+  corners = @outline.map(point => upright(point, @warp))
+  fray = List.filled_by(cells.columns.size, i => {
+    var core = copy cells.columns[i]
+    for mm in -fray_mm..=fray_mm {
+      x = F64(cells.left + i) + 0.5 + F64(mm) / F64(cell_mm)
+      inside = spans_inside(corners, x, inset: F64(fray_mm) / F64(cell_mm))
+      core = core.flat_map(run => {
+        inside.filter_map(((from, to)) => run.between(from - cells.top, to - cells.top))
+      })
+    }
+
+    without_rows(cells.columns[i], core)
+  })
+
+  if fray == cells.columns { List.filled(fray.size, List<Run>()) } else { fray }
+}
+
 fn outermost_rows(spans: [List<(Int, Int)>]) -> (Int, Int) {
   claim any column in spans {
     any span in column { span.0 == result.0 }
@@ -73,18 +96,19 @@ fn first_cell_past(position: F64) -> Int {
   (position + 0.500001).floor().to_int() else panic("a traced point is on the sheet")
 }
 
-// The ranges of rows that are inside the outline, along the line at `x`.
-fn spans_inside(corners: [(F64, F64)], x: F64) -> List<(Int, Int)> {
-  var crossings = List<Int>()
+// The ranges of rows that are at least `inset` cells inside the outline, along the line at `x`.
+fn spans_inside(corners: [(F64, F64)], x: F64, inset: F64 = 0.0) -> List<(Int, Int)> {
+  var crossings = List<F64>()
   for i, (x1, y1) in corners {
     (x2, y2) = corners[(i + 1) % corners.size]
-    if (x1 < x) != (x2 < x) {
-      crossings.push(first_cell_past(y1 + (y2 - y1) * (x - x1) / (x2 - x1)))
-    }
+    if (x1 < x) != (x2 < x) { crossings.push(y1 + (y2 - y1) * (x - x1) / (x2 - x1)) }
   }
 
   crossings.sort()
-  spans = List.filled_by(crossings.size / 2, i => (crossings[2 * i], crossings[2 * i + 1]))
+  spans = List.filled_by(crossings.size / 2, i => {
+    (first_cell_past(crossings[2 * i] + inset), first_cell_past(crossings[2 * i + 1] - inset))
+  })
+
   spans.filter(((from, to)) => from < to)
 }
 
