@@ -38,7 +38,7 @@ lifted, and says so. If the browser's study can't be read at all, **Study** can 
 ## The rules
 
 1. In every offer and on the table, pieces that share threads have the same colors in the same
-   order, with no change of color over 5 mm out. No two overlap.
+   order, with no change of color over 5 mm out. No two overlap, since fray gives way.
 2. Nothing is placed beyond a finished edge.
 3. A fragment is never labeled firm if it, or the reference, has a second position or a near match,
    however well its edge fits.
@@ -52,6 +52,9 @@ The brief leaves the rest open, and the page decides it like this.
 - **The grid.** Tracings are snapped to 5 mm cells. The rules, sizes and drawings are all about
   those cells, and not about the pen line. A finished edge is a straight line through the outermost
   cells.
+- **Fray** is each cell whose center is within 2 mm of the outline, across or along the warp. It
+  needs no room, so another piece may lie there, and the fray then isn't drawn. In all else it counts
+  as cloth. An outline along the grid's lines has none, and nor has a sliver that would be all fray.
 - **Stripes** run with the warp. Fragments are traced face up, so they may be given a half turn but
   are never flipped.
 - **An exact position** differs from no placed piece in any thread, and shares a change of color
@@ -59,6 +62,9 @@ The brief leaves the rest open, and the page decides it like this.
   can't say how far along the warp a fragment lay, so it's slid toward a piece until it touches, or
   until a loom end stops it. One that has a loom end, or no cloth above or below it, may lie level
   with the end of the layout instead.
+- **A squeezed position** is one where a fragment shares cells of fray with a piece. It's offered
+  only if the fragment can't slide along the warp to share them in fewer threads, and on a tie the
+  higher place is taken.
 - **The repeat** is read from the placed pieces, once they show all of a round, two changes of color
   recur, and no stripe breaks the pattern. Past a side that has no selvedge, only its next round is
   offered. If the table shows one repeat with a piece and another without it, that piece has the
@@ -126,6 +132,10 @@ The brief leaves the rest open, and the page decides it like this.
 
 ## Limits
 
+- **Fray allows for where an outline is drawn on its sheet, and for no more.** A perfect tracing may
+  still be offered 5 mm along the warp from its true place, or further if its tear is steep and it
+  can slide clear. That can add up from piece to piece. A tracing that's itself out, or whose warp is
+  at a slant, may still lose its true position.
 - **Fairly straight edges can fit by chance,** so even a Firm join deserves a look.
 - **The repeat, the borders and the bands are read at exact widths,** so a cloth whose rounds are
   uneven may show none, or a longer repeat or a border that it never had. An offer by the repeat

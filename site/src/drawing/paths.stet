@@ -100,10 +100,12 @@ pub fn stitch_path(a: Piece, b: Piece, length: F64) -> Text {
   path
 }
 
-// The rows of column `x` at which `upper` ends and `lower` takes over.
+// The rows of column `x` at which `upper` ends and `lower` takes over, or has already.
 fn tears_above(upper: Piece, lower: Piece, x: Int) -> List<Int> {
   ends = upper.column(x).runs.map(run => upper.top() + run.bottom)
-  ends.filter(end => lower.column(x).runs.any(run => 0 <= lower.top() + run.top - end <= seam_gap))
+  ends.filter(end => {
+    lower.column(x).runs.any(run => run.top - seam_gap <= end - lower.top() < run.bottom)
+  })
 }
 
 // An outline round the piece's own cells in some of the table's columns.

@@ -32,4 +32,8 @@ test "a seam of one thread has a stitch, wherever it lies" {
   expect stitch_path(laid(["RGI"], x, 0), laid(["R..", "R..", "RGI"], x, 1), 1.5) == stitch
 }
 
+test "a seam is stitched where its fray is squeezed" {
+  expect stitch_path(laid(["R", "r"], 0, 0), laid(["r", "R"], 0, 1), 1.5) == "M0.5 1.25v1.5"
+}
+
 expect center_of(laid(["RG", "RG"], 10, 20)) == (11.0, 21.0)

@@ -141,7 +141,7 @@ spec fn are_rests(rests: [Pose], piece: Piece, pieces: [Piece]) -> Bool {
     rests.has(pose)
       == (pose.x == piece.pose.x
         and pose.is_turned == piece.pose.is_turned
-        and rests_and_differs(it.cloth.at(pose), it.others))
+        and rests_and_differs(it.cloth, pose, it.others))
   }
 }
 
@@ -165,7 +165,7 @@ pub proof fn one_place_is_one_offer(
   }
 
   prove every pose in exact { pose == piece.pose }
-  prove exact.has(piece.pose) or rests_and_differs(it.cloth.at(piece.pose), it.others)
+  prove exact.has(piece.pose) or rests_and_differs(it.cloth, piece.pose, it.others)
 
   only_here_is_offered(poses, exact, it.cloth, piece.pose, it.others)
 }

@@ -23,6 +23,13 @@ test "torn edges may interlock, but no cell is covered twice" {
   expect not fits(laid(["RGI"], 0, 1), placed)
 }
 
+test "two pieces may share a cell only if it's fray of one of them" {
+  expect fits(laid(["RGI"], 0, 1), [laid(["RGI", "r.."], 0, 0)])
+  expect fits(laid(["rGI"], 0, 1), [laid(["RGI", each("R..", "r..")], 0, 0)])
+  expect not fits(laid(["rGI"], 0, 1), [laid(["RGI", "rG."], 0, 0)])
+  expect not fits(laid(["rG"], -1, 1), [laid(["G"], 0, 0, edges: Edges { left: true })])
+}
+
 test "a finished edge stops cloth on its own side only, whichever piece came first" {
   sides = [
     (Edges { left: true }, -1, 9),

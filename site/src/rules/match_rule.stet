@@ -3,7 +3,7 @@
 import ./extent { Extent, extent_of }
 import ./layout { are_one_cloth, keep_the_rules }
 import ./near_rule { is_clear }
-import ./piece { Cloth, Piece, Pose, covers, have_cells_within, have_same_colors }
+import ./piece { Cloth, Coordinate, Piece, Pose, covers, have_cells_within, have_same_colors }
 import ./weave { Repeat, follows }
 
 // Every match is listed once, and nothing else is.
@@ -103,7 +103,7 @@ pub spec fn is_match_within(
   repeat: Repeat?,
 ) -> Bool {
   is_borne_out(cloth.at(Pose { ..pose, y: 0 }), others, extent, repeat)
-    and is_at_rest(cloth.at(pose), others, extent)
+    and is_at_rest(cloth, pose, others, extent)
 }
 
 pub spec fn is_borne_out(piece: Piece, others: [Piece], extent: Extent, repeat: Repeat?) -> Bool {
@@ -138,11 +138,34 @@ pub spec fn is_free(piece: Piece, others: [Piece]) -> Bool {
   every other in others { keep_the_rules(piece, other) }
 }
 
-pub spec fn is_at_rest(piece: Piece, others: [Piece], extent: Extent) -> Bool {
+// Fray needs no room, but it's given as much as there is.
+pub spec fn is_at_rest(cloth: Cloth, pose: Pose, others: [Piece], extent: Extent) -> Bool {
   opaque
 
-  is_clear(piece, others)
-    and (lies_level(piece, others, extent) or any other in others { are_touching(piece, other) })
+  piece = cloth.at(pose)
+  is_clear(piece, others) and if squeezed_threads(piece, others) > 0 {
+    every y: Coordinate {
+      not (slides_freely(cloth, pose, Pose { ..pose, y }, others)
+        and is_looser(cloth.at(Pose { ..pose, y }), piece, others))
+    }
+  } else {
+    lies_level(piece, others, extent) or any other in others { are_touching(piece, other) }
+  }
+}
+
+// How many of the piece's threads have a cell that another piece has too.
+pub spec fn squeezed_threads(piece: Piece, others: [Piece]) -> Int {
+  range_list(piece.left(), piece.right()).count(x => is_squeezed_at(piece, others, x))
+}
+
+pub spec fn is_squeezed_at(piece: Piece, others: [Piece], x: Int) -> Bool {
+  any other in others { have_cells_within(piece, other, x, -1) }
+}
+
+// A tie goes to the one that's higher up.
+pub spec fn is_looser(rival: Piece, piece: Piece, others: [Piece]) -> Bool {
+  (theirs, ours) = (squeezed_threads(rival, others), squeezed_threads(piece, others))
+  theirs < ours or (theirs == ours and rival.top() < piece.top())
 }
 
 pub spec fn are_touching(a: Piece, b: Piece) -> Bool {

@@ -5,10 +5,10 @@ import ./layout { are_one_cloth, keep_the_rules, lies_clear }
 import ./likeness { agrees_with_all }
 import ./match_rule {
   are_the_matches, are_touching, has_a_cell_above, have_a_sequence_in_common, is_at_rest,
-  is_borne_out, is_match_within, is_free, lies_level,
+  is_borne_out, is_match_within, is_free, is_looser, lies_level, slides_freely, squeezed_threads,
 }
 import ./near_rule { is_clear }
-import ./piece { Cloth, Piece, Pose, are_clear, come_within, covers, shared_columns }
+import ./piece { Cloth, Coordinate, Piece, Pose, are_clear, come_within, covers, shared_columns }
 import ./proofs/offers { exact_position_is_free }
 import ./proofs/sliding { can_slide_to_rest, comes_to_rest, has_room }
 import ./weave { Repeat }
@@ -82,7 +82,7 @@ pub fn slide_along_warp(cloth: Cloth, start: Pose, others: [Piece], extent: Exte
     result.has(pose)
       == (pose.x == start.x
         and pose.is_turned == start.is_turned
-        and is_at_rest(cloth.at(pose), others, extent))
+        and is_at_rest(cloth, pose, others, extent))
   }
 
   claim result.all_distinct(pose => pose)
@@ -94,7 +94,7 @@ pub fn slide_along_warp(cloth: Cloth, start: Pose, others: [Piece], extent: Exte
         == (pose.y < y
           and pose.x == start.x
           and pose.is_turned == start.is_turned
-          and is_at_rest(cloth.at(pose), others, extent))
+          and is_at_rest(cloth, pose, others, extent))
     }
 
     // What was in the way at the last row usually still is.
@@ -102,7 +102,7 @@ pub fn slide_along_warp(cloth: Cloth, start: Pose, others: [Piece], extent: Exte
     if not are_clear(piece, others[obstacle]) { continue }
     match others.find_where(other => not are_clear(piece, other)) {
       some(i) => obstacle = i
-      none => if can_rest(piece, others, extent) { poses.push(piece.pose) }
+      none => if can_rest(cloth, piece.pose, others, extent) { poses.push(piece.pose) }
     }
   }
 
@@ -137,11 +137,37 @@ fn is_one_color(piece: Piece, first: Int, end: Int) -> Bool {
   piece.shape.is_one_color(first - piece.left(), end - piece.left())
 }
 
-pub fn can_rest(piece: Piece, others: [Piece], extent: Extent) -> Bool {
-  claim result == is_at_rest(piece, others, extent)
+pub fn can_rest(cloth: Cloth, pose: Pose, others: [Piece], extent: Extent) -> Bool {
+  claim result == is_at_rest(cloth, pose, others, extent)
 
+  piece = cloth.at(pose)
   is_stopped = others.any(other => touch(piece, other)) or is_level(piece, others, extent)
-  is_stopped and lies_clear(piece, others)
+  if not (is_stopped and lies_clear(piece, others)) { return false }
+  squeeze(piece, others) == 0
+    or not (can_ease(cloth, pose, -1, others) or can_ease(cloth, pose, 1, others))
+}
+
+// How many of the piece's threads have a cell that another piece has too.
+pub fn squeeze(piece: Piece, others: [Piece]) -> Int {
+  claim result == squeezed_threads(piece, others)
+
+  level = others.filter(other => other.top() < piece.bottom() and piece.top() < other.bottom())
+  threads = List.filled_by(piece.shape.width(), i => piece.left() + i)
+  threads.count(x => {
+    level.any(other => other.left() <= x < other.right() and come_within(piece, other, x, -1))
+  })
+}
+
+// Whether sliding would bring the fragment to a looser place. `step` is 1 for down, and -1 for up.
+fn can_ease(cloth: Cloth, pose: Pose, step: Int, others: [Piece]) -> Bool {
+  start = (squeeze(cloth.at(pose), others), pose.y)
+  var next = Pose { ..pose, y: pose.y + step }
+  while lies_clear(cloth.at(next), others) {
+    if (squeeze(cloth.at(next), others), next.y) < start { return true }
+    next.y += step
+  }
+
+  false
 }
 
 fn touch(a: Piece, b: Piece) -> Bool {

@@ -83,3 +83,19 @@ test "a fragment with a border of its own is offered only where it shares stripe
   others = [laid(["CRGIRGI"], 0, 0, edges: Edges { left: true, top: true })]
   expect poses_of(["GIB"], others, edges: Edges { right: true }) == [Pose { x: 5, y: 1 }]
 }
+
+test "fray needs no room, but is given it where there's any" {
+  open = [laid(["RGI", "r.."], 0, 0, edges: three_sides)]
+  expect poses_of(["RGI"], open) == [Pose { y: 2 }]
+  closed = open[..] + [laid(["RGI"], 0, 2, edges: Edges { bottom: true })]
+  expect poses_of(["RGI"], closed) == [Pose { y: 1 }]
+}
+
+test "a squeezed fragment rests where it shares cells in the fewest threads, or else higher up" {
+  (upper, y) = each(("rg.", 2), ("r..", 1))
+  others = [
+    laid(["RGI", upper], 0, 0, edges: three_sides),
+    laid(["..i", "RGI"], 0, 2, edges: Edges { bottom: true }),
+  ]
+  expect poses_of(["RGI"], others) == [Pose { y }]
+}

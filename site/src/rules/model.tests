@@ -39,7 +39,20 @@ fn random_scrap(edit dice: random.Rng, pattern: Str, left: Int, is_turned: Bool)
   Scrap { rows, edges }
 }
 
-data Cell { x: Int, y: Int, letter: u8 }
+// About one cell in three becomes fray.
+fn Scrap.frayed(self, edit dice: random.Rng) -> Scrap {
+  rows = @rows.map(row => {
+    List
+      .filled_by(row.size, x => {
+        if dice.below(3) == 0 { row[x..=x].lower_ascii() } else { "{row[x..=x]}" }
+      })
+      .join("")
+  })
+
+  Scrap { ..self, rows }
+}
+
+data Cell { x: Int, y: Int, letter: u8, is_fray: Bool }
 
 // A scrap where it lies, with its edges named as they're seen on the table.
 data Patch { cells: List<Cell>, edges: Edges }
@@ -47,7 +60,7 @@ data Patch { cells: List<Cell>, edges: Edges }
 fn patch_of(scrap: Scrap, pose: Pose) -> Patch {
   var cells = List<Cell>()
   for y, row in scrap.rows {
-    for x, letter in row.bytes {
+    for x, letter in row.upper_ascii().bytes {
       (across, down) = if pose.is_turned {
         (row.size - 1 - x, scrap.rows.size - 1 - y)
       } else {
@@ -55,7 +68,7 @@ fn patch_of(scrap: Scrap, pose: Pose) -> Patch {
       }
 
       if letter != '.' {
-        cells.push(Cell { x: pose.x + across, y: pose.y + down, letter })
+        cells.push(Cell { x: pose.x + across, y: pose.y + down, letter, is_fray: letter != row[x] })
       }
     }
   }
@@ -72,8 +85,12 @@ fn is_beyond(cell: Cell, edged: Patch) -> Bool {
     or (edged.edges.bottom and edged.cells.all(it => cell.y > it.y))
 }
 
+fn cells_clash(a: Cell, b: Cell) -> Bool {
+  a.x == b.x and (a.letter != b.letter or (a.y == b.y and not a.is_fray and not b.is_fray))
+}
+
 fn clash(ours: Patch, theirs: Patch) -> Bool {
-  ours.cells.any(a => theirs.cells.any(b => a.x == b.x and (a.y == b.y or a.letter != b.letter)))
+  ours.cells.any(a => theirs.cells.any(b => cells_clash(a, b)))
     or ours.cells.any(cell => is_beyond(cell, theirs))
     or theirs.cells.any(cell => is_beyond(cell, ours))
 }
@@ -99,13 +116,33 @@ fn first_and_last_rows(cells: [Cell]) -> (Int, Int) {
   (rows[0], rows[rows.size - 1])
 }
 
+fn Patch.slid(self, down: Int) -> Patch {
+  Patch { ..self, cells: @cells.map(cell => Cell { ..cell, y: cell.y + down }) }
+}
+
+fn shared_threads(ours: Patch, table: [Cell]) -> Int {
+  Set.of(ours.cells.filter(a => table.any(b => a.x == b.x and a.y == b.y)).map(it => it.x)).size
+}
+
 fn is_blocked(ours: Patch, down: Int, placed: [Patch]) -> Bool {
-  moved = Patch { ..ours, cells: ours.cells.map(cell => Cell { ..cell, y: cell.y + down }) }
-  placed.any(theirs => clash(moved, theirs))
+  moved = ours.slid(down)
+  placed.any(theirs => clash(moved, theirs) or shared_threads(moved, theirs.cells) > 0)
+}
+
+// Of all the places that it can slide to, this is the first from the top of those that share cells
+// in the fewest threads.
+fn is_loosest(ours: Patch, placed: [Patch]) -> Bool {
+  var (first, last) = (0, 0)
+  while first > -20 and not placed.any(theirs => clash(ours.slid(first - 1), theirs)) { first -= 1 }
+  while last < 20 and not placed.any(theirs => clash(ours.slid(last + 1), theirs)) { last += 1 }
+  table = placed.flat_map(patch => patch.cells)
+  slides = List.filled_by(last + 1 - first, i => first + i)
+  slides.min_by(down => (shared_threads(ours.slid(down), table), down)) == 0
 }
 
 fn rests(ours: Patch, placed: [Patch]) -> Bool {
   table = placed.flat_map(patch => patch.cells)
+  if shared_threads(ours, table) > 0 { return is_loosest(ours, placed) }
   slides_up = ours.cells.any(a => table.any(b => a.x == b.x and b.y < a.y))
   slides_down = ours.cells.any(a => table.any(b => a.x == b.x and b.y > a.y))
   if slides_up and is_blocked(ours, -1, placed) { return true }
@@ -178,13 +215,14 @@ data Table { patches: List<Patch> = [], pieces: List<Piece> = [] }
 
 // From one to four scraps, wherever the model says that they're free to lie. Now and then one is
 // from another cloth.
-fn random_table(edit dice: random.Rng, pattern: Str) -> Table {
+fn random_table(edit dice: random.Rng, pattern: Str, has_fray: Bool) -> Table {
   var table = Table {}
   wanted = 1 + dice.below(4)
   for _ in 0..30 {
     pose = Pose { x: dice.below(11) - 5, y: dice.below(7) - 3, is_turned: dice.below(2) == 0 }
     source = if dice.below(8) == 0 { "CIR" } else { pattern }
-    scrap = random_scrap(edit dice, source, pose.x, pose.is_turned)
+    var scrap = random_scrap(edit dice, source, pose.x, pose.is_turned)
+    if has_fray { scrap = scrap.frayed(edit dice) }
     patch = patch_of(scrap, pose)
     if table.patches.size == wanted or table.patches.any(other => clash(patch, other)) { continue }
     table.patches.push(patch)
@@ -196,10 +234,12 @@ fn random_table(edit dice: random.Rng, pattern: Str) -> Table {
 
 test "the repeat and the offers are just those of the model" (seed: u64) {
   var dice = random.new(seed)
+  has_fray = each(false, true)
   for pattern in patterns {
-    Table { patches, pieces } = random_table(edit dice, pattern)
+    Table { patches, pieces } = random_table(edit dice, pattern, has_fray)
     (phase, is_turned) = (dice.below(7), dice.below(2) == 0)
-    moving = random_scrap(edit dice, pattern, phase, is_turned)
+    var moving = random_scrap(edit dice, pattern, phase, is_turned)
+    if has_fray { moving = moving.frayed(edit dice) }
 
     found = model_repeat(patches)
     expect find_repeat(pieces) == found

@@ -115,8 +115,8 @@ fn model_difference(piece: Piece, others: [Piece]) -> Int {
 }
 
 // Coming to rest is the same as for an exact position, which model.tests checks.
-fn rests(piece: Piece, others: [Piece]) -> Bool {
-  extent_of(others) is some(extent) and can_rest(piece, others, extent)
+fn rests(cloth: Cloth, pose: Pose, others: [Piece]) -> Bool {
+  extent_of(others) is some(extent) and can_rest(cloth, pose, others, extent)
 }
 
 fn model_near_positions(cloth: Cloth, others: [Piece]) -> List<Pose> {
@@ -130,7 +130,7 @@ fn model_near_positions(cloth: Cloth, others: [Piece]) -> List<Pose> {
       if not sharers.all(other => have_alike_stripes(moved, other)) { continue }
       if model_difference(moved, others) == 0 { continue }
       column = List.filled_by(81, i => Pose { x, y: i - 40, is_turned })
-      found += column.filter(pose => rests(cloth.at(pose), others))
+      found += column.filter(pose => rests(cloth, pose, others))
     }
   }
 
@@ -142,7 +142,7 @@ fn model_near_offers(entry: Entry, others: [Piece]) -> List<(Pose, Int)> {
   (cloth, here) = (entry.cloth, entry.placed?.piece.pose)
   var poses = entry.offers.filter(it => it.difference == 0).map(it => it.piece.pose)
   poses += model_near_positions(cloth, others)
-  if here is some(pose) and not poses.has(pose) and rests(cloth.at(pose), others) {
+  if here is some(pose) and not poses.has(pose) and rests(cloth, pose, others) {
     if model_difference(cloth.at(pose), others) > 0 { poses.push(pose) }
   }
 

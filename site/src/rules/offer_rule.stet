@@ -28,20 +28,20 @@ pub spec fn is_near_position(cloth: Cloth, pose: Pose, others: [Piece]) -> Bool 
   opaque
 
   is_nearly_borne_out(cloth.at(Pose { ..pose, y: 0 }), others)
-    and rests_and_differs(cloth.at(pose), others)
+    and rests_and_differs(cloth, pose, others)
 }
 
 // A placed piece needn't share a change of color, since another may have come to differ from it.
 pub spec fn is_kept(cloth: Cloth, pose: Pose, here: Pose?, others: [Piece]) -> Bool {
-  here == pose and rests_and_differs(cloth.at(pose), others)
+  here == pose and rests_and_differs(cloth, pose, others)
 }
 
-pub spec fn rests_and_differs(piece: Piece, others: [Piece]) -> Bool {
+pub spec fn rests_and_differs(cloth: Cloth, pose: Pose, others: [Piece]) -> Bool {
   opaque
 
   extent_of(others) is some(extent)
-    and is_at_rest(piece, others, extent)
-    and any other in others { not have_same_colors(piece, other) }
+    and is_at_rest(cloth, pose, others, extent)
+    and any other in others { not have_same_colors(cloth.at(pose), other) }
 }
 
 // One place is one offer.

@@ -19,7 +19,7 @@ pub fn with_near_poses(exact: [Pose], cloth: Cloth, here: Pose?, others: [Piece]
   }
 
   var always: List<Pose> = exact
-  if here is some(pose) and lies_near(cloth.at(pose), others) { always.push(pose) }
+  if here is some(pose) and lies_near(cloth, pose, others) { always.push(pose) }
   near = near_poses(cloth, others)
   prove every pose in near { is_free(cloth.at(pose), others) } by {
     near_position_is_free(cloth, pose, others)
@@ -43,11 +43,11 @@ fn is_outdone(cloth: Cloth, pose: Pose, always: [Pose], near: [Pose], others: [P
   })
 }
 
-fn lies_near(piece: Piece, others: [Piece]) -> Bool {
-  claim result == rests_and_differs(piece, others)
+fn lies_near(cloth: Cloth, pose: Pose, others: [Piece]) -> Bool {
+  claim result == rests_and_differs(cloth, pose, others)
 
   extent = extent_of(others) else return false
-  not agrees_with_all(piece, others) and can_rest(piece, others, extent)
+  not agrees_with_all(cloth.at(pose), others) and can_rest(cloth, pose, others, extent)
 }
 
 fn are_side_by_side(a: Pose, b: Pose) -> Bool {

@@ -1,7 +1,7 @@
 // A fragment at a position on the table, and how any two such pieces lie to each other. Each rule
 // is stated by a spec function, a cell at a time, and the code is proved to agree with it.
 import json { Json }
-import ./shape { Column, Run, Shape, two_turns_change_nothing }
+import ./shape { Column, Run, Shape, has_row, two_turns_change_nothing }
 
 // No table is this large, but a saved file could hold any number.
 pub type Coordinate = Int where -1_000_000 <= it <= 1_000_000
@@ -92,9 +92,16 @@ pub spec fn have_same_colors(a: Piece, b: Piece) -> Bool {
   }
 }
 
-pub spec fn share_no_cell(a: Piece, b: Piece) -> Bool {
+pub spec fn needs_room_at(piece: Piece, x: Int, y: Int) -> Bool {
+  covers(piece, x, y) and every run in piece.shape.columns[x - piece.left()].fray {
+    not piece.top() + run.top <= y < piece.top() + run.bottom
+  }
+}
+
+// Any cell that both have is fray of one or the other.
+pub spec fn share_only_fray(a: Piece, b: Piece) -> Bool {
   every x: Int {
-    every y: Int { not (covers(a, x, y) and covers(b, x, y)) }
+    every y: Int { not (needs_room_at(a, x, y) and needs_room_at(b, x, y)) }
   }
 }
 
@@ -125,7 +132,7 @@ pub spec fn has_no_cell_beyond(piece: Piece, edged: Piece) -> Bool {
 
 // The rules that aren't about color.
 pub spec fn keep_clear(a: Piece, b: Piece) -> Bool {
-  share_no_cell(a, b) and has_no_cell_beyond(a, b) and has_no_cell_beyond(b, a)
+  share_only_fray(a, b) and has_no_cell_beyond(a, b) and has_no_cell_beyond(b, a)
 }
 
 pub fn are_clear(a: Piece, b: Piece) -> Bool {
@@ -152,12 +159,29 @@ pub fn stripes_agree(a: Piece, b: Piece) -> Bool {
 }
 
 fn overlap(a: Piece, b: Piece) -> Bool {
-  claim result == not share_no_cell(a, b)
+  claim result == not share_only_fray(a, b)
 
   if a.bottom() <= b.top() or b.bottom() <= a.top() { return false }
   (first, end) = shared_columns(a, b)
   for x in first..end {
-    if come_within(a, b, x, -1) { return true }
+    if overlap_in(a, b, x) { return true }
+  }
+
+  false
+}
+
+fn overlap_in(a: Piece, b: Piece, x: Int) -> Bool {
+  claim result == any y: Int { needs_room_at(a, x, y) and needs_room_at(b, x, y) }
+
+  drop = b.top() - a.top()
+  for ours in a.column(x).runs {
+    for theirs in b.column(x).runs {
+      for row in max(ours.top, theirs.top + drop)..min(ours.bottom, theirs.bottom + drop) {
+        if not has_row(a.column(x).fray, row) and not has_row(b.column(x).fray, row - drop) {
+          return true
+        }
+      }
+    }
   }
 
   false

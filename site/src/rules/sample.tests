@@ -29,7 +29,8 @@ test "T-06 is offered where it came from, wherever it's drawn on its sheet" {
 
 test "T-05 and T-04 keep their true positions when they're drawn 1 mm further down" {
   expect offers_when_moved(5, 1).any(it => is_within(it.piece.pose, Pose { x: 41, y: 30 }, 0, 1))
-  expect offers_when_moved(4, 1).map(it => (it.piece.pose, it.difference)) == [(Pose { x: 67 }, 0)]
+  expect offers_when_moved(4, 1).map(it => (it.piece.pose, it.difference))
+    == [(Pose { x: 67 }, 0), (Pose { x: 99 }, 0)]
 }
 
 // Each thread is recorded in the color that the cloth has at its center.

@@ -8,7 +8,7 @@ pub table dye_of(letter: u8) -> Dye {
   'G' or 'g' => :gold
   'I' or 'i' => :indigo
   'C' or 'c' => :cream
-  else => :brown
+  else       => :brown
 }
 
 // Each letter is a cell of that color, which is fray if the letter is small. A dot has no cloth.

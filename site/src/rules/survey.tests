@@ -40,10 +40,11 @@ test "the sample has no near position when it opens" {
   expect Survey(sample.study()).entries.all(entry => entry.offers.all(it => not it.is_near()))
 }
 
-// The same threads and cells as `measured` gives, but with one corner a millimeter off square.
+// The same threads, cells and fray as `measured` gives, but with one corner a millimeter off
+// square.
 fn traced_square(fragment: Fragment) -> Fragment {
   var traced = measured(fragment)
-  traced.tracing.outline[0].x += 1
+  traced.tracing.outline[0].x -= 1
   traced
 }
 

@@ -2,6 +2,7 @@
 // picture can be saved as a file of its own.
 import ../drawing/frame { Frame }
 import ../drawing/paths
+import ../drawing/showing { shown }
 import ../rules/likeness { differing_threads }
 import ../rules/piece { Piece }
 import ../rules/shape { Shape }
@@ -49,9 +50,11 @@ pub view Woven(shape: Shape, ink: Ink, pen: F64, is_guess: Bool = false) {
   />
 }
 
-pub view Laid(piece: Piece, ink: Ink, pen: F64, is_guess: Bool = false, ...g) {
+pub view Laid(piece: Piece, among: [Piece], ink: Ink, pen: F64, is_guess: Bool = false, ...g) {
+  live shape = shown(piece, among)
+
   <g transform="translate({piece.left()} {piece.top()})" ...>
-    <Woven shape={piece.shape.value} ink={ink} pen={pen} is_guess={is_guess}/>
+    <Woven shape={@shape} ink={ink} pen={pen} is_guess={is_guess}/>
   </g>
 }
 

@@ -3,6 +3,7 @@ import ../bench
 import ../drawing/frame { Frame }
 import ../drawing/markers
 import ../drawing/paths
+import ../drawing/showing { shown }
 import ../rules/extent { Extent }
 import ../rules/piece { Piece }
 import ../rules/survey { Entry }
@@ -47,14 +48,16 @@ pub view OffersOnTable(entry: Entry, frame: Frame) {
   <g class="ghosts" stroke-width={0.22 * pen}>
     for mark in @marks if mark.piece.pose != @here key mark.piece.pose {
       pose = mark.piece.pose
+      shape = shown(mark.piece, bench.findings.pieces)
+      whole = if pose.is_turned { @turned } else { @upright }
       <path
-        d={if pose.is_turned { @turned } else { @upright }}
+        d={if shape == mark.piece.shape.value { whole } else { paths.outline_path(shape) }}
         transform="translate({pose.x} {pose.y})"
       />
     }
   </g>
   if bench.previewed is some(piece) and piece.pose != @here {
-    <Laid class="preview" piece={piece} ink={:chalk} pen={pen}/>
+    <Laid class="preview" piece={piece} among={bench.findings.pieces} ink={:chalk} pen={pen}/>
   }
   for i, mark in @marks if mark.piece.pose != @here key mark.piece.pose {
     (x, y) = @spots.get(i) else continue

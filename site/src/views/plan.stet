@@ -60,7 +60,7 @@ view Pieces(survey: Survey, frame: Frame) {
 
   for piece in survey.pieces {
     is_guess = survey.is_guess(piece.id)
-    <Laid piece={piece} ink={:pencil} pen={pen} is_guess={is_guess}/>
+    <Laid piece={piece} among={survey.pieces} ink={:pencil} pen={pen} is_guess={is_guess}/>
   }
   <Differences survey={survey} frame={frame} ink={:pencil}/>
   <Stitches joins={survey.joins()} ink={:pencil} pen={pen}/>

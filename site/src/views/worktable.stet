@@ -58,6 +58,7 @@ view Pieces(pen: F64) {
       on.pointerdown={hand.press_on_table(piece, event)}
       data-name={bench.findings.name_of(piece.id)}
       piece={piece}
+      among={bench.findings.pieces}
       ink={:chalk}
       pen={pen}
       is_guess={bench.findings.is_guess(piece.id)}
@@ -81,7 +82,7 @@ view Carried() {
     piece = bench.previewed else entry.cloth.at(Pose {})
     (from_x, from_y) = paths.center_of(piece)
     <g class="carried" transform="translate({x - from_x} {y - from_y})">
-      <Laid piece={piece} ink={:chalk} pen={bench.framing.pen}/>
+      <Laid piece={piece} among={[]} ink={:chalk} pen={bench.framing.pen}/>
     </g>
   }
 }

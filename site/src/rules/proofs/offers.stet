@@ -57,11 +57,11 @@ pub proof fn only_here_is_offered(
   others: [Piece],
 ) {
   require are_the_offers(poses, exact, cloth, here, others) and every pose in exact { pose == here }
-  require exact.has(here) or rests_and_differs(cloth.at(here), others)
+  require exact.has(here) or rests_and_differs(cloth, here, others)
   require every pose: Pose { not is_near_match(cloth, here, pose, others) }
   require every pose: Pose {
     if pose.x == here.x and pose.is_turned == here.is_turned and pose != here {
-      not rests_and_differs(cloth.at(pose), others)
+      not rests_and_differs(cloth, pose, others)
     }
   }
 

@@ -5,7 +5,7 @@ import ../match_rule { are_touching, has_a_cell_above, is_at_rest, lies_level, s
 import ../near_rule { is_clear }
 import ../piece {
   Cloth, Piece, Pose, covers, has_no_cell_beyond, have_cells_within, keep_clear, reaches_each_side,
-  share_no_cell,
+  share_only_fray,
 }
 
 spec fn is_table(others: [Piece], extent: Extent) -> Bool {
@@ -19,7 +19,7 @@ pub fn has_room(extent: Extent, length: Int) -> Bool {
 
 pub spec fn can_slide_to_rest(cloth: Cloth, pose: Pose, others: [Piece], extent: Extent) -> Bool {
   any rest: Pose {
-    is_at_rest(cloth.at(rest), others, extent) and slides_freely(cloth, pose, rest, others)
+    is_at_rest(cloth, rest, others, extent) and slides_freely(cloth, pose, rest, others)
   }
 }
 
@@ -76,7 +76,7 @@ proof fn slides_toward(
   decreases 1_000_000 - if step == 1 { pose.y } else { -pose.y }
   claim can_slide_to_rest(cloth, pose, others, extent)
 
-  if not is_at_rest(cloth.at(pose), others, extent) {
+  if not is_at_rest(cloth, pose, others, extent) {
     next = Pose { ..pose, y: pose.y + step }
     moves_one_cell(cloth.at(pose), cloth.at(next), goal, step, others, extent)
     slides_toward(cloth, next, goal, step, others, extent)
@@ -100,19 +100,19 @@ proof fn moves_one_cell(
   require is_table(others, extent) and others.has(goal) and lies_ahead(goal, piece, step)
   require is_moved(piece, moved, step)
     and is_clear(piece, others)
-    and not is_at_rest(piece, others, extent)
+    and not lies_level(piece, others, extent)
+    and every other in others { not are_touching(piece, other) }
   claim is_clear(moved, others) and lies_ahead(goal, moved, step)
 
   cells_move_too(piece, moved, step)
   loom_ends_bound_the_table(others, extent)
-  prove not lies_level(piece, others, extent)
   prove every other in others { boxes_agree(piece, other) } by { edges_go_by_boxes(piece, other) }
   prove if piece.shape.edges.top { piece.top() < extent.top }
   prove if piece.shape.edges.bottom { piece.bottom() > extent.bottom }
   prove every other in others { keep_clear(moved, other) } by {
     prove keep_clear(piece, other) and not are_touching(piece, other)
     prove every x: Int { not have_cells_within(piece, other, x, 0) }
-    prove share_no_cell(moved, other)
+    prove share_only_fray(moved, other)
     edges_go_by_boxes(piece, other)
     edges_go_by_boxes(moved, other)
     prove boxes_agree(piece, other)
@@ -147,7 +147,7 @@ proof fn slides_level(cloth: Cloth, pose: Pose, others: [Piece], extent: Extent)
     passes_by(piece, cloth.at(Pose { ..pose, y }), y - pose.y, other)
   }
 
-  prove is_at_rest(cloth.at(rest), others, extent)
+  prove is_at_rest(cloth, rest, others, extent)
   prove slides_freely(cloth, pose, rest, others)
 }
 
