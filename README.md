@@ -64,7 +64,8 @@ The brief leaves the rest open, and the page decides it like this.
   with the end of the layout instead.
 - **A squeezed position** is one where a fragment shares cells of fray with a piece. It's offered
   only if the fragment can't slide along the warp to share them in fewer threads, and on a tie the
-  higher place is taken.
+  higher place is taken. But a placed piece that's squeezed keeps the position where it lies, and
+  5 mm along the warp from there counts as the same place.
 - **The repeat** is read from the placed pieces, once they show all of a round, two changes of color
   recur, and no stripe breaks the pattern. Past a side that has no selvedge, only its next round is
   offered. If the table shows one repeat with a piece and another without it, that piece has the

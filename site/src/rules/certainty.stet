@@ -292,9 +292,11 @@ pub data Lifted { cloth: Cloth, others: List<Piece> }
 
 // The result is optional only so that claims can call this (`stet doc PROVE-MORE.grows`).
 pub fn lift(piece: Piece, pieces: [Piece]) -> Lifted? {
-  claim result is some(it) and it.cloth == piece.lifted() and it.others == without(pieces, piece.id)
+  claim result is some(it)
+    and it.cloth == piece.lifted().lying_at(piece.pose)
+    and it.others == without(pieces, piece.id)
 
-  Lifted { cloth: piece.lifted(), others: without(pieces, piece.id) }
+  Lifted { cloth: piece.lifted().lying_at(piece.pose), others: without(pieces, piece.id) }
 }
 
 fn standing_of(

@@ -388,3 +388,11 @@ test "a tick gives an earlier piece first claim, as a fitting edge would" {
   below = laid(["GIICBB"], 4, 2, edges: Edges { bottom: true })
   expect standings([first, below, above], ticked: [(0, 1)]) == [:reference, :firm, :guess(:differs)]
 }
+
+test "a squeezed piece keeps its place, and is firm unless it could rest over 5 mm from it" {
+  second = laid(["RRGGII", "RRGGII"], 0, 1, edges: left)
+  short = laid(["RRGGIICC", "r......."], 0, 0, edges: head)
+  long = laid(["RRGGIICC", "r.......", "r......."], 0, 0, edges: head)
+  expect standings([short, second])[1] == :firm
+  expect standings([long, second])[1] == :guess(:several_positions)
+}

@@ -138,8 +138,24 @@ pub spec fn is_free(piece: Piece, others: [Piece]) -> Bool {
   every other in others { keep_the_rules(piece, other) }
 }
 
-// Fray needs no room, but it's given as much as there is.
+// A placed piece that's squeezed rests where it lies, and 5 mm along the warp is the same place.
 pub spec fn is_at_rest(cloth: Cloth, pose: Pose, others: [Piece], extent: Extent) -> Bool {
+  opaque
+
+  if cloth.here is some(here)
+      and here.x == pose.x
+      and here.is_turned == pose.is_turned
+      and -1 <= here.y - pose.y <= 1
+      and is_clear(cloth.at(here), others)
+      and squeezed_threads(cloth.at(here), others) > 0 {
+    return pose == here
+  }
+
+  stops_at(cloth, pose, others, extent)
+}
+
+// Fray needs no room, but it's given as much as there is.
+pub spec fn stops_at(cloth: Cloth, pose: Pose, others: [Piece], extent: Extent) -> Bool {
   opaque
 
   piece = cloth.at(pose)

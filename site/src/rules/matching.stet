@@ -5,7 +5,7 @@ import ./layout { are_one_cloth, keep_the_rules, lies_clear }
 import ./likeness { agrees_with_all }
 import ./match_rule {
   are_the_matches, are_touching, has_a_cell_above, have_a_sequence_in_common, is_at_rest,
-  is_borne_out, is_match_within, is_free, is_looser, lies_level, slides_freely, squeezed_threads,
+  is_borne_out, is_match_within, is_free, is_looser, lies_level, slides_freely, squeezed_threads, stops_at,
 }
 import ./near_rule { is_clear }
 import ./piece { Cloth, Coordinate, Piece, Pose, are_clear, come_within, covers, shared_columns }
@@ -139,6 +139,18 @@ fn is_one_color(piece: Piece, first: Int, end: Int) -> Bool {
 
 pub fn can_rest(cloth: Cloth, pose: Pose, others: [Piece], extent: Extent) -> Bool {
   claim result == is_at_rest(cloth, pose, others, extent)
+
+  // Otherwise a piece that was squeezed in later would set its neighbors adrift.
+  if cloth.here is some(here) and Pose { ..here, y: pose.y } == pose and (here.y - pose.y).abs() <= 1 {
+    placed = cloth.at(here)
+    if lies_clear(placed, others) and squeeze(placed, others) > 0 { return pose == here }
+  }
+
+  stops(cloth, pose, others, extent)
+}
+
+fn stops(cloth: Cloth, pose: Pose, others: [Piece], extent: Extent) -> Bool {
+  claim result == stops_at(cloth, pose, others, extent)
 
   piece = cloth.at(pose)
   is_stopped = others.any(other => touch(piece, other)) or is_level(piece, others, extent)

@@ -13,11 +13,12 @@ pub Pose is Json
 pub data Placement { id: u32, pose: Pose }
 
 // A fragment that's ready to be laid down either way up. The many pieces that a search tries all
-// share its two shapes.
+// share its two shapes. `here` is where it lies, if it's placed and is being tried elsewhere.
 pub type Cloth {
   pub readonly key id: u32,
   pub readonly upright: Frozen<Shape>,
   pub readonly turned: Frozen<Shape>,
+  pub readonly here: Pose? = none,
 }
   claim @upright.fills_its_box() and @turned.fills_its_box()
 
@@ -26,6 +27,8 @@ pub fn Cloth.new(id: u32, shape: Shape) -> Cloth {
 
   Cloth { id, upright: Frozen.of(shape), turned: Frozen.of(shape.turned()) }
 }
+
+pub fn Cloth.lying_at(self, here: Pose) -> Cloth { Cloth { ..self, here } }
 
 pub type Piece {
   pub readonly key id: u32,

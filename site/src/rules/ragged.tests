@@ -2,6 +2,8 @@
 import random { Rng }
 
 import ./fragment { Fragment }
+import ./layout { without }
+import ./matching { squeeze }
 import ./piece { Placement, Pose }
 import ./sample
 import ./shape { Edges }
@@ -102,4 +104,12 @@ test "a perfect tracing is offered within 1 cm of where it came from, and its ed
       and not offer.is_near()
       and not offer.close_fits.is_empty()
   })
+}
+
+test "a perfect tracing that's squeezed where it came from is offered there" (seed: u64) {
+  survey = Survey(small.torn(seed, most_moved: 4))
+  for piece in survey.pieces[1..] {
+    if squeeze(piece, without(survey.pieces, piece.id)) == 0 { continue }
+    expect survey.entry(piece.id)?.offers.any(offer => offer.piece == piece) == true
+  }
 }
