@@ -5,6 +5,7 @@ import ./fragment { Fragment }
 import ./layout { Layout, fits, has_id, without }
 import ./piece { Cloth, Piece, Placement, Pose, lifting_gives_the_fragment_back }
 import ./ticks { Tick, can_be_ticked, have_a_box, is_ticked }
+import ./tracing { Cells }
 
 pub data Study {
   title: Text,
@@ -185,6 +186,13 @@ pub fn Study.delete(edit self, id: u32) {
   @fragments.retain(fragment => fragment.id != id)
 }
 
+// Where the corner of a piece's sheet lies on the table, and which way up. That settles where each
+// point of the sheet lies.
+spec fn sheet_corner(pose: Pose, cells: Cells) -> (Int, Int, Bool) {
+  if not pose.is_turned { return (pose.x - cells.left, pose.y - cells.top, false) }
+  (pose.x + cells.columns.size + cells.left, pose.y + cells.length + cells.top, true)
+}
+
 // Adds a record or corrects one. A placed fragment is lifted if it no longer fits where it lies.
 pub fn Study.record(edit self, fragment: Fragment) {
   claim @keeps_other_ticks(old self, fragment.id)
@@ -193,6 +201,22 @@ pub fn Study.record(edit self, fragment: Fragment) {
       and was.tracing == fragment.tracing
       and was.stripes == fragment.stripes
       and was.edges == fragment.edges)
+
+  // No other piece moves or is lifted.
+  claim every placement: Placement {
+    placement.id == fragment.id or @placements.has(placement) == (old @placements).has(placement)
+  }
+
+  // Correcting part of an outline never moves the rest of it.
+  claim if old @fragment(fragment.id) is some(was) and fragment.tracing.corrects(was.tracing) {
+    every after in @placements {
+      after.id != fragment.id or any before in old @placements {
+        before.id == fragment.id
+          and sheet_corner(before.pose, was.tracing.cells())
+            == sheet_corner(after.pose, fragment.tracing.cells())
+      }
+    }
+  }
 
   id = fragment.id
   is_only_renamed =

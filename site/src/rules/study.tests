@@ -1,8 +1,11 @@
 import ./sample
 import ./search { Search }
+import ./shape { Edges }
+import ./stripes { column_dyes, from_columns }
 import ./survey { Survey }
 import ./swatches { frayed_trio, joined, swatch_a, swatch_b }
 import ./torn { random_study, with_random_ticks }
+import ./tracing { Point, Tracing }
 
 fn placed_ids(study: Study) -> List<u32> { study.layout().pieces.map(piece => piece.id) }
 
@@ -294,4 +297,61 @@ test "a saved tick is dropped if its pair has no box, or lies elsewhere" {
   }
 
   expect from_json(json.encode(study)).map(it => ticked_pairs(it.mended())) == [(1, 2)]
+}
+
+type Trim = Int where 0 <= it <= 1
+
+// How many cells to take off each side of an outline, as it's seen on its sheet.
+data Trims { left: Trim, right: Trim, top: Trim, bottom: Trim }
+
+fn Trims.opposite(self) -> Trims {
+  Trims { left: @right, right: @left, top: @bottom, bottom: @top }
+}
+
+// It loses its finished edges too, so it breaks no rule where it lay.
+fn trimmed(fragment: Fragment, trims: Trims) -> Fragment? {
+  Tracing { outline, warp } = fragment.tracing
+  (xs, ys) = (outline.map(point => point.x), outline.map(point => point.y))
+  (left, right) = ((try xs.min()) + 5 * trims.left, (try xs.max()) - 5 * trims.right)
+  (top, bottom) = ((try ys.min()) + 5 * trims.top, (try ys.max()) - 5 * trims.bottom)
+  if left >= right or top >= bottom { return none }
+
+  inside = outline.map(it => Point { x: it.x.clamp(left, right), y: it.y.clamp(top, bottom) })
+  (dyes, lost) = (column_dyes(fragment.stripes), if warp == 0 { trims } else { trims.opposite() })
+  stripes = from_columns(dyes[lost.left..dyes.size - lost.right])
+  smaller = Fragment {
+    ..fragment,
+    tracing: Tracing { outline: inside, warp },
+    stripes,
+    edges: Edges {},
+  }
+
+  if smaller.shape() is not none and inside.any(it => outline.has(it)) { smaller } else { none }
+}
+
+test "trimming any sides of a piece takes just those cells, and restoring them puts it back" (
+  seed: u64,
+  trims: Trims,
+) {
+  before = random_study(seed)
+  for piece in before.layout().pieces {
+    whole = before.fragment(piece.id) else panic("a piece has a record")
+    var study = copy before
+    study.record(trimmed(whole, trims) else continue)
+
+    lost = if piece.pose.is_turned == (whole.tracing.warp == 180) {
+      trims
+    } else {
+      trims.opposite()
+    }
+
+    expect cells_of(study, piece.id) == cells_of(before, piece.id).filter(((x, y)) => {
+      piece.left() + lost.left <= x < piece.right() - lost.right
+        and piece.top() + lost.top <= y < piece.bottom() - lost.bottom
+    })
+
+    expect without(study.layout().pieces, piece.id) == without(before.layout().pieces, piece.id)
+    study.record(whole)
+    expect study == before
+  }
 }

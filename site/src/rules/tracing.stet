@@ -112,6 +112,11 @@ fn spans_inside(corners: [(F64, F64)], x: F64, inset: F64 = 0.0) -> List<(Int, I
   spans.filter(((from, to)) => from < to)
 }
 
+// Whether it keeps the warp and some corner of an earlier tracing, and so isn't a fresh start.
+pub fn Tracing.corrects(self, earlier: Tracing) -> Bool {
+  (@warp - earlier.warp) % 360 == 0 and @outline.any(corner => earlier.outline.has(corner))
+}
+
 // Whether the outline is just four corners at right angles, however it lies on the sheet. A point
 // that's given twice, or that's partway along a straight side, makes no corner.
 pub fn Tracing.is_rectangle(self) -> Bool {
