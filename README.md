@@ -46,6 +46,7 @@ lifted, and says so. If the browser's study can't be read at all, **Study** can 
 5. Placing a piece never changes any fragment's record.
 6. Ticking moves no piece, changes no fragment's record, and adds or removes no position.
 7. A tick holds only while both of its pieces lie as they did when it was made.
+8. Correcting part of an outline never moves the rest of that piece, or any other piece.
 
 The brief leaves the rest open, and the page decides it like this.
 
@@ -127,8 +128,9 @@ The brief leaves the rest open, and the page decides it like this.
 - **The search** uses exact and near positions. It prefers more fragments, then a smaller cloth,
   then longer seams. From an empty table it starts from the largest fragment, then from the largest
   that no arrangement has held yet, and so on until none is left.
-- **A corrected fragment** stays where it lies if it's within the 5 mm of every other piece and
-  breaks no other rule. Otherwise it's lifted, and the other pieces stay.
+- **A corrected fragment** keeps the corners that weren't touched where they lay, whether or not
+  it's turned. If no corner is kept, or the warp's angle changes, the top left corner of its box
+  stays where it lay instead. It's lifted only if it breaks a rule there, and the other pieces stay.
 - **The table ends** 25 m from where the first piece was laid, and a move past that is refused.
 
 ## Limits
@@ -233,8 +235,7 @@ tested.
 - Which cells a tracing is snapped to, and the order and wording of the offers.
 - That placing, lifting, correcting and deleting do as they say, that every placement reaches the
   table, and that the study then reads back as it was saved, with just the ticks that still count.
-  Random changes are tried too, and the ticks are compared with a slow model. The tests miss that
-  correcting a placed fragment's top or left edge can shift it (REVIEWS.md).
+  Random changes are tried too, and the ticks are compared with a slow model.
 - That the schedule has every piece and every join, with the right positions, differences, names
   and "(by eye)" marks.
 - That the search ends, finds a good arrangement, and leaves nothing in the tray that has an offer,

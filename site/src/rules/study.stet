@@ -218,19 +218,40 @@ pub fn Study.record(edit self, fragment: Fragment) {
     }
   }
 
-  id = fragment.id
-  is_only_renamed =
-    @fragment(id) is some(was) and Fragment { ..was, name: fragment.name } == fragment
-  if not is_only_renamed { @untick_all(id) }
-
   // Once the record has changed, the layout would leave out any later piece that clashes with it.
+  id = fragment.id
   others = @pieces_except(id)
+
+  earlier = @fragment(id)
+  is_only_renamed = earlier is some(was) and Fragment { ..was, name: fragment.name } == fragment
+  if not is_only_renamed {
+    @untick_all(id)
+    if earlier is some(was) and fragment.tracing.corrects(was.tracing) {
+      @hold_still(id, was.tracing.cells(), fragment.tracing.cells())
+    }
+  }
+
   match @fragments.find_where(other => other.id == id) {
     some(i) => @fragments[i] = fragment
     none => @fragments.push(fragment)
   }
 
-  if @placements.any(placement => placement.id == id and not @allows(id, placement.pose, others)) {
-    @lift(id)
-  }
+  breaks_a_rule = @placements.any(it => {
+    it.id == id and not (is_on_the_table(it.pose) and @allows(id, it.pose, others))
+  })
+
+  if breaks_a_rule { @lift(id) }
+}
+
+// A pose is the top left corner of a piece's box, so it has to follow that corner. If the piece is
+// turned, that's the bottom right one on its sheet.
+fn Study.hold_still(edit self, id: u32, was: Cells, now: Cells) {
+  (left, top) = (now.left - was.left, now.top - was.top)
+  (right, bottom) = (left + now.columns.size - was.columns.size, top + now.length - was.length)
+  @placements = @placements.map(placement => {
+    Pose { x, y, is_turned } = placement.pose
+    if placement.id != id { return placement }
+    (across, down) = if is_turned { (-right, -bottom) } else { (left, top) }
+    Placement { id, pose: Pose { x: x + across, y: y + down, is_turned } }
+  })
 }

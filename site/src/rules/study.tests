@@ -355,3 +355,38 @@ test "trimming any sides of a piece takes just those cells, and restoring them p
     expect study == before
   }
 }
+
+// A's top is trimmed by 5 mm, and it loses its loom end.
+fn with_lower_top(take a: Fragment) -> Fragment {
+  for i in 0..2 { a.tracing.outline[i].y += 5 }
+  a.edges.top = false
+  a
+}
+
+test "a piece keeps its box's corner if no corner of its outline is kept, or its warp changes" {
+  var study = frayed_trio()
+  var a = with_lower_top(study.fragments[0])
+  if each(false, true) {
+    for edit point in a.tracing.outline { point.x += 50 }
+  } else {
+    a.tracing.warp = 1
+  }
+
+  study.record(a)
+  expect study.placements == frayed_trio().placements
+}
+
+test "a corrected piece is lifted if it would then overlap another, or be off the table" {
+  var study = frayed_trio()
+  var c = copy study.fragments[2]
+  if each(false, true) {
+    for edit point in study.fragments[2].tracing.outline { point.y += 5 }
+    for edit point in c.tracing.outline[2..] { point.y += 5 }
+  } else {
+    for edit placement in study.placements { placement.pose.y += 4980 }
+    c = with_lower_top(c)
+  }
+
+  study.record(c)
+  expect placed_ids(study) == [1, 2] and study.placements.size == 2 and study.fragment(3) == c
+}

@@ -53,8 +53,9 @@ test "a measured rectangle is offered like a traced one, but fits nothing and is
 ) {
   torn = random_study(seed)
   for fragment in torn.fragments {
-    var study = copy torn, twin = copy torn
+    var study = copy torn
     study.record(measured(fragment))
+    var twin = copy study
     twin.record(traced_square(fragment))
     (id, survey) = (fragment.id, Survey(study))
     expect places(survey) == places(Survey(twin))
