@@ -20,6 +20,11 @@ fn through(corners: [(Int, Int)]) -> Tracing {
   Tracing { outline: corners.map(((x, y)) => Point { x, y }) }
 }
 
+pub fn traced(id: u32, name: Str, corners: [(Int, Int)], widths: Widths) -> Fragment {
+  tracing = through(corners.map(((x, y)) => (10 * x, 10 * y)))
+  Fragment { id, name, tracing, stripes: stripes_of(widths) }
+}
+
 // It's traced as a rectangle less a 1 cm square at its top left corner.
 pub fn swatch_a(
   widths: Widths,
