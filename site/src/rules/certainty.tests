@@ -396,3 +396,15 @@ test "a squeezed piece keeps its place, and is firm unless it could rest over 5 
   expect standings([short, second])[1] == :firm
   expect standings([long, second])[1] == :guess(:several_positions)
 }
+
+type FieldWidth = Int where 11 <= it <= 30
+
+test "a piece that could lie 5 mm further along a plain field is a guess, whatever its edge" (
+  field: FieldWidth,
+) {
+  first = laid(["GI" + "R".repeat(field)], 0, 0, edges: Edges { left: true, top: true })
+  for across in 2..=field - 8 {
+    second = laid(["R".repeat(field) + "CB"], across, 1, edges: Edges { right: true })
+    expect standings([first, second], ticked: [(0, 1)])[1] == :guess(:several_positions)
+  }
+}

@@ -123,7 +123,8 @@ pub spec fn have_a_sequence_in_common(a: Piece, b: Piece) -> Bool {
     b.left() < a.left() + i < b.right() and a.shape.columns[i - 1].dye != a.shape.columns[i].dye
   }
 
-  share_a_change or (share_a_column(a, b) and (is_plain(a) or is_plain(b)))
+  share_5_cm = min(a.right(), b.right()) - max(a.left(), b.left()) >= 10
+  share_a_change or share_5_cm or (share_a_column(a, b) and (is_plain(a) or is_plain(b)))
 }
 
 spec fn is_plain(piece: Piece) -> Bool {

@@ -17,8 +17,14 @@ data Scrap { rows: List<Text>, edges: Edges }
 fn Scrap.cloth(self) -> Cloth { Cloth(0, sketch(@rows.map(row => row[..]), edges: @edges)) }
 
 // One row and one column are whole, and the rest may have holes.
-fn random_scrap(edit dice: random.Rng, pattern: Str, left: Int, is_turned: Bool) -> Scrap {
-  (width, length) = (1 + dice.below(5), 1 + dice.below(4))
+fn random_scrap(
+  edit dice: random.Rng,
+  pattern: Str,
+  left: Int,
+  is_turned: Bool,
+  least_width: Int = 1,
+) -> Scrap {
+  (width, length) = (least_width + dice.below(5), 1 + dice.below(4))
   (whole_column, whole_row) = (dice.below(width), dice.below(length))
   var rows: List<Text> = List.filled(length, "")
   for y, edit row in rows {
@@ -98,8 +104,9 @@ fn clash(ours: Patch, theirs: Patch) -> Bool {
 fn color_count(cells: [Cell]) -> Int { Set.of(cells.map(cell => cell.letter)).size }
 
 fn bears_out(theirs: Patch, ours: Patch) -> Bool {
-  shared = color_count(ours.cells.filter(a => theirs.cells.any(b => a.x == b.x)))
-  shared >= min(2, min(color_count(ours.cells), color_count(theirs.cells)))
+  shared = ours.cells.filter(a => theirs.cells.any(b => a.x == b.x))
+  Set.of(shared.map(cell => cell.x)).size >= 10
+    or color_count(shared) >= min(2, min(color_count(ours.cells), color_count(theirs.cells)))
 }
 
 fn is_in_next_round(ours: [Cell], table: [Cell], repeat: Repeat) -> Bool {
@@ -250,6 +257,15 @@ test "the repeat and the offers are just those of the model" (seed: u64) {
       expect matching_poses(moving.cloth(), pieces, repeat) == model_offers(moving, patches, repeat)
     }
   }
+}
+
+test "across a wide plain stripe, the offers are just those of the model" (seed: u64) {
+  var dice = random.new(seed)
+  pattern = "GI" + "R".repeat(8 + dice.below(9)) + ["IG", "CC"][dice.below(2)]
+  placed = random_scrap(edit dice, pattern, 0, false, least_width: 11)
+  moving = random_scrap(edit dice, pattern, pattern.size - 12, false, least_width: 11)
+  expect matching_poses(moving.cloth(), [placed.cloth().at(Pose {})], none)
+    == model_offers(moving, [patch_of(placed, Pose {})], none)
 }
 
 fn random_stripes(edit dice: random.Rng, width: Int) -> Text {
