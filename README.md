@@ -59,10 +59,10 @@ The brief leaves the rest open, and the page decides it like this.
 - **Stripes** run with the warp. Fragments are traced face up, so they may be given a half turn but
   are never flipped.
 - **An exact position** differs from no placed piece in any thread, and shares a change of color
-  with one, or follows the repeat. One shared color is enough if either piece is plain. Stripes
-  can't say how far along the warp a fragment lay, so it's slid toward a piece until it touches, or
-  until a loom end stops it. One that has a loom end, or no cloth above or below it, may lie level
-  with the end of the layout instead.
+  with one, or follows the repeat. One shared color is enough if the two share at least 5 cm of
+  width, or if either is plain. Stripes can't say how far along the warp a fragment lay, so it's slid
+  toward a piece until it touches, or until a loom end stops it. One that has a loom end, or no cloth
+  above or below it, may lie level with the end of the layout instead.
 - **A squeezed position** is one where a fragment shares cells of fray with a piece. It's offered
   only if the fragment can't slide along the warp to share them in fewer threads, and on a tie the
   higher place is taken. But a placed piece that's squeezed keeps the position where it lies, and
@@ -146,6 +146,8 @@ The brief leaves the rest open, and the page decides it like this.
 - **Stripes that reach no selvedge are never a border.** Until a piece with that selvedge is on the
   table they hide the repeat, and a join beside them can be firm, unless two whole rounds show.
 - **A fragment that has a border of its own** is offered only where it shares stripes.
+- **One shared color under 5 cm wide is no match** between two striped pieces, unless the repeat
+  bears it out. That place isn't offered and casts no doubt, so a wrong one can still be Firm.
 - **Two fragments that split along a warp thread** share no stripe, so only the repeat can offer
   them side by side.
 - **The search may turn a firm piece into a guess,** by adding one that gives it a second position
@@ -177,9 +179,8 @@ ends without a panic. What the page draws from their answers is only tested. The
   positions, and each near one that isn't left out. A placed piece that differs from another is
   also offered where it lies, if it rests there. Each is offered once, and there are no others.
 - **No exact match is missed.** Wherever a fragment's stripes match exactly and it's free to lie, it
-  can slide along the warp to an offer. A match needs a shared change of color, a plain piece, or
-  the repeat as far as its next round. So two striped pieces that share just one color aren't
-  offered together without a repeat, and that place casts no doubt on a firm piece.
+  can slide along the warp to an offer. A match needs a shared change of color, 5 cm of shared
+  width, a plain piece, or the repeat as far as its next round.
 - **Differences.** A piece's difference counts just its threads that differ from another piece's,
   each once. The threads to be marked are just those in which some two pieces differ.
 - **The repeat.** Every thread of the field follows it, taking the color from the earliest laid. All

@@ -5,13 +5,17 @@ import ./layout { are_one_cloth, keep_the_rules, lies_clear }
 import ./likeness { agrees_with_all }
 import ./match_rule {
   are_the_matches, are_touching, has_a_cell_above, have_a_sequence_in_common, is_at_rest,
-  is_borne_out, is_match_within, is_free, is_looser, lies_level, slides_freely, squeezed_threads, stops_at,
+  is_borne_out, is_match_within, is_free, is_looser, lies_level, slides_freely, squeezed_threads,
+  stops_at,
 }
 import ./near_rule { is_clear }
 import ./piece { Cloth, Coordinate, Piece, Pose, are_clear, come_within, covers, shared_columns }
 import ./proofs/offers { exact_position_is_free }
 import ./proofs/sliding { can_slide_to_rest, comes_to_rest, has_room }
+import ./stripes { cells_per_cm }
 import ./weave { Repeat }
+
+const wide_stripe = 5 * cells_per_cm
 
 pub fn matching_poses(cloth: Cloth, others: [Piece], repeat: Repeat?) -> List<Pose> {
   // No offer clashes with a stripe, overlaps a fragment or crosses a finished edge.
@@ -122,13 +126,14 @@ fn lines_up(piece: Piece, others: [Piece], extent: Extent, repeat: Repeat?) -> B
   gap < pattern.period() and pattern.is_followed_by(piece)
 }
 
-// One shared color isn't a sequence, unless that's all that one of the pieces has.
+// One shared color isn't a sequence, unless it's wide, or all that one of the pieces has.
 fn share_a_sequence(a: Piece, b: Piece) -> Bool {
   claim result == have_a_sequence_in_common(a, b)
 
   (first, end) = shared_columns(a, b)
   if first == end { return false }
-  not is_one_color(a, first, end)
+  end - first >= wide_stripe
+    or not is_one_color(a, first, end)
     or is_one_color(a, a.left(), a.right())
     or is_one_color(b, b.left(), b.right())
 }
@@ -141,7 +146,9 @@ pub fn can_rest(cloth: Cloth, pose: Pose, others: [Piece], extent: Extent) -> Bo
   claim result == is_at_rest(cloth, pose, others, extent)
 
   // Otherwise a piece that was squeezed in later would set its neighbors adrift.
-  if cloth.here is some(here) and Pose { ..here, y: pose.y } == pose and (here.y - pose.y).abs() <= 1 {
+  if cloth.here is some(here)
+      and Pose { ..here, y: pose.y } == pose
+      and (here.y - pose.y).abs() <= 1 {
     placed = cloth.at(here)
     if lies_clear(placed, others) and squeeze(placed, others) > 0 { return pose == here }
   }

@@ -40,7 +40,7 @@ test "the repeat carries on past an open side, for one round" {
   expect poses_of(["GI"], others) == [Pose { x: 1, y: 1 }, Pose { x: 4, y: 1 }, Pose { x: 7, y: 0 }]
 }
 
-test "one shared color is enough only for a plain fragment, which matches either way up" {
+test "under 5 cm, one shared color is enough only for a plain fragment, which matches either way up" {
   others = [laid(["RGGI"], 0, 0, edges: Edges { top: true })]
   expect poses_of(["IC"], others).is_empty()
   upright: List<Pose> = [Pose { x: 1, y: 1 }, Pose { x: 2, y: 1 }]
