@@ -1,4 +1,5 @@
 // Where the names go, on the table and in the mounting diagram, as the browser draws them.
+import random
 import test_tabs { BoundingBox, BrowserTab, css }
 
 import ./helpers { open_study }
@@ -8,6 +9,7 @@ import ./rules/ragged { Mantle }
 import ./rules/shape { Edges }
 import ./rules/study { Study }
 import ./rules/swatches { Widths, swatch_b, traced }
+import ./rules/torn { random_study }
 
 with test_tabs
 
@@ -146,4 +148,22 @@ test "both edges of a large cloth's firm join show between its stitches" {
 
   // Edges that fit may be a cell apart, and the line round one mustn't reach the other.
   expect outline_width(tab) < 1.0
+}
+
+const alphabet: List<Text> = ["W", "M", "T", "-", "0", "a", "m", "i", " .", "ñ", "織"]
+
+test "whatever the names and the pieces, each name is whole and belongs to its own piece" (
+  seed: u64,
+) {
+  set_time_limit(120s)
+  var dice = random.new(seed)
+  mantle = Mantle { width: 20 + dice.below(30), length: 20 + dice.below(40), bands: 2, per_band: 2 }
+  var study = if seed % 2 == 0 { mantle.torn(seed) } else { random_study(seed) }
+  if study.placements.is_empty() { return }
+  for edit fragment in study.fragments {
+    name = List.filled_by(dice.below(24), _ => alphabet[dice.below(alphabet.size)]).join("")
+    fragment.name = "{fragment.id}{name}"
+  }
+
+  _ = check_both_pictures(open_study(study), study)
 }
