@@ -131,6 +131,9 @@ The brief leaves the rest open, and the page decides it like this.
 - **A corrected fragment** keeps the corners that weren't touched where they lay, whether or not
   it's turned. If no corner is kept, or the warp's angle changes, the top left corner of its box
   stays where it lay instead. It's lifted only if it breaks a rule there, and the other pieces stay.
+- **A name** lies wholly on its own piece, and covers at most a quarter of it. It may shrink to two
+  fifths of its size for that. One that still won't fit goes to the right of the cloth, with a line
+  to its piece. In the diagram, stitches are at most 11 mm long, and both edges show between them.
 - **The table ends** 25 m from where the first piece was laid, and a move past that is refused.
 
 ## Limits

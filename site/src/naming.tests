@@ -1,7 +1,7 @@
 // Where the names go, on the table and in the mounting diagram, as the browser draws them.
-import random
 import test_tabs { BoundingBox, BrowserTab, css }
 
+import ./drawing/oddly_named { with_odd_names }
 import ./helpers { open_study }
 import ./rules/fragment { Fragment }
 import ./rules/piece { Piece, Pose }
@@ -9,7 +9,6 @@ import ./rules/ragged { Mantle }
 import ./rules/shape { Edges }
 import ./rules/study { Study }
 import ./rules/swatches { Widths, swatch_b, traced }
-import ./rules/torn { random_study }
 
 with test_tabs
 
@@ -150,20 +149,8 @@ test "both edges of a large cloth's firm join show between its stitches" {
   expect outline_width(tab) < 1.0
 }
 
-const alphabet: List<Text> = ["W", "M", "T", "-", "0", "a", "m", "i", " .", "ñ", "織"]
-
-test "whatever the names and the pieces, each name is whole and belongs to its own piece" (
-  seed: u64,
-) {
+test "whatever its letters, each name is drawn whole, and belongs to its own piece" {
   set_time_limit(120s)
-  var dice = random.new(seed)
-  mantle = Mantle { width: 20 + dice.below(30), length: 20 + dice.below(40), bands: 2, per_band: 2 }
-  var study = if seed % 2 == 0 { mantle.torn(seed) } else { random_study(seed) }
-  if study.placements.is_empty() { return }
-  for edit fragment in study.fragments {
-    name = List.filled_by(dice.below(24), _ => alphabet[dice.below(alphabet.size)]).join("")
-    fragment.name = "{fragment.id}{name}"
-  }
-
+  study = with_odd_names(u64(each(2, 3, 9)))
   _ = check_both_pictures(open_study(study), study)
 }

@@ -126,7 +126,7 @@ pub fn pointer_path(x: Int, cloth: Extent, size: F64) -> Text {
     .join("")
 }
 
-// The center of the cloth's area, which is where a label goes.
+// The center of the cloth's area, which may not be on the cloth.
 pub fn center_of(piece: Piece) -> (F64, F64) {
   var across = 0, down = 0
   for x, column in piece.shape.columns {

@@ -1,6 +1,7 @@
 // The drawings of cloth that every picture shares. They're styled by attributes alone, so that a
 // picture can be saved as a file of its own.
 import ../drawing/frame { Frame }
+import ../drawing/labels { Label, Leader, tag_height }
 import ../drawing/paths
 import ../drawing/showing { shown }
 import ../rules/likeness { differing_threads }
@@ -94,30 +95,57 @@ pub view Differences(survey: Survey, frame: Frame, ink: Ink) {
   </g>
 }
 
-// A guess's name has a question mark, so that it's plain without color too.
-pub view NameTag(piece: Piece, name: Str, is_guess: Bool, ink: Ink, pen: F64) {
-  live text = if is_guess { "{name} ?" } else { "{name}" }
-  live width = 1.3 * F64(@text.char_count()) + 1.8
-  live center = paths.center_of(piece)
+// The lines go under all the tags, so that none crosses out a name.
+pub view Names(labels: [Label], survey: Survey, ink: Ink) {
+  <g pointer-events="none">
+    for label in labels {
+      if label.leader is some(leader) { <LeaderLine label={label} leader={leader} ink={ink}/> }
+    }
+    for label in labels { <NameTag label={label} is_guess={survey.is_guess(label.id)} ink={ink}/> }
+  </g>
+}
 
-  <g class="tag" transform="translate({@center.0} {@center.1}) scale({pen})" pointer-events="none">
+view LeaderLine(label: Label, leader: Leader, ink: Ink) {
+  (x, y) = leader.spot
+  path = "M{label.left()} {label.center.1}L{x} {y}"
+
+  <g class="leader">
+    <path d={path} stroke={ink.ground} stroke-width={2.0 * leader.width}/>
+    <circle
+      cx={x}
+      cy={y}
+      r={1.5 * leader.width}
+      fill={ink.line}
+      stroke={ink.ground}
+      stroke-width={leader.width / 2.0}
+    />
+    <path d={path} stroke={ink.line} stroke-width={leader.width}/>
+  </g>
+}
+
+view NameTag(label: Label, is_guess: Bool, ink: Ink) {
+  <g class="tag" transform="translate({label.center.0} {label.center.1}) scale({label.scale})">
     <rect
-      x={-@width / 2.0}
-      y="-1.8"
-      width={@width}
-      height="3.6"
+      x={-label.width() / 2.0}
+      y={-tag_height / 2.0}
+      width={label.width()}
+      height={tag_height}
       rx="0.7"
       fill={ink.ground}
       opacity="0.9"
     />
+    // Browsers measure a very small font too coarsely, so this is a larger one, scaled down.
     <text
-      y="0.8"
-      font-size="2.3"
+      transform="scale(0.1)"
+      y="8"
+      font-size="23"
       font-weight="600"
       text-anchor="middle"
+      textLength={10.0 * label.text_width()}
+      lengthAdjust="spacingAndGlyphs"
       fill={if is_guess { ink.guess } else { ink.line }}
     >
-      {@text}
+      {label.text}
     </text>
   </g>
 }

@@ -1,19 +1,22 @@
 // The drawing of the mounting diagram. It has its own title and key, and is sized in millimeters,
 // so that it can be saved and plotted at full size.
 import ../drawing/frame { Frame }
+import ../drawing/labels { labels_of, reach }
 import ../rules/stripes { cell_mm }
 import ../rules/survey { Survey }
 import ../words
-import ./cloth { Differences, Laid, NameTag, Stitches, Texture }
+import ./cloth { Differences, Laid, Names, Stitches, Texture }
 import ./mat { GhostCloth, Rulers }
 
 pub view Plan(title: Str, survey: Survey) {
   live frame = Frame(survey.pieces, [])
+  live names = labels_of(survey, @frame)
+  live right = reach(@names, @frame)
 
   (mat, pen) = (@frame.mat, @frame.pen)
   (left, top) = (F64(mat.left) - 9.0 * pen, F64(mat.top) - 15.0 * pen)
   (width, height) = (
-    (max(F64(mat.width()), 110.0 * pen) + 18.0 * pen).ceil(),
+    (max(@right - F64(mat.left), 110.0 * pen) + 18.0 * pen).ceil(),
     (F64(mat.length()) + 34.0 * pen).ceil(),
   )
 
@@ -34,7 +37,8 @@ pub view Plan(title: Str, survey: Survey) {
     <Rulers frame={@frame} ink={:pencil}/>
     <GhostCloth frame={@frame} pieces={survey.pieces} ink={:pencil}/>
     <Pieces survey={survey} frame={@frame}/>
-    <Dimensions frame={@frame}/>
+    <Names labels={@names} survey={survey} ink={:pencil}/>
+    <Dimensions frame={@frame} right={@right}/>
     <g transform="translate({mat.left} {F64(mat.bottom) + 11.0 * pen}) scale({pen})">
       <Key survey={survey}/>
     </g>
@@ -55,29 +59,19 @@ view Hatching(pen: F64) {
   </pattern>
 }
 
+// The drawing is plotted at full size, where lines that grew with the cloth would hide its edges.
 view Pieces(survey: Survey, frame: Frame) {
-  pen = frame.pen
-
   for piece in survey.pieces {
     is_guess = survey.is_guess(piece.id)
-    <Laid piece={piece} among={survey.pieces} ink={:pencil} pen={pen} is_guess={is_guess}/>
+    <Laid piece={piece} among={survey.pieces} ink={:pencil} pen={min(frame.pen, 2.0)} is_guess={is_guess}/>
   }
   <Differences survey={survey} frame={frame} ink={:pencil}/>
-  <Stitches joins={survey.joins()} ink={:pencil} pen={pen}/>
-  for piece in survey.pieces {
-    <NameTag
-      piece={piece}
-      name={survey.name_of(piece.id)}
-      is_guess={survey.is_guess(piece.id)}
-      ink={:pencil}
-      pen={pen}
-    />
-  }
+  <Stitches joins={survey.joins()} ink={:pencil} pen={min(frame.pen, 1.0)}/>
 }
 
-view Dimensions(frame: Frame) {
+view Dimensions(frame: Frame, right: F64) {
   (cloth, pen) = (frame.cloth, frame.pen)
-  (x, y) = (F64(frame.mat.right) + 3.0 * pen, F64(frame.mat.bottom) + 3.0 * pen)
+  (x, y) = (right + 3.0 * pen, F64(frame.mat.bottom) + 3.0 * pen)
 
   <g transform="translate({cloth.left} {y})"><Dimension cells={cloth.width()} pen={pen}/></g>
   <g transform="translate({x} {cloth.bottom}) rotate(-90)">

@@ -1,18 +1,21 @@
 // The measured table, with the placed pieces on it.
 import extra/zoomable { Zoomable }
 import ../bench
+import ../drawing/labels { labels_of, reach }
 import ../drawing/paths
 import ../hand
 import ../rules/piece { Pose }
 import ../drawing/frame { Frame }
-import ./cloth { Differences, Laid, NameTag, Stitches, Texture }
+import ./cloth { Differences, Laid, Names, Stitches, Texture }
 import ./mat { GhostCloth, RepeatStrip, Rulers }
 import ./offers { OffersOnTable }
 
-fn view_box(shown: Frame) -> Text {
+live names = labels_of(bench.findings, bench.framing)
+
+fn view_box(shown: Frame, right: F64) -> Text {
   (mat, margin) = (shown.mat, 8.0 * shown.pen)
   corner = "{F64(mat.left) - margin} {F64(mat.top) - margin}"
-  "{corner} {F64(mat.width()) + 1.5 * margin} {F64(mat.length()) + 2.0 * margin}"
+  "{corner} {right - F64(mat.left) + 1.5 * margin} {F64(mat.length()) + 2.0 * margin}"
 }
 
 pub view Worktable() {
@@ -20,7 +23,7 @@ pub view Worktable() {
     <Zoomable label="Layout table" fills wheel_zooms>
       <svg
         id="table"
-        viewBox={view_box(bench.framing)}
+        viewBox={view_box(bench.framing, reach(@names, bench.framing))}
         role="img"
         aria-label="The placed fragments"
       >
@@ -66,15 +69,7 @@ view Pieces(pen: F64) {
   }
   <Differences survey={bench.findings} frame={bench.framing} ink={:chalk}/>
   <Stitches joins={bench.findings.joins()} ink={:chalk} pen={pen}/>
-  for piece in bench.findings.pieces {
-    <NameTag
-      piece={piece}
-      name={bench.findings.name_of(piece.id)}
-      is_guess={bench.findings.is_guess(piece.id)}
-      ink={:chalk}
-      pen={pen}
-    />
-  }
+  <Names labels={@names} survey={bench.findings} ink={:chalk}/>
 }
 
 view Carried() {
