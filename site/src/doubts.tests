@@ -1,7 +1,7 @@
 // Joins that look firm at first sight, and what the page says of them.
 import test_tabs { BrowserTab, css }
 
-import ./helpers { advice, card, open_study, positions, sizes, status }
+import ./helpers { advice, card, offer, open_study, positions, sizes, status }
 import ./rules/shape { Edges }
 import ./rules/study { Study }
 import ./rules/swatches { Widths, joined, measured, swatch_a, swatch_b }
@@ -104,4 +104,19 @@ test "a measured rectangle has no join, on whichever side of it" {
     "A Reference 0 0 14.5 × 5 cm – – –",
     "B Guess 0 5 5.5 × 5 cm – – – Its stripes match only here, but an edge wasn’t traced, so it has no join there.",
   ]
+}
+
+test "a guess that shares no thread, where no repeat puts it, is told so" {
+  a = swatch_a([(:red, 1.0), (:gold, 1.0), (:red, 2.0)], length: 3)
+  b = swatch_b([(:gold, 1.0), (:red, 2.0), (:gold, 1.0), (:red, 1.0)], length: 3)
+  var study = joined(measured(a), measured(b), 1.0)
+  study.placements[1].pose.y = 6
+  tab = open_at_b(study)
+  tab.click(offer(1 + (positions(tab).find("6 across, 0 down, turned") else panic("it's listed"))))
+
+  reason = "It shares no thread with another piece, and no repeat on the table puts it there."
+  expect status(tab, "B") == "Guess" and sizes(tab) == ["4 × 3 cm", "11 × 3 cm"]
+  expect advice(tab) == reason and repeat(tab) == ""
+  tab.click("Mounting diagram")
+  expect tab.texts(css("tbody tr:has(.badge)"))[1] == "B Guess 6 0 5 × 3 cm, turned – – – {reason}"
 }
