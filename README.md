@@ -100,6 +100,8 @@ The brief leaves the rest open, and the page decides it like this.
   reference or another firm piece, or is ticked against one. Any other piece is a guess. A join has
   two sides, so nothing is firm unless the reference passes the same test. To see its positions,
   lift it. This is worked out again after each change, so a firm piece can become a guess.
+- **A guess that shares no thread** with another piece says so, unless a repeat on the table offers
+  it just that position. Moving a piece can take away the repeat that offered the move.
 - **Firm pieces agree exactly** with the reference and with one another. Of two that could be firm
   but differ, the earlier laid has first claim. A guess that differs from a firm piece leaves it
   firm, unless it gives it somewhere else to lie. A second resting place along the same threads is

@@ -55,6 +55,7 @@ pub fn doubt(reason: Doubt, positions: Int, unlike: [Text]) -> Text {
     :differs => "Its stripes differ from those of {unlike.join(", ")}."
     :several_positions => "Its stripes match equally well in {positions} positions."
     :adrift => "It no longer rests against stripes that bear it out."
+    :alone => "It shares no thread with another piece, and no repeat on the table puts it there."
     :near_match => "Its stripes nearly match elsewhere, with no change of color over 5 mm out."
     :untraced => "Its stripes match only here, but an edge wasn’t traced, so it has no join there."
     :ticked_untraced =>
@@ -73,8 +74,8 @@ pub fn advice(entry: Entry, survey: Survey) -> Text {
   unlike = entry.placed.map(it => survey.names_unlike(it.piece)) else []
   if entry.near_count() > 0 { return near_advice(entry, unlike) }
 
-  is_near = entry.placed?.standing is some(:guess(:near_match | :differs))
-  if count == 1 and entry.offers[0].stands_alone and not is_near {
+  has_own_reason = entry.placed?.standing is some(:guess(:near_match | :differs | :alone))
+  if count == 1 and entry.offers[0].stands_alone and not has_own_reason {
     return "Only the repeat says where it goes, so it could lie whole rounds further away."
   }
 

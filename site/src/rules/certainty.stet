@@ -6,7 +6,7 @@ import ./likeness { agrees_with_all }
 import ./match_rule {
   are_the_matches_by_either, has_every_match, matches_can_be_added_to, matches_can_be_merged,
 }
-import ./matching { matching_poses, slide_along_warp }
+import ./matching { matching_poses, slide_along_warp, stands_alone }
 import ./near_matching { nearly_matches_elsewhere }
 import ./near_rule { is_near_match }
 import ./offer_rule { are_the_offers, rests_and_differs }
@@ -20,6 +20,7 @@ pub type Doubt =
   | differs  // From the reference or a firm piece.
   | several_positions
   | adrift  // What it was placed against has since moved.
+  | alone  // It shares no thread, and no repeat puts it where it lies.
   | near_match
   | untraced         // It, or what it lies against, is a measured rectangle.
   | ticked_untraced  // The same, where the two were checked by eye.
@@ -315,12 +316,16 @@ fn standing_of(
   if piece.id == pieces[0].id { return :reference }
   if choice.is_pinned() and has_id(firm, piece.id) { return :firm }
   if not agrees_with_all(piece, firm) { return :guess(:differs) }
-  if not choice.places().has(piece.pose) { return :guess(:adrift) }
+
+  others = without(pieces, piece.id)
+  if not choice.places().has(piece.pose) {
+    return :guess(if stands_alone(piece, others) { :alone } else { :adrift })
+  }
+
   if choice.poses.any(pose => pose != piece.pose) { return :guess(:several_positions) }
   if not choice.is_pinned() { return :guess(:near_match) }
 
   // A fit with another guess doesn't make up for an untraced edge against the firm pieces.
-  others = without(pieces, piece.id)
   if (untraced_doubt(piece, firm, ticks) else untraced_doubt(piece, others, ticks)) is some(doubt) {
     return :guess(doubt)
   }
