@@ -20,7 +20,7 @@ pub type Doubt =
   | differs  // From the reference or a firm piece.
   | several_positions
   | adrift  // What it was placed against has since moved.
-  | alone  // It shares no thread, and no repeat puts it where it lies.
+  | alone   // It shares no thread, and no repeat puts it where it lies.
   | near_match
   | untraced         // It, or what it lies against, is a measured rectangle.
   | ticked_untraced  // The same, where the two were checked by eye.

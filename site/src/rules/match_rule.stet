@@ -160,14 +160,15 @@ pub spec fn stops_at(cloth: Cloth, pose: Pose, others: [Piece], extent: Extent) 
   opaque
 
   piece = cloth.at(pose)
-  is_clear(piece, others) and if squeezed_threads(piece, others) > 0 {
-    every y: Coordinate {
-      not (slides_freely(cloth, pose, Pose { ..pose, y }, others)
-        and is_looser(cloth.at(Pose { ..pose, y }), piece, others))
+  is_clear(piece, others)
+    and if squeezed_threads(piece, others) > 0 {
+      every y: Coordinate {
+        not (slides_freely(cloth, pose, Pose { ..pose, y }, others)
+          and is_looser(cloth.at(Pose { ..pose, y }), piece, others))
+      }
+    } else {
+      lies_level(piece, others, extent) or any other in others { are_touching(piece, other) }
     }
-  } else {
-    lies_level(piece, others, extent) or any other in others { are_touching(piece, other) }
-  }
 }
 
 // How many of the piece's threads have a cell that another piece has too.

@@ -34,7 +34,8 @@ pub fn Tracing.cells(self) -> Cells {
   corners = @outline.map(point => upright(point, @warp))
   first = first_cell_past(corners.map(corner => corner.0).min() else return Cells {})
   end = first_cell_past(corners.map(corner => corner.0).max() else return Cells {})
-  spans = List.filled_by(end - first, i => spans_inside(corners, F64(first + i) + 0.5))
+  sides = with_next(corners)
+  spans = List.filled_by(end - first, i => spans_inside(sides, F64(first + i) + 0.5))
 
   start = spans.find_where(column => not column.is_empty()) else return Cells {}
   last = spans.find_last_where(column => not column.is_empty()) else start
@@ -49,12 +50,14 @@ pub fn Tracing.cells(self) -> Cells {
 // For each column of the tracing's `cells`, those that it would lose if it were moved by up to 2 mm
 // each way. A sliver that would be all fray has none, so that it can't lie on top of a piece.
 pub fn Tracing.fray(self, cells: Cells) -> List<List<Run>> {
-  corners = @outline.map(point => upright(point, @warp))
+  sides = with_next(@outline.map(point => upright(point, @warp)))
   fray = List.filled_by(cells.columns.size, i => {
+    left = F64(cells.left + i)
+    near = sides.filter(((from, to)) => min(from.0, to.0) < left + 1.0 and left < max(from.0, to.0))
     var core = copy cells.columns[i]
     for mm in -fray_mm..=fray_mm {
-      x = F64(cells.left + i) + 0.5 + F64(mm) / F64(cell_mm)
-      inside = spans_inside(corners, x, inset: F64(fray_mm) / F64(cell_mm))
+      x = left + 0.5 + F64(mm) / F64(cell_mm)
+      inside = spans_inside(near, x, inset: F64(fray_mm) / F64(cell_mm))
       core = core.flat_map(run => {
         inside.filter_map(((from, to)) => run.between(from - cells.top, to - cells.top))
       })
@@ -96,11 +99,12 @@ fn first_cell_past(position: F64) -> Int {
   (position + 0.500001).floor().to_int() else panic("a traced point is on the sheet")
 }
 
+type Side = ((F64, F64), (F64, F64))
+
 // The ranges of rows that are at least `inset` cells inside the outline, along the line at `x`.
-fn spans_inside(corners: [(F64, F64)], x: F64, inset: F64 = 0.0) -> List<(Int, Int)> {
+fn spans_inside(sides: [Side], x: F64, inset: F64 = 0.0) -> List<(Int, Int)> {
   var crossings = List<F64>()
-  for i, (x1, y1) in corners {
-    (x2, y2) = corners[(i + 1) % corners.size]
+  for ((x1, y1), (x2, y2)) in sides {
     if (x1 < x) != (x2 < x) { crossings.push(y1 + (y2 - y1) * (x - x1) / (x2 - x1)) }
   }
 

@@ -101,7 +101,9 @@ pub view Names(labels: [Label], survey: Survey, ink: Ink) {
     for label in labels {
       if label.leader is some(leader) { <LeaderLine label={label} leader={leader} ink={ink}/> }
     }
-    for label in labels { <NameTag label={label} is_guess={survey.is_guess(label.id)} ink={ink}/> }
+    for label in labels {
+      <NameTag label={label} is_guess={survey.is_guess(label.id)} ink={ink}/>
+    }
   </g>
 }
 

@@ -63,7 +63,13 @@ view Hatching(pen: F64) {
 view Pieces(survey: Survey, frame: Frame) {
   for piece in survey.pieces {
     is_guess = survey.is_guess(piece.id)
-    <Laid piece={piece} among={survey.pieces} ink={:pencil} pen={min(frame.pen, 2.0)} is_guess={is_guess}/>
+    <Laid
+      piece={piece}
+      among={survey.pieces}
+      ink={:pencil}
+      pen={min(frame.pen, 2.0)}
+      is_guess={is_guess}
+    />
   }
   <Differences survey={survey} frame={frame} ink={:pencil}/>
   <Stitches joins={survey.joins()} ink={:pencil} pen={min(frame.pen, 1.0)}/>
