@@ -162,10 +162,7 @@ pub spec fn stops_at(cloth: Cloth, pose: Pose, others: [Piece], extent: Extent) 
   piece = cloth.at(pose)
   is_clear(piece, others)
     and if squeezed_threads(piece, others) > 0 {
-      every y: Coordinate {
-        not (slides_freely(cloth, pose, Pose { ..pose, y }, others)
-          and is_looser(cloth.at(Pose { ..pose, y }), piece, others))
-      }
+      every y: Coordinate { not eases_to(cloth, pose, y, others) }
     } else {
       lies_level(piece, others, extent) or any other in others { are_touching(piece, other) }
     }
@@ -173,11 +170,28 @@ pub spec fn stops_at(cloth: Cloth, pose: Pose, others: [Piece], extent: Extent) 
 
 // How many of the piece's threads have a cell that another piece has too.
 pub spec fn squeezed_threads(piece: Piece, others: [Piece]) -> Int {
-  range_list(piece.left(), piece.right()).count(x => is_squeezed_at(piece, others, x))
+  opaque
+
+  claim result >= 0
+  claim (result == 0) == every other in others {
+    every x: Int { not have_cells_within(piece, other, x, -1) }
+  }
+
+  threads = range_list(piece.left(), piece.right())
+  prove every x: Int {
+    if is_squeezed_at(piece, others, x) { threads.get(x - piece.left()) == x and threads.has(x) }
+  }
+
+  threads.count(x => is_squeezed_at(piece, others, x))
 }
 
 pub spec fn is_squeezed_at(piece: Piece, others: [Piece], x: Int) -> Bool {
   any other in others { have_cells_within(piece, other, x, -1) }
+}
+
+pub spec fn eases_to(cloth: Cloth, pose: Pose, y: Coordinate, others: [Piece]) -> Bool {
+  slides_freely(cloth, pose, Pose { ..pose, y }, others)
+    and is_looser(cloth.at(Pose { ..pose, y }), cloth.at(pose), others)
 }
 
 // A tie goes to the one that's higher up.

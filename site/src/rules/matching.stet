@@ -5,7 +5,7 @@ import ./layout { are_one_cloth, keep_the_rules, lies_clear }
 import ./likeness { agrees_with_all }
 import ./match_rule {
   are_the_matches, are_touching, has_a_cell_above, have_a_sequence_in_common, is_at_rest,
-  is_borne_out, is_match_within, is_free, is_looser, lies_level, slides_freely, squeezed_threads,
+  is_borne_out, is_match_within, is_free, is_looser, lies_level, eases_to, squeezed_threads,
   stops_at,
 }
 import ./near_rule { is_clear }
@@ -179,9 +179,23 @@ pub fn squeeze(piece: Piece, others: [Piece]) -> Int {
 
 // Whether sliding would bring the fragment to a looser place. `step` is 1 for down, and -1 for up.
 fn can_ease(cloth: Cloth, pose: Pose, step: Int, others: [Piece]) -> Bool {
+  proved require (step == 1 or step == -1) and is_clear(cloth.at(pose), others)
+  claim result == any y: Coordinate {
+    (if step == 1 { y > pose.y } else { y < pose.y }) and eases_to(cloth, pose, y, others)
+  }
+
   start = (squeeze(cloth.at(pose), others), pose.y)
   var next = Pose { ..pose, y: pose.y + step }
   while lies_clear(cloth.at(next), others) {
+    invariant next.x == pose.x and next.is_turned == pose.is_turned
+    invariant if step == 1 { next.y > pose.y } else { next.y < pose.y }
+    invariant every y: Coordinate {
+      if pose.y < y < next.y or next.y < y < pose.y {
+        is_clear(cloth.at(Pose { ..pose, y }), others)
+          and not is_looser(cloth.at(Pose { ..pose, y }), cloth.at(pose), others)
+      }
+    }
+
     if (squeeze(cloth.at(next), others), next.y) < start { return true }
     next.y += step
   }

@@ -179,8 +179,14 @@ fn overlap_in(a: Piece, b: Piece, x: Int) -> Bool {
   drop = b.top() - a.top()
   for ours in a.column(x).runs {
     for theirs in b.column(x).runs {
-      for row in max(ours.top, theirs.top + drop)..min(ours.bottom, theirs.bottom + drop) {
+      first = max(ours.top, theirs.top + drop)
+      for row in first..min(ours.bottom, theirs.bottom + drop) {
+        invariant every y: Int {
+          not (first <= y - a.top() < row and needs_room_at(a, x, y) and needs_room_at(b, x, y))
+        }
+
         if not has_row(a.column(x).fray, row) and not has_row(b.column(x).fray, row - drop) {
+          prove needs_room_at(a, x, a.top() + row) and needs_room_at(b, x, a.top() + row)
           return true
         }
       }

@@ -15,14 +15,22 @@ pub data Column { dye: Dye, runs: List<Run>, fray: List<Run> = [] }
 
 pub fn has_row(runs: [Run], row: Int) -> Bool { runs.any(run => run.top <= row < run.bottom) }
 
+pub spec fn takes_in(runs: [Run], row: Int) -> Bool {
+  any run in runs { run.top <= row < run.bottom }
+}
+
 // What's left of the runs without the rows of the `cuts`, which begin `drop` rows further down.
 pub fn without_rows(runs: [Run], cuts: [Run], drop: Int = 0) -> List<Run> {
   claim every row: Int {
-    has_row(result, row) == (has_row(runs, row) and not has_row(cuts, row - drop))
+    takes_in(result, row) == (takes_in(runs, row) and not takes_in(cuts, row - drop))
   }
 
   var left: List<Run> = runs
-  for cut in cuts {
+  for done, cut in cuts {
+    invariant every row: Int {
+      takes_in(left, row) == (takes_in(runs, row) and not takes_in(cuts[..done], row - drop))
+    }
+
     left = left.flat_map(run => run.outside(cut.top + drop, cut.bottom + drop))
   }
 
@@ -30,6 +38,10 @@ pub fn without_rows(runs: [Run], cuts: [Run], drop: Int = 0) -> List<Run> {
 }
 
 fn Run.outside(self, from: Int, to: Int) -> List<Run> {
+  claim every row: Int {
+    takes_in(result, row) == (@top <= row < @bottom and not from <= row < to)
+  }
+
   [@between(@top, from), @between(to, @bottom)].filter_map(part => part)
 }
 
@@ -41,6 +53,7 @@ pub fn Run.between(self, from: Int, to: Int) -> Run? {
 // One that isn't traced was only measured, so nothing is known of its torn edges.
 pub data Shape { columns: List<Column>, length: Size, edges: Edges, is_traced: Bool }
   where columns.all(column => column.runs.all(run => run.bottom <= length))
+    and columns.all(column => column.fray.all(run => run.bottom <= length))
 
 pub fn Shape.width(self) -> Int { @columns.size }
 
@@ -84,8 +97,8 @@ pub fn Shape.turned(self) -> Shape {
 
   claim every x in 0..@width() {
     every y in 0..@length {
-      has_row(result.columns[x].fray, y)
-        == has_row(@columns[@width() - 1 - x].fray, @length - 1 - y)
+      takes_in(result.columns[x].fray, y)
+        == takes_in(@columns[@width() - 1 - x].fray, @length - 1 - y)
     }
   }
 

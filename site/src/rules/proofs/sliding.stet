@@ -1,11 +1,14 @@
 // The proof that a fragment which is free to lie somewhere can always slide from there to a rest.
 import ../extent { Extent, holds_all, is_tight }
 import ../layout { are_one_cloth }
-import ../match_rule { are_touching, has_a_cell_above, is_at_rest, lies_level, slides_freely }
+import ../match_rule {
+  are_touching, eases_to, has_a_cell_above, is_at_rest, lies_level, slides_freely, squeezed_threads,
+  stops_at,
+}
 import ../near_rule { is_clear }
 import ../piece {
-  Cloth, Piece, Pose, covers, has_no_cell_beyond, have_cells_within, keep_clear, reaches_each_side,
-  share_only_fray,
+  Cloth, Coordinate, Piece, Pose, covers, has_no_cell_beyond, have_cells_within, keep_clear,
+  reaches_each_side, share_only_fray,
 }
 
 spec fn is_table(others: [Piece], extent: Extent) -> Bool {
@@ -28,8 +31,40 @@ pub proof fn comes_to_rest(cloth: Cloth, pose: Pose, others: [Piece], extent: Ex
   require is_clear(cloth.at(pose), others)
   claim can_slide_to_rest(cloth, pose, others, extent)
 
+  comes_to_a_stop(cloth, pose, others, extent)
+  prove every stop: Pose {
+    if stops_at(cloth, stop, others, extent) and slides_freely(cloth, pose, stop, others) {
+      can_slide_to_rest(cloth, pose, others, extent)
+    }
+  } by {
+    if cloth.here is some(here) and not is_at_rest(cloth, stop, others, extent) {
+      prove is_at_rest(cloth, here, others, extent) and slides_freely(cloth, pose, here, others)
+    }
+  }
+}
+
+spec fn can_slide_to_a_stop(cloth: Cloth, pose: Pose, others: [Piece], extent: Extent) -> Bool {
+  any stop: Pose {
+    stops_at(cloth, stop, others, extent) and slides_freely(cloth, pose, stop, others)
+  }
+}
+
+// A squeezed fragment slides to a looser place, until it has room or there's none looser.
+proof fn comes_to_a_stop(cloth: Cloth, pose: Pose, others: [Piece], extent: Extent) {
+  require is_table(others, extent) and has_room(extent, cloth.at(pose).shape.length)
+  require is_clear(cloth.at(pose), others)
+  decreases (squeezed_threads(cloth.at(pose), others), 1_000_000 + pose.y)
+  claim can_slide_to_a_stop(cloth, pose, others, extent)
+
   piece = cloth.at(pose)
-  if others.first_where(other => has_a_cell_above(other, piece)) is some(goal) {
+  if squeezed_threads(piece, others) > 0 {
+    prove slides_freely(cloth, pose, pose, others)
+    prove every y: Coordinate {
+      if eases_to(cloth, pose, y, others) { can_slide_to_a_stop(cloth, pose, others, extent) }
+    } by {
+      comes_to_a_stop(cloth, Pose { ..pose, y }, others, extent)
+    }
+  } else if others.first_where(other => has_a_cell_above(other, piece)) is some(goal) {
     slides_toward(cloth, pose, goal, -1, others, extent)
   } else if others.first_where(other => has_a_cell_above(piece, other)) is some(goal) {
     slides_toward(cloth, pose, goal, 1, others, extent)
@@ -71,12 +106,13 @@ proof fn slides_toward(
 ) {
   require is_table(others, extent) and has_room(extent, cloth.at(pose).shape.length)
   require is_clear(cloth.at(pose), others)
+    and squeezed_threads(cloth.at(pose), others) == 0
     and others.has(goal)
     and lies_ahead(goal, cloth.at(pose), step)
   decreases 1_000_000 - if step == 1 { pose.y } else { -pose.y }
-  claim can_slide_to_rest(cloth, pose, others, extent)
+  claim can_slide_to_a_stop(cloth, pose, others, extent)
 
-  if not is_at_rest(cloth, pose, others, extent) {
+  if not stops_at(cloth, pose, others, extent) {
     next = Pose { ..pose, y: pose.y + step }
     moves_one_cell(cloth.at(pose), cloth.at(next), goal, step, others, extent)
     slides_toward(cloth, next, goal, step, others, extent)
@@ -103,6 +139,7 @@ proof fn moves_one_cell(
     and not lies_level(piece, others, extent)
     and every other in others { not are_touching(piece, other) }
   claim is_clear(moved, others) and lies_ahead(goal, moved, step)
+  claim squeezed_threads(moved, others) == 0
 
   cells_move_too(piece, moved, step)
   loom_ends_bound_the_table(others, extent)
@@ -124,7 +161,7 @@ proof fn slides_level(cloth: Cloth, pose: Pose, others: [Piece], extent: Extent)
   require is_table(others, extent) and has_room(extent, cloth.at(pose).shape.length)
   require is_clear(cloth.at(pose), others)
   require every other in others { is_beside(cloth.at(pose), other) }
-  claim can_slide_to_rest(cloth, pose, others, extent)
+  claim can_slide_to_a_stop(cloth, pose, others, extent)
 
   piece = cloth.at(pose)
   (by_top, by_bottom) = (extent.top, extent.bottom - piece.shape.length)
@@ -147,12 +184,13 @@ proof fn slides_level(cloth: Cloth, pose: Pose, others: [Piece], extent: Extent)
     passes_by(piece, cloth.at(Pose { ..pose, y }), y - pose.y, other)
   }
 
-  prove is_at_rest(cloth, rest, others, extent)
+  prove stops_at(cloth, rest, others, extent)
   prove slides_freely(cloth, pose, rest, others)
 }
 
 spec fn is_beside(piece: Piece, other: Piece) -> Bool {
   not (has_a_cell_above(piece, other) or has_a_cell_above(other, piece))
+    and every x: Int { not have_cells_within(piece, other, x, -1) }
 }
 
 proof fn passes_by(piece: Piece, moved: Piece, down: Int, other: Piece) {
