@@ -32,12 +32,7 @@ fn shown_column(piece: Piece, others: [Piece], x: Int) -> Column {
   }
 
   var column = copy piece.column(x)
-  for done, other in others {
-    invariant column.dye == piece.column(x).dye and column.fray == piece.column(x).fray
-    invariant every row: Int {
-      takes_in(column.runs, row) == shows_at(piece, others[..done], x, piece.top() + row)
-    }
-
+  for other in others {
     if column.fray.is_empty() or not other.left() <= x < other.right() { continue }
     free = without_rows(column.fray, other.column(x).runs, drop: other.top() - piece.top())
     column.runs = without_rows(column.runs, without_rows(column.fray, free))

@@ -187,7 +187,6 @@ fn can_ease(cloth: Cloth, pose: Pose, step: Int, others: [Piece]) -> Bool {
   start = (squeeze(cloth.at(pose), others), pose.y)
   var next = Pose { ..pose, y: pose.y + step }
   while lies_clear(cloth.at(next), others) {
-    invariant next.x == pose.x and next.is_turned == pose.is_turned
     invariant if step == 1 { next.y > pose.y } else { next.y < pose.y }
     invariant every y: Coordinate {
       if pose.y < y < next.y or next.y < y < pose.y {

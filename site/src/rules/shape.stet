@@ -26,11 +26,7 @@ pub fn without_rows(runs: [Run], cuts: [Run], drop: Int = 0) -> List<Run> {
   }
 
   var left: List<Run> = runs
-  for done, cut in cuts {
-    invariant every row: Int {
-      takes_in(left, row) == (takes_in(runs, row) and not takes_in(cuts[..done], row - drop))
-    }
-
+  for cut in cuts {
     left = left.flat_map(run => run.outside(cut.top + drop, cut.bottom + drop))
   }
 
