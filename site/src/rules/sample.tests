@@ -1,6 +1,9 @@
 // The sample's fragments, traced again at other places on their sheets.
+import json
 import random
 
+import ./piece { Placement }
+import ./study { from_json }
 import ./survey { Offer, Survey }
 
 fn moved(outline: [Point], across: Int, down: Int) -> List<Point> {
@@ -70,4 +73,15 @@ fn goes_back_together(seed: u64) -> Bool {
 test "with every outline moved by up to 4 mm, the sample goes back together in 3 tries of 4" {
   set_time_limit(120s)
   expect List.filled_by(20, seed => goes_back_together(u64(seed))).count(it => it) >= 15
+}
+
+test "the sample that was saved before there was fray opens as it was" {
+  var saved = study()
+  saved.placements = [(1, 0, 0), (2, 0, 28), (3, 0, 57), (4, 67, 0), (6, 0, 53)].map(
+    ((id, x, y)) => { Placement { id: u32(id), pose: Pose { x, y } } }
+  )
+
+  saved.set_tick(6, 2, true)
+  expect saved.ticks.size == 1 and from_json(json.encode(saved))?.mended() == saved
+  expect Survey(saved).firm_pieces().map(piece => piece.id) == [1, 2, 3, 6]
 }
