@@ -20,8 +20,8 @@ It opens on an invented sample. For your own textile, choose **Study**, then **S
    direction, list its stripes, and tick any finished edges. The arrow keys and Enter trace too.
 2. **Pick a fragment** in the tray to see its numbered positions. Exact ones have round markers, and
    near ones square. Click one, or drag the fragment to it. Only the first 20 are marked on the
-   table, and any other while it's pointed at or has the focus in the list. Dragging reaches them
-   all. Drag a piece back to the tray to lift it. Ctrl+Z undoes.
+   table, and any other while it's pointed at or has the focus in the list. Dragging snaps to the
+   nearest, marked or not. Drag a piece back to the tray to lift it. Ctrl+Z undoes.
 3. **Tick a join that you checked by eye,** in either piece's panel, below its positions. There's a
    box for each piece that comes within 5 mm of it along a warp thread.
 4. **Search for the smallest cloth** places what it can, and may move your guesses. It builds a few
@@ -38,11 +38,12 @@ lifted, and says so. If the browser's study can't be read at all, **Study** can 
 ## The rules
 
 1. In every offer and on the table, pieces that share threads have the same colors in the same
-   order, with no change of color over 5 mm out. No two overlap, since fray gives way.
+   order, with no change of color over 5 mm out. The outermost 5 mm that they share is excused. No
+   two overlap, since fray gives way.
 2. Nothing is placed beyond a finished edge.
 3. A fragment is never labeled firm if it, or the reference, has a second position or a near match,
    however well its edge fits.
-4. No join is firm unless both of its edges were traced, and its two pieces differ in no thread.
+4. No join is firm if either piece is a measured rectangle, or if the two differ in any thread.
 5. Placing a piece never changes any fragment's record.
 6. Ticking moves no piece, changes no fragment's record, and adds or removes no position.
 7. A tick holds only while both of its pieces lie as they did when it was made.
@@ -54,15 +55,16 @@ The brief leaves the rest open, and the page decides it like this.
   those cells, and not about the pen line. A finished edge is a straight line through the outermost
   cells.
 - **Fray** is each cell whose center is within 2 mm of the outline, across or along the warp. It
-  needs no room, so another piece may lie there, and the fray then isn't drawn. In all else it counts
-  as cloth. An outline along the grid's lines has none, and nor has a sliver that would be all fray.
+  needs no room, so another piece may lie there, and the fray then isn't drawn. In all else it
+  counts as cloth. An outline along the grid's lines has none, and nor has a sliver that would be
+  all fray.
 - **Stripes** run with the warp. Fragments are traced face up, so they may be given a half turn but
   are never flipped.
 - **An exact position** differs from no placed piece in any thread, and shares a change of color
   with one, or follows the repeat. One shared color is enough if the two share at least 5 cm of
-  width, or if either is plain. Stripes can't say how far along the warp a fragment lay, so it's slid
-  toward a piece until it touches, or until a loom end stops it. One that has a loom end, or no cloth
-  above or below it, may lie level with the end of the layout instead.
+  width, or if either is plain. Stripes can't say how far along the warp a fragment lay, so it's
+  slid toward a piece until it touches, or until a loom end stops it. One that has a loom end, or no
+  cloth above or below it, may lie level with the end of the layout instead.
 - **A squeezed position** is one where a fragment shares cells of fray with a piece. It's offered
   only if the fragment can't slide along the warp to share them in fewer threads, and on a tie the
   higher place is taken. But a placed piece that's squeezed keeps the position where it lies, and
@@ -135,28 +137,43 @@ The brief leaves the rest open, and the page decides it like this.
   stays where it lay instead. It's lifted only if it breaks a rule there, and the other pieces stay.
 - **A name** lies wholly on its own piece, and covers at most a quarter of it. It may shrink to two
   fifths of its size for that. One that still won't fit goes to the right of the cloth, with a line
-  to its piece. In the diagram, stitches are at most 11 mm long, and both edges show between them.
+  to its piece. In the diagram, stitches are about 1 cm long at most, and both edges show between
+  them.
 - **The table ends** 25 m from where the first piece was laid, and a move past that is refused.
 
 ## Limits
 
 - **Fray allows for where an outline is drawn on its sheet, and for no more.** A perfect tracing may
   still be offered 5 mm along the warp from its true place, or further if its tear is steep and it
-  can slide clear. That can add up from piece to piece. A tracing that's itself out, or whose warp is
-  at a slant, may still lose its true position.
-- **Fairly straight edges can fit by chance,** so even a Firm join deserves a look.
+  can slide clear. That can add up from piece to piece. A tracing that's itself out, or whose warp
+  is at a slant, may still lose its true position.
+- **A saved study may gain positions** from fray or a wide stripe, so a piece that was Firm before
+  those rules can open as a guess. It lies where it did.
+- **Edges can fit by chance, even ragged ones,** since 5 cm of contact is enough however wide the
+  pieces are. Unrelated ends 60 cm wide were Firm in 53 tries of 300, so every join deserves a look.
+- **A rectangle that's 1 mm out counts as traced** on every side, so it can be Firm.
+- **A piece can be Firm though another fragment fits its place,** or could swap places with it.
+  Positions are counted for one piece at a time.
+- **A repeat that's seen only in the tray casts no doubt.**
+- **A near position may lack a 5 mm stripe at its side,** even at a selvedge, where no cloth could
+  have held it.
+- **Finished edges have no slack.** Two pieces that each have both selvedges, or both loom ends, are
+  "No match" if they're 5 mm apart in that measure.
 - **The repeat, the borders and the bands are read at exact widths,** so a cloth whose rounds are
-  uneven may show none, or a longer repeat or a border that it never had. An offer by the repeat
-  alone is always exact.
+  uneven may show none, or a longer repeat or a border that it never had. A join in it can
+  then be Firm, with no warning. An offer by the repeat alone is always exact.
 - **Stripes that reach no selvedge are never a border.** Until a piece with that selvedge is on the
-  table they hide the repeat, and a join beside them can be firm, unless two whole rounds show.
+  table they hide the repeat. Unless two whole rounds show, a join beside them can be Firm, with no
+  warning.
 - **A fragment that has a border of its own** is offered only where it shares stripes.
 - **One shared color under 5 cm wide is no match** between two striped pieces, unless the repeat
   bears it out. That place isn't offered and casts no doubt, so a wrong one can still be Firm.
 - **Two fragments that split along a warp thread** share no stripe, so only the repeat can offer
-  them side by side.
+  them side by side. Without one, the second can't be laid, even as a guess.
+- **The search's cloth may be well over the smallest.** With no finished edges and an empty table,
+  it has been about a third too large in area.
 - **The search may turn a firm piece into a guess,** by adding one that gives it a second position
-  or a near match.
+  or a near match. It may also take ticks away, or send a guess to the tray, and says none of this.
 - **A tick may turn another piece into a guess,** as a fitting edge would. The ticked piece may have
   first claim over it, or give it a second position once the guesses are lifted.
 - **A band other than the field** needs two whole rounds on the table.
@@ -164,8 +181,15 @@ The brief leaves the rest open, and the page decides it like this.
   resting places along its own threads. Lift it to see the closer ones.
 - **If the reference is the piece that's mismeasured,** all that share those threads are guesses.
 - **A large study is slow.** Each change surveys the whole study again. With 40 fragments of a
-  130 × 250 cm cloth, that takes up to 1.5 s in Chromium, or about 2 s if the cloth is plain. Once
-  anything is ticked, it can take half as long again.
+  130 × 250 cm cloth, that takes up to 1.5 s in Chromium with the sample's stripes, about 2 s if
+  the cloth is plain, and 5 s if it's pinstriped. Once anything is ticked, it can take half as long
+  again. Searching the pinstriped one from an empty table took 100 s, and froze the page for 11 s at
+  a time.
+- **Dragging doesn't reach every position.** Of two with the same center, it takes the first that's
+  listed, so it may turn a piece round and take its ticks. Click the offer instead.
+- **The tracing sheet can't be zoomed.** At 130 cm wide, a drawn edge may be 1 cm out, and clicks
+  1.5 cm apart may make one corner. Going on from where the pen was lifted drags the last corner.
+- **A long title is cut off** in the saved drawing.
 
 ## What's proved, and what's only tested
 
@@ -173,13 +197,19 @@ The proofs are about the records and their 5 mm cells, and hold for every input,
 ends without a panic. What the page draws from their answers is only tested. These are proved.
 
 - **Records.** A fragment's threads have its recorded colors, in order and at their widths. A half
-  turn moves every cell, color and finished edge to the opposite side, and a second one gives the
-  fragment back. Placing a piece changes no record.
+  turn moves every cell, color, fray and finished edge to the opposite side, and a second one gives
+  the fragment back. Placing a piece changes no record.
 - **The table.** Each piece is a recorded fragment, where it was placed, and none is there twice. No
-  two overlap, and none passes another's finished edge. Any two that share threads have the same
-  colors in the same order, with no change over 5 mm out. The exception is the outermost 5 mm that
-  they share, where one may have a color that the other lacks, even at a selvedge. The check for
-  all this refuses a position only if it breaks one of those rules.
+  two share a cell unless it's fray of one of them, and none passes another's finished edge. Any two
+  that share threads have the same colors in the same order, with no change over 5 mm out. The
+  exception is the outermost 5 mm that they share, where one may have a color that the other lacks,
+  even at a selvedge. The check for all this refuses a position only if it breaks one of those
+  rules.
+- **What's drawn of a piece** is all of its cells, less any fray where another piece lies. So no
+  cell is drawn twice.
+- **A correction** changes no other piece's placement. If a corner and the warp are kept, and the
+  piece stays on the table, each point of its sheet lies where it did. Telling whether they're kept,
+  and lifting the piece just when it breaks a rule, are only tested.
 - **Offers.** No offer breaks a rule. Every fragment but the reference is offered all of its exact
   positions, and each near one that isn't left out. A placed piece that differs from another is
   also offered where it lies, if it rests there. Each is offered once, and there are no others.
@@ -197,9 +227,10 @@ ends without a panic. What the page draws from their answers is only tested. The
   together.
   - A firm piece differs in no thread from the reference or another firm piece.
   - Its edge fits one of those, or is ticked against one.
-  - It's offered only where it lies. It has no near match, no other resting place along its own
-    threads, and no exact position elsewhere, by the repeat that the table shows with it or without
-    it. With every guess lifted that's still so, even by a repeat that the guesses showed.
+  - It's offered only where it lies, which takes in 5 mm along the warp if it's squeezed. It has no
+    near match, no other resting place along its own threads, and no exact position elsewhere, by
+    the repeat that the table shows with it or without it. With every guess lifted that's still so,
+    even by a repeat that the guesses showed.
   - If any piece is firm, the reference passes the same tests.
   - No two vouch for each other. They can be laid one at a time from the reference, each with one
     position, no near match, and a fitting or ticked edge when it's laid.
@@ -231,14 +262,18 @@ and offer_rule.stet, in site/src/rules, apart from the code that hunts for them.
 tested.
 
 - That those meanings are the ones given above. The offers, the repeat and the near matches are
-  compared with slow models, on small random tables, on cloths with random borders or uneven
-  stripes, and with examples that were worked by hand.
+  compared with slow models, on small random tables with and without fray, on cloths with random
+  borders or wide or uneven stripes, and with examples that were worked by hand.
 - That a piece is called firm whenever it should be, and the reason that's given for a guess. That
   includes the earlier laid having first claim, a firm piece staying firm beside a guess that
   differs from it, a tick making a guess firm, and which pieces are firm thanks to one.
 - That leaving out near positions never leaves a fragment with none.
 - Finding the bands, and that a join within one isn't firm.
-- Which cells a tracing is snapped to, and the order and wording of the offers.
+- Which cells a tracing is snapped to, which of them are fray, and the order and wording of the
+  offers.
+- That a perfect tracing keeps its true position when it's moved on its sheet. That's tried on the
+  sample, and on random ragged cloths.
+- Where the names go, on random studies and in Chromium, and that a firm join's edges show.
 - That placing, lifting, correcting and deleting do as they say, that every placement reaches the
   table, and that the study then reads back as it was saved, with just the ticks that still count.
   Random changes are tried too, and the ticks are compared with a slow model.
