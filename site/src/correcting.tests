@@ -3,12 +3,10 @@ import test_tabs { BrowserTab, css }
 
 import ./helpers { card, open_study, sizes }
 import ./rules/study { Study }
-import ./rules/swatches { Widths, joined, red_gold_indigo, swatch_a, swatch_b }
+import ./rules/swatches { Widths, all_of_a, joined, red_gold_indigo, swatch_a, swatch_b }
 import ./rules/tracing { Point }
 
 with test_tabs
-
-const all_of_a: Widths = red_gold_indigo + [(:cream, 2.0), (:brown, 3.0)]
 
 // Each outline begins 5 cm from the sheet's top left corner, so that it can grow.
 fn open_to_edit(take study: Study, name: Str) -> BrowserTab {
@@ -69,4 +67,16 @@ test "so does widening it to the right, if it lies turned" {
   tab.type("Width of stripe 3", "1.5")
   tab.click("Save fragment")
   expect schedule(tab)[1] == "B Firm 2 5 5.5 × 5 cm, turned A – –"
+}
+
+test "so does widening it at the top of its sheet, if it was traced on its side" {
+  var b = swatch_b(gold_indigo_cream)
+  for edit point in b.tracing.outline { point = Point { x: 50 - point.y, y: point.x } }
+  b.tracing.warp = 90
+
+  tab = open_to_edit(joined(swatch_a(all_of_a), b, 2.5), "B")
+  drag_corners(tab, [(50, 50), (100, 50)], 0, -5)
+  tab.type("Width of stripe 1", "1.5")
+  tab.click("Save fragment")
+  expect schedule(tab)[1] == "B Firm 2 5 5.5 × 5 cm A – –"
 }

@@ -1,10 +1,10 @@
 // Joins that look firm at first sight, and what the page says of them.
-import test_tabs { BrowserTab, css }
+import test_tabs { BrowserTab, css, open_tab }
 
 import ./helpers { advice, card, offer, open_study, positions, sizes, status }
 import ./rules/shape { Edges }
 import ./rules/study { Study }
-import ./rules/swatches { Widths, joined, measured, swatch_a, swatch_b }
+import ./rules/swatches { Widths, all_of_a, joined, measured, swatch_a, swatch_b }
 
 with test_tabs
 
@@ -119,4 +119,55 @@ test "a guess that shares no thread, where no repeat puts it, is told so" {
   expect advice(tab) == reason and repeat(tab) == ""
   tab.click("Mounting diagram")
   expect tab.texts(css("tbody tr:has(.badge)"))[1] == "B Guess 6 0 5 × 3 cm, turned – – – {reason}"
+}
+
+const by_repeat_alone =
+  "Only the repeat says where it goes, so it could lie whole rounds further away."
+
+// B has a loom end, so the repeat's next round is its only position.
+fn past_the_side() -> Study {
+  round: Widths = [(:red, 2.0), (:gold, 1.0), (:indigo, 2.0)]
+  var study = joined(swatch_a(round + round), swatch_b(round, edges: Edges { top: true }), 0.0)
+  study.lift(2)
+  study
+}
+
+test "a position by the repeat alone is doubted, both in the tray and once it's taken" {
+  tab = open_at_b(past_the_side())
+  expect status(tab, "B") == "1 position" and advice(tab) == by_repeat_alone
+  expect tab.texts(css(".offers li")) == ["1 10 across, 0 down By the repeat alone 15 × 5 cm"]
+
+  tab.click(offer(1))
+  expect status(tab, "B") == "Guess" and advice(tab) == by_repeat_alone
+  expect sizes(tab) == ["10 × 5 cm", "15 × 5 cm"]
+}
+
+test "a guess whose neighbor is lifted is told that it no longer rests against it" {
+  tab = open_tab("/")
+  tab.click(card("T-02"))
+  tab.click("Lift off")
+  tab.click(card("T-03"))
+  expect status(tab, "T-03") == "Guess"
+  expect advice(tab) == "It no longer rests against stripes that bear it out."
+  expect positions(tab) == ["0 across, 16 down"]
+  expect tab.has_text(offer(1), "Edges touch, but don’t fit")
+}
+
+fn between_selvedges(widths: Widths) -> Study {
+  a = swatch_a(all_of_a, edges: Edges { left: true, right: true, top: true })
+  joined(a, swatch_b(widths, edges: Edges { left: true, right: true, bottom: true }), 0.0)
+}
+
+test "the size is fixed only as far as the finished edges on the table fix it" {
+  tab = open_at_b(between_selvedges(all_of_a))
+  expect status(tab, "B") == "Firm" and sizes(tab) == ["10.5 × 10 cm"]
+  expect tab.has_text(css(".sizes p"), "Finished edges fix both its width and its length.")
+  tab.click("Lift off")
+  expect tab.has_text(css(".sizes p"), "Two selvedges fix its width. It may have been longer.")
+}
+
+test "a piece that's 5 mm too wide between its selvedges is no match" {
+  var study = between_selvedges(all_of_a[..4] + [(:brown, 3.5)])
+  study.lift(2)
+  expect status(open_study(study), "B") == "No match"
 }

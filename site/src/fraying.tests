@@ -1,10 +1,11 @@
 // What the page shows of tracings that are drawn off the grid.
 import test_tabs { BrowserTab, css }
 
-import ./helpers { card, offer, open_study, positions, status }
+import ./helpers { advice, card, offer, open_study, positions, sizes, status }
 import ./rules/ragged { Mantle }
 import ./rules/sample
 import ./rules/study { Study }
+import ./rules/swatches { Widths, all_of_a, joined, red_gold_indigo, swatch_a, swatch_b }
 
 with test_tabs
 
@@ -31,4 +32,35 @@ test "a piece that's squeezed in is firm, and so are those that it's squeezed be
   tab.click(card("T-06"))
   tab.click(offer(1))
   expect ["T-02", "T-03", "T-06"].all(name => status(tab, name) == "Firm")
+}
+
+// A is traced 5.4 cm long, so its last row is fray, and B was saved lying on that.
+fn open_on_fray(widths: Widths) -> BrowserTab {
+  var a = swatch_a(all_of_a)
+  for i in 2..4 { a.tracing.outline[i].y += 4 }
+  tab = open_study(joined(a, swatch_b(widths), 0.0))
+  tab.click(card("B"))
+  tab
+}
+
+test "a piece that lies on fray keeps that position, until it's lifted" {
+  tab = open_on_fray(red_gold_indigo)
+  expect status(tab, "B") == "Firm" and positions(tab) == ["0 across, 5 down"]
+  expect sizes(tab) == ["10.5 × 10 cm"]
+
+  tab.click("Lift off")
+  expect positions(tab) == ["0 across, 5.5 down"]
+  tab.click(offer(1))
+  expect status(tab, "B") == "Firm" and sizes(tab) == ["10.5 × 10.5 cm"]
+}
+
+test "so does one whose position is near" {
+  tab = open_on_fray([(:red, 2.0), (:gold, 1.0), (:indigo, 2.5)])
+  expect status(tab, "B") == "Guess" and positions(tab) == ["0 across, 5 down"]
+  expect advice(tab) == "Its stripes differ from those of A. Its one position is near."
+  expect tab.texts(css(".offers .difference")) == ["Near, differs by 0.5 cm"]
+  expect sizes(tab) == ["10.5 × 5.5 cm", "10.5 × 10 cm"]
+
+  tab.click("Lift off")
+  expect status(tab, "B") == "1 near position" and positions(tab) == ["0 across, 5.5 down"]
 }

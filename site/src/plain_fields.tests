@@ -1,7 +1,7 @@
 // A cloth that's torn through a wide plain stripe.
-import test_tabs
+import test_tabs { wait }
 
-import ./helpers { offer, open_study, positions, sizes, status }
+import ./helpers { advice, card, offer, open_study, positions, sizes, status }
 import ./rules/fragment { Fragment }
 import ./rules/piece { Pose }
 import ./rules/shape { Edges }
@@ -48,4 +48,13 @@ test "at each of those positions the second half is a guess" {
 test "if both halves have both loom ends, the true position is listed first" {
   tab = open_study(halves(true))
   expect positions(tab).sorted() == side_by_side and positions(tab)[0] == "20 across, 0 down"
+}
+
+test "the search lays the second half as a guess" {
+  tab = open_study(halves(false))
+  tab.click("Search for the smallest cloth")
+  wait(1s)
+  tab.click(card("R"))
+  expect status(tab, "R") == "Guess" and sizes(tab) == ["40 × 20 cm", "60 × 20 cm"]
+  expect advice(tab) == "Its stripes match equally well in 32 positions."
 }
