@@ -62,7 +62,7 @@ fn has_cloth(shape: Shape, x: Int, y: Int) -> Bool {
   0 <= x < shape.width() and shape.columns[x].runs.any(run => run.top <= y < run.bottom)
 }
 
-// A line along each finished edge, wherever the cloth comes within a cell of it.
+// A line along each finished edge, wherever the piece comes within a cell of it.
 pub fn finished_edge_path(shape: Shape) -> Text {
   (width, length, edges) = (shape.width(), shape.length, shape.edges)
   var path = ""
@@ -126,7 +126,7 @@ pub fn pointer_path(x: Int, cloth: Extent, size: F64) -> Text {
     .join("")
 }
 
-// The center of the cloth's area, which may not be on the cloth.
+// The center of the piece's area, which may not be on the piece.
 pub fn center_of(piece: Piece) -> (F64, F64) {
   var across = 0, down = 0
   for x, column in piece.shape.columns {

@@ -42,13 +42,13 @@ pub fn could_slip(piece: Piece, pieces: [Piece], bands: [Band]) -> Bool {
   others = without(pieces, piece.id)
   extent = extent_of(others) else return false
   (first, end) = (max(piece.left(), extent.left), min(piece.right(), extent.right))
-  cloth = piece.lifted()
+  cutout = piece.lifted()
   for band in bands {
     if first < band.left or band.right < end { continue }
     for x in [piece.left() - band.period, piece.left() + band.period] {
-      if not agrees_with_all(cloth.at(Pose { ..piece.pose, x }), others) { continue }
+      if not agrees_with_all(cutout.at(Pose { ..piece.pose, x }), others) { continue }
       for y in extent.top - piece.shape.length..=extent.bottom {
-        if lies_clear(cloth.at(Pose { ..piece.pose, x, y }), others) { return true }
+        if lies_clear(cutout.at(Pose { ..piece.pose, x, y }), others) { return true }
       }
     }
   }

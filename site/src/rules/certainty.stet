@@ -10,7 +10,7 @@ import ./matching { matching_poses, slide_along_warp, stands_alone }
 import ./near_matching { nearly_matches_elsewhere }
 import ./near_rule { is_near_match }
 import ./offer_rule { are_the_offers, rests_and_differs }
-import ./piece { Cloth, Piece, Pose, have_same_colors, stripes_agree }
+import ./piece { Cutout, Piece, Pose, have_same_colors, stripes_agree }
 import ./proofs/offers { only_here_is_offered }
 import ./seams { fit_closely, meet_untraced }
 import ./ticks { Tick, hold_together, is_sound_join, is_ticked }
@@ -110,9 +110,9 @@ fn differing_rests(piece: Piece, pieces: [Piece]) -> List<Pose> {
   claim are_rests(result, piece, pieces)
 
   it = lift(piece, pieces) else panic("any piece can be lifted")
-  if agrees_with_all(it.cloth.at(piece.pose), it.others) { return [] }
+  if agrees_with_all(it.cutout.at(piece.pose), it.others) { return [] }
   extent = extent_of(it.others) else panic("it differs from some piece")
-  slide_along_warp(it.cloth, piece.pose, it.others, extent)
+  slide_along_warp(it.cutout, piece.pose, it.others, extent)
 }
 
 pub spec fn is_sure_of(verdicts: [Verdict], id: u32) -> Bool {
@@ -142,7 +142,7 @@ spec fn are_rests(rests: [Pose], piece: Piece, pieces: [Piece]) -> Bool {
     rests.has(pose)
       == (pose.x == piece.pose.x
         and pose.is_turned == piece.pose.is_turned
-        and rests_and_differs(it.cloth, pose, it.others))
+        and rests_and_differs(it.cutout, pose, it.others))
   }
 }
 
@@ -156,7 +156,7 @@ pub proof fn one_place_is_one_offer(
 ) {
   require has_one_place(piece, pieces) and are_alternatives(exact, piece, pieces)
   require lift(piece, pieces) == it
-    and are_the_offers(poses, exact, it.cloth, piece.pose, it.others)
+    and are_the_offers(poses, exact, it.cutout, piece.pose, it.others)
   claim poses == [piece.pose]
 
   if are_alternatives([piece.pose], piece, pieces) and are_rests([], piece, pieces) {
@@ -166,9 +166,9 @@ pub proof fn one_place_is_one_offer(
   }
 
   prove every pose in exact { pose == piece.pose }
-  prove exact.has(piece.pose) or rests_and_differs(it.cloth, piece.pose, it.others)
+  prove exact.has(piece.pose) or rests_and_differs(it.cutout, piece.pose, it.others)
 
-  only_here_is_offered(poses, exact, it.cloth, piece.pose, it.others)
+  only_here_is_offered(poses, exact, it.cutout, piece.pose, it.others)
 }
 
 proof fn alternatives_are_unique(poses: [Pose], more: [Pose], piece: Piece, pieces: [Piece]) {
@@ -186,14 +186,14 @@ spec fn has_no_near_match(piece: Piece, pieces: [Piece]) -> Bool {
   opaque
 
   lift(piece, pieces) is some(it)
-    and every pose: Pose { not is_near_match(it.cloth, piece.pose, pose, it.others) }
+    and every pose: Pose { not is_near_match(it.cutout, piece.pose, pose, it.others) }
 }
 
 fn has_near_match(piece: Piece, pieces: [Piece]) -> Bool {
   claim result == not has_no_near_match(piece, pieces)
 
   it = lift(piece, pieces) else panic("any piece can be lifted")
-  nearly_matches_elsewhere(it.cloth, piece.pose, it.others)
+  nearly_matches_elsewhere(it.cutout, piece.pose, it.others)
 }
 
 spec fn is_held_by(piece: Piece, group: [Piece], ticks: [Tick]) -> Bool {
@@ -241,7 +241,7 @@ fn without_borders(repeat: Repeat?) -> Repeat? {
 spec fn has_nowhere_else(piece: Piece, group: [Piece], repeat: Repeat?) -> Bool {
   opaque
 
-  lift(piece, group) is some(it) and has_every_match([piece.pose], it.cloth, it.others, repeat)
+  lift(piece, group) is some(it) and has_every_match([piece.pose], it.cutout, it.others, repeat)
 }
 
 spec fn joins(piece: Piece, earlier: [Piece], ticks: [Tick]) -> Bool {
@@ -260,7 +260,7 @@ pub spec fn are_alternatives(poses: [Pose], piece: Piece, pieces: [Piece]) -> Bo
   lift(piece, pieces) is some(it)
     and are_the_matches_by_either(
       poses,
-      it.cloth,
+      it.cutout,
       it.others,
       find_repeat(it.others),
       find_repeat(pieces),
@@ -274,11 +274,11 @@ fn alternatives(piece: Piece, pieces: [Piece]) -> List<Pose> {
 
   it = lift(piece, pieces) else panic("any piece can be lifted")
   (without_it, with_it) = (find_repeat(it.others), find_repeat(pieces))
-  poses = matching_poses(it.cloth, it.others, with_it)
+  poses = matching_poses(it.cutout, it.others, with_it)
   if without_it == with_it { return poses }
-  more = matching_poses(it.cloth, it.others, without_it)
+  more = matching_poses(it.cutout, it.others, without_it)
   both = union(poses, more)
-  proof matches_can_be_merged(more, poses, both, it.cloth, it.others, without_it, with_it)
+  proof matches_can_be_merged(more, poses, both, it.cutout, it.others, without_it, with_it)
   both
 }
 
@@ -289,15 +289,15 @@ fn union(poses: [Pose], more: [Pose]) -> List<Pose> {
   Set.of(poses + more).keys()
 }
 
-pub data Lifted { cloth: Cloth, others: List<Piece> }
+pub data Lifted { cutout: Cutout, others: List<Piece> }
 
 // The result is optional only so that claims can call this (`stet doc PROVE-MORE.grows`).
 pub fn lift(piece: Piece, pieces: [Piece]) -> Lifted? {
   claim result is some(it)
-    and it.cloth == piece.lifted().lying_at(piece.pose)
+    and it.cutout == piece.lifted().lying_at(piece.pose)
     and it.others == without(pieces, piece.id)
 
-  Lifted { cloth: piece.lifted().lying_at(piece.pose), others: without(pieces, piece.id) }
+  Lifted { cutout: piece.lifted().lying_at(piece.pose), others: without(pieces, piece.id) }
 }
 
 fn standing_of(
@@ -456,8 +456,8 @@ fn matches_elsewhere(piece: Piece, group: [Piece], repeat: Repeat?) -> Bool {
   claim result or has_nowhere_else(piece, group, repeat)
 
   it = lift(piece, group) else panic("any piece can be lifted")
-  poses = matching_poses(it.cloth, it.others, repeat)
-  proof matches_can_be_added_to(poses, [piece.pose], it.cloth, it.others, repeat)
+  poses = matching_poses(it.cutout, it.others, repeat)
+  proof matches_can_be_added_to(poses, [piece.pose], it.cutout, it.others, repeat)
   poses.any(pose => pose != piece.pose)
 }
 

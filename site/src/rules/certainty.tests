@@ -1,4 +1,4 @@
-import ./piece { Cloth }
+import ./piece { Cutout }
 import ./sample
 import ./shape { Edges, Shape }
 import ./sketches { laid }
@@ -11,7 +11,7 @@ const band = "RRGGIIRRGGII"
 // Each of `ticked` is a pair of places in the list.
 fn standings(pieces: [Piece], ticked: [(Int, Int)] = []) -> List<Standing> {
   numbered =
-    List.filled_by(pieces.size, i => Cloth(u32(i), pieces[i].shape.value).at(pieces[i].pose))
+    List.filled_by(pieces.size, i => Cutout(u32(i), pieces[i].shape.value).at(pieces[i].pose))
   ticks = ticked.map(((i, j)) => Tick { a: numbered[i].placement(), b: numbered[j].placement() })
   judge(numbered, ticks).map(verdict => verdict.standing)
 }
@@ -249,7 +249,7 @@ test "a guess that fills a piece's near match doesn't make it firm" {
 }
 
 fn untraced(piece: Piece) -> Piece {
-  Cloth(piece.id, Shape { ..piece.shape.value, is_traced: false }).at(piece.pose)
+  Cutout(piece.id, Shape { ..piece.shape.value, is_traced: false }).at(piece.pose)
 }
 
 test "an untraced edge is the reason for a guess only where tracing it could help" {

@@ -3,21 +3,26 @@
 import ./extent { Extent, extent_of }
 import ./layout { are_one_cloth, keep_the_rules }
 import ./near_rule { is_clear }
-import ./piece { Cloth, Coordinate, Piece, Pose, covers, have_cells_within, have_same_colors }
+import ./piece { Cutout, Coordinate, Piece, Pose, covers, have_cells_within, have_same_colors }
 import ./weave { Repeat, follows }
 
 // Every match is listed once, and nothing else is.
-pub spec fn are_the_matches(poses: [Pose], cloth: Cloth, others: [Piece], repeat: Repeat?) -> Bool {
+pub spec fn are_the_matches(
+  poses: [Pose],
+  cutout: Cutout,
+  others: [Piece],
+  repeat: Repeat?,
+) -> Bool {
   opaque
 
   poses.all_distinct(pose => pose)
-    and has_every_match(poses, cloth, others, repeat)
-    and every pose in poses { is_match(cloth, pose, others, repeat) }
+    and has_every_match(poses, cutout, others, repeat)
+    and every pose in poses { is_match(cutout, pose, others, repeat) }
 }
 
 pub spec fn are_the_matches_by_either(
   poses: [Pose],
-  cloth: Cloth,
+  cutout: Cutout,
   others: [Piece],
   one: Repeat?,
   another: Repeat?,
@@ -25,85 +30,91 @@ pub spec fn are_the_matches_by_either(
   opaque
 
   poses.all_distinct(pose => pose)
-    and has_every_match(poses, cloth, others, one)
-    and has_every_match(poses, cloth, others, another)
+    and has_every_match(poses, cutout, others, one)
+    and has_every_match(poses, cutout, others, another)
     and every pose in poses {
-      is_match(cloth, pose, others, one) or is_match(cloth, pose, others, another)
+      is_match(cutout, pose, others, one) or is_match(cutout, pose, others, another)
     }
 }
 
 // No alternative is lost by listing only resting places, since wherever else the fragment could lie
 // is one of these, slid along the warp.
-pub spec fn has_every_match(poses: [Pose], cloth: Cloth, others: [Piece], repeat: Repeat?) -> Bool {
+pub spec fn has_every_match(
+  poses: [Pose],
+  cutout: Cutout,
+  others: [Piece],
+  repeat: Repeat?,
+) -> Bool {
   opaque
 
   loses_nothing = every pose: Pose {
-    if is_possible(cloth, pose, others, repeat) {
-      any rest in poses { slides_freely(cloth, pose, rest, others) }
+    if is_possible(cutout, pose, others, repeat) {
+      any rest in poses { slides_freely(cutout, pose, rest, others) }
     }
   }
 
-  (every pose: Pose { poses.has(pose) or not is_match(cloth, pose, others, repeat) })
-    and (loses_nothing or not are_one_cloth(others))
+  (every pose: Pose {
+    poses.has(pose) or not is_match(cutout, pose, others, repeat)
+  }) and (loses_nothing or not are_one_cloth(others))
 }
 
 pub proof fn matches_can_be_added_to(
   poses: [Pose],
   more: [Pose],
-  cloth: Cloth,
+  cutout: Cutout,
   others: [Piece],
   repeat: Repeat?,
 ) {
-  require are_the_matches(poses, cloth, others, repeat)
-  claim if poses.all(pose => more.has(pose)) { has_every_match(more, cloth, others, repeat) }
+  require are_the_matches(poses, cutout, others, repeat)
+  claim if poses.all(pose => more.has(pose)) { has_every_match(more, cutout, others, repeat) }
 }
 
 pub proof fn matches_can_be_merged(
   poses: [Pose],
   more: [Pose],
   both: [Pose],
-  cloth: Cloth,
+  cutout: Cutout,
   others: [Piece],
   one: Repeat?,
   another: Repeat?,
 ) {
-  require are_the_matches(poses, cloth, others, one)
-    and are_the_matches(more, cloth, others, another)
+  require are_the_matches(poses, cutout, others, one)
+    and are_the_matches(more, cutout, others, another)
   require both.all_distinct(pose => pose)
     and every pose: Pose { both.has(pose) == (poses.has(pose) or more.has(pose)) }
-  claim are_the_matches_by_either(both, cloth, others, one, another)
+  claim are_the_matches_by_either(both, cutout, others, one, another)
 }
 
-pub spec fn is_match(cloth: Cloth, pose: Pose, others: [Piece], repeat: Repeat?) -> Bool {
-  extent_of(others) is some(extent) and is_match_within(cloth, pose, others, extent, repeat)
+pub spec fn is_match(cutout: Cutout, pose: Pose, others: [Piece], repeat: Repeat?) -> Bool {
+  extent_of(others) is some(extent) and is_match_within(cutout, pose, others, extent, repeat)
 }
 
 // The stripes match and no rule is broken, whether or not the fragment has come to rest.
-pub spec fn is_possible(cloth: Cloth, pose: Pose, others: [Piece], repeat: Repeat?) -> Bool {
+pub spec fn is_possible(cutout: Cutout, pose: Pose, others: [Piece], repeat: Repeat?) -> Bool {
   extent_of(others) is some(extent)
-    and is_borne_out(cloth.at(Pose { ..pose, y: 0 }), others, extent, repeat)
-    and is_clear(cloth.at(pose), others)
+    and is_borne_out(cutout.at(Pose { ..pose, y: 0 }), others, extent, repeat)
+    and is_clear(cutout.at(pose), others)
 }
 
 // Nothing is in the way of sliding the fragment along the warp from one pose to the other.
-pub spec fn slides_freely(cloth: Cloth, from: Pose, to: Pose, others: [Piece]) -> Bool {
+pub spec fn slides_freely(cutout: Cutout, from: Pose, to: Pose, others: [Piece]) -> Bool {
   from.x == to.x
     and from.is_turned == to.is_turned
     and every y in min(from.y, to.y)..=max(from.y, to.y) {
-      is_clear(cloth.at(Pose { ..from, y }), others)
+      is_clear(cutout.at(Pose { ..from, y }), others)
     }
 }
 
 // The stripes are the same all along the warp, so they're compared at row 0.
 pub spec fn is_match_within(
-  cloth: Cloth,
+  cutout: Cutout,
   pose: Pose,
   others: [Piece],
   extent: Extent,
   repeat: Repeat?,
 ) -> Bool {
-  is_borne_out(cloth.at(Pose { ..pose, y: 0 }), others, extent, repeat)
-    and is_at_rest(cloth, pose, others, extent)
+  is_borne_out(cutout.at(Pose { ..pose, y: 0 }), others, extent, repeat)
+    and is_at_rest(cutout, pose, others, extent)
 }
 
 pub spec fn is_borne_out(piece: Piece, others: [Piece], extent: Extent, repeat: Repeat?) -> Bool {
@@ -140,29 +151,29 @@ pub spec fn is_free(piece: Piece, others: [Piece]) -> Bool {
 }
 
 // A placed piece that's squeezed rests where it lies, and 5 mm along the warp is the same place.
-pub spec fn is_at_rest(cloth: Cloth, pose: Pose, others: [Piece], extent: Extent) -> Bool {
+pub spec fn is_at_rest(cutout: Cutout, pose: Pose, others: [Piece], extent: Extent) -> Bool {
   opaque
 
-  if cloth.here is some(here)
+  if cutout.here is some(here)
       and here.x == pose.x
       and here.is_turned == pose.is_turned
       and -1 <= here.y - pose.y <= 1
-      and is_clear(cloth.at(here), others)
-      and squeezed_threads(cloth.at(here), others) > 0 {
+      and is_clear(cutout.at(here), others)
+      and squeezed_threads(cutout.at(here), others) > 0 {
     return pose == here
   }
 
-  stops_at(cloth, pose, others, extent)
+  stops_at(cutout, pose, others, extent)
 }
 
 // Fray needs no room, but it's given as much as there is.
-pub spec fn stops_at(cloth: Cloth, pose: Pose, others: [Piece], extent: Extent) -> Bool {
+pub spec fn stops_at(cutout: Cutout, pose: Pose, others: [Piece], extent: Extent) -> Bool {
   opaque
 
-  piece = cloth.at(pose)
+  piece = cutout.at(pose)
   is_clear(piece, others)
     and if squeezed_threads(piece, others) > 0 {
-      every y: Coordinate { not eases_to(cloth, pose, y, others) }
+      every y: Coordinate { not eases_to(cutout, pose, y, others) }
     } else {
       lies_level(piece, others, extent) or any other in others { are_touching(piece, other) }
     }
@@ -189,9 +200,9 @@ pub spec fn is_squeezed_at(piece: Piece, others: [Piece], x: Int) -> Bool {
   any other in others { have_cells_within(piece, other, x, -1) }
 }
 
-pub spec fn eases_to(cloth: Cloth, pose: Pose, y: Coordinate, others: [Piece]) -> Bool {
-  slides_freely(cloth, pose, Pose { ..pose, y }, others)
-    and is_looser(cloth.at(Pose { ..pose, y }), cloth.at(pose), others)
+pub spec fn eases_to(cutout: Cutout, pose: Pose, y: Coordinate, others: [Piece]) -> Bool {
+  slides_freely(cutout, pose, Pose { ..pose, y }, others)
+    and is_looser(cutout.at(Pose { ..pose, y }), cutout.at(pose), others)
 }
 
 // A tie goes to the one that's higher up.

@@ -9,7 +9,7 @@ import ./match_rule {
   stops_at,
 }
 import ./near_rule { is_clear }
-import ./piece { Cloth, Coordinate, Piece, Pose, are_clear, come_within, covers, shared_columns }
+import ./piece { Cutout, Coordinate, Piece, Pose, are_clear, come_within, covers, shared_columns }
 import ./proofs/offers { exact_position_is_free }
 import ./proofs/sliding { can_slide_to_rest, comes_to_rest, has_room }
 import ./stripes { cells_per_cm }
@@ -17,49 +17,49 @@ import ./weave { Repeat }
 
 const wide_stripe = 5 * cells_per_cm
 
-pub fn matching_poses(cloth: Cloth, others: [Piece], repeat: Repeat?) -> List<Pose> {
+pub fn matching_poses(cutout: Cutout, others: [Piece], repeat: Repeat?) -> List<Pose> {
   // No offer clashes with a stripe, overlaps a fragment or crosses a finished edge.
   claim every pose in result {
-    every other in others { keep_the_rules(cloth.at(pose), other) }
+    every other in others { keep_the_rules(cutout.at(pose), other) }
   }
 
-  claim are_the_matches(result, cloth, others, repeat)
+  claim are_the_matches(result, cutout, others, repeat)
 
   extent = extent_of(others) else return []
-  poses = poses_one_way_up(cloth, false, others, extent, repeat)
-    + poses_one_way_up(cloth, true, others, extent, repeat)
+  poses = poses_one_way_up(cutout, false, others, extent, repeat)
+    + poses_one_way_up(cutout, true, others, extent, repeat)
   prove every pose: Pose {
-    if are_one_cloth(others) and is_clear(cloth.at(pose), others) {
-      can_slide_to_rest(cloth, pose, others, extent)
+    if are_one_cloth(others) and is_clear(cutout.at(pose), others) {
+      can_slide_to_rest(cutout, pose, others, extent)
     }
   } by {
-    comes_to_rest(cloth, pose, others, extent)
+    comes_to_rest(cutout, pose, others, extent)
   }
 
-  prove every pose in poses { is_free(cloth.at(pose), others) } by {
-    exact_position_is_free(cloth, pose, others, repeat)
+  prove every pose in poses { is_free(cutout.at(pose), others) } by {
+    exact_position_is_free(cutout, pose, others, repeat)
   }
 
   poses
 }
 
 fn poses_one_way_up(
-  cloth: Cloth,
+  cutout: Cutout,
   is_turned: Bool,
   others: [Piece],
   extent: Extent,
   repeat: Repeat?,
 ) -> List<Pose> {
   proved require holds_all(extent, others) and not others.is_empty()
-  require has_room(extent, cloth.at(Pose { is_turned }).shape.length)
+  require has_room(extent, cutout.at(Pose { is_turned }).shape.length)
   claim every pose: Pose {
     result.has(pose)
-      == (pose.is_turned == is_turned and is_match_within(cloth, pose, others, extent, repeat))
+      == (pose.is_turned == is_turned and is_match_within(cutout, pose, others, extent, repeat))
   }
 
   claim result.all_distinct(pose => pose)
 
-  width = cloth.at(Pose { is_turned }).shape.width()
+  width = cutout.at(Pose { is_turned }).shape.width()
   reach = repeat?.period() else 0
   var poses = List<Pose>()
   for x in extent.left - width - reach..extent.right + reach {
@@ -67,12 +67,12 @@ fn poses_one_way_up(
       poses.has(pose)
         == (pose.x < x
           and pose.is_turned == is_turned
-          and is_match_within(cloth, pose, others, extent, repeat))
+          and is_match_within(cutout, pose, others, extent, repeat))
     }
 
     start = Pose { x, is_turned }
-    if lines_up(cloth.at(start), others, extent, repeat) {
-      poses.append(slide_along_warp(cloth, start, others, extent))
+    if lines_up(cutout.at(start), others, extent, repeat) {
+      poses.append(slide_along_warp(cutout, start, others, extent))
     }
   }
 
@@ -80,33 +80,38 @@ fn poses_one_way_up(
 }
 
 // Each place where the fragment can rest, in the same columns and the same way up as at `start`.
-pub fn slide_along_warp(cloth: Cloth, start: Pose, others: [Piece], extent: Extent) -> List<Pose> {
+pub fn slide_along_warp(
+  cutout: Cutout,
+  start: Pose,
+  others: [Piece],
+  extent: Extent,
+) -> List<Pose> {
   proved require holds_all(extent, others) and not others.is_empty()
   claim every pose: Pose {
     result.has(pose)
       == (pose.x == start.x
         and pose.is_turned == start.is_turned
-        and is_at_rest(cloth, pose, others, extent))
+        and is_at_rest(cutout, pose, others, extent))
   }
 
   claim result.all_distinct(pose => pose)
 
   var poses = List<Pose>(), obstacle: Size = 0
-  for y in extent.top - cloth.at(start).shape.length..extent.bottom + 1 {
+  for y in extent.top - cutout.at(start).shape.length..extent.bottom + 1 {
     invariant every pose: Pose {
       poses.has(pose)
         == (pose.y < y
           and pose.x == start.x
           and pose.is_turned == start.is_turned
-          and is_at_rest(cloth, pose, others, extent))
+          and is_at_rest(cutout, pose, others, extent))
     }
 
     // What was in the way at the last row usually still is.
-    piece = cloth.at(Pose { ..start, y })
+    piece = cutout.at(Pose { ..start, y })
     if not are_clear(piece, others[obstacle]) { continue }
     match others.find_where(other => not are_clear(piece, other)) {
       some(i) => obstacle = i
-      none => if can_rest(cloth, piece.pose, others, extent) { poses.push(piece.pose) }
+      none => if can_rest(cutout, piece.pose, others, extent) { poses.push(piece.pose) }
     }
   }
 
@@ -142,28 +147,28 @@ fn is_one_color(piece: Piece, first: Int, end: Int) -> Bool {
   piece.shape.is_one_color(first - piece.left(), end - piece.left())
 }
 
-pub fn can_rest(cloth: Cloth, pose: Pose, others: [Piece], extent: Extent) -> Bool {
-  claim result == is_at_rest(cloth, pose, others, extent)
+pub fn can_rest(cutout: Cutout, pose: Pose, others: [Piece], extent: Extent) -> Bool {
+  claim result == is_at_rest(cutout, pose, others, extent)
 
   // Otherwise a piece that was squeezed in later would set its neighbors adrift.
-  if cloth.here is some(here)
+  if cutout.here is some(here)
       and Pose { ..here, y: pose.y } == pose
       and (here.y - pose.y).abs() <= 1 {
-    placed = cloth.at(here)
+    placed = cutout.at(here)
     if lies_clear(placed, others) and squeeze(placed, others) > 0 { return pose == here }
   }
 
-  stops(cloth, pose, others, extent)
+  stops(cutout, pose, others, extent)
 }
 
-fn stops(cloth: Cloth, pose: Pose, others: [Piece], extent: Extent) -> Bool {
-  claim result == stops_at(cloth, pose, others, extent)
+fn stops(cutout: Cutout, pose: Pose, others: [Piece], extent: Extent) -> Bool {
+  claim result == stops_at(cutout, pose, others, extent)
 
-  piece = cloth.at(pose)
+  piece = cutout.at(pose)
   is_stopped = others.any(other => touch(piece, other)) or is_level(piece, others, extent)
   if not (is_stopped and lies_clear(piece, others)) { return false }
   squeeze(piece, others) == 0
-    or not (can_ease(cloth, pose, -1, others) or can_ease(cloth, pose, 1, others))
+    or not (can_ease(cutout, pose, -1, others) or can_ease(cutout, pose, 1, others))
 }
 
 // How many of the piece's threads have a cell that another piece has too.
@@ -178,24 +183,24 @@ pub fn squeeze(piece: Piece, others: [Piece]) -> Int {
 }
 
 // Whether sliding would bring the fragment to a looser place. `step` is 1 for down, and -1 for up.
-fn can_ease(cloth: Cloth, pose: Pose, step: Int, others: [Piece]) -> Bool {
-  proved require (step == 1 or step == -1) and is_clear(cloth.at(pose), others)
+fn can_ease(cutout: Cutout, pose: Pose, step: Int, others: [Piece]) -> Bool {
+  proved require (step == 1 or step == -1) and is_clear(cutout.at(pose), others)
   claim result == any y: Coordinate {
-    (if step == 1 { y > pose.y } else { y < pose.y }) and eases_to(cloth, pose, y, others)
+    (if step == 1 { y > pose.y } else { y < pose.y }) and eases_to(cutout, pose, y, others)
   }
 
-  start = (squeeze(cloth.at(pose), others), pose.y)
+  start = (squeeze(cutout.at(pose), others), pose.y)
   var next = Pose { ..pose, y: pose.y + step }
-  while lies_clear(cloth.at(next), others) {
+  while lies_clear(cutout.at(next), others) {
     invariant if step == 1 { next.y > pose.y } else { next.y < pose.y }
     invariant every y: Coordinate {
       if pose.y < y < next.y or next.y < y < pose.y {
-        is_clear(cloth.at(Pose { ..pose, y }), others)
-          and not is_looser(cloth.at(Pose { ..pose, y }), cloth.at(pose), others)
+        is_clear(cutout.at(Pose { ..pose, y }), others)
+          and not is_looser(cutout.at(Pose { ..pose, y }), cutout.at(pose), others)
       }
     }
 
-    if (squeeze(cloth.at(next), others), next.y) < start { return true }
+    if (squeeze(cutout.at(next), others), next.y) < start { return true }
     next.y += step
   }
 

@@ -5,7 +5,7 @@ import ./weave { find_repeat }
 const three_sides = Edges { left: true, top: true, right: true }
 
 fn poses_of(rows: [Str], others: [Piece], edges: Edges = Edges {}) -> List<Pose> {
-  matching_poses(Cloth(9, sketch(rows, edges: edges)), others, find_repeat(others))
+  matching_poses(Cutout(9, sketch(rows, edges: edges)), others, find_repeat(others))
 }
 
 expect poses_of(["RG"], []).is_empty()
@@ -68,7 +68,7 @@ test "a fragment that a loom end stops short of its neighbor is offered where it
 test "a fragment is offered where its stripes match a neck that's too thin for the grid" {
   var necked = sketch(["R..C"])
   (necked.columns[1].dye, necked.columns[2].dye) = (:gold, :indigo)
-  expect poses_of(["GI"], [Cloth(0, necked).at(Pose {})]) == [Pose { x: 1 }]
+  expect poses_of(["GI"], [Cutout(0, necked).at(Pose {})]) == [Pose { x: 1 }]
 }
 
 test "the repeat alone offers nothing within a border, even where its threads are lost" {

@@ -3,7 +3,7 @@
 import random
 
 import ./matching { matching_poses }
-import ./piece { Cloth, Piece, Pose }
+import ./piece { Cutout, Piece, Pose }
 import ./shape { Edges }
 import ./sketches { dye_of, sketch }
 import ./stripes { Dye }
@@ -14,7 +14,7 @@ const patterns: List<Text> = ["RGIG", "RGI", "RG", "RRRG", "RRGICCG", "R"]
 
 data Scrap { rows: List<Text>, edges: Edges }
 
-fn Scrap.cloth(self) -> Cloth { Cloth(0, sketch(@rows.map(row => row[..]), edges: @edges)) }
+fn Scrap.cutout(self) -> Cutout { Cutout(0, sketch(@rows.map(row => row[..]), edges: @edges)) }
 
 // One row and one column are whole, and the rest may have holes.
 fn random_scrap(
@@ -233,7 +233,7 @@ fn random_table(edit dice: random.Rng, pattern: Str, has_fray: Bool) -> Table {
     patch = patch_of(scrap, pose)
     if table.patches.size == wanted or table.patches.any(other => clash(patch, other)) { continue }
     table.patches.push(patch)
-    table.pieces.push(scrap.cloth().at(pose))
+    table.pieces.push(scrap.cutout().at(pose))
   }
 
   table
@@ -254,7 +254,8 @@ test "the repeat and the offers are just those of the model" (seed: u64) {
     // Small tables often show no repeat, so the true one is tried too.
     woven = Repeat { origin: 0, dyes: pattern.bytes.map(dye_of) }
     for repeat in [found, some(woven)] {
-      expect matching_poses(moving.cloth(), pieces, repeat) == model_offers(moving, patches, repeat)
+      expect matching_poses(moving.cutout(), pieces, repeat)
+        == model_offers(moving, patches, repeat)
     }
   }
 }
@@ -264,7 +265,7 @@ test "across a wide plain stripe, the offers are just those of the model" (seed:
   pattern = "GI" + "R".repeat(8 + dice.below(9)) + ["IG", "CC"][dice.below(2)]
   placed = random_scrap(edit dice, pattern, 0, false, least_width: 11)
   moving = random_scrap(edit dice, pattern, pattern.size - 12, false, least_width: 11)
-  expect matching_poses(moving.cloth(), [placed.cloth().at(Pose {})], none)
+  expect matching_poses(moving.cutout(), [placed.cutout().at(Pose {})], none)
     == model_offers(moving, [patch_of(placed, Pose {})], none)
 }
 
@@ -289,7 +290,7 @@ fn bordered_table(edit dice: random.Rng, pattern: Str) -> Table {
     edges = Edges { left: is_finished and first == 0, right: is_finished and first > 0 }
     (scrap, pose) = (Scrap { rows: [row[first..end]], edges }, Pose { x: first - 10 })
     table.patches.push(patch_of(scrap, pose))
-    table.pieces.push(scrap.cloth().at(pose))
+    table.pieces.push(scrap.cutout().at(pose))
   }
 
   table
@@ -303,6 +304,6 @@ test "whatever the borders, the repeat and the offers are just those of the mode
     expect find_repeat(pieces) == found
 
     moving = random_scrap(edit dice, pattern, dice.below(7), false)
-    expect matching_poses(moving.cloth(), pieces, found) == model_offers(moving, patches, found)
+    expect matching_poses(moving.cutout(), pieces, found) == model_offers(moving, patches, found)
   }
 }

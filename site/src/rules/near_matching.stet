@@ -5,38 +5,38 @@ import ./likeness { agrees_with_all, share_a_change, slack, stripes_nearly_agree
 import ./matching { slide_along_warp }
 import ./near_rule { is_clear, is_near_match, is_nearly_borne_out }
 import ./offer_rule { is_near_position }
-import ./piece { Cloth, Piece, Pose }
+import ./piece { Cutout, Piece, Pose }
 import ./proofs/sliding { has_room, is_clear_nearby }
 
-pub fn near_poses(cloth: Cloth, others: [Piece]) -> List<Pose> {
-  claim every pose: Pose { result.has(pose) == is_near_position(cloth, pose, others) }
+pub fn near_poses(cutout: Cutout, others: [Piece]) -> List<Pose> {
+  claim every pose: Pose { result.has(pose) == is_near_position(cutout, pose, others) }
 
   extent = extent_of(others) else return []
-  near_poses_one_way_up(cloth, false, others, extent)
-    + near_poses_one_way_up(cloth, true, others, extent)
+  near_poses_one_way_up(cutout, false, others, extent)
+    + near_poses_one_way_up(cutout, true, others, extent)
 }
 
 fn near_poses_one_way_up(
-  cloth: Cloth,
+  cutout: Cutout,
   is_turned: Bool,
   others: [Piece],
   extent: Extent,
 ) -> List<Pose> {
   proved require extent_of(others) == extent
   claim every pose: Pose {
-    result.has(pose) == (pose.is_turned == is_turned and is_near_position(cloth, pose, others))
+    result.has(pose) == (pose.is_turned == is_turned and is_near_position(cutout, pose, others))
   }
 
   var poses = List<Pose>()
-  for x in extent.left - cloth.at(Pose { is_turned }).shape.width()..extent.right {
+  for x in extent.left - cutout.at(Pose { is_turned }).shape.width()..extent.right {
     invariant every pose: Pose {
       poses.has(pose)
-        == (pose.x < x and pose.is_turned == is_turned and is_near_position(cloth, pose, others))
+        == (pose.x < x and pose.is_turned == is_turned and is_near_position(cutout, pose, others))
     }
 
     start = Pose { x, is_turned }
-    if not agrees_with_all(cloth.at(start), others) and nearly_lines_up(cloth.at(start), others) {
-      poses.append(slide_along_warp(cloth, start, others, extent))
+    if not agrees_with_all(cutout.at(start), others) and nearly_lines_up(cutout.at(start), others) {
+      poses.append(slide_along_warp(cutout, start, others, extent))
     }
   }
 
@@ -44,16 +44,16 @@ fn near_poses_one_way_up(
 }
 
 // A near match counts against certainty, whether or not it's offered.
-pub fn nearly_matches_elsewhere(cloth: Cloth, here: Pose, others: [Piece]) -> Bool {
-  claim result == any pose: Pose { is_near_match(cloth, here, pose, others) }
+pub fn nearly_matches_elsewhere(cutout: Cutout, here: Pose, others: [Piece]) -> Bool {
+  claim result == any pose: Pose { is_near_match(cutout, here, pose, others) }
 
   extent = extent_of(others) else return false
-  nearly_matches_one_way_up(cloth, here, false, others, extent)
-    or nearly_matches_one_way_up(cloth, here, true, others, extent)
+  nearly_matches_one_way_up(cutout, here, false, others, extent)
+    or nearly_matches_one_way_up(cutout, here, true, others, extent)
 }
 
 fn nearly_matches_one_way_up(
-  cloth: Cloth,
+  cutout: Cutout,
   here: Pose,
   is_turned: Bool,
   others: [Piece],
@@ -61,17 +61,17 @@ fn nearly_matches_one_way_up(
 ) -> Bool {
   proved require holds_all(extent, others) and not others.is_empty()
   claim result == any pose: Pose {
-    pose.is_turned == is_turned and is_near_match(cloth, here, pose, others)
+    pose.is_turned == is_turned and is_near_match(cutout, here, pose, others)
   }
 
-  for x in extent.left - cloth.at(Pose { is_turned }).shape.width()..extent.right {
+  for x in extent.left - cutout.at(Pose { is_turned }).shape.width()..extent.right {
     invariant every pose: Pose {
-      not (pose.x < x and pose.is_turned == is_turned and is_near_match(cloth, here, pose, others))
+      not (pose.x < x and pose.is_turned == is_turned and is_near_match(cutout, here, pose, others))
     }
 
     if is_turned == here.is_turned and (x - here.x).abs() <= slack { continue }
     start = Pose { x, is_turned }
-    if nearly_lines_up(cloth.at(start), others) and finds_room(cloth, start, others, extent) {
+    if nearly_lines_up(cutout.at(start), others) and finds_room(cutout, start, others, extent) {
       return true
     }
   }
@@ -80,31 +80,31 @@ fn nearly_matches_one_way_up(
 }
 
 // Whether the fragment can lie anywhere along the warp from `start`.
-fn finds_room(cloth: Cloth, start: Pose, others: [Piece], extent: Extent) -> Bool {
+fn finds_room(cutout: Cutout, start: Pose, others: [Piece], extent: Extent) -> Bool {
   proved require holds_all(extent, others) and not others.is_empty()
-  require has_room(extent, cloth.at(start).shape.length)
+  require has_room(extent, cutout.at(start).shape.length)
   claim result == any pose: Pose {
-    pose.x == start.x and pose.is_turned == start.is_turned and is_clear(cloth.at(pose), others)
+    pose.x == start.x and pose.is_turned == start.is_turned and is_clear(cutout.at(pose), others)
   }
 
-  first = extent.top - cloth.at(start).shape.length
+  first = extent.top - cutout.at(start).shape.length
   for y in first..extent.bottom + 1 {
     invariant every pose: Pose {
       not (first <= pose.y < y
         and pose.x == start.x
         and pose.is_turned == start.is_turned
-        and is_clear(cloth.at(pose), others))
+        and is_clear(cutout.at(pose), others))
     }
 
-    if lies_clear(cloth.at(Pose { ..start, y }), others) { return true }
+    if lies_clear(cutout.at(Pose { ..start, y }), others) { return true }
   }
 
   prove every pose: Pose {
     if pose.x == start.x and pose.is_turned == start.is_turned {
-      not is_clear(cloth.at(pose), others)
+      not is_clear(cutout.at(pose), others)
     }
   } by {
-    is_clear_nearby(cloth, pose, others, extent)
+    is_clear_nearby(cutout, pose, others, extent)
   }
 
   false

@@ -7,7 +7,7 @@ import ./extent { extent_of }
 import ./layout { fits, without }
 import ./matching { can_rest }
 import ./near_matching { nearly_matches_elsewhere }
-import ./piece { Cloth, Piece, Pose }
+import ./piece { Cutout, Piece, Pose }
 import ./shape { Edges }
 import ./sketches { laid }
 import ./stripes { Dye }
@@ -84,17 +84,17 @@ fn runs_into(piece: Piece, other: Piece) -> Bool {
 }
 
 fn model_has_near_match(piece: Piece, pieces: [Piece]) -> Bool {
-  (cloth, others) = (piece.lifted(), without(pieces, piece.id))
+  (cutout, others) = (piece.lifted(), without(pieces, piece.id))
   for is_turned in [false, true] {
     for x in -45..=45 {
       if is_turned == piece.pose.is_turned and (x - piece.left()).abs() <= 1 { continue }
-      moved = cloth.at(Pose { x, is_turned })
+      moved = cutout.at(Pose { x, is_turned })
       sharers =
         others.filter(other => other.left() < moved.right() and moved.left() < other.right())
       if not sharers.any(other => share_a_change(moved, other)) { continue }
       if not sharers.all(other => have_alike_stripes(moved, other)) { continue }
       for y in -12..=18 {
-        ours = cloth.at(Pose { x, y, is_turned })
+        ours = cutout.at(Pose { x, y, is_turned })
         if not others.any(other => runs_into(ours, other) or runs_into(other, ours)) { return true }
       }
     }
@@ -115,22 +115,22 @@ fn model_difference(piece: Piece, others: [Piece]) -> Int {
 }
 
 // Coming to rest is the same as for an exact position, which model.tests checks.
-fn rests(cloth: Cloth, pose: Pose, others: [Piece]) -> Bool {
-  extent_of(others) is some(extent) and can_rest(cloth, pose, others, extent)
+fn rests(cutout: Cutout, pose: Pose, others: [Piece]) -> Bool {
+  extent_of(others) is some(extent) and can_rest(cutout, pose, others, extent)
 }
 
-fn model_near_positions(cloth: Cloth, others: [Piece]) -> List<Pose> {
+fn model_near_positions(cutout: Cutout, others: [Piece]) -> List<Pose> {
   var found = List<Pose>()
   for is_turned in [false, true] {
     for x in -90..=90 {
-      moved = cloth.at(Pose { x, is_turned })
+      moved = cutout.at(Pose { x, is_turned })
       sharers =
         others.filter(other => other.left() < moved.right() and moved.left() < other.right())
       if not sharers.any(other => share_a_change(moved, other)) { continue }
       if not sharers.all(other => have_alike_stripes(moved, other)) { continue }
       if model_difference(moved, others) == 0 { continue }
       column = List.filled_by(81, i => Pose { x, y: i - 40, is_turned })
-      found += column.filter(pose => rests(cloth, pose, others))
+      found += column.filter(pose => rests(cutout, pose, others))
     }
   }
 
@@ -139,14 +139,14 @@ fn model_near_positions(cloth: Cloth, others: [Piece]) -> List<Pose> {
 
 // Each near position that's offered, with its difference.
 fn model_near_offers(entry: Entry, others: [Piece]) -> List<(Pose, Int)> {
-  (cloth, here) = (entry.cloth, entry.placed?.piece.pose)
+  (cutout, here) = (entry.cutout, entry.placed?.piece.pose)
   var poses = entry.offers.filter(it => it.difference == 0).map(it => it.piece.pose)
-  poses += model_near_positions(cloth, others)
-  if here is some(pose) and not poses.has(pose) and rests(cloth, pose, others) {
-    if model_difference(cloth.at(pose), others) > 0 { poses.push(pose) }
+  poses += model_near_positions(cutout, others)
+  if here is some(pose) and not poses.has(pose) and rests(cutout, pose, others) {
+    if model_difference(cutout.at(pose), others) > 0 { poses.push(pose) }
   }
 
-  all = poses.map(pose => (pose, model_difference(cloth.at(pose), others)))
+  all = poses.map(pose => (pose, model_difference(cutout.at(pose), others)))
   all.filter(((pose, ours)) => {
     is_left_out = all.any(((other, theirs)) => {
       other.is_turned == pose.is_turned
@@ -229,7 +229,7 @@ test "the near offers and their differences are just those of the model" (seed: 
     expect near.size == expected.size and expected.all(offer => near.has(offer))
 
     // Leaving out never leaves a fragment with nowhere to go.
-    expect not entry.offers.is_empty() or model_near_positions(entry.cloth, others).is_empty()
+    expect not entry.offers.is_empty() or model_near_positions(entry.cutout, others).is_empty()
   }
 }
 

@@ -1,13 +1,13 @@
 // What counts as a near match. It calls none of the code in near_matching.stet or
 // likeness.stet, which is proved to agree with it.
-import ./piece { Cloth, Piece, Pose, keep_clear }
+import ./piece { Cutout, Piece, Pose, keep_clear }
 
 // A fragment that lies at `here` could lie at `pose`, if its stripes had shrunk or stretched a
 // little.
-pub spec fn is_near_match(cloth: Cloth, here: Pose, pose: Pose, others: [Piece]) -> Bool {
+pub spec fn is_near_match(cutout: Cutout, here: Pose, pose: Pose, others: [Piece]) -> Bool {
   (pose.is_turned != here.is_turned or not -1 <= pose.x - here.x <= 1)
-    and is_nearly_borne_out(cloth.at(Pose { ..pose, y: 0 }), others)
-    and is_clear(cloth.at(pose), others)
+    and is_nearly_borne_out(cutout.at(Pose { ..pose, y: 0 }), others)
+    and is_clear(cutout.at(pose), others)
 }
 
 pub spec fn is_clear(piece: Piece, others: [Piece]) -> Bool {

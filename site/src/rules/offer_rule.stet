@@ -3,13 +3,13 @@
 import ./extent { extent_of }
 import ./match_rule { is_at_rest }
 import ./near_rule { is_nearly_borne_out }
-import ./piece { Cloth, Piece, Pose, have_same_colors }
+import ./piece { Cutout, Piece, Pose, have_same_colors }
 
 // `exact` are the fragment's exact positions, and `here` is where it lies, if it's placed.
 pub spec fn are_the_offers(
   poses: [Pose],
   exact: [Pose],
-  cloth: Cloth,
+  cutout: Cutout,
   here: Pose?,
   others: [Piece],
 ) -> Bool {
@@ -18,35 +18,35 @@ pub spec fn are_the_offers(
   poses.all_distinct(pose => pose) and every pose: Pose {
     poses.has(pose)
       == (exact.has(pose)
-        or is_kept(cloth, pose, here, others)
-        or (is_near_position(cloth, pose, others)
-          and not is_left_out(cloth, pose, exact, here, others)))
+        or is_kept(cutout, pose, here, others)
+        or (is_near_position(cutout, pose, others)
+          and not is_left_out(cutout, pose, exact, here, others)))
   }
 }
 
-pub spec fn is_near_position(cloth: Cloth, pose: Pose, others: [Piece]) -> Bool {
+pub spec fn is_near_position(cutout: Cutout, pose: Pose, others: [Piece]) -> Bool {
   opaque
 
-  is_nearly_borne_out(cloth.at(Pose { ..pose, y: 0 }), others)
-    and rests_and_differs(cloth, pose, others)
+  is_nearly_borne_out(cutout.at(Pose { ..pose, y: 0 }), others)
+    and rests_and_differs(cutout, pose, others)
 }
 
 // A placed piece needn't share a change of color, since another may have come to differ from it.
-pub spec fn is_kept(cloth: Cloth, pose: Pose, here: Pose?, others: [Piece]) -> Bool {
-  here == pose and rests_and_differs(cloth, pose, others)
+pub spec fn is_kept(cutout: Cutout, pose: Pose, here: Pose?, others: [Piece]) -> Bool {
+  here == pose and rests_and_differs(cutout, pose, others)
 }
 
-pub spec fn rests_and_differs(cloth: Cloth, pose: Pose, others: [Piece]) -> Bool {
+pub spec fn rests_and_differs(cutout: Cutout, pose: Pose, others: [Piece]) -> Bool {
   opaque
 
   extent_of(others) is some(extent)
-    and is_at_rest(cloth, pose, others, extent)
-    and any other in others { not have_same_colors(cloth.at(pose), other) }
+    and is_at_rest(cutout, pose, others, extent)
+    and any other in others { not have_same_colors(cutout.at(pose), other) }
 }
 
 // One place is one offer.
 pub spec fn is_left_out(
-  cloth: Cloth,
+  cutout: Cutout,
   pose: Pose,
   exact: [Pose],
   here: Pose?,
@@ -56,9 +56,9 @@ pub spec fn is_left_out(
     rival.is_turned == pose.is_turned
       and (rival.x == pose.x - 1 or rival.x == pose.x + 1)
       and (exact.has(rival)
-        or is_kept(cloth, rival, here, others)
-        or (is_near_position(cloth, rival, others)
-          and is_closer(cloth.at(rival), cloth.at(pose), others)))
+        or is_kept(cutout, rival, here, others)
+        or (is_near_position(cutout, rival, others)
+          and is_closer(cutout.at(rival), cutout.at(pose), others)))
   }
 }
 

@@ -6,48 +6,48 @@ import ./match_rule { is_free }
 import ./matching { can_rest }
 import ./near_matching { near_poses }
 import ./offer_rule { are_the_offers, is_closer, is_kept, is_left_out, rests_and_differs }
-import ./piece { Cloth, Piece, Pose }
+import ./piece { Cutout, Piece, Pose }
 import ./proofs/offers { near_position_is_free }
 
 // `here` is where the fragment lies, if it's placed.
-pub fn with_near_poses(exact: [Pose], cloth: Cloth, here: Pose?, others: [Piece]) -> List<Pose> {
-  claim are_the_offers(result, exact, cloth, here, others)
+pub fn with_near_poses(exact: [Pose], cutout: Cutout, here: Pose?, others: [Piece]) -> List<Pose> {
+  claim are_the_offers(result, exact, cutout, here, others)
 
   // No near offer is over 5 mm out, overlaps a fragment or crosses a finished edge.
   claim every pose in result {
-    exact.has(pose) or here == pose or is_free(cloth.at(pose), others)
+    exact.has(pose) or here == pose or is_free(cutout.at(pose), others)
   }
 
   var always: List<Pose> = exact
-  if here is some(pose) and lies_near(cloth, pose, others) { always.push(pose) }
-  near = near_poses(cloth, others)
-  prove every pose in near { is_free(cloth.at(pose), others) } by {
-    near_position_is_free(cloth, pose, others)
+  if here is some(pose) and lies_near(cutout, pose, others) { always.push(pose) }
+  near = near_poses(cutout, others)
+  prove every pose in near { is_free(cutout.at(pose), others) } by {
+    near_position_is_free(cutout, pose, others)
   }
 
-  best = near.filter(pose => not is_outdone(cloth, pose, always, near, others))
+  best = near.filter(pose => not is_outdone(cutout, pose, always, near, others))
   prove every pose: Pose {
-    always.has(pose) == (exact.has(pose) or is_kept(cloth, pose, here, others))
+    always.has(pose) == (exact.has(pose) or is_kept(cutout, pose, here, others))
   }
 
   prove every pose in near {
-    is_outdone(cloth, pose, always, near, others) == is_left_out(cloth, pose, exact, here, others)
+    is_outdone(cutout, pose, always, near, others) == is_left_out(cutout, pose, exact, here, others)
   }
 
   Set.of(always + best).keys()
 }
 
-fn is_outdone(cloth: Cloth, pose: Pose, always: [Pose], near: [Pose], others: [Piece]) -> Bool {
+fn is_outdone(cutout: Cutout, pose: Pose, always: [Pose], near: [Pose], others: [Piece]) -> Bool {
   always.any(rival => are_side_by_side(pose, rival)) or near.any(rival => {
-    are_side_by_side(pose, rival) and differs_less(cloth.at(rival), cloth.at(pose), others)
+    are_side_by_side(pose, rival) and differs_less(cutout.at(rival), cutout.at(pose), others)
   })
 }
 
-fn lies_near(cloth: Cloth, pose: Pose, others: [Piece]) -> Bool {
-  claim result == rests_and_differs(cloth, pose, others)
+fn lies_near(cutout: Cutout, pose: Pose, others: [Piece]) -> Bool {
+  claim result == rests_and_differs(cutout, pose, others)
 
   extent = extent_of(others) else return false
-  not agrees_with_all(cloth.at(pose), others) and can_rest(cloth, pose, others, extent)
+  not agrees_with_all(cutout.at(pose), others) and can_rest(cutout, pose, others, extent)
 }
 
 fn are_side_by_side(a: Pose, b: Pose) -> Bool {

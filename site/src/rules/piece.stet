@@ -14,7 +14,7 @@ pub data Placement { id: u32, pose: Pose }
 
 // A fragment that's ready to be laid down either way up. The many pieces that a search tries all
 // share its two shapes. `here` is where it lies, if it's placed and is being tried elsewhere.
-pub type Cloth {
+pub type Cutout {
   pub readonly key id: u32,
   pub readonly upright: Frozen<Shape>,
   pub readonly turned: Frozen<Shape>,
@@ -22,13 +22,13 @@ pub type Cloth {
 }
   claim @upright.fills_its_box() and @turned.fills_its_box()
 
-pub fn Cloth.new(id: u32, shape: Shape) -> Cloth {
+pub fn Cutout.new(id: u32, shape: Shape) -> Cutout {
   proved require shape.fills_its_box()
 
-  Cloth { id, upright: Frozen.of(shape), turned: Frozen.of(shape.turned()) }
+  Cutout { id, upright: Frozen.of(shape), turned: Frozen.of(shape.turned()) }
 }
 
-pub fn Cloth.lying_at(self, here: Pose) -> Cloth { Cloth { ..self, here } }
+pub fn Cutout.lying_at(self, here: Pose) -> Cutout { Cutout { ..self, here } }
 
 pub type Piece {
   pub readonly key id: u32,
@@ -37,15 +37,15 @@ pub type Piece {
 }
   claim @shape.fills_its_box()
 
-pub fn Cloth.at(self, pose: Pose) -> Piece {
+pub fn Cutout.at(self, pose: Pose) -> Piece {
   Piece { id: @id, shape: if pose.is_turned { @turned } else { @upright }, pose }
 }
 
-pub fn Piece.lifted(self) -> Cloth {
-  Cloth(@id, if @pose.is_turned { @shape.turned() } else { @shape.value })
+pub fn Piece.lifted(self) -> Cutout {
+  Cutout(@id, if @pose.is_turned { @shape.turned() } else { @shape.value })
 }
 
-pub spec fn Cloth.lifts_unchanged(self) -> Bool {
+pub spec fn Cutout.lifts_unchanged(self) -> Bool {
   every pose: Pose {
     if @at(pose).lifted() returns lifted { lifted == self }
   }
@@ -53,7 +53,7 @@ pub spec fn Cloth.lifts_unchanged(self) -> Bool {
 
 pub proof fn laying_keeps_the_shape(id: u32, shape: Shape, pose: Pose) {
   require shape.fills_its_box()
-  claim if Cloth(id, shape).at(pose) returns piece {
+  claim if Cutout(id, shape).at(pose) returns piece {
     piece.id == id
       and piece.pose == pose
       and piece.shape.value == if pose.is_turned { shape.turned() } else { shape }
@@ -63,8 +63,8 @@ pub proof fn laying_keeps_the_shape(id: u32, shape: Shape, pose: Pose) {
 // So a placed piece's alternatives are those of the fragment as it was recorded.
 pub proof fn lifting_gives_the_fragment_back(id: u32, shape: Shape, pose: Pose) {
   require shape.fills_its_box()
-  claim if Cloth(id, shape) returns cloth and cloth.at(pose).lifted() returns lifted {
-    lifted == cloth
+  claim if Cutout(id, shape) returns cutout and cutout.at(pose).lifted() returns lifted {
+    lifted == cutout
   }
 
   two_turns_change_nothing(shape)

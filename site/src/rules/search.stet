@@ -5,7 +5,7 @@ import ./layout { all_keep_the_rules, has_id }
 import ./match_rule { is_free }
 import ./matching { matching_poses }
 import ./offering { with_near_poses }
-import ./piece { Cloth, Piece, Pose }
+import ./piece { Cutout, Piece, Pose }
 import ./seams { seam_length }
 import ./survey { Offer, Survey, offers_of }
 import ./weave { Repeat, find_repeat }
@@ -16,9 +16,9 @@ type Aim = close_fit | small_cloth
 data Attempt { pieces: List<Piece>, aim: Aim }
 
 pub type Search {
-  cloths: List<Cloth>,
+  cutouts: List<Cutout>,
   attempts: List<Attempt>,
-  unheld: List<Cloth>,  // From an empty table, the fragments that no arrangement has held yet.
+  unheld: List<Cutout>,  // From an empty table, the fragments that no arrangement has held yet.
   pub readonly best: List<Piece>,
   firm: ProofOnly<List<Piece>>,
 }
@@ -43,11 +43,11 @@ pub fn Search.new(survey: Survey) -> Search {
   claim result.best == survey.pieces and result.firm == survey.firm_pieces()
 
   firm = survey.firm_pieces()
-  cloths = survey.entries.map(entry => entry.cloth)
+  cutouts = survey.entries.map(entry => entry.cutout)
   var attempts = attempts_from(firm)
   if firm.size < survey.pieces.size { attempts.append(attempts_from(survey.pieces)) }
-  unheld: List<Cloth> = if survey.pieces.is_empty() { cloths } else { [] }
-  Search { cloths, attempts, unheld, best: survey.pieces, firm: proof_only(firm) }
+  unheld: List<Cutout> = if survey.pieces.is_empty() { cutouts } else { [] }
+  Search { cutouts, attempts, unheld, best: survey.pieces, firm: proof_only(firm) }
 }
 
 fn attempts_from(pieces: [Piece]) -> List<Attempt> { Aim.all.map(aim => Attempt { pieces, aim }) }
@@ -61,39 +61,39 @@ pub fn Search.step(edit self) -> Bool {
   claim @best.size > old @best.size or cloth_area(@best) <= cloth_area(old @best)
 
   // The largest fragment may be from another cloth, so each one that's left out gets to go first.
-  if @attempts.is_empty() and @unheld.max_by(cloth => cloth.upright.area()) is some(largest) {
+  if @attempts.is_empty() and @unheld.max_by(cutout => cutout.upright.area()) is some(largest) {
     @attempts = attempts_from([largest.at(Pose {})])
   }
 
   var attempt = @attempts.pop() else return false
-  if next_piece(attempt, @cloths) is some(piece) {
+  if next_piece(attempt, @cutouts) is some(piece) {
     attempt.pieces.push(piece)
     @attempts.push(attempt)
   } else {
-    @unheld.retain(cloth => not has_id(attempt.pieces, cloth.id))
+    @unheld.retain(cutout => not has_id(attempt.pieces, cutout.id))
     if cost(attempt.pieces) < cost(@best) { @best = attempt.pieces }
   }
 
   true
 }
 
-fn next_piece(attempt: Attempt, cloths: [Cloth]) -> Piece? {
+fn next_piece(attempt: Attempt, cutouts: [Cutout]) -> Piece? {
   claim if result is some(piece) {
     is_free(piece, attempt.pieces) and not has_id(attempt.pieces, piece.id)
   }
 
   placed = attempt.pieces[..]
   repeat = find_repeat(placed)
-  waiting = cloths.filter(cloth => not has_id(placed, cloth.id))
-  offers = waiting.flat_map(cloth => offers_for(cloth, placed, repeat))
+  waiting = cutouts.filter(cutout => not has_id(placed, cutout.id))
+  offers = waiting.flat_map(cutout => offers_for(cutout, placed, repeat))
   offers.min_by(offer => rank(offer, attempt.aim))?.piece
 }
 
-fn offers_for(cloth: Cloth, placed: [Piece], repeat: Repeat?) -> List<Offer> {
-  claim every offer in result { offer.piece.id == cloth.id and is_free(offer.piece, placed) }
+fn offers_for(cutout: Cutout, placed: [Piece], repeat: Repeat?) -> List<Offer> {
+  claim every offer in result { offer.piece.id == cutout.id and is_free(offer.piece, placed) }
 
-  exact = matching_poses(cloth, placed, repeat)
-  offers_of(cloth, with_near_poses(exact, cloth, none, placed), placed)
+  exact = matching_poses(cutout, placed, repeat)
+  offers_of(cutout, with_near_poses(exact, cutout, none, placed), placed)
 }
 
 fn rank(offer: Offer, aim: Aim) -> (Int, Int) {

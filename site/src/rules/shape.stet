@@ -57,7 +57,7 @@ pub spec fn Shape.has_cell(self, x: Int, y: Int) -> Bool {
   0 <= x < @columns.size and any run in @columns[x].runs { run.top <= y < run.bottom }
 }
 
-// Some cell lies on each side of the box, so whatever is measured by the box is true of the cloth.
+// Some cell lies on each side of the box, so whatever is measured by the box is true of its cells.
 pub spec fn Shape.fills_its_box(self) -> Bool {
   @columns.size > 0
     and @columns[0].runs.size > 0
@@ -78,7 +78,7 @@ pub fn Shape.is_one_color(self, first: Int, end: Int) -> Bool {
   @columns[first..end].all(column => column.dye == @columns[first].dye)
 }
 
-// The same cloth after a half turn, which is the only other way that its warp can line up.
+// The same fragment after a half turn, which is the only other way that its warp can line up.
 pub fn Shape.turned(self) -> Shape {
   claim result.width() == @width() and result.length == @length
   claim result.is_traced == @is_traced

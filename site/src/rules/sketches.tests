@@ -1,5 +1,5 @@
 // Lets a test draw a shape as text.
-import ./piece { Cloth, Piece, Pose }
+import ./piece { Cutout, Piece, Pose }
 import ./shape { Column, Edges, Run, Shape }
 import ./stripes { Dye }
 
@@ -38,5 +38,5 @@ fn add_row(edit runs: List<Run>, y: Int) {
 }
 
 pub fn laid(rows: [Str], x: Int, y: Int, edges: Edges = Edges {}, id: u32 = 0) -> Piece {
-  Cloth(id, sketch(rows, edges: edges)).at(Pose { x, y })
+  Cutout(id, sketch(rows, edges: edges)).at(Pose { x, y })
 }

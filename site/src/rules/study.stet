@@ -3,7 +3,7 @@
 import json { Json }
 import ./fragment { Fragment }
 import ./layout { Layout, fits, has_id, without }
-import ./piece { Cloth, Piece, Placement, Pose, lifting_gives_the_fragment_back }
+import ./piece { Cutout, Piece, Placement, Pose, lifting_gives_the_fragment_back }
 import ./ticks { Tick, can_be_ticked, have_a_box, is_ticked }
 import ./tracing { Cells }
 
@@ -54,21 +54,23 @@ pub fn Study.fragment(self, id: u32) -> Fragment? {
   @fragments.first_where(fragment => fragment.id == id)
 }
 
-pub fn Study.cloth(self, id: u32) -> Cloth? {
+pub fn Study.cutout(self, id: u32) -> Cutout? {
   claim result?.upright.value == @fragment(id)?.shape()
-  claim if result is some(cloth) {
-    cloth.id == id and cloth.lifts_unchanged() and any fragment in @fragments { fragment.id == id }
+  claim if result is some(cutout) {
+    cutout.id == id
+      and cutout.lifts_unchanged()
+      and any fragment in @fragments { fragment.id == id }
   }
 
   shape = try @fragment(id)?.shape()
-  cloth = Cloth(id, shape)
+  cutout = Cutout(id, shape)
   prove every pose: Pose {
-    if cloth.at(pose).lifted() returns lifted { lifted == cloth }
+    if cutout.at(pose).lifted() returns lifted { lifted == cutout }
   } by {
     lifting_gives_the_fragment_back(id, shape, pose)
   }
 
-  cloth
+  cutout
 }
 
 pub fn Study.unused_id(self) -> u32 {
@@ -79,8 +81,8 @@ pub fn Study.unused_id(self) -> u32 {
 
 // It's a recorded fragment, where that was placed.
 pub spec fn Study.accounts_for(self, piece: Piece) -> Bool {
-  @cloth(piece.id) is some(cloth)
-    and piece == cloth.at(piece.pose)
+  @cutout(piece.id) is some(cutout)
+    and piece == cutout.at(piece.pose)
     and @placements.has(Placement { id: piece.id, pose: piece.pose })
 }
 
@@ -92,8 +94,8 @@ pub fn Study.layout(self) -> Layout {
   var layout = Layout()
   for placement in @placements {
     if has_id(layout.pieces, placement.id) { continue }
-    cloth = @cloth(placement.id) else continue
-    _ = layout.add(cloth.at(placement.pose))
+    cutout = @cutout(placement.id) else continue
+    _ = layout.add(cutout.at(placement.pose))
   }
 
   layout
@@ -102,7 +104,7 @@ pub fn Study.layout(self) -> Layout {
 fn Study.pieces_except(self, id: u32) -> List<Piece> { without(@layout().pieces, id) }
 
 fn Study.allows(self, id: u32, pose: Pose, others: [Piece]) -> Bool {
-  @cloth(id) is some(cloth) and fits(cloth.at(pose), others)
+  @cutout(id) is some(cutout) and fits(cutout.at(pose), others)
 }
 
 // Both pieces of each tick lie where they did when it was made.

@@ -10,7 +10,7 @@ import ./match_rule { are_the_matches, is_free }
 import ./matching { matching_poses, stands_alone }
 import ./offer_rule { are_the_offers, is_unlike_at, unlike_threads }
 import ./offering { with_near_poses }
-import ./piece { Cloth, Piece, Pose, have_same_colors }
+import ./piece { Cutout, Piece, Pose, have_same_colors }
 import ./proofs/offers { exact_position_is_free, offers_can_be_sorted, placed_piece_is_free }
 import ./seams { edges_fit, fit_closely, meet_untraced, seam_length }
 import ./study { Study }
@@ -33,12 +33,12 @@ pub data Placed { piece: Piece, standing: Standing, is_by_eye: Bool }
 pub type Entry {
   pub readonly key id: u32,
   pub readonly name: Text,
-  pub readonly cloth: Cloth,
+  pub readonly cutout: Cutout,
   pub readonly placed: Placed?,
   pub readonly offers: List<Offer>,
 }
-  claim @cloth.id == @id
-  claim every offer in @offers { offer.piece == @cloth.at(offer.piece.pose) }
+  claim @cutout.id == @id
+  claim every offer in @offers { offer.piece == @cutout.at(offer.piece.pose) }
   // A firm piece is offered just where it lies.
   claim if @placed is some(it) and it.standing == :firm { poses_of(@offers) == [it.piece.pose] }
 
@@ -83,11 +83,11 @@ spec fn is_true_to(entry: Entry, pieces: [Piece]) -> Bool {
 
   match entry.placed {
     none => not has_id(pieces, entry.id) and any exact: List<Pose> {
-      are_the_matches(exact, entry.cloth, pieces, find_repeat(pieces))
-        and are_the_offers(poses_of(entry.offers), exact, entry.cloth, none, pieces)
+      are_the_matches(exact, entry.cutout, pieces, find_repeat(pieces))
+        and are_the_offers(poses_of(entry.offers), exact, entry.cutout, none, pieces)
     }
     some(it) => pieces.has(it.piece)
-      and it.piece == entry.cloth.at(it.piece.pose)
+      and it.piece == entry.cutout.at(it.piece.pose)
       and if it.standing == :reference {
         it.piece == pieces[0] and entry.offers.size == 0
       } else {
@@ -96,7 +96,7 @@ spec fn is_true_to(entry: Entry, pieces: [Piece]) -> Bool {
             and are_the_offers(
               poses_of(entry.offers),
               exact,
-              lifted.cloth,
+              lifted.cutout,
               it.piece.pose,
               lifted.others,
             )
@@ -117,10 +117,10 @@ pub fn Survey.new(study: Study) -> Survey {
   claim result.pieces == study.layout().pieces and result.repeat == find_repeat(result.pieces)
   claim result.ticks == study.ticks
   claim every fragment in study.fragments {
-    study.cloth(fragment.id) is none or any entry in result.entries { entry.id == fragment.id }
+    study.cutout(fragment.id) is none or any entry in result.entries { entry.id == fragment.id }
   }
 
-  claim every entry in result.entries { study.cloth(entry.id) == entry.cloth }
+  claim every entry in result.entries { study.cutout(entry.id) == entry.cutout }
   claim every entry in result.entries { is_true_to(entry, result.pieces) }
   claim every entry in result.entries { offers_are_free(entry, result.pieces) }
   claim if result.pieces.first() is some(first) {
@@ -137,10 +137,10 @@ pub fn Survey.new(study: Study) -> Survey {
   var entries = List<Entry>()
   for done, fragment in study.fragments {
     invariant every earlier in study.fragments[..done] {
-      study.cloth(earlier.id) is none or any entry in entries { entry.id == earlier.id }
+      study.cutout(earlier.id) is none or any entry in entries { entry.id == earlier.id }
     }
 
-    invariant every entry in entries { study.cloth(entry.id) == entry.cloth }
+    invariant every entry in entries { study.cutout(entry.id) == entry.cutout }
     invariant every entry in entries {
       is_true_to(entry, pieces) and offers_are_free(entry, pieces)
     }
@@ -155,10 +155,10 @@ pub fn Survey.new(study: Study) -> Survey {
       entry.placed is none or any verdict in verdicts { verdict.piece.id == entry.id }
     }
 
-    cloth = study.cloth(fragment.id) else continue
-    entries.push(match verdicts.first_where(it => it.piece.id == cloth.id) {
-      some(verdict) => entry_on_table(fragment.name, cloth, verdict, pieces)
-      none => entry_in_tray(fragment.name, cloth, pieces, repeat)
+    cutout = study.cutout(fragment.id) else continue
+    entries.push(match verdicts.first_where(it => it.piece.id == cutout.id) {
+      some(verdict) => entry_on_table(fragment.name, cutout, verdict, pieces)
+      none => entry_in_tray(fragment.name, cutout, pieces, repeat)
     })
   }
 
@@ -187,71 +187,71 @@ pub fn Survey.new(study: Study) -> Survey {
   survey
 }
 
-fn entry_in_tray(name: Str, cloth: Cloth, pieces: [Piece], repeat: Repeat?) -> Entry {
-  proved require not has_id(pieces, cloth.id) and repeat == find_repeat(pieces)
-  claim result.cloth == cloth and is_true_to(result, pieces) and offers_are_free(result, pieces)
+fn entry_in_tray(name: Str, cutout: Cutout, pieces: [Piece], repeat: Repeat?) -> Entry {
+  proved require not has_id(pieces, cutout.id) and repeat == find_repeat(pieces)
+  claim result.cutout == cutout and is_true_to(result, pieces) and offers_are_free(result, pieces)
   claim result.placed is none
 
-  exact = matching_poses(cloth, pieces, repeat)
-  poses = with_near_poses(exact, cloth, none, pieces)
-  offers = offers_of(cloth, poses, pieces)
-  proof offers_can_be_sorted(poses, poses_of(offers), exact, cloth, none, pieces)
-  Entry { id: cloth.id, name, cloth, placed: none, offers }
+  exact = matching_poses(cutout, pieces, repeat)
+  poses = with_near_poses(exact, cutout, none, pieces)
+  offers = offers_of(cutout, poses, pieces)
+  proof offers_can_be_sorted(poses, poses_of(offers), exact, cutout, none, pieces)
+  Entry { id: cutout.id, name, cutout, placed: none, offers }
 }
 
-fn entry_on_table(name: Str, cloth: Cloth, verdict: Verdict, pieces: [Piece]) -> Entry {
+fn entry_on_table(name: Str, cutout: Cutout, verdict: Verdict, pieces: [Piece]) -> Entry {
   proved require all_keep_the_rules(pieces)
     and pieces.has(verdict.piece)
     and are_alternatives(verdict.poses, verdict.piece, pieces)
-  proved require cloth.lifts_unchanged() and verdict.piece == cloth.at(verdict.piece.pose)
+  proved require cutout.lifts_unchanged() and verdict.piece == cutout.at(verdict.piece.pose)
   proved require if verdict.standing == :reference { verdict.piece == pieces[0] }
   proved require if verdict.standing == :firm { has_one_place(verdict.piece, pieces) }
-  claim result.cloth == cloth and is_true_to(result, pieces) and offers_are_free(result, pieces)
+  claim result.cutout == cutout and is_true_to(result, pieces) and offers_are_free(result, pieces)
   claim result.placed?.standing == verdict.standing
 
   placed = Placed { piece: verdict.piece, standing: verdict.standing, is_by_eye: verdict.is_by_eye }
   if verdict.standing == :reference {
-    return Entry { id: cloth.id, name, cloth, placed, offers: [] }
+    return Entry { id: cutout.id, name, cutout, placed, offers: [] }
   }
 
   Verdict { piece, standing, poses: exact, .. } = verdict
   it = lift(piece, pieces) else panic("any piece can be lifted")
-  poses = with_near_poses(exact, it.cloth, piece.pose, it.others)
-  offers = offers_of(cloth, poses, it.others)
-  proof offers_can_be_sorted(poses, poses_of(offers), exact, it.cloth, piece.pose, it.others)
+  poses = with_near_poses(exact, it.cutout, piece.pose, it.others)
+  offers = offers_of(cutout, poses, it.others)
+  proof offers_can_be_sorted(poses, poses_of(offers), exact, it.cutout, piece.pose, it.others)
   proof placed_piece_is_free(piece, pieces)
   proof alternatives_are_free(exact, piece, pieces, it)
-  prove is_free(it.cloth.at(piece.pose), it.others)
-  prove every pose in poses { is_free(cloth.at(pose), it.others) }
+  prove is_free(it.cutout.at(piece.pose), it.others)
+  prove every pose in poses { is_free(cutout.at(pose), it.others) }
   prove every offer in offers { is_free(offer.piece, it.others) }
-  prove every other in pieces { other.id == cloth.id or it.others.has(other) }
+  prove every other in pieces { other.id == cutout.id or it.others.has(other) }
   prove if standing == :firm { poses_of(offers) == [piece.pose] } by {
     one_place_is_one_offer(piece, pieces, it, exact, poses_of(offers))
   }
 
-  Entry { id: cloth.id, name, cloth, placed, offers }
+  Entry { id: cutout.id, name, cutout, placed, offers }
 }
 
 proof fn alternatives_are_free(exact: [Pose], piece: Piece, pieces: [Piece], it: Lifted) {
   require are_alternatives(exact, piece, pieces) and lift(piece, pieces) == it
-  claim every pose in exact { is_free(it.cloth.at(pose), it.others) }
+  claim every pose in exact { is_free(it.cutout.at(pose), it.others) }
 
-  prove every pose in exact { is_free(it.cloth.at(pose), it.others) } by {
-    exact_position_is_free(it.cloth, pose, it.others, find_repeat(it.others))
-    exact_position_is_free(it.cloth, pose, it.others, find_repeat(pieces))
+  prove every pose in exact { is_free(it.cutout.at(pose), it.others) } by {
+    exact_position_is_free(it.cutout, pose, it.others, find_repeat(it.others))
+    exact_position_is_free(it.cutout, pose, it.others, find_repeat(pieces))
   }
 }
 
 // Close fits come first. After that, exact goes before near, and then left to right.
-pub fn offers_of(cloth: Cloth, poses: [Pose], others: [Piece]) -> List<Offer> {
+pub fn offers_of(cutout: Cutout, poses: [Pose], others: [Piece]) -> List<Offer> {
   claim is_permutation(poses_of(result), poses)
   claim every offer in result {
-    poses.has(offer.piece.pose) and offer.piece == cloth.at(offer.piece.pose)
+    poses.has(offer.piece.pose) and offer.piece == cutout.at(offer.piece.pose)
   }
 
   claim every offer in result { offer.difference == unlike_threads(offer.piece, others).size }
 
-  offers = poses.map(pose => offer_of(cloth.at(pose), others))
+  offers = poses.map(pose => offer_of(cutout.at(pose), others))
   offers.sorted_by(
     offer => (-offer.close_length(), offer.is_near(), offer.piece.left(), offer.piece.top())
   )

@@ -71,9 +71,7 @@ pub const red_gold_indigo: Widths = [(:red, 2.0), (:gold, 1.5), (:indigo, 2.0)]
 pub const all_of_a: Widths = red_gold_indigo + [(:cream, 2.0), (:brown, 3.0)]
 
 // B's edge meets A's for only 1.5 cm.
-pub fn frayed_pair() -> Study {
-  joined(swatch_a(all_of_a), frayed_b(red_gold_indigo), 0.0)
-}
+pub fn frayed_pair() -> Study { joined(swatch_a(all_of_a), frayed_b(red_gold_indigo), 0.0) }
 
 // C lies below B, and its edge fits B's.
 pub fn frayed_trio() -> Study {

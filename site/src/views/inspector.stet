@@ -30,7 +30,7 @@ pub view Inspector() {
 view Summary(entry: Entry) {
   <header><h2>{entry.name}</h2><Status entry={entry}/></header>
   <p class="facts">
-    "{words.size(box_of(entry.cloth.at(Pose {})))} · {words.edges(entry.cloth.upright.edges)}"
+    "{words.size(box_of(entry.cutout.at(Pose {})))} · {words.edges(entry.cutout.upright.edges)}"
   </p>
   if bench.current.fragment(entry.id) is some(fragment) { <StripeBar stripes={fragment.stripes}/> }
   <div class="row">

@@ -28,8 +28,8 @@ fn marks_of(entry: Entry, picked: [Piece?]) -> List<Mark> {
 }
 
 pub view OffersOnTable(entry: Entry, frame: Frame) {
-  live upright = paths.outline_path(entry.cloth.upright.value)
-  live turned = paths.outline_path(entry.cloth.turned.value)
+  live upright = paths.outline_path(entry.cutout.upright.value)
+  live turned = paths.outline_path(entry.cutout.turned.value)
   live marks = marks_of(entry, [@pointed_at, @focused])
   live spots =
     markers.spread(@marks.map(mark => paths.center_of(mark.piece)), 4.8 * frame.pen, frame.mat)

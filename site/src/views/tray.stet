@@ -22,7 +22,7 @@ pub view Tray() {
           on.click={bench.select(entry.id)}
           on.pointerdown={hand.press_in_tray(entry.id, event)}
         >
-          <Thumbnail shape={entry.cloth.upright.value}/>
+          <Thumbnail shape={entry.cutout.upright.value}/>
           <strong>{entry.name}</strong>
           <Status entry={entry}/>
         </button>

@@ -74,7 +74,7 @@ view Pieces(pen: F64) {
 
 view Carried() {
   if bench.selected is some(entry) and hand.center is some((x, y)) {
-    piece = bench.previewed else entry.cloth.at(Pose {})
+    piece = bench.previewed else entry.cutout.at(Pose {})
     (from_x, from_y) = paths.center_of(piece)
     <g class="carried" transform="translate({x - from_x} {y - from_y})">
       <Laid piece={piece} among={[]} ink={:chalk} pen={bench.framing.pen}/>

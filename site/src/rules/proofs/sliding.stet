@@ -7,7 +7,7 @@ import ../match_rule {
 }
 import ../near_rule { is_clear }
 import ../piece {
-  Cloth, Coordinate, Piece, Pose, covers, has_no_cell_beyond, have_cells_within, keep_clear,
+  Cutout, Coordinate, Piece, Pose, covers, has_no_cell_beyond, have_cells_within, keep_clear,
   reaches_each_side, share_only_fray,
 }
 
@@ -20,70 +20,70 @@ pub fn has_room(extent: Extent, length: Int) -> Bool {
   -1_000_000 <= extent.top - length and extent.bottom <= 1_000_000
 }
 
-pub spec fn can_slide_to_rest(cloth: Cloth, pose: Pose, others: [Piece], extent: Extent) -> Bool {
+pub spec fn can_slide_to_rest(cutout: Cutout, pose: Pose, others: [Piece], extent: Extent) -> Bool {
   any rest: Pose {
-    is_at_rest(cloth, rest, others, extent) and slides_freely(cloth, pose, rest, others)
+    is_at_rest(cutout, rest, others, extent) and slides_freely(cutout, pose, rest, others)
   }
 }
 
-pub proof fn comes_to_rest(cloth: Cloth, pose: Pose, others: [Piece], extent: Extent) {
-  require is_table(others, extent) and has_room(extent, cloth.at(pose).shape.length)
-  require is_clear(cloth.at(pose), others)
-  claim can_slide_to_rest(cloth, pose, others, extent)
+pub proof fn comes_to_rest(cutout: Cutout, pose: Pose, others: [Piece], extent: Extent) {
+  require is_table(others, extent) and has_room(extent, cutout.at(pose).shape.length)
+  require is_clear(cutout.at(pose), others)
+  claim can_slide_to_rest(cutout, pose, others, extent)
 
-  comes_to_a_stop(cloth, pose, others, extent)
+  comes_to_a_stop(cutout, pose, others, extent)
   prove every stop: Pose {
-    if stops_at(cloth, stop, others, extent) and slides_freely(cloth, pose, stop, others) {
-      can_slide_to_rest(cloth, pose, others, extent)
+    if stops_at(cutout, stop, others, extent) and slides_freely(cutout, pose, stop, others) {
+      can_slide_to_rest(cutout, pose, others, extent)
     }
   } by {
-    if cloth.here is some(here) and not is_at_rest(cloth, stop, others, extent) {
-      prove is_at_rest(cloth, here, others, extent) and slides_freely(cloth, pose, here, others)
+    if cutout.here is some(here) and not is_at_rest(cutout, stop, others, extent) {
+      prove is_at_rest(cutout, here, others, extent) and slides_freely(cutout, pose, here, others)
     }
   }
 }
 
-spec fn can_slide_to_a_stop(cloth: Cloth, pose: Pose, others: [Piece], extent: Extent) -> Bool {
+spec fn can_slide_to_a_stop(cutout: Cutout, pose: Pose, others: [Piece], extent: Extent) -> Bool {
   any stop: Pose {
-    stops_at(cloth, stop, others, extent) and slides_freely(cloth, pose, stop, others)
+    stops_at(cutout, stop, others, extent) and slides_freely(cutout, pose, stop, others)
   }
 }
 
 // A squeezed fragment slides to a looser place, until it has room or there's none looser.
-proof fn comes_to_a_stop(cloth: Cloth, pose: Pose, others: [Piece], extent: Extent) {
-  require is_table(others, extent) and has_room(extent, cloth.at(pose).shape.length)
-  require is_clear(cloth.at(pose), others)
-  decreases (squeezed_threads(cloth.at(pose), others), 1_000_000 + pose.y)
-  claim can_slide_to_a_stop(cloth, pose, others, extent)
+proof fn comes_to_a_stop(cutout: Cutout, pose: Pose, others: [Piece], extent: Extent) {
+  require is_table(others, extent) and has_room(extent, cutout.at(pose).shape.length)
+  require is_clear(cutout.at(pose), others)
+  decreases (squeezed_threads(cutout.at(pose), others), 1_000_000 + pose.y)
+  claim can_slide_to_a_stop(cutout, pose, others, extent)
 
-  piece = cloth.at(pose)
+  piece = cutout.at(pose)
   if squeezed_threads(piece, others) > 0 {
-    prove slides_freely(cloth, pose, pose, others)
+    prove slides_freely(cutout, pose, pose, others)
     prove every y: Coordinate {
-      if eases_to(cloth, pose, y, others) { can_slide_to_a_stop(cloth, pose, others, extent) }
+      if eases_to(cutout, pose, y, others) { can_slide_to_a_stop(cutout, pose, others, extent) }
     } by {
-      comes_to_a_stop(cloth, Pose { ..pose, y }, others, extent)
+      comes_to_a_stop(cutout, Pose { ..pose, y }, others, extent)
     }
   } else if others.first_where(other => has_a_cell_above(other, piece)) is some(goal) {
-    slides_toward(cloth, pose, goal, -1, others, extent)
+    slides_toward(cutout, pose, goal, -1, others, extent)
   } else if others.first_where(other => has_a_cell_above(piece, other)) is some(goal) {
-    slides_toward(cloth, pose, goal, 1, others, extent)
+    slides_toward(cutout, pose, goal, 1, others, extent)
   } else {
-    slides_level(cloth, pose, others, extent)
+    slides_level(cutout, pose, others, extent)
   }
 }
 
 // A fragment that's clear of the layout far above or below it is still clear just above or below
 // it.
-pub proof fn is_clear_nearby(cloth: Cloth, pose: Pose, others: [Piece], extent: Extent) {
+pub proof fn is_clear_nearby(cutout: Cutout, pose: Pose, others: [Piece], extent: Extent) {
   require holds_all(extent, others)
     and not others.is_empty()
-    and has_room(extent, cloth.at(pose).shape.length)
+    and has_room(extent, cutout.at(pose).shape.length)
 
-  spec y = min(max(pose.y, extent.top - cloth.at(pose).shape.length), extent.bottom)
-  claim if is_clear(cloth.at(pose), others) { is_clear(cloth.at(Pose { ..pose, y }), others) }
+  spec y = min(max(pose.y, extent.top - cutout.at(pose).shape.length), extent.bottom)
+  claim if is_clear(cutout.at(pose), others) { is_clear(cutout.at(Pose { ..pose, y }), others) }
 
-  (piece, moved) = (cloth.at(pose), cloth.at(Pose { ..pose, y }))
+  (piece, moved) = (cutout.at(pose), cutout.at(Pose { ..pose, y }))
   prove every other in others {
     if y != pose.y and keep_clear(piece, other) { keep_clear(moved, other) }
   } by {
@@ -97,25 +97,25 @@ spec fn lies_ahead(goal: Piece, piece: Piece, step: Int) -> Bool {
 }
 
 proof fn slides_toward(
-  cloth: Cloth,
+  cutout: Cutout,
   pose: Pose,
   goal: Piece,
   step: Int,
   others: [Piece],
   extent: Extent,
 ) {
-  require is_table(others, extent) and has_room(extent, cloth.at(pose).shape.length)
-  require is_clear(cloth.at(pose), others)
-    and squeezed_threads(cloth.at(pose), others) == 0
+  require is_table(others, extent) and has_room(extent, cutout.at(pose).shape.length)
+  require is_clear(cutout.at(pose), others)
+    and squeezed_threads(cutout.at(pose), others) == 0
     and others.has(goal)
-    and lies_ahead(goal, cloth.at(pose), step)
+    and lies_ahead(goal, cutout.at(pose), step)
   decreases 1_000_000 - if step == 1 { pose.y } else { -pose.y }
-  claim can_slide_to_a_stop(cloth, pose, others, extent)
+  claim can_slide_to_a_stop(cutout, pose, others, extent)
 
-  if not stops_at(cloth, pose, others, extent) {
+  if not stops_at(cutout, pose, others, extent) {
     next = Pose { ..pose, y: pose.y + step }
-    moves_one_cell(cloth.at(pose), cloth.at(next), goal, step, others, extent)
-    slides_toward(cloth, next, goal, step, others, extent)
+    moves_one_cell(cutout.at(pose), cutout.at(next), goal, step, others, extent)
+    slides_toward(cutout, next, goal, step, others, extent)
   }
 }
 
@@ -157,13 +157,13 @@ proof fn moves_one_cell(
   }
 }
 
-proof fn slides_level(cloth: Cloth, pose: Pose, others: [Piece], extent: Extent) {
-  require is_table(others, extent) and has_room(extent, cloth.at(pose).shape.length)
-  require is_clear(cloth.at(pose), others)
-  require every other in others { is_beside(cloth.at(pose), other) }
-  claim can_slide_to_a_stop(cloth, pose, others, extent)
+proof fn slides_level(cutout: Cutout, pose: Pose, others: [Piece], extent: Extent) {
+  require is_table(others, extent) and has_room(extent, cutout.at(pose).shape.length)
+  require is_clear(cutout.at(pose), others)
+  require every other in others { is_beside(cutout.at(pose), other) }
+  claim can_slide_to_a_stop(cutout, pose, others, extent)
 
-  piece = cloth.at(pose)
+  piece = cutout.at(pose)
   (by_top, by_bottom) = (extent.top, extent.bottom - piece.shape.length)
   needs_the_bottom = if by_bottom < by_top {
     others.any(other => other.shape.edges.bottom)
@@ -177,15 +177,15 @@ proof fn slides_level(cloth: Cloth, pose: Pose, others: [Piece], extent: Extent)
   prove every other in others { boxes_agree(piece, other) } by { edges_go_by_boxes(piece, other) }
   prove every y in min(pose.y, rest.y)..=max(pose.y, rest.y) {
     every other in others {
-      keep_clear(cloth.at(Pose { ..pose, y }), other)
-        and is_beside(cloth.at(Pose { ..pose, y }), other)
+      keep_clear(cutout.at(Pose { ..pose, y }), other)
+        and is_beside(cutout.at(Pose { ..pose, y }), other)
     }
   } by {
-    passes_by(piece, cloth.at(Pose { ..pose, y }), y - pose.y, other)
+    passes_by(piece, cutout.at(Pose { ..pose, y }), y - pose.y, other)
   }
 
-  prove stops_at(cloth, rest, others, extent)
-  prove slides_freely(cloth, pose, rest, others)
+  prove stops_at(cutout, rest, others, extent)
+  prove slides_freely(cutout, pose, rest, others)
 }
 
 spec fn is_beside(piece: Piece, other: Piece) -> Bool {
