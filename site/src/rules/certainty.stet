@@ -10,10 +10,11 @@ import ./matching { matching_poses, slide_along_warp, stands_alone }
 import ./near_matching { nearly_matches_elsewhere }
 import ./near_rule { is_near_match }
 import ./offer_rule { are_the_offers, rests_and_differs }
-import ./piece { Cutout, Piece, Pose, have_same_colors, stripes_agree }
+import ./piece { Piece, Pose, have_same_colors, stripes_agree }
 import ./proofs/offers { only_here_is_offered }
 import ./seams { fit_closely, meet_untraced }
 import ./ticks { Tick, hold_together, is_sound_join, is_ticked }
+import ./trial { Trial, lift }
 import ./weave { Field, Repeat, find_repeat }
 
 pub type Doubt =
@@ -109,10 +110,10 @@ fn Choice.is_pinned(self) -> Bool { @places() == [@piece.pose] and not @is_near 
 fn differing_rests(piece: Piece, pieces: [Piece]) -> List<Pose> {
   claim are_rests(result, piece, pieces)
 
-  it = lift(piece, pieces) else panic("any piece can be lifted")
-  if agrees_with_all(it.cutout.at(piece.pose), it.others) { return [] }
-  extent = extent_of(it.others) else panic("it differs from some piece")
-  slide_along_warp(it.cutout, piece.pose, it.others, extent)
+  trial = lift(piece, pieces) else panic("any piece can be lifted")
+  if agrees_with_all(trial.at(piece.pose), trial.others) { return [] }
+  extent = extent_of(trial.others) else panic("it differs from some piece")
+  slide_along_warp(trial, piece.pose, extent)
 }
 
 pub spec fn is_sure_of(verdicts: [Verdict], id: u32) -> Bool {
@@ -138,11 +139,11 @@ pub spec fn has_one_place(piece: Piece, pieces: [Piece]) -> Bool {
 spec fn are_rests(rests: [Pose], piece: Piece, pieces: [Piece]) -> Bool {
   opaque
 
-  lift(piece, pieces) is some(it) and every pose: Pose {
+  lift(piece, pieces) is some(trial) and every pose: Pose {
     rests.has(pose)
       == (pose.x == piece.pose.x
         and pose.is_turned == piece.pose.is_turned
-        and rests_and_differs(it.cutout, pose, it.others))
+        and rests_and_differs(trial, pose))
   }
 }
 
@@ -150,13 +151,12 @@ spec fn are_rests(rests: [Pose], piece: Piece, pieces: [Piece]) -> Bool {
 pub proof fn one_place_is_one_offer(
   piece: Piece,
   pieces: [Piece],
-  it: Lifted,
+  trial: Trial,
   exact: [Pose],
   poses: [Pose],
 ) {
   require has_one_place(piece, pieces) and are_alternatives(exact, piece, pieces)
-  require lift(piece, pieces) == it
-    and are_the_offers(poses, exact, it.cutout, piece.pose, it.others)
+  require lift(piece, pieces) == trial and are_the_offers(poses, exact, trial)
   claim poses == [piece.pose]
 
   if are_alternatives([piece.pose], piece, pieces) and are_rests([], piece, pieces) {
@@ -166,9 +166,9 @@ pub proof fn one_place_is_one_offer(
   }
 
   prove every pose in exact { pose == piece.pose }
-  prove exact.has(piece.pose) or rests_and_differs(it.cutout, piece.pose, it.others)
+  prove exact.has(piece.pose) or rests_and_differs(trial, piece.pose)
 
-  only_here_is_offered(poses, exact, it.cutout, piece.pose, it.others)
+  only_here_is_offered(poses, exact, trial)
 }
 
 proof fn alternatives_are_unique(poses: [Pose], more: [Pose], piece: Piece, pieces: [Piece]) {
@@ -185,15 +185,14 @@ pub spec fn agree_exactly(pieces: [Piece]) -> Bool {
 spec fn has_no_near_match(piece: Piece, pieces: [Piece]) -> Bool {
   opaque
 
-  lift(piece, pieces) is some(it)
-    and every pose: Pose { not is_near_match(it.cutout, piece.pose, pose, it.others) }
+  lift(piece, pieces) is some(trial) and every pose: Pose { not is_near_match(trial, pose) }
 }
 
 fn has_near_match(piece: Piece, pieces: [Piece]) -> Bool {
   claim result == not has_no_near_match(piece, pieces)
 
-  it = lift(piece, pieces) else panic("any piece can be lifted")
-  nearly_matches_elsewhere(it.cutout, piece.pose, it.others)
+  trial = lift(piece, pieces) else panic("any piece can be lifted")
+  nearly_matches_elsewhere(trial)
 }
 
 spec fn is_held_by(piece: Piece, group: [Piece], ticks: [Tick]) -> Bool {
@@ -241,7 +240,7 @@ fn without_borders(repeat: Repeat?) -> Repeat? {
 spec fn has_nowhere_else(piece: Piece, group: [Piece], repeat: Repeat?) -> Bool {
   opaque
 
-  lift(piece, group) is some(it) and has_every_match([piece.pose], it.cutout, it.others, repeat)
+  lift(piece, group) is some(trial) and has_every_match([piece.pose], trial, repeat)
 }
 
 spec fn joins(piece: Piece, earlier: [Piece], ticks: [Tick]) -> Bool {
@@ -257,14 +256,8 @@ spec fn is_chain(order: [Piece], ticks: [Tick]) -> Bool {
 pub spec fn are_alternatives(poses: [Pose], piece: Piece, pieces: [Piece]) -> Bool {
   opaque
 
-  lift(piece, pieces) is some(it)
-    and are_the_matches_by_either(
-      poses,
-      it.cutout,
-      it.others,
-      find_repeat(it.others),
-      find_repeat(pieces),
-    )
+  lift(piece, pieces) is some(trial)
+    and are_the_matches_by_either(poses, trial, find_repeat(trial.others), find_repeat(pieces))
 }
 
 // Where one of the pieces would be offered if it were lifted, and where else it could lie by a
@@ -272,13 +265,13 @@ pub spec fn are_alternatives(poses: [Pose], piece: Piece, pieces: [Piece]) -> Bo
 fn alternatives(piece: Piece, pieces: [Piece]) -> List<Pose> {
   claim are_alternatives(result, piece, pieces)
 
-  it = lift(piece, pieces) else panic("any piece can be lifted")
-  (without_it, with_it) = (find_repeat(it.others), find_repeat(pieces))
-  poses = matching_poses(it.cutout, it.others, with_it)
+  trial = lift(piece, pieces) else panic("any piece can be lifted")
+  (without_it, with_it) = (find_repeat(trial.others), find_repeat(pieces))
+  poses = matching_poses(trial, with_it)
   if without_it == with_it { return poses }
-  more = matching_poses(it.cutout, it.others, without_it)
+  more = matching_poses(trial, without_it)
   both = union(poses, more)
-  proof matches_can_be_merged(more, poses, both, it.cutout, it.others, without_it, with_it)
+  proof matches_can_be_merged(more, poses, both, trial, without_it, with_it)
   both
 }
 
@@ -287,17 +280,6 @@ fn union(poses: [Pose], more: [Pose]) -> List<Pose> {
   claim result.all_distinct(pose => pose)
 
   Set.of(poses + more).keys()
-}
-
-pub data Lifted { cutout: Cutout, others: List<Piece> }
-
-// The result is optional only so that claims can call this (`stet doc PROVE-MORE.grows`).
-pub fn lift(piece: Piece, pieces: [Piece]) -> Lifted? {
-  claim result is some(it)
-    and it.cutout == piece.lifted().lying_at(piece.pose)
-    and it.others == without(pieces, piece.id)
-
-  Lifted { cutout: piece.lifted().lying_at(piece.pose), others: without(pieces, piece.id) }
 }
 
 fn standing_of(
@@ -455,9 +437,9 @@ fn first_loose(
 fn matches_elsewhere(piece: Piece, group: [Piece], repeat: Repeat?) -> Bool {
   claim result or has_nowhere_else(piece, group, repeat)
 
-  it = lift(piece, group) else panic("any piece can be lifted")
-  poses = matching_poses(it.cutout, it.others, repeat)
-  proof matches_can_be_added_to(poses, [piece.pose], it.cutout, it.others, repeat)
+  trial = lift(piece, group) else panic("any piece can be lifted")
+  poses = matching_poses(trial, repeat)
+  proof matches_can_be_added_to(poses, [piece.pose], trial, repeat)
   poses.any(pose => pose != piece.pose)
 }
 

@@ -3,90 +3,69 @@
 import ./extent { Extent, extent_of }
 import ./layout { are_one_cloth, keep_the_rules }
 import ./near_rule { is_clear }
-import ./piece { Cutout, Coordinate, Piece, Pose, covers, have_cells_within, have_same_colors }
+import ./piece { Coordinate, Cutout, Piece, Pose, covers, have_cells_within, have_same_colors }
+import ./trial { Trial }
 import ./weave { Repeat, follows }
 
 // Every match is listed once, and nothing else is.
-pub spec fn are_the_matches(
-  poses: [Pose],
-  cutout: Cutout,
-  others: [Piece],
-  repeat: Repeat?,
-) -> Bool {
+pub spec fn are_the_matches(poses: [Pose], trial: Trial, repeat: Repeat?) -> Bool {
   opaque
 
   poses.all_distinct(pose => pose)
-    and has_every_match(poses, cutout, others, repeat)
-    and every pose in poses { is_match(cutout, pose, others, repeat) }
+    and has_every_match(poses, trial, repeat)
+    and every pose in poses { is_match(trial, pose, repeat) }
 }
 
 pub spec fn are_the_matches_by_either(
   poses: [Pose],
-  cutout: Cutout,
-  others: [Piece],
+  trial: Trial,
   one: Repeat?,
   another: Repeat?,
 ) -> Bool {
   opaque
 
   poses.all_distinct(pose => pose)
-    and has_every_match(poses, cutout, others, one)
-    and has_every_match(poses, cutout, others, another)
-    and every pose in poses {
-      is_match(cutout, pose, others, one) or is_match(cutout, pose, others, another)
-    }
+    and has_every_match(poses, trial, one)
+    and has_every_match(poses, trial, another)
+    and every pose in poses { is_match(trial, pose, one) or is_match(trial, pose, another) }
 }
 
 // No alternative is lost by listing only resting places, since wherever else the fragment could lie
 // is one of these, slid along the warp.
-pub spec fn has_every_match(
-  poses: [Pose],
-  cutout: Cutout,
-  others: [Piece],
-  repeat: Repeat?,
-) -> Bool {
+pub spec fn has_every_match(poses: [Pose], trial: Trial, repeat: Repeat?) -> Bool {
   opaque
 
   loses_nothing = every pose: Pose {
-    if is_possible(cutout, pose, others, repeat) {
-      any rest in poses { slides_freely(cutout, pose, rest, others) }
+    if is_possible(trial.cutout, pose, trial.others, repeat) {
+      any rest in poses { slides_freely(trial.cutout, pose, rest, trial.others) }
     }
   }
 
-  (every pose: Pose {
-    poses.has(pose) or not is_match(cutout, pose, others, repeat)
-  }) and (loses_nothing or not are_one_cloth(others))
+  (every pose: Pose { poses.has(pose) or not is_match(trial, pose, repeat) })
+    and (loses_nothing or not are_one_cloth(trial.others))
 }
 
-pub proof fn matches_can_be_added_to(
-  poses: [Pose],
-  more: [Pose],
-  cutout: Cutout,
-  others: [Piece],
-  repeat: Repeat?,
-) {
-  require are_the_matches(poses, cutout, others, repeat)
-  claim if poses.all(pose => more.has(pose)) { has_every_match(more, cutout, others, repeat) }
+pub proof fn matches_can_be_added_to(poses: [Pose], more: [Pose], trial: Trial, repeat: Repeat?) {
+  require are_the_matches(poses, trial, repeat)
+  claim if poses.all(pose => more.has(pose)) { has_every_match(more, trial, repeat) }
 }
 
 pub proof fn matches_can_be_merged(
   poses: [Pose],
   more: [Pose],
   both: [Pose],
-  cutout: Cutout,
-  others: [Piece],
+  trial: Trial,
   one: Repeat?,
   another: Repeat?,
 ) {
-  require are_the_matches(poses, cutout, others, one)
-    and are_the_matches(more, cutout, others, another)
+  require are_the_matches(poses, trial, one) and are_the_matches(more, trial, another)
   require both.all_distinct(pose => pose)
     and every pose: Pose { both.has(pose) == (poses.has(pose) or more.has(pose)) }
-  claim are_the_matches_by_either(both, cutout, others, one, another)
+  claim are_the_matches_by_either(both, trial, one, another)
 }
 
-pub spec fn is_match(cutout: Cutout, pose: Pose, others: [Piece], repeat: Repeat?) -> Bool {
-  extent_of(others) is some(extent) and is_match_within(cutout, pose, others, extent, repeat)
+pub spec fn is_match(trial: Trial, pose: Pose, repeat: Repeat?) -> Bool {
+  extent_of(trial.others) is some(extent) and is_match_within(trial, pose, extent, repeat)
 }
 
 // The stripes match and no rule is broken, whether or not the fragment has come to rest.
@@ -106,15 +85,9 @@ pub spec fn slides_freely(cutout: Cutout, from: Pose, to: Pose, others: [Piece])
 }
 
 // The stripes are the same all along the warp, so they're compared at row 0.
-pub spec fn is_match_within(
-  cutout: Cutout,
-  pose: Pose,
-  others: [Piece],
-  extent: Extent,
-  repeat: Repeat?,
-) -> Bool {
-  is_borne_out(cutout.at(Pose { ..pose, y: 0 }), others, extent, repeat)
-    and is_at_rest(cutout, pose, others, extent)
+pub spec fn is_match_within(trial: Trial, pose: Pose, extent: Extent, repeat: Repeat?) -> Bool {
+  is_borne_out(trial.at(Pose { ..pose, y: 0 }), trial.others, extent, repeat)
+    and is_at_rest(trial, pose, extent)
 }
 
 pub spec fn is_borne_out(piece: Piece, others: [Piece], extent: Extent, repeat: Repeat?) -> Bool {
@@ -151,19 +124,19 @@ pub spec fn is_free(piece: Piece, others: [Piece]) -> Bool {
 }
 
 // A placed piece that's squeezed rests where it lies, and 5 mm along the warp is the same place.
-pub spec fn is_at_rest(cutout: Cutout, pose: Pose, others: [Piece], extent: Extent) -> Bool {
+pub spec fn is_at_rest(trial: Trial, pose: Pose, extent: Extent) -> Bool {
   opaque
 
-  if cutout.here is some(here)
+  if trial.here is some(here)
       and here.x == pose.x
       and here.is_turned == pose.is_turned
       and -1 <= here.y - pose.y <= 1
-      and is_clear(cutout.at(here), others)
-      and squeezed_threads(cutout.at(here), others) > 0 {
+      and is_clear(trial.at(here), trial.others)
+      and squeezed_threads(trial.at(here), trial.others) > 0 {
     return pose == here
   }
 
-  stops_at(cutout, pose, others, extent)
+  stops_at(trial.cutout, pose, trial.others, extent)
 }
 
 // Fray needs no room, but it's given as much as there is.

@@ -9,57 +9,52 @@ import ./match_rule {
   stops_at,
 }
 import ./near_rule { is_clear }
-import ./piece { Cutout, Coordinate, Piece, Pose, are_clear, come_within, covers, shared_columns }
+import ./piece { Coordinate, Cutout, Piece, Pose, are_clear, come_within, covers, shared_columns }
 import ./proofs/offers { exact_position_is_free }
 import ./proofs/sliding { can_slide_to_rest, comes_to_rest, has_room }
 import ./stripes { cells_per_cm }
+import ./trial { Trial }
 import ./weave { Repeat }
 
 const wide_stripe = 5 * cells_per_cm
 
-pub fn matching_poses(cutout: Cutout, others: [Piece], repeat: Repeat?) -> List<Pose> {
+pub fn matching_poses(trial: Trial, repeat: Repeat?) -> List<Pose> {
   // No offer clashes with a stripe, overlaps a fragment or crosses a finished edge.
   claim every pose in result {
-    every other in others { keep_the_rules(cutout.at(pose), other) }
+    every other in trial.others { keep_the_rules(trial.at(pose), other) }
   }
 
-  claim are_the_matches(result, cutout, others, repeat)
+  claim are_the_matches(result, trial, repeat)
 
-  extent = extent_of(others) else return []
-  poses = poses_one_way_up(cutout, false, others, extent, repeat)
-    + poses_one_way_up(cutout, true, others, extent, repeat)
+  extent = extent_of(trial.others) else return []
+  poses =
+    poses_one_way_up(trial, false, extent, repeat) + poses_one_way_up(trial, true, extent, repeat)
   prove every pose: Pose {
-    if are_one_cloth(others) and is_clear(cutout.at(pose), others) {
-      can_slide_to_rest(cutout, pose, others, extent)
+    if are_one_cloth(trial.others) and is_clear(trial.at(pose), trial.others) {
+      can_slide_to_rest(trial, pose, extent)
     }
   } by {
-    comes_to_rest(cutout, pose, others, extent)
+    comes_to_rest(trial, pose, extent)
   }
 
-  prove every pose in poses { is_free(cutout.at(pose), others) } by {
-    exact_position_is_free(cutout, pose, others, repeat)
+  prove every pose in poses { is_free(trial.at(pose), trial.others) } by {
+    exact_position_is_free(trial, pose, repeat)
   }
 
   poses
 }
 
-fn poses_one_way_up(
-  cutout: Cutout,
-  is_turned: Bool,
-  others: [Piece],
-  extent: Extent,
-  repeat: Repeat?,
-) -> List<Pose> {
-  proved require holds_all(extent, others) and not others.is_empty()
-  require has_room(extent, cutout.at(Pose { is_turned }).shape.length)
+fn poses_one_way_up(trial: Trial, is_turned: Bool, extent: Extent, repeat: Repeat?) -> List<Pose> {
+  proved require holds_all(extent, trial.others) and not trial.others.is_empty()
+  require has_room(extent, trial.at(Pose { is_turned }).shape.length)
   claim every pose: Pose {
     result.has(pose)
-      == (pose.is_turned == is_turned and is_match_within(cutout, pose, others, extent, repeat))
+      == (pose.is_turned == is_turned and is_match_within(trial, pose, extent, repeat))
   }
 
   claim result.all_distinct(pose => pose)
 
-  width = cutout.at(Pose { is_turned }).shape.width()
+  width = trial.at(Pose { is_turned }).shape.width()
   reach = repeat?.period() else 0
   var poses = List<Pose>()
   for x in extent.left - width - reach..extent.right + reach {
@@ -67,12 +62,12 @@ fn poses_one_way_up(
       poses.has(pose)
         == (pose.x < x
           and pose.is_turned == is_turned
-          and is_match_within(cutout, pose, others, extent, repeat))
+          and is_match_within(trial, pose, extent, repeat))
     }
 
     start = Pose { x, is_turned }
-    if lines_up(cutout.at(start), others, extent, repeat) {
-      poses.append(slide_along_warp(cutout, start, others, extent))
+    if lines_up(trial.at(start), trial.others, extent, repeat) {
+      poses.append(slide_along_warp(trial, start, extent))
     }
   }
 
@@ -80,38 +75,33 @@ fn poses_one_way_up(
 }
 
 // Each place where the fragment can rest, in the same columns and the same way up as at `start`.
-pub fn slide_along_warp(
-  cutout: Cutout,
-  start: Pose,
-  others: [Piece],
-  extent: Extent,
-) -> List<Pose> {
-  proved require holds_all(extent, others) and not others.is_empty()
+pub fn slide_along_warp(trial: Trial, start: Pose, extent: Extent) -> List<Pose> {
+  proved require holds_all(extent, trial.others) and not trial.others.is_empty()
   claim every pose: Pose {
     result.has(pose)
       == (pose.x == start.x
         and pose.is_turned == start.is_turned
-        and is_at_rest(cutout, pose, others, extent))
+        and is_at_rest(trial, pose, extent))
   }
 
   claim result.all_distinct(pose => pose)
 
   var poses = List<Pose>(), obstacle: Size = 0
-  for y in extent.top - cutout.at(start).shape.length..extent.bottom + 1 {
+  for y in extent.top - trial.at(start).shape.length..extent.bottom + 1 {
     invariant every pose: Pose {
       poses.has(pose)
         == (pose.y < y
           and pose.x == start.x
           and pose.is_turned == start.is_turned
-          and is_at_rest(cutout, pose, others, extent))
+          and is_at_rest(trial, pose, extent))
     }
 
     // What was in the way at the last row usually still is.
-    piece = cutout.at(Pose { ..start, y })
-    if not are_clear(piece, others[obstacle]) { continue }
-    match others.find_where(other => not are_clear(piece, other)) {
+    piece = trial.at(Pose { ..start, y })
+    if not are_clear(piece, trial.others[obstacle]) { continue }
+    match trial.others.find_where(other => not are_clear(piece, other)) {
       some(i) => obstacle = i
-      none => if can_rest(cutout, piece.pose, others, extent) { poses.push(piece.pose) }
+      none => if can_rest(trial, piece.pose, extent) { poses.push(piece.pose) }
     }
   }
 
@@ -147,18 +137,20 @@ fn is_one_color(piece: Piece, first: Int, end: Int) -> Bool {
   piece.shape.is_one_color(first - piece.left(), end - piece.left())
 }
 
-pub fn can_rest(cutout: Cutout, pose: Pose, others: [Piece], extent: Extent) -> Bool {
-  claim result == is_at_rest(cutout, pose, others, extent)
+pub fn can_rest(trial: Trial, pose: Pose, extent: Extent) -> Bool {
+  claim result == is_at_rest(trial, pose, extent)
 
   // Otherwise a piece that was squeezed in later would set its neighbors adrift.
-  if cutout.here is some(here)
+  if trial.here is some(here)
       and Pose { ..here, y: pose.y } == pose
       and (here.y - pose.y).abs() <= 1 {
-    placed = cutout.at(here)
-    if lies_clear(placed, others) and squeeze(placed, others) > 0 { return pose == here }
+    placed = trial.at(here)
+    if lies_clear(placed, trial.others) and squeeze(placed, trial.others) > 0 {
+      return pose == here
+    }
   }
 
-  stops(cutout, pose, others, extent)
+  stops(trial.cutout, pose, trial.others, extent)
 }
 
 fn stops(cutout: Cutout, pose: Pose, others: [Piece], extent: Extent) -> Bool {

@@ -5,7 +5,8 @@ import ./weave { find_repeat }
 const three_sides = Edges { left: true, top: true, right: true }
 
 fn poses_of(rows: [Str], others: [Piece], edges: Edges = Edges {}) -> List<Pose> {
-  matching_poses(Cutout(9, sketch(rows, edges: edges)), others, find_repeat(others))
+  trial = Trial { cutout: Cutout(9, sketch(rows, edges: edges)), others }
+  matching_poses(trial, find_repeat(others))
 }
 
 expect poses_of(["RG"], []).is_empty()

@@ -7,6 +7,7 @@ import ./piece { Cutout, Piece, Pose }
 import ./shape { Edges }
 import ./sketches { dye_of, sketch }
 import ./stripes { Dye }
+import ./trial { Trial }
 import ./weave { Field, Repeat, find_repeat }
 
 // The first reads the same either way up, and the last is plain.
@@ -15,6 +16,8 @@ const patterns: List<Text> = ["RGIG", "RGI", "RG", "RRRG", "RRGICCG", "R"]
 data Scrap { rows: List<Text>, edges: Edges }
 
 fn Scrap.cutout(self) -> Cutout { Cutout(0, sketch(@rows.map(row => row[..]), edges: @edges)) }
+
+fn Scrap.among(self, others: [Piece]) -> Trial { Trial { cutout: @cutout(), others } }
 
 // One row and one column are whole, and the rest may have holes.
 fn random_scrap(
@@ -254,8 +257,7 @@ test "the repeat and the offers are just those of the model" (seed: u64) {
     // Small tables often show no repeat, so the true one is tried too.
     woven = Repeat { origin: 0, dyes: pattern.bytes.map(dye_of) }
     for repeat in [found, some(woven)] {
-      expect matching_poses(moving.cutout(), pieces, repeat)
-        == model_offers(moving, patches, repeat)
+      expect matching_poses(moving.among(pieces), repeat) == model_offers(moving, patches, repeat)
     }
   }
 }
@@ -265,7 +267,7 @@ test "across a wide plain stripe, the offers are just those of the model" (seed:
   pattern = "GI" + "R".repeat(8 + dice.below(9)) + ["IG", "CC"][dice.below(2)]
   placed = random_scrap(edit dice, pattern, 0, false, least_width: 11)
   moving = random_scrap(edit dice, pattern, pattern.size - 12, false, least_width: 11)
-  expect matching_poses(moving.cutout(), [placed.cutout().at(Pose {})], none)
+  expect matching_poses(moving.among([placed.cutout().at(Pose {})]), none)
     == model_offers(moving, [patch_of(placed, Pose {})], none)
 }
 
@@ -304,6 +306,6 @@ test "whatever the borders, the repeat and the offers are just those of the mode
     expect find_repeat(pieces) == found
 
     moving = random_scrap(edit dice, pattern, dice.below(7), false)
-    expect matching_poses(moving.cutout(), pieces, found) == model_offers(moving, patches, found)
+    expect matching_poses(moving.among(pieces), found) == model_offers(moving, patches, found)
   }
 }

@@ -7,36 +7,32 @@ import ./near_rule { is_clear, is_near_match, is_nearly_borne_out }
 import ./offer_rule { is_near_position }
 import ./piece { Cutout, Piece, Pose }
 import ./proofs/sliding { has_room, is_clear_nearby }
+import ./trial { Trial }
 
-pub fn near_poses(cutout: Cutout, others: [Piece]) -> List<Pose> {
-  claim every pose: Pose { result.has(pose) == is_near_position(cutout, pose, others) }
+pub fn near_poses(trial: Trial) -> List<Pose> {
+  claim every pose: Pose { result.has(pose) == is_near_position(trial, pose) }
 
-  extent = extent_of(others) else return []
-  near_poses_one_way_up(cutout, false, others, extent)
-    + near_poses_one_way_up(cutout, true, others, extent)
+  extent = extent_of(trial.others) else return []
+  near_poses_one_way_up(trial, false, extent) + near_poses_one_way_up(trial, true, extent)
 }
 
-fn near_poses_one_way_up(
-  cutout: Cutout,
-  is_turned: Bool,
-  others: [Piece],
-  extent: Extent,
-) -> List<Pose> {
-  proved require extent_of(others) == extent
+fn near_poses_one_way_up(trial: Trial, is_turned: Bool, extent: Extent) -> List<Pose> {
+  proved require extent_of(trial.others) == extent
   claim every pose: Pose {
-    result.has(pose) == (pose.is_turned == is_turned and is_near_position(cutout, pose, others))
+    result.has(pose) == (pose.is_turned == is_turned and is_near_position(trial, pose))
   }
 
   var poses = List<Pose>()
-  for x in extent.left - cutout.at(Pose { is_turned }).shape.width()..extent.right {
+  for x in extent.left - trial.at(Pose { is_turned }).shape.width()..extent.right {
     invariant every pose: Pose {
       poses.has(pose)
-        == (pose.x < x and pose.is_turned == is_turned and is_near_position(cutout, pose, others))
+        == (pose.x < x and pose.is_turned == is_turned and is_near_position(trial, pose))
     }
 
     start = Pose { x, is_turned }
-    if not agrees_with_all(cutout.at(start), others) and nearly_lines_up(cutout.at(start), others) {
-      poses.append(slide_along_warp(cutout, start, others, extent))
+    if not agrees_with_all(trial.at(start), trial.others)
+        and nearly_lines_up(trial.at(start), trial.others) {
+      poses.append(slide_along_warp(trial, start, extent))
     }
   }
 
@@ -44,34 +40,29 @@ fn near_poses_one_way_up(
 }
 
 // A near match counts against certainty, whether or not it's offered.
-pub fn nearly_matches_elsewhere(cutout: Cutout, here: Pose, others: [Piece]) -> Bool {
-  claim result == any pose: Pose { is_near_match(cutout, here, pose, others) }
+pub fn nearly_matches_elsewhere(trial: Trial) -> Bool {
+  claim result == any pose: Pose { is_near_match(trial, pose) }
 
-  extent = extent_of(others) else return false
-  nearly_matches_one_way_up(cutout, here, false, others, extent)
-    or nearly_matches_one_way_up(cutout, here, true, others, extent)
+  extent = extent_of(trial.others) else return false
+  nearly_matches_one_way_up(trial, false, extent) or nearly_matches_one_way_up(trial, true, extent)
 }
 
-fn nearly_matches_one_way_up(
-  cutout: Cutout,
-  here: Pose,
-  is_turned: Bool,
-  others: [Piece],
-  extent: Extent,
-) -> Bool {
-  proved require holds_all(extent, others) and not others.is_empty()
-  claim result == any pose: Pose {
-    pose.is_turned == is_turned and is_near_match(cutout, here, pose, others)
-  }
+fn nearly_matches_one_way_up(trial: Trial, is_turned: Bool, extent: Extent) -> Bool {
+  proved require holds_all(extent, trial.others) and not trial.others.is_empty()
+  claim result == any pose: Pose { pose.is_turned == is_turned and is_near_match(trial, pose) }
 
-  for x in extent.left - cutout.at(Pose { is_turned }).shape.width()..extent.right {
+  for x in extent.left - trial.at(Pose { is_turned }).shape.width()..extent.right {
     invariant every pose: Pose {
-      not (pose.x < x and pose.is_turned == is_turned and is_near_match(cutout, here, pose, others))
+      not (pose.x < x and pose.is_turned == is_turned and is_near_match(trial, pose))
     }
 
-    if is_turned == here.is_turned and (x - here.x).abs() <= slack { continue }
+    if trial.here is some(here) and is_turned == here.is_turned and (x - here.x).abs() <= slack {
+      continue
+    }
+
     start = Pose { x, is_turned }
-    if nearly_lines_up(cutout.at(start), others) and finds_room(cutout, start, others, extent) {
+    if nearly_lines_up(trial.at(start), trial.others)
+        and finds_room(trial.cutout, start, trial.others, extent) {
       return true
     }
   }

@@ -13,6 +13,7 @@ import ./sketches { laid }
 import ./stripes { Dye }
 import ./survey { Entry, Survey }
 import ./torn { random_study }
+import ./trial { Trial, lift }
 
 // Each stripe's color and first column, between two columns of the table.
 fn stripes_between(piece: Piece, first: Int, end: Int) -> List<(Dye, Int)> {
@@ -116,7 +117,7 @@ fn model_difference(piece: Piece, others: [Piece]) -> Int {
 
 // Coming to rest is the same as for an exact position, which model.tests checks.
 fn rests(cutout: Cutout, pose: Pose, others: [Piece]) -> Bool {
-  extent_of(others) is some(extent) and can_rest(cutout, pose, others, extent)
+  extent_of(others) is some(extent) and can_rest(Trial { cutout, others }, pose, extent)
 }
 
 fn model_near_positions(cutout: Cutout, others: [Piece]) -> List<Pose> {
@@ -199,8 +200,7 @@ test "where a piece is firm, neither it nor the reference has a near match" (see
 test "a piece has a near match just where the model says so" (seed: u64) {
   pieces = if each(false, true) { uneven_strips(seed) } else { random_study(seed).layout().pieces }
   for piece in pieces {
-    expect nearly_matches_elsewhere(piece.lifted(), piece.pose, without(pieces, piece.id))
-      == model_has_near_match(piece, pieces)
+    expect lift(piece, pieces).map(nearly_matches_elsewhere) == model_has_near_match(piece, pieces)
   }
 }
 

@@ -1,13 +1,14 @@
 // What counts as a near match. It calls none of the code in near_matching.stet or
 // likeness.stet, which is proved to agree with it.
-import ./piece { Cutout, Piece, Pose, keep_clear }
+import ./piece { Piece, Pose, keep_clear }
+import ./trial { Trial }
 
-// A fragment that lies at `here` could lie at `pose`, if its stripes had shrunk or stretched a
-// little.
-pub spec fn is_near_match(cutout: Cutout, here: Pose, pose: Pose, others: [Piece]) -> Bool {
-  (pose.is_turned != here.is_turned or not -1 <= pose.x - here.x <= 1)
-    and is_nearly_borne_out(cutout.at(Pose { ..pose, y: 0 }), others)
-    and is_clear(cutout.at(pose), others)
+// The fragment could lie at `pose`, which is over 5 mm across from where it does or the other way
+// up, if its stripes had shrunk or stretched a little.
+pub spec fn is_near_match(trial: Trial, pose: Pose) -> Bool {
+  not (trial.here is some(here) and pose.is_turned == here.is_turned and -1 <= pose.x - here.x <= 1)
+    and is_nearly_borne_out(trial.at(Pose { ..pose, y: 0 }), trial.others)
+    and is_clear(trial.at(pose), trial.others)
 }
 
 pub spec fn is_clear(piece: Piece, others: [Piece]) -> Bool {

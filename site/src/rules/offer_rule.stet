@@ -3,62 +3,50 @@
 import ./extent { extent_of }
 import ./match_rule { is_at_rest }
 import ./near_rule { is_nearly_borne_out }
-import ./piece { Cutout, Piece, Pose, have_same_colors }
+import ./piece { Piece, Pose, have_same_colors }
+import ./trial { Trial }
 
-// `exact` are the fragment's exact positions, and `here` is where it lies, if it's placed.
-pub spec fn are_the_offers(
-  poses: [Pose],
-  exact: [Pose],
-  cutout: Cutout,
-  here: Pose?,
-  others: [Piece],
-) -> Bool {
+// `exact` are the fragment's exact positions.
+pub spec fn are_the_offers(poses: [Pose], exact: [Pose], trial: Trial) -> Bool {
   opaque
 
   poses.all_distinct(pose => pose) and every pose: Pose {
     poses.has(pose)
       == (exact.has(pose)
-        or is_kept(cutout, pose, here, others)
-        or (is_near_position(cutout, pose, others)
-          and not is_left_out(cutout, pose, exact, here, others)))
+        or is_kept(trial, pose)
+        or (is_near_position(trial, pose) and not is_left_out(trial, pose, exact)))
   }
 }
 
-pub spec fn is_near_position(cutout: Cutout, pose: Pose, others: [Piece]) -> Bool {
+pub spec fn is_near_position(trial: Trial, pose: Pose) -> Bool {
   opaque
 
-  is_nearly_borne_out(cutout.at(Pose { ..pose, y: 0 }), others)
-    and rests_and_differs(cutout, pose, others)
+  is_nearly_borne_out(trial.at(Pose { ..pose, y: 0 }), trial.others)
+    and rests_and_differs(trial, pose)
 }
 
 // A placed piece needn't share a change of color, since another may have come to differ from it.
-pub spec fn is_kept(cutout: Cutout, pose: Pose, here: Pose?, others: [Piece]) -> Bool {
-  here == pose and rests_and_differs(cutout, pose, others)
+pub spec fn is_kept(trial: Trial, pose: Pose) -> Bool {
+  trial.here == pose and rests_and_differs(trial, pose)
 }
 
-pub spec fn rests_and_differs(cutout: Cutout, pose: Pose, others: [Piece]) -> Bool {
+pub spec fn rests_and_differs(trial: Trial, pose: Pose) -> Bool {
   opaque
 
-  extent_of(others) is some(extent)
-    and is_at_rest(cutout, pose, others, extent)
-    and any other in others { not have_same_colors(cutout.at(pose), other) }
+  extent_of(trial.others) is some(extent)
+    and is_at_rest(trial, pose, extent)
+    and any other in trial.others { not have_same_colors(trial.at(pose), other) }
 }
 
 // One place is one offer.
-pub spec fn is_left_out(
-  cutout: Cutout,
-  pose: Pose,
-  exact: [Pose],
-  here: Pose?,
-  others: [Piece],
-) -> Bool {
+pub spec fn is_left_out(trial: Trial, pose: Pose, exact: [Pose]) -> Bool {
   any rival: Pose {
     rival.is_turned == pose.is_turned
       and (rival.x == pose.x - 1 or rival.x == pose.x + 1)
       and (exact.has(rival)
-        or is_kept(cutout, rival, here, others)
-        or (is_near_position(cutout, rival, others)
-          and is_closer(cutout.at(rival), cutout.at(pose), others)))
+        or is_kept(trial, rival)
+        or (is_near_position(trial, rival)
+          and is_closer(trial.at(rival), trial.at(pose), trial.others)))
   }
 }
 

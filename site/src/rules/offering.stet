@@ -8,30 +8,30 @@ import ./near_matching { near_poses }
 import ./offer_rule { are_the_offers, is_closer, is_kept, is_left_out, rests_and_differs }
 import ./piece { Cutout, Piece, Pose }
 import ./proofs/offers { near_position_is_free }
+import ./trial { Trial }
 
-// `here` is where the fragment lies, if it's placed.
-pub fn with_near_poses(exact: [Pose], cutout: Cutout, here: Pose?, others: [Piece]) -> List<Pose> {
-  claim are_the_offers(result, exact, cutout, here, others)
+pub fn with_near_poses(exact: [Pose], trial: Trial) -> List<Pose> {
+  claim are_the_offers(result, exact, trial)
 
   // No near offer is over 5 mm out, overlaps a fragment or crosses a finished edge.
   claim every pose in result {
-    exact.has(pose) or here == pose or is_free(cutout.at(pose), others)
+    exact.has(pose) or trial.here == pose or is_free(trial.at(pose), trial.others)
   }
 
   var always: List<Pose> = exact
-  if here is some(pose) and lies_near(cutout, pose, others) { always.push(pose) }
-  near = near_poses(cutout, others)
-  prove every pose in near { is_free(cutout.at(pose), others) } by {
-    near_position_is_free(cutout, pose, others)
+  if trial.here is some(pose) and lies_near(trial, pose) { always.push(pose) }
+  near = near_poses(trial)
+  prove every pose in near { is_free(trial.at(pose), trial.others) } by {
+    near_position_is_free(trial, pose)
   }
 
-  best = near.filter(pose => not is_outdone(cutout, pose, always, near, others))
+  best = near.filter(pose => not is_outdone(trial.cutout, pose, always, near, trial.others))
   prove every pose: Pose {
-    always.has(pose) == (exact.has(pose) or is_kept(cutout, pose, here, others))
+    always.has(pose) == (exact.has(pose) or is_kept(trial, pose))
   }
 
   prove every pose in near {
-    is_outdone(cutout, pose, always, near, others) == is_left_out(cutout, pose, exact, here, others)
+    is_outdone(trial.cutout, pose, always, near, trial.others) == is_left_out(trial, pose, exact)
   }
 
   Set.of(always + best).keys()
@@ -43,11 +43,11 @@ fn is_outdone(cutout: Cutout, pose: Pose, always: [Pose], near: [Pose], others: 
   })
 }
 
-fn lies_near(cutout: Cutout, pose: Pose, others: [Piece]) -> Bool {
-  claim result == rests_and_differs(cutout, pose, others)
+fn lies_near(trial: Trial, pose: Pose) -> Bool {
+  claim result == rests_and_differs(trial, pose)
 
-  extent = extent_of(others) else return false
-  not agrees_with_all(cutout.at(pose), others) and can_rest(cutout, pose, others, extent)
+  extent = extent_of(trial.others) else return false
+  not agrees_with_all(trial.at(pose), trial.others) and can_rest(trial, pose, extent)
 }
 
 fn are_side_by_side(a: Pose, b: Pose) -> Bool {

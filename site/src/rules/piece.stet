@@ -13,12 +13,11 @@ pub Pose is Json
 pub data Placement { id: u32, pose: Pose }
 
 // A fragment that's ready to be laid down either way up. The many pieces that a search tries all
-// share its two shapes. `here` is where it lies, if it's placed and is being tried elsewhere.
+// share its two shapes.
 pub type Cutout {
   pub readonly key id: u32,
   pub readonly upright: Frozen<Shape>,
   pub readonly turned: Frozen<Shape>,
-  pub readonly here: Pose? = none,
 }
   claim @upright.fills_its_box() and @turned.fills_its_box()
 
@@ -27,8 +26,6 @@ pub fn Cutout.new(id: u32, shape: Shape) -> Cutout {
 
   Cutout { id, upright: Frozen.of(shape), turned: Frozen.of(shape.turned()) }
 }
-
-pub fn Cutout.lying_at(self, here: Pose) -> Cutout { Cutout { ..self, here } }
 
 pub type Piece {
   pub readonly key id: u32,

@@ -8,6 +8,7 @@ import ./offering { with_near_poses }
 import ./piece { Cutout, Piece, Pose }
 import ./seams { seam_length }
 import ./survey { Offer, Survey, offers_of }
+import ./trial { Trial }
 import ./weave { Repeat, find_repeat }
 
 // What an attempt looks for first, when it chooses its next piece.
@@ -92,8 +93,9 @@ fn next_piece(attempt: Attempt, cutouts: [Cutout]) -> Piece? {
 fn offers_for(cutout: Cutout, placed: [Piece], repeat: Repeat?) -> List<Offer> {
   claim every offer in result { offer.piece.id == cutout.id and is_free(offer.piece, placed) }
 
-  exact = matching_poses(cutout, placed, repeat)
-  offers_of(cutout, with_near_poses(exact, cutout, none, placed), placed)
+  trial = Trial { cutout, others: placed }
+  exact = matching_poses(trial, repeat)
+  offers_of(cutout, with_near_poses(exact, trial), placed)
 }
 
 fn rank(offer: Offer, aim: Aim) -> (Int, Int) {

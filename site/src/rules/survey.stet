@@ -1,7 +1,7 @@
 // All that the page says about a study, worked out afresh from its records after each change.
 import ./certainty {
-  Lifted, Standing, Verdict, are_alternatives, firm_pieces_are_traced, has_one_place, is_sure_of,
-  judge, lift, one_place_is_one_offer, stand_without_guesses, stay_put,
+  Standing, Verdict, are_alternatives, firm_pieces_are_traced, has_one_place, is_sure_of, judge,
+  one_place_is_one_offer, stand_without_guesses, stay_put,
 }
 import ./extent { Extent, box_of, extent_of, holds_all, is_tight }
 import ./layout { all_keep_the_rules, are_one_cloth, has_id, keep_the_rules }
@@ -15,6 +15,7 @@ import ./proofs/offers { exact_position_is_free, offers_can_be_sorted, placed_pi
 import ./seams { edges_fit, fit_closely, meet_untraced, seam_length }
 import ./study { Study }
 import ./ticks { Tick, can_be_ticked, have_a_box, is_ticked }
+import ./trial { Trial, lift }
 import ./weave { Repeat, find_repeat }
 
 pub data Offer {
@@ -83,23 +84,18 @@ spec fn is_true_to(entry: Entry, pieces: [Piece]) -> Bool {
 
   match entry.placed {
     none => not has_id(pieces, entry.id) and any exact: List<Pose> {
-      are_the_matches(exact, entry.cutout, pieces, find_repeat(pieces))
-        and are_the_offers(poses_of(entry.offers), exact, entry.cutout, none, pieces)
+      trial = Trial { cutout: entry.cutout, others: pieces }
+      are_the_matches(exact, trial, find_repeat(pieces))
+        and are_the_offers(poses_of(entry.offers), exact, trial)
     }
     some(it) => pieces.has(it.piece)
       and it.piece == entry.cutout.at(it.piece.pose)
       and if it.standing == :reference {
         it.piece == pieces[0] and entry.offers.size == 0
       } else {
-        lift(it.piece, pieces) is some(lifted) and any exact: List<Pose> {
+        lift(it.piece, pieces) is some(trial) and any exact: List<Pose> {
           are_alternatives(exact, it.piece, pieces)
-            and are_the_offers(
-              poses_of(entry.offers),
-              exact,
-              lifted.cutout,
-              it.piece.pose,
-              lifted.others,
-            )
+            and are_the_offers(poses_of(entry.offers), exact, trial)
         }
       }
   }
@@ -192,10 +188,11 @@ fn entry_in_tray(name: Str, cutout: Cutout, pieces: [Piece], repeat: Repeat?) ->
   claim result.cutout == cutout and is_true_to(result, pieces) and offers_are_free(result, pieces)
   claim result.placed is none
 
-  exact = matching_poses(cutout, pieces, repeat)
-  poses = with_near_poses(exact, cutout, none, pieces)
+  trial = Trial { cutout, others: pieces }
+  exact = matching_poses(trial, repeat)
+  poses = with_near_poses(exact, trial)
   offers = offers_of(cutout, poses, pieces)
-  proof offers_can_be_sorted(poses, poses_of(offers), exact, cutout, none, pieces)
+  proof offers_can_be_sorted(poses, poses_of(offers), exact, trial)
   Entry { id: cutout.id, name, cutout, placed: none, offers }
 }
 
@@ -215,30 +212,30 @@ fn entry_on_table(name: Str, cutout: Cutout, verdict: Verdict, pieces: [Piece]) 
   }
 
   Verdict { piece, standing, poses: exact, .. } = verdict
-  it = lift(piece, pieces) else panic("any piece can be lifted")
-  poses = with_near_poses(exact, it.cutout, piece.pose, it.others)
-  offers = offers_of(cutout, poses, it.others)
-  proof offers_can_be_sorted(poses, poses_of(offers), exact, it.cutout, piece.pose, it.others)
+  trial = lift(piece, pieces) else panic("any piece can be lifted")
+  poses = with_near_poses(exact, trial)
+  offers = offers_of(cutout, poses, trial.others)
+  proof offers_can_be_sorted(poses, poses_of(offers), exact, trial)
   proof placed_piece_is_free(piece, pieces)
-  proof alternatives_are_free(exact, piece, pieces, it)
-  prove is_free(it.cutout.at(piece.pose), it.others)
-  prove every pose in poses { is_free(cutout.at(pose), it.others) }
-  prove every offer in offers { is_free(offer.piece, it.others) }
-  prove every other in pieces { other.id == cutout.id or it.others.has(other) }
+  proof alternatives_are_free(exact, piece, pieces, trial)
+  prove is_free(piece, trial.others)
+  prove every pose in poses { is_free(cutout.at(pose), trial.others) }
+  prove every offer in offers { is_free(offer.piece, trial.others) }
+  prove every other in pieces { other.id == cutout.id or trial.others.has(other) }
   prove if standing == :firm { poses_of(offers) == [piece.pose] } by {
-    one_place_is_one_offer(piece, pieces, it, exact, poses_of(offers))
+    one_place_is_one_offer(piece, pieces, trial, exact, poses_of(offers))
   }
 
   Entry { id: cutout.id, name, cutout, placed, offers }
 }
 
-proof fn alternatives_are_free(exact: [Pose], piece: Piece, pieces: [Piece], it: Lifted) {
-  require are_alternatives(exact, piece, pieces) and lift(piece, pieces) == it
-  claim every pose in exact { is_free(it.cutout.at(pose), it.others) }
+proof fn alternatives_are_free(exact: [Pose], piece: Piece, pieces: [Piece], trial: Trial) {
+  require are_alternatives(exact, piece, pieces) and lift(piece, pieces) == trial
+  claim every pose in exact { is_free(trial.at(pose), trial.others) }
 
-  prove every pose in exact { is_free(it.cutout.at(pose), it.others) } by {
-    exact_position_is_free(it.cutout, pose, it.others, find_repeat(it.others))
-    exact_position_is_free(it.cutout, pose, it.others, find_repeat(pieces))
+  prove every pose in exact { is_free(trial.at(pose), trial.others) } by {
+    exact_position_is_free(trial, pose, find_repeat(trial.others))
+    exact_position_is_free(trial, pose, find_repeat(pieces))
   }
 }
 

@@ -7,9 +7,10 @@ import ../match_rule {
 }
 import ../near_rule { is_clear }
 import ../piece {
-  Cutout, Coordinate, Piece, Pose, covers, has_no_cell_beyond, have_cells_within, keep_clear,
+  Coordinate, Cutout, Piece, Pose, covers, has_no_cell_beyond, have_cells_within, keep_clear,
   reaches_each_side, share_only_fray,
 }
+import ../trial { Trial }
 
 spec fn is_table(others: [Piece], extent: Extent) -> Bool {
   are_one_cloth(others) and holds_all(extent, others) and is_tight(extent, others)
@@ -20,25 +21,27 @@ pub fn has_room(extent: Extent, length: Int) -> Bool {
   -1_000_000 <= extent.top - length and extent.bottom <= 1_000_000
 }
 
-pub spec fn can_slide_to_rest(cutout: Cutout, pose: Pose, others: [Piece], extent: Extent) -> Bool {
+pub spec fn can_slide_to_rest(trial: Trial, pose: Pose, extent: Extent) -> Bool {
   any rest: Pose {
-    is_at_rest(cutout, rest, others, extent) and slides_freely(cutout, pose, rest, others)
+    is_at_rest(trial, rest, extent) and slides_freely(trial.cutout, pose, rest, trial.others)
   }
 }
 
-pub proof fn comes_to_rest(cutout: Cutout, pose: Pose, others: [Piece], extent: Extent) {
-  require is_table(others, extent) and has_room(extent, cutout.at(pose).shape.length)
-  require is_clear(cutout.at(pose), others)
-  claim can_slide_to_rest(cutout, pose, others, extent)
+pub proof fn comes_to_rest(trial: Trial, pose: Pose, extent: Extent) {
+  require is_table(trial.others, extent) and has_room(extent, trial.at(pose).shape.length)
+  require is_clear(trial.at(pose), trial.others)
+  claim can_slide_to_rest(trial, pose, extent)
 
-  comes_to_a_stop(cutout, pose, others, extent)
+  comes_to_a_stop(trial.cutout, pose, trial.others, extent)
   prove every stop: Pose {
-    if stops_at(cutout, stop, others, extent) and slides_freely(cutout, pose, stop, others) {
-      can_slide_to_rest(cutout, pose, others, extent)
+    if stops_at(trial.cutout, stop, trial.others, extent)
+        and slides_freely(trial.cutout, pose, stop, trial.others) {
+      can_slide_to_rest(trial, pose, extent)
     }
   } by {
-    if cutout.here is some(here) and not is_at_rest(cutout, stop, others, extent) {
-      prove is_at_rest(cutout, here, others, extent) and slides_freely(cutout, pose, here, others)
+    if trial.here is some(here) and not is_at_rest(trial, stop, extent) {
+      prove is_at_rest(trial, here, extent)
+        and slides_freely(trial.cutout, pose, here, trial.others)
     }
   }
 }
