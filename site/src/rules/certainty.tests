@@ -1,4 +1,4 @@
-import ./piece { Cutout }
+import ./piece { Cutout, stripes_agree }
 import ./sample
 import ./shape { Edges, Shape }
 import ./sketches { laid }

@@ -1,9 +1,7 @@
 // All that the page says about a study, worked out afresh from its records after each change.
-import ./certainty {
-  Standing, Verdict, are_alternatives, firm_pieces_are_traced, has_one_place, is_sure_of, judge,
-  one_place_is_one_offer, stand_without_guesses, stay_put,
-}
+import ./certainty { Standing, Verdict, is_sure_of, judge }
 import ./extent { Extent, box_of, extent_of, holds_all, is_tight }
+import ./firm_rule { are_alternatives, has_one_place, stand_without_guesses, stay_put }
 import ./layout { all_keep_the_rules, are_one_cloth, has_id, keep_the_rules }
 import ./likeness { difference, differing_threads, pieces_unlike }
 import ./match_rule { are_the_matches, is_free }
@@ -11,6 +9,7 @@ import ./matching { matching_poses, stands_alone }
 import ./offer_rule { are_the_offers, is_unlike_at, unlike_threads }
 import ./offering { with_near_poses }
 import ./piece { Cutout, Piece, Pose, have_same_colors }
+import ./proofs/firmness { firm_pieces_are_traced, one_place_is_one_offer }
 import ./proofs/offers { exact_position_is_free, offers_can_be_sorted, placed_piece_is_free }
 import ./seams { edges_fit, fit_closely, meet_untraced, seam_length }
 import ./study { Study }

@@ -63,6 +63,14 @@ pub fn Repeat.period(self) -> Int { @dyes.size }
 
 pub fn Repeat.dye_at(self, x: Int) -> Dye { @dyes[(x - @origin).floor_mod(@period())] }
 
+// It's for when a border may be a guess's, and so mustn't rule a position out.
+pub fn without_borders(repeat: Repeat?) -> Repeat? {
+  claim result?.origin == repeat?.origin and result?.dyes == repeat?.dyes
+  claim if result is some(it) { it.field == Field {} }
+
+  repeat.map(it => Repeat { ..it, field: Field {} })
+}
+
 spec fn is_in_field(x: Int, field: Field) -> Bool {
   (if field.left is some(first) { first <= x }) and (if field.right is some(end) { x < end })
 }
