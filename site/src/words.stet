@@ -92,7 +92,7 @@ pub fn advice(entry: Entry, survey: Survey) -> Text {
   }
 }
 
-fn is_firm_by_eye(entry: Entry) -> Bool { entry.placed?.is_by_eye == true }
+fn is_firm_by_eye(entry: Entry) -> Bool { entry.placed?.is_firm_by_tick == true }
 
 // Near positions don't match equally well, so they're counted apart.
 fn near_advice(entry: Entry, unlike: [Text]) -> Text {

@@ -1,7 +1,7 @@
 // Where else a placed piece could lie, if it were lifted.
 import ./extent { extent_of }
 import ./firm_rule {
-  are_alternatives, are_rests, has_no_near_match, has_nowhere_else, has_one_place,
+  are_alternatives, are_rests, has_no_near_match, has_nowhere_else, has_one_exact_or_near_position,
 }
 import ./likeness { agrees_with_all }
 import ./match_rule { matches_can_be_added_to, matches_can_be_merged }
@@ -11,25 +11,26 @@ import ./piece { Piece, Pose }
 import ./trial { lift }
 import ./weave { Repeat, find_repeat }
 
-// Where a piece could lie, with all the others where they are. `poses` are its exact positions. If
-// it differs from another piece, none of those is on its own threads, and `rests` stand in for
-// them.
-pub data Choice { piece: Piece, poses: List<Pose>, rests: List<Pose>, is_near: Bool }
+// Where a piece could lie, with all the others where they are. If it differs from another piece,
+// none of its `exact` positions is on its own threads, and `rests` stand in for them.
+pub data Choice { piece: Piece, exact: List<Pose>, rests: List<Pose>, nearly_matches: Bool }
 
 pub fn choice_for(piece: Piece, pieces: [Piece]) -> Choice {
-  claim result.piece == piece and are_alternatives(result.poses, piece, pieces)
-  claim if result.is_pinned() { has_one_place(piece, pieces) }
+  claim result.piece == piece and are_alternatives(result.exact, piece, pieces)
+  claim if result.has_no_alternative() { has_one_exact_or_near_position(piece, pieces) }
 
-  poses = alternatives(piece, pieces)
+  exact = alternatives(piece, pieces)
 
   // Among several positions, a near match would add no doubt.
-  is_near = poses.size <= 1 and has_near_match(piece, pieces)
-  Choice { piece, poses, rests: differing_rests(piece, pieces), is_near }
+  nearly_matches = exact.size <= 1 and has_near_match(piece, pieces)
+  Choice { piece, exact, rests: differing_rests(piece, pieces), nearly_matches }
 }
 
-pub fn Choice.places(self) -> List<Pose> { @poses + @rests }
+pub fn Choice.places(self) -> List<Pose> { @exact + @rests }
 
-pub fn Choice.is_pinned(self) -> Bool { @places() == [@piece.pose] and not @is_near }
+pub fn Choice.has_no_alternative(self) -> Bool {
+  @places() == [@piece.pose] and not @nearly_matches
+}
 
 // Where one of the pieces would be offered if it were lifted, and where else it could lie by a
 // repeat that it reveals itself.

@@ -3,7 +3,7 @@ import ./alternatives { Choice, choice_for }
 import ./bands { Band, could_slip, find_bands }
 import ./firm_group { owed_to_ticks, senior_group }
 import ./firm_rule {
-  agree_exactly, are_alternatives, has_one_place, stand_without_guesses, stay_put,
+  agree_exactly, are_alternatives, has_one_exact_or_near_position, stand_without_guesses, stay_put,
 }
 import ./layout { has_id, without }
 import ./likeness { agrees_with_all }
@@ -29,22 +29,22 @@ pub type Doubt =
 // The reference is the first piece. It isn't called firm, since it has nothing to be joined to.
 pub type Standing = reference | firm | guess(Doubt)
 
-// `poses` are the piece's exact positions. `is_by_eye` says that it's firm thanks to a tick.
-pub data Verdict { piece: Piece, standing: Standing, poses: List<Pose>, is_by_eye: Bool }
+// `exact` are the piece's exact positions.
+pub data Placed { piece: Piece, standing: Standing, exact: List<Pose>, is_firm_by_tick: Bool }
 
-pub fn judge(pieces: [Piece], ticks: [Tick]) -> List<Verdict> {
+pub fn judge(pieces: [Piece], ticks: [Tick]) -> List<Placed> {
   proved require pieces.all_distinct(piece => piece.id)
-  claim result.map(verdict => verdict.piece) == pieces
-  claim every i, verdict in result { (verdict.standing == :reference) == (i == 0) }
-  claim every verdict in result { are_alternatives(verdict.poses, verdict.piece, pieces) }
+  claim result.map(placed => placed.piece) == pieces
+  claim every i, placed in result { (placed.standing == :reference) == (i == 0) }
+  claim every placed in result { are_alternatives(placed.exact, placed.piece, pieces) }
 
-  claim every verdict in result {
-    if verdict.standing == :firm { has_one_place(verdict.piece, pieces) }
+  claim every placed in result {
+    if placed.standing == :firm { has_one_exact_or_near_position(placed.piece, pieces) }
   }
 
   // A join has two sides, and being laid first doesn't settle where a fragment belongs.
-  claim every verdict in result {
-    if verdict.standing == :firm { has_one_place(pieces[0], pieces) }
+  claim every placed in result {
+    if placed.standing == :firm { has_one_exact_or_near_position(pieces[0], pieces) }
   }
 
   claim agree_exactly(pieces.filter(piece => is_sure_of(result, piece.id)))
@@ -55,35 +55,32 @@ pub fn judge(pieces: [Piece], ticks: [Tick]) -> List<Verdict> {
 
   if pieces.is_empty() { return [] }
   choices = pieces.map(piece => choice_for(piece, pieces))
-  is_anchored = choices[0].is_pinned()
-  pinned = choices[1..].filter(choice => is_anchored and choice.is_pinned())
-  candidates = pinned.map(choice => choice.piece)
+  is_anchored = choices[0].has_no_alternative()
+  settled = choices[1..].filter(choice => is_anchored and choice.has_no_alternative())
+  candidates = settled.map(choice => choice.piece)
   firm = senior_group(pieces, candidates, ticks)
-  by_eye = owed_to_ticks(pieces, candidates, firm, ticks)
+  by_tick = owed_to_ticks(pieces, candidates, firm, ticks)
 
   bands = find_bands(pieces)
-  is_reference_loose =
-    choices[0].places().size > 1 or choices[0].is_near or could_slip(pieces[0], pieces, bands)
-  verdicts = choices.map(choice => {
+  is_reference_loose = choices[0].places().size > 1
+    or choices[0].nearly_matches
+    or could_slip(pieces[0], pieces, bands)
+  judged = choices.map(choice => {
     standing = standing_of(choice, pieces, firm, bands, is_reference_loose, ticks)
-    is_by_eye = standing == :firm and has_id(by_eye, choice.piece.id)
-    Verdict { piece: choice.piece, standing, poses: choice.poses, is_by_eye }
+    is_firm_by_tick = standing == :firm and has_id(by_tick, choice.piece.id)
+    Placed { piece: choice.piece, standing, exact: choice.exact, is_firm_by_tick }
   })
 
   prove every i, piece in pieces {
-    if i > 0 and has_id(firm, piece.id) { choices[i].is_pinned() }
+    if i > 0 and has_id(firm, piece.id) { choices[i].has_no_alternative() }
   }
 
-  proof filter_same(
-    pieces,
-    piece => is_sure_of(verdicts, piece.id),
-    piece => has_id(firm, piece.id),
-  )
-  verdicts
+  proof filter_same(pieces, piece => is_sure_of(judged, piece.id), piece => has_id(firm, piece.id))
+  judged
 }
 
-pub spec fn is_sure_of(verdicts: [Verdict], id: u32) -> Bool {
-  any verdict in verdicts { verdict.piece.id == id and verdict.standing is not :guess(_) }
+pub spec fn is_sure_of(judged: [Placed], id: u32) -> Bool {
+  any placed in judged { placed.piece.id == id and placed.standing is not :guess(_) }
 }
 
 fn standing_of(
@@ -96,11 +93,13 @@ fn standing_of(
 ) -> Standing {
   claim (result == :reference) == (choice.piece.id == pieces[0].id)
   claim (result == :firm)
-    == (choice.piece.id != pieces[0].id and choice.is_pinned() and has_id(firm, choice.piece.id))
+    == (choice.piece.id != pieces[0].id
+      and choice.has_no_alternative()
+      and has_id(firm, choice.piece.id))
 
   piece = choice.piece
   if piece.id == pieces[0].id { return :reference }
-  if choice.is_pinned() and has_id(firm, piece.id) { return :firm }
+  if choice.has_no_alternative() and has_id(firm, piece.id) { return :firm }
   if not agrees_with_all(piece, firm) { return :guess(:differs) }
 
   others = without(pieces, piece.id)
@@ -108,8 +107,8 @@ fn standing_of(
     return :guess(if stands_alone(piece, others) { :alone } else { :adrift })
   }
 
-  if choice.poses.any(pose => pose != piece.pose) { return :guess(:several_positions) }
-  if not choice.is_pinned() { return :guess(:near_match) }
+  if choice.exact.any(pose => pose != piece.pose) { return :guess(:several_positions) }
+  if not choice.has_no_alternative() { return :guess(:near_match) }
 
   // A fit with another guess doesn't make up for an untraced edge against the firm pieces.
   if (untraced_doubt(piece, firm, ticks) else untraced_doubt(piece, others, ticks)) is some(doubt) {

@@ -13,7 +13,7 @@ fn standings(pieces: [Piece], ticked: [(Int, Int)] = []) -> List<Standing> {
   numbered =
     List.filled_by(pieces.size, i => Cutout(u32(i), pieces[i].shape.value).at(pieces[i].pose))
   ticks = ticked.map(((i, j)) => Tick { a: numbered[i].placement(), b: numbered[j].placement() })
-  judge(numbered, ticks).map(verdict => verdict.standing)
+  judge(numbered, ticks).map(placed => placed.standing)
 }
 
 expect judge([], []).is_empty()
@@ -99,9 +99,9 @@ test "a piece isn't firm if it could lie elsewhere, even with nothing there to t
 test "lifting every guess leaves the firm pieces firm" (seed: u64) {
   study = with_random_ticks(random_study(seed, is_uneven: each(false, true)), seed)
   ticks: List<Tick> = if each(false, true) { study.ticks } else { [] }
-  verdicts = judge(study.layout().pieces, ticks).filter(it => it.standing is not :guess(_))
-  expect judge(verdicts.map(it => it.piece), ticks).map(it => it.standing)
-    == verdicts.map(it => it.standing)
+  judged = judge(study.layout().pieces, ticks).filter(it => it.standing is not :guess(_))
+  expect judge(judged.map(it => it.piece), ticks).map(it => it.standing)
+    == judged.map(it => it.standing)
 }
 
 test "a run of pinstripes doesn't hide the longer repeat that the table shows" {
@@ -109,9 +109,9 @@ test "a run of pinstripes doesn't hide the longer repeat that the table shows" {
   second = laid(["GGRRGGIICCRRGGRRGGRRGGII"], 6, 1, id: 2)
   expect find_repeat([first])?.period() == 4 and find_repeat([first, second])?.period() == 16
 
-  verdict = judge([first, second], [])[1]
-  expect verdict.standing == :guess(:several_positions)
-  expect verdict.poses == [second.pose, Pose { x: 22 }]
+  placed = judge([first, second], [])[1]
+  expect placed.standing == :guess(:several_positions)
+  expect placed.exact == [second.pose, Pose { x: 22 }]
 }
 
 test "a join isn't firm if the reference has several positions, whichever piece was laid first" {
@@ -321,11 +321,11 @@ test "an earlier guess that differs doesn't make a join firm by hiding its band"
 
 test "a piece is a guess that differs just if it differs from a piece that's sure" (seed: u64) {
   study = with_random_ticks(random_study(seed, is_uneven: true), seed)
-  verdicts = judge(study.layout().pieces, if each(false, true) { study.ticks } else { [] })
-  sure = verdicts.filter(it => it.standing is not :guess(_)).map(it => it.piece)
-  for verdict in verdicts {
-    expect (verdict.standing == :guess(:differs))
-      == sure.any(other => not stripes_agree(verdict.piece, other))
+  judged = judge(study.layout().pieces, if each(false, true) { study.ticks } else { [] })
+  sure = judged.filter(it => it.standing is not :guess(_)).map(it => it.piece)
+  for placed in judged {
+    expect (placed.standing == :guess(:differs))
+      == sure.any(other => not stripes_agree(placed.piece, other))
   }
 }
 

@@ -50,9 +50,9 @@ fn laid_before(piece: Piece, pieces: [Piece]) -> [Piece] {
   pieces[..pieces.find_where(other => other.id == piece.id) else panic("it's one of the pieces")]
 }
 
-// The reference, and the candidates that would still be pinned if every guess were taken away. A
-// later member can give an earlier one a second position, and the group is then grown without it.
-// If that's the reference, there's nothing left to grow from.
+// The reference, and the candidates that would still have no alternative if every guess were taken
+// away. A later member can give an earlier one a second position, and the group is then grown
+// without it. If that's the reference, there's nothing left to grow from.
 fn firm_group(pieces: [Piece], take candidates: List<Piece>, ticks: [Tick]) -> List<Piece> {
   proved require pieces.all_distinct(piece => piece.id)
     and candidates.all(piece => pieces.has(piece))
@@ -97,7 +97,7 @@ fn first_loose(
   }
 
   order.first_where(
-    piece => not is_pinned_by(piece, group, ticks)
+    piece => not holds(group, piece, ticks)
       or matches_elsewhere(piece, group, repeat)
       or could_slip(piece, group, bands)
   )
@@ -109,7 +109,7 @@ fn grow_from(reference: Piece, take waiting: List<Piece>, ticks: [Tick]) -> List
   claim every piece in result { piece == reference or (old waiting).has(piece) }
 
   var group: List<Piece> = [reference]
-  while first_pinned(waiting, group, ticks) is some(next) {
+  while first_held(waiting, group, ticks) is some(next) {
     // Each member was held by those that joined before it.
     invariant is_chain(group, ticks) and group[0] == reference and agree_exactly(group)
     invariant every piece in waiting { (old waiting).has(piece) }
@@ -120,18 +120,19 @@ fn grow_from(reference: Piece, take waiting: List<Piece>, ticks: [Tick]) -> List
   group
 }
 
-fn first_pinned(waiting: [Piece], group: [Piece], ticks: [Tick]) -> Size? {
+fn first_held(waiting: [Piece], group: [Piece], ticks: [Tick]) -> Size? {
   claim if result is some(i) { i < waiting.size and joins(waiting[i], group, ticks) }
   claim if result is some(i) {
     every other in group { have_same_colors(waiting[i], other) }
   }
 
   waiting.find_where(
-    piece => agrees_with_all(piece, group) and is_pinned_by(piece, group + [piece], ticks)
+    piece => agrees_with_all(piece, group) and holds(group + [piece], piece, ticks)
   )
 }
 
-fn is_pinned_by(piece: Piece, group: [Piece], ticks: [Tick]) -> Bool {
+// Among just the group, the piece is joined to another and has nowhere else to lie.
+fn holds(group: [Piece], piece: Piece, ticks: [Tick]) -> Bool {
   claim if result { is_held_by(piece, group, ticks) }
 
   without(group, piece.id).any(other => hold_together(piece, other, ticks))

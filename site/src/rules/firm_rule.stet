@@ -36,13 +36,13 @@ pub spec fn has_no_near_match(piece: Piece, pieces: [Piece]) -> Bool {
 
 // It matches where it lies and nowhere else, not even nearly, and anywhere that it's free to lie is
 // a slide away.
-pub spec fn has_one_position(piece: Piece, pieces: [Piece]) -> Bool {
+pub spec fn has_one_exact_position(piece: Piece, pieces: [Piece]) -> Bool {
   are_alternatives([piece.pose], piece, pieces) and has_no_near_match(piece, pieces)
 }
 
 // The same, for a piece that may differ from a guess. Then it has no exact position, and it rests
 // nowhere else along its own threads.
-pub spec fn has_one_place(piece: Piece, pieces: [Piece]) -> Bool {
+pub spec fn has_one_exact_or_near_position(piece: Piece, pieces: [Piece]) -> Bool {
   opaque
 
   is_exact = are_alternatives([piece.pose], piece, pieces) and are_rests([], piece, pieces)
@@ -59,7 +59,7 @@ pub spec fn agree_exactly(pieces: [Piece]) -> Bool {
 pub spec fn is_held_by(piece: Piece, group: [Piece], ticks: [Tick]) -> Bool {
   opaque
 
-  has_one_position(piece, group)
+  has_one_exact_position(piece, group)
     and any other in group { other.id != piece.id and is_sound_join(piece, other, ticks) }
 }
 

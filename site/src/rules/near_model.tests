@@ -189,8 +189,8 @@ fn uneven_strips(seed: u64) -> List<Piece> {
 
 test "where a piece is firm, neither it nor the reference has a near match" (seed: u64) {
   pieces = uneven_strips(seed)
-  verdicts = judge(pieces, [])
-  sure = verdicts.filter(it => it.standing is not :guess(_)).map(it => it.piece)
+  judged = judge(pieces, [])
+  sure = judged.filter(it => it.standing is not :guess(_)).map(it => it.piece)
   if sure.size == 1 { return }
   for piece in sure {
     expect not model_has_near_match(piece, pieces) and not model_has_near_match(piece, sure)
@@ -242,5 +242,5 @@ test "the uneven studies often have near offers, and firm pieces that a guess di
 
 test "the uneven strips often have a firm piece" {
   tables = List.filled_by(200, seed => judge(uneven_strips(u64(seed)), []))
-  expect tables.count(verdicts => verdicts.any(it => it.standing == :firm)) >= 20
+  expect tables.count(judged => judged.any(it => it.standing == :firm)) >= 20
 }

@@ -1,7 +1,9 @@
 // All that the page says about a study, worked out afresh from its records after each change.
-import ./certainty { Standing, Verdict, is_sure_of, judge }
+import ./certainty { Placed, is_sure_of, judge }
 import ./extent { Extent, box_of, extent_of, holds_all, is_tight }
-import ./firm_rule { are_alternatives, has_one_place, stand_without_guesses, stay_put }
+import ./firm_rule {
+  are_alternatives, has_one_exact_or_near_position, stand_without_guesses, stay_put,
+}
 import ./layout { all_keep_the_rules, are_one_cloth, has_id, keep_the_rules }
 import ./likeness { difference, differing_threads, pieces_unlike }
 import ./match_rule { are_the_matches, is_free }
@@ -9,8 +11,10 @@ import ./matching { matching_poses, stands_alone }
 import ./offer_rule { are_the_offers, is_unlike_at, unlike_threads }
 import ./offering { with_near_poses }
 import ./piece { Cutout, Piece, Pose, have_same_colors }
-import ./proofs/firmness { firm_pieces_are_traced, one_place_is_one_offer }
-import ./proofs/offers { exact_position_is_free, offers_can_be_sorted, placed_piece_is_free }
+import ./proofs/firmness {
+  alternatives_are_free, firm_pieces_are_traced, one_position_is_one_offer,
+}
+import ./proofs/offers { offers_can_be_sorted, placed_piece_is_free }
 import ./seams { edges_fit, fit_closely, meet_untraced, seam_length }
 import ./study { Study }
 import ./ticks { Tick, can_be_ticked, have_a_box, is_ticked }
@@ -26,9 +30,6 @@ pub data Offer {
   stands_alone: Bool,     // It shares no warp thread with a placed piece.
   cloth_size: Extent,     // The smallest cloth, if the fragment went here.
 }
-
-// `is_by_eye` says that it's firm thanks to a tick.
-pub data Placed { piece: Piece, standing: Standing, is_by_eye: Bool }
 
 pub type Entry {
   pub readonly key id: u32,
@@ -126,7 +127,7 @@ pub fn Survey.new(study: Study) -> Survey {
   claim stay_put(result.firm_pieces(), result.repeat)
 
   pieces = study.layout().pieces
-  verdicts = judge(pieces, study.ticks)
+  judged = judge(pieces, study.ticks)
   repeat = find_repeat(pieces)
 
   var entries = List<Entry>()
@@ -141,18 +142,18 @@ pub fn Survey.new(study: Study) -> Survey {
     }
 
     invariant every entry in entries {
-      every verdict in verdicts {
-        if verdict.piece.id == entry.id { entry.placed?.standing == verdict.standing }
+      every placed in judged {
+        if placed.piece.id == entry.id { entry.placed?.standing == placed.standing }
       }
     }
 
     invariant every entry in entries {
-      entry.placed is none or any verdict in verdicts { verdict.piece.id == entry.id }
+      entry.placed is none or any placed in judged { placed.piece.id == entry.id }
     }
 
     cutout = study.cutout(fragment.id) else continue
-    entries.push(match verdicts.first_where(it => it.piece.id == cutout.id) {
-      some(verdict) => entry_on_table(fragment.name, cutout, verdict, pieces)
+    entries.push(match judged.first_where(it => it.piece.id == cutout.id) {
+      some(placed) => entry_on_table(fragment.name, cutout, placed, pieces)
       none => entry_in_tray(fragment.name, cutout, pieces, repeat)
     })
   }
@@ -161,24 +162,21 @@ pub fn Survey.new(study: Study) -> Survey {
     any entry in entries { entry.id == piece.id }
   }
 
-  spec sure = pieces.filter(piece => is_sure_of(verdicts, piece.id))
+  spec sure = pieces.filter(piece => is_sure_of(judged, piece.id))
   proof firm_pieces_are_traced(sure, study.ticks)
   prove every piece in pieces { sure.has(piece) or is_guess_among(entries, piece.id) }
 
   survey = Survey { entries, pieces, repeat, ticks: study.ticks }
   prove every i, piece in survey.pieces {
-    survey.is_guess(piece.id) == (verdicts[i].standing is :guess(_))
+    survey.is_guess(piece.id) == (judged[i].standing is :guess(_))
   }
 
   proof filter_same(
     survey.pieces,
-    piece => is_sure_of(verdicts, piece.id),
+    piece => is_sure_of(judged, piece.id),
     piece => not survey.is_guess(piece.id),
   )
-  prove identical(
-    survey.firm_pieces(),
-    survey.pieces.filter(piece => is_sure_of(verdicts, piece.id)),
-  )
+  prove identical(survey.firm_pieces(), survey.pieces.filter(piece => is_sure_of(judged, piece.id)))
   survey
 }
 
@@ -195,22 +193,24 @@ fn entry_in_tray(name: Str, cutout: Cutout, pieces: [Piece], repeat: Repeat?) ->
   Entry { id: cutout.id, name, cutout, placed: none, offers }
 }
 
-fn entry_on_table(name: Str, cutout: Cutout, verdict: Verdict, pieces: [Piece]) -> Entry {
+fn entry_on_table(name: Str, cutout: Cutout, placed: Placed, pieces: [Piece]) -> Entry {
   proved require all_keep_the_rules(pieces)
-    and pieces.has(verdict.piece)
-    and are_alternatives(verdict.poses, verdict.piece, pieces)
-  proved require cutout.lifts_unchanged() and verdict.piece == cutout.at(verdict.piece.pose)
-  proved require if verdict.standing == :reference { verdict.piece == pieces[0] }
-  proved require if verdict.standing == :firm { has_one_place(verdict.piece, pieces) }
-  claim result.cutout == cutout and is_true_to(result, pieces) and offers_are_free(result, pieces)
-  claim result.placed?.standing == verdict.standing
+    and pieces.has(placed.piece)
+    and are_alternatives(placed.exact, placed.piece, pieces)
+  proved require cutout.lifts_unchanged() and placed.piece == cutout.at(placed.piece.pose)
+  proved require if placed.standing == :reference { placed.piece == pieces[0] }
+  proved require if placed.standing == :firm {
+    has_one_exact_or_near_position(placed.piece, pieces)
+  }
 
-  placed = Placed { piece: verdict.piece, standing: verdict.standing, is_by_eye: verdict.is_by_eye }
-  if verdict.standing == :reference {
+  claim result.cutout == cutout and is_true_to(result, pieces) and offers_are_free(result, pieces)
+  claim result.placed?.standing == placed.standing
+
+  if placed.standing == :reference {
     return Entry { id: cutout.id, name, cutout, placed, offers: [] }
   }
 
-  Verdict { piece, standing, poses: exact, .. } = verdict
+  Placed { piece, standing, exact, .. } = placed
   trial = lift(piece, pieces) else panic("any piece can be lifted")
   poses = with_near_poses(exact, trial)
   offers = offers_of(cutout, poses, trial.others)
@@ -222,20 +222,10 @@ fn entry_on_table(name: Str, cutout: Cutout, verdict: Verdict, pieces: [Piece]) 
   prove every offer in offers { is_free(offer.piece, trial.others) }
   prove every other in pieces { other.id == cutout.id or trial.others.has(other) }
   prove if standing == :firm { poses_of(offers) == [piece.pose] } by {
-    one_place_is_one_offer(piece, pieces, trial, exact, poses_of(offers))
+    one_position_is_one_offer(piece, pieces, trial, exact, poses_of(offers))
   }
 
   Entry { id: cutout.id, name, cutout, placed, offers }
-}
-
-proof fn alternatives_are_free(exact: [Pose], piece: Piece, pieces: [Piece], trial: Trial) {
-  require are_alternatives(exact, piece, pieces) and lift(piece, pieces) == trial
-  claim every pose in exact { is_free(trial.at(pose), trial.others) }
-
-  prove every pose in exact { is_free(trial.at(pose), trial.others) } by {
-    exact_position_is_free(trial, pose, find_repeat(trial.others))
-    exact_position_is_free(trial, pose, find_repeat(pieces))
-  }
 }
 
 // Close fits come first. After that, exact goes before near, and then left to right.

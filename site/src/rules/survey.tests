@@ -113,7 +113,7 @@ test "a piece is firm by eye just if it needs the ticks, or its edge fits only g
   for entry in after.entries {
     placed = entry.placed else continue
     fits = entry.offers.any(offer => offer.close_fits.any(id => not after.is_guess(id)))
-    expect placed.is_by_eye
+    expect placed.is_firm_by_tick
       == (placed.standing == :firm and (before.is_guess(entry.id) or not fits))
   }
 }

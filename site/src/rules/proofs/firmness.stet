@@ -1,20 +1,24 @@
-// What follows from the meaning of a firm piece.
-import ../firm_rule { are_alternatives, are_rests, has_one_place, stand_without_guesses }
+// What follows from the meanings of a piece's alternatives, and of a firm piece.
+import ../firm_rule {
+  are_alternatives, are_rests, has_one_exact_or_near_position, stand_without_guesses,
+}
+import ../match_rule { is_free }
 import ../offer_rule { are_the_offers, rests_and_differs }
 import ../piece { Piece, Pose }
 import ../ticks { Tick }
 import ../trial { Trial, lift }
-import ./offers { only_here_is_offered }
+import ../weave { find_repeat }
+import ./offers { exact_position_is_free, only_here_is_offered }
 
 // Nobody is shown a choice of positions, exact or near, beside the word "firm".
-pub proof fn one_place_is_one_offer(
+pub proof fn one_position_is_one_offer(
   piece: Piece,
   pieces: [Piece],
   trial: Trial,
   exact: [Pose],
   poses: [Pose],
 ) {
-  require has_one_place(piece, pieces) and are_alternatives(exact, piece, pieces)
+  require has_one_exact_or_near_position(piece, pieces) and are_alternatives(exact, piece, pieces)
   require lift(piece, pieces) == trial and are_the_offers(poses, exact, trial)
   claim poses == [piece.pose]
 
@@ -33,6 +37,16 @@ pub proof fn one_place_is_one_offer(
 proof fn alternatives_are_unique(poses: [Pose], more: [Pose], piece: Piece, pieces: [Piece]) {
   require are_alternatives(poses, piece, pieces) and are_alternatives(more, piece, pieces)
   claim every pose: Pose { poses.has(pose) == more.has(pose) }
+}
+
+pub proof fn alternatives_are_free(exact: [Pose], piece: Piece, pieces: [Piece], trial: Trial) {
+  require are_alternatives(exact, piece, pieces) and lift(piece, pieces) == trial
+  claim every pose in exact { is_free(trial.at(pose), trial.others) }
+
+  prove every pose in exact { is_free(trial.at(pose), trial.others) } by {
+    exact_position_is_free(trial, pose, find_repeat(trial.others))
+    exact_position_is_free(trial, pose, find_repeat(pieces))
+  }
 }
 
 pub proof fn firm_pieces_are_traced(firm: [Piece], ticks: [Tick]) {
