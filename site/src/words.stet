@@ -1,11 +1,12 @@
 // How the page words its measurements and findings.
+import ./rules/certainty { Standing }
+import ./rules/doubt { Doubt }
 import ./rules/extent { Extent }
 import ./rules/piece { Piece }
 import ./rules/shape { Edges }
 import ./rules/stripes { cell_mm }
 import ./rules/survey { Entry, Offer, Survey }
 import ./rules/weave { Repeat }
-import ./rules/certainty { Doubt, Standing }
 
 pub fn cm(cells: Int) -> Text {
   mm = cells * cell_mm
@@ -50,12 +51,55 @@ pub fn status(entry: Entry) -> Text {
   }
 }
 
-pub fn doubt(reason: Doubt, positions: Int, unlike: [Text]) -> Text {
-  match reason {
+// Why a fragment stands as it does, or what to do with it next.
+pub fn advice(entry: Entry, survey: Survey) -> Text {
+  placed = entry.placed else return tray_advice(entry)
+  match placed.standing {
+    :reference => "This is the first piece on the table, and the others are measured from it."
+    :firm => firm_advice(placed.is_firm_by_tick, entry.near_count() > 0)
+    :guess(doubt) => guess_advice(doubt, entry, survey.names_unlike(placed.piece))
+  }
+}
+
+const only_the_repeat =
+  "Only the repeat says where it goes, so it could lie whole rounds further away."
+
+fn tray_advice(entry: Entry) -> Text {
+  match (entry.offers.size, entry.near_count()) {
+    (0, _) => "Its stripes match nowhere that’s free. It may fit once more is placed, or be from another cloth."
+    (1, 0) if entry.offers[0].stands_alone => only_the_repeat
+    (1, 0) => "Its stripes match in just one position. Choose it to lay the fragment down."
+    (1, _) => "{tally(entry)}, with stripes 5 mm out. Choose it to lay the fragment down."
+    (count, 0) =>
+      "Its stripes match equally well in {count} positions. Choose one to try it as a guess."
+    else => "{tally(entry)}. Choose one to try it as a guess."
+  }
+}
+
+fn firm_advice(is_by_tick: Bool, is_near: Bool) -> Str {
+  match (is_by_tick, is_near) {
+    (false, false) =>
+      "Its stripes match only here, and its torn edge fits a piece that isn’t a guess."
+    (true, false) =>
+      "Its stripes match only here, and it’s firm thanks to a join that was checked by eye."
+    (false, true) =>
+      "Its torn edge fits, and its one position is near only because a guess differs from it."
+    (true, true) => "It’s firm thanks to a join that was checked by eye. Its one position is near only because a guess differs from it."
+  }
+}
+
+// The sentence for the doubt, and then a count of the positions if any of them is near.
+fn guess_advice(doubt: Doubt, entry: Entry, unlike: [Text]) -> Text {
+  (count, near) = (entry.offers.size, entry.near_count())
+  reason: Text = match doubt {
     :differs => "Its stripes differ from those of {unlike.join(", ")}."
-    :several_positions => "Its stripes match equally well in {positions} positions."
-    :adrift => "It no longer rests against stripes that bear it out."
     :alone => "It shares no thread with another piece, and no repeat on the table puts it there."
+    :by_repeat_alone => only_the_repeat
+    :adrift => "It no longer rests against stripes that bear it out."
+
+    // Here the count is the reason.
+    :several_positions | :near_match if count > 1 and near > 0 => return "{tally(entry)}."
+    :several_positions => "Its stripes match equally well in {count} positions."
     :near_match => "Its stripes nearly match elsewhere, with no change of color over 5 mm out."
     :untraced => "Its stripes match only here, but an edge wasn’t traced, so it has no join there."
     :ticked_untraced =>
@@ -66,53 +110,19 @@ pub fn doubt(reason: Doubt, positions: Int, unlike: [Text]) -> Text {
     :loose_reference => "Its stripes match only here, but the reference could lie elsewhere."
     :leans_on_guess => "Its stripes match only here, but that depends on another guess."
   }
+
+  if near == 0 { return reason }
+  if count == 1 { "{reason} Its one position is near." } else { "{reason} {tally(entry)}." }
 }
-
-// Why a fragment stands as it does, or what to do with it next.
-pub fn advice(entry: Entry, survey: Survey) -> Text {
-  count = entry.offers.size
-  unlike = entry.placed.map(it => survey.names_unlike(it.piece)) else []
-  if entry.near_count() > 0 { return near_advice(entry, unlike) }
-
-  has_own_reason = entry.placed?.standing is some(:guess(:near_match | :differs | :alone))
-  if count == 1 and entry.offers[0].stands_alone and not has_own_reason {
-    return "Only the repeat says where it goes, so it could lie whole rounds further away."
-  }
-
-  match entry.placed?.standing {
-    some(:reference) => "This is the first piece on the table, and the others are measured from it."
-    some(:firm) if is_firm_by_eye(entry) =>
-      "Its stripes match only here, and it’s firm thanks to a join that was checked by eye."
-    some(:firm) => "Its stripes match only here, and its torn edge fits a piece that isn’t a guess."
-    some(:guess(reason)) => doubt(reason, count, unlike)
-    none if count == 0 => "Its stripes match nowhere that’s free. It may fit once more is placed, or be from another cloth."
-    none if count == 1 =>
-      "Its stripes match in just one position. Choose it to lay the fragment down."
-    none => "Its stripes match equally well in {count} positions. Choose one to try it as a guess."
-  }
-}
-
-fn is_firm_by_eye(entry: Entry) -> Bool { entry.placed?.is_firm_by_tick == true }
 
 // Near positions don't match equally well, so they're counted apart.
-fn near_advice(entry: Entry, unlike: [Text]) -> Text {
+fn tally(entry: Entry) -> Text {
   (count, near) = (entry.offers.size, entry.near_count())
-  tally = if near == count {
-    "It has {count.with_noun("near position", "near positions")}"
-  } else {
-    "It has {count} positions, {count - near} exact and {near} near"
+  if near == count {
+    return "It has {count.with_noun("near position", "near positions")}"
   }
 
-  match entry.placed?.standing {
-    some(:guess(:several_positions | :near_match)) if count > 1 => "{tally}."
-    some(:guess(reason)) => doubt(reason, count, unlike)
-      + if count == 1 { " Its one position is near." } else { " {tally}." }
-    some(_) if is_firm_by_eye(entry) => "It’s firm thanks to a join that was checked by eye. Its one position is near only because a guess differs from it."
-    some(_) =>
-      "Its torn edge fits, and its one position is near only because a guess differs from it."
-    none if count == 1 => "{tally}, with stripes 5 mm out. Choose it to lay the fragment down."
-    none => "{tally}. Choose one to try it as a guess."
-  }
+  "It has {count} positions, {count - near} exact and {near} near"
 }
 
 pub fn misplaced(count: Int) -> Text {

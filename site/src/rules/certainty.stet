@@ -1,30 +1,15 @@
 // Which placed pieces are firm, and which are guesses.
 import ./alternatives { Choice, choice_for }
 import ./bands { Band, could_slip, find_bands }
+import ./doubt { Doubt, doubt_about }
 import ./firm_group { owed_to_ticks, senior_group }
 import ./firm_rule {
   agree_exactly, are_alternatives, has_one_exact_or_near_position, stand_without_guesses, stay_put,
 }
-import ./layout { has_id, without }
-import ./likeness { agrees_with_all }
-import ./matching { stands_alone }
+import ./layout { has_id }
 import ./piece { Piece, Pose }
-import ./seams { meet_untraced }
-import ./ticks { Tick, hold_together, is_ticked }
+import ./ticks { Tick }
 import ./weave { find_repeat }
-
-pub type Doubt =
-  | differs  // From the reference or a firm piece.
-  | several_positions
-  | adrift  // What it was placed against has since moved.
-  | alone   // It shares no thread, and no repeat puts it where it lies.
-  | near_match
-  | untraced         // It, or what it lies against, is a measured rectangle.
-  | ticked_untraced  // The same, where the two were checked by eye.
-  | edges_apart
-  | within_band      // The stripes repeat where it's joined, though not right across the table.
-  | loose_reference  // The reference could lie elsewhere.
-  | leans_on_guess
 
 // The reference is the first piece. It isn't called firm, since it has nothing to be joined to.
 pub type Standing = reference | firm | guess(Doubt)
@@ -79,10 +64,6 @@ pub fn judge(pieces: [Piece], ticks: [Tick]) -> List<Placed> {
   judged
 }
 
-pub spec fn is_sure_of(judged: [Placed], id: u32) -> Bool {
-  any placed in judged { placed.piece.id == id and placed.standing is not :guess(_) }
-}
-
 fn standing_of(
   choice: Choice,
   pieces: [Piece],
@@ -97,32 +78,11 @@ fn standing_of(
       and choice.has_no_alternative()
       and has_id(firm, choice.piece.id))
 
-  piece = choice.piece
-  if piece.id == pieces[0].id { return :reference }
-  if choice.has_no_alternative() and has_id(firm, piece.id) { return :firm }
-  if not agrees_with_all(piece, firm) { return :guess(:differs) }
-
-  others = without(pieces, piece.id)
-  if not choice.places().has(piece.pose) {
-    return :guess(if stands_alone(piece, others) { :alone } else { :adrift })
-  }
-
-  if choice.exact.any(pose => pose != piece.pose) { return :guess(:several_positions) }
-  if not choice.has_no_alternative() { return :guess(:near_match) }
-
-  // A fit with another guess doesn't make up for an untraced edge against the firm pieces.
-  if (untraced_doubt(piece, firm, ticks) else untraced_doubt(piece, others, ticks)) is some(doubt) {
-    return :guess(doubt)
-  }
-
-  if not others.any(other => hold_together(piece, other, ticks)) { return :guess(:edges_apart) }
-  if could_slip(piece, pieces, bands) { return :guess(:within_band) }
-  :guess(if is_reference_loose { :loose_reference } else { :leans_on_guess })
+  if choice.piece.id == pieces[0].id { return :reference }
+  if choice.has_no_alternative() and has_id(firm, choice.piece.id) { return :firm }
+  :guess(doubt_about(choice, pieces, firm, bands, is_reference_loose, ticks))
 }
 
-// It's none unless a tracing is what's missing for a join with one of the others.
-fn untraced_doubt(piece: Piece, others: [Piece], ticks: [Tick]) -> Doubt? {
-  if others.any(other => hold_together(piece, other, ticks)) { return none }
-  if others.any(other => is_ticked(piece, other, ticks)) { return :ticked_untraced }
-  if others.any(other => meet_untraced(piece, other)) { :untraced } else { none }
+pub spec fn is_sure_of(judged: [Placed], id: u32) -> Bool {
+  any placed in judged { placed.piece.id == id and placed.standing is not :guess(_) }
 }

@@ -104,6 +104,16 @@ test "lifting every guess leaves the firm pieces firm" (seed: u64) {
     == judged.map(it => it.standing)
 }
 
+test "a guess whose one position shares no thread is doubted for that, even if it lies elsewhere" {
+  first = laid(["RGIRGI.", "RGIRGIR"], 0, 0, edges: Edges { left: true, top: true })
+  ends = Edges { top: true, bottom: true }
+  expect standings([first, laid(["GI", "GI"], 7, 0, edges: ends)])[1] == :guess(:by_repeat_alone)
+
+  // This one shares just a red thread, and follows the repeat only once it's turned.
+  adrift = laid(["RIG", ".IG"], 6, 0, edges: ends)
+  expect standings([first, adrift])[1] == :guess(:by_repeat_alone)
+}
+
 test "a run of pinstripes doesn't hide the longer repeat that the table shows" {
   first = laid(["RRGGRRGGRRGG"], 0, 0, edges: Edges { left: true, top: true }, id: 1)
   second = laid(["GGRRGGIICCRRGGRRGGRRGGII"], 6, 1, id: 2)
