@@ -7,7 +7,7 @@ import ./rules/fragment { Fragment }
 import ./rules/piece { Pose }
 import ./rules/shape { Edges }
 import ./rules/study { Study }
-import ./rules/swatches { frayed_pair, frayed_trio, measured, red_gold_indigo, swatch_b }
+import ./rules/swatches { measured, red_gold_indigo, short_seam_pair, short_seam_trio, swatch_b }
 
 with test_tabs
 
@@ -37,9 +37,9 @@ fn standing_of_b(tab: BrowserTab) -> (Text, List<Text>) { (status(tab, "B"), box
 const firm_by_eye: (Text, List<Text>) = ("Firm", ["A ticked"])
 const unticked_guess: (Text, List<Text>) = ("Guess", ["A"])
 
-test "a tick makes a frayed join firm, shows from both sides, and is taken off from either" {
+test "a tick makes a short seam firm, shows from both sides, and is taken off from either" {
   set_time_limit(120s)
-  tab = open_study(frayed_pair())
+  tab = open_study(short_seam_pair())
   expect standing_of_b(tab) == unticked_guess and sizes(tab) == ["10.5 × 5 cm", "10.5 × 10 cm"]
   expect tab.texts(css(".ticks legend")) == ["Checked by eye"]
 
@@ -50,12 +50,12 @@ test "a tick makes a frayed join firm, shows from both sides, and is taken off f
   toggle(tab, "A", "B")
   expect standing_of_b(tab) == unticked_guess and sizes(tab) == ["10.5 × 5 cm", "10.5 × 10 cm"]
   expect tab.count(css("#table .stitches")) == 0
-  expect tab.stored(:local, "study") == json.encode(frayed_pair())
+  expect tab.stored(:local, "study") == json.encode(short_seam_pair())
 }
 
 test "a piece that's firm by a tick holds the next one firm" {
   set_time_limit(120s)
-  tab = open_study(frayed_trio())
+  tab = open_study(short_seam_trio())
   expect tags(tab) == ["A", "B ?", "C ?"]
   expect boxes(tab, "B") == ["A", "C"] and boxes(tab, "A") == ["B"]
   toggle(tab, "A", "B")
@@ -64,7 +64,7 @@ test "a piece that's firm by a tick holds the next one firm" {
 
 test "a tick between two guesses stays, and makes neither firm" {
   set_time_limit(120s)
-  tab = open_study(frayed_trio())
+  tab = open_study(short_seam_trio())
   toggle(tab, "B", "C")
   expect tags(tab) == ["A", "B ?", "C ?"] and sizes(tab) == ["10.5 × 5 cm", "10.5 × 15 cm"]
   expect boxes(tab, "B") == ["A", "C ticked"] and boxes(tab, "C") == ["B ticked"]
@@ -72,7 +72,7 @@ test "a tick between two guesses stays, and makes neither firm" {
 
 test "a lifted piece loses its tick, and Undo brings it back" {
   set_time_limit(120s)
-  tab = open_ticked(frayed_pair())
+  tab = open_ticked(short_seam_pair())
   tab.click("Lift off")
   expect boxes(tab, "A").is_empty() and boxes(tab, "B").is_empty()
   expect not tab.is_visible("Checked by eye")
@@ -86,7 +86,7 @@ test "a lifted piece loses its tick, and Undo brings it back" {
 }
 
 test "ticking and unticking are undone by the keys, while the box has the focus" {
-  tab = open_ticked(frayed_pair())
+  tab = open_ticked(short_seam_pair())
   tab.click(box("A"))
   tab.press("ctrl+z")
   expect tab.is_focused(box("A")) and tab.is_checked(box("A")) and status(tab, "B") == "Firm"
@@ -96,7 +96,7 @@ test "ticking and unticking are undone by the keys, while the box has the focus"
 
 test "a tick is saved, and outlasts a renaming but no other correction" {
   set_time_limit(120s)
-  tab = open_ticked(frayed_pair())
+  tab = open_ticked(short_seam_pair())
   tab.reload()
   expect standing_of_b(tab) == firm_by_eye
   for choice in ["Study", "Save to a file", "Study", "Start a new study", "Close it"] {
@@ -119,7 +119,7 @@ test "a tick is saved, and outlasts a renaming but no other correction" {
 }
 
 test "the search leaves a ticked piece where it is, and builds on it" {
-  var study = frayed_trio()
+  var study = short_seam_trio()
   study.lift(3)
   tab = open_ticked(study)
   tab.click("Search for the smallest cloth")
@@ -138,7 +138,7 @@ test "the sample opens with no ticks" {
 }
 
 test "two tabs share the ticks" {
-  first = open_study(frayed_trio())
+  first = open_study(short_seam_trio())
   second = open_tab("/")
   toggle(first, "B", "A")
   toggle(second, "B", "C")
@@ -146,9 +146,9 @@ test "two tabs share the ticks" {
 }
 
 test "a tick isn't put on a piece that another tab has moved unseen" {
-  tab = open_study(frayed_pair())
+  tab = open_study(short_seam_pair())
   tab.click(card("B"))
-  var moved = frayed_pair()
+  var moved = short_seam_pair()
   moved.place(2, Pose { y: 11 })
   tab.store(:local, "study", json.encode(moved), is_heard: false)
   tab.click(box("A"))
@@ -170,7 +170,7 @@ const thanks_to_a_tick =
   "Its stripes match only here, and it’s firm thanks to a join that was checked by eye."
 
 test "a ticked join is stitched in the diagram, and marked on both sides in the schedule" {
-  tab = open_ticked(frayed_pair())
+  tab = open_ticked(short_seam_pair())
   expect advice(tab) == thanks_to_a_tick
   expect schedule(tab)
     == ["A Reference 0 0 10.5 × 5 cm B (by eye) – –", "B Firm 0 5 5.5 × 5 cm A (by eye) – –"]
@@ -180,14 +180,14 @@ test "a ticked join is stitched in the diagram, and marked on both sides in the 
 }
 
 test "only the ticked join is marked, though both pieces are firm thanks to it" {
-  tab = open_ticked(frayed_trio())
+  tab = open_ticked(short_seam_trio())
   expect ["B", "C"].all(name => advice_for(tab, name) == thanks_to_a_tick)
   expect schedule(tab)[1..]
     == ["B Firm 0 5 5.5 × 5 cm A (by eye), C – –", "C Firm 0 10 5.5 × 5 cm B – –"]
 }
 
 test "a tick between two guesses is a guessed join, and they have the usual reason" {
-  tab = open_study(frayed_trio())
+  tab = open_study(short_seam_trio())
   toggle(tab, "B", "C")
   reason = "Its stripes match only here, but that depends on another guess."
   expect schedule(tab)[1..] == [
@@ -198,7 +198,7 @@ test "a tick between two guesses is a guessed join, and they have the usual reas
 }
 
 test "a tick on a join that fits changes only the schedule" {
-  var study = frayed_pair()
+  var study = short_seam_pair()
   study.record(swatch_b(red_gold_indigo))
   tab = open_ticked(study)
   is_kept = each(true, false)
@@ -210,7 +210,7 @@ test "a tick on a join that fits changes only the schedule" {
 }
 
 test "a ticked rectangle keeps its tick, and is a guess that says why" {
-  var study = frayed_pair()
+  var study = short_seam_pair()
   study.record(measured(study.fragments[each(0, 1)]))
   tab = open_ticked(study)
   expect standing_of_b(tab) == ("Guess", ["A ticked"]) and sizes(tab)[0] == "10.5 × 5 cm"
@@ -220,7 +220,7 @@ test "a ticked rectangle keeps its tick, and is a guess that says why" {
 }
 
 test "beside a guess that differs, a piece that's firm by a tick still isn't said to fit" {
-  var study = frayed_trio()
+  var study = short_seam_trio()
   c = swatch_b([(:red, 2.0), (:gold, 1.0), (:indigo, 2.5)], edges: Edges { bottom: true })
   study.record(Fragment { ..c, id: 3, name: "C" })
   tab = open_ticked(study)

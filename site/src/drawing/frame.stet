@@ -28,7 +28,7 @@ pub fn Frame.new(placed: [Piece], more: [Piece], lettering: F64 = 1.0) -> Frame 
 }
 
 // The positions from `low` to `high` that are a whole number of steps from `zero`.
-pub fn ticks(low: Int, high: Int, zero: Int, step: Int) -> List<Int> {
+pub fn graduations(low: Int, high: Int, zero: Int, step: Int) -> List<Int> {
   var found = List<Int>()
   for n in (low - zero).ceil_div(step)..=(high - zero).floor_div(step) {
     found.push(zero + n * step)
@@ -43,11 +43,11 @@ pub fn Frame.ruler_step(self) -> Int {
 }
 
 pub fn Frame.columns_every(self, step: Int) -> List<Int> {
-  ticks(@mat.left, @mat.right, @cloth.left, step)
+  graduations(@mat.left, @mat.right, @cloth.left, step)
 }
 
 pub fn Frame.rows_every(self, step: Int) -> List<Int> {
-  ticks(@mat.top, @mat.bottom, @cloth.top, step)
+  graduations(@mat.top, @mat.bottom, @cloth.top, step)
 }
 
 // Lines at every `step`, which run in from the top for `down` and in from the left for `across`.
@@ -57,4 +57,4 @@ pub fn Frame.lines(self, step: Int, across: F64, down: F64) -> Text {
   (from_top + from_left).join("")
 }
 
-expect ticks(-8, 23, 3, 10) == [-7, 3, 13, 23]
+expect graduations(-8, 23, 3, 10) == [-7, 3, 13, 23]

@@ -83,7 +83,7 @@ pub fn finished_edge_path(shape: Shape) -> Text {
   path
 }
 
-// A stitch across every other column of a seam. Stitches of no length are drawn as dots.
+// A stitch across every other column of a seam.
 pub fn stitch_path(a: Piece, b: Piece, length: F64) -> Text {
   seam = seam_columns(a, b)
 

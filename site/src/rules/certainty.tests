@@ -339,12 +339,12 @@ test "a piece is a guess that differs just if it differs from a piece that's sur
   }
 }
 
-const frayed: List<Str> = ["R.....", "R.....", "RRGGII"]
+const one_thread_seam: List<Str> = ["R.....", "R.....", "RRGGII"]
 
 test "a tick joins edges that meet in one thread, and the piece then holds others" {
   pieces = [
     laid(["RRGGIICC"], 0, 0, edges: head),
-    laid(frayed, 0, 1),
+    laid(one_thread_seam, 0, 1),
     laid(["RRGGII"], 0, 4, edges: left_foot),
   ]
   expect standings(pieces)[1..] == [:guess(:leans_on_guess), :guess(:leans_on_guess)]
@@ -357,8 +357,8 @@ test "a tick joins edges that meet in one thread, and the piece then holds other
 test "two guesses that are ticked against each other lean on each other" {
   pieces = [
     laid(["RRGGIICC"], 0, 0, edges: head),
-    laid(frayed, 0, 1),
-    laid(frayed, 0, 4, edges: left_foot),
+    laid(one_thread_seam, 0, 1),
+    laid(one_thread_seam, 0, 4, edges: left_foot),
   ]
   expect standings(pieces)[1..] == [:guess(:edges_apart), :guess(:edges_apart)]
   expect standings(pieces, ticked: [(1, 2)])[1..]
@@ -373,7 +373,7 @@ test "a tick doesn't outweigh a second position, a near match or a thread that d
     ("RRGGIICCCRRGGGII", Doubt.near_match),
     ("RRGGGICC", Doubt.differs),
   )
-  pieces = [laid([stripes], 0, 0, edges: head), laid(frayed, 0, 1)]
+  pieces = [laid([stripes], 0, 0, edges: head), laid(one_thread_seam, 0, 1)]
   expect standings(pieces, ticked: [(0, 1)]) == [:reference, :guess(doubt)]
 }
 

@@ -11,10 +11,10 @@ import ./ticks { Tick, hold_together, is_ticked }
 import ./trial { lift }
 
 pub type Doubt =
-  | differs  // From the reference or a firm piece.
-  | alone  // It shares no thread, and no repeat puts it where it lies.
+  | differs          // From the reference or a firm piece.
+  | alone            // It shares no thread, and no repeat puts it where it lies.
   | by_repeat_alone  // It has one position, and shares no thread there.
-  | adrift  // What it was placed against has since moved.
+  | adrift           // What it was placed against has since moved.
   | several_positions
   | near_match
   | untraced         // It, or what it lies against, is a measured rectangle.

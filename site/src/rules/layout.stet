@@ -29,7 +29,7 @@ pub spec fn are_one_cloth(pieces: [Piece]) -> Bool {
 
 pub fn Layout.new() -> Layout { Layout { pieces: [] } }
 
-pub fn fits(piece: Piece, others: [Piece]) -> Bool {
+pub fn breaks_no_rule(piece: Piece, others: [Piece]) -> Bool {
   claim result == every other in others { keep_the_rules(piece, other) }
 
   others.all(other => are_clear(piece, other) and stripes_nearly_agree(piece, other))
@@ -43,10 +43,10 @@ pub fn lies_clear(piece: Piece, others: [Piece]) -> Bool {
 
 // Returns false, and changes nothing, if the piece would break a rule.
 pub fn Layout.add(edit self, piece: Piece) -> Bool {
-  claim result == fits(piece, old @pieces)
+  claim result == breaks_no_rule(piece, old @pieces)
   claim if result { @pieces == old @pieces + [piece] } else { identical(self, old self) }
 
-  if not fits(piece, @pieces) { return false }
+  if not breaks_no_rule(piece, @pieces) { return false }
   @pieces.push(piece)
   true
 }

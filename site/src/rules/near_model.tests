@@ -4,7 +4,7 @@ import random
 
 import ./certainty { judge }
 import ./extent { extent_of }
-import ./layout { fits, without }
+import ./layout { breaks_no_rule, without }
 import ./matching { can_rest }
 import ./near_matching { nearly_matches_elsewhere }
 import ./piece { Cutout, Piece, Pose }
@@ -213,7 +213,7 @@ test "two pieces may lie together just where the model says that their stripes a
       for x in a.left() - b.shape.width() + 1..a.right() {
         moved = b.lifted().at(Pose { ..b.pose, x })
         is_clear = not runs_into(a, moved) and not runs_into(moved, a)
-        expect fits(moved, [a]) == (is_clear and have_alike_stripes(a, moved))
+        expect breaks_no_rule(moved, [a]) == (is_clear and have_alike_stripes(a, moved))
       }
     }
   }

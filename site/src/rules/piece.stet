@@ -193,7 +193,7 @@ fn overlap_in(a: Piece, b: Piece, x: Int) -> Bool {
   false
 }
 
-// A gap of -1 is an overlap.
+// With a gap of 0 they touch, and with -1 they share a cell, which may be fray.
 pub fn come_within(a: Piece, b: Piece, x: Int, gap: Int) -> Bool {
   proved require gap >= -1
   claim result == have_cells_within(a, b, x, gap)

@@ -2,7 +2,7 @@
 // joins have been checked by eye.
 import json { Json }
 import ./fragment { Fragment }
-import ./layout { Layout, fits, has_id, without }
+import ./layout { Layout, breaks_no_rule, has_id, without }
 import ./piece { Cutout, Piece, Placement, Pose, lifting_gives_the_fragment_back }
 import ./ticks { Tick, can_be_ticked, have_a_box, is_ticked }
 import ./tracing { Cells }
@@ -104,7 +104,7 @@ pub fn Study.layout(self) -> Layout {
 fn Study.pieces_except(self, id: u32) -> List<Piece> { without(@layout().pieces, id) }
 
 fn Study.allows(self, id: u32, pose: Pose, others: [Piece]) -> Bool {
-  @cutout(id) is some(cutout) and fits(cutout.at(pose), others)
+  @cutout(id) is some(cutout) and breaks_no_rule(cutout.at(pose), others)
 }
 
 // Both pieces of each tick lie where they did when it was made.
@@ -195,7 +195,7 @@ spec fn sheet_corner(pose: Pose, cells: Cells) -> (Int, Int, Bool) {
   (pose.x + cells.columns.size + cells.left, pose.y + cells.length + cells.top, true)
 }
 
-// Adds a record or corrects one. A placed fragment is lifted if it no longer fits where it lies.
+// Adds a record or corrects one. A placed fragment is lifted if it then breaks a rule.
 pub fn Study.record(edit self, fragment: Fragment) {
   claim @keeps_other_ticks(old self, fragment.id)
   claim @has_no_tick_for(fragment.id)

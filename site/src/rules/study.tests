@@ -3,7 +3,7 @@ import ./search { Search }
 import ./shape { Edges }
 import ./stripes { column_dyes, from_columns }
 import ./survey { Survey }
-import ./swatches { frayed_trio, joined, swatch_a, swatch_b }
+import ./swatches { joined, short_seam_trio, swatch_a, swatch_b }
 import ./torn { random_study, with_random_ticks }
 import ./tracing { Point, Tracing }
 
@@ -21,7 +21,7 @@ test "a move that would break a rule changes nothing" {
   expect study == sample.study()
 }
 
-test "a corrected record stays on the table only if it still fits" {
+test "a corrected record stays on the table only if it breaks no rule" {
   var study = sample.study()
   var fragment = Fragment { ..study.fragments[1], name: "Renamed" }
   study.record(fragment)
@@ -213,7 +213,7 @@ fn ticked_pairs(study: Study) -> List<(Int, Int)> {
 }
 
 fn ticked_trio() -> Study {
-  var study = frayed_trio()
+  var study = short_seam_trio()
   study.set_tick(2, 1, true)
   study.set_tick(2, 3, true)
   study
@@ -229,7 +229,7 @@ test "a tick belongs to the pair, whichever side it's set from" {
 }
 
 test "only two placed pieces within 5 mm along a warp thread can be ticked" {
-  var study = frayed_trio()
+  var study = short_seam_trio()
   study.lift(3)
   (x, y, count) = each((0, 10, 1), (0, 11, 1), (0, 12, 0), (21, 0, 0))
   study.place(2, Pose { x, y })
@@ -250,9 +250,9 @@ test "a tick goes with either of its pieces, and doesn't come back with it" {
     }
   }
 
-  study.record(frayed_trio().fragments[2])
+  study.record(short_seam_trio().fragments[2])
   study.place(3, Pose { y: 20 })
-  expect ticked_pairs(study) == [(1, 2)] and study.placements == frayed_trio().placements
+  expect ticked_pairs(study) == [(1, 2)] and study.placements == short_seam_trio().placements
 }
 
 test "ticks stay through a renaming, a refused move, and a move to the same place" {
@@ -282,8 +282,8 @@ test "any other correction takes a piece's ticks, even if it changes no cell" {
 }
 
 test "a study that was saved before there were ticks opens with none" {
-  older = json.encode(frayed_trio()).replace(`,"ticks":[]`, "")
-  expect not older.contains("ticks") and from_json(older)?.mended() == frayed_trio()
+  older = json.encode(short_seam_trio()).replace(`,"ticks":[]`, "")
+  expect not older.contains("ticks") and from_json(older)?.mended() == short_seam_trio()
 }
 
 test "a saved tick is dropped if its pair has no box, or lies elsewhere" {
@@ -364,7 +364,7 @@ fn with_lower_top(take a: Fragment) -> Fragment {
 }
 
 test "a piece keeps its box's corner if no corner of its outline is kept, or its warp changes" {
-  var study = frayed_trio()
+  var study = short_seam_trio()
   var a = with_lower_top(study.fragments[0])
   if each(false, true) {
     for edit point in a.tracing.outline { point.x += 50 }
@@ -373,11 +373,11 @@ test "a piece keeps its box's corner if no corner of its outline is kept, or its
   }
 
   study.record(a)
-  expect study.placements == frayed_trio().placements
+  expect study.placements == short_seam_trio().placements
 }
 
 test "a corrected piece is lifted if it would then overlap another, or be off the table" {
-  var study = frayed_trio()
+  var study = short_seam_trio()
   var c = copy study.fragments[2]
   if each(false, true) {
     for edit point in study.fragments[2].tracing.outline { point.y += 5 }

@@ -45,7 +45,7 @@ pub fn swatch_b(widths: Widths, edges: Edges = Edges {}, length: Int = 5) -> Fra
 }
 
 // It's traced as a rectangle less all but 1.5 cm of its top 2 cm, which is left at the left.
-pub fn frayed_b(widths: Widths) -> Fragment {
+pub fn short_seam_b(widths: Widths) -> Fragment {
   right = width_mm(widths)
   tracing = through([(0, 0), (15, 0), (15, 20), (right, 20), (right, 50), (0, 50)])
   Fragment { ..swatch_b(widths), tracing }
@@ -71,11 +71,13 @@ pub const red_gold_indigo: Widths = [(:red, 2.0), (:gold, 1.5), (:indigo, 2.0)]
 pub const all_of_a: Widths = red_gold_indigo + [(:cream, 2.0), (:brown, 3.0)]
 
 // B's edge meets A's for only 1.5 cm.
-pub fn frayed_pair() -> Study { joined(swatch_a(all_of_a), frayed_b(red_gold_indigo), 0.0) }
+pub fn short_seam_pair() -> Study {
+  joined(swatch_a(all_of_a), short_seam_b(red_gold_indigo), 0.0)
+}
 
 // C lies below B, and its edge fits B's.
-pub fn frayed_trio() -> Study {
-  var study = frayed_pair()
+pub fn short_seam_trio() -> Study {
+  var study = short_seam_pair()
   c = swatch_b(red_gold_indigo, edges: Edges { bottom: true })
   study.record(Fragment { ..c, id: 3, name: "C" })
   study.place(3, Pose { y: 20 })

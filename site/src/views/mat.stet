@@ -1,5 +1,5 @@
 // What lies under the pieces: the rulers, the grid and the ghost of the whole cloth.
-import ../drawing/frame { Frame, ticks }
+import ../drawing/frame { Frame, graduations }
 import ../rules/piece { Piece }
 import ../rules/weave { Field, Repeat, weave_of }
 import ../words { cm }
@@ -68,7 +68,7 @@ pub view GhostCloth(frame: Frame, pieces: [Piece], ink: Ink) {
 pub view RepeatStrip(frame: Frame, repeat: Repeat, ink: Ink) {
   live first = repeat.field.left else frame.mat.left
   live end = repeat.field.right else frame.mat.right
-  live starts = ticks(@first, @end, repeat.field.left else repeat.origin, repeat.period())
+  live starts = graduations(@first, @end, repeat.field.left else repeat.origin, repeat.period())
 
   (mat, pen) = (frame.mat, frame.pen)
   top = F64(mat.bottom) + 1.2 * pen
