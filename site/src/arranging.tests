@@ -3,7 +3,7 @@ import test_tabs { css, open_tab, wait }
 import ./helpers { open_study, sample_tags, sizes, status, tags }
 import ./rules/fragment { Fragment }
 import ./rules/study { Study }
-import ./rules/swatches { Widths, measured, swatch_a, swatch_b }
+import ./rules/swatches { measured, red_gold_indigo, swatch_a, swatch_b }
 
 with test_tabs
 
@@ -41,10 +41,9 @@ test "a search that's stopped changes nothing" {
 }
 
 test "a large stray fragment doesn't stall a search from an empty table" {
-  run: Widths = [(:red, 2.0), (:gold, 1.5), (:indigo, 2.0)]
-  a = swatch_a(run + [(:cream, 2.0), (:red, 2.0), (:gold, 3.0), (:indigo, 2.0)])
+  a = swatch_a(red_gold_indigo() + [(:cream, 2.0)] + red_gold_indigo(gold: 3.0))
   stray = Fragment { ..measured(swatch_b([(:black, 20.0)], length: 20)), id: 3, name: "Black" }
-  tab = open_study(Study { title: "Stray", fragments: [a, swatch_b(run), stray] })
+  tab = open_study(Study { title: "Stray", fragments: [a, swatch_b(red_gold_indigo()), stray] })
   tab.click("Search for the smallest cloth")
   wait(1s)
   expect tags(tab) == ["A", "B"] and sizes(tab) == ["14.5 × 10 cm"]

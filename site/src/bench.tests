@@ -1,7 +1,8 @@
 // What happens when another tab changes the study while this one is partway through something.
 import json
-import test_tabs { BrowserTab, css, open_blank_tab }
+import test_tabs { BrowserTab }
 
+import ./helpers { open_study }
 import ./rules/shape { Edges }
 import ./rules/stripes { Stripe }
 import ./rules/tracing { Tracing, rectangle }
@@ -17,27 +18,18 @@ const scrap = Fragment {
 
 const recolored = Fragment { ..scrap, stripes: [Stripe { dye: :purple, width: 4 }] }
 
-fn study_of(fragment: Fragment) -> Text {
-  json.encode(Study { title: "Tomb 4", fragments: [fragment] })
-}
-
-fn open_scrap() -> BrowserTab {
-  tab = open_blank_tab()
-  tab.store(:local, "study", study_of(scrap))
-  tab.visit("/")
-  tab
-}
+fn study_of(fragment: Fragment) -> Study { Study { title: "Tomb 4", fragments: [fragment] } }
 
 fn saved_fragments(tab: BrowserTab) -> List<Fragment> {
   from_json(tab.stored(:local, "study") else "")?.fragments else []
 }
 
 test "a correction doesn't overwrite one that another tab made while the record was open" {
-  tab = open_scrap()
+  tab = open_study(study_of(scrap))
   tab.click("Edit")
   tab.click("Left selvedge")
   is_heard = each(true, false)
-  tab.store(:local, "study", study_of(recolored), is_heard: is_heard)
+  tab.store(:local, "study", json.encode(study_of(recolored)), is_heard: is_heard)
   tab.type("Name", "Scrap b")
   if not is_heard { tab.click("Save fragment") }
   expect tab.is_visible(
@@ -83,9 +75,9 @@ test "no job destroys a record that another tab saved after it began" {
   set_time_limit(120s)
   job = Job.all[each(0..Job.all.size)]
   theirs = each(recolored, Fragment { ..scrap, name: "Fringe" }, Fragment { ..scrap, id: 2 })
-  tab = open_scrap()
+  tab = open_study(study_of(scrap))
   begin(tab, job)
-  tab.store(:local, "study", study_of(theirs), is_heard: each(true, false))
+  tab.store(:local, "study", json.encode(study_of(theirs)), is_heard: each(true, false))
   finish(tab, job)
   expect saved_fragments(tab).has(theirs)
 }
@@ -93,7 +85,7 @@ test "no job destroys a record that another tab saved after it began" {
 test "with no other tab, each job is done, even if an earlier change couldn't be saved" {
   set_time_limit(120s)
   job = Job.all[each(0..Job.all.size)]
-  tab = open_scrap()
+  tab = open_study(study_of(scrap))
   tab.set_storage_full(each(false, true))
   tab.type("Name of the study", "Tomb 4b")
   tab.press("enter")

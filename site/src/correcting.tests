@@ -1,7 +1,7 @@
 // Correcting the outline of a piece that's on the table.
 import test_tabs { BrowserTab, css }
 
-import ./helpers { card, open_study, sizes }
+import ./helpers { card, open_study, schedule, sizes }
 import ./rules/study { Study }
 import ./rules/swatches { Widths, all_of_a, joined, red_gold_indigo, swatch_a, swatch_b }
 import ./rules/tracing { Point }
@@ -31,14 +31,9 @@ fn drag_corners(tab: BrowserTab, corners: [(Int, Int)], across: Int, down: Int) 
   }
 }
 
-fn schedule(tab: BrowserTab) -> List<Text> {
-  tab.click("Mounting diagram")
-  tab.texts(css("tbody tr:has(.badge)"))
-}
-
 test "correcting the reference's top edge leaves its seam where it was" {
   (down, size, length) = each((5, "10.5 × 9.5 cm", "4.5"), (-5, "10.5 × 10.5 cm", "5.5"))
-  tab = open_to_edit(joined(swatch_a(all_of_a), swatch_b(red_gold_indigo), 0.0), "A")
+  tab = open_to_edit(joined(swatch_a(all_of_a), swatch_b(red_gold_indigo()), 0.0), "A")
   drag_corners(tab, [(60, 50), (155, 50)], 0, down)
   tab.click("Save fragment")
   expect sizes(tab) == [size]

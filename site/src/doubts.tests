@@ -1,10 +1,10 @@
 // Joins that look firm at first sight, and what the page says of them.
 import test_tabs { BrowserTab, css, open_tab }
 
-import ./helpers { advice, card, offer, open_study, positions, sizes, status }
+import ./helpers { advice, card, offer, open_study, positions, schedule, sizes, status }
 import ./rules/shape { Edges }
 import ./rules/study { Study }
-import ./rules/swatches { Widths, all_of_a, joined, measured, swatch_a, swatch_b }
+import ./rules/swatches { Widths, all_of_a, joined, measured, red_gold_indigo, swatch_a, swatch_b }
 
 with test_tabs
 
@@ -73,14 +73,12 @@ test "a border on the right is left out too" {
   expect repeat(tab) == "The stripes repeat every 5 cm, with a 3 cm border on the right"
 }
 
-const short_run: Widths = [(:red, 2.0), (:gold, 1.5), (:indigo, 2.0)]
-
 fn twice_over(second_gold: F64) -> Widths {
-  short_run + [(:cream, 2.0), (:red, 2.0), (:gold, second_gold), (:indigo, 2.0)]
+  red_gold_indigo() + [(:cream, 2.0)] + red_gold_indigo(gold: second_gold)
 }
 
 test "a piece whose stripes nearly match elsewhere is a guess, and is offered there too" {
-  tab = open_at_b(joined(swatch_a(twice_over(1.0)), swatch_b(short_run), 0.0))
+  tab = open_at_b(joined(swatch_a(twice_over(1.0)), swatch_b(red_gold_indigo()), 0.0))
   expect status(tab, "B") == "Guess"
     and positions(tab) == ["0 across, 5 down", "7.5 across, 5 down"]
   expect advice(tab) == "It has 2 positions, 1 exact and 1 near."
@@ -88,19 +86,18 @@ test "a piece whose stripes nearly match elsewhere is a guess, and is offered th
 }
 
 test "the same colors at quite other widths cast no doubt" {
-  tab = open_at_b(joined(swatch_a(twice_over(3.0)), swatch_b(short_run), 0.0))
+  tab = open_at_b(joined(swatch_a(twice_over(3.0)), swatch_b(red_gold_indigo()), 0.0))
   expect status(tab, "B") == "Firm" and sizes(tab) == ["14.5 × 10 cm"]
 }
 
 test "a measured rectangle has no join, on whichever side of it" {
-  (a, b) = (swatch_a(twice_over(3.0)), swatch_b(short_run))
+  (a, b) = (swatch_a(twice_over(3.0)), swatch_b(red_gold_indigo()))
   tab = open_at_b(each(joined(a, measured(b), 0.0), joined(measured(a), b, 0.0)))
   expect status(tab, "B") == "Guess"
   expect tab.texts(css(".offers li")) == ["1 0 across, 5 down An edge wasn’t traced 14.5 × 10 cm"]
   expect sizes(tab)[0] == "14.5 × 5 cm" and tab.count(css("#table .stitches")) == 0
 
-  tab.click("Mounting diagram")
-  expect tab.texts(css("tbody tr:has(.badge)")) == [
+  expect schedule(tab) == [
     "A Reference 0 0 14.5 × 5 cm – – –",
     "B Guess 0 5 5.5 × 5 cm – – – Its stripes match only here, but an edge wasn’t traced, so it has no join there.",
   ]
@@ -117,8 +114,7 @@ test "a guess that shares no thread, where no repeat puts it, is told so" {
   reason = "It shares no thread with another piece, and no repeat on the table puts it there."
   expect status(tab, "B") == "Guess" and sizes(tab) == ["4 × 3 cm", "11 × 3 cm"]
   expect advice(tab) == reason and repeat(tab) == ""
-  tab.click("Mounting diagram")
-  expect tab.texts(css("tbody tr:has(.badge)"))[1] == "B Guess 6 0 5 × 3 cm, turned – – – {reason}"
+  expect schedule(tab)[1] == "B Guess 6 0 5 × 3 cm, turned – – – {reason}"
 }
 
 const by_repeat_alone =
@@ -126,7 +122,7 @@ const by_repeat_alone =
 
 // B has a loom end, so the repeat's next round is its only position.
 fn past_the_side() -> Study {
-  round: Widths = [(:red, 2.0), (:gold, 1.0), (:indigo, 2.0)]
+  round = red_gold_indigo(gold: 1.0)
   var study = joined(swatch_a(round + round), swatch_b(round, edges: Edges { top: true }), 0.0)
   study.lift(2)
   study

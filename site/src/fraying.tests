@@ -2,7 +2,6 @@
 import test_tabs { BrowserTab, css }
 
 import ./helpers { advice, card, offer, open_study, positions, sizes, status }
-import ./rules/ragged { Mantle }
 import ./rules/sample
 import ./rules/study { Study }
 import ./rules/swatches { Widths, all_of_a, joined, red_gold_indigo, swatch_a, swatch_b }
@@ -44,7 +43,7 @@ fn open_on_fray(widths: Widths) -> BrowserTab {
 }
 
 test "a piece that lies on fray keeps that position, until it's lifted" {
-  tab = open_on_fray(red_gold_indigo)
+  tab = open_on_fray(red_gold_indigo())
   expect status(tab, "B") == "Firm" and positions(tab) == ["0 across, 5 down"]
   expect sizes(tab) == ["10.5 × 10 cm"]
 
@@ -55,7 +54,7 @@ test "a piece that lies on fray keeps that position, until it's lifted" {
 }
 
 test "so does one whose position is near" {
-  tab = open_on_fray([(:red, 2.0), (:gold, 1.0), (:indigo, 2.5)])
+  tab = open_on_fray(red_gold_indigo(gold: 1.0, indigo: 2.5))
   expect status(tab, "B") == "Guess" and positions(tab) == ["0 across, 5 down"]
   expect advice(tab) == "Its stripes differ from those of A. Its one position is near."
   expect tab.texts(css(".offers .difference")) == ["Near, differs by 0.5 cm"]

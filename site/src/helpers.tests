@@ -39,6 +39,12 @@ pub fn drawn_at(tab: BrowserTab, name: Str) -> Text? {
   tab.attribute(css("[data-name='{name}']"), "transform")
 }
 
+// Opens the mounting diagram, and reads each line of its schedule, or just the `cell` of each.
+pub fn schedule(tab: BrowserTab, cell: Str? = none) -> List<Text> {
+  tab.click("Mounting diagram")
+  tab.texts(css("tbody tr:has(.badge)" + (cell.map(it => " > {it}") else "")))
+}
+
 pub fn draw_rectangle(tab: BrowserTab, width: Str, length: Str) {
   tab.click("Rectangle")
   tab.type("Width in cm", width)

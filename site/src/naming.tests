@@ -8,7 +8,7 @@ import ./rules/piece { Piece, Pose }
 import ./rules/ragged { Mantle }
 import ./rules/shape { Edges }
 import ./rules/study { Study }
-import ./rules/swatches { Widths, swatch_b, traced }
+import ./rules/swatches { Widths, red_gold_indigo, swatch_b, traced }
 
 with test_tabs
 
@@ -118,7 +118,7 @@ test "all 40 fragments of a large mantle can be told apart" {
 
 // Two fragments that are 130 cm wide, and 125 and 120 long, with `gap` cells between them.
 fn two_ends(gap: Int) -> Study {
-  widths: Widths = [(:red, 2.0), (:gold, 1.5), (:indigo, 2.0), (:cream, 124.5)]
+  widths: Widths = red_gold_indigo() + [(:cream, 124.5)]
   upper = swatch_b(widths, edges: Edges { left: true, top: true, right: true }, length: 125)
   lower = swatch_b(widths, edges: Edges { left: true, bottom: true, right: true }, length: 120)
   var study = Study { title: "Ends", fragments: [Fragment { ..upper, id: 1, name: "A" }, lower] }

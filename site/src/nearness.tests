@@ -2,25 +2,19 @@
 import test_tabs { BrowserTab, css, wait }
 
 import ./helpers {
-  advice, card, drawn_at, offer, open_study, place, positions, sizes, status, tags,
+  advice, card, drawn_at, offer, open_study, place, positions, schedule, sizes, status, tags,
 }
 import ./rules/fragment { Fragment }
 import ./rules/piece { Pose }
 import ./rules/shape { Edges }
 import ./rules/study { Study }
-import ./rules/swatches { Widths, joined, swatch_a, swatch_b }
+import ./rules/swatches { Widths, all_of_a, joined, red_gold_indigo, swatch_a, swatch_b, swatch_c }
 
 with test_tabs
 
-fn run(gold: F64, indigo: F64) -> Widths { [(:red, 2.0), (:gold, gold), (:indigo, indigo)] }
-
-const a = swatch_a(run(1.5, 2.0) + [(:cream, 2.0), (:brown, 3.0)])
-const exact_b = swatch_b(run(1.5, 2.0))
-const near_b = swatch_b(run(1.0, 2.5))
-
-fn swatch_c(widths: Widths, edges: Edges) -> Fragment {
-  Fragment { ..swatch_b(widths, edges: edges), id: 3, name: "C" }
-}
+const a = swatch_a(all_of_a)
+const exact_b = swatch_b(red_gold_indigo())
+const near_b = swatch_b(red_gold_indigo(gold: 1.0, indigo: 2.5))
 
 // The first is the reference, and the rest are in the tray.
 fn open_with(fragments: [Fragment]) -> BrowserTab {
@@ -60,11 +54,11 @@ test "a near position is dragged to and undone like any other" {
 
 test "a stripe that's too wide, or one that the reference lacks, is no match" {
   thin_brown: Widths = [(:red, 2.0), (:gold, 1.0), (:brown, 0.5), (:indigo, 2.0)]
-  tab = open_with([a, swatch_b(each(run(3.0, 2.0), thin_brown))])
+  tab = open_with([a, swatch_b(each(red_gold_indigo(gold: 3.0), thin_brown))])
   expect status(tab, "B") == "No match" and offers(tab).is_empty()
 }
 
-const twice_a = swatch_a(run(1.5, 2.0) + [(:cream, 2.0), (:red, 2.0), (:gold, 1.0)])
+const twice_a = swatch_a(red_gold_indigo() + [(:cream, 2.0), (:red, 2.0), (:gold, 1.0)])
 
 test "near and exact positions share the list, and the longer seam comes first" {
   tab = open_with([twice_a, near_b])
@@ -84,7 +78,10 @@ test "near and exact positions share the list, and the longer seam comes first" 
 }
 
 test "with seams as long, an exact position goes before a near one on its left" {
-  tab = open_with([swatch_a(run(1.5, 2.0) + [(:cream, 2.0)] + run(1.0, 2.5)), near_b])
+  tab = open_with([
+    swatch_a(red_gold_indigo() + [(:cream, 2.0)] + red_gold_indigo(gold: 1.0, indigo: 2.5)),
+    near_b,
+  ])
   expect positions(tab) == ["7.5 across, 5 down", "0 across, 5 down"]
 }
 
@@ -97,7 +94,7 @@ test "a near position's marker is a square, which the key explains" {
 
 fn with_c_waiting() -> Study {
   var study = joined(a, exact_b, 0.0)
-  study.record(swatch_c(run(1.0, 2.5), Edges { bottom: true }))
+  study.record(swatch_c(red_gold_indigo(gold: 1.0, indigo: 2.5)))
   study
 }
 
@@ -116,7 +113,11 @@ test "a firm piece stays firm when a guess differs from it" {
 }
 
 test "errors can't add up" {
-  tab = open_with([a, near_b, swatch_c(run(2.0, 1.5), Edges { left: true })])
+  tab = open_with([
+    a,
+    near_b,
+    swatch_c(red_gold_indigo(gold: 2.0, indigo: 1.5), edges: Edges { left: true }),
+  ])
   for name in ["B", "C"] {
     tab.click(card(name))
     expect status(tab, name) == "1 near position" and positions(tab) == ["0 across, 5 down"]
@@ -127,7 +128,10 @@ test "errors can't add up" {
 }
 
 test "each round of a repeat may be near, and the repeat is still read once one is taken" {
-  tab = open_with([swatch_a(run(1.0, 2.0) + run(1.0, 2.0)), swatch_b(run(1.5, 1.5))])
+  tab = open_with([
+    swatch_a(red_gold_indigo(gold: 1.0) + red_gold_indigo(gold: 1.0)),
+    swatch_b(red_gold_indigo(indigo: 1.5)),
+  ])
   expect status(tab, "B") == "2 near positions"
   expect positions(tab) == ["0 across, 5 down", "5 across, 5 down"]
   expect tab.texts(css(".offers .difference")) == List.filled(2, "Near, differs by 0.5 cm")
@@ -205,7 +209,7 @@ test "the threads that differ are marked on the table, the diagram and the saved
   tab.click("Mounting diagram")
   expect marks(tab, "#plan .differing path:last-child") == [(6.0, 7.0), (6.0, 7.0)]
   expect tab.texts(css("#plan .differ")) == ["Pieces differ in the boxed threads."]
-  expect tab.texts(css("tbody tr:has(.badge)")) == [
+  expect schedule(tab) == [
     "A Reference 0 0 10.5 × 5 cm – B 0.5 cm from B",
     "B Guess 0 5 5.5 × 5 cm – A 0.5 cm from A Its stripes differ from those of A. Its one position is near.",
   ]
@@ -219,16 +223,15 @@ test "a thread counts once in the schedule, which names every piece that it diff
   var study = with_c_waiting()
   study.place(3, Pose { y: 20 })
   tab = open_study(study)
-  tab.click("Mounting diagram")
-  expect tab.texts(css("tbody tr:has(.badge) > :nth-last-child(2)"))
+  expect schedule(tab, cell: ":nth-last-child(2)")
     == ["0.5 cm from C", "0.5 cm from C", "0.5 cm from A, B"]
   expect tab.count(css("#plan .differing")) == 3 and tab.count(css("#plan .pointer")) == 1
   expect tab.count(css("#plan .stitches")) == 1
 }
 
 test "on a phone, the key clears the repeat and the tray's words don't run together" {
-  uneven = run(1.5, 1.5)
-  a_twice = swatch_a(run(1.0, 2.0) + run(1.0, 2.0))
+  uneven = red_gold_indigo(indigo: 1.5)
+  a_twice = swatch_a(red_gold_indigo(gold: 1.0) + red_gold_indigo(gold: 1.0))
   var study = joined(a_twice, swatch_b(uneven), 0.0)
   for id in u32(3)..=4 {
     study.record(Fragment { ..swatch_b(uneven), id, name: "C{id}" })

@@ -1,6 +1,6 @@
 import test_tabs { css, open_tab }
 
-import ./helpers { card, place }
+import ./helpers { card, place, schedule }
 import ./rules/piece { stripes_agree }
 import ./rules/seams { fit_closely }
 import ./rules/torn { random_study, with_random_ticks }
@@ -9,8 +9,7 @@ test "the diagram and its schedule keep firm joins apart from guesses" with test
   tab = open_tab("/")
   place(tab, "T-07", 1)
   place(tab, "T-08", 1)
-  tab.click("Mounting diagram")
-  expect tab.texts(css("tbody tr:has(.badge)")) == [
+  expect schedule(tab) == [
     "T-01 Reference 0 0 37.5 × 17 cm T-02 T-04 –",
     "T-02 Firm 0 14 24 × 17 cm T-01, T-03 – –",
     "T-03 Firm 0 28.5 27 × 19.5 cm T-02 – –",
@@ -32,8 +31,7 @@ test "positions are measured from the corner of what's left on the table" with t
     tab.click("Lift off")
   }
 
-  tab.click("Mounting diagram")
-  expect tab.texts(css("tbody tr:has(.badge) > :nth-child(4)")) == ["0", "14.5"]
+  expect schedule(tab, cell: ":nth-child(4)") == ["0", "14.5"]
 }
 
 test "the saved drawing has 5 mm to each cell" with test_tabs {

@@ -2,12 +2,14 @@
 import json
 import test_tabs { BrowserTab, css, open_tab, role, wait }
 
-import ./helpers { advice, card, drawn_at, offer, open_study, sample_tags, sizes, status, tags }
-import ./rules/fragment { Fragment }
+import ./helpers {
+  advice, card, drawn_at, offer, open_study, sample_tags, schedule, sizes, status, tags,
+}
 import ./rules/piece { Pose }
-import ./rules/shape { Edges }
 import ./rules/study { Study }
-import ./rules/swatches { measured, red_gold_indigo, short_seam_pair, short_seam_trio, swatch_b }
+import ./rules/swatches {
+  measured, red_gold_indigo, short_seam_pair, short_seam_trio, swatch_b, swatch_c,
+}
 
 with test_tabs
 
@@ -161,11 +163,6 @@ fn advice_for(tab: BrowserTab, name: Str) -> Text {
   advice(tab)
 }
 
-fn schedule(tab: BrowserTab) -> List<Text> {
-  tab.click("Mounting diagram")
-  tab.texts(css("tbody tr:has(.badge)"))
-}
-
 const thanks_to_a_tick =
   "Its stripes match only here, and it’s firm thanks to a join that was checked by eye."
 
@@ -199,7 +196,7 @@ test "a tick between two guesses is a guessed join, and they have the usual reas
 
 test "a tick on a join that fits changes only the schedule" {
   var study = short_seam_pair()
-  study.record(swatch_b(red_gold_indigo))
+  study.record(swatch_b(red_gold_indigo()))
   tab = open_ticked(study)
   is_kept = each(true, false)
   if not is_kept { tab.click(box("A")) }
@@ -221,8 +218,7 @@ test "a ticked rectangle keeps its tick, and is a guess that says why" {
 
 test "beside a guess that differs, a piece that's firm by a tick still isn't said to fit" {
   var study = short_seam_trio()
-  c = swatch_b([(:red, 2.0), (:gold, 1.0), (:indigo, 2.5)], edges: Edges { bottom: true })
-  study.record(Fragment { ..c, id: 3, name: "C" })
+  study.record(swatch_c(red_gold_indigo(gold: 1.0, indigo: 2.5)))
   tab = open_ticked(study)
   toggle(tab, "B", "C")
   expect tags(tab) == ["A", "B", "C ?"]

@@ -3,7 +3,7 @@ import ./search { Search }
 import ./shape { Edges }
 import ./stripes { column_dyes, from_columns }
 import ./survey { Survey }
-import ./swatches { joined, short_seam_trio, swatch_a, swatch_b }
+import ./swatches { joined, red_gold_indigo, short_seam_trio, swatch_a, swatch_b }
 import ./torn { random_study, with_random_ticks }
 import ./tracing { Point, Tracing }
 
@@ -40,10 +40,10 @@ test "a corrected record is lifted even if it clashes only with pieces that were
 }
 
 test "a corrected or saved piece stays if it's within 5 mm of the others" {
-  a = swatch_a([(:red, 2.0), (:gold, 1.5), (:indigo, 2.0), (:cream, 2.0)])
+  a = swatch_a(red_gold_indigo() + [(:cream, 2.0)])
   (gold, placed) = each((0.5, 1), (1.0, 2), (2.0, 2), (2.5, 1))
-  b = swatch_b([(:red, 2.0), (:gold, gold), (:indigo, 3.5 - gold)])
-  var study = joined(a, swatch_b([(:red, 2.0), (:gold, 1.5), (:indigo, 2.0)]), 0.0)
+  b = swatch_b(red_gold_indigo(gold: gold, indigo: 3.5 - gold))
+  var study = joined(a, swatch_b(red_gold_indigo()), 0.0)
   study.record(b)
   expect study.placements.size == placed and study == joined(a, b, 0.0).mended()
 }

@@ -44,6 +44,11 @@ pub fn swatch_b(widths: Widths, edges: Edges = Edges {}, length: Int = 5) -> Fra
   Fragment { id: 2, name: "B", tracing, stripes: stripes_of(widths), edges }
 }
 
+// It's traced as B is, and has a bottom loom end unless it's given other edges.
+pub fn swatch_c(widths: Widths, edges: Edges = Edges { bottom: true }) -> Fragment {
+  Fragment { ..swatch_b(widths, edges: edges), id: 3, name: "C" }
+}
+
 // It's traced as a rectangle less all but 1.5 cm of its top 2 cm, which is left at the left.
 pub fn short_seam_b(widths: Widths) -> Fragment {
   right = width_mm(widths)
@@ -67,19 +72,22 @@ pub fn joined(a: Fragment, b: Fragment, across: F64) -> Study {
   Study { title: "Swatches", fragments: [a, b], placements }
 }
 
-pub const red_gold_indigo: Widths = [(:red, 2.0), (:gold, 1.5), (:indigo, 2.0)]
-pub const all_of_a: Widths = red_gold_indigo + [(:cream, 2.0), (:brown, 3.0)]
+// B's stripes, which are also A's first three.
+pub fn red_gold_indigo(gold: F64 = 1.5, indigo: F64 = 2.0) -> Widths {
+  [(:red, 2.0), (:gold, gold), (:indigo, indigo)]
+}
+
+pub const all_of_a: Widths = red_gold_indigo() + [(:cream, 2.0), (:brown, 3.0)]
 
 // B's edge meets A's for only 1.5 cm.
 pub fn short_seam_pair() -> Study {
-  joined(swatch_a(all_of_a), short_seam_b(red_gold_indigo), 0.0)
+  joined(swatch_a(all_of_a), short_seam_b(red_gold_indigo()), 0.0)
 }
 
 // C lies below B, and its edge fits B's.
 pub fn short_seam_trio() -> Study {
   var study = short_seam_pair()
-  c = swatch_b(red_gold_indigo, edges: Edges { bottom: true })
-  study.record(Fragment { ..c, id: 3, name: "C" })
+  study.record(swatch_c(red_gold_indigo()))
   study.place(3, Pose { y: 20 })
   study
 }
