@@ -1,22 +1,18 @@
 // Makes studies of a whole mantle, whose ragged tears pay no heed to the grid.
 import random { Rng }
 
-import ./fragment { Fragment }
 import ./layout { without }
 import ./matching { squeeze }
 import ./piece { Placement, Pose }
+import ./remnant { Corner, Remnant }
 import ./sample
 import ./shape { Edges }
-import ./stripes { column_dyes, from_columns }
+import ./stripes { column_dyes }
 import ./study { Study }
 import ./survey { Survey }
-import ./tracing { Point, Tracing }
 
 // It has the sample's stripes and four finished edges. Its size is in centimeters.
 pub data Mantle { width: Int, length: Int, bands: Int, per_band: Int }
-
-// In millimeters, from the cloth's top left corner.
-type Corner = (Int, Int)
 
 // Each fragment is traced perfectly, and lies where it came from. It's drawn up to `most_moved` mm
 // each way from where the cloth's own grid would have it.
@@ -42,7 +38,10 @@ pub fn Mantle.torn(self, seed: u64, most_moved: Int = 0) -> Study {
         + side(upper[i + 1], lower[i + 1], edges.right)
         + side(lower[i], lower[i + 1], edges.bottom).reversed()
         + side(upper[i], lower[i], edges.left).reversed()
-      add(edit study, outline, edges, (dice.below(most_moved + 1), dice.below(most_moved + 1)))
+      moved = (dice.below(most_moved + 1), dice.below(most_moved + 1))
+      (id, remnant) = (study.unused_id(), Remnant { outline, round, edges, moved })
+      study.fragments.push(remnant.fragment(id, "WK-310-{id.zero_pad(2)}a"))
+      study.placements.push(Placement { id, pose: remnant.pose() })
     }
   }
 
@@ -63,21 +62,6 @@ fn side(from: Corner, to: Corner, is_finished: Bool) -> List<Corner> {
     (x, y) = (from.0 + across * step / steps, from.1 + down * step / steps)
     if across > down { (x, y + swerve) } else { (x + swerve, y) }
   })
-}
-
-fn add(edit study: Study, outline: [Corner], edges: Edges, moved: Corner) {
-  // The sheet is shorter than the cloth may be, so it begins a whole number of cells down it.
-  skipped = (outline.map(corner => corner.1).min() else 0) / 5
-  tracing = Tracing {
-    outline: outline.map(((x, y)) => Point { x: x + moved.0, y: y + moved.1 - 5 * skipped }),
-  }
-
-  cells = tracing.cells()
-  pose = Pose { x: cells.left - (moved.0 + 2) / 5, y: skipped + cells.top - (moved.1 + 2) / 5 }
-  stripes = from_columns(List.filled_by(cells.columns.size, i => round[(pose.x + i) % round.size]))
-  id = study.unused_id()
-  study.fragments.push(Fragment { id, name: "WK-310-{id.zero_pad(2)}a", tracing, stripes, edges })
-  study.placements.push(Placement { id, pose })
 }
 
 const round = column_dyes(sample.study().fragments[0].stripes[..9])

@@ -1,12 +1,11 @@
 // An invented mantle to try the page on. It's made by tearing up one cloth, so the true position of
 // each fragment is known.
 import random
-import ./fragment { Fragment }
 import ./piece { Pose }
+import ./remnant { Corner, Lie, Remnant }
 import ./shape { Edges }
-import ./stripes { Dye, Stripe, cell_mm, column_dyes, from_columns }
+import ./stripes { Dye, Stripe, column_dyes }
 import ./study { Study }
-import ./tracing { Point, Tracing }
 
 const width_mm = 685
 const length_mm = 480
@@ -18,10 +17,7 @@ const pattern = stripes_of([
 
 const stray_pattern = stripes_of([(:tan, 6), (:indigo, 2), (:sky, 4), (:cream, 2)])
 
-// Nobody knew which way was up when the fragments were traced.
-type Lie = upright | sideways | upside_down
-
-data Part { corners: List<(Int, Int)>, lie: Lie = :upright, is_stray: Bool = false }
+data Part { corners: List<Corner>, lie: Lie = :upright, is_stray: Bool = false }
 
 const parts: List<Part> = [
   Part { corners: [(0, 0), (380, 0), (330, 150), (200, 170), (0, 150)] },
@@ -38,68 +34,42 @@ const parts: List<Part> = [
 
 // The first four fragments start on the table.
 pub fn study() -> Study {
-  fragments = List.filled_by(parts.size, i => fragment_of(u32(i + 1), parts[i]))
+  fragments = List.filled_by(
+    parts.size,
+    i => remnant_of(parts[i]).fragment(u32(i + 1), "T-{(i + 1).zero_pad(2)}"),
+  )
   var sample = Study { title: "Striped mantle (sample)", fragments }
   for fragment in fragments[..4] { sample.place(fragment.id, true_pose(fragment.id)) }
   sample
 }
 
 // Where a fragment was before the cloth was torn.
-pub fn true_pose(id: u32) -> Pose {
-  cells = Tracing { outline: torn_outline(parts[id - 1].corners) }.cells()
-  Pose { x: cells.left, y: cells.top, is_turned: parts[id - 1].lie == :upside_down }
-}
+pub fn true_pose(id: u32) -> Pose { remnant_of(parts[id - 1]).pose() }
 
 fn stripes_of(pairs: [(Dye, Int)]) -> List<Stripe> {
   pairs.map(((dye, width)) => Stripe { dye, width })
 }
 
-fn fragment_of(id: u32, part: Part) -> Fragment {
+fn remnant_of(part: Part) -> Remnant {
   outline = torn_outline(part.corners)
-  cells = Tracing { outline }.cells()
-  dyes = column_dyes(if part.is_stray { stray_pattern } else { pattern })
-  var columns = List.filled_by(cells.columns.size, i => dyes[(cells.left + i) % dyes.size])
-  if part.lie == :upside_down { columns.reverse() }
-
-  Fragment {
-    id,
-    name: "T-{id.zero_pad(2)}",
-    tracing: Tracing {
-      outline: on_own_sheet(outline, part.lie),
-      warp: if part.lie == :sideways { 90 } else { 0 },
-    },
-    stripes: from_columns(columns),
+  Remnant {
+    outline,
+    round: column_dyes(if part.is_stray { stray_pattern } else { pattern }),
     edges: Edges {
-      left: outline.any(point => point.x == 0),
-      right: outline.any(point => point.x == width_mm),
-      top: outline.any(point => point.y == 0),
-      bottom: outline.any(point => point.y == length_mm),
+      left: outline.any(corner => corner.0 == 0),
+      right: outline.any(corner => corner.0 == width_mm),
+      top: outline.any(corner => corner.1 == 0),
+      bottom: outline.any(corner => corner.1 == length_mm),
     },
+    lie: part.lie,
   }
 }
 
-fn on_own_sheet(outline: [Point], lie: Lie) -> List<Point> {
-  margin = 40
-  turned: List<(Int, Int)> = outline.map(point => match lie {
-    :sideways => (-point.y, point.x)
-    :upside_down => (-point.x, -point.y)
-    :upright => (point.x, point.y)
-  })
-
-  left = turned.map(corner => corner.0).min() else return []
-  top = turned.map(corner => corner.1).min() else return []
-
-  // Moving by whole cells keeps both sides of a tear snapped to the grid in the same way.
-  across = margin - left.floor_div(cell_mm) * cell_mm
-  down = margin - top.floor_div(cell_mm) * cell_mm
-  turned.map(((x, y)) => Point { x: x + across, y: y + down })
-}
-
-fn torn_outline(corners: [(Int, Int)]) -> List<Point> {
-  var outline = List<Point>()
+fn torn_outline(corners: [Corner]) -> List<Corner> {
+  var outline = List<Corner>()
   for i, from in corners {
     to = corners[(i + 1) % corners.size]
-    outline.push(Point { x: from.0, y: from.1 })
+    outline.push(from)
     is_finished = from.0 == to.0 or from.1 == to.1
     if not is_finished {
       outline.append(if from < to { tear(from, to) } else { tear(to, from).reversed() })
@@ -110,18 +80,20 @@ fn torn_outline(corners: [(Int, Int)]) -> List<Point> {
 }
 
 // The ragged line between two corners. It's seeded by them, so both sides of a tear get the same.
-fn tear(from: (Int, Int), to: (Int, Int)) -> List<Point> {
+fn tear(from: Corner, to: Corner) -> List<Corner> {
   var dice = random.new(u64(from.0 * 31 + from.1 * 17 + to.0 * 7 + to.1))
   (across, down) = (to.0 - from.0, to.1 - from.1)
   length = max(across.abs(), down.abs())
   steps = length / 18
-  var points = List<Point>()
+  var points = List<Corner>()
   for step in 1..steps {
     swerve = dice.below(27) - 13
-    points.push(Point {
-      x: from.0 + across * step / steps - swerve * down / length,
-      y: from.1 + down * step / steps + swerve * across / length,
-    })
+    points.push(
+      (
+        from.0 + across * step / steps - swerve * down / length,
+        from.1 + down * step / steps + swerve * across / length,
+      )
+    )
   }
 
   points

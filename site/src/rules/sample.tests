@@ -6,15 +6,10 @@ import ./piece { Placement }
 import ./study { from_json }
 import ./survey { Offer, Survey }
 
-fn moved(outline: [Point], across: Int, down: Int) -> List<Point> {
-  outline.map(point => Point { x: point.x + across, y: point.y + down })
-}
-
 fn offers_when_moved(id: u32, down_mm: Int) -> List<Offer> {
   var sample = study()
   sample.lift(id)
-  edit tracing = sample.fragments[id - 1].tracing
-  tracing.outline = moved(tracing.outline, 0, down_mm)
+  for edit point in sample.fragments[id - 1].tracing.outline { point.y += down_mm }
   Survey(sample).entry(id)?.offers else []
 }
 
@@ -36,25 +31,11 @@ test "T-05 and T-04 keep their true positions when they're drawn 1 mm further do
     == [(Pose { x: 67 }, 0), (Pose { x: 99 }, 0)]
 }
 
-// Each thread is recorded in the color that the cloth has at its center.
-fn traced_again(id: u32, across: Int, down: Int) -> Fragment {
-  part = parts[id - 1]
-  outline = moved(torn_outline(part.corners), across, down)
-  (cells, dyes) = (Tracing { outline }.cells(), column_dyes(pattern))
-  left = cells.left - if across >= 3 { 1 } else { 0 }
-  var columns = List.filled_by(cells.columns.size, i => dyes[(left + i) % dyes.size])
-  if part.lie == :upside_down { columns.reverse() }
-
-  var fragment = fragment_of(id, part)
-  fragment.tracing.outline = on_own_sheet(outline, part.lie)
-  fragment.stripes = from_columns(columns)
-  fragment
-}
-
 fn goes_back_together(seed: u64) -> Bool {
   var dice = random.new(seed), sample = Study { title: "Moved", fragments: [] }
   for id in u32(1)..=9 {
-    sample.record(traced_again(id, dice.below(5), dice.below(5)))
+    remnant = Remnant { ..remnant_of(parts[id - 1]), moved: (dice.below(5), dice.below(5)) }
+    sample.record(remnant.fragment(id, "T-{id}"))
     goal = true_pose(id)
     offered = Survey(sample).entry(id)?.offers.map(offer => offer.piece.pose) else []
     near: List<Pose> = if id == 1 {
