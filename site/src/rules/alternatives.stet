@@ -5,9 +5,10 @@ import ./firm_rule {
 }
 import ./likeness { agrees_with_all }
 import ./match_rule { matches_can_be_added_to, matches_can_be_merged }
-import ./matching { matching_poses, slide_along_warp }
+import ./matching { matching_poses }
 import ./near_matching { nearly_matches_elsewhere }
 import ./piece { Piece, Pose }
+import ./resting { slide_along_warp }
 import ./trial { lift }
 import ./weave { Repeat, find_repeat }
 

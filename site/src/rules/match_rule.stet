@@ -1,5 +1,5 @@
-// What counts as a matching position, a cell at a time. It calls none of the code in matching.stet,
-// which is proved to agree with it, so a slip there can't change both.
+// What counts as a matching position, a cell at a time. It calls none of the code in matching.stet
+// or resting.stet, which is proved to agree with it, so a slip there can't change both.
 import ./extent { Extent, extent_of }
 import ./layout { are_one_cloth, keep_the_rules }
 import ./near_rule { is_clear }

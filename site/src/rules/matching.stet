@@ -1,17 +1,16 @@
-// Where a fragment could go. Stripes fix a position across the cloth but say nothing about how far
-// along it, so a position is one where the fragment has been slid along the warp until it rests.
-import ./extent { Extent, extent_of, finished_sides, holds_all }
-import ./layout { are_one_cloth, keep_the_rules, lies_clear }
+// A fragment's exact positions. The stripes fix them across the cloth, and resting.stet says how
+// far along it they are.
+import ./extent { Extent, extent_of, holds_all }
+import ./layout { are_one_cloth, keep_the_rules }
 import ./likeness { agrees_with_all }
 import ./match_rule {
-  are_the_matches, are_touching, has_a_cell_above, have_a_sequence_in_common, is_at_rest,
-  is_borne_out, is_match_within, is_free, is_looser, lies_level, eases_to, squeezed_threads,
-  stops_at,
+  are_the_matches, have_a_sequence_in_common, is_borne_out, is_free, is_match_within,
 }
 import ./near_rule { is_clear }
-import ./piece { Coordinate, Cutout, Piece, Pose, are_clear, come_within, covers, shared_columns }
+import ./piece { Piece, Pose, shared_columns }
 import ./proofs/offers { exact_position_is_free }
 import ./proofs/sliding { can_slide_to_rest, comes_to_rest, has_room }
+import ./resting { slide_along_warp }
 import ./stripes { cells_per_cm }
 import ./trial { Trial }
 import ./weave { Repeat }
@@ -74,40 +73,6 @@ fn poses_one_way_up(trial: Trial, is_turned: Bool, extent: Extent, repeat: Repea
   poses
 }
 
-// Each place where the fragment can rest, in the same columns and the same way up as at `start`.
-pub fn slide_along_warp(trial: Trial, start: Pose, extent: Extent) -> List<Pose> {
-  proved require holds_all(extent, trial.others) and not trial.others.is_empty()
-  claim every pose: Pose {
-    result.has(pose)
-      == (pose.x == start.x
-        and pose.is_turned == start.is_turned
-        and is_at_rest(trial, pose, extent))
-  }
-
-  claim result.all_distinct(pose => pose)
-
-  var poses = List<Pose>(), obstacle: Size = 0
-  for y in extent.top - trial.at(start).shape.length..extent.bottom + 1 {
-    invariant every pose: Pose {
-      poses.has(pose)
-        == (pose.y < y
-          and pose.x == start.x
-          and pose.is_turned == start.is_turned
-          and is_at_rest(trial, pose, extent))
-    }
-
-    // What was in the way at the last row usually still is.
-    piece = trial.at(Pose { ..start, y })
-    if not are_clear(piece, trial.others[obstacle]) { continue }
-    match trial.others.find_where(other => not are_clear(piece, other)) {
-      some(i) => obstacle = i
-      none => if can_rest(trial, piece.pose, extent) { poses.push(piece.pose) }
-    }
-  }
-
-  poses
-}
-
 // The stripes clash with nothing, and either a placed piece or the repeat bears them out.
 fn lines_up(piece: Piece, others: [Piece], extent: Extent, repeat: Repeat?) -> Bool {
   claim result == is_borne_out(piece, others, extent, repeat)
@@ -135,114 +100,6 @@ fn share_a_sequence(a: Piece, b: Piece) -> Bool {
 
 fn is_one_color(piece: Piece, first: Int, end: Int) -> Bool {
   piece.shape.is_one_color(first - piece.left(), end - piece.left())
-}
-
-pub fn can_rest(trial: Trial, pose: Pose, extent: Extent) -> Bool {
-  claim result == is_at_rest(trial, pose, extent)
-
-  // Otherwise a piece that was squeezed in later would set its neighbors adrift.
-  if trial.here is some(here)
-      and Pose { ..here, y: pose.y } == pose
-      and (here.y - pose.y).abs() <= 1 {
-    placed = trial.at(here)
-    if lies_clear(placed, trial.others) and squeeze(placed, trial.others) > 0 {
-      return pose == here
-    }
-  }
-
-  stops(trial.cutout, pose, trial.others, extent)
-}
-
-fn stops(cutout: Cutout, pose: Pose, others: [Piece], extent: Extent) -> Bool {
-  claim result == stops_at(cutout, pose, others, extent)
-
-  piece = cutout.at(pose)
-  is_stopped = others.any(other => touch(piece, other)) or is_level(piece, others, extent)
-  if not (is_stopped and lies_clear(piece, others)) { return false }
-  squeeze(piece, others) == 0
-    or not (can_ease(cutout, pose, -1, others) or can_ease(cutout, pose, 1, others))
-}
-
-// How many of the piece's threads have a cell that another piece has too.
-pub fn squeeze(piece: Piece, others: [Piece]) -> Int {
-  claim result == squeezed_threads(piece, others)
-
-  level = others.filter(other => other.top() < piece.bottom() and piece.top() < other.bottom())
-  threads = List.filled_by(piece.shape.width(), i => piece.left() + i)
-  threads.count(x => {
-    level.any(other => other.left() <= x < other.right() and come_within(piece, other, x, -1))
-  })
-}
-
-// Whether sliding would bring the fragment to a looser place. `step` is 1 for down, and -1 for up.
-fn can_ease(cutout: Cutout, pose: Pose, step: Int, others: [Piece]) -> Bool {
-  proved require (step == 1 or step == -1) and is_clear(cutout.at(pose), others)
-  claim result == any y: Coordinate {
-    (if step == 1 { y > pose.y } else { y < pose.y }) and eases_to(cutout, pose, y, others)
-  }
-
-  start = (squeeze(cutout.at(pose), others), pose.y)
-  var next = Pose { ..pose, y: pose.y + step }
-  while lies_clear(cutout.at(next), others) {
-    invariant if step == 1 { next.y > pose.y } else { next.y < pose.y }
-    invariant every y: Coordinate {
-      if pose.y < y < next.y or next.y < y < pose.y {
-        is_clear(cutout.at(Pose { ..pose, y }), others)
-          and not is_looser(cutout.at(Pose { ..pose, y }), cutout.at(pose), others)
-      }
-    }
-
-    if (squeeze(cutout.at(next), others), next.y) < start { return true }
-    next.y += step
-  }
-
-  false
-}
-
-fn touch(a: Piece, b: Piece) -> Bool {
-  claim result == are_touching(a, b)
-
-  if a.bottom() < b.top() or b.bottom() < a.top() { return false }
-  (first, end) = shared_columns(a, b)
-  for x in first..end {
-    if come_within(a, b, x, 0) { return true }
-  }
-
-  false
-}
-
-// A loom end rests level with that end of the layout. So does a piece that has nothing above or
-// below it to rest on, or that reaches the layout's loom end before the cloth that it's sliding to.
-fn is_level(piece: Piece, others: [Piece], extent: Extent) -> Bool {
-  claim result == lies_level(piece, others, extent)
-
-  (is_at_top, is_at_bottom) = (piece.top() == extent.top, piece.bottom() == extent.bottom)
-  if not (is_at_top or is_at_bottom) { return false }
-
-  has_cloth_above = others.any(other => overhangs(other, piece))
-  has_cloth_below = others.any(other => overhangs(piece, other))
-  is_clear = not (has_cloth_above or has_cloth_below)
-  (ours, theirs) = (piece.shape.edges, finished_sides(others))
-  if is_at_top and (ours.top or is_clear or (theirs.top and has_cloth_above)) { return true }
-  is_at_bottom
-    and (ours.bottom
-      or (is_clear and piece.top() < extent.top)
-      or (theirs.bottom and has_cloth_below))
-}
-
-fn overhangs(upper: Piece, lower: Piece) -> Bool {
-  claim result == has_a_cell_above(upper, lower)
-
-  (first, end) = shared_columns(upper, lower)
-  drop = lower.top() - upper.top()
-  for x in first..end {
-    (uppers, lowers) = (upper.column(x).runs[..], lower.column(x).runs[..])
-    prove every run in uppers { covers(upper, x, upper.top() + run.top) }
-    prove every run in lowers { covers(lower, x, lower.top() + run.bottom - 1) }
-    if uppers.any(above => lowers.any(below => above.top < below.bottom - 1 + drop)) { return true }
-  }
-
-  false
 }
 
 pub fn stands_alone(piece: Piece, others: [Piece]) -> Bool {

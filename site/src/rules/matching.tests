@@ -1,3 +1,4 @@
+import ./piece { Cutout }
 import ./shape { Edges }
 import ./sketches { laid, sketch }
 import ./weave { find_repeat }

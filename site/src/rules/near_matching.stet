@@ -2,11 +2,11 @@
 import ./extent { Extent, extent_of, holds_all }
 import ./layout { lies_clear }
 import ./likeness { agrees_with_all, share_a_change, slack, stripes_nearly_agree }
-import ./matching { slide_along_warp }
 import ./near_rule { is_clear, is_near_match, is_nearly_borne_out }
 import ./offer_rule { is_near_position }
 import ./piece { Cutout, Piece, Pose }
 import ./proofs/sliding { has_room, is_clear_nearby }
+import ./resting { slide_along_warp }
 import ./trial { Trial }
 
 pub fn near_poses(trial: Trial) -> List<Pose> {

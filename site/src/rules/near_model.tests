@@ -5,9 +5,9 @@ import random
 import ./certainty { judge }
 import ./extent { extent_of }
 import ./layout { breaks_no_rule, without }
-import ./matching { can_rest }
 import ./near_matching { nearly_matches_elsewhere }
 import ./piece { Cutout, Piece, Pose }
+import ./resting { can_rest }
 import ./shape { Edges }
 import ./sketches { laid }
 import ./stripes { Dye }

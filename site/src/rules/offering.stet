@@ -3,11 +3,11 @@
 import ./extent { extent_of }
 import ./likeness { agrees_with_all, difference }
 import ./match_rule { is_free }
-import ./matching { can_rest }
 import ./near_matching { near_poses }
 import ./offer_rule { are_the_offers, is_closer, is_kept, is_left_out, rests_and_differs }
 import ./piece { Cutout, Piece, Pose }
 import ./proofs/offers { near_position_is_free }
+import ./resting { can_rest }
 import ./trial { Trial }
 
 pub fn with_near_poses(exact: [Pose], trial: Trial) -> List<Pose> {

@@ -218,6 +218,20 @@ pub fn come_within(a: Piece, b: Piece, x: Int, gap: Int) -> Bool {
   })
 }
 
+// The same, in any of the columns that they share.
+pub fn come_within_anywhere(a: Piece, b: Piece, gap: Int) -> Bool {
+  proved require gap >= -1
+  claim result == any x: Int { have_cells_within(a, b, x, gap) }
+
+  if b.top() - a.bottom() > gap or a.top() - b.bottom() > gap { return false }
+  (first, end) = shared_columns(a, b)
+  for x in first..end {
+    if come_within(a, b, x, gap) { return true }
+  }
+
+  false
+}
+
 spec fn nearest_row(run: Run, row: Int) -> Int { min(max(row, run.top), run.bottom - 1) }
 
 fn is_within_edges(piece: Piece, edged: Piece) -> Bool {

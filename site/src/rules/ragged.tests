@@ -2,9 +2,9 @@
 import random { Rng }
 
 import ./layout { without }
-import ./matching { squeeze }
 import ./piece { Placement, Pose }
 import ./remnant { Corner, Remnant }
+import ./resting { squeeze }
 import ./sample
 import ./shape { Edges }
 import ./stripes { column_dyes }

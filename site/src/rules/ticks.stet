@@ -1,5 +1,5 @@
 // The joins that a conservator has checked by eye.
-import ./piece { Piece, Placement, come_within, have_cells_within, shared_columns }
+import ./piece { Piece, Placement, come_within_anywhere, have_cells_within }
 import ./seams { are_traced, edges_fit, fit_closely, seam_gap }
 
 // It says where both pieces lay when it was made, so it's no tick for them anywhere else. Which of
@@ -16,13 +16,7 @@ pub spec fn have_a_box(a: Piece, b: Piece) -> Bool {
 pub fn can_be_ticked(a: Piece, b: Piece) -> Bool {
   claim result == have_a_box(a, b)
 
-  if a.id == b.id { return false }
-  (first, end) = shared_columns(a, b)
-  for x in first..end {
-    if come_within(a, b, x, seam_gap) { return true }
-  }
-
-  false
+  a.id != b.id and come_within_anywhere(a, b, seam_gap)
 }
 
 pub fn Tick.is_between(self, a: Piece, b: Piece) -> Bool {
