@@ -1,145 +1,245 @@
 # Textile Fragment Layout Table
 
-A measured table for trying arrangements of ancient cloth fragments without handling them. It offers
-each position where a fragment's stripes agree with the pieces already placed, exactly or within
-5 mm, and shows where they differ. It keeps firm joins apart from guesses, and gives the smallest
-cloth that the arrangement could have come from.
+This page lets a conservator try arrangements of ancient cloth fragments without handling them. You
+trace each fragment and record its colored stripes. The page offers each position where those agree
+with the pieces already on the table, and keeps firm joins apart from guesses. It then gives the
+smallest cloth that the arrangement could have come from, and a diagram for mounting it.
 
-It's a web page with no server, written in Stet. Stet's pages are experimental, and this one has only
-been tried in Chromium.
+The page uses these words.
 
-    stet run --watch    # serves it at http://127.0.0.1:8080
-    stet test           # runs the tests
-    stet prove          # proves the claims
+- The **warp** is the set of threads that ran the length of the loom. The stripes run with it, and
+  on the table it runs from top to bottom.
+- A **selvedge** is a finished left or right side of the cloth, and a **loom end** is a finished top
+  or bottom. Nothing can lie beyond either.
+- The **reference** is the first piece on the table, and the others are measured from it.
+- A piece is **Firm** if its stripes match in only one position, and its torn edge joins the
+  reference or another Firm piece. It has to pass a few [more tests](#firm-pieces-and-guesses) too.
+- Any other placed piece is a **Guess**. It may well be right, and the page says why it isn't sure.
 
-## Using it
+## Try it on the sample
 
-It opens on an invented sample. For your own textile, choose **Study**, then **Start a new study**.
+The page is written in Stet, and needs no server of its own. Stet's pages are experimental, and this
+one has only been tried in Chromium. Run this in the project's folder, and open
+http://127.0.0.1:8080.
 
-1. **Trace a fragment,** over a photo if you have one. Drag along a warp thread to give its
-   direction, list its stripes, and tick any finished edges. The arrow keys and Enter trace too.
-2. **Pick a fragment** in the tray to see its numbered positions. Exact ones have round markers, and
-   near ones square. Click one, or drag the fragment to it. Only the first 20 are marked on the
-   table, and any other while it's pointed at or has the focus in the list. Dragging snaps to the
-   nearest, marked or not. Drag a piece back to the tray to lift it. Ctrl+Z undoes.
-3. **Tick a join that you checked by eye,** in either piece's panel, below its positions. There's a
-   box for each piece that comes within 5 mm of it along a warp thread.
-4. **Search for the smallest cloth** places what it can, and may move your guesses. It builds a few
-   arrangements and keeps the best, so a smaller one may exist.
-5. **Mounting diagram** has a drawing and a schedule to print. The saved SVG is at full size.
-   There and on the table, threads where pieces differ are boxed, with an arrowhead at each end of
-   the cloth. The schedule gives each piece's difference, and what it differs from.
+    stet run --watch
+
+The first time, it opens on an invented mantle in ten fragments. To get that back later, choose
+**Study**, then **Open the sample**. The tray is the list of all the fragments.
+
+1. Look at the table. T-01 is the reference, T-02 and T-03 are Firm, and T-04 is a Guess. The cloth
+   is 37.5 × 48 cm from firm joins alone, and 54.5 × 48 cm with the guess.
+2. Click **T-06** in the tray. Its one position is "0 across, 26.5 down", in centimeters from the
+   cloth's top left corner, and there its "Edge fits T-02, T-03". Click that position, and T-06 is
+   laid as Firm.
+3. Click **T-07**. The stripes repeat, so it has two positions. Click the first, "49 across,
+   0 down". T-07 is a Guess, and is told "Its stripes match equally well in 2 positions." With the
+   guesses, the cloth is now 68.5 × 48 cm.
+4. Click **Search for the smallest cloth**. The page lays what it can, and says "The smallest cloth
+   found is 68.5 × 48 cm, and holds 9 of 10 fragments." T-10 is from another cloth, and stays off.
+5. Click **Mounting diagram**. Firm joins are stitched, and guesses are hatched. The schedule below
+   the drawing gives each piece's position and joins, and the reason for each guess. Click
+   **Print**, or **Save as SVG** for a drawing at full size.
+
+## Use it on your own textile
+
+Choose **Study**, then **Start a new study**.
+
+1. Click **Trace a fragment**, and draw its outline, over a photo if you have one. The arrow keys
+   and Enter trace too. Drag along a warp thread to give its direction, list its stripes, and check
+   the box for each finished edge.
+2. Lay one fragment down first. Then pick another in the tray, and click one of its numbered
+   positions, or drag the fragment there. Exact positions have round markers. Near ones, where a
+   stripe is 5 mm out, have square markers. Drag a piece back to the tray to lift it. Ctrl+Z undoes.
+3. If you've checked a join by eye, tick it in either piece's panel, below its positions. A tick
+   stands in for torn edges that fit.
 
 The browser keeps one study, and you can save it to a file and open it again. Photos aren't kept.
-Tabs share that study. If another tab changes a record while you're correcting it, yours is saved
-beside it as a separate fragment. If a saved piece breaks a rule, the study opens with that piece
-lifted, and says so. If the browser's study can't be read at all, **Study** can save it as it is.
+
+## What's proved, and what's only tested
+
+`stet prove` proves the claims, and `stet test` runs the tests. A proof holds for every input, in
+any call that ends without a panic. The proofs are about the records and the 5 mm cells that they're
+snapped to, and [the rules](#the-rules) below define their terms. These things are proved.
+
+- **A fragment keeps its record.** Its threads have the recorded colors, in order and at their
+  widths. A half turn moves all of it to the opposite side, and a second one gives it back. Placing
+  a piece, or lifting the misplaced ones when a study opens, changes no record. Opening moves no
+  piece elsewhere.
+- **The table keeps its rules.** Each piece is a recorded fragment, where it was placed, and is
+  there once. No two overlap except in their fray, and none passes another's finished edge. Two that
+  share threads have the same colors in the same order, with no change over 5 mm out. The exception
+  is the outermost 5 mm that they share, even at a selvedge. The check for all this refuses a
+  position for no other reason.
+- **No cell is drawn twice.** What's drawn of a piece is all of its cells, less any fray where
+  another piece lies.
+- **The offers are complete.** No offer breaks those rules. Every fragment but the reference is
+  offered each exact position, and each near one that isn't left out, just once. A placed piece that
+  differs from another is also offered where it lies, if it rests there, and there are no other
+  offers. Wherever a fragment matches exactly and is free to lie, it can slide along the warp to
+  one.
+- **Differences are counted rightly.** A piece's difference counts each thread that differs from
+  another piece's once, and the threads to be marked are just those in which two pieces differ.
+- **A repeat that the table shows is found.** It's the shortest of those that leave out least, and
+  every thread of the field follows it. A border is only beside a selvedge. An offer by the repeat
+  alone is exact, and is outside that repeat's borders.
+- **A Firm piece has nowhere else to lie,** counting one piece at a time. It's offered only where it
+  lies, and has no near match, even with every guess lifted and the repeat that they showed
+  remembered. It differs in no thread from the reference or another Firm piece, and its edge fits
+  one of those or is ticked against one. The reference passes the same tests, and no two pieces
+  vouch for each other. The words "Firm" and "Guess" are given to just the pieces that were judged
+  so.
+- **A join is ticked, or is between traced edges that fit.** It's firm only if neither piece is a
+  Guess, both were traced, and they differ in no thread. "Traced" means only that the outline isn't
+  an exact rectangle, so this doesn't prove that anyone traced the edge that's joined.
+- **A tick changes nothing else in the study.** Two pieces have a box just if they come within 5 mm
+  along a warp thread. A tick counts from both sides, and only while both lie where it was made.
+  Lifting, deleting or moving a piece, or changing its tracing, stripes or edges, takes its ticks
+  away and no others. After a search, just the ticks that still count are left.
+- **A correction moves no other piece.** If it keeps a corner and the warp, and the piece stays on
+  the table, each point of its sheet lies where it did.
+- **A size is that of the smallest rectangle** round its pieces as they lie. The size from firm
+  joins is for just the reference and the Firm pieces.
+- **The search's answer keeps the rules.** It uses no fragment twice, and leaves the Firm pieces
+  where they were. It holds at least as many as the table did, and its cloth has a larger area only
+  if it holds more. It isn't always the smallest cloth.
+
+These things are only tested.
+
+- The proofs' meanings of "exact", "near" and "left out" are those of the rules below. The offers,
+  the repeat, the near matches and the ticks are compared with slow models on small random tables.
+  Leaving out near positions never leaves a fragment with none.
+- A piece is called Firm whenever it should be, and a Guess is given the right reason. That includes
+  which of two pieces has first claim, which are Firm thanks to a tick, finding the bands, and that
+  a join within one isn't firm.
+- A tracing is snapped to the right cells, and its fray and a measured rectangle are recognized. A
+  perfect tracing keeps its true position when it's moved on its sheet.
+- Placing, lifting, correcting and deleting do as they say, and a study reads back as it was saved.
+  That includes telling whether a correction kept a corner and the warp, lifting just the pieces
+  that break a rule, and keeping a piece's ticks when it's renamed or put where it lay.
+- The search ends, finds a good arrangement, and leaves nothing in the tray that has an offer.
+- The page passes the right values to the proved functions, and shows their answers. Its tests read
+  back the labels, the offers and their order, the sizes, drawings, names and schedule. They try the
+  example above, dragging, tracing, the keyboard, files, Undo and two tabs at once.
 
 ## The rules
 
-1. In every offer and on the table, pieces that share threads have the same colors in the same
-   order, with no change of color over 5 mm out. The outermost 5 mm that they share is excused. No
-   two overlap, since fray gives way.
-2. Nothing is placed beyond a finished edge.
-3. A fragment is never labeled firm if it, or the reference, has a second position or a near match,
-   however well its edge fits.
-4. No join is firm if either piece is a measured rectangle, or if the two differ in any thread.
-5. Placing a piece never changes any fragment's record.
-6. Ticking moves no piece, changes no fragment's record, and adds or removes no position.
-7. A tick holds only while both of its pieces lie as they did when it was made.
-8. Correcting part of an outline never moves the rest of that piece, or any other piece.
-
-The brief leaves the rest open, and the page decides it like this.
+### The table
 
 - **The grid.** Tracings are snapped to 5 mm cells. The rules, sizes and drawings are all about
-  those cells, and not about the pen line. A finished edge is a straight line through the outermost
+  those cells, and not about the pen line. The table ends 25 m from where the first piece was laid,
+  and a move past that is refused.
+- **Stripes keep their order.** In every offer and on the table, pieces that share threads have the
+  same colors in the same order, with no change of color over 5 mm out. The outermost 5 mm that they
+  share is excused. Fragments are traced face up, so they may be given a half turn but are never
+  flipped.
+- **Nothing is placed beyond a finished edge,** which is a straight line through the outermost
   cells.
-- **Fray** is each cell whose center is within 2 mm of the outline, across or along the warp. It
-  needs no room, so another piece may lie there, and the fray then isn't drawn. In all else it
-  counts as cloth. An outline along the grid's lines has none, and nor has a sliver that would be
-  all fray.
-- **Stripes** run with the warp. Fragments are traced face up, so they may be given a half turn but
-  are never flipped.
+- **No two pieces overlap,** since their fray gives way. **Fray** is each cell whose center is
+  within 2 mm of the outline, across or along the warp. It needs no room, so another piece may lie
+  there, and the fray then isn't drawn. In all else it counts as cloth. An outline along the grid's
+  lines has none, and nor has a sliver that would be all fray.
+- **Where pieces differ,** each keeps its own colors. The repeat, the borders, the bands and the
+  stripes of lost cloth take the color from the earliest laid. Moving a piece doesn't change its
+  turn in that order, but lifting it does.
+- **The repeat** is read from the placed pieces, once they show all of a round, two changes of color
+  recur, and no stripe breaks the pattern. If there are several, it's the shortest.
+- **A border** is left out if no repeat runs through all the placed stripes. It's the least total
+  width, next to a selvedge on the table, that lets one be read, and on a tie, less is left out on
+  the left. What remains is **the field.**
+
+### Positions
+
 - **An exact position** differs from no placed piece in any thread, and shares a change of color
   with one, or follows the repeat. One shared color is enough if the two share at least 5 cm of
-  width, or if either is plain. Stripes can't say how far along the warp a fragment lay, so it's
+  width, or if either is plain. The repeat alone offers nothing within a border, and only its next
+  round past a side that has no selvedge. If the table shows one repeat with a piece and another
+  without it, that piece has the positions of both.
+- **A near match** is a place where a piece overlaps nothing, passes no finished edge, shares a
+  change of color with a placed piece, and keeps the stripes' order within 5 mm. A change that's 5
+  mm out may fall just past the side of one of the two, and that counts. It's a **near position** if
+  some thread differs in color from a placed piece's. Its **difference** is the total width of the
+  threads that differ from any placed piece.
+- **Every position is at rest.** Stripes can't say how far along the warp a fragment lay, so it's
   slid toward a piece until it touches, or until a loom end stops it. One that has a loom end, or no
   cloth above or below it, may lie level with the end of the layout instead.
 - **A squeezed position** is one where a fragment shares cells of fray with a piece. It's offered
   only if the fragment can't slide along the warp to share them in fewer threads, and on a tie the
-  higher place is taken. But a placed piece that's squeezed keeps the position where it lies, and
-  5 mm along the warp from there counts as the same place.
-- **The repeat** is read from the placed pieces, once they show all of a round, two changes of color
-  recur, and no stripe breaks the pattern. Past a side that has no selvedge, only its next round is
-  offered. If the table shows one repeat with a piece and another without it, that piece has the
-  positions of both.
-- **A border** is left out if no repeat runs through all the placed stripes. It's the least total
-  width, next to a selvedge on the table, that lets one be read, and on a tie, less is left out on
-  the left. What remains is **the field.** Its repeat gives offers and doubts as any does, but it
-  alone offers nothing within a border. When the guesses are lifted, the repeat that they showed is
-  remembered without its borders, so that a guessed border rules no position out.
-- **The reference** is the first piece on the table, and the others are measured from it.
-- **A near match** is a place where a piece overlaps nothing, passes no finished edge, shares a
-  change of color with a placed piece, and has the same colors in the same order as each piece whose
-  threads it shares, with each change at most 5 mm out. A change that's 5 mm out may fall just past
-  the side of one of them, and that counts. Places the same way up and within 5 mm across of where
-  it lies cast no doubt as near matches.
-- **A near position** is a near match where some thread differs in color from a placed piece's. It
-  comes to rest along the warp as an exact one does. Its **difference** is the total width of its
-  threads that differ from any placed piece.
+  higher place is taken.
 - **One place is one offer.** Of two positions that are the same way up and 5 mm apart across,
   wherever they are along the warp, a near one is left out if the other is exact, or has a smaller
-  difference, or has the same and lies to its left. That's so even if the other is left out too. But
-  a placed piece keeps the position where it lies, and near ones 5 mm across from that are left out.
-  It keeps it even if it shares no change of color, so long as it still rests there.
+  difference, or has the same and lies to its left. That's so even if the other is left out too.
+- **A placed piece keeps the position where it lies,** in two cases. If it's squeezed, it rests
+  there, and 5 mm along the warp counts as the same place. If it differs from a piece and still
+  rests there, it keeps it even with no change of color shared, and near ones 5 mm across are left
+  out.
 - **Offers are listed** with close fits first, longest seam first. After that, exact goes before
-  near, and then left to right.
-- **Where pieces differ,** each keeps its own colors, and those threads are marked. The repeat, the
-  borders, the bands and the stripes of lost cloth take the color from the earliest laid. Moving a
-  piece doesn't change its turn, but lifting it does.
-- **A firm piece** has one position, exact or near, and no near match. That would still be so if
-  every guess were lifted, even by a repeat that only the guesses show. Its torn edge also fits the
-  reference or another firm piece, or is ticked against one. Any other piece is a guess. A join has
-  two sides, so nothing is firm unless the reference passes the same test. To see its positions,
-  lift it. This is worked out again after each change, so a firm piece can become a guess.
-- **A guess that shares no thread** with another piece says so, unless a repeat on the table offers
-  it just that position. Moving a piece can take away the repeat that offered the move.
-- **Firm pieces agree exactly** with the reference and with one another. Of two that could be firm
-  but differ, the earlier laid has first claim. A guess that differs from a firm piece leaves it
-  firm, unless it gives it somewhere else to lie. A second resting place along the same threads is
-  such a place, even if it's left out of the offers.
-- **A band** is the field, or any other part of the cloth that shows two whole rounds of a pattern.
-  A piece that's joined only within one is a guess, if it's free to lie a round to either side.
-- **Edges fit** if they're within 5 mm for 5 cm unbroken, or for 3 cm in all and at least half of
-  the width that the two pieces share.
-- **A ticked pair** is a join, however little of their edges meets, and the schedule marks it
-  "(by eye)". The tick stands in for the fit and for nothing else. So a piece that has a second
-  position or a near match, differs from a firm piece or is joined only within a band stays a guess,
-  and keeps its tick.
-- **A piece is firm thanks to a tick** if it would be a guess with no ticks, or if its edge fits
-  neither the reference nor a firm piece. Its advice then says so, even if the tick is further along
-  the joins to the reference.
-- **A tick goes** when either piece is lifted, deleted or moved, or has its record corrected other
-  than by renaming. It stays if the search, or a click on an offer, leaves both where they lay.
-  Ticks are saved with the study, and one whose pair has no box is dropped when that's opened.
+  near, and then left to right. The first 20 are marked on the table, and any other while it's
+  pointed at or has the focus in the list. Dragging snaps to the nearest, marked or not.
+
+### Joins and ticks
+
+- **Two pieces have a join** if their edges fit, or if they're ticked. **Edges fit** if they're
+  within 5 mm for 5 cm unbroken, or for 3 cm in all and at least half of the width that the two
+  pieces share. A join is firm only if neither piece is a Guess.
 - **A measured rectangle** is any outline that's just four corners at right angles, at any slant. A
-  point partway along a straight side is no corner. It has no torn edge, so it's offered like any
-  fragment, but fits none and has no join unless it's ticked. That join is only ever a guessed one,
-  by rule 4. Where it's ticked, or touches a piece and shares at least 3 cm of width with it, the
-  page says that an edge wasn't traced.
-- **The smallest cloth** is the rectangle round the placed pieces, with and without the guesses.
-  Fragments in the tray aren't counted.
-- **The search** uses exact and near positions. It prefers more fragments, then a smaller cloth,
-  then longer seams. From an empty table it starts from the largest fragment, then from the largest
-  that no arrangement has held yet, and so on until none is left.
+  point partway along a straight side is no corner. It has no torn edge, so it fits none, and a join
+  that it's given by a tick is never firm. Where it's ticked, or touches a piece and shares at least
+  3 cm of width with it, the page says that an edge wasn't traced.
+- **A tick** stands in for the fit, however little of the two edges meets, and for nothing else. A
+  pair has a box for it if they come within 5 mm along a warp thread. Ticking moves no piece,
+  changes no record, and adds or removes no position. The schedule marks the join "(by eye)". A Firm
+  piece's advice says that it's firm thanks to a tick if it would be a Guess with no ticks, even if
+  the tick is further along the joins, or if its edge fits neither the reference nor a Firm piece.
+- **A tick lasts** just while both pieces lie as they did when it was made, even if they're guesses.
+  It goes when either is lifted, deleted or moved, or has its record corrected other than by
+  renaming. Ticks are saved with the study, and one whose pair has no box is dropped on opening.
+
+### Firm pieces and guesses
+
+A placed piece other than the reference is Firm if all of these are true, and is otherwise a Guess.
+That's worked out again after each change, so a Firm piece can become a Guess.
+
+1. **It has one position, exact or near, and no near match elsewhere,** however well its edge fits.
+   A near match that's the same way up and within 5 mm across of where it lies doesn't count. A
+   second resting place along its own threads does, even if it's left out of the offers.
+2. **That would still be so if every guess were lifted,** even by a repeat that only the guesses
+   show. That repeat is remembered without its borders, so a guessed border rules no position out.
+3. **It has a join with the reference or another Firm piece,** and neither is a measured rectangle.
+4. **It differs in no thread from the reference or another Firm piece.** Of two that could be Firm
+   but differ, the earlier laid has first claim. A guess that differs from a Firm piece leaves it
+   Firm, unless it gives it somewhere else to lie.
+5. **It can't slip along a band.** A **band** is the field, or any other part of the cloth that
+   shows two whole rounds of a pattern. A piece can slip if it's joined only within one, and is free
+   to lie a round to either side.
+6. **The reference passes the same tests,** since a join has two sides. To see the reference's
+   positions, lift it.
+
+A Guess that shares no thread with another piece says so, unless a repeat on the table offers it
+just that position. Moving a piece can take away the repeat that offered the move.
+
+### Records, the search and the diagram
+
+- **Placing a piece** never changes any fragment's record.
 - **A corrected fragment** keeps the corners that weren't touched where they lay, whether or not
   it's turned. If no corner is kept, or the warp's angle changes, the top left corner of its box
-  stays where it lay instead. It's lifted only if it breaks a rule there, and the other pieces stay.
+  stays where it lay instead. It's lifted only if it breaks a rule there, and no other piece moves.
+- **Tabs share the study.** If another tab changes a record while you're correcting it, yours is
+  saved beside it as a separate fragment.
+- **A saved piece that breaks a rule** is lifted when the study opens, and the page says so. If the
+  browser's study can't be read at all, **Study** can save it as it is.
+- **The smallest cloth** is the rectangle round the placed pieces, with and without the guesses.
+  Fragments in the tray aren't counted.
+- **The search** uses exact and near positions, and may move your guesses. It builds a few
+  arrangements, and prefers more fragments, then a smaller cloth, then longer seams. From an empty
+  table it starts from the largest fragment, then from the largest that no arrangement has held yet,
+  and so on until none is left.
+- **Threads where pieces differ** are boxed on the table and in the diagram, with an arrowhead at
+  each end of the cloth. The schedule gives each piece's difference, and what it differs from.
 - **A name** lies wholly on its own piece, and covers at most a quarter of it. It may shrink to two
   fifths of its size for that. One that still won't fit goes to the right of the cloth, with a line
-  to its piece. In the diagram, stitches are about 1 cm long at most, and both edges show between
-  them.
-- **The table ends** 25 m from where the first piece was laid, and a move past that is refused.
+  to its piece.
+- **The diagram's stitches** are about 1 cm long at most, and both edges show between them.
 
 ## Limits
 
@@ -189,107 +289,30 @@ The brief leaves the rest open, and the page decides it like this.
   listed, so it may turn a piece round and take its ticks. Click the offer instead.
 - **The tracing sheet can't be zoomed.** At 130 cm wide, a drawn edge may be 1 cm out, and clicks
   1.5 cm apart may make one corner. Going on from where the pen was lifted drags the last corner.
+- **On a large cloth, names are small on the screen, and the table's stitches run together.** The
+  mounting diagram keeps its stitches apart, and its names are large in the saved drawing.
 - **A long title is cut off** in the saved drawing.
-
-## What's proved, and what's only tested
-
-The proofs are about the records and their 5 mm cells, and hold for every input, in any call that
-ends without a panic. What the page draws from their answers is only tested. These are proved.
-
-- **Records.** A fragment's threads have its recorded colors, in order and at their widths. A half
-  turn moves every cell, color, fray and finished edge to the opposite side, and a second one gives
-  the fragment back. Placing a piece changes no record.
-- **The table.** Each piece is a recorded fragment, where it was placed, and none is there twice. No
-  two share a cell unless it's fray of one of them, and none passes another's finished edge. Any two
-  that share threads have the same colors in the same order, with no change over 5 mm out. The
-  exception is the outermost 5 mm that they share, where one may have a color that the other lacks,
-  even at a selvedge. The check for all this refuses a position only if it breaks one of those
-  rules.
-- **What's drawn of a piece** is all of its cells, less any fray where another piece lies. So no
-  cell is drawn twice.
-- **A correction** changes no other piece's placement. If a corner and the warp are kept, and the
-  piece stays on the table, each point of its sheet lies where it did. Telling whether they're kept,
-  and lifting the piece just when it breaks a rule, are only tested.
-- **Offers.** No offer breaks a rule. Every fragment but the reference is offered all of its exact
-  positions, and each near one that isn't left out. A placed piece that differs from another is
-  also offered where it lies, if it rests there. Each is offered once, and there are no others.
-- **No exact match is missed.** Wherever a fragment's stripes match exactly and it's free to lie, it
-  can slide along the warp to an offer. A match needs a shared change of color, 5 cm of shared
-  width, a plain piece, or the repeat as far as its next round.
-- **Differences.** A piece's difference counts just its threads that differ from another piece's,
-  each once. The threads to be marked are just those in which some two pieces differ.
-- **The repeat.** Every thread of the field follows it, taking the color from the earliest laid. All
-  of a round has been seen, and two changes of color recur. A border is only on a side that has a
-  selvedge. If there's any such repeat, one is found: the one that leaves out least, then least on
-  the left, and is then the shortest. An offer by the repeat alone is exact, and outside that
-  repeat's borders.
-- **Firm pieces.** Positions are counted for one piece at a time, and not for several that move
-  together.
-  - A firm piece differs in no thread from the reference or another firm piece.
-  - Its edge fits one of those, or is ticked against one.
-  - It's offered only where it lies, which takes in 5 mm along the warp if it's squeezed. It has no
-    near match, no other resting place along its own threads, and no exact position elsewhere, by
-    the repeat that the table shows with it or without it. With every guess lifted that's still so,
-    even by a repeat that the guesses showed.
-  - If any piece is firm, the reference passes the same tests.
-  - No two vouch for each other. They can be laid one at a time from the reference, each with one
-    position, no near match, and a fitting or ticked edge when it's laid.
-- **Labels.** The words for the tray and the schedule are "Firm" for just the firm pieces, and
-  "Guess" for just the guesses.
-- **Joins.** A join is ticked, or is between two traced fragments whose edges fit. It's firm only if
-  neither is a guess, both were traced and they differ in no thread. "Traced" means only that the
-  outline isn't an exact rectangle. One that's 1 mm out counts as traced on every side, so this
-  doesn't prove that anyone traced the edge that's joined. Spotting a rectangle is only tested.
-- **Ticks.**
-  - Two placed pieces have a box if they come within 5 mm along a warp thread, and not otherwise.
-  - Ticking or unticking changes that pair's tick, and nothing else in the study. What's proved of
-    offers holds whatever is ticked.
-  - A tick counts from both sides, and only while its pair has a box and lies where it was ticked.
-  - Lifting, deleting or moving a piece, or changing its tracing, stripes or edges, takes its ticks
-    away and no others. After a search, just the ticks that still count are left. That a piece keeps
-    its ticks when it's renamed, or put where it lay, is only tested.
-- **Sizes.** A size is that of the smallest rectangle round its pieces as they lie. The size from
-  firm joins is for just the reference and the firm pieces.
-- **Opening a study.** Lifting its misplaced pieces changes no record, and moves no piece elsewhere.
-  That just the misplaced ones are lifted is only tested.
-- **The search.** Its answer keeps the rules, uses no fragment twice, and leaves the firm pieces
-  where they were. It holds at least as many fragments as the table did, and its cloth has a larger
-  area only if it holds more. It isn't always the smallest cloth. It may send a guess back to the
-  tray to make room for others, or turn a firm piece into a guess.
-
-The claims' meanings of "exact", "near match" and "left out" are in match_rule.stet, near_rule.stet
-and offer_rule.stet, in site/src/rules, apart from the code that hunts for them. The rest is only
-tested.
-
-- That those meanings are the ones given above. The offers, the repeat and the near matches are
-  compared with slow models, on small random tables with and without fray, on cloths with random
-  borders or wide or uneven stripes, and with examples that were worked by hand.
-- That a piece is called firm whenever it should be, and the reason that's given for a guess. That
-  includes the earlier laid having first claim, a firm piece staying firm beside a guess that
-  differs from it, a tick making a guess firm, and which pieces are firm thanks to one.
-- That leaving out near positions never leaves a fragment with none.
-- Finding the bands, and that a join within one isn't firm.
-- Which cells a tracing is snapped to, which of them are fray, and the order and wording of the
-  offers.
-- That a perfect tracing keeps its true position when it's moved on its sheet. That's tried on the
-  sample, and on random ragged cloths.
-- Where the names go, on random studies and in Chromium, and that a firm join's edges show.
-- That placing, lifting, correcting and deleting do as they say, that every placement reaches the
-  table, and that the study then reads back as it was saved, with just the ticks that still count.
-  Random changes are tried too, and the ticks are compared with a slow model.
-- That the schedule has every piece and every join, with the right positions, differences, names
-  and "(by eye)" marks.
-- That the search ends, finds a good arrangement, and leaves nothing in the tray that has an offer,
-  and that the table then shows its answer. It's tried on the sample, and on random torn cloths with
-  and without strays.
-- All that the page draws and does, including which values it passes to the proved functions. Page
-  tests read back its labels, offers, sizes, drawings, marks and schedule. They also try dragging,
-  tracing, the keyboard, files, Undo and two tabs at once.
 
 ## The code
 
 In site/src, rules/ has the rules, drawing/ has the geometry of the pictures, and views/ has the
-markup. bench.stet holds the open study. The longer lemmas are in rules/proofs/.
+markup. bench.stet holds the open study, and words.stet has the page's sentences.
+
+A `Fragment` is a record, a `Cutout` is its cells either way up, and a `Piece` is a cutout at a
+position. A `Trial` is a cutout that's being tried among the other pieces. A cloth is the whole
+textile. After each change, rules/survey.stet works out all that the page shows, from these parts.
+
+| The question | The code in rules/ | What its claims mean |
+|-|-|-|
+| Where does it match exactly? | matching.stet, resting.stet | match_rule.stet |
+| Where does it nearly match? | near_matching.stet, likeness.stet | near_rule.stet |
+| Which positions are offered? | offering.stet | offer_rule.stet |
+| Is it Firm? | certainty.stet, alternatives.stet, firm_group.stet | firm_rule.stet |
+| Why is it a Guess? | doubt.stet | It's only tested. |
+
+The spec functions in the last column, and the slow models in the tests, look like copies of the
+code. Keep them apart from it, so that one slip can't change both. The longer lemmas are in
+rules/proofs/.
 
 The page uses Stet's look, icons, dialogs, toasts, tabs, menus, tooltips, shortcuts, file buttons,
 data table, sortable list, zoomable frame and undo. It leaves out extra/panes, since the side panel

@@ -1,5 +1,5 @@
-import test_tabs { css, open_tab }
-import ./helpers { sample_tags, sizes, tags }
+import test_tabs { css, open_tab, wait }
+import ./helpers { advice, card, offer, positions, sample_tags, schedule, sizes, status, tags }
 
 with test_tabs
 
@@ -44,4 +44,32 @@ test "the page survives someone pressing things at random" {
   tab = open_tab("/")
   tab.run_random_steps(40)
   expect tab.count(css("h1")) == 1
+}
+
+test "the example in README.md runs as shown" {
+  set_time_limit(120s)
+  tab = open_tab("/")
+  expect tags(tab) == sample_tags and sizes(tab) == ["37.5 × 48 cm", "54.5 × 48 cm"]
+
+  tab.click(card("T-06"))
+  expect positions(tab) == ["0 across, 26.5 down"]
+    and tab.has_text(offer(1), "Edge fits T-02, T-03")
+  tab.click(offer(1))
+  expect status(tab, "T-06") == "Firm"
+
+  tab.click(card("T-07"))
+  expect positions(tab).size == 2 and positions(tab)[0] == "49 across, 0 down"
+  tab.click(offer(1))
+  expect status(tab, "T-07") == "Guess" and sizes(tab)[1] == "68.5 × 48 cm"
+  expect advice(tab) == "Its stripes match equally well in 2 positions."
+
+  tab.click("Search for the smallest cloth")
+  wait(1s)
+  expect tab.is_visible("The smallest cloth found is 68.5 × 48 cm, and holds 9 of 10 fragments.")
+
+  expect schedule(tab).size == 9
+    and tab.is_visible("Not placed, and not counted in the size: T-10.")
+  expect tab.count(css("#plan .stitches")) == 4 and tab.count(css("#plan .hatched")) == 5
+  tab.click("Save as SVG")
+  expect tab.downloads().map(file => file.name) == ["Striped mantle (sample).svg"]
 }
