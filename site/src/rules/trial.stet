@@ -6,7 +6,7 @@ import ./piece { Cutout, Piece, Pose }
 // that takes a Trial, and one that doesn't takes just the cutout and the others.
 pub data Trial { cutout: Cutout, others: List<Piece>, here: Pose? = none }
 
-pub fn Trial.at(self, pose: Pose) -> Piece { @cutout.at(pose) }
+pub inline fn Trial.at(self, pose: Pose) -> Piece { @cutout.at(pose) }
 
 // The result is optional only so that claims can call this (`stet doc PROVE-MORE.grows`).
 pub fn lift(piece: Piece, pieces: [Piece]) -> Trial? {
